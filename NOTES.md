@@ -1,0 +1,21 @@
+# Notes
+
+## Open questions
+- SPEC.md gives no electrical model. Here a pin that nothing drives reads high, low wins when bridged
+  drivers disagree, and a rail beats any driver. The diagnosis relies on all three.
+- A bridge is taken to be on the board's side of a joint, so it joins two whole connections, and an
+  open pin takes no part in it. Can a ball touch its neighbor and miss its own pad?
+- Should a board with no faults, but with connections that couldn't be tested, count as good? Here
+  it's INCOMPLETE, with an exit code of its own, so that the line can decide.
+- Only the chain's chips and the two rails drive anything. There's no way to describe another
+  driver, such as an oscillator.
+
+## Rules that must always hold
+1. No pattern enables two drivers on the same intended connection, or any driver on a rail. That
+   includes whatever the chips hold at power-up.
+2. If the chips found differ from the board description, testing stops before any pin is driven.
+3. A connection that can't be tested, or that has an open joint, is never marked as passed.
+4. A good joint is never named as open on its own, and connections that don't touch are never
+   called bridged.
+5. Faults that the readings can't tell apart are listed together.
+6. A board is quick to test: a good one takes a few dozen patterns, with 64 clocks to a word.
