@@ -1,0 +1,51 @@
+import ./statements { Invalid }
+
+const two_chips = "part wren 0x11 4\nio A\nin B\nout C\nchip U1 wren\nchip U2 wren\npassive J1 R1\n"
+
+test "pins are numbered along the chain, and the unconnected ones get spare nets" {
+  board = parse(two_chips + "net TX U2.C J1.3 U1.B\nground U1.A\npower R1.1\nground U2.B")
+  expect board.pins.map(pin => pin.label) == ["U1.A", "U1.B", "U1.C", "U2.A", "U2.B", "U2.C"]
+  expect board.pins.map(pin => pin.net) == [ground, 2, 3, 4, ground, 2]
+  expect board.nets == [
+    Net { name: "ground", pins: [0, 4] },
+    Net { name: "power", passive_pins: ["R1.1"] },
+    Net { name: "TX", pins: [5, 1], passive_pins: ["J1.3"] },
+    Net { name: "U1.C", pins: [2], is_spare: true },
+    Net { name: "U2.A", pins: [3], is_spare: true },
+  ]
+}
+
+expect parse("# nothing\n") fails NoChips {}
+
+fn refusal(lines: Str) -> Text {
+  _ = parse(two_chips + lines) catch e {
+    return match e {
+      Invalid(invalid) => invalid.message
+      NoChips(_) => "no chips"
+    }
+  }
+
+  "accepted"
+}
+
+test refusal {
+  "wire A U1.A"                         => "a board has no statement wire"
+  "chip U3"                             => "expected: chip NAME PART"
+  "chip U3 heron"                       => "there's no part heron"
+  "part heron 0x13 4\nchip U3 heron"    => "the part heron has no pins"
+  "part kite 0x11 4\nin A\nchip U kite" => "kite has the same ID as wren"
+  "chip J1 wren"                        => "J1 is already on the board"
+  "passive U1"                          => "U1 is already on the board"
+  "chip U.3 wren"                       => "the name U.3 can't have a dot"
+  "net A"                               => "expected: net NAME PIN..."
+  "net ground U1.A"                     => "ground is a rail, so leave out the word net"
+  "net U1.A U2.A"                       => "U1.A is a pin, so it can't name a net"
+  "net A U1.A\nnet A U2.A"              => "there's already a net A"
+  "net A U1.D"                          => "there's no pin U1.D"
+  "net A J1"                            => "there's no pin J1"
+  "net A J1."                           => "there's no pin J1."
+  "net A J2.1"                          => "there's no pin J2.1"
+  "net A U1.A U1.A"                     => "U1.A is already on A"
+  "power U1.A\nnet A U1.A"              => "U1.A is already on power"
+  "net A J1.1\nnet B J1.1"              => "J1.1 is already on A"
+}
