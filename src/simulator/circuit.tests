@@ -1,0 +1,48 @@
+import sim
+import tasks
+
+const description = """
+  part wren 0x11 4
+    io A B
+    in C
+  chip U1 wren
+  chip U2 wren
+  net X U1.A U2.A
+  net Y U1.B U2.C
+  ground U2.B
+  """
+
+// Has a character for each pin: A, B and C of U1, and then of U2. In `drives`, a dash is off.
+fn levels(faults: Str, drives: Str) -> Text {
+  board = boards.parse(description) catch _ { panic("the board is valid") }
+  unit = units.parse(board, faults) catch _ { panic("the unit is valid") }
+  var cells = Bits.zeros(2 * drives.size)
+  for pin, drive in drives.bytes {
+    if drive != '-' { cells.set(enable_cell(pin)) }
+    if drive == '1' { cells.set(level_cell(pin)) }
+  }
+
+  captured = Circuit.new(board, unit).settle(cells)
+  List.filled_by(drives.size, pin => "{Int(captured.get(level_cell(pin)))}").join("")
+}
+
+test levels {
+  "", "------"                              => "111101"
+  "", "01----"                              => "011001"
+  "", "10----"                              => "101100"
+  "", "--0---"                              => "111101"  // An input has no driver.
+  "open U1.A", "0-----"                     => "011101"
+  "open U1.A", "---0--"                     => "111001"
+  "open U2.B", "------"                     => "111111"
+  "bridge U1.A U1.B", "01----"              => "001000"
+  "bridge U1.A U1.C", "0-----"              => "010001"
+  "bridge U1.A power", "0-----"             => "111101"
+  "bridge U1.A ground", "1-----"            => "011001"
+  "bridge U1.A ground\nopen U1.A", "1-----" => "111001"
+}
+
+test "two drivers on a net, or one on a rail, stop the simulation" {
+  drives = each("0--1--", "1--1--", "----0-")
+  sim.allow_panics(1)
+  expect tasks.isolated(() => levels("", drives)) fails tasks.StopReport { .. }
+}
