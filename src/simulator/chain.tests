@@ -1,0 +1,84 @@
+import random
+
+// Every pin is spare, so no pattern can do harm, and a pin reads only its own driver.
+fn spare_chain(pin_counts: [Int]) -> Chain {
+  var text = ""
+  for index, count in pin_counts {
+    pins = List.filled_by(count, pin => "P{pin}").join(" ")
+    text.add("part p{index} 0x{index}a1 {index + 2}\nio {pins}\nchip U{index} p{index}\n")
+  }
+
+  board = boards.parse(text) catch _ { panic("the board is valid") }
+  Chain.new(board, units.flawless(board))
+}
+
+// A plain model of one chip, with a register of its own that moves a bit at a time.
+type PlainChip {
+  id: Int,
+  instruction_size: Int,
+  latched: List<Bool>,
+  opcode: Int = 2,
+  register: List<Bool> = [],
+  state: State = :reset,
+}
+
+fn binary(n: Int, size: Int) -> List<Bool> { List.filled_by(size, at => (n >> at) % 2 == 1) }
+
+fn PlainChip.captured_cell(self, cell: Int) -> Bool {
+  if cell % 2 == 1 { return cell == 1 }
+  if @opcode == 0 and @latched[cell + 1] { @latched[cell] } else { true }
+}
+
+fn PlainChip.cycle(edit self, tms: Bool, tdi: Bool) -> Bool {
+  var tdo = false
+  match @state {
+    :capture_instruction => @register = binary(1, @instruction_size)
+    :capture_data => @register = match @opcode {
+      0 | 1 => List.filled_by(@latched.size, cell => @captured_cell(cell))
+      2 => binary(@id, 32)
+      else => binary(0, 1)
+    }
+    :shift_data | :shift_instruction => {
+      tdo = @register.remove(0)
+      @register.push(tdi)
+    }
+    else => {}
+  }
+
+  @state = if tms { @state.if_high } else { @state.if_low }
+  if @state == :reset { @opcode = 2 }
+  if @state == :update_data and @opcode <= 1 { @latched = @register }
+  if @state == :update_instruction {
+    @opcode = 0
+    for at, is_set in @register { @opcode += Int(is_set) << at }
+  }
+
+  tdo
+}
+
+test "words of any clocks agree with plain chips that shift a bit at a time" (seed: u64) {
+  pin_counts = [3, 37, 1]
+  var chain = spare_chain(pin_counts), rng = random.new(seed)
+  var plain = List.filled_by(3, index => PlainChip {
+    id: index * 256 + 0xa1,
+    instruction_size: index + 2,
+    latched: List.filled(2 * pin_counts[index], true),
+  })
+
+  for _ in 0..100 {
+    // Thinning a word out gives long shifts on TMS, and the low opcodes on TDI.
+    var tms = rng.next(), tdi = rng.next()
+    for _ in 0..rng.below(7) { tms &= rng.next() }
+    for _ in 0..rng.below(3) { tdi &= rng.next() }
+
+    cycles = rng.between(1, 64)
+    var expected: u64 = 0
+    for at in 0..cycles {
+      var bit = (tdi >> at) % 2 == 1
+      for index in reverse 0..plain.size { bit = plain[index].cycle((tms >> at) % 2 == 1, bit) }
+      expected |= u64(Int(bit)) << at
+    }
+
+    with Wires = edit chain { expect Wires.clock(tms, tdi, cycles) == expected }
+  }
+}
