@@ -1,0 +1,28 @@
+import ./simulator/chain { Chain }
+import ./units
+
+fn two_chips() -> Board {
+  boards.parse("part a 0x11 2\nio A\npart b 0xcafe0001 5\nio A\nchip U1 a\nchip U2 b") catch _ {
+    panic("the board is valid")
+  }
+}
+
+with Wires = Chain.new(two_chips(), units.flawless(two_chips()))
+
+test "a reset selects the IDs, which come out starting nearest TDO" {
+  load(two_chips(), :bypass)
+  reset()
+  expect data(Bits.zeros(64)).field(0, 64) == 0xcafe0001_00000011
+}
+
+test "two bypassed chips delay a scan by two bits, and its words are full" {
+  reset()
+  load(two_chips(), :bypass)
+  for size in 2..200 {
+    var input = Bits.zeros(size)
+    for at in 0..size by 3 { input.set(at) }
+    words_before = Wires.clock.calls.size
+    expect data(input).slice(2, size - 2) == input.slice(0, size - 2)
+    expect Wires.clock.calls.size - words_before == (size + 5).ceil_div(64)
+  }
+}
