@@ -1,0 +1,52 @@
+fn bus_board() -> Board {
+  description = """
+    part wren 0x11 4
+      io A B
+      in C
+      out D E
+    chip U1 wren
+    chip U2 wren
+    net BUS U1.A U1.D U2.D U2.E
+    net PAIR U1.B U2.B
+    net INPUTS U1.C U2.C
+    ground U1.E
+    """
+  boards.parse(description) catch _ { panic("the board is valid") }
+}
+
+test "every output has a turn, a spare pin is driven, and a rail isn't" {
+  board = bus_board()
+  expect rounds(board).map(round => round.map(pin => board.pins[pin].label).join(" "))
+    == ["U1.D U1.B U2.A", "U2.D", "U2.E"]
+}
+
+// Has a character for each pin, which is a dash if its driver is off.
+fn drawn(cells: Bits) -> Text {
+  List
+    .filled_by(cells.size / 2, pin => {
+      if cells.get(enable_cell(pin)) { "{Int(cells.get(level_cell(pin)))}" } else { "-" }
+    })
+    .join("")
+}
+
+test "a round counts, and then sends the complements" {
+  expect counting(bus_board(), [3, 1, 5]).map(cells => drawn(cells))
+    == ["-1-0-0----", "-0-0-1----", "-0-1-1----", "-1-1-0----"]
+}
+
+expect drawn(probe(bus_board(), 6)) == "------0---"
+
+test "neither silence nor a bridge of two codes looks like a code" {
+  codes = Codes.new(each(1, 2, 3, 16, 17, 40))
+  expect codes.sender_of(0) is none
+  for a in 0..codes.count {
+    expect codes.sender_of(codes.sent_by(a)) == a
+    for b in 0..a {
+      expect codes.sender_of(codes.sent_by(a) | codes.sent_by(b)) is none
+    }
+  }
+}
+
+test "patterns grow with the logarithm of the drivers" {
+  expect [1, 2, 3, 1024, 1025].map(count => Codes.new(count).pattern_count()) == [2, 2, 4, 20, 22]
+}
