@@ -1,0 +1,62 @@
+import ./protocol { Wires }
+import ./simulator/chain { Chain }
+import ./units
+
+// Two chips, with each of `width` pins wired straight across.
+fn ribbon(width: Int) -> Board {
+  pins = List.filled_by(width, pin => "P{pin}")
+  var text = "part wren 0x11 4\nio {pins.join(" ")}\nchip U1 wren\nchip U2 wren\n"
+  for pin in pins { text.add("net {pin} U1.{pin} U2.{pin}\n") }
+  boards.parse(text) catch _ { panic("the board is valid") }
+}
+
+fn chain_of(board: Board, faults: Str) -> Chain {
+  Chain.new(board, units.parse(board, faults) catch _ { panic("the unit is valid") })
+}
+
+fn results_of(board: Board, faults: Str) -> Results {
+  with Wires = chain_of(board, faults) {
+    run(board) catch _ { panic("the chips are right") }
+  }
+}
+
+test "500 good nets take 18 patterns, and a word for each 32 pins of each" {
+  board = ribbon(500)
+  with Wires = chain_of(board, "") {
+    results = run(board)
+    expect results.counting_patterns == 18 and results.follow_ups == 0
+    expect results.evidence.pins.all(pin => pin.conducts and not pin.misread)
+
+    // Four more scans measure the chain, clear it, read it at rest and fetch the last reading.
+    expect Wires.clock.calls.size <= (18 + 4) * 32 + 10
+  }
+}
+
+fn follow_ups(faults: Str) -> Int { results_of(ribbon(8), faults).follow_ups }
+
+test follow_ups {
+  "open U1.P3"                             => 1
+  "bridge U1.P1 U1.P2"                     => 1
+  "bridge U1.P1 U1.P2\nbridge U1.P2 U1.P3" => 1
+  "bridge U1.P1 U1.P2\nbridge U1.P5 U1.P6" => 2
+  "bridge U1.P1 ground"                    => 0
+  "bridge U1.P1 power"                     => 1
+}
+
+test "a bridge joins only its own nets, even if their codes combine into a third's" {
+  // The codes are 011 and 101, and low wins, so both nets read 001 until the complements.
+  groups = results_of(ribbon(8), "bridge U1.P3 U2.P5").evidence.groups()
+  expect groups == [0, 1, 2, 3, 4, 5, 6, 5, 8, 9]
+}
+
+test "a driver's own reading doesn't vouch for its joint" {
+  pins = results_of(ribbon(2), "open U1.P0").evidence.pins
+  expect pins.map(pin => pin.conducts) == [false, true, false, true]
+}
+
+test "with a wrong chip, nothing is sent after the IDs are read" {
+  with Wires = chain_of(ribbon(2), "part kite 0x13 4\nio A B\nfit U2 kite") {
+    expect run(ribbon(2)) fails :wrong_ids(_)
+    expect Wires.clock.calls.size == 3  // One word resets the chain, and two read it.
+  }
+}
