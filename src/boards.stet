@@ -22,6 +22,11 @@ pub data Net {
   is_spare: Bool = false,
 }
 
+// Neither a spare pin nor an unused rail is an intended connection.
+pub fn Net.is_connection(self) -> Bool {
+  not @is_spare and not (@pins.is_empty() and @passive_pins.is_empty())
+}
+
 // What a label such as U1.A4 names.
 pub type Terminal = scanned(PinId) | passive(NetId)
 
