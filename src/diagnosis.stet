@@ -45,6 +45,12 @@ pub fn diagnose(board: Board, seen: Evidence) -> Diagnosis {
   Diagnosis { bridges: members.values(), findings }
 }
 
+// The whole board's verdict.
+pub fn Diagnosis.verdict(self) -> Verdict {
+  if not @bridges.is_empty() or @findings.any(it => it.verdict == :failed) { return :failed }
+  if @findings.any(it => it.verdict == :untested) { :untested } else { :passed }
+}
+
 // `group` is the lowest net that this one touches.
 fn examine(
   board: Board,

@@ -6,11 +6,12 @@ import cli
 import io
 import system
 import ./boards { Board, NoChips }
-import ./identify
+import ./diagnosis
 import ./protocol { Wires }
 import ./report
 import ./simulator/chain { Chain }
 import ./statements { Invalid }
+import ./tester
 import ./units { Unit }
 
 // Finds open and bridged solder joints through a simulated board's scan chain.
@@ -23,7 +24,9 @@ Options is cli.Cli { board as "BOARD", unit as "UNIT" }
 
 table Exit    | code: u8 {
   passed      | 0
+  faults      | 1
   bad_input   | 2
+  incomplete  | 3
   wrong_chips | 4
   lost_output | 5
 }
@@ -54,13 +57,20 @@ fn bad_line(file: cli.File, invalid: Invalid) -> BadInput {
 }
 
 fn test_unit(board: Board, unit: Unit) -> (Text, Exit) {
-  with Wires = Chain.new(board, unit) {
-    identify.check(board) catch mismatch {
+  results = with Wires = Chain.new(board, unit) {
+    tester.run(board) catch mismatch {
       return (report.mismatch_text(board, mismatch), :wrong_chips)
     }
   }
 
-  ("the chips are as described\n", :passed)
+  found = diagnosis.diagnose(board, results.evidence)
+  exit: Exit = match found.verdict() {
+    :passed => :passed
+    :failed => :faults
+    :untested => :incomplete
+  }
+
+  (report.results_text(board, results, found), exit)
 }
 
 fn stop(exit: Exit, message: Str) -> u8 {

@@ -24,6 +24,73 @@ fn run_on(board: Str, unit: Str) -> CommandResult {
   run_command("board unit")
 }
 
+// What a test of two chips prints, given the lines after its first.
+fn reported(exit_code: u8, lines: [Str]) -> CommandResult {
+  CommandResult { exit_code, stdout: "chain     2 chips, as described\n{lines.join("\n")}\n" }
+}
+
+test "a flawless unit passes" with scenarios {
+  with_tool(() => {
+    expect run_on(small_board, "") == reported(0, [
+      "patterns  4 counting, 0 to follow up",
+      "PASS: 4 connections, 4 passed, 0 failed, 0 untested",
+    ])
+  })
+}
+
+test "faults are printed by pin, together if they can't be told apart" with scenarios {
+  with_tool(() => {
+    expect run_on(small_board, "bridge U1.A U1.B\nopen U1.B U1.C") == reported(1, [
+      "patterns  4 counting, 0 to follow up",
+      "bridge    U1.A U2.A on DATA0 with U1.B U2.B on DATA1",
+      "open      U1.B on DATA1",
+      "open      one or more of U2.C U1.C on CLOCK",
+      "FAIL: 4 connections, 1 passed, 3 failed, 0 untested",
+    ])
+
+    expect run_on(small_board, "bridge U1.D ground") == reported(1, [
+      "patterns  4 counting, 0 to follow up",
+      "bridge    ground with U1.D U2.D on READY",
+      "untested  U1.D on READY: hidden by the bridge to a rail",
+      "FAIL: 4 connections, 3 passed, 1 failed, 0 untested",
+    ])
+  })
+}
+
+test "a silent one-way net may be open or held high" with scenarios {
+  board = small_board.replace("U2.C U1.C", "U1.D U1.C").replace("U1.D U2.D", "U2.C U2.D")
+  with_tool(() => {
+    result = run_on(board, "bridge U1.C power")
+    expect result == run_on(board, "open U1.C") and result == run_on(board, "open U1.D")
+    expect result == reported(1, [
+      "patterns  4 counting, 0 to follow up",
+      "open      one or more of U1.D U1.C on CLOCK, or else CLOCK is bridged to power",
+      "FAIL: 4 connections, 3 passed, 1 failed, 0 untested",
+    ])
+  })
+}
+
+test "a board with an untestable connection doesn't pass" with scenarios {
+  with_tool(() => {
+    expect run_on("passive J1\n{small_board} J1.7", "open J1.7") == reported(3, [
+      "patterns  4 counting, 0 to follow up",
+      "untested  J1.7 on READY: no test register",
+      "INCOMPLETE: 4 connections, 3 passed, 0 failed, 1 untested",
+    ])
+  })
+}
+
+test "a bridge between spare pins fails the board" with scenarios {
+  with_tool(() => {
+    expect run_on(small_board.trim_suffix("net READY U1.D U2.D"), "bridge U1.D U2.D")
+      == reported(1, [
+        "patterns  6 counting, 1 to follow up",
+        "bridge    U1.D (spare) with U2.D (spare)",
+        "FAIL: 3 connections, 3 passed, 0 failed, 0 untested",
+      ])
+  })
+}
+
 fn stopped(line: Str) -> CommandResult {
   verdict = "STOPPED: the chips differ from the description, so no connection was tested"
   CommandResult { exit_code: 4, stdout: "chain     {line}\n{verdict}\n" }

@@ -1,6 +1,68 @@
 // Puts a test's results into words.
-import ./boards { Board }
+import ./boards { Board, NetId }
+import ./diagnosis { Diagnosis, Fault, Verdict }
 import ./identify { Answer, Mismatch }
+import ./tester { Results }
+
+pub fn results_text(board: Board, results: Results, found: Diagnosis) -> Text {
+  var text = "chain     {board.chips.size.with_noun("chip")}, as described\n"
+  text.add("patterns  {results.counting_patterns.with_commas()} counting, ")
+  text.add("{results.follow_ups.with_commas()} to follow up\n")
+
+  for nets in found.bridges {
+    text.add("bridge    {nets.map(net => net_text(board, net)).join(" with ")}\n")
+  }
+
+  for finding in found.findings {
+    for fault in finding.faults { text.add("{fault_text(board, finding.net, fault)}\n") }
+  }
+
+  for finding in found.findings {
+    name = board.nets[finding.net].name
+    for gap in finding.gaps {
+      text.add("untested  {gap.labels.join(" ")} on {name}: {gap.obstacle.reason}\n")
+    }
+  }
+
+  text + verdict_text(board, found)
+}
+
+// A rail's pins aren't listed, since it reaches all over the board.
+fn net_text(board: Board, id: NetId) -> Text {
+  net = board.nets[id]
+  if boards.is_rail(id) { return net.name }
+  if net.is_spare { return "{net.name} (spare)" }
+  "{(scanned_labels(board, id) + net.passive_pins).join(" ")} on {net.name}"
+}
+
+fn scanned_labels(board: Board, net: NetId) -> List<Text> {
+  board.nets[net].pins.map(pin => board.pins[pin].label)
+}
+
+fn fault_text(board: Board, net: NetId, fault: Fault) -> Text {
+  name = board.nets[net].name
+  match fault {
+    :open(pin) => "open      {board.pins[pin].label} on {name}"
+    :dead(may_be_power) => {
+      other_cause = if may_be_power { ", or else {name} is bridged to power" } else { "" }
+      "open      one or more of {scanned_labels(board, net).join(" ")} on {name}{other_cause}"
+    }
+    :erratic(pin) =>
+      "erratic   {board.pins[pin].label} on {name}: no lasting fault fits its readings"
+  }
+}
+
+table headline(verdict: Verdict) -> Str {
+  :passed   => "PASS"
+  :failed   => "FAIL"
+  :untested => "INCOMPLETE"
+}
+
+fn verdict_text(board: Board, found: Diagnosis) -> Text {
+  verdicts = found.findings.filter(it => board.nets[it.net].is_connection()).map(it => it.verdict)
+  counts = Verdict.all.map(kind => "{verdicts.count(it => it == kind).with_commas()} {kind.name}")
+  "{headline(found.verdict())}: {verdicts.size.with_noun("connection")}, {counts.join(", ")}\n"
+}
 
 pub fn mismatch_text(board: Board, mismatch: Mismatch) -> Text {
   lines: List<Text> = match mismatch {

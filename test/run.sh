@@ -22,5 +22,10 @@ net X U1.A U2.A
 net Y U1.B U2.B
 END
 
+expect 0 '' 'PASS: 2 connections, 2 passed'
+expect 1 'open U2.B' 'one or more of U1.B U2.B on Y'
 expect 2 'open U3.A' "unit:1: there's no pin U3.A"
 expect 4 'missing U2' 'U2: expected wren (0x000010a1), found no answer'
+
+echo 'power U1.C' >> board
+expect 3 '' 'INCOMPLETE: 3 connections, 2 passed, 0 failed, 1 untested'
