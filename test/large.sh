@@ -1,0 +1,36 @@
+#!/bin/sh
+# Runs $PROGRAM on a board of 50 chips and 50,000 pins. Net Nc_p joins pin p of chips c and c + 25.
+set -eu
+
+awk 'BEGIN {
+  print "part big 0xb16b00b5 8"
+  for (p = 0; p < 1000; p++) print "io", p
+  for (c = 0; c < 50; c++) print "chip U" c, "big"
+  for (c = 0; c < 25; c++) for (p = 0; p < 1000; p++) print "net N" c "_" p, "U" c "." p, "U" c + 25 "." p
+}' > board
+
+# Takes the exit code, and then each line that the report should have.
+expect() {
+  code=0
+  "$PROGRAM" board unit > out || code=$?
+  [ "$code" = "$1" ] || { echo "expected exit code $1, but got $code"; exit 1; }
+  shift
+  for line in "$@"; do
+    grep -qxF -- "$line" out || { echo "expected '$line' in:"; head out; exit 1; }
+  done
+}
+
+: > unit
+expect 0 'patterns  30 counting, 0 to follow up' \
+  'PASS: 25,000 connections, 25,000 passed, 0 failed, 0 untested'
+
+printf 'open U49.999\nbridge U3.7 U3.8\n' > unit
+expect 1 'patterns  30 counting, 2 to follow up' \
+  'bridge    U3.7 U28.7 on N3_7 with U3.8 U28.8 on N3_8' \
+  'open      one or more of U24.999 U49.999 on N24_999' \
+  'FAIL: 25,000 connections, 24,997 passed, 3 failed, 0 untested'
+
+# The most follow-up that a board can need is when no joint was soldered at all.
+awk 'BEGIN { for (c = 0; c < 50; c++) for (p = 0; p < 1000; p++) print "open U" c "." p }' > unit
+expect 1 'patterns  30 counting, 25,000 to follow up' \
+  'FAIL: 25,000 connections, 0 passed, 25,000 failed, 0 untested'
