@@ -14,6 +14,9 @@ pub fn low_mask(width: Width) -> u64 { u64.max_value() >> (word_size - width) }
 pub fn Bits.new() -> Bits { Bits {} }
 
 pub fn Bits.zeros(size: Size) -> Bits {
+  claim result.size == size
+  claim every at in 0..size { not result.get(at) }
+
   Bits { words: List.filled((size + 63) / 64, u64(0)), size }
 }
 
@@ -25,6 +28,8 @@ pub fn Bits.get(self, at: Int) -> Bool {
 
 pub fn Bits.set(edit self, at: Int) {
   require 0 <= at < @size
+  claim @size == old @size
+  claim every other in 0..@size { @get(other) == (other == at or (old self).get(other)) }
 
   @words[at / 64] |= u64(1) <<% (at % 64)
 }

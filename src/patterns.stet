@@ -8,9 +8,30 @@ import ./bits { Bits }
 import ./boards { Board, PinId, is_rail }
 import ./protocol { cells_per_pin, enable_cell, level_cell }
 
+// No driver is enabled on a rail, and no two on the same net.
+pub spec fn is_safe(board: Board, cells: Bits) -> Bool {
+  cells.size == 2 * board.pins.size and every a in 0..board.pins.size {
+    if cells.get(2 * a + 1) {
+      board.pins[a].net != boards.ground and board.pins[a].net != boards.power and every b in 0..a {
+        if cells.get(2 * b + 1) { board.pins[a].net != board.pins[b].net }
+      }
+    }
+  }
+}
+
+// These pins may all be driven at once.
+pub spec fn is_round(board: Board, pins: [PinId]) -> Bool {
+  (every pin in pins { pin < board.pins.size and not is_rail(board.pins[pin].net) })
+    and every a in pins {
+      every b in pins { a == b or board.pins[a].net != board.pins[b].net }
+    }
+}
+
 // Each round is a list of drivers. The first has one for every net that can be driven. An output
 // can't be tested by reading it, so a net that has several gives each a turn in a later round.
 pub fn rounds(board: Board) -> List<List<PinId>> {
+  claim every round in result { is_round(board, round) }
+
   var all_rounds = List<List<PinId>>(), waiting = drivers_to_try(board)
   while not waiting.is_empty() {
     (round, rest) = one_for_each_net(board, waiting)
@@ -41,8 +62,13 @@ fn drivers_to_try(board: Board) -> List<PinId> {
 
 // Returns the first of each net's pins, and then the others.
 fn one_for_each_net(board: Board, pins: [PinId]) -> (List<PinId>, List<PinId>) {
+  claim is_round(board, result.0)
+
   var chosen = List<PinId>(), rest = List<PinId>(), is_taken = List.filled(board.nets.size, false)
   for pin in pins {
+    invariant is_round(board, chosen)
+    invariant every other in chosen { is_taken.get(board.pins[other].net) == true }
+
     net = board.pins[pin].net
     if is_rail(net) { continue }
     if is_taken[net] {
@@ -82,14 +108,26 @@ pub fn Codes.sender_of(self, lows: Lows) -> Size? {
 }
 
 // Nothing is driven.
-pub fn idle(board: Board) -> Bits { Bits.zeros(board.pins.size * cells_per_pin) }
+pub fn idle(board: Board) -> Bits {
+  claim is_safe(board, result)
+
+  Bits.zeros(board.pins.size * cells_per_pin)
+}
 
 pub fn counting(board: Board, round: [PinId]) -> List<Bits> {
+  proved require is_round(board, round)
+  claim every cells in result { is_safe(board, cells) }
+
   codes = Codes.new(round.size)
   var sequence = List<Bits>()
   for number in 0..codes.pattern_count() {
     var cells = idle(board)
     for position, pin in round {
+      invariant cells.size == 2 * board.pins.size
+      invariant every other in 0..board.pins.size {
+        if cells.get(2 * other + 1) { round.has(other) }
+      }
+
       cells.set(enable_cell(pin))
       if (codes.sent_by(position) >> number) & 1 == 0 { cells.set(level_cell(pin)) }
     }
@@ -102,6 +140,9 @@ pub fn counting(board: Board, round: [PinId]) -> List<Bits> {
 
 // One pin pulls low, and nothing else is driven. Exactly the pins that touch it will follow.
 pub fn probe(board: Board, pin: PinId) -> Bits {
+  proved require pin < board.pins.size and not is_rail(board.pins[pin].net)
+  claim is_safe(board, result)
+
   var cells = idle(board)
   cells.set(enable_cell(pin))
   cells

@@ -4,12 +4,15 @@ import ./boards { Board }
 import ./evidence { Evidence }
 import ./identify
 import ./patterns
-import ./protocol
+import ./protocol { Wires }
 import ./scan
 
 pub data Results { evidence: Evidence, counting_patterns: Int, follow_ups: Int }
 
 pub fn run(board: Board) -> Results {
+  // Once the chips have their pins, `send` is the only way to change what they drive.
+  claim never uses Wires except [identify.check, scan.load, scan.reset, send]
+
   identify.check(board)
   take_control(board)
 
@@ -42,6 +45,8 @@ fn take_control(board: Board) {
 // Returns the reading for each pattern, and leaves nothing driven. Each reading is shifted out
 // while the next pattern goes in.
 fn apply(board: Board, sequence: [Bits]) -> List<Bits> {
+  proved require every cells in sequence { patterns.is_safe(board, cells) }
+
   var readings = List<Bits>()
   for index, cells in sequence {
     previous = send(board, cells)
@@ -53,7 +58,7 @@ fn apply(board: Board, sequence: [Bits]) -> List<Bits> {
 }
 
 fn send(board: Board, cells: Bits) -> Bits {
-  require cells.size == board.pins.size * protocol.cells_per_pin
+  proved require patterns.is_safe(board, cells)
 
   scan.data(cells)
 }
