@@ -19,7 +19,20 @@ pub type Mismatch =
 // This follows the IDs through the chain, to show where it ends. It's even, so it isn't an ID.
 const end_marker: u32 = 0x5a5a_5a5a
 
+// `codes` has the chips' IDs in order, and then the end of the chain.
+spec fn are_ids_of(chips: [Chip], codes: [u32]) -> Bool {
+  codes.size == chips.size + 1
+    and codes[chips.size] == end_marker
+    and every place, chip in chips { codes[place] == chip.part.id }
+}
+
 pub fn check(board: Board) {
+  claim if succeeds {
+    last read_ids returned codes and are_ids_of(board.chips, codes)
+  }
+
+  claim before scan.load(_, instruction) { instruction != :drive }
+
   scan.reset()
   differences = compare_ids(board.chips, read_ids(board.chips.size + 1))
   if not differences.is_empty() { fail Mismatch.wrong_ids(differences) }
@@ -39,9 +52,14 @@ fn read_ids(count: Size) -> List<u32> {
 
 fn compare_ids(chips: [Chip], codes: [u32]) -> List<Difference> {
   require codes.size == chips.size + 1
+  claim result.is_empty() == are_ids_of(chips, codes)
 
   var differences = List<Difference>()
   for place, code in codes {
+    invariant differences.is_empty() == every earlier in 0..place {
+      codes[earlier] == if earlier < chips.size { u32(chips[earlier].part.id) } else { end_marker }
+    }
+
     expected = if place < chips.size { u32(chips[place].part.id) } else { end_marker }
     if code == expected { continue }
     found = answer_in(code)

@@ -13,6 +13,12 @@ pub fn run(board: Board) -> Results {
   // Once the chips have their pins, `send` is the only way to change what they drive.
   claim never uses Wires except [identify.check, scan.load, scan.reset, send]
 
+  // Nothing is sent until the chips are known, and they only get their pins after a safe pattern.
+  claim before send(_, _) { identify.check returned _ }
+  claim before scan.load(_, instruction) {
+    instruction != :drive or (identify.check returned _ and send returned _)
+  }
+
   identify.check(board)
   take_control(board)
 
