@@ -29,7 +29,45 @@ pub data Diagnosis {
   findings: List<Finding>,  // one for each intended connection, and each spare pin with a fault
 }
 
+spec fn is_driver(board: Board, id: PinId) -> Bool {
+  id < board.pins.size and board.pins[id].kind != :input
+}
+
+spec fn is_reader(board: Board, id: PinId) -> Bool {
+  id < board.pins.size and board.pins[id].kind != :output
+}
+
+// Every joint of this net could make a difference to some reading.
+spec fn is_testable(board: Board, id: NetId) -> Bool {
+  net = board.nets.get(id) else return false
+  if not net.passive_pins.is_empty() or id == power { return false }
+  if id == ground {
+    return every pin in net.pins { is_reader(board, pin) }
+  }
+
+  net.pins.size >= 2
+    and (any pin in net.pins { is_driver(board, pin) })
+    and (any pin in net.pins { is_reader(board, pin) })
+}
+
+spec fn deserves_pass(board: Board, seen: [PinEvidence], id: NetId) -> Bool {
+  is_testable(board, id) and every pin in board.nets[id].pins {
+    pin < seen.size and seen[pin].conducts and not seen[pin].misread
+  }
+}
+
 pub fn diagnose(board: Board, seen: Evidence) -> Diagnosis {
+  claim every finding in result.findings {
+    if finding.verdict == :passed { deserves_pass(board, seen.pins, finding.net) }
+  }
+
+  // The board can't pass by leaving a connection out.
+  claim if result.verdict() == :passed {
+    every id, net in board.nets {
+      if net.is_connection() { deserves_pass(board, seen.pins, id) }
+    }
+  }
+
   groups = seen.groups()
   var members = Map<NetId, List<NetId>>()
   for net, group in groups {
@@ -59,37 +97,14 @@ fn examine(
   group: NetId,
   is_bridged: Bool,
 ) -> Finding {
+  claim result.net == id
+  claim (result.verdict == :passed) == (deserves_pass(board, seen, id) and not is_bridged)
+
   net = board.nets[id]
-  obstacle = obstacle_in(board, id)
   silent = net.pins.filter(pin => not seen[pin].conducts)
-  var faults = List<Fault>(), gaps = List<Gap>()
-
-  if boards.is_rail(group) {
-    var hidden = List<PinId>()
-    for pin in silent {
-      if would_show_rail(board, pin, group) { faults.push(:open(pin)) } else { hidden.push(pin) }
-    }
-
-    add_gap(
-      edit gaps,
-      board,
-      hidden,
-      if boards.is_rail(id) { obstacle else :masked } else { :masked },
-    )
-  } else if silent.size < net.pins.size {
-    // A driver and a reader both reach this net's copper, so any sound joint would have shown.
-    for pin in silent { faults.push(:open(pin)) }
-  } else if obstacle is some(reason) {
-    add_gap(edit gaps, board, silent, reason)
-  } else {
-    // Only a pin that can both drive and read would notice being held high.
-    faults.push(:dead(may_be_power: not silent.any(pin => board.pins[pin].kind == :two_way)))
-  }
-
+  var (faults, gaps) = explain_silence(board, id, group, silent)
   if faults.is_empty() and not is_bridged {
-    for pin in net.pins {
-      if seen[pin].misread { faults.push(:erratic(pin)) }
-    }
+    faults = net.pins.filter(pin => seen[pin].misread).map(pin => Fault.erratic(pin))
   }
 
   if not net.passive_pins.is_empty() {
@@ -98,13 +113,43 @@ fn examine(
 
   verdict: Verdict = if is_bridged or not faults.is_empty() {
     :failed
-  } else if obstacle is none and gaps.is_empty() {
+  } else if obstacle_in(board, id) is none and gaps.is_empty() {
     :passed
   } else {
     :untested
   }
 
   Finding { net: id, verdict, faults, gaps }
+}
+
+// Accounts for each of a net's pins that wasn't seen to conduct.
+fn explain_silence(
+  board: Board,
+  id: NetId,
+  group: NetId,
+  silent: [PinId],
+) -> (List<Fault>, List<Gap>) {
+  claim (result.0.is_empty() and result.1.is_empty()) == silent.is_empty()
+
+  if silent.is_empty() { return ([], []) }
+  obstacle = obstacle_in(board, id)
+  if boards.is_rail(group) {
+    var opens = List<Fault>(), hidden = List<PinId>()
+    for pin in silent {
+      if would_show_rail(board, pin, group) { opens.push(:open(pin)) } else { hidden.push(pin) }
+    }
+
+    if hidden.is_empty() { return (opens, []) }
+    reason: Obstacle = if boards.is_rail(id) and obstacle is some(own) { own } else { :masked }
+    return (opens, [gap_of(board, hidden, reason)])
+  }
+
+  // If any pin conducts, a driver and a reader both reach this copper, so a sound joint would show.
+  if silent.size < board.nets[id].pins.size { return (silent.map(pin => Fault.open(pin)), []) }
+  if obstacle is some(reason) { return ([], [gap_of(board, silent, reason)]) }
+
+  // Only a pin that can both drive and read would notice being held high.
+  ([:dead(may_be_power: not silent.any(pin => board.pins[pin].kind == :two_way))], [])
 }
 
 // What keeps the chain from testing this net, even on a flawless board.
@@ -128,8 +173,6 @@ fn would_show_rail(board: Board, id: PinId, rail: NetId) -> Bool {
   if rail == ground { pin.kind.can_read } else { pin.kind == :two_way and pin.net != power }
 }
 
-fn add_gap(edit gaps: List<Gap>, board: Board, pins: [PinId], obstacle: Obstacle) {
-  if not pins.is_empty() {
-    gaps.push(Gap { labels: pins.map(pin => board.pins[pin].label), obstacle })
-  }
+fn gap_of(board: Board, pins: [PinId], obstacle: Obstacle) -> Gap {
+  Gap { labels: pins.map(pin => board.pins[pin].label), obstacle }
 }
