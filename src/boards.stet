@@ -112,7 +112,7 @@ fn Draft.add_net(edit self, statement: Statement) {
   }
 
   // Otherwise a net whose name was left out would silently lose its first pin.
-  if @terminals.has(name) {
+  if @terminals.has(name) or @is_passive_pin(name) {
     fail statement.invalid("{name} is a pin, so it can't name a net")
   }
 
