@@ -1,5 +1,5 @@
 // These tests run the real main on a simulated machine.
-import server/scenarios { CommandResult, run_command, write_file }
+import server/scenarios { CommandResult, run_command, start_command, write_file }
 
 const small_board = """
   part wren 0x10a1 4
@@ -124,4 +124,36 @@ test "a mistake in the input is reported with its file and line" with scenarios 
     expect run_command("board").exit_code == 2
     expect run_command("--help").stdout.contains("usage")
   })
+}
+
+test "a report that can't be written is an error, and not a pass" with scenarios {
+  with_tool(() => {
+    write_file("board", small_board)
+    write_file("unit", "")
+    process = start_command("board unit")
+    process.close_output()
+    expect process.wait_for_exit(1m) == 5
+  })
+}
+
+// Changes one byte of a valid input, or cuts the input off there.
+fn damaged(text: Str, position: u16, new_byte: u8?) -> Text {
+  var bytes = copy text.bytes
+  index = Int(position) % bytes.size
+  if new_byte is some(byte) { bytes[index] = byte } else { bytes.truncate(index) }
+  bytes.utf8_lossy()
+}
+
+test "damaged input is refused or tested, and never panics" (
+  position: u16,
+  new_byte: u8?,
+  is_in_board: Bool,
+) {
+  faults = "part twin 0x10a1 4\nout A\nin B\nio C D\nfit U1 twin\nopen U2.A\nbridge U1.B power"
+  board_text = if is_in_board { damaged(small_board, position, new_byte) } else { small_board }
+  unit_text = if is_in_board { faults } else { damaged(faults, position, new_byte) }
+  board = boards.parse(board_text) catch _ { return }
+  unit = units.parse(board, unit_text) catch _ { return }
+  (text, exit) = test_unit(board, unit)
+  expect text.contains("\nPASS") == (exit == :passed)
 }
