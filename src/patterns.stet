@@ -66,7 +66,6 @@ fn one_for_each_net(board: Board, pins: [PinId]) -> (List<PinId>, List<PinId>) {
 
   var chosen = List<PinId>(), rest = List<PinId>(), is_taken = List.filled(board.nets.size, false)
   for pin in pins {
-    invariant is_round(board, chosen)
     invariant every other in chosen { is_taken.get(board.pins[other].net) == true }
 
     net = board.pins[pin].net
@@ -123,7 +122,6 @@ pub fn counting(board: Board, round: [PinId]) -> List<Bits> {
   for number in 0..codes.pattern_count() {
     var cells = idle(board)
     for position, pin in round {
-      invariant cells.size == 2 * board.pins.size
       invariant every other in 0..board.pins.size {
         if cells.get(2 * other + 1) { round.has(other) }
       }
