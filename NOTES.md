@@ -19,3 +19,15 @@
    called bridged.
 5. Faults that the readings can't tell apart are listed together.
 6. A board is quick to test: a good one takes a few dozen patterns, with 64 clocks to a word.
+
+## Other rules
+- A pin that the description doesn't connect is a spare. It's driven and read to find bridges to it,
+  and such a bridge fails the board. Its own joint isn't tested or reported.
+- A connection with any pin of a passive part never passes, though faults at its other pins are found.
+- A connection with several `out` pins takes another round of counting for each after the first.
+- A pin whose readings fit no lasting fault is reported as `erratic`, and fails its connection.
+- A chip is known by its ID and the lengths of its two registers. One that copies all three is taken
+  for the real part. Two parts on one board can't share an ID.
+- A missing chip hides those beyond it. A unit whose rails are bridged has no power, so its first
+  chip gives no answer.
+- A pin can be on only one connection, and a net can't be named like a pin or a rail.

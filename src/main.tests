@@ -157,3 +157,15 @@ test "damaged input is refused or tested, and never panics" (
   (text, exit) = test_unit(board, unit)
   expect text.contains("\nPASS") == (exit == :passed)
 }
+
+const example_board: [u8] = embed "../examples/logger.board"
+const example_unit: [u8] = embed "../examples/faulty.unit"
+const readme: [u8] = embed "../README.md"
+
+test "the README shows what its example prints" with scenarios {
+  with_tool(() => {
+    result = run_on(example_board.utf8_lossy(), example_unit.utf8_lossy())
+    shown = result.stdout.trim_end().replace("\n", "\n    ")
+    expect result.exit_code == 1 and readme.contains("prints\n\n    {shown}\n\n")
+  })
+}
