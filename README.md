@@ -60,9 +60,8 @@ reads it. The tester has to find its faults through the four wires.
 ## What's proved, and what's tested
 
 Proved, for any board and any readings:
-- No pattern that's sent enables two drivers on one connection, or a driver on a rail.
-- No pattern is sent, and the chips aren't given their pins, unless the IDs that were read match the
-  description in number and order.
+- No test pattern enables two drivers on one connection, or a driver on a rail.
+- No test pattern is sent unless the IDs that were read match the description in number and order.
 - A connection passes only if it can be tested, each of its joints is on record as conducting, and
   none of its pins as misreading. The board passes only if that's true of every connection. Making
   that record from the readings is only tested.
@@ -74,7 +73,8 @@ Only tested:
 - The diagnosis. On boards of five or six pins, it's run on every combination of opens and bridges,
   and has to say exactly what a plain model says could be known. On larger random boards, it's
   compared with the faults that were put in.
-- Reading the files, checking the registers' lengths, shifting the words, and printing the report.
+- Reading the files, shifting the words, and printing the report.
+- Checking the registers' lengths, and that no pin is driven while the chips are identified.
 - The simulator, against plain chips that shift a bit at a time.
 - Speed. A good board of 50,000 pins takes 30 counting patterns and about 20 ms. With every one of
   its joints open, it takes 25,000 more patterns and about 1.3 s.
