@@ -1,5 +1,8 @@
 // These tests run the real main on a simulated machine.
+import random
 import server/scenarios { CommandResult, run_command, start_command, write_file }
+import ./plain/program as plain
+import ./samples
 
 const small_board = """
   part wren 0x10a1 4
@@ -167,5 +170,37 @@ test "the README shows what its example prints" with scenarios {
     result = run_on(example_board.utf8_lossy(), example_unit.utf8_lossy())
     shown = result.stdout.trim_end().replace("\n", "\n    ")
     expect result.exit_code == 1 and readme.contains("prints\n\n    {shown}\n\n")
+  })
+}
+
+fn expect_same_as_plain(board: Str, unit: Str) {
+  (exit_code, text) = plain.run(board, unit)
+  expected = if exit_code == 2 { refused(text) } else { CommandResult { exit_code, stdout: text } }
+  expect run_on(board, unit) == expected
+}
+
+test "the example's reports are the plain version's" with scenarios {
+  with_tool(() => {
+    for unit in ["", example_unit.utf8_lossy(), "fit U2 pipit"] {
+      expect_same_as_plain(example_board.utf8_lossy(), unit)
+    }
+  })
+}
+
+test "random boards get the plain version's reports" (seed: u64) with scenarios {
+  var rng = random.new(seed)
+  sample = samples.sample(edit rng, [4, 32, 300][rng.below(3)])
+  with_tool(() => expect_same_as_plain(sample.board, sample.unit))
+}
+
+test "a mistake gets the plain version's complaint" (seed: u64) with scenarios {
+  var rng = random.new(seed)
+  sample = samples.sample(edit rng, 12)
+  with_tool(() => {
+    for _ in 0..4 {
+      expect_same_as_plain(samples.spoil(edit rng, sample.board), "")
+    }
+
+    expect_same_as_plain(sample.board, samples.spoil(edit rng, sample.unit))
   })
 }

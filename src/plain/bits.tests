@@ -1,0 +1,87 @@
+// A row of bits, packed 64 to a word. Bit 0 is the first to be shifted.
+
+pub const word_size = 64
+
+// How many of a word's bits are meant, counting from its lowest.
+pub type Width = Int where 1 <= it <= word_size
+
+// The last word's unused bits stay 0, so that `==` and `push` can work on whole words.
+pub type Bits { pub readonly words: List<u64> = [], pub readonly size: Size = 0 }
+  where words.size == (size + 63) / 64
+
+pub fn low_mask(width: Width) -> u64 { u64.max_value() >> (word_size - width) }
+
+pub fn Bits.new() -> Bits { Bits {} }
+
+pub fn Bits.zeros(size: Size) -> Bits {
+  Bits { words: List.filled((size + 63) / 64, u64(0)), size }
+}
+
+pub fn Bits.get(self, at: Int) -> Bool {
+  require 0 <= at < @size
+
+  (@words[at / 64] >> (at % 64)) & 1 == 1
+}
+
+pub fn Bits.set(edit self, at: Int) {
+  require 0 <= at < @size
+
+  @words[at / 64] |= u64(1) <<% (at % 64)
+}
+
+pub fn Bits.clear(edit self, at: Int) {
+  require 0 <= at < @size
+
+  @words[at / 64] &= ~(u64(1) <<% (at % 64))
+}
+
+// Returns `width` bits, starting with the one at `at`.
+pub fn Bits.field(self, at: Int, width: Width) -> u64 {
+  require 0 <= at <= @size - width
+
+  offset = at % 64
+  var value = @words[at / 64] >> offset
+  if offset + width > 64 { value |= @words[at / 64 + 1] <<% (64 - offset) }
+  value & low_mask(width)
+}
+
+// Adds the lowest `width` bits of `value` at the end.
+pub fn Bits.push(edit self, value: u64, width: Width) {
+  kept = value & low_mask(width)
+  offset = @size % 64
+  if offset == 0 {
+    @words.push(kept)
+  } else {
+    @words[@size / 64] |= kept <<% offset
+    if offset + width > 64 { @words.push(kept >> (64 - offset)) }
+  }
+
+  @size += width
+}
+
+// Adds `count` bits of `source` at the end, starting with the one at `from`.
+pub fn Bits.push_range(edit self, source: Bits, from: Int, count: Size) {
+  require 0 <= from <= source.size - count
+
+  for done in 0..count by word_size {
+    width = min(count - done, word_size)
+    @push(source.field(from + done, width), width)
+  }
+}
+
+pub fn Bits.append(edit self, source: Bits) { @push_range(source, 0, source.size) }
+
+pub fn Bits.slice(self, from: Int, count: Size) -> Bits {
+  var part = Bits {}
+  part.push_range(self, from, count)
+  part
+}
+
+// Visits the position of each bit that's set in `word`, from the lowest.
+pub fn each_one(word: u64, visit: fn(Int)) {
+  var left = word
+  while left != 0 {
+    visit(left.trailing_zeros())
+    left &= left - 1
+  }
+}

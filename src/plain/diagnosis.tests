@@ -1,0 +1,135 @@
+// Turns the evidence into faults by pin, and a verdict for each connection.
+import ./boards { Board, NetId, PinId, ground, power }
+import ./evidence { Evidence, PinEvidence }
+
+// A fault within one net.
+pub type Fault =
+  | open(PinId)
+  | dead(may_be_power: Bool)  // No signal crosses it, and any of its joints could be the cause.
+  | erratic(PinId)            // No set of lasting opens and bridges gives this pin's readings.
+
+// Why a joint couldn't be tested.
+pub table Obstacle | reason: Str {
+  passive          | "no test register"
+  alone            | "no other pin of the chain is connected"
+  no_driver        | "no pin can drive"
+  no_reader        | "no pin can read"
+  on_power         | "an open joint would read high too"
+  output_on_ground | "an output can't be driven against ground"
+  masked           | "hidden by the bridge to a rail"
+}
+
+pub data Gap { labels: List<Text>, obstacle: Obstacle }
+pub type Verdict = passed | failed | untested
+pub data Finding { net: NetId, verdict: Verdict, faults: List<Fault>, gaps: List<Gap> }
+
+pub data Diagnosis {
+  // Each is a set of nets that touch. The readings can't show which of their pins do.
+  bridges: List<List<NetId>>,
+  findings: List<Finding>,  // one for each intended connection, and each spare pin with a fault
+}
+
+pub fn diagnose(board: Board, seen: Evidence) -> Diagnosis {
+  groups = seen.groups()
+  var members = Map<NetId, List<NetId>>()
+  for net, group in groups {
+    if group != net { members.get_or_insert(group, [group]).push(net) }
+  }
+
+  var findings = List<Finding>()
+  for id, net in board.nets {
+    finding = examine(board, seen.pins, id, groups[id], members.has(groups[id]))
+    if net.is_connection() or not finding.faults.is_empty() { findings.push(finding) }
+  }
+
+  Diagnosis { bridges: members.values(), findings }
+}
+
+// The whole board's verdict.
+pub fn Diagnosis.verdict(self) -> Verdict {
+  if not @bridges.is_empty() or @findings.any(it => it.verdict == :failed) { return :failed }
+  if @findings.any(it => it.verdict == :untested) { :untested } else { :passed }
+}
+
+// `group` is the lowest net that this one touches.
+fn examine(
+  board: Board,
+  seen: [PinEvidence],
+  id: NetId,
+  group: NetId,
+  is_bridged: Bool,
+) -> Finding {
+  net = board.nets[id]
+  silent = net.pins.filter(pin => not seen[pin].conducts)
+  var (faults, gaps) = explain_silence(board, id, group, silent)
+  if faults.is_empty() and not is_bridged {
+    faults = net.pins.filter(pin => seen[pin].misread).map(pin => Fault.erratic(pin))
+  }
+
+  if not net.passive_pins.is_empty() {
+    gaps.push(Gap { labels: net.passive_pins, obstacle: :passive })
+  }
+
+  verdict: Verdict = if is_bridged or not faults.is_empty() {
+    :failed
+  } else if obstacle_in(board, id) is none and gaps.is_empty() {
+    :passed
+  } else {
+    :untested
+  }
+
+  Finding { net: id, verdict, faults, gaps }
+}
+
+// Accounts for each of a net's pins that wasn't seen to conduct.
+fn explain_silence(
+  board: Board,
+  id: NetId,
+  group: NetId,
+  silent: [PinId],
+) -> (List<Fault>, List<Gap>) {
+  if silent.is_empty() { return ([], []) }
+  obstacle = obstacle_in(board, id)
+  if boards.is_rail(group) {
+    var opens = List<Fault>(), hidden = List<PinId>()
+    for pin in silent {
+      if would_show_rail(board, pin, group) { opens.push(:open(pin)) } else { hidden.push(pin) }
+    }
+
+    if hidden.is_empty() { return (opens, []) }
+    reason: Obstacle = if boards.is_rail(id) and obstacle is some(own) { own } else { :masked }
+    return (opens, [gap_of(board, hidden, reason)])
+  }
+
+  // If any pin conducts, a driver and a reader both reach this copper, so a sound joint would show.
+  if silent.size < board.nets[id].pins.size { return (silent.map(pin => Fault.open(pin)), []) }
+  if obstacle is some(reason) { return ([], [gap_of(board, silent, reason)]) }
+
+  // Only a pin that can both drive and read would notice being held high.
+  ([:dead(may_be_power: not silent.any(pin => board.pins[pin].kind == :two_way))], [])
+}
+
+// What keeps the chain from testing this net, even on a flawless board.
+fn obstacle_in(board: Board, id: NetId) -> Obstacle? {
+  pins = board.nets[id].pins
+  if id == power { return :on_power }
+  if id == ground {
+    return if pins.all(pin => board.pins[pin].kind.can_read) { none } else { :output_on_ground }
+  }
+
+  if pins.size < 2 { return :alone }
+  if not pins.any(pin => board.pins[pin].kind.can_drive) { return :no_driver }
+  if not pins.any(pin => board.pins[pin].kind.can_read) { return :no_reader }
+  none
+}
+
+// Whether a sound joint on copper that touches this rail would have been noticed. Any reader sees
+// ground. Power looks like silence, except to a pin that tried to pull it low.
+fn would_show_rail(board: Board, id: PinId, rail: NetId) -> Bool {
+  pin = board.pins[id]
+  if rail == ground { pin.kind.can_read } else { pin.kind == :two_way and pin.net != power }
+}
+
+fn gap_of(board: Board, pins: [PinId], obstacle: Obstacle) -> Gap {
+  Gap { labels: pins.map(pin => board.pins[pin].label), obstacle }
+}

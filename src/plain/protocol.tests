@@ -1,0 +1,41 @@
+// What every chip's data sheet says about its test port. The tester and the simulator share this.
+import ./bits { Width }
+import ./parts { InstructionSize }
+
+// The four test wires, as an adapter offers them. Each call gives TCK up to 64 cycles. In cycle n,
+// TMS and TDI carry bit n of their words, and TDO is sampled into bit n of the result.
+pub port Wires {
+  clock(tms: u64, tdi: u64, cycles: Width) -> u64
+}
+
+pub type Instruction =
+  | drive     // selects the pin register, which takes control of the pins (JTAG's EXTEST)
+  | preload   // selects the pin register, and leaves the pins alone
+  | identify  // selects the ID code, and is in force after a reset
+  | bypass    // selects a register of one bit
+
+pub fn Instruction.opcode(self, size: InstructionSize) -> u64 {
+  match self {
+    :drive => 0
+    :preload => 1
+    :identify => 2
+    :bypass => bits.low_mask(size)
+  }
+}
+
+// The pin register has two cells for each pin.
+// - The level cell holds the level to drive. It captures the pin's level, or 0 if it can't read.
+// - The enable cell turns the pin's driver on. It captures 1 for a chip's first pin and 0 for the
+//   rest, which shows where each chip starts. An instruction register captures 1, 0, 0... likewise.
+pub const cells_per_pin = 2
+
+pub fn level_cell(pin: Int) -> Int { cells_per_pin * pin }
+pub fn enable_cell(pin: Int) -> Int { cells_per_pin * pin + 1 }
+
+// The level cells in one word of the register.
+pub const level_cells: u64 = 0x5555_5555_5555_5555
+
+// Visits the pin of each cell that's set in the register's word number `index`.
+pub fn each_pin_in(index: Int, cells: u64, visit: fn(Int)) {
+  bits.each_one(cells, at => visit((index * bits.word_size + at) / cells_per_pin))
+}

@@ -1,0 +1,104 @@
+// Puts a test's results into words.
+import ./boards { Board, NetId }
+import ./diagnosis { Diagnosis, Fault, Verdict }
+import ./identify { Answer, Mismatch }
+import ./tester { Results }
+
+pub fn results_text(board: Board, results: Results, found: Diagnosis) -> Text {
+  var text = "chain     {board.chips.size.with_noun("chip")}, as described\n"
+  text.add("patterns  {results.counting_patterns.with_commas()} counting, ")
+  text.add("{results.follow_ups.with_commas()} to follow up\n")
+
+  for nets in found.bridges {
+    text.add("bridge    {nets.map(net => net_text(board, net)).join(" with ")}\n")
+  }
+
+  for finding in found.findings {
+    for fault in finding.faults { text.add("{fault_text(board, finding.net, fault)}\n") }
+  }
+
+  for finding in found.findings {
+    name = board.nets[finding.net].name
+    for gap in finding.gaps {
+      text.add("untested  {gap.labels.join(" ")} on {name}: {gap.obstacle.reason}\n")
+    }
+  }
+
+  text + verdict_text(board, found)
+}
+
+// A rail's pins aren't listed, since it reaches all over the board.
+fn net_text(board: Board, id: NetId) -> Text {
+  net = board.nets[id]
+  if boards.is_rail(id) { return net.name }
+  if net.is_spare { return "{net.name} (spare)" }
+  "{(scanned_labels(board, id) + net.passive_pins).join(" ")} on {net.name}"
+}
+
+fn scanned_labels(board: Board, net: NetId) -> List<Text> {
+  board.nets[net].pins.map(pin => board.pins[pin].label)
+}
+
+fn fault_text(board: Board, net: NetId, fault: Fault) -> Text {
+  name = board.nets[net].name
+  match fault {
+    :open(pin) => "open      {board.pins[pin].label} on {name}"
+    :dead(may_be_power) => {
+      other_cause = if may_be_power { ", or else {name} is bridged to power" } else { "" }
+      "open      one or more of {scanned_labels(board, net).join(" ")} on {name}{other_cause}"
+    }
+    :erratic(pin) =>
+      "erratic   {board.pins[pin].label} on {name}: no lasting fault fits its readings"
+  }
+}
+
+table headline(verdict: Verdict) -> Str {
+  :passed   => "PASS"
+  :failed   => "FAIL"
+  :untested => "INCOMPLETE"
+}
+
+fn verdict_text(board: Board, found: Diagnosis) -> Text {
+  verdicts = found.findings.filter(it => board.nets[it.net].is_connection()).map(it => it.verdict)
+  counts = Verdict.all.map(kind => "{verdicts.count(it => it == kind).with_commas()} {kind.name}")
+  "{headline(found.verdict())}: {verdicts.size.with_noun("connection")}, {counts.join(", ")}\n"
+}
+
+pub fn mismatch_text(board: Board, mismatch: Mismatch) -> Text {
+  lines: List<Text> = match mismatch {
+    :wrong_ids(differences) => differences.map(it => difference_text(board, it.place, it.found))
+    :wrong_instruction_size(place) => {
+      chip = board.chips[place]
+      ["{chip.name}: its instruction register doesn't have {chip.part.instruction_size} bits"]
+    }
+    :wrong_pin_count(place) => {
+      chip = board.chips[place]
+      pins = chip.part.pins.size.with_noun("pin")
+      ["{chip.name}: its pin register doesn't have {pins}"]
+    }
+  }
+
+  var text = ""
+  for line in lines { text.add("chain     {line}\n") }
+  text + "STOPPED: the chips differ from the description, so no connection was tested\n"
+}
+
+fn difference_text(board: Board, place: Size, found: Answer) -> Text {
+  found_text = answer_text(board, found)
+  if board.chips.get(place) is some(chip) {
+    "{chip.name}: expected {answer_text(board, :chip(chip.part.id))}, found {found_text}"
+  } else {
+    "after {board.chips[place - 1].name}: expected {answer_text(board, :end)}, found {found_text}"
+  }
+}
+
+fn answer_text(board: Board, answer: Answer) -> Text {
+  match answer {
+    :chip(id) => {
+      name = board.chips.first_where(chip => chip.part.id == id)?.part.name else "another part"
+      "{name} (0x{id.hex(8)})"
+    }
+    :end => "the end of the chain"
+    :silence => "no answer"
+  }
+}

@@ -1,0 +1,28 @@
+// The syntax that both input files share: one statement on each line, made of words.
+
+pub data Statement { line: Int, keyword: Str, operands: List<Str> }
+pub data Invalid { line: Int, message: Text }
+
+pub fn Statement.invalid(self, message: Str) -> Invalid { Invalid { line: @line, message } }
+
+// A comment starts at a word that begins with #, so that RESET# can still be a name.
+pub fn each_statement(text: Str, handle: fn(Statement) fails Invalid) {
+  for index, content in text.trim_prefix("\u{feff}").lines() {
+    line = index + 1
+    var words = List<Str>()
+    for word in content.words() {
+      if word.starts_with("#") { break }
+
+      // Names are printed in the report as they are.
+      if word.chars.any(c => c.is_unsafe_to_print()) {
+        fail Invalid { line, message: "a word has a control character" }
+      }
+
+      words.push(word)
+    }
+
+    if words.is_empty() { continue }
+    operands = words.split_off(1)
+    handle(Statement { line, keyword: words[0], operands })
+  }
+}
