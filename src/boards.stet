@@ -12,7 +12,7 @@ pub const power = 1
 
 pub fn is_rail(net: NetId) -> Bool { net == ground or net == power }
 
-pub data Chip { name: Text, part: Part }
+pub data Chip { name: Text, part: Frozen<Part> }
 pub data Pin { label: Text, kind: PinKind, net: NetId }
 
 pub data Net {
@@ -96,8 +96,9 @@ fn Draft.add_chip(edit self, statement: Statement) {
   }
 
   @add_name(name, false, statement)
-  for pin_name, kind in part.pins {
-    label = "{name}.{pin_name}"
+  for index in 0..part.pins.size() {
+    label = "{name}.{part.pins.list.text(index)}"
+    kind = parts.kind_at(part.kinds, index)
     @terminals[label] = :scanned(@pins.size)
     @pins.push(LoosePin { label, kind })
   }

@@ -93,7 +93,7 @@ fn check_pin_counts(board: Board) {
   var input = Bits.zeros((board.pins.size + 1) * protocol.cells_per_pin)
   input.set(protocol.enable_cell(0))
   output = scan.data(input)
-  counts = board.chips.map(chip => Int(chip.part.pins.size))
+  counts = board.chips.map(chip => Int(chip.part.pins.size()))
   if first_wrong_size(counts, pin => output.get(protocol.enable_cell(pin))) is some(place) {
     fail Mismatch.wrong_pin_count(place)
   }

@@ -1,4 +1,6 @@
 // The kinds of chip, as the `part`, `io`, `in` and `out` statements describe them.
+import ./bits { Bits }
+import ./names { NameTable }
 import ./statements { Statement }
 
 pub table PinKind | keyword: Str | can_drive: Bool | can_read: Bool {
@@ -17,15 +19,26 @@ pub type IdCode = u32 where it % 2 == 1 and it != 0xffff_ffff
 // It takes two bits to number the four instructions.
 pub type InstructionSize = Int where 2 <= it <= max_instruction_size
 
+// `kinds` has two bits for each pin, which say whether it can read and whether it can drive. They
+// line up with the pin's level and enable cells, so a word of them masks a word of the register.
 pub data Part {
   name: Text,
   id: IdCode,
   instruction_size: InstructionSize,
-  pins: Map<Text, PinKind> = Map(),  // in the register's order, starting nearest TDO
+  pins: NameTable = NameTable.new(),  // in the register's order, starting nearest TDO
+  kinds: Bits = Bits.new(),
 }
 
-// `unfinished` is the part that a list of pins would be added to.
-pub type Catalog { by_name: Map<Text, Part> = Map(), unfinished: Text? = none }
+pub inline fn kind_at(kinds: Bits, pin: Int) -> PinKind {
+  if not kinds.get(2 * pin) { :output } else if kinds.get(2 * pin + 1) { :two_way } else { :input }
+}
+
+// If `is_unfinished`, a list of pins would be added to the last part.
+pub type Catalog {
+  parts: List<Frozen<Part>> = [],
+  names: NameTable = NameTable.new(),
+  is_unfinished: Bool = false,
+}
 
 pub fn Catalog.new() -> Catalog { Catalog {} }
 
@@ -37,7 +50,7 @@ pub fn Catalog.read(edit self, statement: Statement) -> Bool {
   } else if PinKind.all.first_where(kind => kind.keyword == statement.keyword) is some(kind) {
     @add_pins(statement, kind)
   } else {
-    @unfinished = none
+    @is_unfinished = false
     return false
   }
 
@@ -48,15 +61,15 @@ fn Catalog.add_part(edit self, statement: Statement) {
   [name, id_text, size_text] =
     statement.operands else fail statement.invalid("expected: part NAME ID INSTRUCTION_BITS")
 
-  if @by_name.has(name) { fail statement.invalid("there's already a part {name}") }
+  if not @names.add(name) { fail statement.invalid("there's already a part {name}") }
   id = parse_id(id_text)
     else fail statement.invalid("an ID is an odd hex number from 0x1 to 0xfffffffd")
 
   instruction_size = parse_instruction_size(size_text)
     else fail statement.invalid("an instruction has 2 to {max_instruction_size} bits")
 
-  @by_name[name] = Part { name, id, instruction_size }
-  @unfinished = name
+  @parts.push(Frozen.of(Part { name, id, instruction_size }))
+  @is_unfinished = true
 }
 
 fn parse_id(text: Str) -> IdCode? {
@@ -69,17 +82,21 @@ fn parse_instruction_size(text: Str) -> InstructionSize? {
 }
 
 fn Catalog.add_pins(edit self, statement: Statement, kind: PinKind) {
-  name = @unfinished else fail statement.invalid("pins have to follow their part")
-  edit part = @by_name.get(name) else panic("the unfinished part is in the catalog")
-  for pin in statement.operands {
-    if part.pins.has(pin) { fail statement.invalid("{name} already has a pin {pin}") }
-    part.pins[pin] = kind
-  }
+  if not @is_unfinished { fail statement.invalid("pins have to follow their part") }
+  @parts[@parts.size - 1].edit_value(part => {
+    for pin in statement.operands {
+      if not part.pins.add(pin) {
+        fail statement.invalid("{part.name} already has a pin {pin}")
+      }
+
+      part.kinds.push(u64(Int(kind.can_read) + 2 * Int(kind.can_drive)), 2)
+    }
+  })
 }
 
 // Finds the part that a statement names.
-pub fn Catalog.find(self, name: Str, statement: Statement) -> Part {
-  part = @by_name.get(name) else fail statement.invalid("there's no part {name}")
-  if part.pins.is_empty() { fail statement.invalid("the part {name} has no pins") }
+pub fn Catalog.find(self, name: Str, statement: Statement) -> Frozen<Part> {
+  part = @parts[@names.find(name) else fail statement.invalid("there's no part {name}")]
+  if part.pins.size() == 0 { fail statement.invalid("the part {name} has no pins") }
   part
 }

@@ -8,10 +8,11 @@ fn catalog_of(text: Str) -> Catalog {
 
 test "a part keeps its pins in order" {
   catalog = catalog_of("\u{feff}part wren 0x1A1 4 # small\r\n\n  out INT#\n  io B A\n  in CLK")
-  wren = catalog.by_name.get("wren") else panic("no wren")
-  expect wren.id == 0x1a1 and wren.instruction_size == 4
-  expect wren.pins.keys() == ["INT#", "B", "A", "CLK"]
-  expect wren.pins.values() == [:output, :two_way, :two_way, :input]
+  wren = catalog.parts[0]
+  expect wren.name == "wren" and wren.id == 0x1a1 and wren.instruction_size == 4
+  expect List.filled_by(wren.pins.size(), pin => wren.pins.list.text(pin))
+    == ["INT#", "B", "A", "CLK"]
+  expect List.filled_by(4, pin => kind_at(wren.kinds, pin)) == [:output, :two_way, :two_way, :input]
 }
 
 fn refusal(text: Str) -> Text {

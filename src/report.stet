@@ -73,7 +73,7 @@ pub fn mismatch_text(board: Board, mismatch: Mismatch) -> Text {
     }
     :wrong_pin_count(place) => {
       chip = board.chips[place]
-      pins = chip.part.pins.size.with_noun("pin")
+      pins = chip.part.pins.size().with_noun("pin")
       ["{chip.name}: its pin register doesn't have {pins}"]
     }
   }

@@ -1,28 +1,59 @@
 // The syntax that both input files share: one statement on each line, made of words.
 
-pub data Statement { line: Int, keyword: Str, operands: List<Str> }
+pub data Statement { line: Int, keyword: Str, operands: [Str] }
 pub data Invalid { line: Int, message: Text }
 
 pub fn Statement.invalid(self, message: Str) -> Invalid { Invalid { line: @line, message } }
 
-// A comment starts at a word that begins with #, so that RESET# can still be a name.
+const blanks = ascii_set(" \t\r\u{c}")
+const visible = ascii_set_where(c => c is '!'..='~')
+const separators = ascii_set(" \t\r\u{c}\n")
+
+// A file may start with a byte order mark, and one that was converted twice may have two.
+pub fn without_marks(text: Str) -> Str { text.trim_prefix("\u{feff}").trim_prefix("\u{feff}") }
+
 pub fn each_statement(text: Str, handle: fn(Statement) fails Invalid) {
-  for index, content in text.trim_prefix("\u{feff}").lines() {
-    line = index + 1
-    var words = List<Str>()
-    for word in content.words() {
-      if word.starts_with("#") { break }
+  lines = without_marks(text)
+  var words = List<Str>(), at: Size = 0, line = 0
+  while at < lines.size {
+    line += 1
+    at = read_line(lines, at, line, edit words, handle)
+  }
+}
+
+// Passes on the statement of the line that starts at `start`, if it has one, and returns where the
+// next line starts. `words` is scratch space.
+//
+// A comment starts at a word that begins with #, so that RESET# can still be a name.
+pub inline fn read_line(
+  text: Str,
+  start: Size,
+  line: Int,
+  edit words: List<Str>,
+  handle: fn(Statement) fails Invalid,
+) -> Size {
+  from text
+
+  words.clear()
+  var at = text.bytes.skip(start, blanks)
+  while at < text.size and text[at] is not '\n' | '#' {
+    var end = text.bytes.skip(at, visible)
+    if end < text.size and not separators.has(text[end]) {
+      end += text.bytes[end..].find_in_or_end(separators)
 
       // Names are printed in the report as they are.
-      if word.chars.any(c => c.is_unsafe_to_print()) {
+      if text[at..end].chars.any(c => c.is_unsafe_to_print()) {
         fail Invalid { line, message: "a word has a control character" }
       }
-
-      words.push(word)
     }
 
-    if words.is_empty() { continue }
-    operands = words.split_off(1)
-    handle(Statement { line, keyword: words[0], operands })
+    words.push(text[at..end])
+    at = text.bytes.skip(end, blanks)
   }
+
+  if not words.is_empty() {
+    handle(Statement { line, keyword: words[0], operands: words[1..] })
+  }
+
+  min(at + text.bytes[at..].find_or_end('\n') + 1, text.size)
 }

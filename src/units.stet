@@ -4,7 +4,7 @@ import ./parts { Catalog, Part }
 import ./statements { Statement, each_statement }
 
 pub data Unit {
-  fitted: List<Part?>,  // for each place in the chain, starting nearest TDO
+  fitted: List<Frozen<Part>?>,  // for each place in the chain, starting nearest TDO
   opens: List<PinId> = [],
   bridges: List<(NetId, NetId)> = [],
 }

@@ -37,11 +37,11 @@ pub fn Chain.new(board: Board, unit: Unit) -> Chain {
       id: part.id,
       instruction_size: part.instruction_size,
       first_cell: latched.size,
-      cell_count: part.pins.size * protocol.cells_per_pin,
+      cell_count: part.pins.size() * protocol.cells_per_pin,
     })
 
     // The latches power up in the worst state, with every driver enabled.
-    for _ in 0..part.pins.size { latched.push(0b11, protocol.cells_per_pin) }
+    for _ in 0..part.pins.size() { latched.push(0b11, protocol.cells_per_pin) }
   }
 
   wiring = Circuit.new(board, unit)

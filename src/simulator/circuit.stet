@@ -35,8 +35,9 @@ pub fn Circuit.new(board: Board, unit: Unit) -> Circuit {
   var first_pad = 0
   for place, fitted in unit.fitted {
     part = fitted else break
-    pad_count = board.chips.get(place)?.part.pins.size else 0
-    for index, kind in part.pins.values() {
+    pad_count = board.chips.get(place)?.part.pins.size() else 0
+    for index in 0..part.pins.size() {
+      kind = parts.kind_at(part.kinds, index)
       pad = first_pad + index
       net: NetId? = if index < pad_count { board.pins[pad].net } else { none }
       node = if net is some(id) and not is_open[pad] { copper.find(id) } else { circuit.add_node() }

@@ -1,0 +1,117 @@
+// Lists and hash tables of names, which take eight bytes for each short name.
+//
+// A name is a word of an input file, so it's never empty and has no spaces or control characters.
+
+pub const max_short_size = 8
+
+// A short name's key is its bytes, from the lowest. A long one's has 0 in the lowest byte, and
+// above that where the name starts in `long`. A space follows each name there.
+pub type NameList { keys: List<u64> = [], long: List<u8> = [] }
+
+pub fn NameList.new() -> NameList { NameList {} }
+
+pub fn NameList.size(self) -> Size { @keys.size }
+
+inline fn is_long(key: u64) -> Bool { key & 0xff == 0 }
+
+pub fn NameList.push(edit self, name: [u8]) {
+  if name.size <= max_short_size {
+    @keys.push(name.load_le64_padded())
+  } else {
+    @keys.push(u64(@long.size) << 8)
+    @long.extend(name)
+    @long.push(' ')
+  }
+}
+
+fn NameList.long_name(self, key: u64) -> [u8] {
+  rest = @long[Int(key >> 8)..]
+  rest[..rest.find_or_end(' ')]
+}
+
+pub fn NameList.write(self, index: Int, edit out: List<u8>) {
+  key = @keys[index]
+  if is_long(key) {
+    out.extend(@long_name(key))
+  } else {
+    end = out.size + (key.bit_width() + 7) / 8
+    out.put_le64(key)
+    out.truncate(end)
+  }
+}
+
+pub fn NameList.text(self, index: Int) -> Text {
+  var bytes = List<u8>()
+  @write(index, edit bytes)
+  bytes.into_text() else panic("a name comes from a text")
+}
+
+inline fn mix(word: u64) -> u64 {
+  factor: u64 = 0x9e37_79b9_7f4a_7c15
+  word.mul_high(factor) ^ (word *% factor)
+}
+
+fn long_hash(name: [u8]) -> u64 {
+  require name.size > max_short_size
+
+  var hash = u64(name.size)
+  for at in 0..name.size - 8 by 8 { hash = mix(hash ^ name.load_le64(at)) }
+  mix(hash ^ name.load_le64(name.size - 8))
+}
+
+inline fn NameList.hash(self, key: u64) -> u64 {
+  if is_long(key) { long_hash(@long_name(key)) } else { mix(key) }
+}
+
+// Each slot has 0, or one more than a name's index. Their number is a power of two, and at most a
+// quarter are used, so that most searches end at the first.
+pub type NameTable { pub readonly list: NameList = NameList {}, slots: List<u32> = [0, 0, 0, 0] }
+
+pub fn NameTable.new() -> NameTable { NameTable {} }
+
+pub fn NameTable.size(self) -> Size { @list.keys.size }
+
+inline fn NameTable.first_slot(self, hash: u64) -> Int { Int(hash.mul_high(u64(@slots.size))) }
+
+inline fn NameTable.search(self, hash: u64, is_match: fn(u64) -> Bool) -> Size? {
+  var at = @first_slot(hash)
+  while @slots[at] != 0 {
+    index = Int(@slots[at]) - 1
+    if is_match(@list.keys[index]) { return index }
+    at = (at + 1) & (@slots.size - 1)
+  }
+
+  none
+}
+
+// `key` has the bytes of a short name.
+pub inline fn NameTable.find_short(self, key: u64) -> Size? { @search(mix(key), it => it == key) }
+
+// Names are numbered in the order that they were added.
+pub fn NameTable.find(self, name: [u8]) -> Size? {
+  if name.is_empty() { return none }
+  if name.size <= max_short_size { return @find_short(name.load_le64_padded()) }
+  @search(long_hash(name), key => is_long(key) and @list.long_name(key) == name)
+}
+
+pub fn NameTable.has(self, name: [u8]) -> Bool { @find(name) is not none }
+
+// Returns false if the name is there already.
+pub fn NameTable.add(edit self, name: [u8]) -> Bool {
+  if @has(name) { return false }
+  @list.push(name)
+  if 4 * @size() <= @slots.size {
+    @give_slot(@size() - 1)
+  } else {
+    @slots = List.filled(2 * @slots.size, u32(0))
+    for index in 0..@size() { @give_slot(index) }
+  }
+
+  true
+}
+
+inline fn NameTable.give_slot(edit self, index: Size) {
+  var at = @first_slot(@list.hash(@list.keys[index]))
+  while @slots[at] != 0 { at = (at + 1) & (@slots.size - 1) }
+  @slots[at] = u32(index + 1)
+}

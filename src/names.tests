@@ -1,0 +1,21 @@
+// These differ only near their ends, and are on both sides of the size that fits in a key.
+fn name_for(n: u8) -> Text { "abcdefghijklmnopqrstuvw"[..n % 24] + "{n / 24}" }
+
+test "a table agrees with a plain list" (numbers: List<u8>) {
+  var table_of_names = NameTable.new(), plain = List<Text>()
+  for n in numbers {
+    expect table_of_names.add(name_for(n)) == not plain.has(name_for(n))
+    plain.push_unique(name_for(n))
+  }
+
+  expect List.filled_by(table_of_names.size(), index => table_of_names.list.text(index)) == plain
+  for n in 0..256 {
+    expect table_of_names.find(name_for(u8(n))) == plain.find(name_for(u8(n)))
+  }
+}
+
+test "no name is empty" {
+  var names = NameTable.new()
+  _ = names.add("a_name_that_is_long")
+  expect not names.has("")
+}
