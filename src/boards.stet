@@ -1,173 +1,95 @@
-// A board's intended connections, or nets, and the reader of its description.
-import ./parts { Catalog, Part, PinKind }
+// A board's chips and intended connections, or nets, with the names that its description gives.
+part reading
+
+import ./names { NameList, NameTable }
+import ./parts { Catalog, Part }
 import ./statements { Statement, each_statement }
+import ./nets { NetId, PinId, Wiring, ground, is_rail, power }
 
-// Pins are numbered along the whole chain, starting nearest TDO.
-pub type PinId = Size
-pub type NetId = Size
+pub data Chip { name: Text, part: Frozen<Part>, first_pin: PinId }
 
-// Every board's first two nets are its rails.
-pub const ground = 0
-pub const power = 1
-
-pub fn is_rail(net: NetId) -> Bool { net == ground or net == power }
-
-pub data Chip { name: Text, part: Frozen<Part> }
-pub data Pin { label: Text, kind: PinKind, net: NetId }
-
-pub data Net {
-  name: Text,
-  pins: List<PinId> = [],
-  passive_pins: List<Text> = [],  // the pins of parts that have no test register
-  is_spare: Bool = false,
-}
-
-// Neither a spare pin nor an unused rail is an intended connection.
-pub fn Net.is_connection(self) -> Bool {
-  not @is_spare and not (@pins.is_empty() and @passive_pins.is_empty())
-}
+// A pin of a part that has no test register. `label` is its index in the board's `passive_labels`.
+pub data PassivePin { net: NetId, label: Size }
 
 // What a label such as U1.A4 names.
 pub type Terminal = scanned(PinId) | passive(NetId)
 
-pub data Board {
-  catalog: Catalog,
-  chips: List<Chip>,  // starting nearest TDO
-  pins: List<Pin>,
-  nets: List<Net>,
-  terminals: Map<Text, Terminal>,
+// The nets that have no names come last. Each is one spare pin's.
+pub type Board {
+  pub readonly catalog: Catalog = Catalog.new(),
+  pub readonly chips: List<Chip> = [],  // starting nearest TDO
+  pub readonly wiring: Frozen<Wiring> = Frozen.of(Wiring {}),
+  pub readonly passive_pins: List<PassivePin> = [],  // in the order of their nets
+  chip_names: NameTable = NameTable.new(),
+  net_names: NameList = NameList.new(),
+  passive_labels: NameTable = NameTable.new(),
+  passive_nets: List<NetId> = [],  // for each of those labels
+}
+
+pub fn Board.first_spare(self) -> NetId { @net_names.size() }
+pub fn Board.is_spare(self, net: NetId) -> Bool { net >= @first_spare() }
+
+// Neither a spare pin nor an unused rail is an intended connection.
+pub fn Board.is_connection(self, net: NetId) -> Bool {
+  if not is_rail(net) { return not @is_spare(net) }
+  not (@wiring.pins_on(net).is_empty() and @passive_pins_on(net).is_empty())
+}
+
+pub fn Board.passive_pins_on(self, net: NetId) -> [PassivePin] {
+  rest = @passive_pins[@passive_pins.partition_point(pin => pin.net < net)..]
+  rest[..rest.find_where(pin => pin.net != net) else rest.size]
+}
+
+pub fn Board.find_chip(self, name: Str) -> Size? { @chip_names.find(name) }
+
+fn Board.find_pin(self, label: [u8]) -> PinId? {
+  (owner, name) = label.cut('.')
+  chip = @chips[try @chip_names.find(owner)]
+  chip.first_pin + try chip.part.pins.find(try name)
+}
+
+pub fn Board.find_terminal(self, label: Str) -> Terminal? {
+  if @find_pin(label) is some(pin) { return :scanned(pin) }
+  :passive(@passive_nets[try @passive_labels.find(label)])
 }
 
 pub fn Board.net_of(self, terminal: Terminal) -> NetId {
   match terminal {
-    :scanned(pin) => @pins[pin].net
+    :scanned(pin) => @wiring.net_of(pin)
     :passive(net) => net
   }
 }
 
-type LoosePin { label: Text, kind: PinKind, net: NetId? = none }
-
-type Draft {
-  catalog: Catalog = Catalog.new(),
-  chips: List<Chip> = [],
-  pins: List<LoosePin> = [],
-  nets: List<Net> = [Net { name: "ground" }, Net { name: "power" }],
-  terminals: Map<Text, Terminal> = Map(),
-  is_passive: Map<Text, Bool> = Map(),  // by the name of each chip and passive part
-  net_names: Set<Text> = Set(),
-  part_with_id: Map<u32, Text> = Map(),
+pub fn Board.write_label(self, pin: PinId, edit out: List<u8>) {
+  place = @chips.partition_point(chip => chip.first_pin <= pin) - 1
+  @chip_names.list.write(place, edit out)
+  out.push('.')
+  @chips[place].part.pins.list.write(pin - @chips[place].first_pin, edit out)
 }
 
-pub data NoChips {}
-
-pub fn parse(text: Str) -> Board {
-  var draft = Draft {}
-  each_statement(text, statement => draft.read(statement))
-  if draft.chips.is_empty() { fail NoChips {} }
-  finish(draft)
+pub fn Board.write_passive_label(self, pin: PassivePin, edit out: List<u8>) {
+  @passive_labels.list.write(pin.label, edit out)
 }
 
-fn Draft.read(edit self, statement: Statement) {
-  if @catalog.read(statement) { return }
-  match statement.keyword {
-    "chip" => @add_chip(statement)
-    "passive" => for name in statement.operands { @add_name(name, true, statement) }
-    "net" => @add_net(statement)
-    "ground" => @connect_all(ground, statement.operands, statement)
-    "power" => @connect_all(power, statement.operands, statement)
-    else => fail statement.invalid("a board has no statement {statement.keyword}")
+// A spare net is named for its pin.
+pub fn Board.write_net_name(self, net: NetId, edit out: List<u8>) {
+  if @is_spare(net) {
+    @write_label(@wiring.pins_on(net)[0], edit out)
+  } else {
+    @net_names.write(net, edit out)
   }
 }
 
-fn Draft.add_name(edit self, name: Str, is_passive: Bool, statement: Statement) {
-  if name.has('.') { fail statement.invalid("the name {name} can't have a dot") }
-  if @is_passive.has(name) { fail statement.invalid("{name} is already on the board") }
-  @is_passive[name] = is_passive
+pub fn Board.label(self, pin: PinId) -> Text { written((edit out) => @write_label(pin, edit out)) }
+
+pub fn Board.passive_label(self, pin: PassivePin) -> Text { @passive_labels.list.text(pin.label) }
+
+pub fn Board.net_name(self, net: NetId) -> Text {
+  written((edit out) => @write_net_name(net, edit out))
 }
 
-fn Draft.add_chip(edit self, statement: Statement) {
-  [name, part_name] = statement.operands else fail statement.invalid("expected: chip NAME PART")
-  part = @catalog.find(part_name, statement)
-
-  // If two parts shared an ID, either could be fitted in the other's place unnoticed.
-  owner = @part_with_id.get_or_insert(part.id, part.name)
-  if owner != part.name {
-    fail statement.invalid("{part.name} has the same ID as {owner}")
-  }
-
-  @add_name(name, false, statement)
-  for index in 0..part.pins.size() {
-    label = "{name}.{part.pins.list.text(index)}"
-    kind = parts.kind_at(part.kinds, index)
-    @terminals[label] = :scanned(@pins.size)
-    @pins.push(LoosePin { label, kind })
-  }
-
-  @chips.push(Chip { name, part })
-}
-
-fn Draft.add_net(edit self, statement: Statement) {
-  [name, _, ..] = statement.operands else fail statement.invalid("expected: net NAME PIN...")
-  if name == "ground" or name == "power" {
-    fail statement.invalid("{name} is a rail, so leave out the word net")
-  }
-
-  // Otherwise a net whose name was left out would silently lose its first pin.
-  if @terminals.has(name) or @is_passive_pin(name) {
-    fail statement.invalid("{name} is a pin, so it can't name a net")
-  }
-
-  if not @net_names.add(name) { fail statement.invalid("there's already a net {name}") }
-  @nets.push(Net { name })
-  @connect_all(@nets.size - 1, statement.operands[1..], statement)
-}
-
-fn Draft.connect_all(edit self, net: NetId, labels: [Str], statement: Statement) {
-  for label in labels {
-    if @connect(net, label, statement) is some(other) {
-      fail statement.invalid("{label} is already on {@nets[other].name}")
-    }
-  }
-}
-
-// If the pin is already on a net, this returns that net and changes nothing.
-fn Draft.connect(edit self, net: NetId, label: Str, statement: Statement) -> NetId? {
-  match @terminals.get(label) {
-    some(:passive(other)) => return other
-    some(:scanned(pin)) => {
-      if @pins[pin].net is some(other) { return other }
-      @pins[pin].net = net
-      @nets[net].pins.push(pin)
-    }
-    none => {
-      if not @is_passive_pin(label) { fail statement.invalid("there's no pin {label}") }
-      @terminals[label] = :passive(net)
-      @nets[net].passive_pins.push(label)
-    }
-  }
-
-  none
-}
-
-// A passive part's pins aren't declared, so they may have any names.
-fn Draft.is_passive_pin(self, label: Str) -> Bool {
-  (owner, some(name)) = label.cut('.') else return false
-  not name.is_empty() and @is_passive.get(owner) == true
-}
-
-// Gives each unconnected pin a spare net of its own, so that a bridge to it is found like any
-// other.
-fn finish(take draft: Draft) -> Board {
-  Draft { catalog, chips, pins: loose_pins, nets: named_nets, terminals, .. } = take draft
-  var pins = List<Pin>(), nets = named_nets
-  for id, pin in take loose_pins {
-    net = pin.net else nets.size
-    if pin.net is none {
-      nets.push(Net { name: pin.label, pins: [id], is_spare: true })
-    }
-
-    pins.push(Pin { label: pin.label, kind: pin.kind, net })
-  }
-
-  Board { catalog, chips, pins, nets, terminals }
+fn written(write: fn(edit List<u8>)) -> Text {
+  var bytes = List<u8>()
+  write(edit bytes)
+  bytes.into_text() else panic("names come from a text")
 }

@@ -2,16 +2,23 @@ import ./statements { Invalid }
 
 const two_chips = "part wren 0x11 4\nio A\nin B\nout C\nchip U1 wren\nchip U2 wren\npassive J1 R1\n"
 
+fn net_summary(board: Board, net: NetId) -> Text {
+  var text = "{board.net_name(net)}: {board.wiring.pins_on(net)}"
+  for pin in board.passive_pins_on(net) { text.add(" {board.passive_label(pin)}") }
+  if board.is_spare(net) { text + " spare" } else { text }
+}
+
 test "pins are numbered along the chain, and the unconnected ones get spare nets" {
   board = parse(two_chips + "net TX U2.C J1.3 U1.B\nground U1.A\npower R1.1\nground U2.B")
-  expect board.pins.map(pin => pin.label) == ["U1.A", "U1.B", "U1.C", "U2.A", "U2.B", "U2.C"]
-  expect board.pins.map(pin => pin.net) == [ground, 2, 3, 4, ground, 2]
-  expect board.nets == [
-    Net { name: "ground", pins: [0, 4] },
-    Net { name: "power", passive_pins: ["R1.1"] },
-    Net { name: "TX", pins: [5, 1], passive_pins: ["J1.3"] },
-    Net { name: "U1.C", pins: [2], is_spare: true },
-    Net { name: "U2.A", pins: [3], is_spare: true },
+  expect List.filled_by(6, pin => board.label(pin))
+    == ["U1.A", "U1.B", "U1.C", "U2.A", "U2.B", "U2.C"]
+  expect board.wiring.pin_nets == [ground, 2, 3, 4, ground, 2]
+  expect List.filled_by(board.wiring.net_count(), net => net_summary(board, net)) == [
+    "ground: [0, 4]",
+    "power: [] R1.1",
+    "TX: [5, 1] J1.3",
+    "U1.C: [2] spare",
+    "U2.A: [3] spare",
   ]
 }
 

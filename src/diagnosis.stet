@@ -1,5 +1,6 @@
 // Turns the evidence into faults by pin, and a verdict for each connection.
-import ./boards { Board, NetId, PinId, ground, power }
+import ./boards { Board }
+import ./nets { NetId, PinId, ground, is_rail, power }
 import ./evidence { Evidence, PinEvidence }
 
 // A fault within one net.
@@ -30,41 +31,42 @@ pub data Diagnosis {
 }
 
 spec fn is_driver(board: Board, id: PinId) -> Bool {
-  id < board.pins.size and board.pins[id].kind != :input
+  id < board.wiring.pin_count() and board.wiring.kind_of(id) != :input
 }
 
 spec fn is_reader(board: Board, id: PinId) -> Bool {
-  id < board.pins.size and board.pins[id].kind != :output
+  id < board.wiring.pin_count() and board.wiring.kind_of(id) != :output
 }
 
 // Every joint of this net could make a difference to some reading.
 spec fn is_testable(board: Board, id: NetId) -> Bool {
-  net = board.nets.get(id) else return false
-  if not net.passive_pins.is_empty() or id == power { return false }
+  if id >= board.wiring.net_count() { return false }
+  pins = board.wiring.pins_on(id)
+  if not board.passive_pins_on(id).is_empty() or id == power { return false }
   if id == ground {
-    return every pin in net.pins { is_reader(board, pin) }
+    return every pin in pins { is_reader(board, pin) }
   }
 
-  net.pins.size >= 2
-    and (any pin in net.pins { is_driver(board, pin) })
-    and (any pin in net.pins { is_reader(board, pin) })
+  pins.size >= 2
+    and (any pin in pins { is_driver(board, pin) })
+    and (any pin in pins { is_reader(board, pin) })
 }
 
 spec fn deserves_pass(board: Board, seen: [PinEvidence], id: NetId) -> Bool {
-  is_testable(board, id) and every pin in board.nets[id].pins {
+  is_testable(board, id) and every pin in board.wiring.pins_on(id) {
     pin < seen.size and seen[pin].conducts and not seen[pin].misread
   }
 }
 
 pub fn diagnose(board: Board, seen: Evidence) -> Diagnosis {
-  claim every finding in result.findings {
+  tested claim every finding in result.findings {
     if finding.verdict == :passed { deserves_pass(board, seen.pins, finding.net) }
   }
 
   // The board can't pass by leaving a connection out.
-  claim if result.verdict() == :passed {
-    every id, net in board.nets {
-      if net.is_connection() { deserves_pass(board, seen.pins, id) }
+  tested claim if result.verdict() == :passed {
+    every id in 0..board.wiring.net_count() {
+      if board.is_connection(id) { deserves_pass(board, seen.pins, id) }
     }
   }
 
@@ -75,9 +77,9 @@ pub fn diagnose(board: Board, seen: Evidence) -> Diagnosis {
   }
 
   var findings = List<Finding>()
-  for id, net in board.nets {
+  for id in 0..board.wiring.net_count() {
     finding = examine(board, seen.pins, id, groups[id], members.has(groups[id]))
-    if net.is_connection() or not finding.faults.is_empty() { findings.push(finding) }
+    if board.is_connection(id) or not finding.faults.is_empty() { findings.push(finding) }
   }
 
   Diagnosis { bridges: members.values(), findings }
@@ -97,19 +99,19 @@ fn examine(
   group: NetId,
   is_bridged: Bool,
 ) -> Finding {
-  claim result.net == id
-  claim (result.verdict == :passed) == (deserves_pass(board, seen, id) and not is_bridged)
+  require id < board.wiring.net_count()
+  tested claim result.net == id
+  tested claim (result.verdict == :passed) == (deserves_pass(board, seen, id) and not is_bridged)
 
-  net = board.nets[id]
-  silent = net.pins.filter(pin => not seen[pin].conducts)
+  pins = board.wiring.pins_on(id).map(pin => PinId(pin))
+  silent = pins.filter(pin => not seen[pin].conducts)
   var (faults, gaps) = explain_silence(board, id, group, silent)
   if faults.is_empty() and not is_bridged {
-    faults = net.pins.filter(pin => seen[pin].misread).map(pin => Fault.erratic(pin))
+    faults = pins.filter(pin => seen[pin].misread).map(pin => Fault.erratic(pin))
   }
 
-  if not net.passive_pins.is_empty() {
-    gaps.push(Gap { labels: net.passive_pins, obstacle: :passive })
-  }
+  labels = board.passive_pins_on(id).map(pin => board.passive_label(pin))
+  if not labels.is_empty() { gaps.push(Gap { labels, obstacle: :passive }) }
 
   verdict: Verdict = if is_bridged or not faults.is_empty() {
     :failed
@@ -129,50 +131,54 @@ fn explain_silence(
   group: NetId,
   silent: [PinId],
 ) -> (List<Fault>, List<Gap>) {
-  claim (result.0.is_empty() and result.1.is_empty()) == silent.is_empty()
+  tested claim (result.0.is_empty() and result.1.is_empty()) == silent.is_empty()
 
   if silent.is_empty() { return ([], []) }
   obstacle = obstacle_in(board, id)
-  if boards.is_rail(group) {
+  if is_rail(group) {
     var opens = List<Fault>(), hidden = List<PinId>()
     for pin in silent {
       if would_show_rail(board, pin, group) { opens.push(:open(pin)) } else { hidden.push(pin) }
     }
 
     if hidden.is_empty() { return (opens, []) }
-    reason: Obstacle = if boards.is_rail(id) and obstacle is some(own) { own } else { :masked }
+    reason: Obstacle = if is_rail(id) and obstacle is some(own) { own } else { :masked }
     return (opens, [gap_of(board, hidden, reason)])
   }
 
   // If any pin conducts, a driver and a reader both reach this copper, so a sound joint would show.
-  if silent.size < board.nets[id].pins.size { return (silent.map(pin => Fault.open(pin)), []) }
+  if silent.size < board.wiring.pins_on(id).size { return (silent.map(pin => Fault.open(pin)), []) }
   if obstacle is some(reason) { return ([], [gap_of(board, silent, reason)]) }
 
   // Only a pin that can both drive and read would notice being held high.
-  ([:dead(may_be_power: not silent.any(pin => board.pins[pin].kind == :two_way))], [])
+  ([:dead(may_be_power: not silent.any(pin => board.wiring.kind_of(pin) == :two_way))], [])
 }
 
 // What keeps the chain from testing this net, even on a flawless board.
 fn obstacle_in(board: Board, id: NetId) -> Obstacle? {
-  pins = board.nets[id].pins
+  pins = board.wiring.pins_on(id)
   if id == power { return :on_power }
   if id == ground {
-    return if pins.all(pin => board.pins[pin].kind.can_read) { none } else { :output_on_ground }
+    return if pins.all(pin => board.wiring.kind_of(pin).can_read) {
+      none
+    } else {
+      :output_on_ground
+    }
   }
 
   if pins.size < 2 { return :alone }
-  if not pins.any(pin => board.pins[pin].kind.can_drive) { return :no_driver }
-  if not pins.any(pin => board.pins[pin].kind.can_read) { return :no_reader }
+  if not pins.any(pin => board.wiring.kind_of(pin).can_drive) { return :no_driver }
+  if not pins.any(pin => board.wiring.kind_of(pin).can_read) { return :no_reader }
   none
 }
 
 // Whether a sound joint on copper that touches this rail would have been noticed. Any reader sees
 // ground. Power looks like silence, except to a pin that tried to pull it low.
 fn would_show_rail(board: Board, id: PinId, rail: NetId) -> Bool {
-  pin = board.pins[id]
-  if rail == ground { pin.kind.can_read } else { pin.kind == :two_way and pin.net != power }
+  kind = board.wiring.kind_of(id)
+  if rail == ground { kind.can_read } else { kind == :two_way and board.wiring.net_of(id) != power }
 }
 
 fn gap_of(board: Board, pins: [PinId], obstacle: Obstacle) -> Gap {
-  Gap { labels: pins.map(pin => board.pins[pin].label), obstacle }
+  Gap { labels: pins.map(pin => board.label(pin)), obstacle }
 }

@@ -13,14 +13,14 @@ fn summary(nets: Str, faults: Str) -> Text {
   }
 
   diagnosis = diagnose(board, results.evidence)
-  var notes = diagnosis.bridges.map(group => group.map(net => board.nets[net].name).join("+"))
+  var notes = diagnosis.bridges.map(group => group.map(net => board.net_name(net)).join("+"))
   for finding in diagnosis.findings {
-    notes.push("{board.nets[finding.net].name} {finding.verdict.name}")
+    notes.push("{board.net_name(finding.net)} {finding.verdict.name}")
     for fault in finding.faults {
       notes.push(match fault {
-        :open(pin) => "open {board.pins[pin].label}"
+        :open(pin) => "open {board.label(pin)}"
         :dead(may_be_power) => if may_be_power { "dead or power" } else { "dead" }
-        :erratic(pin) => "erratic {board.pins[pin].label}"
+        :erratic(pin) => "erratic {board.label(pin)}"
       })
     }
 

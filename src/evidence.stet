@@ -1,7 +1,7 @@
 // What the readings show about a unit, and which pins still need a closer look.
 import graph { UnionFind }
 import ./bits { Bits }
-import ./boards { Board, NetId, PinId, ground, is_rail, power }
+import ./nets { Wiring, NetId, PinId, ground, is_rail, power }
 import ./patterns { Codes, Lows }
 import ./protocol { each_pin_in, level_cell, level_cells }
 
@@ -25,20 +25,20 @@ pub type Evidence {
   touching: UnionFind = UnionFind.new(),  // of nets
 }
 
-pub fn Evidence.new(board: Board, resting: Bits) -> Evidence {
+pub fn Evidence.new(wiring: Wiring, resting: Bits) -> Evidence {
   var evidence = Evidence {
-    pins: List.filled(board.pins.size, PinEvidence {}),
+    pins: List.filled(wiring.pin_count(), PinEvidence {}),
     resting,
-    was_low: List.filled(board.nets.size, false),
+    was_low: List.filled(wiring.net_count(), false),
   }
 
-  for id, pin in board.pins {
-    if not pin.kind.can_read { continue }
+  for id in 0..wiring.pin_count() {
+    if not wiring.kind_of(id).can_read { continue }
     is_low = not resting.get(level_cell(id))
-    evidence.pins[id].misread = is_low != (pin.net == ground)
+    evidence.pins[id].misread = is_low != (wiring.net_of(id) == ground)
     if is_low {
-      evidence.note_contact(board, id, ground)
-      evidence.was_low[pin.net] = true
+      evidence.note_contact(wiring, id, ground)
+      evidence.was_low[wiring.net_of(id)] = true
     }
   }
 
@@ -49,23 +49,23 @@ pub fn Evidence.new(board: Board, resting: Bits) -> Evidence {
 pub fn Evidence.groups(self) -> List<NetId> { @touching.labels(@was_low.size) }
 
 // `readings` has the response to each of the round's counting patterns.
-pub fn Evidence.note_round(edit self, board: Board, round: [PinId], readings: [Bits]) {
+pub fn Evidence.note_round(edit self, wiring: Wiring, round: [PinId], readings: [Bits]) {
   codes = Codes.new(round.size)
-  var lows = List.filled(board.pins.size, Lows(0))
+  var lows = List.filled(wiring.pin_count(), Lows(0))
   for number, reading in readings {
     each_change(@resting, reading, pin => lows[pin] |= u64(1) << number)
   }
 
-  var expected = List.filled(board.nets.size, Lows(0))
-  for position, driver in round { expected[board.pins[driver].net] = codes.sent_by(position) }
+  var expected = List.filled(wiring.net_count(), Lows(0))
+  for position, driver in round { expected[wiring.net_of(driver)] = codes.sent_by(position) }
 
   var mixtures = Set<Lows>()
-  for id, pin in board.pins {
-    if not pin.kind.can_read { continue }
-    if lows[id] != expected[pin.net] { @pins[id].misread = true }
+  for id in 0..wiring.pin_count() {
+    if not wiring.kind_of(id).can_read { continue }
+    if lows[id] != expected[wiring.net_of(id)] { @pins[id].misread = true }
     if lows[id] == 0 { continue }
     match codes.sender_of(lows[id]) {
-      some(position) => @note_signal(board, round[position], id)
+      some(position) => @note_signal(wiring, round[position], id)
       none => _ = mixtures.add(lows[id])
     }
   }
@@ -73,8 +73,8 @@ pub fn Evidence.note_round(edit self, board: Board, round: [PinId], readings: [B
   // A driver is traced unless its code may have been mixed with another's.
   for position, driver in round {
     sent = codes.sent_by(position)
-    if board.pins[driver].kind.can_read {
-      if lows[driver] == 0 { @note_stuck(board, driver) }
+    if wiring.kind_of(driver).can_read {
+      if lows[driver] == 0 { @note_stuck(wiring, driver) }
       @pins[driver].is_traced = not mixtures.has(lows[driver])
     } else {
       @pins[driver].is_traced = @pins[driver].conducts or mixtures.all(mix => mix & sent != sent)
@@ -83,21 +83,20 @@ pub fn Evidence.note_round(edit self, board: Board, round: [PinId], readings: [B
 }
 
 // Whether driving this pin alone could show something new. On a flawless board, it never could.
-pub fn Evidence.is_suspicious(self, board: Board, id: PinId) -> Bool {
-  pin = board.pins[id]
-  if not pin.kind.can_drive or is_rail(pin.net) { return false }
+pub fn Evidence.is_suspicious(self, wiring: Wiring, id: PinId) -> Bool {
+  if not wiring.kind_of(id).can_drive or is_rail(wiring.net_of(id)) { return false }
   if @pins[id].conducts or @pins[id].is_traced { return false }
 
   // A reader that missed its own net's signal is already known to be open.
-  not (pin.kind.can_read and @was_low[pin.net])
+  not (wiring.kind_of(id).can_read and @was_low[wiring.net_of(id)])
 }
 
 // `reading` is the response to `driver` pulling low alone.
-pub fn Evidence.note_probe(edit self, board: Board, driver: PinId, reading: Bits) {
+pub fn Evidence.note_probe(edit self, wiring: Wiring, driver: PinId, reading: Bits) {
   var followers = List<PinId>()
-  each_change(@resting, reading, pin => if board.pins[pin].kind.can_read { followers.push(pin) })
-  for follower in followers { @note_signal(board, driver, follower) }
-  if board.pins[driver].kind.can_read and not followers.has(driver) { @note_stuck(board, driver) }
+  each_change(@resting, reading, pin => if wiring.kind_of(pin).can_read { followers.push(pin) })
+  for follower in followers { @note_signal(wiring, driver, follower) }
+  if wiring.kind_of(driver).can_read and not followers.has(driver) { @note_stuck(wiring, driver) }
   @pins[driver].is_traced = true
 }
 
@@ -107,21 +106,21 @@ fn each_change(resting: Bits, reading: Bits, visit: fn(Int)) {
   }
 }
 
-fn Evidence.note_signal(edit self, board: Board, driver: PinId, reader: PinId) {
+fn Evidence.note_signal(edit self, wiring: Wiring, driver: PinId, reader: PinId) {
   // A pin hears itself inside its chip, however bad its joint is.
   if driver == reader { return }
   for (pin, other) in [(driver, reader), (reader, driver)] {
-    @note_contact(board, pin, board.pins[other].net)
-    @was_low[board.pins[pin].net] = true
+    @note_contact(wiring, pin, wiring.net_of(other))
+    @was_low[wiring.net_of(pin)] = true
   }
 }
 
 // A pin that can't move its own level is held by a rail.
-fn Evidence.note_stuck(edit self, board: Board, pin: PinId) {
-  @note_contact(board, pin, if @resting.get(level_cell(pin)) { power } else { ground })
+fn Evidence.note_stuck(edit self, wiring: Wiring, pin: PinId) {
+  @note_contact(wiring, pin, if @resting.get(level_cell(pin)) { power } else { ground })
 }
 
-fn Evidence.note_contact(edit self, board: Board, pin: PinId, net: NetId) {
+fn Evidence.note_contact(edit self, wiring: Wiring, pin: PinId, net: NetId) {
   @pins[pin].conducts = true
-  _ = @touching.union(board.pins[pin].net, net)
+  _ = @touching.union(wiring.net_of(pin), net)
 }

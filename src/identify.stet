@@ -90,7 +90,7 @@ fn check_pin_counts(board: Board) {
   scan.load(board, :preload)
 
   // One extra pin goes in first, and comes out marked like the start of another chip.
-  var input = Bits.zeros((board.pins.size + 1) * protocol.cells_per_pin)
+  var input = Bits.zeros((board.wiring.pin_count() + 1) * protocol.cells_per_pin)
   input.set(protocol.enable_cell(0))
   output = scan.data(input)
   counts = board.chips.map(chip => Int(chip.part.pins.size()))

@@ -5,36 +5,36 @@
 // Bridged drivers are low in more than half, and a pin that nothing reaches is low in none, so
 // neither can be mistaken for a code.
 import ./bits { Bits }
-import ./boards { Board, PinId, is_rail }
+import ./nets { Wiring, PinId, ground, is_rail, power }
 import ./protocol { cells_per_pin, enable_cell, level_cell }
 
 // No driver is enabled on a rail, and no two on the same net.
-pub spec fn is_safe(board: Board, cells: Bits) -> Bool {
-  cells.size == 2 * board.pins.size and every a in 0..board.pins.size {
+pub spec fn is_safe(wiring: Wiring, cells: Bits) -> Bool {
+  cells.size == 2 * wiring.pin_count() and every a in 0..wiring.pin_count() {
     if cells.get(2 * a + 1) {
-      board.pins[a].net != boards.ground and board.pins[a].net != boards.power and every b in 0..a {
-        if cells.get(2 * b + 1) { board.pins[a].net != board.pins[b].net }
+      wiring.net_of(a) != ground and wiring.net_of(a) != power and every b in 0..a {
+        if cells.get(2 * b + 1) { wiring.net_of(a) != wiring.net_of(b) }
       }
     }
   }
 }
 
 // These pins may all be driven at once.
-pub spec fn is_round(board: Board, pins: [PinId]) -> Bool {
-  (every pin in pins { pin < board.pins.size and not is_rail(board.pins[pin].net) })
+pub spec fn is_round(wiring: Wiring, pins: [PinId]) -> Bool {
+  (every pin in pins { pin < wiring.pin_count() and not is_rail(wiring.net_of(pin)) })
     and every a in pins {
-      every b in pins { a == b or board.pins[a].net != board.pins[b].net }
+      every b in pins { a == b or wiring.net_of(a) != wiring.net_of(b) }
     }
 }
 
 // Each round is a list of drivers. The first has one for every net that can be driven. An output
 // can't be tested by reading it, so a net that has several gives each a turn in a later round.
-pub fn rounds(board: Board) -> List<List<PinId>> {
-  claim every round in result { is_round(board, round) }
+pub fn rounds(wiring: Wiring) -> List<List<PinId>> {
+  tested claim every round in result { is_round(wiring, round) }
 
-  var all_rounds = List<List<PinId>>(), waiting = drivers_to_try(board)
+  var all_rounds = List<List<PinId>>(), waiting = drivers_to_try(wiring)
   while not waiting.is_empty() {
-    (round, rest) = one_for_each_net(board, waiting)
+    (round, rest) = one_for_each_net(wiring, waiting)
     all_rounds.push(round)
     waiting = rest
   }
@@ -42,17 +42,17 @@ pub fn rounds(board: Board) -> List<List<PinId>> {
   all_rounds
 }
 
-fn drivers_to_try(board: Board) -> List<PinId> {
+fn drivers_to_try(wiring: Wiring) -> List<PinId> {
   var drivers = List<PinId>()
-  for id, net in board.nets {
-    if is_rail(id) { continue }
+  for net in 0..wiring.net_count() {
+    if is_rail(net) { continue }
     count_before = drivers.size
-    for pin in net.pins {
-      if board.pins[pin].kind == :output { drivers.push(pin) }
+    for pin in wiring.pins_on(net) {
+      if wiring.kind_of(pin) == :output { drivers.push(pin) }
     }
 
     if drivers.size > count_before { continue }
-    if net.pins.first_where(pin => board.pins[pin].kind.can_drive) is some(pin) {
+    if wiring.pins_on(net).first_where(pin => wiring.kind_of(pin).can_drive) is some(pin) {
       drivers.push(pin)
     }
   }
@@ -61,14 +61,16 @@ fn drivers_to_try(board: Board) -> List<PinId> {
 }
 
 // Returns the first of each net's pins, and then the others.
-fn one_for_each_net(board: Board, pins: [PinId]) -> (List<PinId>, List<PinId>) {
-  claim is_round(board, result.0)
+fn one_for_each_net(wiring: Wiring, pins: [PinId]) -> (List<PinId>, List<PinId>) {
+  tested claim is_round(wiring, result.0)
 
-  var chosen = List<PinId>(), rest = List<PinId>(), is_taken = List.filled(board.nets.size, false)
+  var chosen = List<PinId>()
+  var rest = List<PinId>()
+  var is_taken = List.filled(wiring.net_count(), false)
   for pin in pins {
-    invariant every other in chosen { is_taken.get(board.pins[other].net) == true }
+    invariant every other in chosen { is_taken.get(wiring.net_of(other)) == true }
 
-    net = board.pins[pin].net
+    net = wiring.net_of(pin)
     if is_rail(net) { continue }
     if is_taken[net] {
       rest.push(pin)
@@ -107,22 +109,22 @@ pub fn Codes.sender_of(self, lows: Lows) -> Size? {
 }
 
 // Nothing is driven.
-pub fn idle(board: Board) -> Bits {
-  claim is_safe(board, result)
+pub fn idle(wiring: Wiring) -> Bits {
+  tested claim is_safe(wiring, result)
 
-  Bits.zeros(board.pins.size * cells_per_pin)
+  Bits.zeros(wiring.pin_count() * cells_per_pin)
 }
 
-pub fn counting(board: Board, round: [PinId]) -> List<Bits> {
-  proved require is_round(board, round)
-  claim every cells in result { is_safe(board, cells) }
+pub fn counting(wiring: Wiring, round: [PinId]) -> List<Bits> {
+  proved require is_round(wiring, round)
+  tested claim every cells in result { is_safe(wiring, cells) }
 
   codes = Codes.new(round.size)
   var sequence = List<Bits>()
   for number in 0..codes.pattern_count() {
-    var cells = idle(board)
+    var cells = idle(wiring)
     for position, pin in round {
-      invariant every other in 0..board.pins.size {
+      invariant every other in 0..wiring.pin_count() {
         if cells.get(2 * other + 1) { round.has(other) }
       }
 
@@ -137,11 +139,11 @@ pub fn counting(board: Board, round: [PinId]) -> List<Bits> {
 }
 
 // One pin pulls low, and nothing else is driven. Exactly the pins that touch it will follow.
-pub fn probe(board: Board, pin: PinId) -> Bits {
-  proved require pin < board.pins.size and not is_rail(board.pins[pin].net)
-  claim is_safe(board, result)
+pub fn probe(wiring: Wiring, pin: PinId) -> Bits {
+  proved require pin < wiring.pin_count() and not is_rail(wiring.net_of(pin))
+  tested claim is_safe(wiring, result)
 
-  var cells = idle(board)
+  var cells = idle(wiring)
   cells.set(enable_cell(pin))
   cells
 }

@@ -1,3 +1,5 @@
+import ./boards { Board }
+
 fn bus_board() -> Board {
   description = """
     part wren 0x11 4
@@ -16,7 +18,7 @@ fn bus_board() -> Board {
 
 test "every output has a turn, a spare pin is driven, and a rail isn't" {
   board = bus_board()
-  expect rounds(board).map(round => round.map(pin => board.pins[pin].label).join(" "))
+  expect rounds(board.wiring).map(round => round.map(pin => board.label(pin)).join(" "))
     == ["U1.D U1.B U2.A", "U2.D", "U2.E"]
 }
 
@@ -30,11 +32,11 @@ fn drawn(cells: Bits) -> Text {
 }
 
 test "a round counts, and then sends the complements" {
-  expect counting(bus_board(), [3, 1, 5]).map(cells => drawn(cells))
+  expect counting(bus_board().wiring, [3, 1, 5]).map(cells => drawn(cells))
     == ["-1-0-0----", "-0-0-1----", "-0-1-1----", "-1-1-0----"]
 }
 
-expect drawn(probe(bus_board(), 6)) == "------0---"
+expect drawn(probe(bus_board().wiring, 6)) == "------0---"
 
 test "neither silence nor a bridge of two codes looks like a code" {
   codes = Codes.new(each(1, 2, 3, 16, 17, 40))

@@ -4,6 +4,7 @@ import random { Rng }
 import ./bits { Width }
 import ./boards { Board }
 import ./diagnosis { Diagnosis }
+import ./nets { ground, power }
 import ./parts { PinKind }
 import ./protocol { Wires }
 import ./simulator/chain { Chain }
@@ -33,7 +34,7 @@ fn random_board(edit rng: Rng) -> Board {
 
 // For each net, the lowest net that it really touches.
 fn true_groups(board: Board, unit: Unit) -> List<Int> {
-  var groups = List.filled_by(board.nets.size, net => net)
+  var groups = List.filled_by(board.wiring.net_count(), net => net)
   for (a, b) in unit.bridges {
     (low, high) = (min(groups[a], groups[b]), max(groups[a], groups[b]))
     groups = groups.map(group => if group == high { low } else { group })
@@ -41,6 +42,8 @@ fn true_groups(board: Board, unit: Unit) -> List<Int> {
 
   groups
 }
+
+data Pin { kind: PinKind, net: Size }
 
 fn diagnose(board: Board) -> Diagnosis { diagnosis.diagnose(board, tester.run(board).evidence) }
 
@@ -50,25 +53,25 @@ test "every open is covered, every bridge in reach is found, and nothing sound i
   var rng = random.new(seed)
   board = random_board(edit rng)
   var unit = units.flawless(board)
-  for _ in 0..rng.below(20) { unit.opens.push(rng.below(board.pins.size)) }
+  for _ in 0..rng.below(20) { unit.opens.push(rng.below(board.wiring.pin_count())) }
   for _ in 0..rng.below(20) {
-    unit.bridges.push((rng.below(board.nets.size), rng.below(board.nets.size)))
+    unit.bridges.push((rng.below(board.wiring.net_count()), rng.below(board.wiring.net_count())))
   }
 
   groups = true_groups(board, unit)
-  if groups[boards.power] == boards.ground {
+  if groups[power] == ground {
     with Wires = Chain.new(board, unit) { expect diagnose(board) fails :wrong_ids(_) }
     return
   }
 
   found = with Wires = Chain.new(board, unit) { diagnose(board) }
   for finding in found.findings {
-    for pin in board.nets[finding.net].pins {
+    for pin in board.wiring.pins_on(finding.net) {
       expect not finding.faults.has(:erratic(pin))
       if unit.opens.has(pin) {
         expect finding.verdict != :passed
         expect finding.faults.any(fault => fault == :open(pin) or fault is :dead(_))
-          or finding.gaps.any(gap => gap.labels.has(board.pins[pin].label))
+          or finding.gaps.any(gap => gap.labels.has(board.label(pin)))
       } else {
         expect not finding.faults.has(:open(pin))
       }
@@ -76,10 +79,13 @@ test "every open is covered, every bridge in reach is found, and nothing sound i
   }
 
   for nets in found.bridges { expect nets.all(net => groups[net] == groups[nets[0]]) }
-  sound = board.pins.filter(pin => not unit.opens.any(id => board.pins[id].label == pin.label))
-  for driver in sound.filter(pin => pin.kind != :input and groups[pin.net] != boards.power) {
+  sound = List
+    .filled_by(board.wiring.pin_count(), pin => pin)
+    .filter(pin => not unit.opens.has(pin))
+    .map(pin => Pin { kind: board.wiring.kind_of(pin), net: board.wiring.net_of(pin) })
+  for driver in sound.filter(pin => pin.kind != :input and groups[pin.net] != power) {
     for reader in sound.filter(pin => pin.kind != :output and pin.net != driver.net) {
-      if groups[driver.net] == groups[reader.net] and groups[driver.net] != boards.ground {
+      if groups[driver.net] == groups[reader.net] and groups[driver.net] != ground {
         expect found.bridges.any(nets => nets.has(driver.net) and nets.has(reader.net))
       }
     }
@@ -124,7 +130,7 @@ test "one wrong reading fails its net, though the follow-up sees nothing wrong" 
   }
 
   found = with Wires = take noisy { diagnose(board) }
-  expect found.findings.any(it => it.net == board.pins[pin].net and it.verdict == :failed)
+  expect found.findings.any(it => it.net == board.wiring.net_of(pin) and it.verdict == :failed)
 }
 
 // The simulator panics if a pattern is unsafe.
@@ -141,6 +147,6 @@ test "whatever the noise on TDO, the patterns are safe and each net gets a verdi
     diagnose(board) catch _ { return }
   }
 
-  expect found.findings.count(it => board.nets[it.net].is_connection())
-    == board.nets.count(net => net.is_connection())
+  expect found.findings.count(it => board.is_connection(it.net))
+    == List.filled_by(board.wiring.net_count(), net => net).count(net => board.is_connection(net))
 }

@@ -1,5 +1,6 @@
 // Puts a test's results into words.
-import ./boards { Board, NetId }
+import ./boards { Board }
+import ./nets { NetId, is_rail }
 import ./diagnosis { Diagnosis, Fault, Verdict }
 import ./identify { Answer, Mismatch }
 import ./tester { Results }
@@ -18,7 +19,7 @@ pub fn results_text(board: Board, results: Results, found: Diagnosis) -> Text {
   }
 
   for finding in found.findings {
-    name = board.nets[finding.net].name
+    name = board.net_name(finding.net)
     for gap in finding.gaps {
       text.add("untested  {gap.labels.join(" ")} on {name}: {gap.obstacle.reason}\n")
     }
@@ -29,26 +30,26 @@ pub fn results_text(board: Board, results: Results, found: Diagnosis) -> Text {
 
 // A rail's pins aren't listed, since it reaches all over the board.
 fn net_text(board: Board, id: NetId) -> Text {
-  net = board.nets[id]
-  if boards.is_rail(id) { return net.name }
-  if net.is_spare { return "{net.name} (spare)" }
-  "{(scanned_labels(board, id) + net.passive_pins).join(" ")} on {net.name}"
+  name = board.net_name(id)
+  if is_rail(id) { return name }
+  if board.is_spare(id) { return "{name} (spare)" }
+  passive_labels = board.passive_pins_on(id).map(pin => board.passive_label(pin))
+  "{(scanned_labels(board, id) + passive_labels).join(" ")} on {name}"
 }
 
 fn scanned_labels(board: Board, net: NetId) -> List<Text> {
-  board.nets[net].pins.map(pin => board.pins[pin].label)
+  board.wiring.pins_on(net).map(pin => board.label(pin))
 }
 
 fn fault_text(board: Board, net: NetId, fault: Fault) -> Text {
-  name = board.nets[net].name
+  name = board.net_name(net)
   match fault {
-    :open(pin) => "open      {board.pins[pin].label} on {name}"
+    :open(pin) => "open      {board.label(pin)} on {name}"
     :dead(may_be_power) => {
       other_cause = if may_be_power { ", or else {name} is bridged to power" } else { "" }
       "open      one or more of {scanned_labels(board, net).join(" ")} on {name}{other_cause}"
     }
-    :erratic(pin) =>
-      "erratic   {board.pins[pin].label} on {name}: no lasting fault fits its readings"
+    :erratic(pin) => "erratic   {board.label(pin)} on {name}: no lasting fault fits its readings"
   }
 }
 
@@ -59,7 +60,7 @@ table headline(verdict: Verdict) -> Str {
 }
 
 fn verdict_text(board: Board, found: Diagnosis) -> Text {
-  verdicts = found.findings.filter(it => board.nets[it.net].is_connection()).map(it => it.verdict)
+  verdicts = found.findings.filter(it => board.is_connection(it.net)).map(it => it.verdict)
   counts = Verdict.all.map(kind => "{verdicts.count(it => it == kind).with_commas()} {kind.name}")
   "{headline(found.verdict())}: {verdicts.size.with_noun("connection")}, {counts.join(", ")}\n"
 }

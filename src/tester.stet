@@ -22,18 +22,18 @@ pub fn run(board: Board) -> Results {
   identify.check(board)
   take_control(board)
 
-  var seen = Evidence.new(board, send(board, patterns.idle(board)))
+  var seen = Evidence.new(board.wiring, send(board, patterns.idle(board.wiring)))
   var counting_patterns = 0, follow_ups = 0
-  for round in patterns.rounds(board) {
-    readings = apply(board, patterns.counting(board, round))
-    seen.note_round(board, round, readings)
+  for round in patterns.rounds(board.wiring) {
+    readings = apply(board, patterns.counting(board.wiring, round))
+    seen.note_round(board.wiring, round, readings)
     counting_patterns += readings.size
   }
 
-  for pin in 0..board.pins.size {
-    if not seen.is_suspicious(board, pin) { continue }
-    readings = apply(board, [patterns.probe(board, pin)])
-    seen.note_probe(board, pin, readings[0])
+  for pin in 0..board.wiring.pin_count() {
+    if not seen.is_suspicious(board.wiring, pin) { continue }
+    readings = apply(board, [patterns.probe(board.wiring, pin)])
+    seen.note_probe(board.wiring, pin, readings[0])
     follow_ups += 1
   }
 
@@ -44,14 +44,14 @@ pub fn run(board: Board) -> Results {
 // The registers power up holding anything, so they're cleared before they get the pins.
 fn take_control(board: Board) {
   scan.load(board, :preload)
-  _ = send(board, patterns.idle(board))
+  _ = send(board, patterns.idle(board.wiring))
   scan.load(board, :drive)
 }
 
 // Returns the reading for each pattern, and leaves nothing driven. Each reading is shifted out
 // while the next pattern goes in.
 fn apply(board: Board, sequence: [Bits]) -> List<Bits> {
-  proved require every cells in sequence { patterns.is_safe(board, cells) }
+  proved require every cells in sequence { patterns.is_safe(board.wiring, cells) }
 
   var readings = List<Bits>()
   for index, cells in sequence {
@@ -59,12 +59,12 @@ fn apply(board: Board, sequence: [Bits]) -> List<Bits> {
     if index > 0 { readings.push(previous) }
   }
 
-  readings.push(send(board, patterns.idle(board)))
+  readings.push(send(board, patterns.idle(board.wiring)))
   readings
 }
 
 fn send(board: Board, cells: Bits) -> Bits {
-  proved require patterns.is_safe(board, cells)
+  proved require patterns.is_safe(board.wiring, cells)
 
   scan.data(cells)
 }

@@ -1,5 +1,6 @@
 // One board as it was really assembled. Only the simulator sees this, and never the tester.
-import ./boards { Board, NetId, PinId, Terminal }
+import ./boards { Board, Terminal }
+import ./nets { NetId, PinId, ground, power }
 import ./parts { Catalog, Part }
 import ./statements { Statement, each_statement }
 
@@ -50,18 +51,17 @@ fn Unit.read(edit self, board: Board, catalog: Catalog, statement: Statement) {
 }
 
 fn find_terminal(board: Board, label: Str, statement: Statement) -> Terminal {
-  board.terminals.get(label) else fail statement.invalid("there's no pin {label}")
+  board.find_terminal(label) else fail statement.invalid("there's no pin {label}")
 }
 
 fn find_net(board: Board, label: Str, statement: Statement) -> NetId {
   match label {
-    "ground" => boards.ground
-    "power" => boards.power
+    "ground" => ground
+    "power" => power
     else => board.net_of(find_terminal(board, label, statement))
   }
 }
 
 fn find_chip(board: Board, name: Str, statement: Statement) -> Size {
-  board.chips.find_where(chip => chip.name == name)
-    else fail statement.invalid("there's no chip {name}")
+  board.find_chip(name) else fail statement.invalid("there's no chip {name}")
 }

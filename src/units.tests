@@ -8,7 +8,7 @@ fn unit_of(text: Str) -> Unit {
 test "a bridge joins the nets of its pins" {
   unit = unit_of("open U2.A J1.1 U1.B\nbridge J1.1 U1.B\nbridge power ground")
   expect unit.opens == [2, 1]
-  expect unit.bridges == [(2, 3), (boards.power, boards.ground)]
+  expect unit.bridges == [(2, 3), (power, ground)]
 }
 
 test "a unit may have parts that the board doesn't" {

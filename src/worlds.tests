@@ -96,7 +96,7 @@ fn check_bridges(found: Diagnosis, alike: [World]) {
 }
 
 fn check_net(board: Board, found: Diagnosis, finding: Finding, alike: [World]) {
-  pins = board.nets[finding.net].pins
+  pins = board.wiring.pins_on(finding.net)
   is_dead = finding.faults.any(fault => fault is :dead(_))
   for pin in pins {
     is_surely_open = alike.all(world => world.is_open[pin])

@@ -3,7 +3,8 @@
 // A pin that nothing drives reads high. Low wins between drivers, and a rail beats any driver.
 import graph { UnionFind }
 import /src/bits { Bits }
-import /src/boards { Board, NetId, ground, power }
+import /src/boards { Board }
+import /src/nets { NetId, ground, is_rail, power }
 import /src/parts { PinKind }
 import /src/protocol { each_pin_in, enable_cell, level_cell, level_cells }
 import /src/units { Unit }
@@ -22,13 +23,13 @@ pub type Circuit {
 
 // This covers the chips up to the first missing one, since no others can be reached.
 pub fn Circuit.new(board: Board, unit: Unit) -> Circuit {
-  var copper = UnionFind.new(), is_open = List.filled(board.pins.size, false)
+  var copper = UnionFind.new(), is_open = List.filled(board.wiring.pin_count(), false)
   for (a, b) in unit.bridges { _ = copper.union(a, b) }
   for pin in unit.opens { is_open[pin] = true }
 
   var circuit = Circuit {
-    readers: List.filled(board.nets.size, List<Size>()),
-    net_count: board.nets.size,
+    readers: List.filled(board.wiring.net_count(), List<Size>()),
+    net_count: board.wiring.net_count(),
     has_power: copper.find(ground) != copper.find(power),
   }
 
@@ -39,7 +40,7 @@ pub fn Circuit.new(board: Board, unit: Unit) -> Circuit {
     for index in 0..part.pins.size() {
       kind = parts.kind_at(part.kinds, index)
       pad = first_pad + index
-      net: NetId? = if index < pad_count { board.pins[pad].net } else { none }
+      net: NetId? = if index < pad_count { board.wiring.net_of(pad) } else { none }
       node = if net is some(id) and not is_open[pad] { copper.find(id) } else { circuit.add_node() }
       circuit.add_contact(Contact { kind, node, net }, is_first: index == 0)
     }
@@ -57,7 +58,7 @@ fn Circuit.add_node(edit self) -> Size {
 
 // A node is named by its lowest net, so one that touches a rail has that rail's number.
 fn Circuit.add_contact(edit self, contact: Contact, is_first: Bool = false) {
-  if contact.kind.can_read and not boards.is_rail(contact.node) {
+  if contact.kind.can_read and not is_rail(contact.node) {
     @readers[contact.node].push(@contacts.size)
   }
 
@@ -78,7 +79,7 @@ pub fn Circuit.settle(self, cells: Bits) -> Bits {
       contact = @contacts[pin]
       if not contact.kind.can_drive { return }
       net = contact.net else panic("a pin that isn't in the description is driven")
-      if boards.is_rail(net) { panic("a driver is enabled on a rail") }
+      if is_rail(net) { panic("a driver is enabled on a rail") }
       if driven_nets.get(net) { panic("two drivers are enabled on one net") }
       driven_nets.set(net)
 

@@ -1,0 +1,36 @@
+// Which of the chain's pins are meant to be connected, in flat lists and without any names.
+import ./bits { Bits }
+import ./parts { PinKind }
+
+// Pins are numbered along the whole chain, starting nearest TDO.
+pub type PinId = Size
+pub type NetId = Size
+
+// Every board's first two nets are its rails.
+pub const ground = 0
+pub const power = 1
+
+pub fn is_rail(net: NetId) -> Bool { net == ground or net == power }
+
+// The pins of net n are in `members`, from `starts[n]` up to `starts[n + 1]`. A rail's are kept
+// apart, since any statement may add to them.
+pub data Wiring {
+  kinds: Bits = Bits.new(),  // as in a Part
+  pin_nets: List<u32> = [],
+  rail_pins: [List<u32>; 2] = [[], []],
+  members: List<u32> = [],
+  starts: List<u32> = [0, 0, 0],
+}
+
+pub inline fn Wiring.pin_count(self) -> Size { @pin_nets.size }
+pub inline fn Wiring.net_count(self) -> Size { @starts.size - 1 }
+pub inline fn Wiring.net_of(self, pin: PinId) -> NetId { @pin_nets[pin] }
+pub inline fn Wiring.kind_of(self, pin: PinId) -> PinKind { parts.kind_at(@kinds, pin) }
+
+// In the order that the description lists them.
+pub inline fn Wiring.pins_on(self, net: NetId) -> [u32] {
+  if is_rail(net) { @rail_pins[net][..] } else { @members[@starts[net]..@starts[net + 1]] }
+}
+
+// Makes a net of the members that were added since the last one.
+pub inline fn Wiring.end_net(edit self) { @starts.push(u32(@members.size)) }
