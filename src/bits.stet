@@ -20,6 +20,13 @@ pub fn Bits.zeros(size: Size) -> Bits {
   Bits { words: List.filled((size + 63) / 64, u64(0)), size }
 }
 
+// `word` is called with each word's index, in order.
+pub inline fn Bits.filled_by(size: Size, word: fn(Size) -> u64) -> Bits {
+  var words = List.filled_by((size + 63) / 64, index => word(index))
+  if size % 64 != 0 { words[size / 64] &= low_mask(size % 64) }
+  Bits { words, size }
+}
+
 pub fn Bits.get(self, at: Int) -> Bool {
   require 0 <= at < @size
 
@@ -83,7 +90,7 @@ pub fn Bits.slice(self, from: Int, count: Size) -> Bits {
 }
 
 // Visits the position of each bit that's set in `word`, from the lowest.
-pub fn each_one(word: u64, visit: fn(Int)) {
+pub inline fn each_one(word: u64, visit: fn(Int)) {
   var left = word
   while left != 0 {
     visit(left.trailing_zeros())

@@ -4,7 +4,7 @@ part reading
 import ./names { NameList, NameTable }
 import ./parts { Catalog, Part }
 import ./statements { Statement, each_statement }
-import ./nets { NetId, PinId, Wiring, ground, is_rail, power }
+import ./nets { NetId, PinId, Wiring, ground, is_rail, loose, power }
 
 pub data Chip { name: Text, part: Frozen<Part>, first_pin: PinId }
 

@@ -12,6 +12,9 @@ pub const power = 1
 
 pub fn is_rail(net: NetId) -> Bool { net == ground or net == power }
 
+// What `pin_nets` has for a pin that isn't on a net yet.
+pub const loose: u32 = 0xffff_ffff
+
 // The pins of net n are in `members`, from `starts[n]` up to `starts[n + 1]`. A rail's are kept
 // apart, since any statement may add to them.
 pub data Wiring {
@@ -32,5 +35,20 @@ pub inline fn Wiring.pins_on(self, net: NetId) -> [u32] {
   if is_rail(net) { @rail_pins[net][..] } else { @members[@starts[net]..@starts[net + 1]] }
 }
 
+// `net` is a rail, or the one that `end_net` will make next.
+pub fn Wiring.connect(edit self, pin: PinId, net: NetId) {
+  @pin_nets[pin] = u32(net)
+  if is_rail(net) { @rail_pins[net].push(u32(pin)) } else { @members.push(u32(pin)) }
+}
+
 // Makes a net of the members that were added since the last one.
 pub inline fn Wiring.end_net(edit self) { @starts.push(u32(@members.size)) }
+
+// Gives each loose pin a net of its own, so that a bridge to it is found like any other.
+pub fn Wiring.add_spare_nets(edit self) {
+  for pin in 0..@pin_count() {
+    if @pin_nets[pin] != loose { continue }
+    @connect(pin, @net_count())
+    @end_net()
+  }
+}

@@ -36,6 +36,6 @@ pub fn enable_cell(pin: Int) -> Int { cells_per_pin * pin + 1 }
 pub const level_cells: u64 = 0x5555_5555_5555_5555
 
 // Visits the pin of each cell that's set in the register's word number `index`.
-pub fn each_pin_in(index: Int, cells: u64, visit: fn(Int)) {
+pub inline fn each_pin_in(index: Int, cells: u64, visit: fn(Int)) {
   bits.each_one(cells, at => visit((index * bits.word_size + at) / cells_per_pin))
 }

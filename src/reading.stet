@@ -1,9 +1,6 @@
 // Reads a board's description, a statement at a time.
 part of boards
 
-// What `pin_nets` has for a pin that isn't on a net yet.
-const loose: u32 = 0xffff_ffff
-
 // The board gets its wiring at the end.
 type Draft {
   board: Board = Board {},
@@ -103,8 +100,7 @@ fn Draft.connect(edit self, net: NetId, label: Str, statement: Statement) {
 // If the pin is already on a net, these two return that net and change nothing.
 fn Draft.connect_scanned(edit self, net: NetId, pin: PinId) -> NetId? {
   if @wiring.pin_nets[pin] != loose { return @wiring.net_of(pin) }
-  @wiring.pin_nets[pin] = u32(net)
-  if is_rail(net) { @wiring.rail_pins[net].push(u32(pin)) } else { @wiring.members.push(u32(pin)) }
+  @wiring.connect(pin, net)
   none
 }
 
@@ -121,17 +117,9 @@ fn Draft.is_passive_pin(self, label: [u8]) -> Bool {
   not name.is_empty() and @passive_names.has(owner)
 }
 
-// Gives each unconnected pin a spare net of its own, so that a bridge to it is found like any
-// other.
 fn finish(take draft: Draft) -> Board {
   var board = take draft.board, wiring = take draft.wiring
-  for pin in 0..wiring.pin_count() {
-    if wiring.pin_nets[pin] != loose { continue }
-    wiring.pin_nets[pin] = u32(wiring.net_count())
-    wiring.members.push(u32(pin))
-    wiring.end_net()
-  }
-
+  wiring.add_spare_nets()
   board.wiring = Frozen.of(wiring)
   for label, net in board.passive_nets { board.passive_pins.push(PassivePin { net, label }) }
   board.passive_pins.sort_by(pin => pin.net)

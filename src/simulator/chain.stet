@@ -7,7 +7,7 @@ import /src/boards { Board }
 import /src/parts { IdCode, InstructionSize }
 import /src/protocol { Instruction, Wires }
 import /src/units { Unit }
-import ./circuit { Circuit }
+import ./circuit { Circuit, Word, bits_of, words_of }
 import ./controller { State }
 
 type Chip {
@@ -22,31 +22,36 @@ pub type Chain {
   chips: List<Chip>,  // from TDO up to the first one that's missing
   is_broken: Bool,
   circuit: Circuit,
-  latched: Bits,  // the last pattern that each pin register was given
-  levels: Bits,   // what the pin registers would capture now
+  cell_count: Size,
+  latched: List<Word>,  // the last pattern that each pin register was given
   state: State = :reset,
   queue: Bits = Bits.new(),  // all that was captured, and all that has been shifted in since
   shifted_out: Size = 0,
 }
 
 pub fn Chain.new(board: Board, unit: Unit) -> Chain {
-  var chips = List<Chip>(), latched = Bits.new()
+  var chips = List<Chip>(), cell_count = 0
   for fitted in unit.fitted {
     part = fitted else break
     chips.push(Chip {
       id: part.id,
       instruction_size: part.instruction_size,
-      first_cell: latched.size,
+      first_cell: cell_count,
       cell_count: part.pins.size() * protocol.cells_per_pin,
     })
 
-    // The latches power up in the worst state, with every driver enabled.
-    for _ in 0..part.pins.size() { latched.push(0b11, protocol.cells_per_pin) }
+    cell_count += part.pins.size() * protocol.cells_per_pin
   }
 
-  wiring = Circuit.new(board, unit)
-  levels = wiring.settle(Bits.zeros(latched.size))
-  Chain { is_broken: chips.size < unit.fitted.size, chips, circuit: wiring, latched, levels }
+  Chain {
+    is_broken: chips.size < unit.fitted.size,
+    chips,
+    circuit: Circuit.new(board, unit),
+    cell_count,
+
+    // The latches power up in the worst state, with every driver enabled.
+    latched: words_of(Bits.filled_by(cell_count, _ => u64.max_value())),
+  }
 }
 
 pub Chain is Wires {
@@ -117,9 +122,10 @@ fn Chain.update_instructions(edit self) {
 
 fn Chain.capture_data(edit self) {
   @empty_queue()
+  levels = @circuit.levels.to_bits(@cell_count)
   for chip in @chips {
     match chip.instruction {
-      :drive | :preload => @queue.push_range(@levels, chip.first_cell, chip.cell_count)
+      :drive | :preload => @queue.push_range(levels, chip.first_cell, chip.cell_count)
       :identify => @queue.push(chip.id, parts.id_size)
       :bypass => @queue.push(0, 1)
     }
@@ -127,12 +133,13 @@ fn Chain.capture_data(edit self) {
 }
 
 fn Chain.update_data(edit self) {
+  before = bits_of(@latched, @cell_count)
   var latched = Bits.new(), at = @shifted_out
   for chip in @chips {
     if chip.instruction is :drive | :preload {
       latched.push_range(@queue, at, chip.cell_count)
     } else {
-      latched.push_range(@latched, chip.first_cell, chip.cell_count)
+      latched.push_range(before, chip.first_cell, chip.cell_count)
     }
 
     at += match chip.instruction {
@@ -142,19 +149,24 @@ fn Chain.update_data(edit self) {
     }
   }
 
-  @latched = latched
+  @latched = words_of(latched)
   @drive_pins()
 }
 
 fn Chain.drive_pins(edit self) {
+  driving = @chips.count(chip => chip.instruction == :drive)
+  if driving == 0 { return @circuit.drive([]) }
+  if driving == @chips.size { return @circuit.drive(@latched) }
+
+  latched = bits_of(@latched, @cell_count)
   var driven = Bits.new()
   for chip in @chips {
     if chip.instruction == :drive {
-      driven.push_range(@latched, chip.first_cell, chip.cell_count)
+      driven.push_range(latched, chip.first_cell, chip.cell_count)
     } else {
       driven.append(Bits.zeros(chip.cell_count))
     }
   }
 
-  @levels = @circuit.settle(driven)
+  @circuit.drive(words_of(driven))
 }

@@ -1,93 +1,145 @@
 // The simulated unit's copper and solder: which pins touch, and what each of them reads.
 //
 // A pin that nothing drives reads high. Low wins between drivers, and a rail beats any driver.
-import graph { UnionFind }
 import /src/bits { Bits }
 import /src/boards { Board }
-import /src/nets { NetId, ground, is_rail, power }
-import /src/parts { PinKind }
+import /src/cells { Cells }
+import /src/nets { NetId, PinId, Wiring, ground, is_rail, power }
 import /src/protocol { each_pin_in, enable_cell, level_cell, level_cells }
+import /src/touching { Touching }
 import /src/units { Unit }
+import ./fitting
 
-// A pin of a chip that's really there. A node is all the metal that it touches. It has no net if
-// the board has no pad for it.
-type Contact { kind: PinKind, node: Size, net: NetId? }
+// One word of a pattern. A pattern is a list of those that aren't 0.
+pub data Word { index: Size, cells: u64 }
 
+// The pins are those of the chips that are really there. Masks pick them by their level cells.
 pub type Circuit {
-  contacts: List<Contact> = [],
-  readers: List<List<Size>> = [],  // for each node, the pins that would follow a driver on it
-  resting: Bits = Bits.new(),      // what the chain captures when nothing is driven
-  net_count: Size,
-  pub readonly has_power: Bool,
+  wiring: Frozen<Wiring>,
+  first_padless: NetId,  // from here on, each net is a pin that the board has no pad for
+  kinds: Cells,
+  is_open: Cells,
+  follows: Cells,             // the pins that read what's driven on their nets
+  groups: List<List<NetId>>,  // of bridged nets
+  group_of: Map<NetId, Size> = Map(),
+  resting: Cells,  // what the chain captures when nothing is driven
+  pub readonly has_power: Bool = true,
+
+  // What the chain captures now, and the pins at which that isn't the same as at rest.
+  pub readonly levels: Cells = Cells.zeros(0),
+  lowered: List<PinId> = [],
+
+  // Scratch space for `drive`.
+  driven_nets: Set<NetId> = Set(),
+  low_groups: Set<Size> = Set(),
 }
 
 // This covers the chips up to the first missing one, since no others can be reached.
 pub fn Circuit.new(board: Board, unit: Unit) -> Circuit {
-  var copper = UnionFind.new(), is_open = List.filled(board.wiring.pin_count(), false)
-  for (a, b) in unit.bridges { _ = copper.union(a, b) }
-  for pin in unit.opens { is_open[pin] = true }
-
+  fitted = fitting.fit(board, unit)
+  var copper = Touching.new()
+  for (a, b) in unit.bridges { copper.join(a, b) }
+  kinds = Cells.of(fitted.kinds)
+  readers = kinds.map(word => word & level_cells)
   var circuit = Circuit {
-    readers: List.filled(board.wiring.net_count(), List<Size>()),
-    net_count: board.wiring.net_count(),
-    has_power: copper.find(ground) != copper.find(power),
+    wiring: fitted.wiring,
+    first_padless: board.wiring.net_count(),
+    kinds,
+    is_open: Cells.zeros(fitted.wiring.pin_count()),
+    follows: readers,
+    groups: copper.groups(),
+    resting: readers,
   }
 
-  var first_pad = 0
-  for place, fitted in unit.fitted {
-    part = fitted else break
-    pad_count = board.chips.get(place)?.part.pins.size() else 0
-    for index in 0..part.pins.size() {
-      kind = parts.kind_at(part.kinds, index)
-      pad = first_pad + index
-      net: NetId? = if index < pad_count { board.wiring.net_of(pad) } else { none }
-      node = if net is some(id) and not is_open[pad] { copper.find(id) } else { circuit.add_node() }
-      circuit.add_contact(Contact { kind, node, net }, is_first: index == 0)
-    }
-
-    first_pad += pad_count
+  for pin in fitted.first_pins { circuit.resting.set(enable_cell(pin)) }
+  for pin in fitted.opens {
+    circuit.is_open.set(level_cell(pin))
+    circuit.follows.clear(level_cell(pin))
   }
 
+  for rail in [ground, power] { circuit.tie(rail, rail) }
+  for index in 0..circuit.groups.size { circuit.add_group(index) }
+  circuit.levels = circuit.resting
   circuit
 }
 
-fn Circuit.add_node(edit self) -> Size {
-  @readers.push([])
-  @readers.size - 1
-}
-
-// A node is named by its lowest net, so one that touches a rail has that rail's number.
-fn Circuit.add_contact(edit self, contact: Contact, is_first: Bool = false) {
-  if contact.kind.can_read and not is_rail(contact.node) {
-    @readers[contact.node].push(@contacts.size)
+fn Circuit.add_group(edit self, index: Size) {
+  group = copy @groups[index]
+  if group[1] == power { @has_power = false }
+  for net in group {
+    @group_of[net] = index
+    if is_rail(group[0]) { @tie(net, group[0]) }
   }
-
-  @resting.push(u64(Int(contact.kind.can_read and contact.node != ground)), 1)
-  @resting.push(u64(Int(is_first)), 1)
-  @contacts.push(contact)
 }
 
-// Returns what the pin registers would capture while the chips drive `cells`. It panics if that
-// would damage even a flawless board.
-pub fn Circuit.settle(self, cells: Bits) -> Bits {
-  require cells.size == @resting.size
+// Holds a net at a rail's level.
+fn Circuit.tie(edit self, net: NetId, rail: NetId) {
+  for pin in @wiring.pins_on(net) {
+    @follows.clear(level_cell(pin))
+    if rail == ground and not @is_open.get(level_cell(pin)) { @resting.clear(level_cell(pin)) }
+  }
+}
 
-  var captured = @resting
-  var driven_nets = Bits.zeros(@net_count), low_nodes = Bits.zeros(@readers.size)
-  for index, word in cells.words {
-    each_pin_in(index, word & ~level_cells, pin => {
-      contact = @contacts[pin]
-      if not contact.kind.can_drive { return }
-      net = contact.net else panic("a pin that isn't in the description is driven")
+// Has the chips drive `pattern` in place of the last one. It panics if that would damage even a
+// flawless board.
+pub fn Circuit.drive(edit self, pattern: [Word]) {
+  for pin in @lowered { @levels.set(level_cell(pin)) }
+  @lowered.clear()
+  @driven_nets.clear()
+  @low_groups.clear()
+
+  for word in pattern {
+    each_pin_in(word.index, word.cells & @kinds.word(word.index) & ~level_cells, pin => {
+      net = @wiring.net_of(pin)
+      if net >= @first_padless { panic("a pin that isn't in the description is driven") }
       if is_rail(net) { panic("a driver is enabled on a rail") }
-      if driven_nets.get(net) { panic("two drivers are enabled on one net") }
-      driven_nets.set(net)
-
-      if cells.get(level_cell(pin)) or low_nodes.get(contact.node) { return }
-      low_nodes.set(contact.node)
-      for reader in @readers[contact.node] { captured.clear(level_cell(reader)) }
+      if not @driven_nets.add(net) { panic("two drivers are enabled on one net") }
+      if (word.cells >> (level_cell(pin) % 64)) & 1 == 0 { @pull_low(pin, net) }
     })
   }
+}
 
-  captured
+fn Circuit.pull_low(edit self, driver: PinId, net: NetId) {
+  if @is_open.get(level_cell(driver)) {
+    if @kinds.get(level_cell(driver)) { @lower(driver) }
+  } else if @group_of.get(net) is some(group) {
+    if not @low_groups.add(group) { return }
+    for index in 0..@groups[group].size { @lower_net(@groups[group][index]) }
+  } else {
+    @lower_net(net)
+  }
+}
+
+fn Circuit.lower_net(edit self, net: NetId) {
+  if is_rail(net) { return }
+  for at in @wiring.starts[net]..@wiring.starts[net + 1] {
+    pin = @wiring.members[at]
+    if @follows.get(level_cell(pin)) { @lower(pin) }
+  }
+}
+
+inline fn Circuit.lower(edit self, pin: PinId) {
+  @levels.clear(level_cell(pin))
+  @lowered.push(pin)
+}
+
+// Returns the words of `pattern` that aren't 0.
+pub fn words_of(pattern: Bits) -> List<Word> {
+  var words = List<Word>()
+  for index, word in pattern.words {
+    if word != 0 { words.push(Word { index, cells: word }) }
+  }
+
+  words
+}
+
+// Returns the pattern of `size` cells that has these words.
+pub fn bits_of(words: [Word], size: Size) -> Bits {
+  var rest = words
+  Bits.filled_by(size, index => {
+    if rest.is_empty() or rest[0].index != index { return 0 }
+    word = rest[0].cells
+    rest = rest[1..]
+    word
+  })
 }

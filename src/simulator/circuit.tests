@@ -22,8 +22,9 @@ fn levels(faults: Str, drives: Str) -> Text {
     if drive == '1' { cells.set(level_cell(pin)) }
   }
 
-  captured = Circuit.new(board, unit).settle(cells)
-  List.filled_by(drives.size, pin => "{Int(captured.get(level_cell(pin)))}").join("")
+  var circuit = Circuit.new(board, unit)
+  circuit.drive(words_of(cells))
+  List.filled_by(drives.size, pin => "{Int(circuit.levels.get(level_cell(pin)))}").join("")
 }
 
 test levels {
@@ -41,8 +42,20 @@ test levels {
   "bridge U1.A ground\nopen U1.A", "1-----" => "111001"
 }
 
+test "a chip with too few or too many pins moves the others along the chain" {
+  expect levels("part short 0x11 4\nio A\nfit U1 short\nopen U1.B", "0---") == "0001"
+  expect levels("part long 0x11 4\nio A B C D\nfit U1 long", "-0-----") == "1011100"
+  expect levels("missing U2\nbridge U1.B U1.C", "-0-") == "100"
+}
+
 test "two drivers on a net, or one on a rail, stop the simulation" {
   drives = each("0--1--", "1--1--", "----0-")
   sim.allow_panics(1)
   expect tasks.isolated(() => levels("", drives)) fails tasks.StopReport { .. }
+}
+
+test "so does a driver that the board has no pad for" {
+  sim.allow_panics(1)
+  faults = "part long 0x11 4\nio A B C D\nfit U1 long"
+  expect tasks.isolated(() => levels(faults, "---1---")) fails tasks.StopReport { .. }
 }

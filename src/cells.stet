@@ -1,0 +1,72 @@
+// A bit for each cell of the chain's pin registers: a pattern, a reading, or a mask that picks out
+// some pins. They're kept in lines of eight words, which the processor handles as one or two
+// vectors.
+import ./bits { Bits, word_size }
+import ./protocol { cells_per_pin }
+
+pub const words_per_line = 8
+pub const cells_per_line = words_per_line * word_size
+pub const pins_per_line = cells_per_line / cells_per_pin
+
+pub type Line = [u64; words_per_line]
+
+pub const blank: Line = [0; words_per_line]
+
+pub inline fn line_of(word: fn(Int) -> u64) -> Line {
+  var line = blank
+  for k in 0..words_per_line { line[k] = word(k) }
+  line
+}
+
+pub inline fn is_blank(line: Line) -> Bool {
+  var all: u64 = 0
+  for k in 0..words_per_line { all |= line[k] }
+  all == 0
+}
+
+// Visits the pin of each cell that's set in `line`, which is the register's line number `index`.
+pub inline fn each_pin(index: Int, line: Line, visit: fn(Size)) {
+  for k in 0..words_per_line {
+    protocol.each_pin_in(index * words_per_line + k, line[k], pin => visit(pin))
+  }
+}
+
+pub fn lines_for(pin_count: Size) -> Size { pin_count.ceil_div(pins_per_line) }
+
+// Any cells after the last pin's stay clear.
+pub data Cells { lines: List<Line> }
+
+pub fn Cells.zeros(pin_count: Size) -> Cells {
+  Cells { lines: List.filled(lines_for(pin_count), blank) }
+}
+
+pub fn Cells.of(row: Bits) -> Cells {
+  var all = Cells.zeros(row.size / cells_per_pin)
+  for index, word in row.words {
+    all.lines[index / words_per_line][index % words_per_line] = word
+  }
+
+  all
+}
+
+// Returns the first `size` cells.
+pub fn Cells.to_bits(self, size: Size) -> Bits { Bits.filled_by(size, index => @word(index)) }
+
+// Keeps what `keep` returns for each word.
+pub inline fn Cells.map(self, keep: fn(u64) -> u64) -> Cells {
+  Cells { lines: @lines.map(line => line_of(k => keep(line[k]))) }
+}
+
+pub inline fn Cells.word(self, index: Size) -> u64 {
+  @lines[index / words_per_line][index % words_per_line]
+}
+
+pub inline fn Cells.get(self, cell: Size) -> Bool { (@word(cell / 64) >> (cell % 64)) & 1 == 1 }
+
+pub inline fn Cells.set(edit self, cell: Size) {
+  @lines[cell / cells_per_line][cell / 64 % words_per_line] |= u64(1) <<% (cell % 64)
+}
+
+pub inline fn Cells.clear(edit self, cell: Size) {
+  @lines[cell / cells_per_line][cell / 64 % words_per_line] &= ~(u64(1) <<% (cell % 64))
+}
