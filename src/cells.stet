@@ -25,7 +25,7 @@ pub inline fn is_blank(line: Line) -> Bool {
 }
 
 // Visits the pin of each cell that's set in `line`, which is the register's line number `index`.
-pub inline fn each_pin(index: Int, line: Line, visit: fn(Size)) {
+pub inline fn each_pin<E>(index: Int, line: Line, visit: fn(Size) fails E) {
   for k in 0..words_per_line {
     protocol.each_pin_in(index * words_per_line + k, line[k], pin => visit(pin))
   }

@@ -1,6 +1,7 @@
 // What the readings show about a unit, and which pins still need a closer look.
 import graph { UnionFind }
 import ./bits { Bits }
+import ./cells { Cells }
 import ./nets { Wiring, NetId, PinId, ground, is_rail, power }
 import ./patterns { Codes, Lows }
 import ./protocol { each_pin_in, level_cell, level_cells }
@@ -18,14 +19,14 @@ pub data PinEvidence {
 
 pub type Evidence {
   pub readonly pins: List<PinEvidence>,
-  resting: Bits,  // the reading with nothing driven
+  pub readonly resting: Cells,  // the reading with nothing driven
 
   // For each net, whether it has been seen low. If so, every reader that it reaches was seen too.
   was_low: List<Bool>,
   touching: UnionFind = UnionFind.new(),  // of nets
 }
 
-pub fn Evidence.new(wiring: Wiring, resting: Bits) -> Evidence {
+pub fn Evidence.new(wiring: Wiring, take resting: Cells) -> Evidence {
   var evidence = Evidence {
     pins: List.filled(wiring.pin_count(), PinEvidence {}),
     resting,
@@ -34,7 +35,7 @@ pub fn Evidence.new(wiring: Wiring, resting: Bits) -> Evidence {
 
   for id in 0..wiring.pin_count() {
     if not wiring.kind_of(id).can_read { continue }
-    is_low = not resting.get(level_cell(id))
+    is_low = not evidence.resting.get(level_cell(id))
     evidence.pins[id].misread = is_low != (wiring.net_of(id) == ground)
     if is_low {
       evidence.note_contact(wiring, id, ground)
@@ -83,6 +84,7 @@ pub fn Evidence.note_round(edit self, wiring: Wiring, round: [PinId], readings: 
 }
 
 // Whether driving this pin alone could show something new. On a flawless board, it never could.
+// Once a pin isn't suspicious, it stays so.
 pub fn Evidence.is_suspicious(self, wiring: Wiring, id: PinId) -> Bool {
   if not wiring.kind_of(id).can_drive or is_rail(wiring.net_of(id)) { return false }
   if @pins[id].conducts or @pins[id].is_traced { return false }
@@ -91,18 +93,27 @@ pub fn Evidence.is_suspicious(self, wiring: Wiring, id: PinId) -> Bool {
   not (wiring.kind_of(id).can_read and @was_low[wiring.net_of(id)])
 }
 
-// `reading` is the response to `driver` pulling low alone.
-pub fn Evidence.note_probe(edit self, wiring: Wiring, driver: PinId, reading: Bits) {
-  var followers = List<PinId>()
-  each_change(@resting, reading, pin => if wiring.kind_of(pin).can_read { followers.push(pin) })
-  for follower in followers { @note_signal(wiring, driver, follower) }
-  if wiring.kind_of(driver).can_read and not followers.has(driver) { @note_stuck(wiring, driver) }
+pub fn Evidence.next_suspect(self, wiring: Wiring, from: PinId) -> PinId? {
+  for pin in from..wiring.pin_count() {
+    if @is_suspicious(wiring, pin) { return pin }
+  }
+
+  none
+}
+
+// `changed` has the pins whose readings changed when `driver` pulled low alone.
+pub fn Evidence.note_probe(edit self, wiring: Wiring, driver: PinId, changed: [PinId]) {
+  for pin in changed {
+    if wiring.kind_of(pin).can_read { @note_signal(wiring, driver, pin) }
+  }
+
+  if wiring.kind_of(driver).can_read and not changed.has(driver) { @note_stuck(wiring, driver) }
   @pins[driver].is_traced = true
 }
 
-fn each_change(resting: Bits, reading: Bits, visit: fn(Int)) {
+fn each_change(resting: Cells, reading: Bits, visit: fn(Int)) {
   for index, word in reading.words {
-    each_pin_in(index, (word ^ resting.words[index]) & level_cells, visit)
+    each_pin_in(index, (word ^ resting.word(index)) & level_cells, visit)
   }
 }
 

@@ -1,8 +1,9 @@
 // Checks that the chain has the described chips, without driving any pin.
 import ./bits { Bits }
 import ./boards { Board, Chip }
+import ./cells { Cells }
 import ./parts { IdCode, id_size }
-import ./protocol
+import ./protocol { level_cells }
 import ./scan
 
 // What the chain says is in one place.
@@ -90,12 +91,19 @@ fn check_pin_counts(board: Board) {
   scan.load(board, :preload)
 
   // One extra pin goes in first, and comes out marked like the start of another chip.
-  var input = Bits.zeros((board.wiring.pin_count() + 1) * protocol.cells_per_pin)
-  input.set(protocol.enable_cell(0))
-  output = scan.data(input)
-  counts = board.chips.map(chip => Int(chip.part.pins.size()))
-  if first_wrong_size(counts, pin => output.get(protocol.enable_cell(pin))) is some(place) {
-    fail Mismatch.wrong_pin_count(place)
+  pin_count = board.wiring.pin_count()
+  output = scan.pins(pin_count + 1, 0)
+  var marks = Cells.zeros(pin_count + 1)
+  for chip in board.chips { marks.set(protocol.enable_cell(chip.first_pin)) }
+  marks.set(protocol.enable_cell(pin_count))
+
+  for index in 0..marks.lines.size {
+    wrong = cells.line_of(k => (output.lines[index][k] ^ marks.lines[index][k]) & ~level_cells)
+    cells.each_pin(index, wrong, pin => {
+      // A mark that's missing from a chip's start shows that the chip before it is too long.
+      place = board.chips.partition_point(chip => chip.first_pin < pin) - 1
+      fail Mismatch.wrong_pin_count(max(place, 0))
+    })
   }
 }
 

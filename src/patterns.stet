@@ -138,12 +138,9 @@ pub fn counting(wiring: Wiring, round: [PinId]) -> List<Bits> {
   sequence
 }
 
-// One pin pulls low, and nothing else is driven. Exactly the pins that touch it will follow.
-pub fn probe(wiring: Wiring, pin: PinId) -> Bits {
-  proved require pin < wiring.pin_count() and not is_rail(wiring.net_of(pin))
-  tested claim is_safe(wiring, result)
-
-  var cells = idle(wiring)
-  cells.set(enable_cell(pin))
-  cells
+// In a probe, one pin pulls low and nothing else is driven. Exactly the pins that touch it will
+// follow. With no pin, it's the idle pattern.
+pub spec fn is_safe_probe(wiring: Wiring, driver: PinId?) -> Bool {
+  pin = driver else return true
+  pin < wiring.pin_count() and wiring.net_of(pin) != ground and wiring.net_of(pin) != power
 }

@@ -36,8 +36,6 @@ test "a round counts, and then sends the complements" {
     == ["-1-0-0----", "-0-0-1----", "-0-1-1----", "-1-1-0----"]
 }
 
-expect drawn(probe(bus_board().wiring, 6)) == "------0---"
-
 test "neither silence nor a bridge of two codes looks like a code" {
   codes = Codes.new(each(1, 2, 3, 16, 17, 40))
   expect codes.sender_of(0) is none

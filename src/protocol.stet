@@ -1,11 +1,35 @@
 // What every chip's data sheet says about its test port. The tester and the simulator share this.
 import ./bits { Width }
+import ./cells { Line }
 import ./parts { InstructionSize }
 
-// The four test wires, as an adapter offers them. Each call gives TCK up to 64 cycles. In cycle n,
-// TMS and TDI carry bit n of their words, and TDO is sampled into bit n of the result.
+// The four test wires, as an adapter offers them.
 pub port Wires {
+  // Gives TCK up to 64 cycles. In cycle n, TMS and TDI carry bit n of their words, and TDO is
+  // sampled into bit n of the result.
   clock(tms: u64, tdi: u64, cycles: Width) -> u64
+
+  // Clocks many whole words, with TMS low. It does just what `shift_by_words` does.
+  shift(tdi: [Line], edit tdo: [Line])
+    require tdo.size == tdi.size
+}
+
+pub inline fn shift_by_words(tdi: [Line], edit tdo: [Line], clock: fn(u64, u64, Width) -> u64) {
+  for index, line in tdi {
+    for k, word in line { tdo[index][k] = clock(0, word, bits.word_size) }
+  }
+}
+
+// Shifts the first `size` cells of `tdi`, with TMS high for the last of them, which ends the shift.
+pub inline fn shift_last_line(tdi: Line, size: Int, clock: fn(u64, u64, Width) -> u64) -> Line {
+  require 0 < size <= cells.cells_per_line
+
+  var tdo = cells.blank
+  last = (size - 1) / bits.word_size
+  for k in 0..last { tdo[k] = clock(0, tdi[k], bits.word_size) }
+  cycles = size - last * bits.word_size
+  tdo[last] = clock(u64(1) << (cycles - 1), tdi[last], cycles)
+  tdo
 }
 
 pub type Instruction =
@@ -36,6 +60,6 @@ pub fn enable_cell(pin: Int) -> Int { cells_per_pin * pin + 1 }
 pub const level_cells: u64 = 0x5555_5555_5555_5555
 
 // Visits the pin of each cell that's set in the register's word number `index`.
-pub inline fn each_pin_in(index: Int, cells: u64, visit: fn(Int)) {
-  bits.each_one(cells, at => visit((index * bits.word_size + at) / cells_per_pin))
+pub inline fn each_pin_in<E>(index: Int, word: u64, visit: fn(Int) fails E) {
+  bits.each_one(word, at => visit((index * bits.word_size + at) / cells_per_pin))
 }

@@ -3,6 +3,7 @@
 import random { Rng }
 import ./bits { Width }
 import ./boards { Board }
+import ./cells { Line }
 import ./diagnosis { Diagnosis }
 import ./nets { ground, power }
 import ./parts { PinKind }
@@ -103,11 +104,17 @@ test "a flawless unit has no faults, and needs no follow-up" (seed: u64) {
 // Flips the bits of `noise` in the adapter's word number `noisy_word`.
 type NoisyWires { chain: Chain, noisy_word: Int, noise: u64, words: Int = 0 }
 
+fn NoisyWires.clock_word(edit self, tms: u64, tdi: u64, cycles: Width) -> u64 {
+  tdo = with Wires = edit @chain { Wires.clock(tms, tdi, cycles) }
+  @words += 1
+  if @words - 1 == @noisy_word { tdo ^ @noise } else { tdo }
+}
+
 NoisyWires is Wires {
-  fn clock(edit self, tms: u64, tdi: u64, cycles: Width) -> u64 {
-    tdo = with Wires = edit @chain { Wires.clock(tms, tdi, cycles) }
-    @words += 1
-    if @words - 1 == @noisy_word { tdo ^ @noise } else { tdo }
+  fn clock(edit self, tms: u64, tdi: u64, cycles: Width) -> u64 { @clock_word(tms, tdi, cycles) }
+
+  fn shift(edit self, tdi: [Line], edit tdo: [Line]) {
+    protocol.shift_by_words(tdi, edit tdo, (tms, word, n) => @clock_word(tms, word, n))
   }
 }
 
@@ -116,17 +123,18 @@ test "one wrong reading fails its net, though the follow-up sees nothing wrong" 
   board = boards.parse("part p 0x11 2\nio A B C D E\nchip U p\n{nets}")
   pin = each(0..5)
 
-  // Each scan of the pins is one word, and its data starts at cycle 3. The test ends with the
-  // reading at rest, a scan that starts the round, two readings, and a reset.
+  // The test ends with the reading at rest, a scan that starts the round, two readings, and a
+  // reset. The first is the middle one of three words, and the others start at cycle 3 of one.
   word_count = with Wires = Chain.new(board, units.flawless(board)) {
     _ = diagnose(board)
     Wires.clock.calls.size
   }
 
+  (from_end, start) = each((6, 0), (3, 3), (2, 3))
   noisy = NoisyWires {
     chain: Chain.new(board, units.flawless(board)),
-    noisy_word: word_count - each(5, 3, 2),
-    noise: u64(1) << (3 + 2 * pin),
+    noisy_word: word_count - from_end,
+    noise: u64(1) << (start + 2 * pin),
   }
 
   found = with Wires = take noisy { diagnose(board) }

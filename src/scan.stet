@@ -1,7 +1,9 @@
 // Bit-bangs whole scans over the test wires. Each begins and ends with the chips idle.
 import ./bits { Bits, word_size }
 import ./boards { Board }
-import ./protocol { Instruction, Wires }
+import ./cells { Cells, Line, blank, cells_per_line, line_of, words_per_line }
+import ./nets { PinId }
+import ./protocol { Instruction, Wires, cells_per_pin, enable_cell, level_cells }
 
 // Five high cycles of TMS reset the chips from any state, and a low one leaves them idle. A reset
 // turns every driver off.
@@ -44,4 +46,75 @@ fn run(select_cycles: Int, input: Bits) -> Bits {
   }
 
   tdo.slice(start, input.size)
+}
+
+// A block of TDI and one of TDO fit in the processor's nearest cache, with room to spare.
+const block_size = 64
+const blank_block: [Line; block_size] = [blank; block_size]
+
+// Shifts in a pattern for `pin_count` pins, in which only the enable cell of `enabled` is set. What
+// comes out is passed to `receive` a block at a time, with the number of the block's first line.
+inline fn stream(pin_count: Size, enabled: PinId?, receive: fn(Size, [Line])) {
+  require pin_count > 0
+
+  var marked = blank, marked_index = -1
+  if enabled is some(pin) {
+    cell = enable_cell(pin)
+    marked_index = cell / cells_per_line
+    marked[cell / 64 % words_per_line] = u64(1) << (cell % 64)
+  }
+
+  _ = Wires.clock(0b001, 0, 3)
+  last_index = cells.lines_for(pin_count) - 1
+  var tdo = blank_block, index = 0
+  while index < last_index {
+    end = if index < marked_index { marked_index } else { last_index }
+    count = if index == marked_index { 1 } else { min(end - index, block_size) }
+    if index == marked_index {
+      Wires.shift([marked], edit tdo[..1])
+    } else {
+      Wires.shift(blank_block[..count], edit tdo[..count])
+    }
+
+    receive(index, tdo[..count])
+    index += count
+  }
+
+  last_size = pin_count * cells_per_pin - last_index * cells_per_line
+  tdi = if marked_index == last_index { marked } else { blank }
+  last = protocol.shift_last_line(tdi, last_size, (tms, word, n) => Wires.clock(tms, word, n))
+  receive(last_index, [last])
+  _ = Wires.clock(0b01, 0, 2)
+}
+
+// Sends a pattern that enables at most one pin's driver, and returns the reading that comes out.
+pub fn pins(pin_count: Size, enabled: PinId?) -> Cells {
+  var reading = Cells { lines: [] }
+  reading.lines.reserve_exact(cells.lines_for(pin_count))
+  stream(pin_count, enabled, (_, lines) => reading.lines.extend(lines))
+  reading
+}
+
+// The same, but only lists the pins whose levels aren't as they are in `resting`.
+pub fn changed_pins(pin_count: Size, enabled: PinId?, resting: Cells, edit changed: List<PinId>) {
+  changed.clear()
+  stream(pin_count, enabled, (first, lines) => {
+    add_changes(first, lines, resting.lines[first..first + lines.size], edit changed)
+  })
+}
+
+simd fn add_changes(first: Size, lines: [Line], resting: [Line], edit changed: List<PinId>) {
+  require resting.size == lines.size
+
+  var all = blank
+  for index, line in lines {
+    for k in 0..words_per_line { all[k] |= line[k] ^ resting[index][k] }
+  }
+
+  if cells.is_blank(all) { return }
+  for index, line in lines {
+    differences = line_of(k => (line[k] ^ resting[index][k]) & level_cells)
+    if cells.is_blank(differences) { continue }
+    cells.each_pin(first + index, differences, pin => changed.push(pin))
+  }
 }

@@ -26,3 +26,31 @@ test "two bypassed chips delay a scan by two bits, and its words are full" {
     expect Wires.clock.calls.size - words_before == (size + 5).ceil_div(64)
   }
 }
+
+// Each of its pins is spare, so it reads only its own driver.
+fn spare_chip(pin_count: Int) -> Board {
+  names = List.filled_by(pin_count, pin => "{pin}").join(" ")
+  boards.parse("part a 0x11 2\nio {names}\nchip U a") catch _ { panic("the board is valid") }
+}
+
+test "a probe lands on its pin, wherever that is in a line or a block" {
+  block = block_size * cells.pins_per_line
+  pin_count = each(1, 32, 33, 256, 257, block + 256, block + 300)
+  board = spare_chip(pin_count)
+  with Wires = Chain.new(board, units.flawless(board)) {
+    reset()
+    load(board, :preload)
+    resting = pins(pin_count, none)
+    load(board, :drive)
+
+    var changed = List<PinId>(), sent = List<PinId>()
+    for pin in [0, 31, 32, 255, 256, block - 1, block, pin_count - 1].filter(it => it < pin_count) {
+      changed_pins(pin_count, pin, resting, edit changed)
+      expect changed == sent
+      sent = [pin]
+    }
+
+    changed_pins(pin_count, none, resting, edit changed)
+    expect changed == sent and pins(pin_count, none) == resting
+  }
+}

@@ -1,9 +1,10 @@
 // A unit's chips, as they answer on the four test wires.
 //
 // The chips share TMS and TCK, so they're always in the same state. While they shift, their
-// registers act as one queue, which moves a word at a time.
+// registers act as one queue, which moves a word or a block of lines at a time.
 import /src/bits { Bits, Width }
 import /src/boards { Board }
+import /src/cells { Line, cells_per_line, words_per_line }
 import /src/parts { IdCode, InstructionSize }
 import /src/protocol { Instruction, Wires }
 import /src/units { Unit }
@@ -25,7 +26,15 @@ pub type Chain {
   cell_count: Size,
   latched: List<Word>,  // the last pattern that each pin register was given
   state: State = :reset,
-  queue: Bits = Bits.new(),  // all that was captured, and all that has been shifted in since
+  driving_count: Size = 0,     // of the chips whose instruction is :drive
+  selects_pins: Bool = false,  // whether every chip's instruction selects its pin register
+
+  // All that was captured, and all that has been shifted in since. While `is_direct`, that isn't
+  // copied to `queue`: it's the circuit's levels, followed by a pattern with the words in
+  // `received`.
+  queue: Bits = Bits.new(),
+  is_direct: Bool = false,
+  received: List<Word> = [],
   shifted_out: Size = 0,
 }
 
@@ -55,32 +64,92 @@ pub fn Chain.new(board: Board, unit: Unit) -> Chain {
 }
 
 pub Chain is Wires {
-  fn clock(edit self, tms: u64, tdi: u64, cycles: Width) -> u64 {
-    if not @circuit.has_power { return 0 }
+  fn clock(edit self, tms: u64, tdi: u64, cycles: Width) -> u64 { @clock_word(tms, tdi, cycles) }
 
-    // Behind a missing chip, the next one's TDI floats high.
-    input = if @is_broken { u64.max_value() } else { tdi }
-    var tdo: u64 = 0, done = 0
-    while done < cycles {
-      var run = 1
-      if @state is :shift_data | :shift_instruction {
-        // Shifting goes on up to and including the first cycle in which TMS is high.
-        run = min((tms >> done).trailing_zeros() + 1, cycles - done)
-        tdo |= @shift(input >> done, run) << done
-      }
-
-      done += run
-      @step((tms >> (done - 1)) & 1 == 1)
+  fn shift(edit self, tdi: [Line], edit tdo: [Line]) {
+    first = @shifted_out / cells_per_line
+    end = (first + tdi.size) * cells_per_line
+    is_in_step = @is_direct and @shifted_out % cells_per_line == 0 and end <= @cell_count
+    if is_in_step and @state == :shift_data and not @is_broken {
+      pass_lines(
+        first,
+        @circuit.levels.lines[first..first + tdi.size],
+        tdi,
+        edit tdo,
+        edit @received,
+      )
+      @shifted_out = end
+    } else {
+      protocol.shift_by_words(tdi, edit tdo, (tms, word, n) => @clock_word(tms, word, n))
     }
-
-    tdo
   }
 }
 
-fn Chain.shift(edit self, input: u64, count: Width) -> u64 {
-  @queue.push(input, count)
+// `captured` goes out as `tdi` comes in. `first` is the number of their first line.
+simd fn pass_lines(
+  first: Size,
+  captured: [Line],
+  tdi: [Line],
+  edit tdo: [Line],
+  edit received: List<Word>,
+) {
+  require captured.size == tdi.size, tdo.size == tdi.size
+
+  var all = cells.blank
+  for index, line in tdi {
+    tdo[index] = captured[index]
+    for k in 0..words_per_line { all[k] |= line[k] }
+  }
+
+  if cells.is_blank(all) { return }
+  for index, line in tdi {
+    for k, word in line {
+      if word != 0 {
+        received.push(Word { index: (first + index) * words_per_line + k, cells: word })
+      }
+    }
+  }
+}
+
+fn Chain.clock_word(edit self, tms: u64, tdi: u64, cycles: Width) -> u64 {
+  if not @circuit.has_power { return 0 }
+
+  // Behind a missing chip, the next one's TDI floats high.
+  input = if @is_broken { u64.max_value() } else { tdi }
+  var tdo: u64 = 0, done = 0
+  while done < cycles {
+    var run = 1
+    if @state is :shift_data | :shift_instruction {
+      // Shifting goes on up to and including the first cycle in which TMS is high.
+      run = min((tms >> done).trailing_zeros() + 1, cycles - done)
+      tdo |= @shift_word(input >> done, run) << done
+    }
+
+    done += run
+    @step((tms >> (done - 1)) & 1 == 1)
+  }
+
+  tdo
+}
+
+fn Chain.shift_word(edit self, input: u64, count: Width) -> u64 {
+  at = @shifted_out
+  if @is_direct and (at % 64 != 0 or at + count > @cell_count) { @fill_queue() }
   @shifted_out += count
-  @queue.field(@shifted_out - count, count)
+  if not @is_direct {
+    @queue.push(input, count)
+    return @queue.field(at, count)
+  }
+
+  mask = bits.low_mask(count)
+  if input & mask != 0 { @received.push(Word { index: at / 64, cells: input & mask }) }
+  @circuit.levels.word(at / 64) & mask
+}
+
+fn Chain.fill_queue(edit self) {
+  @queue = @circuit.levels.to_bits(@cell_count)
+  @queue.append(bits_of(@received, @shifted_out))
+  @is_direct = false
 }
 
 fn Chain.step(edit self, is_tms_high: Bool) {
@@ -92,7 +161,7 @@ fn Chain.step(edit self, is_tms_high: Bool) {
     :update_instruction => @update_instructions()
     :reset => {
       for edit chip in @chips { chip.instruction = :identify }
-      @drive_pins()
+      @follow_instructions()
     }
     else => {}
   }
@@ -100,6 +169,8 @@ fn Chain.step(edit self, is_tms_high: Bool) {
 
 fn Chain.empty_queue(edit self) {
   @queue = Bits.new()
+  @is_direct = false
+  @received.clear()
   @shifted_out = 0
 }
 
@@ -117,11 +188,20 @@ fn Chain.update_instructions(edit self) {
     at += size
   }
 
+  @follow_instructions()
+}
+
+fn Chain.follow_instructions(edit self) {
+  @driving_count = @chips.count(chip => chip.instruction == :drive)
+  @selects_pins = @chips.all(chip => chip.instruction is :drive | :preload)
   @drive_pins()
 }
 
 fn Chain.capture_data(edit self) {
   @empty_queue()
+  @is_direct = @selects_pins
+  if @is_direct { return }
+
   levels = @circuit.levels.to_bits(@cell_count)
   for chip in @chips {
     match chip.instruction {
@@ -133,6 +213,17 @@ fn Chain.capture_data(edit self) {
 }
 
 fn Chain.update_data(edit self) {
+  if @is_direct and @shifted_out == @cell_count {
+    swap(edit @latched, edit @received)
+  } else {
+    if @is_direct { @fill_queue() }
+    @latch_queue()
+  }
+
+  @drive_pins()
+}
+
+fn Chain.latch_queue(edit self) {
   before = bits_of(@latched, @cell_count)
   var latched = Bits.new(), at = @shifted_out
   for chip in @chips {
@@ -150,13 +241,11 @@ fn Chain.update_data(edit self) {
   }
 
   @latched = words_of(latched)
-  @drive_pins()
 }
 
 fn Chain.drive_pins(edit self) {
-  driving = @chips.count(chip => chip.instruction == :drive)
-  if driving == 0 { return @circuit.drive([]) }
-  if driving == @chips.size { return @circuit.drive(@latched) }
+  if @driving_count == 0 { return @circuit.drive([]) }
+  if @driving_count == @chips.size { return @circuit.drive(@latched) }
 
   latched = bits_of(@latched, @cell_count)
   var driven = Bits.new()

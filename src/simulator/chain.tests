@@ -82,3 +82,36 @@ test "words of any clocks agree with plain chips that shift a bit at a time" (se
     with Wires = edit chain { expect Wires.clock(tms, tdi, cycles) == expected }
   }
 }
+
+// Takes the chain from idle, through a scan of `size` bits of `tdi`, and back.
+fn scan_one_word(edit chain: Chain, lead: u64, lead_size: Width, tdi: u64, size: Width) {
+  _ = chain.clock_word(lead, 0, lead_size)
+  _ = chain.clock_word(u64(1) << (size - 1), tdi, size)
+  _ = chain.clock_word(0b01, 0, 2)
+}
+
+test "a shift of many lines is the same as clocking each of their words" (seed: u64) {
+  var chain = spare_chain([700, 324]), rng = random.new(seed)
+  _ = chain.clock_word(0, 0, 1)
+  scan_one_word(edit chain, 0b0011, 4, u64([0, 0, 0b001_00, 0b000_11][rng.below(4)]), 5)
+
+  // This one is made to copy its queue out, so that it never takes a short cut.
+  var plain = copy chain
+  for _ in 0..4 {
+    lead = [3, 3, 3, 4, 64][rng.below(5)]
+    expect chain.clock_word(0b001, 0, lead) == plain.clock_word(0b001, 0, lead)
+    if plain.is_direct { plain.fill_queue() }
+
+    tdi = List.filled_by([3, 3, 2, 5][rng.below(4)], _ => cells.line_of(_ => rng.next()))
+    var tdo = List.filled(tdi.size, cells.blank), expected = List.filled(tdi.size, cells.blank)
+    with Wires = edit chain { Wires.shift(tdi, edit tdo) }
+    protocol.shift_by_words(tdi, edit expected, (tms, word, n) => plain.clock_word(tms, word, n))
+    expect tdo == expected
+
+    last = cells.line_of(_ => rng.next())
+    expect protocol.shift_last_line(last, 512, (tms, word, n) => chain.clock_word(tms, word, n))
+      == protocol.shift_last_line(last, 512, (tms, word, n) => plain.clock_word(tms, word, n))
+    expect chain.clock_word(0b01, 0, 2) == plain.clock_word(0b01, 0, 2)
+    expect chain.latched == plain.latched and chain.circuit.levels == plain.circuit.levels
+  }
+}
