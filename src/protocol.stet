@@ -12,11 +12,47 @@ pub port Wires {
   // Clocks many whole words, with TMS low. It does just what `shift_by_words` does.
   shift(tdi: [Line], edit tdo: [Line])
     require tdo.size == tdi.size
+
+  // Clocks a frame for each of `count` rows in turn, with the row on TDI, and replaces the row with
+  // what came out on TDO. The rows are interleaved: line n of row r is `rows[n * count + r]`. It
+  // does just what `shift_rows_by_words` does.
+  shift_rows(frame: Frame, count: Size, edit rows: [Line])
+    require count > 0, rows.size == count * frame.size.ceil_div(cells.cells_per_line)
+}
+
+// Some cycles of TMS, with TDI low.
+pub data Steps { tms: u64, cycles: Width }
+
+// The cycles of a scan. Between its steps, it shifts `size` cells, with TMS high only for the last.
+pub data Frame { before: Steps, size: Size, after: Steps }
+
+// From idle, this selects and captures the data registers. Then it updates them, and goes idle.
+pub fn data_frame(size: Size) -> Frame {
+  Frame { before: Steps { tms: 0b001, cycles: 3 }, size, after: Steps { tms: 0b01, cycles: 2 } }
 }
 
 pub inline fn shift_by_words(tdi: [Line], edit tdo: [Line], clock: fn(u64, u64, Width) -> u64) {
   for index, line in tdi {
     for k, word in line { tdo[index][k] = clock(0, word, bits.word_size) }
+  }
+}
+
+pub inline fn shift_rows_by_words(
+  frame: Frame,
+  count: Size,
+  edit rows: [Line],
+  clock: fn(u64, u64, Width) -> u64,
+) {
+  last = rows.size / count - 1
+  for row in 0..count {
+    _ = clock(frame.before.tms, 0, frame.before.cycles)
+    for index in 0..last {
+      for edit word in rows[index * count + row] { word = clock(0, word, bits.word_size) }
+    }
+
+    edit line = rows[last * count + row]
+    line = shift_last_line(line, frame.size - last * cells.cells_per_line, clock)
+    _ = clock(frame.after.tms, 0, frame.after.cycles)
   }
 }
 

@@ -7,7 +7,7 @@ import ./cells { Line }
 import ./diagnosis { Diagnosis }
 import ./nets { ground, power }
 import ./parts { PinKind }
-import ./protocol { Wires }
+import ./protocol { Frame, Wires }
 import ./simulator/chain { Chain }
 import ./tester
 import ./units { Unit }
@@ -115,6 +115,15 @@ NoisyWires is Wires {
 
   fn shift(edit self, tdi: [Line], edit tdo: [Line]) {
     protocol.shift_by_words(tdi, edit tdo, (tms, word, n) => @clock_word(tms, word, n))
+  }
+
+  fn shift_rows(edit self, frame: Frame, count: Size, edit rows: [Line]) {
+    protocol.shift_rows_by_words(
+      frame,
+      count,
+      edit rows,
+      (tms, word, n) => @clock_word(tms, word, n),
+    )
   }
 }
 

@@ -64,7 +64,8 @@ inline fn stream(pin_count: Size, enabled: PinId?, receive: fn(Size, [Line])) {
     marked[cell / 64 % words_per_line] = u64(1) << (cell % 64)
   }
 
-  _ = Wires.clock(0b001, 0, 3)
+  frame = protocol.data_frame(pin_count * cells_per_pin)
+  _ = Wires.clock(frame.before.tms, 0, frame.before.cycles)
   last_index = cells.lines_for(pin_count) - 1
   var tdo = blank_block, index = 0
   while index < last_index {
@@ -80,11 +81,11 @@ inline fn stream(pin_count: Size, enabled: PinId?, receive: fn(Size, [Line])) {
     index += count
   }
 
-  last_size = pin_count * cells_per_pin - last_index * cells_per_line
+  last_size = frame.size - last_index * cells_per_line
   tdi = if marked_index == last_index { marked } else { blank }
   last = protocol.shift_last_line(tdi, last_size, (tms, word, n) => Wires.clock(tms, word, n))
   receive(last_index, [last])
-  _ = Wires.clock(0b01, 0, 2)
+  _ = Wires.clock(frame.after.tms, 0, frame.after.cycles)
 }
 
 // Sends a pattern that enables at most one pin's driver, and returns the reading that comes out.

@@ -6,7 +6,7 @@ import /src/bits { Bits, Width }
 import /src/boards { Board }
 import /src/cells { Line, cells_per_line, words_per_line }
 import /src/parts { IdCode, InstructionSize }
-import /src/protocol { Instruction, Wires }
+import /src/protocol { Frame, Instruction, Wires }
 import /src/units { Unit }
 import ./circuit { Circuit, Word, bits_of, words_of }
 import ./controller { State }
@@ -83,6 +83,45 @@ pub Chain is Wires {
       protocol.shift_by_words(tdi, edit tdo, (tms, word, n) => @clock_word(tms, word, n))
     }
   }
+
+  fn shift_rows(edit self, frame: Frame, count: Size, edit rows: [Line]) {
+    if not @exchange_rows(frame, count, edit rows) {
+      protocol.shift_rows_by_words(
+        frame,
+        count,
+        edit rows,
+        (tms, word, n) => @clock_word(tms, word, n),
+      )
+    }
+  }
+}
+
+// If each scan is just as long as the pin registers, its row replaces the last as what's driven.
+// Otherwise, this returns false and does nothing.
+fn Chain.exchange_rows(edit self, frame: Frame, count: Size, edit rows: [Line]) -> Bool {
+  is_driving = @driving_count == @chips.size and not @is_broken
+  if not is_driving or @state != :idle or frame != protocol.data_frame(@cell_count) { return false }
+
+  var last_row = List<Word>()
+  for index in 0..rows.size / count {
+    add_words(index, rows[(index + 1) * count - 1], edit last_row)
+  }
+
+  if not @circuit.answer_rows(count, edit rows) { return false }
+
+  // Any cells beyond the frame weren't sent.
+  @latched = if last_row.is_empty() { [] } else { words_of(bits_of(last_row, @cell_count)) }
+  @drive_pins()
+  true
+}
+
+inline fn add_words(index: Size, line: Line, edit words: List<Word>) {
+  if cells.is_blank(line) { return }
+  for k, word in line {
+    if word != 0 {
+      words.push(Word { index: index * words_per_line + k, cells: word })
+    }
+  }
 }
 
 // `captured` goes out as `tdi` comes in. `first` is the number of their first line.
@@ -102,13 +141,7 @@ simd fn pass_lines(
   }
 
   if cells.is_blank(all) { return }
-  for index, line in tdi {
-    for k, word in line {
-      if word != 0 {
-        received.push(Word { index: (first + index) * words_per_line + k, cells: word })
-      }
-    }
-  }
+  for index, line in tdi { add_words(first + index, line, edit received) }
 }
 
 fn Chain.clock_word(edit self, tms: u64, tdi: u64, cycles: Width) -> u64 {

@@ -1,4 +1,7 @@
-import random
+import random { Rng }
+import sim
+import tasks
+import /src/samples
 
 // Every pin is spare, so no pattern can do harm, and a pin reads only its own driver.
 fn spare_chain(pin_counts: [Int]) -> Chain {
@@ -114,4 +117,76 @@ test "a shift of many lines is the same as clocking each of their words" (seed: 
     expect chain.clock_word(0b01, 0, 2) == plain.clock_word(0b01, 0, 2)
     expect chain.latched == plain.latched and chain.circuit.levels == plain.circuit.levels
   }
+}
+
+// A chain whose chips have their pins, and drive none.
+fn driving_chain(board: Board, unit: Unit) -> Chain {
+  var chain = Chain.new(board, unit)
+  chain.latched = []
+  _ = chain.clock_word(0, 0, 1)
+  for edit chip in chain.chips { chip.instruction = :drive }
+  chain.follow_instructions()
+  chain
+}
+
+// Each row enables at most one pin on a net. It's the same pin in every row, unless `may_vary`.
+fn random_rows(edit rng: Rng, board: Board, count: Size, may_vary: Bool) -> List<Line> {
+  var rows = List.filled(count * cells.lines_for(board.wiring.pin_count()), cells.blank)
+  for edit line in rows { line = cells.line_of(_ => rng.next() & protocol.level_cells) }
+  share = [0.0, 0.01, 0.8][rng.below(3)]
+  for net in 2..board.wiring.net_count() {
+    pins = board.wiring.pins_on(net)
+    if pins.is_empty() or not rng.chance(share) { continue }
+    var pin = Int(pins[rng.below(pins.size)])
+    for row in 0..count {
+      if may_vary { pin = pins[rng.below(pins.size)] }
+      rows[pin / 256 * count + row][pin / 32 % 8] |= (rng.next() % 2) << (2 * (pin % 32) + 1)
+    }
+  }
+
+  rows
+}
+
+test "a batch of rows is the same as clocking each of their words" (seed: u64) {
+  var rng = random.new(seed)
+  sample = samples.sample(edit rng, 200)
+  board = boards.parse(sample.board)
+  var chain = driving_chain(board, units.parse(board, sample.unit))
+  if chain.cell_count != 2 * board.wiring.pin_count() { return }
+
+  var plain = copy chain
+  frame = protocol.data_frame(chain.cell_count)
+  for _ in 0..3 {
+    count = [1, 2, 3, 9, 32, 33][rng.below(6)]
+    may_vary = rng.chance(0.2)
+    var rows = random_rows(edit rng, board, count, may_vary), expected = copy rows
+    with Wires = edit chain { Wires.shift_rows(frame, count, edit rows) }
+    protocol.shift_rows_by_words(
+      frame,
+      count,
+      edit expected,
+      (tms, word, n) => plain.clock_word(tms, word, n),
+    )
+    expect rows == expected
+    expect chain.latched == plain.latched and chain.circuit.levels == plain.circuit.levels
+  }
+}
+
+fn send_in_batch(patterns: [u64]) {
+  board = boards.parse("part p 0x1 2\nio A B C\nchip U p\nnet X U.A U.B\nground U.C") catch _ {
+    panic("the board is valid")
+  }
+
+  var rows = patterns.map(word => cells.line_of(k => if k == 0 { word } else { 0 }))
+  with Wires = driving_chain(board, units.flawless(board)) {
+    Wires.shift_rows(protocol.data_frame(6), patterns.size, edit rows)
+  }
+}
+
+test "an unsafe pattern stops the simulation, wherever it is in a batch" {
+  send_in_batch([0b00_00_10, 0b00_10_00, 0])
+  var patterns = [u64(0); 3]
+  patterns[each(0..3)] = each(0b00_11_11, 0b10_00_00)
+  sim.allow_panics(1)
+  expect tasks.isolated(() => send_in_batch(patterns)) fails tasks.StopReport { .. }
 }

@@ -1,9 +1,12 @@
 // The simulated unit's copper and solder: which pins touch, and what each of them reads.
 //
 // A pin that nothing drives reads high. Low wins between drivers, and a rail beats any driver.
+part batches
+
 import /src/bits { Bits }
 import /src/boards { Board }
-import /src/cells { Cells }
+import /src/cells { Cells, Line, line_of, words_per_line }
+import /src/columns
 import /src/nets { NetId, PinId, Wiring, ground, is_rail, power }
 import /src/protocol { each_pin_in, enable_cell, level_cell, level_cells }
 import /src/touching { Touching }
@@ -29,7 +32,8 @@ pub type Circuit {
   pub readonly levels: Cells = Cells.zeros(0),
   lowered: List<PinId> = [],
 
-  // Scratch space for `drive`.
+  // Scratch space. Between calls, `lows` has 0 for each net but the rails, or is empty.
+  lows: List<u32> = [],
   driven_nets: Set<NetId> = Set(),
   low_groups: Set<Size> = Set(),
 }

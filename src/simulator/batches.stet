@@ -1,0 +1,126 @@
+// Works out the readings for many patterns at once, with a bit of each net's column for each.
+part of circuit
+
+// A net's column has a bit for each pattern in which it's low, and this one if it has a driver.
+const has_driver: u32 = 1 << 31
+
+// `rows` has `count` patterns, laid out as for Wires.shift_rows. This replaces each with what the
+// chain would capture just before it was sent, and leaves the circuit as it was.
+//
+// It returns false, and changes no row, unless the patterns would be safe even if they were all
+// sent together.
+pub fn Circuit.answer_rows(edit self, count: Size, edit rows: [Line]) -> Bool {
+  if count > columns.max_rows or @wiring.net_count() > @first_padless { return false }
+  @lows.grow_to(@wiring.net_count(), 0)
+  for rail in [ground, power] { @lows[rail] = has_driver }
+
+  // With few drivers, it's quicker to follow their nets than to look at every pin.
+  var driven = List<NetId>(), lows = @lows.take()
+  is_safe = @note_drivers(count, rows, edit lows, edit driven)
+  if not is_safe { return false }
+
+  has_few = driven.size < @few_drivers()
+  var is_live = List.filled(@resting.lines.size, not has_few)
+  if has_few {
+    for group in Set.of(driven.filter_map(net => @group_of.get(net))) {
+      share_lows(@groups[group], edit lows)
+      driven.extend(@groups[group])
+    }
+
+    for net in driven {
+      for pin in @wiring.pins_on(net) { is_live[pin / cells.pins_per_line] = true }
+    }
+  } else {
+    for group in @groups { share_lows(group, edit lows) }
+  }
+
+  @write_readings(0, count, is_live, lows, edit rows)
+  if has_few {
+    for net in driven { lows[net] = 0 }
+  } else {
+    lows.fill(0)
+  }
+
+  @lows = lows
+  true
+}
+
+fn Circuit.few_drivers(self) -> Size { @resting.lines.size / 4 + 2 }
+
+// The level cells of the pins that a pattern has pulling low, if they can drive.
+inline fn pulled_low(word: u64) -> u64 { (word >> 1) & ~word & level_cells }
+
+// Fills in the columns of the nets that are driven by any pattern but the last, and lists the first
+// few of those nets. Returns false if one has two drivers, or is a rail.
+simd fn Circuit.note_drivers(
+  self,
+  count: Size,
+  rows: [Line],
+  edit lows: [u32],
+  edit driven: List<NetId>,
+) -> Bool {
+  (pin_nets, most) = (@wiring.pin_nets[..], @few_drivers())
+  var clashes: u32 = 0
+  for index, kinds in @kinds.lines {
+    patterns = rows[index * count..(index + 1) * count - 1]
+    var enabled = cells.blank
+    for pattern in patterns {
+      for k in 0..words_per_line { enabled[k] |= pattern[k] }
+    }
+
+    drivers = line_of(k => enabled[k] & kinds[k] & ~level_cells)
+    if cells.is_blank(drivers) { continue }
+    is_open = @is_open.lines[index]
+    block = columns.of_rows(patterns.size, number => {
+      line_of(k => pulled_low(patterns[number][k]) & ~is_open[k])
+    })
+
+    cells.each_pin(index, drivers, pin => {
+      net = pin_nets[pin]
+      clashes |= lows[net]
+      lows[net] = columns.column(block, pin) | has_driver
+      if driven.size < most { driven.push(net) }
+    })
+  }
+
+  clashes == 0
+}
+
+fn share_lows(group: [NetId], edit lows: [u32]) {
+  var column: u32 = 0
+  for net in group { column |= lows[net] }
+  for net in group { lows[net] = column }
+}
+
+// `rows` has the lines from number `first` on. A line that isn't live has no pin on a driven net.
+simd fn Circuit.write_readings(
+  self,
+  first: Size,
+  count: Size,
+  is_live: [Bool],
+  lows: [u32],
+  edit rows: [Line],
+) {
+  for index in first..first + rows.size / count {
+    edit lines = rows[(index - first) * count..(index - first + 1) * count]
+    resting = @resting.lines[index]
+    if is_live[index] {
+      block = columns.rows_of_nets(@wiring.pin_nets, index, lows)
+      (follows, kinds, is_open) =
+        (@follows.lines[index], @kinds.lines[index], @is_open.lines[index])
+
+      // A pin hears itself inside its chip, even if its joint is open.
+      hears_itself = line_of(k => is_open[k] & kinds[k] & (kinds[k] >> 1))
+      for number in reverse 0..count - 1 {
+        (net_is_low, pattern) = (columns.row(block, number), lines[number])
+        lines[number + 1] = line_of(k => {
+          resting[k] & ~((net_is_low[k] & follows[k]) | (pulled_low(pattern[k]) & hears_itself[k]))
+        })
+      }
+    } else {
+      for edit line in lines { line = resting }
+    }
+
+    lines[0] = @levels.lines[index]
+  }
+}
