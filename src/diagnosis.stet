@@ -1,7 +1,7 @@
 // Turns the evidence into faults by pin, and a verdict for each connection.
 import ./boards { Board }
 import ./nets { NetId, PinId, ground, is_rail, power }
-import ./evidence { Evidence, PinEvidence }
+import ./evidence { Evidence }
 
 // A fault within one net.
 pub type Fault =
@@ -52,37 +52,36 @@ spec fn is_testable(board: Board, id: NetId) -> Bool {
     and (any pin in pins { is_reader(board, pin) })
 }
 
-spec fn deserves_pass(board: Board, seen: [PinEvidence], id: NetId) -> Bool {
-  is_testable(board, id) and every pin in board.wiring.pins_on(id) {
-    pin < seen.size and seen[pin].conducts and not seen[pin].misread
-  }
+spec fn deserves_pass(board: Board, seen: Evidence, id: NetId) -> Bool {
+  is_testable(board, id)
+    and every pin in board.wiring.pins_on(id) { seen.conducts(pin) and not seen.misread(pin) }
 }
 
 pub fn diagnose(board: Board, seen: Evidence) -> Diagnosis {
   tested claim every finding in result.findings {
-    if finding.verdict == :passed { deserves_pass(board, seen.pins, finding.net) }
+    if finding.verdict == :passed { deserves_pass(board, seen, finding.net) }
   }
 
   // The board can't pass by leaving a connection out.
   tested claim if result.verdict() == :passed {
     every id in 0..board.wiring.net_count() {
-      if board.is_connection(id) { deserves_pass(board, seen.pins, id) }
+      if board.is_connection(id) { deserves_pass(board, seen, id) }
     }
   }
 
-  groups = seen.groups()
-  var members = Map<NetId, List<NetId>>()
-  for net, group in groups {
-    if group != net { members.get_or_insert(group, [group]).push(net) }
+  bridges = seen.touching.groups()
+  var group_of = Map<NetId, NetId>()
+  for group in bridges {
+    for net in group { group_of[net] = group[0] }
   }
 
   var findings = List<Finding>()
   for id in 0..board.wiring.net_count() {
-    finding = examine(board, seen.pins, id, groups[id], members.has(groups[id]))
+    finding = examine(board, seen, id, group_of.get(id) else id, group_of.has(id))
     if board.is_connection(id) or not finding.faults.is_empty() { findings.push(finding) }
   }
 
-  Diagnosis { bridges: members.values(), findings }
+  Diagnosis { bridges, findings }
 }
 
 // The whole board's verdict.
@@ -92,22 +91,16 @@ pub fn Diagnosis.verdict(self) -> Verdict {
 }
 
 // `group` is the lowest net that this one touches.
-fn examine(
-  board: Board,
-  seen: [PinEvidence],
-  id: NetId,
-  group: NetId,
-  is_bridged: Bool,
-) -> Finding {
+fn examine(board: Board, seen: Evidence, id: NetId, group: NetId, is_bridged: Bool) -> Finding {
   require id < board.wiring.net_count()
   tested claim result.net == id
   tested claim (result.verdict == :passed) == (deserves_pass(board, seen, id) and not is_bridged)
 
   pins = board.wiring.pins_on(id).map(pin => PinId(pin))
-  silent = pins.filter(pin => not seen[pin].conducts)
+  silent = pins.filter(pin => not seen.conducts(pin))
   var (faults, gaps) = explain_silence(board, id, group, silent)
   if faults.is_empty() and not is_bridged {
-    faults = pins.filter(pin => seen[pin].misread).map(pin => Fault.erratic(pin))
+    faults = pins.filter(pin => seen.misread(pin)).map(pin => Fault.erratic(pin))
   }
 
   labels = board.passive_pins_on(id).map(pin => board.passive_label(pin))

@@ -1,101 +1,152 @@
 // What the readings show about a unit, and which pins still need a closer look.
-import graph { UnionFind }
-import ./bits { Bits }
-import ./cells { Cells }
-import ./nets { Wiring, NetId, PinId, ground, is_rail, power }
-import ./patterns { Codes, Lows }
-import ./protocol { each_pin_in, level_cell, level_cells }
+import ./cells { Cells, blank, line_of, words_per_line }
+import ./nets { NetId, PinId, Wiring, ground, is_rail, power }
+import ./patterns { Counting, Lows, Mistake }
+import ./protocol { enable_cell, level_cell, level_cells }
+import ./touching { Touching }
 
-pub data PinEvidence {
+// The masks pick pins by their level cells.
+pub type Evidence {
+  pub readonly resting: Cells,  // the reading with nothing driven
+  pub readonly readers: Cells,
+  pub readonly is_linked: Cells,  // as in a Survey
+
   // Another pin or a rail has been seen to reach it, or it has reached one. So its joint conducts.
-  conducts: Bool = false,
+  pub readonly conducting: Cells,
 
   // It read something that it wouldn't have on a flawless board.
-  misread: Bool = false,
+  pub readonly misreading: Cells,
 
-  // It has driven, and all the pins that follow it are known.
-  is_traced: Bool = false,
-}
-
-pub type Evidence {
-  pub readonly pins: List<PinEvidence>,
-  pub readonly resting: Cells,  // the reading with nothing driven
+  // It can drive, and it hasn't yet been seen which pins follow it.
+  untraced: Cells,
 
   // For each net, whether it has been seen low. If so, every reader that it reaches was seen too.
+  // It's only asked about a reader that missed a signal, so it's not kept for a faultless net.
   was_low: List<Bool>,
-  touching: UnionFind = UnionFind.new(),  // of nets
+  pub readonly touching: Touching = Touching.new(),
 }
 
-pub fn Evidence.new(wiring: Wiring, take resting: Cells) -> Evidence {
+pub fn Evidence.new(wiring: Wiring, take is_linked: Cells, take resting: Cells) -> Evidence {
+  kinds = Cells.of(wiring.kinds)
   var evidence = Evidence {
-    pins: List.filled(wiring.pin_count(), PinEvidence {}),
     resting,
+    readers: kinds.map(word => word & level_cells),
+    is_linked,
+    conducting: Cells.zeros(wiring.pin_count()),
+    misreading: Cells.zeros(wiring.pin_count()),
+    untraced: kinds.map(word => (word >> 1) & level_cells),
     was_low: List.filled(wiring.net_count(), false),
   }
 
-  for id in 0..wiring.pin_count() {
-    if not wiring.kind_of(id).can_read { continue }
-    is_low = not evidence.resting.get(level_cell(id))
-    evidence.pins[id].misread = is_low != (wiring.net_of(id) == ground)
-    if is_low {
-      evidence.note_contact(wiring, id, ground)
-      evidence.was_low[wiring.net_of(id)] = true
+  for index in 0..kinds.lines.size {
+    lows = line_of(k => evidence.readers.lines[index][k] & ~evidence.resting.lines[index][k])
+    cells.each_pin(index, lows, pin => {
+      if wiring.net_of(pin) != ground { evidence.misreading.set(level_cell(pin)) }
+      evidence.note_contact(wiring, pin, ground)
+      evidence.was_low[wiring.net_of(pin)] = true
+    })
+  }
+
+  for pin in wiring.pins_on(ground) {
+    if evidence.can_read(pin) and not evidence.conducts(pin) {
+      evidence.misreading.set(level_cell(pin))
     }
   }
 
   evidence
 }
 
-// For each net, the lowest net that it's known to touch. That's a rail, if it touches one.
-pub fn Evidence.groups(self) -> List<NetId> { @touching.labels(@was_low.size) }
+pub inline fn Evidence.conducts(self, pin: PinId) -> Bool { @conducting.get(level_cell(pin)) }
+pub inline fn Evidence.misread(self, pin: PinId) -> Bool { @misreading.get(level_cell(pin)) }
+inline fn Evidence.can_read(self, pin: PinId) -> Bool { @readers.get(level_cell(pin)) }
 
-// `readings` has the response to each of the round's counting patterns.
-pub fn Evidence.note_round(edit self, wiring: Wiring, round: [PinId], readings: [Bits]) {
-  codes = Codes.new(round.size)
-  var lows = List.filled(wiring.pin_count(), Lows(0))
-  for number, reading in readings {
-    each_change(@resting, reading, pin => lows[pin] |= u64(1) << number)
-  }
-
-  var expected = List.filled(wiring.net_count(), Lows(0))
-  for position, driver in round { expected[wiring.net_of(driver)] = codes.sent_by(position) }
-
-  var mixtures = Set<Lows>()
-  for id in 0..wiring.pin_count() {
-    if not wiring.kind_of(id).can_read { continue }
-    if lows[id] != expected[wiring.net_of(id)] { @pins[id].misread = true }
-    if lows[id] == 0 { continue }
-    match codes.sender_of(lows[id]) {
-      some(position) => @note_signal(wiring, round[position], id)
-      none => _ = mixtures.add(lows[id])
+// `mistakes` is in the order of its pins. Every other reader got just what its net's driver sent.
+pub fn Evidence.note_round(edit self, wiring: Wiring, round: Counting, mistakes: [Mistake]) {
+  var is_wrong = Cells.zeros(wiring.pin_count()), mixtures = Set<Lows>()
+  for mistake in mistakes {
+    is_wrong.set(level_cell(mistake.pin))
+    @misreading.set(level_cell(mistake.pin))
+    if mistake.lows == 0 { continue }
+    match round.codes.sender_of(mistake.lows) {
+      some(position) => @note_signal(wiring, round.drivers[position], mistake.pin)
+      none => _ = mixtures.add(mistake.lows)
     }
   }
 
-  // A driver is traced unless its code may have been mixed with another's.
-  for position, driver in round {
-    sent = codes.sent_by(position)
-    if wiring.kind_of(driver).can_read {
-      if lows[driver] == 0 { @note_stuck(wiring, driver) }
-      @pins[driver].is_traced = not mixtures.has(lows[driver])
-    } else {
-      @pins[driver].is_traced = @pins[driver].conducts or mixtures.all(mix => mix & sent != sent)
+  // A net that has a mistake is taken a pin at a time, and the others all at once.
+  var faultless = copy round.reached
+  for mistake in mistakes {
+    if not faultless.get(level_cell(mistake.pin)) { continue }
+    net = wiring.net_of(mistake.pin)
+    driver = round.drivers[round.position_of(net) else panic("a net that's reached has a driver")]
+    for pin in wiring.pins_on(net) {
+      faultless.clear(level_cell(pin))
+      if @can_read(pin) and not is_wrong.get(level_cell(pin)) { @note_signal(wiring, driver, pin) }
     }
   }
+
+  @note_faultless(faultless, round.enabled)
+  @note_mixtures(wiring, round, mistakes, mixtures)
+}
+
+simd fn Evidence.note_faultless(edit self, faultless: Cells, enabled: Cells) {
+  for index, sound in faultless.lines {
+    drivers = line_of(k => enabled.lines[index][k] >> 1)
+    (linked, readers) = (@is_linked.lines[index], @readers.lines[index])
+    (conducting, untraced) = (@conducting.lines[index], @untraced.lines[index])
+    @conducting.lines[index] =
+      line_of(k => conducting[k] | (sound[k] & linked[k] & (readers[k] | drivers[k])))
+    @untraced.lines[index] = line_of(k => untraced[k] & ~drivers[k])
+  }
+}
+
+// A driver is traced unless its code may have been mixed with another's.
+fn Evidence.note_mixtures(
+  edit self,
+  wiring: Wiring,
+  round: Counting,
+  mistakes: [Mistake],
+  mixtures: Set<Lows>,
+) {
+  for mistake in mistakes {
+    if not round.enabled.get(enable_cell(mistake.pin)) { continue }
+    if mistake.lows == 0 { @note_stuck(wiring, mistake.pin) }
+    if mixtures.has(mistake.lows) { @untraced.set(level_cell(mistake.pin)) }
+  }
+
+  if mixtures.is_empty() { return }
+  mixed = mixtures.keys()
+  for index, enabled in round.enabled.lines {
+    (readers, conducting) = (@readers.lines[index], @conducting.lines[index])
+    unheard_outputs = line_of(k => (enabled[k] >> 1) & ~readers[k] & ~conducting[k])
+    cells.each_pin(index, unheard_outputs, pin => {
+      if is_within_any(round.expected_at(wiring, pin), mixed) { @untraced.set(level_cell(pin)) }
+    })
+  }
+}
+
+simd fn is_within_any(sent: Lows, mixtures: [Lows]) -> Bool {
+  mixtures.any(mix => mix & sent == sent)
 }
 
 // Whether driving this pin alone could show something new. On a flawless board, it never could.
 // Once a pin isn't suspicious, it stays so.
-pub fn Evidence.is_suspicious(self, wiring: Wiring, id: PinId) -> Bool {
-  if not wiring.kind_of(id).can_drive or is_rail(wiring.net_of(id)) { return false }
-  if @pins[id].conducts or @pins[id].is_traced { return false }
+pub fn Evidence.is_suspicious(self, wiring: Wiring, pin: PinId) -> Bool {
+  net = wiring.net_of(pin)
+  if is_rail(net) or @conducts(pin) or not @untraced.get(level_cell(pin)) { return false }
 
   // A reader that missed its own net's signal is already known to be open.
-  not (wiring.kind_of(id).can_read and @was_low[wiring.net_of(id)])
+  not (@can_read(pin) and @was_low[net])
 }
 
 pub fn Evidence.next_suspect(self, wiring: Wiring, from: PinId) -> PinId? {
-  for pin in from..wiring.pin_count() {
-    if @is_suspicious(wiring, pin) { return pin }
+  for index in from / 32..wiring.kinds.words.size {
+    var left = @untraced.word(index) & ~@conducting.word(index)
+    while left != 0 {
+      pin = 32 * index + left.trailing_zeros() / 2
+      if pin >= from and @is_suspicious(wiring, pin) { return pin }
+      left &= left - 1
+    }
   }
 
   none
@@ -104,26 +155,19 @@ pub fn Evidence.next_suspect(self, wiring: Wiring, from: PinId) -> PinId? {
 // `changed` has the pins whose readings changed when `driver` pulled low alone.
 pub fn Evidence.note_probe(edit self, wiring: Wiring, driver: PinId, changed: [PinId]) {
   for pin in changed {
-    if wiring.kind_of(pin).can_read { @note_signal(wiring, driver, pin) }
+    if @can_read(pin) { @note_signal(wiring, driver, pin) }
   }
 
-  if wiring.kind_of(driver).can_read and not changed.has(driver) { @note_stuck(wiring, driver) }
-  @pins[driver].is_traced = true
-}
-
-fn each_change(resting: Cells, reading: Bits, visit: fn(Int)) {
-  for index, word in reading.words {
-    each_pin_in(index, (word ^ resting.word(index)) & level_cells, visit)
-  }
+  if @can_read(driver) and not changed.has(driver) { @note_stuck(wiring, driver) }
+  @untraced.clear(level_cell(driver))
 }
 
 fn Evidence.note_signal(edit self, wiring: Wiring, driver: PinId, reader: PinId) {
   // A pin hears itself inside its chip, however bad its joint is.
   if driver == reader { return }
-  for (pin, other) in [(driver, reader), (reader, driver)] {
-    @note_contact(wiring, pin, wiring.net_of(other))
-    @was_low[wiring.net_of(pin)] = true
-  }
+  @conducting.set(level_cell(driver))
+  @note_contact(wiring, reader, wiring.net_of(driver))
+  for pin in [driver, reader] { @was_low[wiring.net_of(pin)] = true }
 }
 
 // A pin that can't move its own level is held by a rail.
@@ -132,6 +176,6 @@ fn Evidence.note_stuck(edit self, wiring: Wiring, pin: PinId) {
 }
 
 fn Evidence.note_contact(edit self, wiring: Wiring, pin: PinId, net: NetId) {
-  @pins[pin].conducts = true
-  _ = @touching.union(wiring.net_of(pin), net)
+  @conducting.set(level_cell(pin))
+  @touching.join(wiring.net_of(pin), net)
 }

@@ -4,84 +4,11 @@
 // bit in each pattern, and then the complement. So every code is low in exactly half the patterns.
 // Bridged drivers are low in more than half, and a pin that nothing reaches is low in none, so
 // neither can be mistaken for a code.
-import ./bits { Bits }
-import ./nets { Wiring, PinId, ground, is_rail, power }
-import ./protocol { cells_per_pin, enable_cell, level_cell }
-
-// No driver is enabled on a rail, and no two on the same net.
-pub spec fn is_safe(wiring: Wiring, cells: Bits) -> Bool {
-  cells.size == 2 * wiring.pin_count() and every a in 0..wiring.pin_count() {
-    if cells.get(2 * a + 1) {
-      wiring.net_of(a) != ground and wiring.net_of(a) != power and every b in 0..a {
-        if cells.get(2 * b + 1) { wiring.net_of(a) != wiring.net_of(b) }
-      }
-    }
-  }
-}
-
-// These pins may all be driven at once.
-pub spec fn is_round(wiring: Wiring, pins: [PinId]) -> Bool {
-  (every pin in pins { pin < wiring.pin_count() and not is_rail(wiring.net_of(pin)) })
-    and every a in pins {
-      every b in pins { a == b or wiring.net_of(a) != wiring.net_of(b) }
-    }
-}
-
-// Each round is a list of drivers. The first has one for every net that can be driven. An output
-// can't be tested by reading it, so a net that has several gives each a turn in a later round.
-pub fn rounds(wiring: Wiring) -> List<List<PinId>> {
-  tested claim every round in result { is_round(wiring, round) }
-
-  var all_rounds = List<List<PinId>>(), waiting = drivers_to_try(wiring)
-  while not waiting.is_empty() {
-    (round, rest) = one_for_each_net(wiring, waiting)
-    all_rounds.push(round)
-    waiting = rest
-  }
-
-  all_rounds
-}
-
-fn drivers_to_try(wiring: Wiring) -> List<PinId> {
-  var drivers = List<PinId>()
-  for net in 0..wiring.net_count() {
-    if is_rail(net) { continue }
-    count_before = drivers.size
-    for pin in wiring.pins_on(net) {
-      if wiring.kind_of(pin) == :output { drivers.push(pin) }
-    }
-
-    if drivers.size > count_before { continue }
-    if wiring.pins_on(net).first_where(pin => wiring.kind_of(pin).can_drive) is some(pin) {
-      drivers.push(pin)
-    }
-  }
-
-  drivers
-}
-
-// Returns the first of each net's pins, and then the others.
-fn one_for_each_net(wiring: Wiring, pins: [PinId]) -> (List<PinId>, List<PinId>) {
-  tested claim is_round(wiring, result.0)
-
-  var chosen = List<PinId>()
-  var rest = List<PinId>()
-  var is_taken = List.filled(wiring.net_count(), false)
-  for pin in pins {
-    invariant every other in chosen { is_taken.get(wiring.net_of(other)) == true }
-
-    net = wiring.net_of(pin)
-    if is_rail(net) { continue }
-    if is_taken[net] {
-      rest.push(pin)
-    } else {
-      is_taken[net] = true
-      chosen.push(pin)
-    }
-  }
-
-  (chosen, rest)
-}
+import ./bits
+import ./cells { Cells, Line, blank, line_of, words_per_line }
+import ./columns
+import ./nets { NetId, PinId, Wiring, ground, power }
+import ./protocol { enable_cell, level_cells }
 
 // Bit n is set if a pin is low in a round's pattern number n.
 pub type Lows = u64
@@ -108,34 +35,186 @@ pub fn Codes.sender_of(self, lows: Lows) -> Size? {
   if position < @count and @sent_by(position) == lows { position } else { none }
 }
 
-// Nothing is driven.
-pub fn idle(wiring: Wiring) -> Bits {
-  tested claim is_safe(wiring, result)
+// What `positions` has for a net that has no driver in the round.
+const absent: u32 = 0xffff_ffff
 
-  Bits.zeros(wiring.pin_count() * cells_per_pin)
+// A reader whose readings in a round weren't what its net's driver sent.
+pub data Mistake { pin: PinId, lows: Lows }
+
+// The patterns of one round, and the readings that they'd give on a flawless board. Its memory is
+// used again for each round.
+pub type Counting {
+  pub readonly drivers: List<u32> = [],
+  pub readonly codes: Codes = Codes.new(1),
+  pub readonly enabled: Cells,  // the drivers' enable cells
+  pub readonly reached: Cells,  // the level cells of all the pins on their nets
+  positions: List<u32>,         // for each net, its driver's
+
+  // For each line, pairs of rows as in a columns.Block. Row n has bit n of the position of each
+  // pin's net. They're left over from an earlier round if no pin of the line is reached.
+  planes: List<Line> = [],
 }
 
-pub fn counting(wiring: Wiring, round: [PinId]) -> List<Bits> {
-  proved require is_round(wiring, round)
-  tested claim every cells in result { is_safe(wiring, cells) }
+pub fn Counting.new(wiring: Wiring) -> Counting {
+  Counting {
+    enabled: Cells.zeros(wiring.pin_count()),
+    reached: Cells.zeros(wiring.pin_count()),
+    positions: List.filled(wiring.net_count(), absent),
+  }
+}
 
-  codes = Codes.new(round.size)
-  var sequence = List<Bits>()
-  for number in 0..codes.pattern_count() {
-    var cells = idle(wiring)
-    for position, pin in round {
-      invariant every other in 0..wiring.pin_count() {
-        if cells.get(2 * other + 1) { round.has(other) }
-      }
+pub fn Counting.position_of(self, net: NetId) -> Size? {
+  if @positions[net] == absent { none } else { Int(@positions[net]) }
+}
 
-      cells.set(enable_cell(pin))
-      if (codes.sent_by(position) >> number) & 1 == 0 { cells.set(level_cell(pin)) }
-    }
+pub fn Counting.expected_at(self, wiring: Wiring, pin: PinId) -> Lows {
+  @codes.sent_by(@position_of(wiring.net_of(pin)) else return 0)
+}
 
-    sequence.push(cells)
+fn Counting.pair_count(self) -> Size { (@codes.width + 1) / 2 }
+
+pub fn Counting.start_round(edit self, wiring: Wiring, take drivers: List<u32>) {
+  line_count = @enabled.lines.size
+  if @drivers.size < line_count {
+    for pin in @drivers { @positions[wiring.net_of(pin)] = absent }
+  } else {
+    @positions.fill(absent)
   }
 
-  sequence
+  @enabled.lines.fill(blank)
+  for position, pin in drivers {
+    @positions[wiring.net_of(pin)] = u32(position)
+    @enabled.set(enable_cell(pin))
+  }
+
+  // With few drivers, most lines have no pin on their nets, and needn't be looked at.
+  has_few = drivers.size < line_count / 4 + 2
+  var is_live = List.filled(line_count, not has_few)
+  if has_few {
+    for driver in drivers {
+      for pin in wiring.pins_on(wiring.net_of(driver)) { is_live[pin / cells.pins_per_line] = true }
+    }
+  }
+
+  @codes = Codes.new(drivers.size)
+  @drivers = drivers
+  pair_count = @pair_count()
+  @planes.grow_to(line_count * pair_count, blank)
+  spread(wiring, @positions, is_live, 0, pair_count, edit @planes, edit @reached.lines)
+}
+
+// Fills in `planes` and `reached`, which have the lines from number `first` on.
+simd fn spread(
+  wiring: Wiring,
+  positions: [u32],
+  is_live: [Bool],
+  first: Size,
+  pair_count: Size,
+  edit planes: [Line],
+  edit reached: [Line],
+) {
+  for at in 0..reached.size {
+    reached[at] = blank
+    if not is_live[first + at] { continue }
+    block = columns.rows_of_nets(wiring.pin_nets, first + at, positions)
+    for pair in 0..pair_count { planes[at * pair_count + pair] = block[pair] }
+
+    var all = copy block[0]
+    for pair in 1..block.size {
+      for k in 0..words_per_line { all[k] &= block[pair][k] }
+    }
+
+    reached[at] = line_of(k => ~(all[k] & (all[k] >> 1)) & level_cells)
+  }
+}
+
+// A round is sent in two batches: the codes, and then their complements.
+pub table Half | flip: u64 {
+  codes        | 0
+  complements  | level_cells
+}
+
+// A batch has the half's patterns, and then an idle one that fetches the last reading.
+pub fn Counting.row_count(self) -> Size { @codes.width + 1 }
+
+// Writes a batch, laid out as for Wires.shift_rows, for the lines from number `first` on.
+pub simd fn Counting.write_rows(self, half: Half, first: Size, edit rows: [Line]) {
+  (width, pair_count, flip) = (@codes.width, @pair_count(), half.flip)
+  for at in 0..rows.size / (width + 1) {
+    index = first + at
+    edit lines = rows[at * (width + 1)..(at + 1) * (width + 1)]
+    enabled = @enabled.lines[index]
+    if cells.is_blank(enabled) {
+      for edit line in lines { line = blank }
+      continue
+    }
+
+    pairs = @planes[index * pair_count..(index + 1) * pair_count]
+    for number in 0..width {
+      plane = columns.row(pairs, number)
+      lines[number] = line_of(k => enabled[k] | ((plane[k] ^ flip) & (enabled[k] >> 1)))
+    }
+
+    lines[width] = blank
+  }
+}
+
+// `rows` has what came out while a batch went in. For each reader that wasn't as expected, this
+// adds its pin, and which of the round's patterns it was wrong in.
+pub simd fn Counting.check_rows(
+  self,
+  half: Half,
+  first: Size,
+  rows: [Line],
+  resting: Cells,
+  readers: Cells,
+  edit errors: List<(PinId, Lows)>,
+) {
+  (width, pair_count, flip) = (@codes.width, @pair_count(), half.flip)
+  for at in 0..rows.size / (width + 1) {
+    index = first + at
+    readings = rows[at * (width + 1) + 1..(at + 1) * (width + 1)]
+    (rest, reached, reads) = (resting.lines[index], @reached.lines[index], readers.lines[index])
+    pairs = @planes[index * pair_count..(index + 1) * pair_count]
+
+    var any_wrong = blank
+    for number, reading in readings {
+      wrong = wrong_cells(reading, rest, columns.row(pairs, number), flip, reached)
+      for k in 0..words_per_line { any_wrong[k] |= wrong[k] & reads[k] }
+    }
+
+    if cells.is_blank(any_wrong) { continue }
+    block = columns.of_rows(width, number => {
+      wrong_cells(readings[number], rest, columns.row(pairs, number), flip, reached)
+    })
+
+    shift = Int(half) * width
+    cells.each_pin(
+      index,
+      any_wrong,
+      pin => errors.push((pin, u64(columns.column(block, pin)) << shift)),
+    )
+  }
+}
+
+// A pin's reading should differ from its resting one just where its net's driver sends a 0.
+inline fn wrong_cells(reading: Line, resting: Line, plane: Line, flip: u64, reached: Line) -> Line {
+  line_of(k => ((reading[k] ^ resting[k]) & level_cells) ^ (~(plane[k] ^ flip) & reached[k]))
+}
+
+// `errors` has all that check_rows found in the round.
+pub fn Counting.mistakes(self, wiring: Wiring, take errors: List<(PinId, Lows)>) -> List<Mistake> {
+  errors.sort_by_int(error => error.0)
+  var mistakes = List<Mistake>()
+  for (pin, wrong) in errors {
+    if mistakes.last()?.pin != pin {
+      mistakes.push(Mistake { pin, lows: @expected_at(wiring, pin) })
+    }
+
+    mistakes[mistakes.size - 1].lows ^= wrong
+  }
+
+  mistakes
 }
 
 // In a probe, one pin pulls low and nothing else is driven. Exactly the pins that touch it will

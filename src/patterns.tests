@@ -1,4 +1,5 @@
 import ./boards { Board }
+import ./survey { Survey }
 
 fn bus_board() -> Board {
   description = """
@@ -18,22 +19,23 @@ fn bus_board() -> Board {
 
 test "every output has a turn, a spare pin is driven, and a rail isn't" {
   board = bus_board()
-  expect rounds(board.wiring).map(round => round.map(pin => board.label(pin)).join(" "))
+  expect Survey.of(board.wiring).rounds.map(round => round.map(pin => board.label(pin)).join(" "))
     == ["U1.D U1.B U2.A", "U2.D", "U2.E"]
 }
 
 // Has a character for each pin, which is a dash if its driver is off.
-fn drawn(cells: Bits) -> Text {
-  List
-    .filled_by(cells.size / 2, pin => {
-      if cells.get(enable_cell(pin)) { "{Int(cells.get(level_cell(pin)))}" } else { "-" }
-    })
-    .join("")
+fn drawn(line: Line) -> Text {
+  List.filled_by(10, pin => ["-", "?", "0", "1"][Int((line[0] >> (2 * pin)) % 4)]).join("")
 }
 
 test "a round counts, and then sends the complements" {
-  expect counting(bus_board().wiring, [3, 1, 5]).map(cells => drawn(cells))
-    == ["-1-0-0----", "-0-0-1----", "-0-1-1----", "-1-1-0----"]
+  wiring = bus_board().wiring
+  var round = Counting.new(wiring), rows = [blank; 3]
+  round.start_round(wiring, [3, 1, 5])
+  round.write_rows(:codes, 0, edit rows)
+  expect rows.map(line => drawn(line)) == ["-1-0-0----", "-0-0-1----", "----------"]
+  round.write_rows(:complements, 0, edit rows)
+  expect rows.map(line => drawn(line)) == ["-0-1-1----", "-1-1-0----", "----------"]
 }
 
 test "neither silence nor a bridge of two codes looks like a code" {

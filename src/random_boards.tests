@@ -132,18 +132,20 @@ test "one wrong reading fails its net, though the follow-up sees nothing wrong" 
   board = boards.parse("part p 0x11 2\nio A B C D E\nchip U p\n{nets}")
   pin = each(0..5)
 
-  // The test ends with the reading at rest, a scan that starts the round, two readings, and a
-  // reset. The first is the middle one of three words, and the others start at cycle 3 of one.
-  word_count = with Wires = Chain.new(board, units.flawless(board)) {
-    _ = diagnose(board)
-    Wires.clock.calls.size
+  // Each scan of the pins is three words, with its data in the middle one. The test ends with the
+  // reading at rest, each half's pattern and the scan that fetches its reading, and a reset.
+  var counter = NoisyWires {
+    chain: Chain.new(board, units.flawless(board)),
+    noisy_word: 0,
+    noise: 0,
   }
 
-  (from_end, start) = each((6, 0), (3, 3), (2, 3))
+  with Wires = edit counter { _ = diagnose(board) }
+
   noisy = NoisyWires {
     chain: Chain.new(board, units.flawless(board)),
-    noisy_word: word_count - from_end,
-    noise: u64(1) << (start + 2 * pin),
+    noisy_word: counter.words - each(15, 9, 3),
+    noise: u64(1) << (2 * pin),
   }
 
   found = with Wires = take noisy { diagnose(board) }

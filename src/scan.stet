@@ -119,3 +119,9 @@ simd fn add_changes(first: Size, lines: [Line], resting: [Line], edit changed: L
     cells.each_pin(first + index, differences, pin => changed.push(pin))
   }
 }
+
+// Sends each of `count` patterns, and replaces it with the reading for the one before. They're laid
+// out as for Wires.shift_rows.
+pub fn batch(pin_count: Size, count: Size, edit rows: [Line]) {
+  Wires.shift_rows(protocol.data_frame(pin_count * cells_per_pin), count, edit rows)
+}

@@ -1,22 +1,29 @@
 // The test itself: identify the chips, count, and follow up on whatever is suspicious.
-import ./bits { Bits }
 import ./boards { Board }
-import ./cells { Cells }
+import ./cells { Cells, Line }
 import ./evidence { Evidence }
 import ./identify
 import ./nets { PinId, Wiring }
-import ./patterns
+import ./patterns { Counting, Half, Lows }
 import ./protocol { Wires }
 import ./scan
+import ./survey { Survey }
 
 pub data Results { evidence: Evidence, counting_patterns: Int, follow_ups: Int }
 
 pub fn run(board: Board) -> Results {
   // Once the chips have their pins, the senders below are the only way to change what they drive.
-  claim never uses Wires except [identify.check, scan.load, scan.reset, send, send_idle, send_probe]
+  claim never uses Wires except [
+    identify.check,
+    scan.load,
+    scan.reset,
+    send_batch,
+    send_idle,
+    send_probe,
+  ]
 
   // Nothing is sent until the chips are known, and they only get their pins after a safe pattern.
-  claim before send(_, _) { identify.check returned _ }
+  claim before send_batch(_, _, _, _) { identify.check returned _ }
   claim before send_idle(_) { identify.check returned _ }
   claim before send_probe(_, _, _, _) { identify.check returned _ }
   claim before scan.load(_, instruction) {
@@ -26,14 +33,9 @@ pub fn run(board: Board) -> Results {
   identify.check(board)
   take_control(board)
 
-  var seen = Evidence.new(board.wiring, send_idle(board.wiring))
-  var counting_patterns = 0
-  for round in patterns.rounds(board.wiring) {
-    readings = apply(board, patterns.counting(board.wiring, round))
-    seen.note_round(board.wiring, round, readings)
-    counting_patterns += readings.size
-  }
-
+  Survey { rounds, is_linked } = Survey.of(board.wiring)
+  var seen = Evidence.new(board.wiring, is_linked, send_idle(board.wiring))
+  counting_patterns = count_off(board.wiring, rounds, edit seen)
   follow_ups = follow_up(board.wiring, edit seen)
   scan.reset()
   Results { evidence: seen, counting_patterns, follow_ups }
@@ -44,6 +46,27 @@ fn take_control(board: Board) {
   scan.load(board, :preload)
   _ = send_idle(board.wiring)
   scan.load(board, :drive)
+}
+
+// Returns the number of patterns.
+fn count_off(wiring: Wiring, take rounds: List<List<u32>>, edit seen: Evidence) -> Int {
+  var round = Counting.new(wiring), buffer = List<Line>(), count = 0
+  for drivers in take rounds {
+    round.start_round(wiring, drivers)
+    size = round.row_count() * cells.lines_for(wiring.pin_count())
+    buffer.grow_to(size, cells.blank)
+
+    var errors = List<(PinId, Lows)>()
+    for half in Half.all {
+      send_batch(wiring, round, half, edit buffer[..size])
+      round.check_rows(half, 0, buffer[..size], seen.resting, seen.readers, edit errors)
+    }
+
+    seen.note_round(wiring, round, round.mistakes(wiring, errors))
+    count += round.codes.pattern_count()
+  }
+
+  count
 }
 
 // Probes each pin that's still suspicious when its turn comes, and returns how many there were.
@@ -66,25 +89,10 @@ fn follow_up(wiring: Wiring, edit seen: Evidence) -> Int {
   count
 }
 
-// Returns the reading for each pattern, and leaves nothing driven. Each reading is shifted out
-// while the next pattern goes in.
-fn apply(board: Board, sequence: [Bits]) -> List<Bits> {
-  proved require every cells in sequence { patterns.is_safe(board.wiring, cells) }
-
-  var readings = List<Bits>()
-  for index, cells in sequence {
-    previous = send(board, cells)
-    if index > 0 { readings.push(previous) }
-  }
-
-  readings.push(send(board, patterns.idle(board.wiring)))
-  readings
-}
-
-fn send(board: Board, cells: Bits) -> Bits {
-  proved require patterns.is_safe(board.wiring, cells)
-
-  scan.data(cells)
+// Leaves the readings in `rows`, and nothing driven.
+fn send_batch(wiring: Wiring, round: Counting, half: Half, edit rows: [Line]) {
+  round.write_rows(half, 0, edit rows)
+  scan.batch(wiring.pin_count(), round.row_count(), edit rows)
 }
 
 fn send_idle(wiring: Wiring) -> Cells { scan.pins(wiring.pin_count(), none) }

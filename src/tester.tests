@@ -25,10 +25,18 @@ test "500 good nets take 18 patterns, and a word for each 32 pins of each" {
   with Wires = chain_of(board, "") {
     results = run(board)
     expect results.counting_patterns == 18 and results.follow_ups == 0
-    expect results.evidence.pins.all(pin => pin.conducts and not pin.misread)
+    expect every pin in 0..1000 {
+      results.evidence.conducts(pin) and not results.evidence.misread(pin)
+    }
 
-    // Four more scans measure the chain, clear it, read it at rest and fetch the last reading.
-    expect Wires.clock.calls.size <= (18 + 4) * 32 + 10
+    // Five more scans measure the chain, clear it, read it at rest and fetch each half's last
+    // reading. Each scan has a short word at either end.
+    words = Wires.clock.calls.size
+      + Wires.shift.calls.sum(call => 8 * call.args.tdi.size)
+      + Wires.shift_rows.calls.sum(
+        call => call.args.count * (call.args.frame.size.ceil_div(64) + 2)
+      )
+    expect words <= (18 + 5) * (32 + 2) + 10
   }
 }
 
@@ -45,13 +53,13 @@ test follow_ups {
 
 test "a bridge joins only its own nets, even if their codes combine into a third's" {
   // The codes are 011 and 101, and low wins, so both nets read 001 until the complements.
-  groups = results_of(ribbon(8), "bridge U1.P3 U2.P5").evidence.groups()
-  expect groups == [0, 1, 2, 3, 4, 5, 6, 5, 8, 9]
+  groups = results_of(ribbon(8), "bridge U1.P3 U2.P5").evidence.touching.groups()
+  expect groups == [[5, 7]]
 }
 
 test "a driver's own reading doesn't vouch for its joint" {
-  pins = results_of(ribbon(2), "open U1.P0").evidence.pins
-  expect pins.map(pin => pin.conducts) == [false, true, false, true]
+  seen = results_of(ribbon(2), "open U1.P0").evidence
+  expect List.filled_by(4, pin => seen.conducts(pin)) == [false, true, false, true]
 }
 
 test "with a wrong chip, nothing is sent after the IDs are read" {
