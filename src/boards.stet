@@ -82,8 +82,6 @@ pub fn Board.write_net_name(self, net: NetId, edit out: List<u8>) {
 
 pub fn Board.label(self, pin: PinId) -> Text { written((edit out) => @write_label(pin, edit out)) }
 
-pub fn Board.passive_label(self, pin: PassivePin) -> Text { @passive_labels.list.text(pin.label) }
-
 pub fn Board.net_name(self, net: NetId) -> Text {
   written((edit out) => @write_net_name(net, edit out))
 }

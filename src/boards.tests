@@ -1,10 +1,11 @@
+import ./findings
 import ./statements { Invalid }
 
 const two_chips = "part wren 0x11 4\nio A\nin B\nout C\nchip U1 wren\nchip U2 wren\npassive J1 R1\n"
 
 fn net_summary(board: Board, net: NetId) -> Text {
   var text = "{board.net_name(net)}: {board.wiring.pins_on(net)}"
-  for pin in board.passive_pins_on(net) { text.add(" {board.passive_label(pin)}") }
+  for label in findings.passive_labels(board, net) { text.add(" {label}") }
   if board.is_spare(net) { text + " spare" } else { text }
 }
 

@@ -1,13 +1,16 @@
 // Turns the evidence into faults by pin, and a verdict for each connection.
+import ./bits { Bits }
 import ./boards { Board }
-import ./nets { NetId, PinId, ground, is_rail, power }
+import ./cells { line_of }
 import ./evidence { Evidence }
+import ./nets { NetId, PinId, Wiring, ground, is_rail, power }
+import ./protocol { level_cells }
 
 // A fault within one net.
 pub type Fault =
-  | open(PinId)
+  | open                      // Each of the pins that are blamed has an open joint.
   | dead(may_be_power: Bool)  // No signal crosses it, and any of its joints could be the cause.
-  | erratic(PinId)            // No set of lasting opens and bridges gives this pin's readings.
+  | erratic                   // No set of lasting opens and bridges gives these pins' readings.
 
 // Why a joint couldn't be tested.
 pub table Obstacle | reason: Str {
@@ -20,158 +23,196 @@ pub table Obstacle | reason: Str {
   masked           | "hidden by the bridge to a rail"
 }
 
-pub data Gap { labels: List<Text>, obstacle: Obstacle }
 pub type Verdict = passed | failed | untested
-pub data Finding { net: NetId, verdict: Verdict, faults: List<Fault>, gaps: List<Gap> }
+
+pub data Finding {
+  net: NetId,
+  verdict: Verdict,
+  fault: Fault?,
+  obstacle: Obstacle?,  // for the chain's pins, since a passive part's are never tested
+  rail: u8?,            // the one that the net is, or touches
+}
 
 pub data Diagnosis {
   // Each is a set of nets that touch. The readings can't show which of their pins do.
   bridges: List<List<NetId>>,
-  findings: List<Finding>,  // one for each intended connection, and each spare pin with a fault
+
+  // One for each intended connection that didn't pass, and each spare pin with a fault.
+  findings: List<Finding>,
 }
 
-spec fn is_driver(board: Board, id: PinId) -> Bool {
-  id < board.wiring.pin_count() and board.wiring.kind_of(id) != :input
-}
+spec fn is_driver(wiring: Wiring, id: PinId) -> Bool { wiring.kind_of(id) != :input }
+spec fn is_reader(wiring: Wiring, id: PinId) -> Bool { wiring.kind_of(id) != :output }
 
-spec fn is_reader(board: Board, id: PinId) -> Bool {
-  id < board.wiring.pin_count() and board.wiring.kind_of(id) != :output
-}
-
-// Every joint of this net could make a difference to some reading.
-spec fn is_testable(board: Board, id: NetId) -> Bool {
-  if id >= board.wiring.net_count() { return false }
-  pins = board.wiring.pins_on(id)
-  if not board.passive_pins_on(id).is_empty() or id == power { return false }
+// Every joint that the chain has on this net could make a difference to some reading.
+spec fn is_testable(wiring: Wiring, id: NetId) -> Bool {
+  pins = wiring.pins_on(id)
+  if id == power { return false }
   if id == ground {
-    return every pin in pins { is_reader(board, pin) }
+    return every pin in pins { is_reader(wiring, pin) }
   }
 
   pins.size >= 2
-    and (any pin in pins { is_driver(board, pin) })
-    and (any pin in pins { is_reader(board, pin) })
+    and (any pin in pins { is_driver(wiring, pin) })
+    and (any pin in pins { is_reader(wiring, pin) })
+}
+
+spec fn is_sound(wiring: Wiring, seen: Evidence, id: NetId) -> Bool {
+  is_testable(wiring, id)
+    and every pin in wiring.pins_on(id) { seen.conducts(pin) and not seen.misread(pin) }
 }
 
 spec fn deserves_pass(board: Board, seen: Evidence, id: NetId) -> Bool {
-  is_testable(board, id)
-    and every pin in board.wiring.pins_on(id) { seen.conducts(pin) and not seen.misread(pin) }
+  is_sound(board.wiring, seen, id) and every pin in board.passive_pins { pin.net != id }
 }
 
 pub fn diagnose(board: Board, seen: Evidence) -> Diagnosis {
-  tested claim every finding in result.findings {
-    if finding.verdict == :passed { deserves_pass(board, seen, finding.net) }
-  }
-
-  // The board can't pass by leaving a connection out.
-  tested claim if result.verdict() == :passed {
-    every id in 0..board.wiring.net_count() {
-      if board.is_connection(id) { deserves_pass(board, seen, id) }
+  // A connection passes by having no finding.
+  tested claim every id in 0..board.wiring.net_count() {
+    if board.is_connection(id) and result.findings.all(it => it.net != id) {
+      deserves_pass(board, seen, id)
     }
   }
 
+  tested claim if result.verdict() == :passed { result.findings.is_empty() }
+
   bridges = seen.touching.groups()
-  var group_of = Map<NetId, NetId>()
+  var group_of = Map<NetId, NetId>(), has_passive = Bits.zeros(board.wiring.net_count())
+  var in_doubt = nets_with_odd_pins(board, seen)
+  for rail in [ground, power] { in_doubt.set(rail) }
+  for pin in board.passive_pins { has_passive.set(pin.net) }
   for group in bridges {
-    for net in group { group_of[net] = group[0] }
+    for net in group {
+      group_of[net] = group[0]
+      in_doubt.set(net)
+    }
   }
 
   var findings = List<Finding>()
-  for id in 0..board.wiring.net_count() {
-    finding = examine(board, seen, id, group_of.get(id) else id, group_of.has(id))
-    if board.is_connection(id) or not finding.faults.is_empty() { findings.push(finding) }
+  for index, word in in_doubt.words {
+    bits.each_one(word | has_passive.words[index], at => {
+      id = index * bits.word_size + at
+      finding = examine(board.wiring, seen, id, group_of.get(id), has_passive.get(id))
+      is_news = if board.is_connection(id) {
+        finding.verdict != :passed
+      } else {
+        finding.fault is not none
+      }
+
+      if is_news { findings.push(finding) }
+    })
   }
 
   Diagnosis { bridges, findings }
 }
 
+// Leaves out each net whose pins are all linked and conducting, and each spare, unless a pin
+// misread.
+fn nets_with_odd_pins(board: Board, seen: Evidence) -> Bits {
+  var odd = Bits.zeros(board.wiring.net_count())
+  for index, linked in seen.is_linked.lines {
+    (conducting, misreading) = (seen.conducting.lines[index], seen.misreading.lines[index])
+    unproven = line_of(k => (~(linked[k] & conducting[k]) | misreading[k]) & level_cells)
+    cells.each_pin(index, unproven, pin => {
+      if pin >= board.wiring.pin_count() { return }
+      net = board.wiring.net_of(pin)
+      if not board.is_spare(net) or seen.misread(pin) { odd.set(net) }
+    })
+  }
+
+  odd
+}
+
 // The whole board's verdict.
 pub fn Diagnosis.verdict(self) -> Verdict {
   if not @bridges.is_empty() or @findings.any(it => it.verdict == :failed) { return :failed }
-  if @findings.any(it => it.verdict == :untested) { :untested } else { :passed }
+  if @findings.is_empty() { :passed } else { :untested }
 }
 
-// `group` is the lowest net that this one touches.
-fn examine(board: Board, seen: Evidence, id: NetId, group: NetId, is_bridged: Bool) -> Finding {
-  require id < board.wiring.net_count()
+// If the net is bridged, `group` is the lowest net of those that touch.
+fn examine(wiring: Wiring, seen: Evidence, id: NetId, group: NetId?, has_passive: Bool) -> Finding {
+  require id < wiring.net_count()
   tested claim result.net == id
-  tested claim (result.verdict == :passed) == (deserves_pass(board, seen, id) and not is_bridged)
+  tested claim (result.verdict == :passed)
+    == (is_sound(wiring, seen, id) and not has_passive and group is none)
 
-  pins = board.wiring.pins_on(id).map(pin => PinId(pin))
-  silent = pins.filter(pin => not seen.conducts(pin))
-  var (faults, gaps) = explain_silence(board, id, group, silent)
-  if faults.is_empty() and not is_bridged {
-    faults = pins.filter(pin => seen.misread(pin)).map(pin => Fault.erratic(pin))
+  lowest = group else id
+  rail: u8? = if is_rail(lowest) { u8(lowest) } else { none }
+  var (fault, obstacle) = explain_silence(wiring, seen, id, rail)
+  if fault is none and group is none and wiring.pins_on(id).any(pin => seen.misread(pin)) {
+    fault = :erratic
   }
 
-  labels = board.passive_pins_on(id).map(pin => board.passive_label(pin))
-  if not labels.is_empty() { gaps.push(Gap { labels, obstacle: :passive }) }
-
-  verdict: Verdict = if is_bridged or not faults.is_empty() {
+  verdict: Verdict = if group is not none or fault is not none {
     :failed
-  } else if obstacle_in(board, id) is none and gaps.is_empty() {
-    :passed
-  } else {
+  } else if has_passive or obstacle is not none or obstacle_in(wiring, id) is not none {
     :untested
+  } else {
+    :passed
   }
 
-  Finding { net: id, verdict, faults, gaps }
+  Finding { net: id, verdict, fault, obstacle, rail }
 }
 
-// Accounts for each of a net's pins that wasn't seen to conduct.
-fn explain_silence(
-  board: Board,
-  id: NetId,
-  group: NetId,
-  silent: [PinId],
-) -> (List<Fault>, List<Gap>) {
-  tested claim (result.0.is_empty() and result.1.is_empty()) == silent.is_empty()
+// Accounts for a net's pins that weren't seen to conduct.
+fn explain_silence(wiring: Wiring, seen: Evidence, id: NetId, rail: u8?) -> (Fault?, Obstacle?) {
+  tested claim (result.0 is none and result.1 is none)
+    == every pin in wiring.pins_on(id) { seen.conducts(pin) }
 
-  if silent.is_empty() { return ([], []) }
-  obstacle = obstacle_in(board, id)
-  if is_rail(group) {
-    var opens = List<Fault>(), hidden = List<PinId>()
-    for pin in silent {
-      if would_show_rail(board, pin, group) { opens.push(:open(pin)) } else { hidden.push(pin) }
+  pins = wiring.pins_on(id)
+  if pins.all(pin => seen.conducts(pin)) { return (none, none) }
+  obstacle = obstacle_in(wiring, id)
+  if rail is some(level) {
+    has_open = pins.any(pin => not seen.conducts(pin) and would_show_rail(wiring, pin, level))
+    fault: Fault? = if has_open { :open } else { none }
+    if pins.all(pin => seen.conducts(pin) or would_show_rail(wiring, pin, level)) {
+      return (fault, none)
     }
 
-    if hidden.is_empty() { return (opens, []) }
-    reason: Obstacle = if is_rail(id) and obstacle is some(own) { own } else { :masked }
-    return (opens, [gap_of(board, hidden, reason)])
+    return (fault, if is_rail(id) and obstacle is some(own) { own } else { :masked })
   }
 
   // If any pin conducts, a driver and a reader both reach this copper, so a sound joint would show.
-  if silent.size < board.wiring.pins_on(id).size { return (silent.map(pin => Fault.open(pin)), []) }
-  if obstacle is some(reason) { return ([], [gap_of(board, silent, reason)]) }
+  if pins.any(pin => seen.conducts(pin)) { return (:open, none) }
+  if obstacle is not none { return (none, obstacle) }
 
   // Only a pin that can both drive and read would notice being held high.
-  ([:dead(may_be_power: not silent.any(pin => board.wiring.kind_of(pin) == :two_way))], [])
+  (:dead(may_be_power: not pins.any(pin => wiring.kind_of(pin) == :two_way)), none)
+}
+
+// Whether the finding's fault is at this pin of its net, or may be.
+pub fn Finding.blames(self, wiring: Wiring, seen: Evidence, pin: PinId) -> Bool {
+  fault = @fault else return false
+  match fault {
+    :open => not seen.conducts(pin) and not @leaves_untested(wiring, seen, pin)
+    :dead(_) => true
+    :erratic => seen.misread(pin)
+  }
+}
+
+// Whether the finding's obstacle kept this pin of its net from being tested.
+pub fn Finding.leaves_untested(self, wiring: Wiring, seen: Evidence, pin: PinId) -> Bool {
+  if @obstacle is none or seen.conducts(pin) { return false }
+  not (@rail is some(level) and would_show_rail(wiring, pin, level))
 }
 
 // What keeps the chain from testing this net, even on a flawless board.
-fn obstacle_in(board: Board, id: NetId) -> Obstacle? {
-  pins = board.wiring.pins_on(id)
+fn obstacle_in(wiring: Wiring, id: NetId) -> Obstacle? {
+  pins = wiring.pins_on(id)
   if id == power { return :on_power }
   if id == ground {
-    return if pins.all(pin => board.wiring.kind_of(pin).can_read) {
-      none
-    } else {
-      :output_on_ground
-    }
+    return if pins.all(pin => wiring.kind_of(pin).can_read) { none } else { :output_on_ground }
   }
 
   if pins.size < 2 { return :alone }
-  if not pins.any(pin => board.wiring.kind_of(pin).can_drive) { return :no_driver }
-  if not pins.any(pin => board.wiring.kind_of(pin).can_read) { return :no_reader }
+  if not pins.any(pin => wiring.kind_of(pin).can_drive) { return :no_driver }
+  if not pins.any(pin => wiring.kind_of(pin).can_read) { return :no_reader }
   none
 }
 
 // Whether a sound joint on copper that touches this rail would have been noticed. Any reader sees
 // ground. Power looks like silence, except to a pin that tried to pull it low.
-fn would_show_rail(board: Board, id: PinId, rail: NetId) -> Bool {
-  kind = board.wiring.kind_of(id)
-  if rail == ground { kind.can_read } else { kind == :two_way and board.wiring.net_of(id) != power }
-}
-
-fn gap_of(board: Board, pins: [PinId], obstacle: Obstacle) -> Gap {
-  Gap { labels: pins.map(pin => board.label(pin)), obstacle }
+fn would_show_rail(wiring: Wiring, pin: PinId, rail: NetId) -> Bool {
+  kind = wiring.kind_of(pin)
+  if rail == ground { kind.can_read } else { kind == :two_way and wiring.net_of(pin) != power }
 }

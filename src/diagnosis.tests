@@ -1,3 +1,4 @@
+import ./findings
 import ./protocol { Wires }
 import ./simulator/chain { Chain }
 import ./tester
@@ -12,7 +13,7 @@ fn summary(nets: Str, faults: Str) -> Text {
     tester.run(board) catch _ { panic("the chips are right") }
   }
 
-  diagnosis = diagnose(board, results.evidence)
+  diagnosis = findings.diagnose(board, results.evidence)
   var notes = diagnosis.bridges.map(group => group.map(net => board.net_name(net)).join("+"))
   for finding in diagnosis.findings {
     notes.push("{board.net_name(finding.net)} {finding.verdict.name}")

@@ -56,10 +56,10 @@ fn bad_line(file: cli.File, invalid: Invalid) -> BadInput {
   BadInput { message: "{file}:{invalid.line}: {invalid.message}" }
 }
 
-fn test_unit(board: Board, unit: Unit) -> (Text, Exit) {
+fn test_unit(board: Board, unit: Unit) -> (List<u8>, Exit) {
   results = with Wires = Chain.new(board, unit) {
     tester.run(board) catch mismatch {
-      return (report.mismatch_text(board, mismatch), :wrong_chips)
+      return (report.mismatch_text(board, mismatch).into_bytes(), :wrong_chips)
     }
   }
 

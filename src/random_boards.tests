@@ -4,7 +4,7 @@ import random { Rng }
 import ./bits { Width }
 import ./boards { Board }
 import ./cells { Line }
-import ./diagnosis { Diagnosis }
+import ./findings { Findings }
 import ./nets { ground, power }
 import ./parts { PinKind }
 import ./protocol { Frame, Wires }
@@ -46,7 +46,7 @@ fn true_groups(board: Board, unit: Unit) -> List<Int> {
 
 data Pin { kind: PinKind, net: Size }
 
-fn diagnose(board: Board) -> Diagnosis { diagnosis.diagnose(board, tester.run(board).evidence) }
+fn diagnose(board: Board) -> Findings { findings.diagnose(board, tester.run(board).evidence) }
 
 test "every open is covered, every bridge in reach is found, and nothing sound is blamed" (
   seed: u64,
@@ -98,7 +98,7 @@ test "a flawless unit has no faults, and needs no follow-up" (seed: u64) {
   board = random_board(edit rng)
   results = with Wires = Chain.new(board, units.flawless(board)) { tester.run(board) }
   expect results.follow_ups == 0
-  expect diagnosis.diagnose(board, results.evidence).verdict() != :failed
+  expect findings.diagnose(board, results.evidence).verdict != :failed
 }
 
 // Flips the bits of `noise` in the adapter's word number `noisy_word`.

@@ -1,56 +1,121 @@
 // Puts a test's results into words.
-import ./boards { Board }
-import ./nets { NetId, is_rail }
-import ./diagnosis { Diagnosis, Fault, Verdict }
+import ./boards { Board, PassivePin }
+import ./diagnosis { Diagnosis, Fault, Finding, Obstacle, Verdict }
+import ./evidence { Evidence }
 import ./identify { Answer, Mismatch }
+import ./nets { NetId, PinId, ground, is_rail, power }
 import ./tester { Results }
 
-pub fn results_text(board: Board, results: Results, found: Diagnosis) -> Text {
-  var text = "chain     {board.chips.size.with_noun("chip")}, as described\n"
-  text.add("patterns  {results.counting_patterns.with_commas()} counting, ")
-  text.add("{results.follow_ups.with_commas()} to follow up\n")
+pub fn results_text(board: Board, results: Results, found: Diagnosis) -> List<u8> {
+  var out = List<u8>()
+  out.extend("chain     {board.chips.size.with_noun("chip")}, as described\n")
+  out.extend("patterns  {results.counting_patterns.with_commas()} counting, ")
+  out.extend("{results.follow_ups.with_commas()} to follow up\n")
 
-  for nets in found.bridges {
-    text.add("bridge    {nets.map(net => net_text(board, net)).join(" with ")}\n")
+  for group in found.bridges {
+    for index, net in group {
+      out.extend(if index == 0 { "bridge   " } else { " with" })
+      write_bridged_net(board, net, edit out)
+    }
+
+    out.push('\n')
   }
 
   for finding in found.findings {
-    for fault in finding.faults { text.add("{fault_text(board, finding.net, fault)}\n") }
-  }
-
-  for finding in found.findings {
-    name = board.net_name(finding.net)
-    for gap in finding.gaps {
-      text.add("untested  {gap.labels.join(" ")} on {name}: {gap.obstacle.reason}\n")
+    if finding.fault is some(fault) {
+      write_fault(board, results.evidence, finding, fault, edit out)
     }
   }
 
-  text + verdict_text(board, found)
+  write_untested(board, results.evidence, found.findings, edit out)
+  out.extend(verdict_text(board, found))
+  out
+}
+
+// These three put a space before each word.
+fn write_pins(board: Board, net: NetId, edit out: List<u8>, is_listed: fn(PinId) -> Bool) {
+  for pin in board.wiring.pins_on(net) {
+    if not is_listed(pin) { continue }
+    out.push(' ')
+    board.write_label(pin, edit out)
+  }
+}
+
+fn write_passive_pins(board: Board, pins: [PassivePin], edit out: List<u8>) {
+  for pin in pins {
+    out.push(' ')
+    board.write_passive_label(pin, edit out)
+  }
+}
+
+fn write_on(board: Board, net: NetId, edit out: List<u8>) {
+  out.extend(" on ")
+  board.write_net_name(net, edit out)
 }
 
 // A rail's pins aren't listed, since it reaches all over the board.
-fn net_text(board: Board, id: NetId) -> Text {
-  name = board.net_name(id)
-  if is_rail(id) { return name }
-  if board.is_spare(id) { return "{name} (spare)" }
-  passive_labels = board.passive_pins_on(id).map(pin => board.passive_label(pin))
-  "{(scanned_labels(board, id) + passive_labels).join(" ")} on {name}"
-}
-
-fn scanned_labels(board: Board, net: NetId) -> List<Text> {
-  board.wiring.pins_on(net).map(pin => board.label(pin))
-}
-
-fn fault_text(board: Board, net: NetId, fault: Fault) -> Text {
-  name = board.net_name(net)
-  match fault {
-    :open(pin) => "open      {board.label(pin)} on {name}"
-    :dead(may_be_power) => {
-      other_cause = if may_be_power { ", or else {name} is bridged to power" } else { "" }
-      "open      one or more of {scanned_labels(board, net).join(" ")} on {name}{other_cause}"
-    }
-    :erratic(pin) => "erratic   {board.label(pin)} on {name}: no lasting fault fits its readings"
+fn write_bridged_net(board: Board, net: NetId, edit out: List<u8>) {
+  if is_rail(net) or board.is_spare(net) {
+    out.push(' ')
+    board.write_net_name(net, edit out)
+    if board.is_spare(net) { out.extend(" (spare)") }
+  } else {
+    write_pins(board, net, edit out, _ => true)
+    write_passive_pins(board, board.passive_pins_on(net), edit out)
+    write_on(board, net, edit out)
   }
+}
+
+fn write_fault(board: Board, seen: Evidence, finding: Finding, fault: Fault, edit out: List<u8>) {
+  if fault is :dead(may_be_power) {
+    out.extend("open      one or more of")
+    write_pins(board, finding.net, edit out, _ => true)
+    write_on(board, finding.net, edit out)
+    if may_be_power {
+      out.extend(", or else {board.net_name(finding.net)} is bridged to power")
+    }
+
+    return out.push('\n')
+  }
+
+  for pin in board.wiring.pins_on(finding.net) {
+    if not finding.blames(board.wiring, seen, pin) { continue }
+    out.extend(if fault is :open { "open      " } else { "erratic   " })
+    board.write_label(pin, edit out)
+    write_on(board, finding.net, edit out)
+    out.extend(if fault is :open { "\n" } else { ": no lasting fault fits its readings\n" })
+  }
+}
+
+// Every net with a passive part's pin has a finding, and both lists are in the order of their nets.
+fn write_untested(board: Board, seen: Evidence, findings: [Finding], edit out: List<u8>) {
+  var passive_pins = board.passive_pins[..]
+  for finding in findings {
+    if finding.obstacle is some(obstacle) {
+      out.extend("untested ")
+      write_pins(
+        board,
+        finding.net,
+        edit out,
+        pin => finding.leaves_untested(board.wiring, seen, pin),
+      )
+      write_obstacle(board, finding.net, obstacle, edit out)
+    }
+
+    count = passive_pins.find_where(pin => pin.net != finding.net) else passive_pins.size
+    if count == 0 { continue }
+    out.extend("untested ")
+    write_passive_pins(board, passive_pins[..count], edit out)
+    write_obstacle(board, finding.net, :passive, edit out)
+    passive_pins = passive_pins[count..]
+  }
+}
+
+fn write_obstacle(board: Board, net: NetId, obstacle: Obstacle, edit out: List<u8>) {
+  write_on(board, net, edit out)
+  out.extend(": ")
+  out.extend(obstacle.reason)
+  out.push('\n')
 }
 
 table headline(verdict: Verdict) -> Str {
@@ -60,9 +125,12 @@ table headline(verdict: Verdict) -> Str {
 }
 
 fn verdict_text(board: Board, found: Diagnosis) -> Text {
-  verdicts = found.findings.filter(it => board.is_connection(it.net)).map(it => it.verdict)
-  counts = Verdict.all.map(kind => "{verdicts.count(it => it == kind).with_commas()} {kind.name}")
-  "{headline(found.verdict())}: {verdicts.size.with_noun("connection")}, {counts.join(", ")}\n"
+  total = board.first_spare() - [ground, power].count(rail => not board.is_connection(rail))
+  failed = found.findings.count(it => it.verdict == :failed and board.is_connection(it.net))
+  untested = found.findings.count(it => it.verdict == :untested)
+  passed = total - failed - untested
+  counts = "{passed.with_commas()} passed, {failed.with_commas()} failed, {untested.with_commas()} untested"
+  "{headline(found.verdict())}: {total.with_noun("connection")}, {counts}\n"
 }
 
 pub fn mismatch_text(board: Board, mismatch: Mismatch) -> Text {

@@ -1,5 +1,14 @@
+import ./cells { Cells }
+import ./survey { Survey }
+
 test "an erratic pin is named" {
   board = boards.parse("part p 0x11 2\nio A B\nchip U p\nnet X U.A U.B")
-  expect fault_text(board, 2, :erratic(1))
-    == "erratic   U.B on X: no lasting fault fits its readings"
+
+  // U.B reads low at rest.
+  var resting = Cells.zeros(2), out = List<u8>()
+  resting.set(0)
+  seen = Evidence.new(board.wiring, Survey.of(board.wiring).is_linked, resting)
+  finding = Finding { net: 2, verdict: :failed, fault: :erratic, obstacle: none, rail: none }
+  write_fault(board, seen, finding, :erratic, edit out)
+  expect out == "erratic   U.B on X: no lasting fault fits its readings\n"
 }

@@ -2,7 +2,7 @@
 // board to be soldered. Worlds that no safe pattern could tell apart are alike, and the diagnosis
 // has to say exactly what's true in all of them.
 import ./boards { Board }
-import ./diagnosis { Diagnosis, Finding }
+import ./findings { Finding, Findings }
 import ./parts { PinKind }
 import ./protocol { Wires }
 import ./simulator/chain { Chain }
@@ -73,7 +73,7 @@ fn board_of(pins: [PlainPin]) -> Board {
   boards.parse(text) catch _ { panic("the board is valid") }
 }
 
-fn diagnose_in(board: Board, world: World) -> Diagnosis {
+fn diagnose_in(board: Board, world: World) -> Findings {
   var unit = units.flawless(board)
   for pin, is_open in world.is_open {
     if is_open { unit.opens.push(pin) }
@@ -82,11 +82,11 @@ fn diagnose_in(board: Board, world: World) -> Diagnosis {
   for net, blob in world.blobs { unit.bridges.push((net, Int(blob))) }
   with Wires = Chain.new(board, unit) {
     results = tester.run(board) catch _ { panic("the chips are right") }
-    diagnosis.diagnose(board, results.evidence)
+    findings.diagnose(board, results.evidence)
   }
 }
 
-fn check_bridges(found: Diagnosis, alike: [World]) {
+fn check_bridges(found: Findings, alike: [World]) {
   for a in 0..Wire.all.size {
     for b in 0..a {
       expect found.bridges.any(nets => nets.has(a) and nets.has(b))
@@ -95,7 +95,7 @@ fn check_bridges(found: Diagnosis, alike: [World]) {
   }
 }
 
-fn check_net(board: Board, found: Diagnosis, finding: Finding, alike: [World]) {
+fn check_net(board: Board, found: Findings, finding: Finding, alike: [World]) {
   pins = board.wiring.pins_on(finding.net)
   is_dead = finding.faults.any(fault => fault is :dead(_))
   for pin in pins {
