@@ -1,7 +1,9 @@
 // A board's chips and intended connections, or nets, with the names that its description gives.
-part reading
+part reading, quick_reading, net_lines
 
-import ./names { NameList, NameTable }
+import masks
+import ./bits
+import ./names { NameList, NameTable, max_short_size }
 import ./parts { Catalog, Part }
 import ./statements { Statement, each_statement }
 import ./nets { NetId, PinId, Wiring, ground, is_rail, loose, power }

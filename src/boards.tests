@@ -1,4 +1,6 @@
+import random
 import ./findings
+import ./samples
 import ./statements { Invalid }
 
 const two_chips = "part wren 0x11 4\nio A\nin B\nout C\nchip U1 wren\nchip U2 wren\npassive J1 R1\n"
@@ -57,4 +59,49 @@ test refusal {
   "net A U1.A U1.A"                     => "U1.A is already on A"
   "power U1.A\nnet A U1.A"              => "U1.A is already on power"
   "net A J1.1\nnet B J1.1"              => "J1.1 is already on A"
+}
+
+// Near the end of a text, every line is left to the careful reader, so this pads it.
+fn expect_readers_agree(text: Str, piece_size: Size) {
+  padded = "{text}\n#{"-".repeat(margin)}"
+  careful: Board? = parse_carefully(padded) catch _ { none }
+  quick: Board? = parse_quickly(padded, QuickReader.new(piece_size)) catch _ { none }
+  expect quick == careful
+}
+
+test "the quick reader makes the careful one's board, or refuses with it" (seed: u64) {
+  var rng = random.new(seed)
+  text = samples.sample(edit rng, 20).board
+  piece_size = [1, 100, 10_000][rng.below(3)]
+  expect_readers_agree(text, piece_size)
+  for _ in 0..10 {
+    expect_readers_agree(samples.spoil(edit rng, text), piece_size)
+  }
+}
+
+test "the quick reader agrees on odd lines" {
+  long = "L".repeat(each(1, 58, 59, 60, 63, 64, 70))
+  for lines in [
+    "net {long} U1.A U2.A J1.{long} U1.B",
+    "net A U1.A{" ".repeat(long.size)}U2.A",
+    "net A # U1.A",
+    "net A \t \r",
+    "net #A U1.A",
+    "net  U1.A",
+    "net power U1.A",
+    "net A U1.A\nnet A U2.A",
+    "net A U1.A\npower U1.A",
+    "net A U1.A U1.A",
+    "net A J1.1\nnet B J1.1",
+    "net A J1.\u{7f}",
+    "net A\u{85} U1.A",
+    "net A U1.A\u{b}U2.A",
+    "net A U1.A\u{0}",
+    "net A U1.A\npart p 0x3 2\nio A\nnet B U2.A\nio B",
+    "net A U1.A\nchip U3 wren\nnet U3.A U2.A",
+    "net A U3.A\nchip U3 wren",
+    "net A J1.1 U1.A\nchip U3 wren\nnet B J1.2 U1.B U3.A\nnet C U2.A J1.3",
+  ] {
+    expect_readers_agree(two_chips + lines, 10_000)
+  }
 }

@@ -24,6 +24,57 @@ pub fn NameList.push(edit self, name: [u8]) {
   }
 }
 
+// `key` has the bytes of a short name.
+pub inline fn NameList.push_short(edit self, key: u64) { @keys.push(key) }
+
+// Keeps the first `count` names.
+pub fn NameList.truncate(edit self, count: Size) {
+  if @keys[count..].first_where(key => is_long(key)) is some(key) { @long.truncate(Int(key >> 8)) }
+  @keys.truncate(count)
+}
+
+// Adds the names of `other` from number `first` up to `end`.
+pub fn NameList.extend(edit self, other: NameList, first: Size, end: Size) {
+  keys = other.keys[first..end]
+  first_long = keys.find_where(key => is_long(key)) else return @keys.extend(keys)
+  last_key = keys.last_where(key => is_long(key)) else keys[first_long]
+  start = Int(keys[first_long] >> 8)
+  offset = @long.size - start
+  @long.extend(other.long[start..Int(last_key >> 8) + other.long_name(last_key).size + 1])
+  for key in keys {
+    @keys.push(if is_long(key) { u64(Int(key >> 8) + offset) << 8 } else { key })
+  }
+}
+
+// Each name marks a bit that its hash picks, and only those that share one are really compared.
+pub fn NameList.has_repeat(self) -> Bool {
+  word_count = @keys.size / 4 + 1
+  var once = List.filled(word_count, u64(0)), twice = List.filled(word_count, u64(0))
+  for key in @keys {
+    (at, bit) = mark_for(@hash(key), word_count)
+    twice[at] |= once[at] & bit
+    once[at] |= bit
+  }
+
+  var suspects = NameTable {}
+  for key in @keys {
+    (at, bit) = mark_for(@hash(key), word_count)
+    if twice[at] & bit == 0 { continue }
+    short = key.le_bytes()
+    if not suspects.add(if is_long(key) { @long_name(key) } else { short[..short_size(key)] }) {
+      return true
+    }
+  }
+
+  false
+}
+
+inline fn mark_for(hash: u64, word_count: Size) -> (Size, u64) {
+  (Size(hash.mul_high(u64(word_count))), u64(1) << Int(hash & 63))
+}
+
+inline fn short_size(key: u64) -> Size { (key.bit_width() + 7) / 8 }
+
 fn NameList.long_name(self, key: u64) -> [u8] {
   rest = @long[Int(key >> 8)..]
   rest[..rest.find_or_end(' ')]
@@ -34,7 +85,7 @@ pub fn NameList.write(self, index: Int, edit out: List<u8>) {
   if is_long(key) {
     out.extend(@long_name(key))
   } else {
-    end = out.size + (key.bit_width() + 7) / 8
+    end = out.size + short_size(key)
     out.put_le64(key)
     out.truncate(end)
   }

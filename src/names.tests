@@ -19,3 +19,20 @@ test "no name is empty" {
   _ = names.add("a_name_that_is_long")
   expect not names.has("")
 }
+
+fn list_of(numbers: [u8]) -> NameList {
+  var names = NameList.new()
+  for n in numbers { names.push(name_for(n)) }
+  names
+}
+
+test "lists can be cut, joined and searched for repeats" (a: List<u8>, b: List<u8>, cut: u8) {
+  (kept, skipped) = (min(a.size, cut % 16), min(b.size, cut / 16))
+  var names = list_of(a)
+  names.truncate(kept)
+  names.extend(list_of(b), skipped, b.size)
+
+  numbers = a[..kept] + b[skipped..]
+  expect names == list_of(numbers)
+  expect names.has_repeat() == (Set.of(numbers).size < numbers.size)
+}

@@ -44,6 +44,25 @@ pub fn Wiring.connect(edit self, pin: PinId, net: NetId) {
 // Makes a net of the members that were added since the last one.
 pub inline fn Wiring.end_net(edit self) { @starts.push(u32(@members.size)) }
 
+// Adds a net for the members between each two of `starts`. Their pins stay loose until `tell_pins`.
+pub fn Wiring.add_nets(edit self, members: [u32], starts: [u32]) {
+  offset = @members.size - Int(starts[0])
+  @members.extend(members[starts[0]..starts[starts.size - 1]])
+  for start in starts[1..] { @starts.push(u32(offset + start)) }
+}
+
+// Puts each member on its net.
+pub fn Wiring.tell_pins(edit self) {
+  for net in 2..@net_count() {
+    for pin in @members[@starts[net]..@starts[net + 1]] { @pin_nets[pin] = u32(net) }
+  }
+}
+
+// Once no pin is loose, each is listed at least once, so any more mean that one is listed twice.
+pub fn Wiring.has_repeat(self) -> Bool {
+  @members.size + @rail_pins[ground].size + @rail_pins[power].size > @pin_count()
+}
+
 // Gives each loose pin a net of its own, so that a bridge to it is found like any other.
 pub fn Wiring.add_spare_nets(edit self) {
   for pin in 0..@pin_count() {

@@ -13,6 +13,16 @@ type Draft {
 pub data NoChips {}
 
 pub fn parse(text: Str) -> Board {
+  parse_quickly(text, QuickReader.new()) catch _ { parse_carefully(text) }
+}
+
+fn parse_quickly(text: Str, take reader: QuickReader) -> Board {
+  reader.add(statements.without_marks(text))
+  reader.finish()
+}
+
+// This stops at the first mistake.
+fn parse_carefully(text: Str) -> Board {
   var draft = Draft.new()
   each_statement(text, statement => draft.read(statement))
   if draft.board.chips.is_empty() { fail NoChips {} }
