@@ -5,6 +5,7 @@
 import cli
 import io
 import system
+import ./board_files
 import ./boards { Board, NoChips }
 import ./diagnosis
 import ./protocol { Wires }
@@ -34,6 +35,7 @@ table Exit    | code: u8 {
 data BadInput { message: Text }
 
 fn read_board(file: cli.File) -> Board {
+  if board_files.read_quickly(file.path()) is some(board) { return board }
   text = read_text(file)
   boards.parse(text) catch e {
     fail match e {

@@ -24,6 +24,8 @@ pub fn NameList.push(edit self, name: [u8]) {
   }
 }
 
+pub fn NameList.reserve(edit self, more: Size) { @keys.reserve_exact(more) }
+
 // `key` has the bytes of a short name.
 pub inline fn NameList.push_short(edit self, key: u64) { @keys.push(key) }
 

@@ -25,7 +25,7 @@ pub data Wiring {
   starts: List<u32> = [0, 0, 0],
 }
 
-pub inline fn Wiring.pin_count(self) -> Size { @pin_nets.size }
+pub inline fn Wiring.pin_count(self) -> Size { @kinds.size / 2 }
 pub inline fn Wiring.net_count(self) -> Size { @starts.size - 1 }
 pub inline fn Wiring.net_of(self, pin: PinId) -> NetId { @pin_nets[pin] }
 pub inline fn Wiring.kind_of(self, pin: PinId) -> PinKind { parts.kind_at(@kinds, pin) }
@@ -33,6 +33,19 @@ pub inline fn Wiring.kind_of(self, pin: PinId) -> PinKind { parts.kind_at(@kinds
 // In the order that the description lists them.
 pub inline fn Wiring.pins_on(self, net: NetId) -> [u32] {
   if is_rail(net) { @rail_pins[net][..] } else { @members[@starts[net]..@starts[net + 1]] }
+}
+
+// Makes the pins that were added to `kinds` loose. When the chips come before the nets, as is
+// usual, the long lists are made just once.
+pub fn Wiring.make_room(edit self) {
+  if @pin_nets.size == @pin_count() { return }
+  if @pin_nets.is_empty() {
+    @pin_nets.reserve_exact(@pin_count())
+    @members.reserve_exact(@pin_count())
+    @starts.reserve_exact(@pin_count() / 2)
+  }
+
+  @pin_nets.grow_to(@pin_count(), loose)
 }
 
 // `net` is a rail, or the one that `end_net` will make next.
@@ -46,6 +59,7 @@ pub inline fn Wiring.end_net(edit self) { @starts.push(u32(@members.size)) }
 
 // Adds a net for the members between each two of `starts`. Their pins stay loose until `tell_pins`.
 pub fn Wiring.add_nets(edit self, members: [u32], starts: [u32]) {
+  @make_room()
   offset = @members.size - Int(starts[0])
   @members.extend(members[starts[0]..starts[starts.size - 1]])
   for start in starts[1..] { @starts.push(u32(offset + start)) }
@@ -53,6 +67,7 @@ pub fn Wiring.add_nets(edit self, members: [u32], starts: [u32]) {
 
 // Puts each member on its net.
 pub fn Wiring.tell_pins(edit self) {
+  @make_room()
   for net in 2..@net_count() {
     for pin in @members[@starts[net]..@starts[net + 1]] { @pin_nets[pin] = u32(net) }
   }
@@ -65,6 +80,7 @@ pub fn Wiring.has_repeat(self) -> Bool {
 
 // Gives each loose pin a net of its own, so that a bridge to it is found like any other.
 pub fn Wiring.add_spare_nets(edit self) {
+  @make_room()
   for pin in 0..@pin_count() {
     if @pin_nets[pin] != loose { continue }
     @connect(pin, @net_count())

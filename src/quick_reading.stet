@@ -61,6 +61,7 @@ fn Draft.add_piece(edit self, piece: Piece, text: Str, edit words: List<Str>) {
 fn Draft.add_nets(edit self, piece: Piece, first: Size, end: Size, text: [u8]) {
   if first == end { return }
   @board.catalog.end_part()
+  if @wiring.members.is_empty() { @board.net_names.reserve(@wiring.pin_count() / 2) }
 
   labels = piece.passive_labels
   for label in labels[labels.partition_point(it => it.net < first)..] {

@@ -71,7 +71,6 @@ fn Draft.add_chip(edit self, statement: Statement) {
   _ = @board.chip_names.add(name)
   first_pin = @wiring.pin_count()
   @wiring.kinds.append(part.kinds)
-  @wiring.pin_nets.grow_by(part.pins.size(), loose)
   @board.chips.push(Chip { name, part, first_pin })
 }
 
@@ -109,6 +108,7 @@ fn Draft.connect(edit self, net: NetId, label: Str, statement: Statement) {
 
 // If the pin is already on a net, these two return that net and change nothing.
 fn Draft.connect_scanned(edit self, net: NetId, pin: PinId) -> NetId? {
+  @wiring.make_room()
   if @wiring.pin_nets[pin] != loose { return @wiring.net_of(pin) }
   @wiring.connect(pin, net)
   none

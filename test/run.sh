@@ -29,3 +29,8 @@ expect 4 'missing U2' 'U2: expected wren (0x000010a1), found no answer'
 
 echo 'power U1.C' >> board
 expect 3 '' 'INCOMPLETE: 3 connections, 2 passed, 0 failed, 1 untested'
+
+# A pipe can only be read once, even if what it holds has a mistake.
+: > unit
+cat board | "$PROGRAM" /dev/stdin unit | grep -q '^INCOMPLETE: 3 connections'
+echo 'net X U2.C' | cat board - | "$PROGRAM" /dev/stdin unit 2>&1 | grep -qF ":8: there's already a net X"
