@@ -1,5 +1,6 @@
 // Turns rows of levels on their side. A column has one pin's level in each of up to 32 rows, so
 // that one lookup by the pin's net serves for all of them.
+import hint
 import ./cells { Line, blank, line_of, pins_per_line, words_per_line }
 import ./protocol { level_cells }
 
@@ -14,7 +15,8 @@ pub const blank_block: Block = [blank; max_rows / 2]
 
 // Returns the levels of row `number`, given the pairs of rows that a block starts with.
 pub inline fn row(pairs: [Line], number: Size) -> Line {
-  line_of(k => (pairs[number / 2][k] >> (number % 2)) & level_cells)
+  pair = pairs[number / 2]
+  line_of(k => (pair[k] >> (number % 2)) & level_cells)
 }
 
 // `levels` returns a row with only level cells set.
@@ -22,7 +24,8 @@ pub inline fn of_rows(count: Size, levels: fn(Size) -> Line) -> Block {
   var block = blank_block
   for number in 0..count {
     line = levels(number)
-    for k in 0..words_per_line { block[number / 2][k] |= line[k] <<% (number % 2) }
+    edit pair = block[number / 2]
+    for k in 0..words_per_line { pair[k] |= line[k] <<% (number % 2) }
   }
 
   transpose(edit block)
@@ -33,28 +36,31 @@ pub inline fn column(block: Block, pin: Size) -> u32 {
   u32.wrap(block[pin % 16][pin / 32 % words_per_line] >> (pin / 16 % 2 * 32))
 }
 
-// Returns the rows for line number `index`, if each pin's column is its net's in `by_net`. Beyond
-// the last pin, they're net 0's.
-pub inline fn rows_of_nets(pin_nets: [u32], index: Size, by_net: [u32]) -> Block {
+// Gives `block` the rows of line number `index`, if each pin's column is its net's in `by_net`.
+// Beyond the last pin, they're net 0's.
+pub inline fn rows_of_nets(pin_nets: [u32], index: Size, by_net: [u32], edit block: Block) {
   rest = pin_nets[index * pins_per_line..]
-  if rest.size >= pins_per_line { return gather(rest, by_net) }
-  var padded = [u32(0); pins_per_line]
-  padded[..rest.size].copy_from(rest)
-  gather(padded, by_net)
+  if rest.size >= pins_per_line {
+    gather(rest, by_net, edit block)
+  } else {
+    var padded = [u32(0); pins_per_line]
+    padded[..rest.size].copy_from(rest)
+    gather(padded, by_net, edit block)
+  }
+
+  transpose(edit block)
 }
 
-inline fn gather(nets: [u32], by_net: [u32]) -> Block {
+// Inlined, this would move each column into a vector, which is slower than storing it.
+fn gather(nets: [u32], by_net: [u32], edit block: Block) {
   require nets.size >= pins_per_line
 
-  var block = blank_block
+  hint.no_inline()
   for k in 0..words_per_line {
     for p in 0..16 {
       block[p][k] = u64(by_net[nets[32 * k + p]]) | (u64(by_net[nets[32 * k + 16 + p]]) << 32)
     }
   }
-
-  transpose(edit block)
-  block
 }
 
 // Transposes 16 squares at once, each of 16 by 16 pairs of bits, by exchanging their corners.

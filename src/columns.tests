@@ -19,7 +19,9 @@ test "each pin gets its net's column, in a full line and a short one" (seed: u64
   pin_nets = List.filled_by(pins_per_line + 70, _ => u32(rng.below(by_net.size)))
   number = rng.below(max_rows)
   for index in 0..2 {
-    levels = row(rows_of_nets(pin_nets, index, by_net), number)
+    var block = blank_block
+    rows_of_nets(pin_nets, index, by_net, edit block)
+    levels = row(block, number)
     for pin in 0..pins_per_line {
       net = pin_nets.get(index * pins_per_line + pin) else 0
       expect has_level(levels, pin) == ((by_net[net] >> number) % 2 == 1)

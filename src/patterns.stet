@@ -4,8 +4,10 @@
 // bit in each pattern, and then the complement. So every code is low in exactly half the patterns.
 // Bridged drivers are low in more than half, and a pin that nothing reaches is low in none, so
 // neither can be mistaken for a code.
+import parallel
+import cpu/simd512
 import ./bits
-import ./cells { Cells, Line, blank, line_of, words_per_line }
+import ./cells { Cells, Line, blank, line_of, lines_per_task, words_per_line }
 import ./columns
 import ./nets { NetId, PinId, Wiring, ground, power }
 import ./protocol { enable_cell, level_cells }
@@ -100,7 +102,15 @@ pub fn Counting.start_round(edit self, wiring: Wiring, take drivers: List<u32>) 
   @drivers = drivers
   pair_count = @pair_count()
   @planes.grow_to(line_count * pair_count, blank)
-  spread(wiring, @positions, is_live, 0, pair_count, edit @planes, edit @reached.lines)
+  var planes = @planes.take(), reached = @reached.lines.take()
+  parallel.each_index(line_count.ceil_div(lines_per_task), task => {
+    edit pairs = planes.chunk_up_to(task, lines_per_task * pair_count)
+    edit mask = reached.chunk_up_to(task, lines_per_task)
+    spread(wiring, @positions, is_live, task * lines_per_task, pair_count, edit pairs, edit mask)
+  })
+
+  @planes = planes
+  @reached.lines = reached
 }
 
 // Fills in `planes` and `reached`, which have the lines from number `first` on.
@@ -113,10 +123,12 @@ simd fn spread(
   edit planes: [Line],
   edit reached: [Line],
 ) {
+  simd512.enable()
+  var block = columns.blank_block
   for at in 0..reached.size {
     reached[at] = blank
     if not is_live[first + at] { continue }
-    block = columns.rows_of_nets(wiring.pin_nets, first + at, positions)
+    columns.rows_of_nets(wiring.pin_nets, first + at, positions, edit block)
     for pair in 0..pair_count { planes[at * pair_count + pair] = block[pair] }
 
     var all = copy block[0]
@@ -128,21 +140,39 @@ simd fn spread(
   }
 }
 
-// A round is sent in two batches: the codes, and then their complements.
-pub table Half | flip: u64 {
-  codes        | 0
-  complements  | level_cells
+// Some of a round's patterns that are sent together. They're followed by an idle one, which fetches
+// the last reading.
+pub data Batch { first: Size, count: Size }
+
+pub fn Batch.row_count(self) -> Size { @count + 1 }
+
+// If a round has too many patterns for one batch, the complements get their own.
+pub fn Codes.batches(self) -> List<Batch> {
+  if @pattern_count() < columns.max_rows { return [Batch { first: 0, count: @pattern_count() }] }
+  [Batch { first: 0, count: @width }, Batch { first: @width, count: @width }]
 }
 
-// A batch has the half's patterns, and then an idle one that fetches the last reading.
-pub fn Counting.row_count(self) -> Size { @codes.width + 1 }
+// Returns the level that each pin's net is sent in a pattern, given a line's planes.
+inline fn levels_in(pairs: [Line], width: Int, number: Size) -> Line {
+  plane = columns.row(pairs, if number < width { number } else { number - width })
+  flip = if number < width { 0 } else { level_cells }
+  line_of(k => plane[k] ^ flip)
+}
 
-// Writes a batch, laid out as for Wires.shift_rows, for the lines from number `first` on.
-pub simd fn Counting.write_rows(self, half: Half, first: Size, edit rows: [Line]) {
-  (width, pair_count, flip) = (@codes.width, @pair_count(), half.flip)
-  for at in 0..rows.size / (width + 1) {
+// Writes a batch, laid out as for Wires.shift_rows.
+pub fn Counting.write_rows(self, batch: Batch, edit rows: [Line]) {
+  rows.parallel_chunks(lines_per_task * batch.row_count(), (start, edit chunk) => {
+    @write_lines(batch, start / batch.row_count(), edit chunk)
+  })
+}
+
+// `rows` has the lines from number `first` on.
+simd fn Counting.write_lines(self, batch: Batch, first: Size, edit rows: [Line]) {
+  simd512.enable()
+  (width, pair_count, row_count) = (@codes.width, @pair_count(), batch.row_count())
+  for at in 0..rows.size / row_count {
     index = first + at
-    edit lines = rows[at * (width + 1)..(at + 1) * (width + 1)]
+    edit lines = rows[at * row_count..(at + 1) * row_count]
     enabled = @enabled.lines[index]
     if cells.is_blank(enabled) {
       for edit line in lines { line = blank }
@@ -150,68 +180,86 @@ pub simd fn Counting.write_rows(self, half: Half, first: Size, edit rows: [Line]
     }
 
     pairs = @planes[index * pair_count..(index + 1) * pair_count]
-    for number in 0..width {
-      plane = columns.row(pairs, number)
-      lines[number] = line_of(k => enabled[k] | ((plane[k] ^ flip) & (enabled[k] >> 1)))
+    for row in 0..batch.count {
+      levels = levels_in(pairs, width, batch.first + row)
+      lines[row] = line_of(k => enabled[k] | (levels[k] & (enabled[k] >> 1)))
     }
 
-    lines[width] = blank
+    lines[batch.count] = blank
   }
 }
 
-// `rows` has what came out while a batch went in. For each reader that wasn't as expected, this
-// adds its pin, and which of the round's patterns it was wrong in.
-pub simd fn Counting.check_rows(
+// A reader's pin, and the patterns in which it didn't read what was sent.
+pub data Error { pin: PinId, patterns: Lows }
+
+// `rows` has what came out while a batch went in.
+pub fn Counting.errors(
   self,
-  half: Half,
+  batch: Batch,
+  rows: [Line],
+  resting: Cells,
+  readers: Cells,
+) -> List<Error> {
+  size = lines_per_task * batch.row_count()
+  parallel
+    .filled_by(rows.size.ceil_div(size), task => {
+      @errors_in_lines(batch, task * lines_per_task, rows.chunk_up_to(task, size), resting, readers)
+    })
+    .flatten()
+}
+
+simd fn Counting.errors_in_lines(
+  self,
+  batch: Batch,
   first: Size,
   rows: [Line],
   resting: Cells,
   readers: Cells,
-  edit errors: List<(PinId, Lows)>,
-) {
-  (width, pair_count, flip) = (@codes.width, @pair_count(), half.flip)
-  for at in 0..rows.size / (width + 1) {
+) -> List<Error> {
+  simd512.enable()
+  (width, pair_count, row_count) = (@codes.width, @pair_count(), batch.row_count())
+  var errors = List<Error>()
+  for at in 0..rows.size / row_count {
     index = first + at
-    readings = rows[at * (width + 1) + 1..(at + 1) * (width + 1)]
+    readings = rows[at * row_count + 1..(at + 1) * row_count]
     (rest, reached, reads) = (resting.lines[index], @reached.lines[index], readers.lines[index])
     pairs = @planes[index * pair_count..(index + 1) * pair_count]
 
     var any_wrong = blank
-    for number, reading in readings {
-      wrong = wrong_cells(reading, rest, columns.row(pairs, number), flip, reached)
+    for row, reading in readings {
+      wrong = wrong_cells(reading, rest, levels_in(pairs, width, batch.first + row), reached)
       for k in 0..words_per_line { any_wrong[k] |= wrong[k] & reads[k] }
     }
 
     if cells.is_blank(any_wrong) { continue }
-    block = columns.of_rows(width, number => {
-      wrong_cells(readings[number], rest, columns.row(pairs, number), flip, reached)
+    block = columns.of_rows(batch.count, row => {
+      wrong_cells(readings[row], rest, levels_in(pairs, width, batch.first + row), reached)
     })
 
-    shift = Int(half) * width
-    cells.each_pin(
-      index,
-      any_wrong,
-      pin => errors.push((pin, u64(columns.column(block, pin)) << shift)),
-    )
+    cells.each_pin(index, any_wrong, pin => {
+      errors.push(Error { pin, patterns: u64(columns.column(block, pin)) << batch.first })
+    })
   }
+
+  errors
 }
 
 // A pin's reading should differ from its resting one just where its net's driver sends a 0.
-inline fn wrong_cells(reading: Line, resting: Line, plane: Line, flip: u64, reached: Line) -> Line {
-  line_of(k => ((reading[k] ^ resting[k]) & level_cells) ^ (~(plane[k] ^ flip) & reached[k]))
+inline fn wrong_cells(reading: Line, resting: Line, sent: Line, reached: Line) -> Line {
+  line_of(k => ((reading[k] ^ resting[k]) & level_cells) ^ (~sent[k] & reached[k]))
 }
 
-// `errors` has all that check_rows found in the round.
-pub fn Counting.mistakes(self, wiring: Wiring, take errors: List<(PinId, Lows)>) -> List<Mistake> {
-  errors.sort_by_int(error => error.0)
+// `errors` has those of all the round's batches.
+pub fn Counting.mistakes(self, wiring: Wiring, take errors: List<Error>) -> List<Mistake> {
+  errors.sort_by_int(error => error.pin)
   var mistakes = List<Mistake>()
-  for (pin, wrong) in errors {
+  for error in errors {
+    pin = error.pin
     if mistakes.last()?.pin != pin {
       mistakes.push(Mistake { pin, lows: @expected_at(wiring, pin) })
     }
 
-    mistakes[mistakes.size - 1].lows ^= wrong
+    mistakes[mistakes.size - 1].lows ^= error.patterns
   }
 
   mistakes

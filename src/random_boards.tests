@@ -133,7 +133,7 @@ test "one wrong reading fails its net, though the follow-up sees nothing wrong" 
   pin = each(0..5)
 
   // Each scan of the pins is three words, with its data in the middle one. The test ends with the
-  // reading at rest, each half's pattern and the scan that fetches its reading, and a reset.
+  // reading at rest, a scan that starts the round, two readings, and a reset.
   var counter = NoisyWires {
     chain: Chain.new(board, units.flawless(board)),
     noisy_word: 0,
@@ -144,7 +144,7 @@ test "one wrong reading fails its net, though the follow-up sees nothing wrong" 
 
   noisy = NoisyWires {
     chain: Chain.new(board, units.flawless(board)),
-    noisy_word: counter.words - each(15, 9, 3),
+    noisy_word: counter.words - each(12, 6, 3),
     noise: u64(1) << (2 * pin),
   }
 

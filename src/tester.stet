@@ -4,7 +4,7 @@ import ./cells { Cells, Line }
 import ./evidence { Evidence }
 import ./identify
 import ./nets { PinId, Wiring }
-import ./patterns { Counting, Half, Lows }
+import ./patterns { Batch, Counting }
 import ./protocol { Wires }
 import ./scan
 import ./survey { Survey }
@@ -51,15 +51,15 @@ fn take_control(board: Board) {
 // Returns the number of patterns.
 fn count_off(wiring: Wiring, take rounds: List<List<u32>>, edit seen: Evidence) -> Int {
   var round = Counting.new(wiring), buffer = List<Line>(), count = 0
+  row_counts = rounds.map(drivers => patterns.Codes.new(drivers.size).batches()[0].row_count())
+  buffer.grow_to((row_counts.max() else 0) * cells.lines_for(wiring.pin_count()), cells.blank)
   for drivers in take rounds {
     round.start_round(wiring, drivers)
-    size = round.row_count() * cells.lines_for(wiring.pin_count())
-    buffer.grow_to(size, cells.blank)
-
-    var errors = List<(PinId, Lows)>()
-    for half in Half.all {
-      send_batch(wiring, round, half, edit buffer[..size])
-      round.check_rows(half, 0, buffer[..size], seen.resting, seen.readers, edit errors)
+    var errors = List<patterns.Error>()
+    for batch in round.codes.batches() {
+      size = batch.row_count() * cells.lines_for(wiring.pin_count())
+      send_batch(wiring, round, batch, edit buffer[..size])
+      errors.append(round.errors(batch, buffer[..size], seen.resting, seen.readers))
     }
 
     seen.note_round(wiring, round, round.mistakes(wiring, errors))
@@ -90,9 +90,9 @@ fn follow_up(wiring: Wiring, edit seen: Evidence) -> Int {
 }
 
 // Leaves the readings in `rows`, and nothing driven.
-fn send_batch(wiring: Wiring, round: Counting, half: Half, edit rows: [Line]) {
-  round.write_rows(half, 0, edit rows)
-  scan.batch(wiring.pin_count(), round.row_count(), edit rows)
+fn send_batch(wiring: Wiring, round: Counting, batch: Batch, edit rows: [Line]) {
+  round.write_rows(batch, edit rows)
+  scan.batch(wiring.pin_count(), batch.row_count(), edit rows)
 }
 
 fn send_idle(wiring: Wiring) -> Cells { scan.pins(wiring.pin_count(), none) }

@@ -29,14 +29,14 @@ test "500 good nets take 18 patterns, and a word for each 32 pins of each" {
       results.evidence.conducts(pin) and not results.evidence.misread(pin)
     }
 
-    // Five more scans measure the chain, clear it, read it at rest and fetch each half's last
-    // reading. Each scan has a short word at either end.
+    // Four more scans measure the chain, clear it, read it at rest and fetch the last reading.
+    // Each scan has a short word at either end.
     words = Wires.clock.calls.size
       + Wires.shift.calls.sum(call => 8 * call.args.tdi.size)
       + Wires.shift_rows.calls.sum(
         call => call.args.count * (call.args.frame.size.ceil_div(64) + 2)
       )
-    expect words <= (18 + 5) * (32 + 2) + 10
+    expect words <= (18 + 4) * (32 + 2) + 10
   }
 }
 

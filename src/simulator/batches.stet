@@ -4,6 +4,9 @@ part of circuit
 // A net's column has a bit for each pattern in which it's low, and this one if it has a driver.
 const has_driver: u32 = 1 << 31
 
+// The patterns in which a driver pulls its net low.
+data Drive { net: u32, column: u32 }
+
 // `rows` has `count` patterns, laid out as for Wires.shift_rows. This replaces each with what the
 // chain would capture just before it was sent, and leaves the circuit as it was.
 //
@@ -11,15 +14,28 @@ const has_driver: u32 = 1 << 31
 // sent together.
 pub fn Circuit.answer_rows(edit self, count: Size, edit rows: [Line]) -> Bool {
   if count > columns.max_rows or @wiring.net_count() > @first_padless { return false }
-  @lows.grow_to(@wiring.net_count(), 0)
-  for rail in [ground, power] { @lows[rail] = has_driver }
+
+  var found = @drives.take(), lows = @lows.take()
+  found.grow_to(@resting.lines.size.ceil_div(lines_per_task), [])
+  found.parallel_each((task, edit drives) => {
+    @find_drives(
+      task * lines_per_task,
+      count,
+      rows.chunk_up_to(task, lines_per_task * count),
+      edit drives,
+    )
+  })
+
+  lows.grow_to(@wiring.net_count(), 0)
+  if not note_drives(found, edit lows) { return false }
 
   // With few drivers, it's quicker to follow their nets than to look at every pin.
-  var driven = List<NetId>(), lows = @lows.take()
-  is_safe = @note_drivers(count, rows, edit lows, edit driven)
-  if not is_safe { return false }
+  has_few = found.sum(drives => drives.size) < @resting.lines.size / 4 + 2
+  var driven = List<NetId>()
+  if has_few {
+    driven = found.flat_map(drives => drives.map(drive => NetId(drive.net)))
+  }
 
-  has_few = driven.size < @few_drivers()
   var is_live = List.filled(@resting.lines.size, not has_few)
   if has_few {
     for group in Set.of(driven.filter_map(net => @group_of.get(net))) {
@@ -34,7 +50,10 @@ pub fn Circuit.answer_rows(edit self, count: Size, edit rows: [Line]) -> Bool {
     for group in @groups { share_lows(group, edit lows) }
   }
 
-  @write_readings(0, count, is_live, lows, edit rows)
+  rows.parallel_chunks(lines_per_task * count, (start, edit chunk) => {
+    @write_readings(start / count, count, is_live, lows, edit chunk)
+  })
+
   if has_few {
     for net in driven { lows[net] = 0 }
   } else {
@@ -42,45 +61,54 @@ pub fn Circuit.answer_rows(edit self, count: Size, edit rows: [Line]) -> Bool {
   }
 
   @lows = lows
+  @drives = found
   true
 }
-
-fn Circuit.few_drivers(self) -> Size { @resting.lines.size / 4 + 2 }
 
 // The level cells of the pins that a pattern has pulling low, if they can drive.
 inline fn pulled_low(word: u64) -> u64 { (word >> 1) & ~word & level_cells }
 
-// Fills in the columns of the nets that are driven by any pattern but the last, and lists the first
-// few of those nets. Returns false if one has two drivers, or is a rail.
-simd fn Circuit.note_drivers(
+// Lists each driver that any pattern but the last enables. `rows` has the lines from `first` on.
+simd fn Circuit.find_drives(
   self,
+  first: Size,
   count: Size,
   rows: [Line],
-  edit lows: [u32],
-  edit driven: List<NetId>,
-) -> Bool {
-  (pin_nets, most) = (@wiring.pin_nets[..], @few_drivers())
-  var clashes: u32 = 0
-  for index, kinds in @kinds.lines {
-    patterns = rows[index * count..(index + 1) * count - 1]
+  edit drives: List<Drive>,
+) {
+  simd512.enable()
+  drives.clear()
+  pin_nets = @wiring.pin_nets[..]
+  for at in 0..rows.size / count {
+    patterns = rows[at * count..(at + 1) * count - 1]
     var enabled = cells.blank
     for pattern in patterns {
       for k in 0..words_per_line { enabled[k] |= pattern[k] }
     }
 
+    (kinds, is_open) = (@kinds.lines[first + at], @is_open.lines[first + at])
     drivers = line_of(k => enabled[k] & kinds[k] & ~level_cells)
     if cells.is_blank(drivers) { continue }
-    is_open = @is_open.lines[index]
     block = columns.of_rows(patterns.size, number => {
-      line_of(k => pulled_low(patterns[number][k]) & ~is_open[k])
+      pattern = patterns[number]
+      line_of(k => pulled_low(pattern[k]) & ~is_open[k])
     })
 
-    cells.each_pin(index, drivers, pin => {
-      net = pin_nets[pin]
-      clashes |= lows[net]
-      lows[net] = columns.column(block, pin) | has_driver
-      if driven.size < most { driven.push(net) }
+    cells.each_pin(first + at, drivers, pin => {
+      drives.push(Drive { net: pin_nets[pin], column: columns.column(block, pin) })
     })
+  }
+}
+
+// Fills in the driven nets' columns. Returns false if one has two drivers, or is a rail.
+fn note_drives(found: [List<Drive>], edit lows: [u32]) -> Bool {
+  for rail in [ground, power] { lows[rail] = has_driver }
+  var clashes: u32 = 0
+  for drives in found {
+    for drive in drives {
+      clashes |= lows[drive.net]
+      lows[drive.net] = drive.column | has_driver
+    }
   }
 
   clashes == 0
@@ -101,11 +129,13 @@ simd fn Circuit.write_readings(
   lows: [u32],
   edit rows: [Line],
 ) {
+  simd512.enable()
+  var block = columns.blank_block
   for index in first..first + rows.size / count {
     edit lines = rows[(index - first) * count..(index - first + 1) * count]
     resting = @resting.lines[index]
     if is_live[index] {
-      block = columns.rows_of_nets(@wiring.pin_nets, index, lows)
+      columns.rows_of_nets(@wiring.pin_nets, index, lows, edit block)
       (follows, kinds, is_open) =
         (@follows.lines[index], @kinds.lines[index], @is_open.lines[index])
 
