@@ -90,7 +90,7 @@ pub fn Bits.slice(self, from: Int, count: Size) -> Bits {
 }
 
 // Visits the position of each bit that's set in `word`, from the lowest.
-pub inline fn each_one<E>(word: u64, visit: fn(Int) fails E) {
+pub inline fn each_one<E>(word: u64, visit: fn(Size) fails E) {
   var left = word
   while left != 0 {
     visit(left.trailing_zeros())

@@ -2,6 +2,7 @@
 part reading, quick_reading, net_lines
 
 import masks
+import parallel
 import ./bits
 import ./names { NameList, NameTable, max_short_size }
 import ./parts { Catalog, Part }

@@ -21,17 +21,23 @@ pub inline fn line_of(word: fn(Int) -> u64) -> Line {
   line
 }
 
-pub inline fn is_blank(line: Line) -> Bool {
-  var all: u64 = 0
-  for k in 0..words_per_line { all |= line[k] }
-  all == 0
+// Has a bit for each word that isn't 0.
+inline fn used_words(line: Line) -> u8 {
+  var used: u8 = 0
+  for k in 0..words_per_line {
+    used |= if line[k] != 0 { u8(1) << k } else { 0 }
+  }
+
+  used
 }
 
+pub inline fn is_blank(line: Line) -> Bool { used_words(line) == 0 }
+
 // Visits the pin of each cell that's set in `line`, which is the register's line number `index`.
-pub inline fn each_pin<E>(index: Int, line: Line, visit: fn(Size) fails E) {
-  for k in 0..words_per_line {
+pub inline fn each_pin<E>(index: Size, line: Line, visit: fn(Size) fails E) {
+  bits.each_one(used_words(line), k => {
     protocol.each_pin_in(index * words_per_line + k, line[k], pin => visit(pin))
-  }
+  })
 }
 
 pub fn lines_for(pin_count: Size) -> Size { pin_count.ceil_div(pins_per_line) }

@@ -117,7 +117,7 @@ inline fn NameList.hash(self, key: u64) -> u64 {
 }
 
 // Each slot has 0, or one more than a name's index. Their number is a power of two, and at most a
-// quarter are used, so that most searches end at the first.
+// quarter are used, or a sixteenth in a small table, so that most searches end at the first.
 pub type NameTable { pub readonly list: NameList = NameList {}, slots: List<u32> = [0, 0, 0, 0] }
 
 pub fn NameTable.new() -> NameTable { NameTable {} }
@@ -140,6 +140,15 @@ inline fn NameTable.search(self, hash: u64, is_match: fn(u64) -> Bool) -> Size? 
 // `key` has the bytes of a short name.
 pub inline fn NameTable.find_short(self, key: u64) -> Size? { @search(mix(key), it => it == key) }
 
+// Looks only in the first slot for `key`, and says whether the short name with those bytes is
+// there.
+pub inline fn NameTable.guess(self, key: u64) -> (Size, Bool) {
+  require @size() > 0
+
+  index = max(Int(@slots[@first_slot(mix(key))]) - 1, 0)
+  (index, @list.keys[index] == key)
+}
+
 // Names are numbered in the order that they were added.
 pub fn NameTable.find(self, name: [u8]) -> Size? {
   if name.is_empty() { return none }
@@ -153,10 +162,10 @@ pub fn NameTable.has(self, name: [u8]) -> Bool { @find(name) is not none }
 pub fn NameTable.add(edit self, name: [u8]) -> Bool {
   if @has(name) { return false }
   @list.push(name)
-  if 4 * @size() <= @slots.size {
+  if min(16 * @size(), max(4 * @size(), 4096)) <= @slots.size {
     @give_slot(@size() - 1)
   } else {
-    @slots = List.filled(2 * @slots.size, u32(0))
+    @slots = List.filled(max(2 * @slots.size, 16), u32(0))
     for index in 0..@size() { @give_slot(index) }
   }
 

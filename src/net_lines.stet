@@ -17,15 +17,25 @@ type Piece {
   starts: List<u32> = [0],  // as in a Wiring
   passive_labels: List<PassiveLabel> = [],
   other_lines: List<OtherLine> = [],
+
+  // Until `find_pins` has run, `members` has each pin's chip, and this has the pin's name.
+  pin_names: List<u64> = [],
 }
 
 // The text is searched this many bytes at a time, and names are loaded eight at a time.
 const stride = 64
 const margin = stride + max_short_size
 
-simd fn Piece.resolve(edit self, draft: Draft, text: [u8]) {
+// Pins are found in a loop of their own, where the processor can wait for many tables at once.
+fn Piece.resolve(edit self, draft: Draft, text: [u8]) {
+  @split_lines(draft, text)
+  find_pins(draft.board.chips, text, @pin_names, edit @members)
+}
+
+simd fn Piece.split_lines(edit self, draft: Draft, text: [u8]) {
   @names.truncate(0)
   @members.clear()
+  @pin_names.clear()
   @starts.truncate(1)
   @passive_labels.clear()
   @other_lines.clear()
@@ -39,6 +49,7 @@ simd fn Piece.resolve(edit self, draft: Draft, text: [u8]) {
       net_count = @starts.size - 1
       @names.truncate(net_count)
       @members.truncate(@starts[net_count])
+      @pin_names.truncate(@members.size)
       while @passive_labels.last()?.net == net_count { _ = @passive_labels.pop() }
       @other_lines.push(OtherLine { start: at, net_count })
       at += text[at..].find_or_end('\n') + 1
@@ -56,7 +67,8 @@ inline fn short_key(text: [u8], start: Size, size: Int) -> u64 {
   text.load_le64(start) & bits.low_mask(8 * size)
 }
 
-// Returns where the line ends, or none if it's not an ordinary net of pins that are already known.
+// Returns where the line ends, or none if it's not an ordinary net, of chips that are already
+// known.
 inline fn Piece.add_net(edit self, draft: Draft, text: [u8], start: Size) -> Size? {
   var base = start + 4
   if base + margin > text.size or text.load_le32(start) != "net ".bytes.load_le32(0) { return none }
@@ -88,9 +100,10 @@ inline fn Piece.add_net(edit self, draft: Draft, text: [u8], start: Size) -> Siz
     }
 
     end = base + gaps.trailing_zeros()
-    if draft.board.find_pin_at(text, at, at + (dots >> (at - base)).trailing_zeros(), end)
-        is some(pin) {
-      @members.push(u32(pin))
+    dot = at + (dots >> (at - base)).trailing_zeros()
+    if at < dot < end - 1 and find_name(draft.board.chip_names, text, at, dot) is some(chip) {
+      @members.push(u32(chip))
+      @pin_names.push(pin_name(text, dot + 1, end))
       has_pin = true
     } else if at < end {
       if text[at] == '#' {
@@ -108,16 +121,50 @@ inline fn Piece.add_net(edit self, draft: Draft, text: [u8], start: Size) -> Siz
   if has_pin and text[at] == '\n' { at } else { none }
 }
 
-// The label is from `start` up to `end`, and `dot` is the first dot from `start` on.
-inline fn Board.find_pin_at(self, text: [u8], start: Size, dot: Size, end: Size) -> PinId? {
-  if not start < dot < end - 1 { return none }
-  chip = @chips[try find_at(@chip_names, text, start, dot)]
-  chip.first_pin + try find_at(chip.part.pins, text, dot + 1, end)
-}
-
-inline fn find_at(names: NameTable, text: [u8], start: Size, end: Size) -> Size? {
+inline fn find_name(names: NameTable, text: [u8], start: Size, end: Size) -> Size? {
   if end - start > max_short_size { return names.find(text[start..end]) }
   names.find_short(short_key(text, start, end - start))
+}
+
+const long_mark = 0xff
+
+// A short name is its key. A long one has its start and its size, above a byte that no key starts
+// with, since UTF-8 never uses it.
+inline fn pin_name(text: [u8], start: Size, end: Size) -> u64 {
+  if end - start > max_short_size {
+    return (u64(start) << 16) | (u64(end - start) << 8) | long_mark
+  }
+
+  short_key(text, start, end - start)
+}
+
+// Replaces each chip in `members` with its pin of the name in `names`.
+fn find_pins(chips: [Chip], text: [u8], names: [u64], edit members: [u32]) {
+  require names.size == members.size
+
+  var missed = [(0, u32(0)); 256]
+  for first in 0..names.size by missed.size {
+    // Which names are in their first slots can't be predicted, so this doesn't branch on it.
+    var count = 0
+    for at in first..min(first + missed.size, names.size) {
+      missed[count] = (at, members[at])
+      chip = chips[members[at]]
+      (index, is_right) = chip.part.pins.guess(names[at])
+      members[at] = u32(chip.first_pin + index)
+      count += Int(not is_right)
+    }
+
+    for (at, place) in missed[..count] {
+      (chip, name) = (chips[place], names[at])
+      index = if name & 0xff != long_mark {
+        chip.part.pins.find_short(name)
+      } else {
+        chip.part.pins.find(text[Int(name >> 16)..][..Int((name >> 8) & 0xff)])
+      }
+
+      members[at] = u32(chip.first_pin + (index else fail HasMistake {}))
+    }
+  }
 }
 
 fn Draft.is_plain_passive_pin(self, label: [u8]) -> Bool {

@@ -1,4 +1,5 @@
 // Which of the chain's pins are meant to be connected, in flat lists and without any names.
+import masks
 import ./bits { Bits }
 import ./parts { PinKind }
 
@@ -65,11 +66,28 @@ pub fn Wiring.add_nets(edit self, members: [u32], starts: [u32]) {
   for start in starts[1..] { @starts.push(u32(offset + start)) }
 }
 
+const run_size = 1024
+
 // Puts each member on its net.
 pub fn Wiring.tell_pins(edit self) {
   @make_room()
-  for net in 2..@net_count() {
-    for pin in @members[@starts[net]..@starts[net + 1]] { @pin_nets[pin] = u32(net) }
+
+  // Nets are short, so the end of a loop for each would be mispredicted. This marks where they end
+  // in a run of members, and then goes through the run.
+  var next_net = 2
+  for first in 0..@members.size by run_size {
+    pins = @members[first..min(first + run_size, @members.size)]
+    var net = u32(next_net), ends = [u32(0); run_size]
+    for end in @starts[next_net + 1..] {
+      if end >= first + pins.size { break }
+      ends[end - first] += 1
+      next_net += 1
+    }
+
+    for at, pin in pins {
+      net += ends[at]
+      @pin_nets[pin] = net
+    }
   }
 }
 
@@ -79,11 +97,19 @@ pub fn Wiring.has_repeat(self) -> Bool {
 }
 
 // Gives each loose pin a net of its own, so that a bridge to it is found like any other.
-pub fn Wiring.add_spare_nets(edit self) {
+pub simd fn Wiring.add_spare_nets(edit self) {
   @make_room()
-  for pin in 0..@pin_count() {
-    if @pin_nets[pin] != loose { continue }
-    @connect(pin, @net_count())
-    @end_net()
+  for first in 0..@pin_nets.size by 64 {
+    bits.each_one(loose_pins(@pin_nets[first..]), at => {
+      @pin_nets[first + at] = u32(@net_count())
+      @members.push(u32(first + at))
+      @end_net()
+    })
   }
+}
+
+// Has a bit for each of the first 64 pins that's loose.
+inline fn loose_pins(pin_nets: [u32]) -> u64 {
+  if pin_nets.size >= 64 { return masks.bitmask_x64(k => pin_nets[k] == loose) }
+  masks.bitmask_x64(k => pin_nets.get(k) == loose)
 }

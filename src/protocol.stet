@@ -92,10 +92,12 @@ pub const cells_per_pin = 2
 pub fn level_cell(pin: Int) -> Int { cells_per_pin * pin }
 pub fn enable_cell(pin: Int) -> Int { cells_per_pin * pin + 1 }
 
+pub const pins_per_word = bits.word_size / cells_per_pin
+
 // The level cells in one word of the register.
 pub const level_cells: u64 = 0x5555_5555_5555_5555
 
 // Visits the pin of each cell that's set in the register's word number `index`.
-pub inline fn each_pin_in<E>(index: Int, word: u64, visit: fn(Int) fails E) {
-  bits.each_one(word, at => visit((index * bits.word_size + at) / cells_per_pin))
+pub inline fn each_pin_in<E>(index: Size, word: u64, visit: fn(Int) fails E) {
+  bits.each_one(word, at => visit(index * pins_per_word + at / cells_per_pin))
 }

@@ -32,7 +32,13 @@ pub fn QuickReader.add(edit self, text: Str) {
     (at, count) = (end, count + 1)
   }
 
-  @pieces[..count].parallel_each((_, edit piece) => piece.resolve(@draft, text))
+  @pieces[..count].parallel_each((_, edit shared) => {
+    // Neighbors in the list share a cache line, which each push would take from another core.
+    var piece = replace(edit shared, Piece { starts: [] })
+    piece.resolve(@draft, text)
+    shared = piece
+  })
+
   for piece in @pieces[..count] { @draft.add_piece(piece, text, edit words) }
 }
 
@@ -79,8 +85,16 @@ pub fn QuickReader.finish(take self) -> Board {
   if draft.board.chips.is_empty() { fail HasMistake {} }
 
   // The rails are in the list of names, so a net that's named for one is a repeat too.
-  draft.wiring.tell_pins()
+  var wiring = take draft.wiring
+  names = draft.board.net_names
+  (_, has_repeat) = if @pieces.size > 1 {
+    parallel.both_complete(() => wiring.tell_pins(), () => names.has_repeat())
+  } else {
+    (wiring.tell_pins(), names.has_repeat())
+  }
+
+  draft.wiring = wiring
   board = finish(draft)
-  if board.net_names.has_repeat() or board.wiring.has_repeat() { fail HasMistake {} }
+  if has_repeat or board.wiring.has_repeat() { fail HasMistake {} }
   board
 }

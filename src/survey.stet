@@ -1,4 +1,5 @@
 // What can be known about the test before it starts: who drives, and which nets can be tested.
+import ./bits
 import ./cells { Cells }
 import ./nets { NetId, PinId, Wiring, ground, power }
 import ./protocol { level_cell, level_cells }
@@ -21,43 +22,89 @@ pub spec fn is_round(wiring: Wiring, pins: [u32]) -> Bool {
 
 pub fn Survey.of(wiring: Wiring) -> Survey {
   var is_linked = Cells.of(wiring.kinds).map(word => (word | (word >> 1)) & level_cells)
-  for rail in [ground, power] {
-    for pin in wiring.pins_on(rail) { is_linked.clear(level_cell(pin)) }
-  }
+  for rail in [ground, power] { unlink(wiring.pins_on(rail), edit is_linked) }
 
   var first = List<u32>(), later = List<List<u32>>()
   first.reserve_exact(wiring.net_count())
-  kinds = wiring.kinds.words[..]
+  (outputs, inputs) = mark_members(wiring)
   for net in 2..wiring.net_count() {
-    pins = wiring.members[wiring.starts[net]..wiring.starts[net + 1]]
-
-    // This picks the first output, or else the first pin that can drive, without a branch.
-    var outputs = 0, inputs = 0, best = u64.max_value()
-    for at, pin in pins {
-      kind = kinds[pin / 32] >> (2 * (pin % 32))
-      (reads, is_input) = (kind & 1, (~kind >> 1) & 1)
-      outputs += Int(reads ^ 1)
-      inputs += Int(is_input)
-      best = min(best, ((reads + is_input) << 32) | u64(at))
+    start = Int(wiring.starts[net])
+    pins = wiring.members[start..wiring.starts[net + 1]]
+    if pins.is_empty() { continue }
+    if pins.size > max_marked {
+      if not add_turns(wiring, pins, edit first, edit later) { unlink(pins, edit is_linked) }
+      continue
     }
 
-    if inputs < pins.size { first.push(pins[u32.wrap(best)]) }
-    if outputs > 1 { add_later_turns(wiring, pins, edit later) }
-    if pins.size < 2 or inputs == pins.size or outputs == pins.size {
-      for pin in pins { is_linked.clear(level_cell(pin)) }
+    all = bits.low_mask(pins.size)
+    outs = (outputs.load_le64(start / 8) >> (start % 8)) & all
+    drivers = ~(inputs.load_le64(start / 8) >> (start % 8)) & all
+    if outs.count_ones() > 1 {
+      _ = add_turns(wiring, pins, edit first, edit later)
+    } else if drivers != 0 {
+      first.push(pins[(if outs != 0 { outs } else { drivers }).trailing_zeros()])
     }
+
+    if pins.size < 2 or drivers == 0 or outs == all { unlink(pins, edit is_linked) }
   }
 
   if not first.is_empty() { later.insert(0, first) }
   Survey { rounds: later, is_linked }
 }
 
-fn add_later_turns(wiring: Wiring, pins: [u32], edit later: List<List<u32>>) {
-  var turn = -1
+// One load has the marks of this many members, wherever they start in a byte.
+const max_marked = 57
+
+// Returns a bit for each member that's an output, and for each that's an input. A net's can then be
+// taken all at once, with no loop whose end would be hard to predict.
+fn mark_members(wiring: Wiring) -> (List<u8>, List<u8>) {
+  var outputs = List<u8>(), inputs = List<u8>()
+  kinds = wiring.kinds.words[..]
+  for pins in wiring.members.chunks(32) {
+    var gathered: u64 = 0
+    for pin in reverse pins {
+      gathered = (gathered <<% 2) | ((kinds[pin / 32] >> (2 * (pin % 32))) & 3)
+    }
+
+    outputs.put_le32(even_bits(~gathered))
+    inputs.put_le32(even_bits(~gathered >> 1))
+  }
+
+  outputs.put_le64(0)
+  inputs.put_le64(0)
+  (outputs, inputs)
+}
+
+inline fn even_bits(word: u64) -> u32 {
+  var packed = word & level_cells
+  packed = (packed | (packed >> 1)) & 0x3333_3333_3333_3333
+  packed = (packed | (packed >> 2)) & 0x0f0f_0f0f_0f0f_0f0f
+  packed = (packed | (packed >> 4)) & 0x00ff_00ff_00ff_00ff
+  packed = (packed | (packed >> 8)) & 0x0000_ffff_0000_ffff
+  u32.wrap(packed | (packed >> 16))
+}
+
+// Gives a turn to each of a net's outputs, or else to its first pin that can drive. Returns whether
+// it has both a driver and a reader.
+fn add_turns(
+  wiring: Wiring,
+  pins: [u32],
+  edit first: List<u32>,
+  edit later: List<List<u32>>,
+) -> Bool {
+  var turn = 0
   for pin in pins {
-    if wiring.kind_of(pin) != :output { continue }
-    if turn == later.size { later.push([]) }
-    if turn >= 0 { later[turn].push(pin) }
+    if wiring.kind_of(pin).can_read { continue }
+    if turn > later.size { later.push([]) }
+    if turn == 0 { first.push(pin) } else { later[turn - 1].push(pin) }
     turn += 1
   }
+
+  if turn > 0 { return turn < pins.size }
+  first.push(pins.first_where(pin => wiring.kind_of(pin).can_drive) else return false)
+  true
+}
+
+inline fn unlink(pins: [u32], edit is_linked: Cells) {
+  for pin in pins { is_linked.clear(level_cell(pin)) }
 }

@@ -17,13 +17,16 @@ pub fn Circuit.answer_rows(edit self, count: Size, edit rows: [Line]) -> Bool {
 
   var found = @drives.take(), lows = @lows.take()
   found.grow_to(@resting.lines.size.ceil_div(lines_per_task), [])
-  found.parallel_each((task, edit drives) => {
+  found.parallel_each((task, edit shared) => {
+    // Neighbors in the list share a cache line, which each push would take from another core.
+    var drives = shared.take()
     @find_drives(
       task * lines_per_task,
       count,
       rows.chunk_up_to(task, lines_per_task * count),
       edit drives,
     )
+    shared = drives
   })
 
   lows.grow_to(@wiring.net_count(), 0)
