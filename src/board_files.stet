@@ -1,44 +1,87 @@
-// Reads a board's description from a file, without holding all of it in memory.
+// Reads a board's description from a file, on all cores and without holding all of it in memory.
 import cores
 import io
-import ./boards { Board, HasMistake, QuickReader }
+import ./boards { Board, HasMistake, Piece, QuickReader }
 import ./statements
 
-// A window has enough pieces for several cores, and still fits in their caches.
-const default_window_size = 512 * 1024
+// Each core reads its own windows of the file, which then stay in its cache.
+const default_window_size = 128 * 1024
 
-// Returns none if there's any trouble, or if this is a pipe, which can't be read twice. The caller
-// then reads it whole, and can say what's wrong.
+// Returns none if the file is small, or has any trouble, or is a pipe, which can't be read twice.
+// The caller then reads it whole, and can say what's wrong.
 pub fn read_quickly(path: Path, window_size: Size = default_window_size) -> Board? {
   require window_size > 0
 
   {
     stat = try io.stat(path)
-    if stat.kind != :file { return none }
+    if stat.kind != :file or stat.size <= window_size { return none }
 
     // A large board's lists are several times quicker to fault in, and to read at random.
-    if stat.size > default_window_size { cores.use_huge_pages() }
+    cores.use_huge_pages()
     file = io.open(path)
-    file.fail_if_changed(() => read_windows(file, min(window_size, stat.size + 1)))
+    file.fail_if_changed(() => read_windows(file, window_size))
   } catch _ {
     none
   }
 }
 
-fn read_windows(file: io.File, window_size: Int) -> Board {
-  var reader = QuickReader.new(), window = List.filled(window_size, u8(0)), at = 0
-  loop {
-    size = file.read_at(at, edit window)
-    is_last = size < window.size
-
-    // The next window starts with the line that this one cuts off.
-    end = if is_last { size } else { (window.find_last('\n') else -1) + 1 }
-    text = window[..end].utf8() else fail HasMistake {}
-    reader.add(if at == 0 { statements.without_marks(text) } else { text })
-    if is_last { break }
-    if end == 0 { window.grow_by(window.size, 0) }
-    at += end
+fn read_windows(file: io.File, window_size: Size) -> Board {
+  size = file.size()
+  var reader = QuickReader.new(), at: Size = 0
+  while at < size {
+    (bytes, _) = lines_in(file, size, at, at + window_size, true)
+    text = bytes.utf8() else fail HasMistake {}
+    lines = if at == 0 { statements.without_marks(text) } else { text }
+    left = lines.size - reader.add_head(lines)
+    at += text.size - left
+    if left > 0 { break }
   }
 
-  reader.finish()
+  known = reader.known()
+  starts = List.filled_by((size - at).ceil_div(window_size), index => at + index * window_size)
+  finished = cores.fold(
+    starts,
+    :in_order,
+    reader,
+    start => {
+      (bytes, skipped) = lines_in(file, size, start, start + window_size, start == at)
+      Piece.of(known, bytes[skipped..].utf8() else fail HasMistake {})
+    },
+    (edit sum, take piece) => sum.add_piece(piece),
+  )
+
+  finished.finish()
+}
+
+// Returns the lines that start from `start` up to `end`, after some number of bytes to be skipped.
+// Unless `is_line_start`, it takes the byte before to show whether a line starts at once.
+fn lines_in(
+  file: io.File,
+  size: Size,
+  start: Size,
+  end: Size,
+  is_line_start: Bool,
+) -> (List<u8>, Size) {
+  from = if is_line_start { start } else { start - 1 }
+  var bytes = read_range(file, from, min(end + 256, size))
+  skipped = if is_line_start { 0 } else { bytes.find_or_end('\n') + 1 }
+  if from + skipped >= min(end, size) { return ([], 0) }
+
+  var searched = min(end, size) - 1 - from
+  loop {
+    if bytes[searched..].find('\n') is some(offset) {
+      bytes.truncate(searched + offset + 1)
+      break
+    }
+
+    searched = bytes.size
+    if from + searched == size { break }
+    bytes.append(read_range(file, from + searched, min(from + 2 * searched, size)))
+  }
+
+  (bytes, skipped)
+}
+
+fn read_range(file: io.File, from: Size, to: Size) -> List<u8> {
+  file.read_exact(from, to - from) else fail file.error(:changed)
 }

@@ -10,12 +10,24 @@ test "a file read in windows gives the board that its text does" (seed: u64) {
   for version in [text, samples.spoil(edit rng, text)] {
     io.save("board", version)
     expected: Board? = boards.parse(version) catch _ { none }
-    expect read_quickly("board", [1, 200, 100_000][rng.below(3)]) == expected
+    expect read_quickly("board", min([7, 200, 1000][rng.below(3)], version.size - 1)) == expected
   }
+}
+
+test "a window may end anywhere, even in a line that's longer than several" {
+  gap = " ".repeat(600)
+  text = "\u{feff}part p 0x1 2\nio A B é\nchip U p\nnet X U.A{gap}U.é\n\nnet Y U.B{each("", "\n")}"
+  io.save("board", text)
+  for size in 1..50 { expect read_quickly("board", size) == boards.parse(text) }
+}
+
+test "a net on the first line isn't skipped" {
+  io.save("board", "{each("", "\u{feff}")}net X U.A\npart p 0x1 2\nio A\nchip U p\n")
+  expect read_quickly("board", 20) is none
 }
 
 test "a file that's missing, or isn't UTF-8 even in a comment, is left to the caller" {
   expect read_quickly("board") is none
   io.save("board", concat(["part p 0x1 2\nio A\nchip U p\n# ", [0xff]]))
-  expect read_quickly("board", each(8, 100)) is none
+  expect read_quickly("board", each(8, 20)) is none
 }

@@ -62,21 +62,18 @@ test refusal {
 }
 
 // Near the end of a text, every line is left to the careful reader, so this pads it.
-fn expect_readers_agree(text: Str, piece_size: Size) {
+fn expect_readers_agree(text: Str) {
   padded = "{text}\n#{"-".repeat(margin)}"
   careful: Board? = parse_carefully(padded) catch _ { none }
-  quick: Board? = parse_quickly(padded, QuickReader.new(piece_size)) catch _ { none }
+  quick: Board? = parse_quickly(padded) catch _ { none }
   expect quick == careful
 }
 
 test "the quick reader makes the careful one's board, or refuses with it" (seed: u64) {
   var rng = random.new(seed)
   text = samples.sample(edit rng, 20).board
-  piece_size = [1, 100, 10_000][rng.below(3)]
-  expect_readers_agree(text, piece_size)
-  for _ in 0..10 {
-    expect_readers_agree(samples.spoil(edit rng, text), piece_size)
-  }
+  expect_readers_agree(text)
+  for _ in 0..10 { expect_readers_agree(samples.spoil(edit rng, text)) }
 }
 
 test "the quick reader agrees on odd lines" {
@@ -102,6 +99,6 @@ test "the quick reader agrees on odd lines" {
     "net A U3.A\nchip U3 wren",
     "net A J1.1 U1.A\nchip U3 wren\nnet B J1.2 U1.B U3.A\nnet C U2.A J1.3",
   ] {
-    expect_readers_agree(two_chips + lines, 10_000)
+    expect_readers_agree(two_chips + lines)
   }
 }

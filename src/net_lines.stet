@@ -1,25 +1,25 @@
-// Looks up the pins of ordinary `net` lines, which are most of a large description. It only reads
-// the board, so several pieces of a text can be done at once.
+// Looks up the pins of ordinary `net` lines, which are most of a large description. Pieces of a
+// text don't depend on each other, so they can be done at once.
 part of boards
+
+// The chips and passive parts that were declared before the first net.
+pub type Known { chips: List<Chip>, chip_names: NameTable, passive_names: NameTable }
 
 // A line that's left to `Draft.read`. It comes after `net_count` of the piece's nets.
 data OtherLine { start: Size, net_count: Size }
 
-// A passive part's pin on one of the piece's nets, and where its label is in the text.
+// A passive part's pin on one of the piece's nets, and where its label is.
 data PassiveLabel { net: Size, start: Size, end: Size }
 
-// The lines that start from `from` up to `to` in some text. Nothing has been checked for repeats.
-type Piece {
-  from: Size = 0,
-  to: Size = 0,
+// What was found in some whole lines. Nothing has been checked for repeats.
+// `kept` has the labels and lines that the lists point to, so that the text can be dropped.
+pub type Piece {
   names: NameList = NameList.new(),
   members: List<u32> = [],
   starts: List<u32> = [0],  // as in a Wiring
   passive_labels: List<PassiveLabel> = [],
   other_lines: List<OtherLine> = [],
-
-  // Until `find_pins` has run, `members` has each pin's chip, and this has the pin's name.
-  pin_names: List<u64> = [],
+  kept: Text = "",
 }
 
 // The text is searched this many bytes at a time, and names are loaded eight at a time.
@@ -27,29 +27,43 @@ const stride = 64
 const margin = stride + max_short_size
 
 // Pins are found in a loop of their own, where the processor can wait for many tables at once.
-fn Piece.resolve(edit self, draft: Draft, text: [u8]) {
-  @split_lines(draft, text)
-  find_pins(draft.board.chips, text, @pin_names, edit @members)
+pub fn Piece.of(known: Known, text: Str) -> Piece {
+  var piece = Piece {}, pin_names = List<u64>()
+  piece.names.reserve(text.size / 32)
+  piece.starts.reserve(text.size / 32)
+  piece.members.reserve(text.size / 8)
+  pin_names.reserve(text.size / 8)
+
+  piece.split_lines(known, text, edit pin_names)
+  find_pins(known.chips, text, pin_names, edit piece.members)
+
+  for edit label in piece.passive_labels {
+    start = piece.kept.size
+    piece.kept.add(text[label.start..label.end])
+    (label.start, label.end) = (start, piece.kept.size)
+  }
+
+  for edit line in piece.other_lines {
+    start = piece.kept.size
+    piece.kept.add("{text[line.start..].cut('\n').0}\n")
+    line.start = start
+  }
+
+  piece
 }
 
-simd fn Piece.split_lines(edit self, draft: Draft, text: [u8]) {
-  @names.truncate(0)
-  @members.clear()
-  @pin_names.clear()
-  @starts.truncate(1)
-  @passive_labels.clear()
-  @other_lines.clear()
-
-  var at = @from
-  while at < @to {
-    if @add_net(draft, text, at) is some(end) {
+// This leaves each pin's chip in `members`, and its name in `pin_names`.
+simd fn Piece.split_lines(edit self, known: Known, text: [u8], edit pin_names: List<u64>) {
+  var at: Size = 0
+  while at < text.size {
+    if @add_net(known, text, at, edit pin_names) is some(end) {
       @starts.push(u32(@members.size))
       at = end + 1
     } else {
       net_count = @starts.size - 1
       @names.truncate(net_count)
       @members.truncate(@starts[net_count])
-      @pin_names.truncate(@members.size)
+      pin_names.truncate(@members.size)
       while @passive_labels.last()?.net == net_count { _ = @passive_labels.pop() }
       @other_lines.push(OtherLine { start: at, net_count })
       at += text[at..].find_or_end('\n') + 1
@@ -69,7 +83,13 @@ inline fn short_key(text: [u8], start: Size, size: Int) -> u64 {
 
 // Returns where the line ends, or none if it's not an ordinary net, of chips that are already
 // known.
-inline fn Piece.add_net(edit self, draft: Draft, text: [u8], start: Size) -> Size? {
+inline fn Piece.add_net(
+  edit self,
+  known: Known,
+  text: [u8],
+  start: Size,
+  edit pin_names: List<u64>,
+) -> Size? {
   var base = start + 4
   if base + margin > text.size or text.load_le32(start) != "net ".bytes.load_le32(0) { return none }
 
@@ -101,16 +121,16 @@ inline fn Piece.add_net(edit self, draft: Draft, text: [u8], start: Size) -> Siz
 
     end = base + gaps.trailing_zeros()
     dot = at + (dots >> (at - base)).trailing_zeros()
-    if at < dot < end - 1 and find_name(draft.board.chip_names, text, at, dot) is some(chip) {
+    if at < dot < end - 1 and find_name(known.chip_names, text, at, dot) is some(chip) {
       @members.push(u32(chip))
-      @pin_names.push(pin_name(text, dot + 1, end))
+      pin_names.push(pin_name(text, dot + 1, end))
       has_pin = true
     } else if at < end {
       if text[at] == '#' {
         return if has_pin { at + text[at..].find_or_end('\n') } else { none }
       }
 
-      if not draft.is_plain_passive_pin(text[at..end]) { return none }
+      if not known.is_plain_passive_pin(text[at..end]) { return none }
       @passive_labels.push(PassiveLabel { net: @starts.size - 1, start: at, end })
       has_pin = true
     }
@@ -167,6 +187,6 @@ fn find_pins(chips: [Chip], text: [u8], names: [u64], edit members: [u32]) {
   }
 }
 
-fn Draft.is_plain_passive_pin(self, label: [u8]) -> Bool {
-  label.all(byte => byte <= '~') and @is_passive_pin(label)
+fn Known.is_plain_passive_pin(self, label: [u8]) -> Bool {
+  label.all(byte => byte <= '~') and is_passive_pin(@passive_names, label)
 }

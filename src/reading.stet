@@ -13,11 +13,14 @@ type Draft {
 pub data NoChips {}
 
 pub fn parse(text: Str) -> Board {
-  parse_quickly(text, QuickReader.new()) catch _ { parse_carefully(text) }
+  parse_quickly(text) catch _ { parse_carefully(text) }
 }
 
-fn parse_quickly(text: Str, take reader: QuickReader) -> Board {
-  reader.add(statements.without_marks(text))
+fn parse_quickly(text: Str) -> Board {
+  var reader = QuickReader.new()
+  lines = statements.without_marks(text)
+  rest = lines[reader.add_head(lines)..]
+  reader.add_piece(Piece.of(reader.known(), rest))
   reader.finish()
 }
 
@@ -81,7 +84,7 @@ fn Draft.add_net(edit self, statement: Statement) {
   }
 
   // Otherwise a net whose name was left out would silently lose its first pin.
-  if @board.find_pin(name) is not none or @is_passive_pin(name) {
+  if @board.find_pin(name) is not none or is_passive_pin(@passive_names, name) {
     fail statement.invalid("{name} is a pin, so it can't name a net")
   }
 
@@ -95,7 +98,7 @@ fn Draft.add_net(edit self, statement: Statement) {
 fn Draft.connect(edit self, net: NetId, label: Str, statement: Statement) {
   other = if @board.find_pin(label) is some(pin) {
     @connect_scanned(net, pin)
-  } else if @is_passive_pin(label) {
+  } else if is_passive_pin(@passive_names, label) {
     @connect_passive(net, label)
   } else {
     fail statement.invalid("there's no pin {label}")
@@ -122,9 +125,9 @@ fn Draft.connect_passive(edit self, net: NetId, label: [u8]) -> NetId? {
 }
 
 // A passive part's pins aren't declared, so they may have any names.
-fn Draft.is_passive_pin(self, label: [u8]) -> Bool {
+fn is_passive_pin(passive_names: NameTable, label: [u8]) -> Bool {
   (owner, some(name)) = label.cut('.') else return false
-  not name.is_empty() and @passive_names.has(owner)
+  not name.is_empty() and passive_names.has(owner)
 }
 
 fn finish(take draft: Draft) -> Board {
