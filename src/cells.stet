@@ -10,9 +10,6 @@ pub const pins_per_line = cells_per_line / cells_per_pin
 
 pub type Line = [u64; words_per_line]
 
-// A core takes this many lines at a time. A small board has no more, and so starts no threads.
-pub const lines_per_task = 64
-
 pub const blank: Line = [0; words_per_line]
 
 pub inline fn line_of(word: fn(Int) -> u64) -> Line {

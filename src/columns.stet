@@ -22,12 +22,12 @@ pub inline fn row(pairs: [Line], number: Size) -> Line {
 // `levels` returns a row with only level cells set.
 pub inline fn of_rows(count: Size, levels: fn(Size) -> Line) -> Block {
   var block = blank_block
-  for number in 0..count {
-    line = levels(number)
-    edit pair = block[number / 2]
-    for k in 0..words_per_line { pair[k] |= line[k] <<% (number % 2) }
+  for pair in 0..count / 2 {
+    (even, odd) = (levels(2 * pair), levels(2 * pair + 1))
+    block[pair] = line_of(k => even[k] | (odd[k] <<% 1))
   }
 
+  if count % 2 == 1 { block[count / 2] = levels(count - 1) }
   transpose(edit block)
   block
 }

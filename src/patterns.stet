@@ -4,10 +4,9 @@
 // bit in each pattern, and then the complement. So every code is low in exactly half the patterns.
 // Bridged drivers are low in more than half, and a pin that nothing reaches is low in none, so
 // neither can be mistaken for a code.
-import parallel
 import cpu/simd512
 import ./bits
-import ./cells { Cells, Line, blank, line_of, lines_per_task, words_per_line }
+import ./cells { Cells, Line, blank, line_of, words_per_line }
 import ./columns
 import ./nets { NetId, PinId, Wiring, ground, power }
 import ./protocol { enable_cell, level_cells }
@@ -102,41 +101,32 @@ pub fn Counting.start_round(edit self, wiring: Wiring, take drivers: List<u32>) 
   @drivers = drivers
   pair_count = @pair_count()
   @planes.grow_to(line_count * pair_count, blank)
-  var planes = @planes.take(), reached = @reached.lines.take()
-  parallel.each_index(line_count.ceil_div(lines_per_task), task => {
-    edit pairs = planes.chunk_up_to(task, lines_per_task * pair_count)
-    edit mask = reached.chunk_up_to(task, lines_per_task)
-    spread(wiring, @positions, is_live, task * lines_per_task, pair_count, edit pairs, edit mask)
-  })
-
-  @planes = planes
-  @reached.lines = reached
+  spread(wiring, @positions, is_live, pair_count, edit @planes, edit @reached.lines)
 }
 
-// Fills in `planes` and `reached`, which have the lines from number `first` on.
+// Fills in a Counting's `planes` and `reached`.
 simd fn spread(
   wiring: Wiring,
   positions: [u32],
   is_live: [Bool],
-  first: Size,
   pair_count: Size,
   edit planes: [Line],
   edit reached: [Line],
 ) {
   simd512.enable()
   var block = columns.blank_block
-  for at in 0..reached.size {
-    reached[at] = blank
-    if not is_live[first + at] { continue }
-    columns.rows_of_nets(wiring.pin_nets, first + at, positions, edit block)
-    for pair in 0..pair_count { planes[at * pair_count + pair] = block[pair] }
+  for index in 0..reached.size {
+    reached[index] = blank
+    if not is_live[index] { continue }
+    columns.rows_of_nets(wiring.pin_nets, index, positions, edit block)
+    for pair in 0..pair_count { planes[index * pair_count + pair] = block[pair] }
 
     var all = copy block[0]
     for pair in 1..block.size {
       for k in 0..words_per_line { all[k] &= block[pair][k] }
     }
 
-    reached[at] = line_of(k => ~(all[k] & (all[k] >> 1)) & level_cells)
+    reached[index] = line_of(k => ~(all[k] & (all[k] >> 1)) & level_cells)
   }
 }
 
@@ -160,19 +150,11 @@ inline fn levels_in(pairs: [Line], width: Int, number: Size) -> Line {
 }
 
 // Writes a batch, laid out as for Wires.shift_rows.
-pub fn Counting.write_rows(self, batch: Batch, edit rows: [Line]) {
-  rows.parallel_chunks(lines_per_task * batch.row_count(), (start, edit chunk) => {
-    @write_lines(batch, start / batch.row_count(), edit chunk)
-  })
-}
-
-// `rows` has the lines from number `first` on.
-simd fn Counting.write_lines(self, batch: Batch, first: Size, edit rows: [Line]) {
+pub simd fn Counting.write_rows(self, batch: Batch, edit rows: [Line]) {
   simd512.enable()
   (width, pair_count, row_count) = (@codes.width, @pair_count(), batch.row_count())
-  for at in 0..rows.size / row_count {
-    index = first + at
-    edit lines = rows[at * row_count..(at + 1) * row_count]
+  for index in 0..@enabled.lines.size {
+    edit lines = rows[index * row_count..(index + 1) * row_count]
     enabled = @enabled.lines[index]
     if cells.is_blank(enabled) {
       for edit line in lines { line = blank }
@@ -193,25 +175,9 @@ simd fn Counting.write_lines(self, batch: Batch, first: Size, edit rows: [Line])
 pub data Error { pin: PinId, patterns: Lows }
 
 // `rows` has what came out while a batch went in.
-pub fn Counting.errors(
+pub simd fn Counting.errors(
   self,
   batch: Batch,
-  rows: [Line],
-  resting: Cells,
-  readers: Cells,
-) -> List<Error> {
-  size = lines_per_task * batch.row_count()
-  parallel
-    .filled_by(rows.size.ceil_div(size), task => {
-      @errors_in_lines(batch, task * lines_per_task, rows.chunk_up_to(task, size), resting, readers)
-    })
-    .flatten()
-}
-
-simd fn Counting.errors_in_lines(
-  self,
-  batch: Batch,
-  first: Size,
   rows: [Line],
   resting: Cells,
   readers: Cells,
@@ -219,9 +185,8 @@ simd fn Counting.errors_in_lines(
   simd512.enable()
   (width, pair_count, row_count) = (@codes.width, @pair_count(), batch.row_count())
   var errors = List<Error>()
-  for at in 0..rows.size / row_count {
-    index = first + at
-    readings = rows[at * row_count + 1..(at + 1) * row_count]
+  for index in 0..@enabled.lines.size {
+    readings = rows[index * row_count + 1..(index + 1) * row_count]
     (rest, reached, reads) = (resting.lines[index], @reached.lines[index], readers.lines[index])
     pairs = @planes[index * pair_count..(index + 1) * pair_count]
 

@@ -107,16 +107,26 @@ pub fn changed_pins(pin_count: Size, enabled: PinId?, resting: Cells, edit chang
 simd fn add_changes(first: Size, lines: [Line], resting: [Line], edit changed: List<PinId>) {
   require resting.size == lines.size
 
-  var all = blank
-  for index, line in lines {
-    for k in 0..words_per_line { all[k] |= line[k] ^ resting[index][k] }
-  }
+  // Nearly every line is unchanged, so they're tested several at a time.
+  for start in 0..lines.size by 8 {
+    if start + 8 <= lines.size {
+      (group, at_rest) = (lines[start..start + 8], resting[start..start + 8])
+      var all = blank
+      for index in 0..8 {
+        for k in 0..words_per_line { all[k] |= group[index][k] ^ at_rest[index][k] }
+      }
 
-  if cells.is_blank(all) { return }
-  for index, line in lines {
-    differences = line_of(k => (line[k] ^ resting[index][k]) & level_cells)
-    if cells.is_blank(differences) { continue }
-    cells.each_pin(first + index, differences, pin => changed.push(pin))
+      if cells.is_blank(all) { continue }
+    }
+
+    for index in start..min(start + 8, lines.size) {
+      (line, rest) = (lines[index], resting[index])
+      cells.each_pin(
+        first + index,
+        line_of(k => (line[k] ^ rest[k]) & level_cells),
+        pin => changed.push(pin),
+      )
+    }
   }
 }
 

@@ -4,9 +4,6 @@ part of circuit
 // A net's column has a bit for each pattern in which it's low, and this one if it has a driver.
 const has_driver: u32 = 1 << 31
 
-// The patterns in which a driver pulls its net low.
-data Drive { net: u32, column: u32 }
-
 // `rows` has `count` patterns, laid out as for Wires.shift_rows. This replaces each with what the
 // chain would capture just before it was sent, and leaves the circuit as it was.
 //
@@ -15,30 +12,12 @@ data Drive { net: u32, column: u32 }
 pub fn Circuit.answer_rows(edit self, count: Size, edit rows: [Line]) -> Bool {
   if count > columns.max_rows or @wiring.net_count() > @first_padless { return false }
 
-  var found = @drives.take(), lows = @lows.take()
-  found.grow_to(@resting.lines.size.ceil_div(lines_per_task), [])
-  found.parallel_each((task, edit shared) => {
-    // Neighbors in the list share a cache line, which each push would take from another core.
-    var drives = shared.take()
-    @find_drives(
-      task * lines_per_task,
-      count,
-      rows.chunk_up_to(task, lines_per_task * count),
-      edit drives,
-    )
-    shared = drives
-  })
-
+  var driven = List<NetId>(), lows = @lows.take()
   lows.grow_to(@wiring.net_count(), 0)
-  if not note_drives(found, edit lows) { return false }
+  if not @note_drivers(count, rows, edit lows, edit driven) { return false }
 
   // With few drivers, it's quicker to follow their nets than to look at every pin.
-  has_few = found.sum(drives => drives.size) < @resting.lines.size / 4 + 2
-  var driven = List<NetId>()
-  if has_few {
-    driven = found.flat_map(drives => drives.map(drive => NetId(drive.net)))
-  }
-
+  has_few = driven.size < @few_drivers()
   var is_live = List.filled(@resting.lines.size, not has_few)
   if has_few {
     for group in Set.of(driven.filter_map(net => @group_of.get(net))) {
@@ -53,10 +32,7 @@ pub fn Circuit.answer_rows(edit self, count: Size, edit rows: [Line]) -> Bool {
     for group in @groups { share_lows(group, edit lows) }
   }
 
-  rows.parallel_chunks(lines_per_task * count, (start, edit chunk) => {
-    @write_readings(start / count, count, is_live, lows, edit chunk)
-  })
-
+  @write_readings(count, is_live, lows, edit rows)
   if has_few {
     for net in driven { lows[net] = 0 }
   } else {
@@ -64,53 +40,51 @@ pub fn Circuit.answer_rows(edit self, count: Size, edit rows: [Line]) -> Bool {
   }
 
   @lows = lows
-  @drives = found
   true
 }
+
+fn Circuit.few_drivers(self) -> Size { @resting.lines.size / 4 + 2 }
 
 // The level cells of the pins that a pattern has pulling low, if they can drive.
 inline fn pulled_low(word: u64) -> u64 { (word >> 1) & ~word & level_cells }
 
-// Lists each driver that any pattern but the last enables. `rows` has the lines from `first` on.
-simd fn Circuit.find_drives(
+// Fills in the columns of the nets that are driven by any pattern but the last, and lists the first
+// few of those nets. Returns false if one has two drivers, or is a rail.
+simd fn Circuit.note_drivers(
   self,
-  first: Size,
   count: Size,
   rows: [Line],
-  edit drives: List<Drive>,
-) {
+  edit lows: [u32],
+  edit driven: List<NetId>,
+) -> Bool {
   simd512.enable()
-  drives.clear()
-  pin_nets = @wiring.pin_nets[..]
-  for at in 0..rows.size / count {
-    patterns = rows[at * count..(at + 1) * count - 1]
+  for rail in [ground, power] { lows[rail] = has_driver }
+  (pin_nets, most) = (@wiring.pin_nets[..], @few_drivers())
+  var clashes: u32 = 0
+  for index, kinds in @kinds.lines {
+    patterns = rows[index * count..(index + 1) * count - 1]
     var enabled = cells.blank
     for pattern in patterns {
       for k in 0..words_per_line { enabled[k] |= pattern[k] }
     }
 
-    (kinds, is_open) = (@kinds.lines[first + at], @is_open.lines[first + at])
     drivers = line_of(k => enabled[k] & kinds[k] & ~level_cells)
     if cells.is_blank(drivers) { continue }
+    is_open = @is_open.lines[index]
     block = columns.of_rows(patterns.size, number => {
       pattern = patterns[number]
       line_of(k => pulled_low(pattern[k]) & ~is_open[k])
     })
 
-    cells.each_pin(first + at, drivers, pin => {
-      drives.push(Drive { net: pin_nets[pin], column: columns.column(block, pin) })
+    line_nets = pin_nets[index * cells.pins_per_line..]
+    cells.each_pin(0, drivers, pin => {
+      net = line_nets[pin]
+      clashes |= lows[net]
+      lows[net] = columns.column(block, pin) | has_driver
     })
-  }
-}
 
-// Fills in the driven nets' columns. Returns false if one has two drivers, or is a rail.
-fn note_drives(found: [List<Drive>], edit lows: [u32]) -> Bool {
-  for rail in [ground, power] { lows[rail] = has_driver }
-  var clashes: u32 = 0
-  for drives in found {
-    for drive in drives {
-      clashes |= lows[drive.net]
-      lows[drive.net] = drive.column | has_driver
+    if driven.size < most {
+      cells.each_pin(0, drivers, pin => driven.push(line_nets[pin]))
     }
   }
 
@@ -123,19 +97,12 @@ fn share_lows(group: [NetId], edit lows: [u32]) {
   for net in group { lows[net] = column }
 }
 
-// `rows` has the lines from number `first` on. A line that isn't live has no pin on a driven net.
-simd fn Circuit.write_readings(
-  self,
-  first: Size,
-  count: Size,
-  is_live: [Bool],
-  lows: [u32],
-  edit rows: [Line],
-) {
+// A line that isn't live has no pin on a driven net.
+simd fn Circuit.write_readings(self, count: Size, is_live: [Bool], lows: [u32], edit rows: [Line]) {
   simd512.enable()
   var block = columns.blank_block
-  for index in first..first + rows.size / count {
-    edit lines = rows[(index - first) * count..(index - first + 1) * count]
+  for index in 0..@resting.lines.size {
+    edit lines = rows[index * count..(index + 1) * count]
     resting = @resting.lines[index]
     if is_live[index] {
       columns.rows_of_nets(@wiring.pin_nets, index, lows, edit block)

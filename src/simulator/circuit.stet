@@ -6,7 +6,7 @@ part batches
 import cpu/simd512
 import /src/bits { Bits }
 import /src/boards { Board }
-import /src/cells { Cells, Line, line_of, lines_per_task, words_per_line }
+import /src/cells { Cells, Line, line_of, words_per_line }
 import /src/columns
 import /src/nets { NetId, PinId, Wiring, ground, is_rail, power }
 import /src/protocol { each_pin_in, enable_cell, level_cell, level_cells }
@@ -35,7 +35,6 @@ pub type Circuit {
 
   // Scratch space. Between calls, `lows` has 0 for each net but the rails, or is empty.
   lows: List<u32> = [],
-  drives: List<List<Drive>> = [],
   driven_nets: Set<NetId> = Set(),
   low_groups: Set<Size> = Set(),
 }
