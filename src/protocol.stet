@@ -9,9 +9,9 @@ pub port Wires {
   // sampled into bit n of the result.
   clock(tms: u64, tdi: u64, cycles: Width) -> u64
 
-  // Clocks many whole words, with TMS low. It does just what `shift_by_words` does.
-  shift(tdi: [Line], edit tdo: [Line])
-    require tdo.size == tdi.size
+  // Clocks a word for each of `expected`'s, with TMS and TDI low, and compares TDO with it, as a
+  // player of JTAG's vector files does. It does just what `compare_by_words` does.
+  compare(expected: [Line], edit differences: List<Difference>)
 
   // Clocks a frame for each of `count` rows in turn, with the row on TDI, and replaces the row with
   // what came out on TDO. The rows are interleaved: line n of row r is `rows[n * count + r]`. It
@@ -19,6 +19,9 @@ pub port Wires {
   shift_rows(frame: Frame, count: Size, edit rows: [Line])
     require count > 0, rows.size == count * frame.size.ceil_div(cells.cells_per_line)
 }
+
+// The cells of one line in which TDO wasn't as expected.
+pub data Difference { index: Size, cells: Line }
 
 // Some cycles of TMS, with TDI low.
 pub data Steps { tms: u64, cycles: Width }
@@ -31,9 +34,15 @@ pub fn data_frame(size: Size) -> Frame {
   Frame { before: Steps { tms: 0b001, cycles: 3 }, size, after: Steps { tms: 0b01, cycles: 2 } }
 }
 
-pub inline fn shift_by_words(tdi: [Line], edit tdo: [Line], clock: fn(u64, u64, Width) -> u64) {
-  for index, line in tdi {
-    for k, word in line { tdo[index][k] = clock(0, word, bits.word_size) }
+pub inline fn compare_by_words(
+  expected: [Line],
+  edit differences: List<Difference>,
+  clock: fn(u64, u64, Width) -> u64,
+) {
+  differences.clear()
+  for index, line in expected {
+    changed = cells.line_of(k => clock(0, 0, bits.word_size) ^ line[k])
+    if not cells.is_blank(changed) { differences.push(Difference { index, cells: changed }) }
   }
 }
 

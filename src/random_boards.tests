@@ -7,7 +7,7 @@ import ./cells { Line }
 import ./findings { Findings }
 import ./nets { ground, power }
 import ./parts { PinKind }
-import ./protocol { Frame, Wires }
+import ./protocol { Difference, Frame, Wires }
 import ./simulator/chain { Chain }
 import ./tester
 import ./units { Unit }
@@ -113,8 +113,12 @@ fn NoisyWires.clock_word(edit self, tms: u64, tdi: u64, cycles: Width) -> u64 {
 NoisyWires is Wires {
   fn clock(edit self, tms: u64, tdi: u64, cycles: Width) -> u64 { @clock_word(tms, tdi, cycles) }
 
-  fn shift(edit self, tdi: [Line], edit tdo: [Line]) {
-    protocol.shift_by_words(tdi, edit tdo, (tms, word, n) => @clock_word(tms, word, n))
+  fn compare(edit self, expected: [Line], edit differences: List<Difference>) {
+    protocol.compare_by_words(
+      expected,
+      edit differences,
+      (tms, word, n) => @clock_word(tms, word, n),
+    )
   }
 
   fn shift_rows(edit self, frame: Frame, count: Size, edit rows: [Line]) {

@@ -3,7 +3,7 @@ import ./bits { Bits, word_size }
 import ./boards { Board }
 import ./cells { Cells, Line, blank, cells_per_line, line_of, words_per_line }
 import ./nets { PinId }
-import ./protocol { Instruction, Wires, cells_per_pin, enable_cell, level_cells }
+import ./protocol { Difference, Instruction, Wires, cells_per_pin, enable_cell, level_cells }
 
 // Five high cycles of TMS reset the chips from any state, and a low one leaves them idle. A reset
 // turns every driver off.
@@ -48,86 +48,72 @@ fn run(select_cycles: Int, input: Bits) -> Bits {
   tdo.slice(start, input.size)
 }
 
-// A block of TDI and one of TDO fit in the processor's nearest cache, with room to spare.
-const block_size = 64
-const blank_block: [Line; block_size] = [blank; block_size]
-
-// Shifts in a pattern for `pin_count` pins, in which only the enable cell of `enabled` is set. What
-// comes out is passed to `receive` a block at a time, with the number of the block's first line.
-inline fn stream(pin_count: Size, enabled: PinId?, receive: fn(Size, [Line])) {
-  require pin_count > 0
-
-  var marked = blank, marked_index = -1
-  if enabled is some(pin) {
-    cell = enable_cell(pin)
-    marked_index = cell / cells_per_line
-    marked[cell / 64 % words_per_line] = u64(1) << (cell % 64)
-  }
+// Shifts in a pattern for `pin_count` pins, in which only the enable cell of `enabled` is set. Any
+// line that comes out unlike `expected`'s is passed to `receive`, as its number and the cells that
+// differ. `scratch` is only kept for its memory.
+inline fn stream(
+  pin_count: Size,
+  enabled: PinId?,
+  expected: [Line],
+  edit scratch: List<Difference>,
+  receive: fn(Size, Line),
+) {
+  require pin_count > 0, expected.size == cells.lines_for(pin_count)
 
   frame = protocol.data_frame(pin_count * cells_per_pin)
-  _ = Wires.clock(frame.before.tms, 0, frame.before.cycles)
-  last_index = cells.lines_for(pin_count) - 1
-  var tdo = blank_block, index = 0
-  while index < last_index {
-    end = if index < marked_index { marked_index } else { last_index }
-    count = if index == marked_index { 1 } else { min(end - index, block_size) }
-    if index == marked_index {
-      Wires.shift([marked], edit tdo[..1])
-    } else {
-      Wires.shift(blank_block[..count], edit tdo[..count])
-    }
-
-    receive(index, tdo[..count])
-    index += count
+  last = expected.size - 1
+  var tdi = blank, marked = last
+  if enabled is some(pin) {
+    cell = enable_cell(pin)
+    marked = cell / cells_per_line
+    tdi[cell / 64 % words_per_line] = u64(1) << (cell % 64)
   }
 
-  last_size = frame.size - last_index * cells_per_line
-  tdi = if marked_index == last_index { marked } else { blank }
-  last = protocol.shift_last_line(tdi, last_size, (tms, word, n) => Wires.clock(tms, word, n))
-  receive(last_index, [last])
+  _ = Wires.clock(frame.before.tms, 0, frame.before.cycles)
+  Wires.compare(expected[..marked], edit scratch)
+  for difference in scratch { receive(difference.index, difference.cells) }
+  if marked < last {
+    receive(marked, line_of(k => Wires.clock(0, tdi[k], word_size) ^ expected[marked][k]))
+    tdi = blank
+    Wires.compare(expected[marked + 1..last], edit scratch)
+    for difference in scratch { receive(marked + 1 + difference.index, difference.cells) }
+  }
+
+  size = frame.size - last * cells_per_line
+  tdo = protocol.shift_last_line(tdi, size, (tms, word, n) => Wires.clock(tms, word, n))
+  receive(last, line_of(k => tdo[k] ^ expected[last][k]))
   _ = Wires.clock(frame.after.tms, 0, frame.after.cycles)
 }
 
 // Sends a pattern that enables at most one pin's driver, and returns the reading that comes out.
 pub fn pins(pin_count: Size, enabled: PinId?) -> Cells {
-  var reading = Cells { lines: [] }
-  reading.lines.reserve_exact(cells.lines_for(pin_count))
-  stream(pin_count, enabled, (_, lines) => reading.lines.extend(lines))
+  zeros = Cells.zeros(pin_count)
+  var reading = Cells.zeros(pin_count), scratch = List<Difference>()
+  scratch.reserve_exact(zeros.lines.size)
+  stream(
+    pin_count,
+    enabled,
+    zeros.lines,
+    edit scratch,
+    (index, line) => reading.lines[index] = line,
+  )
   reading
 }
 
-// The same, but only lists the pins whose levels aren't as they are in `resting`.
-pub fn changed_pins(pin_count: Size, enabled: PinId?, resting: Cells, edit changed: List<PinId>) {
+// The pins whose levels in a reading weren't as they are at rest.
+pub type Changes { pub readonly pins: List<PinId> = [], scratch: List<Difference> = [] }
+
+pub fn Changes.new() -> Changes { Changes {} }
+
+// Sends a pattern as `pins` does.
+pub fn changed_pins(pin_count: Size, enabled: PinId?, resting: Cells, edit changes: Changes) {
+  var changed = changes.pins.take()
   changed.clear()
-  stream(pin_count, enabled, (first, lines) => {
-    add_changes(first, lines, resting.lines[first..first + lines.size], edit changed)
+  stream(pin_count, enabled, resting.lines, edit changes.scratch, (index, line) => {
+    cells.each_pin(index, line_of(k => line[k] & level_cells), pin => changed.push(pin))
   })
-}
 
-simd fn add_changes(first: Size, lines: [Line], resting: [Line], edit changed: List<PinId>) {
-  require resting.size == lines.size
-
-  // Nearly every line is unchanged, so they're tested several at a time.
-  for start in 0..lines.size by 8 {
-    if start + 8 <= lines.size {
-      (group, at_rest) = (lines[start..start + 8], resting[start..start + 8])
-      var all = blank
-      for index in 0..8 {
-        for k in 0..words_per_line { all[k] |= group[index][k] ^ at_rest[index][k] }
-      }
-
-      if cells.is_blank(all) { continue }
-    }
-
-    for index in start..min(start + 8, lines.size) {
-      (line, rest) = (lines[index], resting[index])
-      cells.each_pin(
-        first + index,
-        line_of(k => (line[k] ^ rest[k]) & level_cells),
-        pin => changed.push(pin),
-      )
-    }
-  }
+  changes.pins = changed
 }
 
 // Sends each of `count` patterns, and replaces it with the reading for the one before. They're laid

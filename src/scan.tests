@@ -33,9 +33,9 @@ fn spare_chip(pin_count: Int) -> Board {
   boards.parse("part a 0x11 2\nio {names}\nchip U a") catch _ { panic("the board is valid") }
 }
 
-test "a probe lands on its pin, wherever that is in a line or a block" {
-  block = block_size * cells.pins_per_line
-  pin_count = each(1, 32, 33, 256, 257, block + 256, block + 300)
+test "a probe lands on its pin, wherever that is in a word or a line" {
+  group = 8 * cells.pins_per_line
+  pin_count = each(1, 32, 33, 256, 257, group + 256, group + 300)
   board = spare_chip(pin_count)
   with Wires = Chain.new(board, units.flawless(board)) {
     reset()
@@ -43,14 +43,14 @@ test "a probe lands on its pin, wherever that is in a line or a block" {
     resting = pins(pin_count, none)
     load(board, :drive)
 
-    var changed = List<PinId>(), sent = List<PinId>()
-    for pin in [0, 31, 32, 255, 256, block - 1, block, pin_count - 1].filter(it => it < pin_count) {
-      changed_pins(pin_count, pin, resting, edit changed)
-      expect changed == sent
+    var changes = Changes.new(), sent = List<PinId>()
+    for pin in [0, 31, 32, 255, 256, group - 1, group, pin_count - 1].filter(it => it < pin_count) {
+      changed_pins(pin_count, pin, resting, edit changes)
+      expect changes.pins == sent
       sent = [pin]
     }
 
-    changed_pins(pin_count, none, resting, edit changed)
-    expect changed == sent and pins(pin_count, none) == resting
+    changed_pins(pin_count, none, resting, edit changes)
+    expect changes.pins == sent and pins(pin_count, none) == resting
   }
 }

@@ -74,11 +74,14 @@ fn count_off(wiring: Wiring, take rounds: List<List<u32>>, edit seen: Evidence) 
 // A probe's reading is shifted out while the next probe goes in. If that reading clears the next
 // pin, its probe has only served to fetch the reading, as an idle pattern would, and isn't counted.
 fn follow_up(wiring: Wiring, edit seen: Evidence) -> Int {
-  var count = 0, changed = List<PinId>(), sent: PinId? = none, next = seen.next_suspect(wiring, 0)
+  var count = 0
+  var changes = scan.Changes.new()
+  var sent: PinId? = none
+  var next = seen.next_suspect(wiring, 0)
   while sent is not none or next is not none {
-    send_probe(wiring, next, seen.resting, edit changed)
+    send_probe(wiring, next, seen.resting, edit changes)
     if sent is some(pin) and seen.is_suspicious(wiring, pin) {
-      seen.note_probe(wiring, pin, changed)
+      seen.note_probe(wiring, pin, changes.pins)
       count += 1
     }
 
@@ -97,8 +100,8 @@ fn send_batch(wiring: Wiring, round: Counting, batch: Batch, edit rows: [Line]) 
 
 fn send_idle(wiring: Wiring) -> Cells { scan.pins(wiring.pin_count(), none) }
 
-fn send_probe(wiring: Wiring, driver: PinId?, resting: Cells, edit changed: List<PinId>) {
+fn send_probe(wiring: Wiring, driver: PinId?, resting: Cells, edit changes: scan.Changes) {
   proved require patterns.is_safe_probe(wiring, driver)
 
-  scan.changed_pins(wiring.pin_count(), driver, resting, edit changed)
+  scan.changed_pins(wiring.pin_count(), driver, resting, edit changes)
 }

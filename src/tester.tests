@@ -32,7 +32,7 @@ test "500 good nets take 18 patterns, and a word for each 32 pins of each" {
     // Four more scans measure the chain, clear it, read it at rest and fetch the last reading.
     // Each scan has a short word at either end.
     words = Wires.clock.calls.size
-      + Wires.shift.calls.sum(call => 8 * call.args.tdi.size)
+      + Wires.compare.calls.sum(call => 8 * call.args.expected.size)
       + Wires.shift_rows.calls.sum(
         call => call.args.count * (call.args.frame.size.ceil_div(64) + 2)
       )

@@ -1,12 +1,13 @@
 // A unit's chips, as they answer on the four test wires.
 //
 // The chips share TMS and TCK, so they're always in the same state. While they shift, their
-// registers act as one queue, which moves a word or a block of lines at a time.
+// registers act as one queue, which moves a word or many lines at a time.
+import cpu/simd512
 import /src/bits { Bits, Width }
 import /src/boards { Board }
 import /src/cells { Line, cells_per_line, words_per_line }
 import /src/parts { IdCode, InstructionSize }
-import /src/protocol { Frame, Instruction, Wires }
+import /src/protocol { Difference, Frame, Instruction, Wires }
 import /src/units { Unit }
 import ./circuit { Circuit, Word, bits_of, words_of }
 import ./controller { State }
@@ -66,21 +67,19 @@ pub fn Chain.new(board: Board, unit: Unit) -> Chain {
 pub Chain is Wires {
   fn clock(edit self, tms: u64, tdi: u64, cycles: Width) -> u64 { @clock_word(tms, tdi, cycles) }
 
-  fn shift(edit self, tdi: [Line], edit tdo: [Line]) {
+  fn compare(edit self, expected: [Line], edit differences: List<Difference>) {
     first = @shifted_out / cells_per_line
-    end = (first + tdi.size) * cells_per_line
+    end = (first + expected.size) * cells_per_line
     is_in_step = @is_direct and @shifted_out % cells_per_line == 0 and end <= @cell_count
     if is_in_step and @state == :shift_data and not @is_broken {
-      pass_lines(
-        first,
-        @circuit.levels.lines[first..first + tdi.size],
-        tdi,
-        edit tdo,
-        edit @received,
-      )
+      compare_lines(@circuit.levels.lines[first..first + expected.size], expected, edit differences)
       @shifted_out = end
     } else {
-      protocol.shift_by_words(tdi, edit tdo, (tms, word, n) => @clock_word(tms, word, n))
+      protocol.compare_by_words(
+        expected,
+        edit differences,
+        (tms, word, n) => @clock_word(tms, word, n),
+      )
     }
   }
 
@@ -124,24 +123,31 @@ inline fn add_words(index: Size, line: Line, edit words: List<Word>) {
   }
 }
 
-// `captured` goes out as `tdi` comes in. `first` is the number of their first line.
-simd fn pass_lines(
-  first: Size,
-  captured: [Line],
-  tdi: [Line],
-  edit tdo: [Line],
-  edit received: List<Word>,
-) {
-  require captured.size == tdi.size, tdo.size == tdi.size
+// Nearly every line is as expected, so this many are tested at a time.
+const group_size = 8
 
-  var all = cells.blank
-  for index, line in tdi {
-    tdo[index] = captured[index]
-    for k in 0..words_per_line { all[k] |= line[k] }
+simd fn compare_lines(tdo: [Line], expected: [Line], edit differences: List<Difference>) {
+  require tdo.size == expected.size
+
+  simd512.enable()
+  differences.clear()
+  for start in 0..tdo.size by group_size {
+    if start + group_size <= tdo.size {
+      (group, wanted) = (tdo[start..start + group_size], expected[start..start + group_size])
+      var all = cells.blank
+      for index in 0..group_size {
+        for k in 0..words_per_line { all[k] |= group[index][k] ^ wanted[index][k] }
+      }
+
+      if cells.is_blank(all) { continue }
+    }
+
+    for index in start..min(start + group_size, tdo.size) {
+      (line, wanted) = (tdo[index], expected[index])
+      changed = cells.line_of(k => line[k] ^ wanted[k])
+      if not cells.is_blank(changed) { differences.push(Difference { index, cells: changed }) }
+    }
   }
-
-  if cells.is_blank(all) { return }
-  for index, line in tdi { add_words(first + index, line, edit received) }
 }
 
 fn Chain.clock_word(edit self, tms: u64, tdi: u64, cycles: Width) -> u64 {

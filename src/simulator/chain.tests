@@ -93,7 +93,7 @@ fn scan_one_word(edit chain: Chain, lead: u64, lead_size: Width, tdi: u64, size:
   _ = chain.clock_word(0b01, 0, 2)
 }
 
-test "a shift of many lines is the same as clocking each of their words" (seed: u64) {
+test "comparing many lines is the same as clocking each of their words" (seed: u64) {
   var chain = spare_chain([700, 324]), rng = random.new(seed)
   _ = chain.clock_word(0, 0, 1)
   scan_one_word(edit chain, 0b0011, 4, u64([0, 0, 0b001_00, 0b000_11][rng.below(4)]), 5)
@@ -105,11 +105,22 @@ test "a shift of many lines is the same as clocking each of their words" (seed: 
     expect chain.clock_word(0b001, 0, lead) == plain.clock_word(0b001, 0, lead)
     if plain.is_direct { plain.fill_queue() }
 
-    tdi = List.filled_by([3, 3, 2, 5][rng.below(4)], _ => cells.line_of(_ => rng.next()))
-    var tdo = List.filled(tdi.size, cells.blank), expected = List.filled(tdi.size, cells.blank)
-    with Wires = edit chain { Wires.shift(tdi, edit tdo) }
-    protocol.shift_by_words(tdi, edit expected, (tms, word, n) => plain.clock_word(tms, word, n))
-    expect tdo == expected
+    expected = List.filled_by([3, 3, 2, 5][rng.below(4)], index => {
+      if index < 4 and rng.chance(0.7) {
+        chain.circuit.levels.lines[index]
+      } else {
+        cells.line_of(_ => rng.next())
+      }
+    })
+
+    var found = List<Difference>(), by_words = List<Difference>()
+    with Wires = edit chain { Wires.compare(expected, edit found) }
+    protocol.compare_by_words(
+      expected,
+      edit by_words,
+      (tms, word, n) => plain.clock_word(tms, word, n),
+    )
+    expect found == by_words
 
     last = cells.line_of(_ => rng.next())
     expect protocol.shift_last_line(last, 512, (tms, word, n) => chain.clock_word(tms, word, n))
