@@ -74,6 +74,11 @@ pub fn Board.write_passive_label(self, pin: PassivePin, edit out: List<u8>) {
   @passive_labels.list.write(pin.label, edit out)
 }
 
+pub inline fn Board.prefetch(self, net: NetId) {
+  @wiring.prefetch(net)
+  @net_names.prefetch(net)
+}
+
 // A spare net is named for its pin.
 pub fn Board.write_net_name(self, net: NetId, edit out: List<u8>) {
   if @is_spare(net) {

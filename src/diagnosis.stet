@@ -88,19 +88,22 @@ pub fn diagnose(board: Board, seen: Evidence) -> Diagnosis {
     }
   }
 
-  var findings = List<Finding>()
+  var ids = List<NetId>(), findings = List<Finding>()
   for index, word in in_doubt.words {
-    bits.each_one(word | has_passive.words[index], at => {
-      id = index * bits.word_size + at
-      finding = examine(board.wiring, seen, id, group_of.get(id), has_passive.get(id))
-      is_news = if board.is_connection(id) {
-        finding.verdict != :passed
-      } else {
-        finding.fault is not none
-      }
+    bits.each_one(word | has_passive.words[index], at => ids.push(index * bits.word_size + at))
+  }
 
-      if is_news { findings.push(finding) }
-    })
+  findings.reserve_exact(ids.size)
+  for at, id in ids {
+    if ids.get(at + nets.lookahead) is some(later) { board.wiring.prefetch(later) }
+    finding = examine(board.wiring, seen, id, group_of.get(id), has_passive.get(id))
+    is_news = if board.is_connection(id) {
+      finding.verdict != :passed
+    } else {
+      finding.fault is not none
+    }
+
+    if is_news { findings.push(finding) }
   }
 
   Diagnosis { bridges, findings }

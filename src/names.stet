@@ -82,6 +82,8 @@ fn NameList.long_name(self, key: u64) -> [u8] {
   rest[..rest.find_or_end(' ')]
 }
 
+pub inline fn NameList.prefetch(self, index: Int) { @keys.prefetch(index) }
+
 pub fn NameList.write(self, index: Int, edit out: List<u8>) {
   key = @keys[index]
   if is_long(key) {

@@ -36,6 +36,11 @@ pub inline fn Wiring.pins_on(self, net: NetId) -> [u32] {
   if is_rail(net) { @rail_pins[net][..] } else { @members[@starts[net]..@starts[net + 1]] }
 }
 
+// How many nets ahead to prefetch, when only a few of the board's are visited.
+pub const lookahead = 8
+
+pub inline fn Wiring.prefetch(self, net: NetId) { @members.prefetch(@starts[net]) }
+
 // Makes the pins that were added to `kinds` loose. When the chips come before the nets, as is
 // usual, the long lists are made just once.
 pub fn Wiring.make_room(edit self) {
@@ -85,6 +90,7 @@ pub fn Wiring.tell_pins(edit self) {
     }
 
     for at, pin in pins {
+      if at + 16 < pins.size { @pin_nets.prefetch(pins[at + 16]) }
       net += ends[at]
       @pin_nets[pin] = net
     }

@@ -10,6 +10,7 @@ import ./cells { Cells, Line, blank, line_of, words_per_line }
 import ./columns
 import ./nets { NetId, PinId, Wiring, ground, power }
 import ./protocol { enable_cell, level_cells }
+import ./survey { Round }
 
 // Bit n is set if a pin is low in a round's pattern number n.
 pub type Lows = u64
@@ -74,7 +75,8 @@ pub fn Counting.expected_at(self, wiring: Wiring, pin: PinId) -> Lows {
 
 fn Counting.pair_count(self) -> Size { (@codes.width + 1) / 2 }
 
-pub fn Counting.start_round(edit self, wiring: Wiring, take drivers: List<u32>) {
+pub fn Counting.start_round(edit self, wiring: Wiring, take round: Round) {
+  Round { drivers, nets: driven_nets } = take round
   line_count = @enabled.lines.size
   if @drivers.size < line_count {
     for pin in @drivers { @positions[wiring.net_of(pin)] = absent }
@@ -83,17 +85,15 @@ pub fn Counting.start_round(edit self, wiring: Wiring, take drivers: List<u32>) 
   }
 
   @enabled.lines.fill(blank)
-  for position, pin in drivers {
-    @positions[wiring.net_of(pin)] = u32(position)
-    @enabled.set(enable_cell(pin))
-  }
+  for pin in drivers { @enabled.set(enable_cell(pin)) }
+  for position, net in driven_nets { @positions[net] = u32(position) }
 
   // With few drivers, most lines have no pin on their nets, and needn't be looked at.
   has_few = drivers.size < line_count / 4 + 2
   var is_live = List.filled(line_count, not has_few)
   if has_few {
-    for driver in drivers {
-      for pin in wiring.pins_on(wiring.net_of(driver)) { is_live[pin / cells.pins_per_line] = true }
+    for net in driven_nets {
+      for pin in wiring.pins_on(net) { is_live[pin / cells.pins_per_line] = true }
     }
   }
 

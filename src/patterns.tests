@@ -19,7 +19,8 @@ fn bus_board() -> Board {
 
 test "every output has a turn, a spare pin is driven, and a rail isn't" {
   board = bus_board()
-  expect Survey.of(board.wiring).rounds.map(round => round.map(pin => board.label(pin)).join(" "))
+  expect Survey.of(board.wiring).rounds
+      .map(round => round.drivers.map(pin => board.label(pin)).join(" "))
     == ["U1.D U1.B U2.A", "U2.D", "U2.E"]
 }
 
@@ -31,7 +32,7 @@ fn drawn(line: Line) -> Text {
 test "a round counts, and then sends the complements" {
   wiring = bus_board().wiring
   var round = Counting.new(wiring), rows = [blank; 3]
-  round.start_round(wiring, [3, 1, 5])
+  round.start_round(wiring, Survey.of(wiring).rounds[0])
   round.write_rows(Batch { first: 0, count: 2 }, edit rows)
   expect rows.map(line => drawn(line)) == ["-1-0-0----", "-0-0-1----", "----------"]
   round.write_rows(Batch { first: 2, count: 2 }, edit rows)

@@ -8,6 +8,7 @@ import ./tester { Results }
 
 pub fn results_text(board: Board, results: Results, found: Diagnosis) -> List<u8> {
   var out = List<u8>()
+  out.reserve(64 * found.findings.size)
   out.extend("chain     {board.chips.size.with_noun("chip")}, as described\n")
   out.extend("patterns  {results.counting_patterns.with_commas()} counting, ")
   out.extend("{results.follow_ups.with_commas()} to follow up\n")
@@ -90,7 +91,8 @@ fn write_fault(board: Board, seen: Evidence, finding: Finding, fault: Fault, edi
 // Every net with a passive part's pin has a finding, and both lists are in the order of their nets.
 fn write_untested(board: Board, seen: Evidence, findings: [Finding], edit out: List<u8>) {
   var passive_pins = board.passive_pins[..]
-  for finding in findings {
+  for at, finding in findings {
+    if findings.get(at + nets.lookahead) is some(later) { board.prefetch(later.net) }
     if finding.obstacle is some(obstacle) {
       out.extend("untested ")
       write_pins(

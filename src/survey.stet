@@ -4,11 +4,19 @@ import ./cells { Cells }
 import ./nets { NetId, PinId, Wiring, ground, power }
 import ./protocol { level_cell, level_cells }
 
-// Each round is a list of drivers. The first has one for every net that can be driven. An output
+// `nets` has each driver's net, which would be slow to look up again.
+pub data Round { drivers: List<u32> = [], nets: List<u32> = [] }
+
+inline fn Round.add(edit self, driver: u32, net: NetId) {
+  @drivers.push(driver)
+  @nets.push(u32(net))
+}
+
+// The first round has a driver for every net that can be driven. An output
 // can't be tested by reading it, so a net that has several gives each a turn in a later round.
 //
 // `is_linked` has the level cell of each pin whose net has a driver, and another pin that reads.
-pub data Survey { rounds: List<List<u32>>, is_linked: Cells }
+pub data Survey { rounds: List<Round>, is_linked: Cells }
 
 // These pins may all be driven at once.
 pub spec fn is_round(wiring: Wiring, pins: [u32]) -> Bool {
@@ -24,15 +32,16 @@ pub fn Survey.of(wiring: Wiring) -> Survey {
   var is_linked = Cells.of(wiring.kinds).map(word => (word | (word >> 1)) & level_cells)
   for rail in [ground, power] { unlink(wiring.pins_on(rail), edit is_linked) }
 
-  var first = List<u32>(), later = List<List<u32>>()
-  first.reserve_exact(wiring.net_count())
+  var first = Round {}, later = List<Round>()
+  first.drivers.reserve_exact(wiring.net_count())
+  first.nets.reserve_exact(wiring.net_count())
   (outputs, inputs) = mark_members(wiring)
   for net in 2..wiring.net_count() {
     start = Int(wiring.starts[net])
     pins = wiring.members[start..wiring.starts[net + 1]]
     if pins.is_empty() { continue }
     if pins.size > max_marked {
-      if not add_turns(wiring, pins, edit first, edit later) { unlink(pins, edit is_linked) }
+      if not add_turns(wiring, net, edit first, edit later) { unlink(pins, edit is_linked) }
       continue
     }
 
@@ -40,15 +49,16 @@ pub fn Survey.of(wiring: Wiring) -> Survey {
     outs = (outputs.load_le64(start / 8) >> (start % 8)) & all
     drivers = ~(inputs.load_le64(start / 8) >> (start % 8)) & all
     if outs.count_ones() > 1 {
-      _ = add_turns(wiring, pins, edit first, edit later)
+      _ = add_turns(wiring, net, edit first, edit later)
     } else if drivers != 0 {
-      first.push(pins[(if outs != 0 { outs } else { drivers }).trailing_zeros()])
+      candidates = outs | (drivers * u64(Int(outs == 0)))
+      first.add(pins[candidates.trailing_zeros()], net)
     }
 
     if pins.size < 2 or drivers == 0 or outs == all { unlink(pins, edit is_linked) }
   }
 
-  if not first.is_empty() { later.insert(0, first) }
+  if not first.drivers.is_empty() { later.insert(0, first) }
   Survey { rounds: later, is_linked }
 }
 
@@ -86,22 +96,19 @@ inline fn even_bits(word: u64) -> u32 {
 
 // Gives a turn to each of a net's outputs, or else to its first pin that can drive. Returns whether
 // it has both a driver and a reader.
-fn add_turns(
-  wiring: Wiring,
-  pins: [u32],
-  edit first: List<u32>,
-  edit later: List<List<u32>>,
-) -> Bool {
+fn add_turns(wiring: Wiring, net: NetId, edit first: Round, edit later: List<Round>) -> Bool {
+  pins = wiring.pins_on(net)
   var turn = 0
   for pin in pins {
     if wiring.kind_of(pin).can_read { continue }
-    if turn > later.size { later.push([]) }
-    if turn == 0 { first.push(pin) } else { later[turn - 1].push(pin) }
+    if turn > later.size { later.push(Round {}) }
+    if turn == 0 { first.add(pin, net) } else { later[turn - 1].add(pin, net) }
     turn += 1
   }
 
   if turn > 0 { return turn < pins.size }
-  first.push(pins.first_where(pin => wiring.kind_of(pin).can_drive) else return false)
+  driver = pins.first_where(pin => wiring.kind_of(pin).can_drive) else return false
+  first.add(driver, net)
   true
 }
 

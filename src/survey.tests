@@ -19,7 +19,7 @@ test "nets of any size and mix get the plain version's rounds" (seed: u64) {
   }
 
   found = Survey.of(boards.parse(part + lines).wiring)
-  expect found.rounds.map(round => round.map(pin => Size(pin)))
+  expect found.rounds.map(round => round.drivers.map(pin => Size(pin)))
     == plain_patterns.rounds(plain_boards.parse(part + lines))
   expect List.filled_by(linked.size, pin => found.is_linked.get(level_cell(pin))) == linked
 }

@@ -7,7 +7,7 @@ import ./nets { PinId, Wiring }
 import ./patterns { Batch, Counting }
 import ./protocol { Wires }
 import ./scan
-import ./survey { Survey }
+import ./survey { Round, Survey }
 
 pub data Results { evidence: Evidence, counting_patterns: Int, follow_ups: Int }
 
@@ -49,12 +49,12 @@ fn take_control(board: Board) {
 }
 
 // Returns the number of patterns.
-fn count_off(wiring: Wiring, take rounds: List<List<u32>>, edit seen: Evidence) -> Int {
+fn count_off(wiring: Wiring, take rounds: List<Round>, edit seen: Evidence) -> Int {
   var round = Counting.new(wiring), buffer = List<Line>(), count = 0
-  row_counts = rounds.map(drivers => patterns.Codes.new(drivers.size).batches()[0].row_count())
+  row_counts = rounds.map(it => patterns.Codes.new(it.drivers.size).batches()[0].row_count())
   buffer.grow_to((row_counts.max() else 0) * cells.lines_for(wiring.pin_count()), cells.blank)
-  for drivers in take rounds {
-    round.start_round(wiring, drivers)
+  for next in take rounds {
+    round.start_round(wiring, next)
     var errors = List<patterns.Error>()
     for batch in round.codes.batches() {
       size = batch.row_count() * cells.lines_for(wiring.pin_count())
