@@ -51,6 +51,26 @@ pub inline fn rows_of_nets(pin_nets: [u32], index: Size, by_net: [u32], edit blo
   transpose(edit block)
 }
 
+// The same for just the pins in `picked`. The others' columns are 0.
+pub inline fn rows_of_some(
+  pin_nets: [u32],
+  index: Size,
+  picked: Line,
+  by_net: [u32],
+  edit block: Block,
+) {
+  block = blank_block
+  nets = pin_nets[index * pins_per_line..]
+  cells.each_pin(0, picked, pin => {
+    block[pin % 16][pin / 32 % words_per_line] |= u64(by_net[nets[pin]]) << (pin / 16 % 2 * 32)
+  })
+
+  transpose(edit block)
+}
+
+// With fewer drivers than this, it's quicker to follow their nets than to look up every pin.
+pub fn few_drivers(net_count: Size) -> Size { net_count / 64 + 2 }
+
 // Inlined, this would move each column into a vector, which is slower than storing it.
 fn gather(nets: [u32], by_net: [u32], edit block: Block) {
   require nets.size >= pins_per_line

@@ -28,3 +28,16 @@ test "each pin gets its net's column, in a full line and a short one" (seed: u64
     }
   }
 }
+
+test "only the pins that are picked get their nets' columns" (seed: u64) {
+  var rng = random.new(seed)
+  by_net = List.filled_by(40, _ => u32.wrap(rng.next()))
+  pin_nets = List.filled_by(pins_per_line, _ => u32(rng.below(by_net.size)))
+  picked = line_of(_ => rng.next() & level_cells)
+  var all = blank_block, chosen = blank_block
+  rows_of_nets(pin_nets, 0, by_net, edit all)
+  rows_of_some(pin_nets, 0, picked, by_net, edit chosen)
+  for number in 0..max_rows {
+    expect row(chosen, number) == line_of(k => row(all, number)[k] & picked[k])
+  }
+}

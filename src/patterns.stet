@@ -9,7 +9,7 @@ import ./bits
 import ./cells { Cells, Line, blank, line_of, words_per_line }
 import ./columns
 import ./nets { NetId, PinId, Wiring, ground, power }
-import ./protocol { enable_cell, level_cells }
+import ./protocol { enable_cell, level_cell, level_cells }
 import ./survey { Round }
 
 // Bit n is set if a pin is low in a round's pattern number n.
@@ -53,7 +53,7 @@ pub type Counting {
   positions: List<u32>,         // for each net, its driver's
 
   // For each line, pairs of rows as in a columns.Block. Row n has bit n of the position of each
-  // pin's net. They're left over from an earlier round if no pin of the line is reached.
+  // pin's net. That only holds for the pins that are reached.
   planes: List<Line> = [],
 }
 
@@ -88,12 +88,11 @@ pub fn Counting.start_round(edit self, wiring: Wiring, take round: Round) {
   for pin in drivers { @enabled.set(enable_cell(pin)) }
   for position, net in driven_nets { @positions[net] = u32(position) }
 
-  // With few drivers, most lines have no pin on their nets, and needn't be looked at.
-  has_few = drivers.size < line_count / 4 + 2
-  var is_live = List.filled(line_count, not has_few)
+  has_few = drivers.size < columns.few_drivers(wiring.net_count())
   if has_few {
+    @reached.lines.fill(blank)
     for net in driven_nets {
-      for pin in wiring.pins_on(net) { is_live[pin / cells.pins_per_line] = true }
+      for pin in wiring.pins_on(net) { @reached.set(level_cell(pin)) }
     }
   }
 
@@ -101,14 +100,14 @@ pub fn Counting.start_round(edit self, wiring: Wiring, take round: Round) {
   @drivers = drivers
   pair_count = @pair_count()
   @planes.grow_to(line_count * pair_count, blank)
-  spread(wiring, @positions, is_live, pair_count, edit @planes, edit @reached.lines)
+  spread(wiring, @positions, has_few, pair_count, edit @planes, edit @reached.lines)
 }
 
-// Fills in a Counting's `planes` and `reached`.
+// Fills in a Counting's `planes`, and also `reached` unless the round has few drivers.
 simd fn spread(
   wiring: Wiring,
   positions: [u32],
-  is_live: [Bool],
+  has_few: Bool,
   pair_count: Size,
   edit planes: [Line],
   edit reached: [Line],
@@ -116,17 +115,19 @@ simd fn spread(
   simd512.enable()
   var block = columns.blank_block
   for index in 0..reached.size {
-    reached[index] = blank
-    if not is_live[index] { continue }
-    columns.rows_of_nets(wiring.pin_nets, index, positions, edit block)
-    for pair in 0..pair_count { planes[index * pair_count + pair] = block[pair] }
+    if not has_few {
+      columns.rows_of_nets(wiring.pin_nets, index, positions, edit block)
+      var all = copy block[0]
+      for pair in 1..block.size {
+        for k in 0..words_per_line { all[k] &= block[pair][k] }
+      }
 
-    var all = copy block[0]
-    for pair in 1..block.size {
-      for k in 0..words_per_line { all[k] &= block[pair][k] }
+      reached[index] = line_of(k => ~(all[k] & (all[k] >> 1)) & level_cells)
+    } else if not cells.is_blank(reached[index]) {
+      columns.rows_of_some(wiring.pin_nets, index, reached[index], positions, edit block)
     }
 
-    reached[index] = line_of(k => ~(all[k] & (all[k] >> 1)) & level_cells)
+    for pair in 0..pair_count { planes[index * pair_count + pair] = block[pair] }
   }
 }
 

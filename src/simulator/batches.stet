@@ -16,34 +16,28 @@ pub fn Circuit.answer_rows(edit self, count: Size, edit rows: [Line]) -> Bool {
   lows.grow_to(@wiring.net_count(), 0)
   if not @note_drivers(count, rows, edit lows, edit driven) { return false }
 
-  // With few drivers, it's quicker to follow their nets than to look at every pin.
-  has_few = driven.size < @few_drivers()
-  var is_live = List.filled(@resting.lines.size, not has_few)
-  if has_few {
+  if driven.size < columns.few_drivers(lows.size) {
     for group in Set.of(driven.filter_map(net => @group_of.get(net))) {
       share_lows(@groups[group], edit lows)
       driven.extend(@groups[group])
     }
 
+    var reached = Cells.zeros(@wiring.pin_count())
     for net in driven {
-      for pin in @wiring.pins_on(net) { is_live[pin / cells.pins_per_line] = true }
+      for pin in @wiring.pins_on(net) { reached.set(level_cell(pin)) }
     }
-  } else {
-    for group in @groups { share_lows(group, edit lows) }
-  }
 
-  @write_readings(count, is_live, lows, edit rows)
-  if has_few {
+    @write_readings(count, reached, lows, edit rows)
     for net in driven { lows[net] = 0 }
   } else {
+    for group in @groups { share_lows(group, edit lows) }
+    @write_readings(count, none, lows, edit rows)
     lows.fill(0)
   }
 
   @lows = lows
   true
 }
-
-fn Circuit.few_drivers(self) -> Size { @resting.lines.size / 4 + 2 }
 
 // The level cells of the pins that a pattern has pulling low, if they can drive.
 inline fn pulled_low(word: u64) -> u64 { (word >> 1) & ~word & level_cells }
@@ -59,7 +53,7 @@ simd fn Circuit.note_drivers(
 ) -> Bool {
   simd512.enable()
   for rail in [ground, power] { lows[rail] = has_driver }
-  (pin_nets, most) = (@wiring.pin_nets[..], @few_drivers())
+  (pin_nets, most) = (@wiring.pin_nets[..], columns.few_drivers(lows.size))
   var clashes: u32 = 0
   for index, kinds in @kinds.lines {
     patterns = rows[index * count..(index + 1) * count - 1]
@@ -97,15 +91,28 @@ fn share_lows(group: [NetId], edit lows: [u32]) {
   for net in group { lows[net] = column }
 }
 
-// A line that isn't live has no pin on a driven net.
-simd fn Circuit.write_readings(self, count: Size, is_live: [Bool], lows: [u32], edit rows: [Line]) {
+// If there's a `reached`, no other pins are on driven nets.
+simd fn Circuit.write_readings(
+  self,
+  count: Size,
+  reached: read Cells?,
+  lows: [u32],
+  edit rows: [Line],
+) {
   simd512.enable()
   var block = columns.blank_block
   for index in 0..@resting.lines.size {
     edit lines = rows[index * count..(index + 1) * count]
     resting = @resting.lines[index]
-    if is_live[index] {
-      columns.rows_of_nets(@wiring.pin_nets, index, lows, edit block)
+    if reached is some(mask) and cells.is_blank(mask.lines[index]) {
+      for edit line in lines { line = resting }
+    } else {
+      if reached is some(mask) {
+        columns.rows_of_some(@wiring.pin_nets, index, mask.lines[index], lows, edit block)
+      } else {
+        columns.rows_of_nets(@wiring.pin_nets, index, lows, edit block)
+      }
+
       (follows, kinds, is_open) =
         (@follows.lines[index], @kinds.lines[index], @is_open.lines[index])
 
@@ -117,8 +124,6 @@ simd fn Circuit.write_readings(self, count: Size, is_live: [Bool], lows: [u32], 
           resting[k] & ~((net_is_low[k] & follows[k]) | (pulled_low(pattern[k]) & hears_itself[k]))
         })
       }
-    } else {
-      for edit line in lines { line = resting }
     }
 
     lines[0] = @levels.lines[index]
