@@ -1,4 +1,5 @@
 // What can be known about the test before it starts: who drives, and which nets can be tested.
+import parallel
 import ./bits
 import ./cells { Cells }
 import ./nets { NetId, PinId, Wiring, ground, power }
@@ -7,41 +8,66 @@ import ./protocol { level_cell, level_cells }
 // `nets` has each driver's net, which would be slow to look up again.
 pub data Round { drivers: List<u32> = [], nets: List<u32> = [] }
 
+fn Round.with_room(count: Size) -> Round {
+  var round = Round {}
+  round.drivers.reserve_exact(count)
+  round.nets.reserve_exact(count)
+  round
+}
+
 inline fn Round.add(edit self, driver: u32, net: NetId) {
   @drivers.push(driver)
   @nets.push(u32(net))
 }
 
-// The first round has a driver for every net that can be driven. An output
-// can't be tested by reading it, so a net that has several gives each a turn in a later round.
+// The first round has a driver for every net that can be driven. An output can't be tested by
+// reading it, so a net that has several gives each a turn in a later round.
 //
 // `is_linked` has the level cell of each pin whose net has a driver, and another pin that reads.
 pub data Survey { rounds: List<Round>, is_linked: Cells }
 
-// These pins may all be driven at once.
-pub spec fn is_round(wiring: Wiring, pins: [u32]) -> Bool {
-  (every pin in pins {
-    pin < wiring.pin_count() and wiring.net_of(pin) != ground and wiring.net_of(pin) != power
-  })
-    and every a in pins {
-      every b in pins { a == b or wiring.net_of(a) != wiring.net_of(b) }
-    }
-}
+// A core surveys `nets_per_task` nets at a time. A small board has no more, and so starts no
+// threads.
+pub fn Survey.of(wiring: Wiring, nets_per_task: Size = 8192) -> Survey {
+  require nets_per_task > 0
 
-pub fn Survey.of(wiring: Wiring) -> Survey {
+  sections = parallel.filled_by((wiring.net_count() - 2).ceil_div(nets_per_task), task => {
+    from = 2 + task * nets_per_task
+    Section.of(wiring, from, min(from + nets_per_task, wiring.net_count()))
+  })
+
   var is_linked = Cells.of(wiring.kinds).map(word => (word | (word >> 1)) & level_cells)
   for rail in [ground, power] { unlink(wiring.pins_on(rail), edit is_linked) }
 
-  var first = Round {}, later = List<Round>()
-  first.drivers.reserve_exact(wiring.net_count())
-  first.nets.reserve_exact(wiring.net_count())
-  (outputs, inputs) = mark_members(wiring)
-  for net in 2..wiring.net_count() {
-    start = Int(wiring.starts[net])
-    pins = wiring.members[start..wiring.starts[net + 1]]
+  var rounds = List<Round>()
+  rounds.push(Round.with_room(wiring.net_count()))
+  for section in sections {
+    unlink(section.unlinked, edit is_linked)
+    rounds.grow_to(section.rounds.size, Round {})
+    for turn, round in section.rounds {
+      rounds[turn].drivers.extend(round.drivers)
+      rounds[turn].nets.extend(round.nets)
+    }
+  }
+
+  if rounds[0].drivers.is_empty() { rounds.clear() }
+  Survey { rounds, is_linked }
+}
+
+// What some consecutive nets add to a survey. Its first round may be empty.
+data Section { rounds: List<Round>, unlinked: List<u32> }
+
+fn Section.of(wiring: Wiring, from: NetId, to: NetId) -> Section {
+  var first = Round.with_room(to - from), later = List<Round>(), unlinked = List<u32>()
+  offset = wiring.starts[from]
+  members = wiring.members[offset..wiring.starts[to]]
+  (outputs, inputs) = mark_members(wiring.kinds.words, members)
+  for net in from..to {
+    start = Int(wiring.starts[net] - offset)
+    pins = members[start..wiring.starts[net + 1] - offset]
     if pins.is_empty() { continue }
     if pins.size > max_marked {
-      if not add_turns(wiring, net, edit first, edit later) { unlink(pins, edit is_linked) }
+      if not add_turns(wiring, net, edit first, edit later) { unlinked.extend(pins) }
       continue
     }
 
@@ -55,11 +81,11 @@ pub fn Survey.of(wiring: Wiring) -> Survey {
       first.add(pins[candidates.trailing_zeros()], net)
     }
 
-    if pins.size < 2 or drivers == 0 or outs == all { unlink(pins, edit is_linked) }
+    if pins.size < 2 or drivers == 0 or outs == all { unlinked.extend(pins) }
   }
 
-  if not first.drivers.is_empty() { later.insert(0, first) }
-  Survey { rounds: later, is_linked }
+  later.insert(0, first)
+  Section { rounds: later, unlinked }
 }
 
 // One load has the marks of this many members, wherever they start in a byte.
@@ -67,10 +93,9 @@ const max_marked = 57
 
 // Returns a bit for each member that's an output, and for each that's an input. A net's can then be
 // taken all at once, with no loop whose end would be hard to predict.
-fn mark_members(wiring: Wiring) -> (List<u8>, List<u8>) {
+fn mark_members(kinds: [u64], members: [u32]) -> (List<u8>, List<u8>) {
   var outputs = List<u8>(), inputs = List<u8>()
-  kinds = wiring.kinds.words[..]
-  for pins in wiring.members.chunks(32) {
+  for pins in members.chunks(32) {
     var gathered: u64 = 0
     for pin in reverse pins {
       gathered = (gathered <<% 2) | ((kinds[pin / 32] >> (2 * (pin % 32))) & 3)

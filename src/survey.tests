@@ -18,7 +18,7 @@ test "nets of any size and mix get the plain version's rounds" (seed: u64) {
     lines.add("\n")
   }
 
-  found = Survey.of(boards.parse(part + lines).wiring)
+  found = Survey.of(boards.parse(part + lines).wiring, rng.between(1, 7))
   expect found.rounds.map(round => round.drivers.map(pin => Size(pin)))
     == plain_patterns.rounds(plain_boards.parse(part + lines))
   expect List.filled_by(linked.size, pin => found.is_linked.get(level_cell(pin))) == linked
