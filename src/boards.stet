@@ -29,6 +29,15 @@ pub type Board {
   passive_nets: List<NetId> = [],  // for each of those labels
 }
 
+// A net has at least one pin of some sort, unless it's a rail.
+pub spec fn is_well_formed(board: Board) -> Bool {
+  nets.is_consistent(board.wiring)
+    and 2 <= board.first_spare() <= board.wiring.net_count()
+    and every net in 2..board.wiring.net_count() {
+      not board.wiring.pins_on(net).is_empty() or board.passive_pins.any(pin => pin.net == net)
+    }
+}
+
 pub fn Board.first_spare(self) -> NetId { @net_names.size() }
 pub fn Board.is_spare(self, net: NetId) -> Bool { net >= @first_spare() }
 

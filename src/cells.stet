@@ -67,9 +67,21 @@ pub inline fn Cells.word(self, index: Size) -> u64 {
   @lines[index / words_per_line][index % words_per_line]
 }
 
-pub inline fn Cells.get(self, cell: Size) -> Bool { (@word(cell / 64) >> (cell % 64)) & 1 == 1 }
+pub spec fn Cells.has(self, cell: Int) -> Bool {
+  0 <= cell < @lines.size * cells_per_line
+    and (@lines[cell / cells_per_line][cell / 64 % words_per_line] >> (cell % 64)) & 1 == 1
+}
+
+pub inline fn Cells.get(self, cell: Size) -> Bool {
+  claim result == @has(cell)
+
+  (@lines[cell / cells_per_line][cell / 64 % words_per_line] >> (cell % 64)) & 1 == 1
+}
 
 pub inline fn Cells.set(edit self, cell: Size) {
+  claim @lines.size == old @lines.size
+  claim every other: Int { @has(other) == (other == cell or (old self).has(other)) }
+
   @lines[cell / cells_per_line][cell / 64 % words_per_line] |= u64(1) <<% (cell % 64)
 }
 

@@ -5,6 +5,7 @@ import ./cells { line_of }
 import ./evidence { Evidence }
 import ./nets { NetId, PinId, Wiring, ground, is_rail, power }
 import ./protocol { level_cells }
+import ./survey
 
 // A fault within one net.
 pub type Fault =
@@ -58,8 +59,9 @@ spec fn is_testable(wiring: Wiring, id: NetId) -> Bool {
 }
 
 spec fn is_sound(wiring: Wiring, seen: Evidence, id: NetId) -> Bool {
-  is_testable(wiring, id)
-    and every pin in wiring.pins_on(id) { seen.conducts(pin) and not seen.misread(pin) }
+  is_testable(wiring, id) and every pin in wiring.pins_on(id) {
+    seen.conducting.has(2 * Int(pin)) and not seen.misreading.has(2 * Int(pin))
+  }
 }
 
 spec fn deserves_pass(board: Board, seen: Evidence, id: NetId) -> Bool {
@@ -68,13 +70,13 @@ spec fn deserves_pass(board: Board, seen: Evidence, id: NetId) -> Bool {
 
 pub fn diagnose(board: Board, seen: Evidence) -> Diagnosis {
   // A connection passes by having no finding.
-  tested claim every id in 0..board.wiring.net_count() {
-    if board.is_connection(id) and result.findings.all(it => it.net != id) {
-      deserves_pass(board, seen, id)
+  tested claim if boards.is_well_formed(board) and survey.are_links(board.wiring, seen.is_linked) {
+    every id in 0..board.wiring.net_count() {
+      if board.is_connection(id) and result.findings.all(it => it.net != id) {
+        deserves_pass(board, seen, id)
+      }
     }
   }
-
-  tested claim if result.verdict() == :passed { result.findings.is_empty() }
 
   bridges = seen.touching.groups()
   var group_of = Map<NetId, NetId>(), has_passive = Bits.zeros(board.wiring.net_count())
@@ -135,8 +137,8 @@ pub fn Diagnosis.verdict(self) -> Verdict {
 // If the net is bridged, `group` is the lowest net of those that touch.
 fn examine(wiring: Wiring, seen: Evidence, id: NetId, group: NetId?, has_passive: Bool) -> Finding {
   require id < wiring.net_count()
-  tested claim result.net == id
-  tested claim (result.verdict == :passed)
+  claim result.net == id
+  claim (result.verdict == :passed)
     == (is_sound(wiring, seen, id) and not has_passive and group is none)
 
   lowest = group else id
@@ -159,8 +161,8 @@ fn examine(wiring: Wiring, seen: Evidence, id: NetId, group: NetId?, has_passive
 
 // Accounts for a net's pins that weren't seen to conduct.
 fn explain_silence(wiring: Wiring, seen: Evidence, id: NetId, rail: u8?) -> (Fault?, Obstacle?) {
-  tested claim (result.0 is none and result.1 is none)
-    == every pin in wiring.pins_on(id) { seen.conducts(pin) }
+  claim (result.0 is none and result.1 is none)
+    == every pin in wiring.pins_on(id) { seen.conducting.has(2 * Int(pin)) }
 
   pins = wiring.pins_on(id)
   if pins.all(pin => seen.conducts(pin)) { return (none, none) }

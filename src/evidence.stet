@@ -140,6 +140,8 @@ pub fn Evidence.is_suspicious(self, wiring: Wiring, pin: PinId) -> Bool {
 }
 
 pub fn Evidence.next_suspect(self, wiring: Wiring, from: PinId) -> PinId? {
+  claim patterns.is_safe_probe(wiring, result)
+
   for index in from / 32..wiring.kinds.words.size {
     var left = @untraced.word(index) & ~@conducting.word(index)
     while left != 0 {

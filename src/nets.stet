@@ -26,6 +26,21 @@ pub data Wiring {
   starts: List<u32> = [0, 0, 0],
 }
 
+// The lists agree: each pin is listed once, on the net that it's said to be on.
+pub spec fn is_consistent(wiring: Wiring) -> Bool {
+  wiring.kinds.size == 2 * wiring.pin_nets.size
+    and wiring.starts.size >= 3
+    and (every net in 0..wiring.starts.size - 1 {
+      wiring.starts[net] <= wiring.starts[net + 1] <= wiring.members.size
+    })
+    and (every net in 0..wiring.starts.size - 1 {
+      every pin in wiring.pins_on(net) { wiring.pin_nets.get(pin) == u32(net) }
+    })
+    and (every pin, net in wiring.pin_nets {
+      net < wiring.starts.size - 1 and wiring.pins_on(net).count(it => it == pin) == 1
+    })
+}
+
 pub inline fn Wiring.pin_count(self) -> Size { @kinds.size / 2 }
 pub inline fn Wiring.net_count(self) -> Size { @starts.size - 1 }
 pub inline fn Wiring.net_of(self, pin: PinId) -> NetId { @pin_nets[pin] }

@@ -76,6 +76,12 @@ pub fn Counting.expected_at(self, wiring: Wiring, pin: PinId) -> Lows {
 fn Counting.pair_count(self) -> Size { (@codes.width + 1) / 2 }
 
 pub fn Counting.start_round(edit self, wiring: Wiring, take round: Round) {
+  claim every cell: Int {
+    if @enabled.has(cell) {
+      cell % 2 == 1 and any pin in (old round).drivers { pin == cell / 2 }
+    }
+  }
+
   Round { drivers, nets: driven_nets } = take round
   line_count = @enabled.lines.size
   if @drivers.size < line_count {
@@ -85,7 +91,16 @@ pub fn Counting.start_round(edit self, wiring: Wiring, take round: Round) {
   }
 
   @enabled.lines.fill(blank)
-  for pin in drivers { @enabled.set(enable_cell(pin)) }
+  for pin in drivers {
+    invariant every cell: Int {
+      if @enabled.has(cell) {
+        cell % 2 == 1 and any driver in drivers { driver == cell / 2 }
+      }
+    }
+
+    @enabled.set(enable_cell(pin))
+  }
+
   for position, net in driven_nets { @positions[net] = u32(position) }
 
   has_few = drivers.size < columns.few_drivers(wiring.net_count())
@@ -150,25 +165,53 @@ inline fn levels_in(pairs: [Line], width: Int, number: Size) -> Line {
   line_of(k => plane[k] ^ flip)
 }
 
+spec fn enables_only(line: Line, enabled: Line) -> Bool {
+  every k in 0..words_per_line { line[k] & ~level_cells & ~enabled[k] == 0 }
+}
+
 // Writes a batch, laid out as for Wires.shift_rows.
 pub simd fn Counting.write_rows(self, batch: Batch, edit rows: [Line]) {
+  require rows.size == @enabled.lines.size * batch.row_count()
+
+  // No pattern enables a pin that isn't one of the round's drivers.
+  claim every at, line in rows { enables_only(line, @enabled.lines[at / batch.row_count()]) }
+
   simd512.enable()
   (width, pair_count, row_count) = (@codes.width, @pair_count(), batch.row_count())
-  for index in 0..@enabled.lines.size {
-    edit lines = rows[index * row_count..(index + 1) * row_count]
-    enabled = @enabled.lines[index]
-    if cells.is_blank(enabled) {
-      for edit line in lines { line = blank }
-      continue
+  for index, enabled in @enabled.lines {
+    invariant every at in 0..index * row_count {
+      enables_only(rows[at], @enabled.lines[at / row_count])
     }
 
     pairs = @planes[index * pair_count..(index + 1) * pair_count]
-    for row in 0..batch.count {
-      levels = levels_in(pairs, width, batch.first + row)
-      lines[row] = line_of(k => enabled[k] | (levels[k] & (enabled[k] >> 1)))
-    }
+    write_line(
+      enabled,
+      pairs,
+      width,
+      batch.first,
+      edit rows[index * row_count..(index + 1) * row_count],
+    )
+    prove every at in index * row_count..(index + 1) * row_count { at / row_count == index }
+  }
+}
 
-    lines[batch.count] = blank
+// Writes one line of each pattern from number `first` on, and then one of the idle pattern.
+inline fn write_line(enabled: Line, pairs: [Line], width: Int, first: Size, edit lines: [Line]) {
+  require lines.size > 0
+  claim every line in lines { enables_only(line, enabled) }
+
+  driven_count = if cells.is_blank(enabled) { 0 } else { lines.size - 1 }
+  for row in 0..driven_count {
+    invariant every done in 0..row { enables_only(lines[done], enabled) }
+
+    levels = levels_in(pairs, width, first + row)
+    lines[row] = line_of(k => enabled[k] | (levels[k] & (enabled[k] >> 1) & level_cells))
+  }
+
+  for row in driven_count..lines.size {
+    invariant every done in 0..row { enables_only(lines[done], enabled) }
+
+    lines[row] = blank
   }
 }
 
@@ -235,5 +278,5 @@ pub fn Counting.mistakes(self, wiring: Wiring, take errors: List<Error>) -> List
 // follow. With no pin, it's the idle pattern.
 pub spec fn is_safe_probe(wiring: Wiring, driver: PinId?) -> Bool {
   pin = driver else return true
-  pin < wiring.pin_count() and wiring.net_of(pin) != ground and wiring.net_of(pin) != power
+  pin < wiring.pin_nets.size and wiring.pin_nets[pin] != ground and wiring.pin_nets[pin] != power
 }

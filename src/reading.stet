@@ -13,6 +13,8 @@ type Draft {
 pub data NoChips {}
 
 pub fn parse(text: Str) -> Board {
+  tested claim if succeeds { is_well_formed(result) }
+
   parse_quickly(text) catch _ { parse_carefully(text) }
 }
 

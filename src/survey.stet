@@ -26,10 +26,37 @@ inline fn Round.add(edit self, driver: u32, net: NetId) {
 // `is_linked` has the level cell of each pin whose net has a driver, and another pin that reads.
 pub data Survey { rounds: List<Round>, is_linked: Cells }
 
+// These pins may all be driven at once.
+pub spec fn is_round(wiring: Wiring, pins: [u32]) -> Bool {
+  (every pin in pins {
+    pin < wiring.pin_nets.size and wiring.pin_nets[pin] != ground and wiring.pin_nets[pin] != power
+  })
+    and every a in pins {
+      every b in pins { a == b or wiring.pin_nets[a] != wiring.pin_nets[b] }
+    }
+}
+
+// Each pin that's marked is on a net that has one pin to drive and another to read, and isn't a
+// rail.
+pub spec fn are_links(wiring: Wiring, is_linked: Cells) -> Bool {
+  every pin, net in wiring.pin_nets {
+    if is_linked.has(level_cell(pin)) {
+      not nets.is_rail(net) and any a in wiring.pins_on(net) {
+        wiring.kind_of(a) != :input
+          and any b in wiring.pins_on(net) { a != b and wiring.kind_of(b) != :output }
+      }
+    }
+  }
+}
+
 // A core surveys `nets_per_task` nets at a time. A small board has no more, and so starts no
 // threads.
 pub fn Survey.of(wiring: Wiring, nets_per_task: Size = 8192) -> Survey {
   require nets_per_task > 0
+  tested claim if nets.is_consistent(wiring) { are_links(wiring, result.is_linked) }
+  tested claim if nets.is_consistent(wiring) {
+    every round in result.rounds { is_round(wiring, round.drivers) }
+  }
 
   sections = parallel.filled_by((wiring.net_count() - 2).ceil_div(nets_per_task), task => {
     from = 2 + task * nets_per_task
