@@ -1,8 +1,9 @@
 // Turns rows of levels on their side. A column has one pin's level in each of up to 32 rows, so
 // that one lookup by the pin's net serves for all of them.
 import hint
-import ./cells { Line, blank, line_of, pins_per_line, words_per_line }
-import ./protocol { level_cells }
+import ./cells { Cells, Line, blank, line_of, pins_per_line, words_per_line }
+import ./nets { Wiring }
+import ./protocol { level_cell, level_cells }
 
 pub const max_rows = 32
 
@@ -68,8 +69,20 @@ pub inline fn rows_of_some(
   transpose(edit block)
 }
 
-// With fewer drivers than this, it's quicker to follow their nets than to look up every pin.
-pub fn few_drivers(net_count: Size) -> Size { net_count / 64 + 2 }
+// With more driven nets than this, it's quicker to look up every pin than to follow the nets.
+pub fn max_followed(wiring: Wiring) -> Size { wiring.net_count() / 64 + 1 }
+
+// Returns the level cells of the pins on these nets, unless that's too many for `rows_of_some`.
+pub fn few_pins_on(wiring: Wiring, nets: [u32]) -> Cells? {
+  if nets.size > max_followed(wiring) { return none }
+  if nets.sum(net => wiring.pins_on(net).size) > wiring.pin_count() / 8 + 2 { return none }
+  var pins = Cells.zeros(wiring.pin_count())
+  for net in nets {
+    for pin in wiring.pins_on(net) { pins.set(level_cell(pin)) }
+  }
+
+  pins
+}
 
 // Inlined, this would move each column into a vector, which is slower than storing it.
 fn gather(nets: [u32], by_net: [u32], edit block: Block) {

@@ -79,10 +79,15 @@ pub fn Evidence.note_round(edit self, wiring: Wiring, round: Counting, mistakes:
     if not faultless.get(level_cell(mistake.pin)) { continue }
     net = wiring.net_of(mistake.pin)
     driver = round.drivers[round.position_of(net) else panic("a net that's reached has a driver")]
+    var listener: PinId? = none
     for pin in wiring.pins_on(net) {
       faultless.clear(level_cell(pin))
-      if @can_read(pin) and not is_wrong.get(level_cell(pin)) { @note_signal(wiring, driver, pin) }
+      if pin == driver or not @can_read(pin) or is_wrong.get(level_cell(pin)) { continue }
+      @conducting.set(level_cell(pin))
+      listener = pin
     }
+
+    if listener is some(pin) { @note_signal(wiring, driver, pin) }
   }
 
   @note_faultless(faultless, round.enabled)

@@ -103,13 +103,9 @@ pub fn Counting.start_round(edit self, wiring: Wiring, take round: Round) {
 
   for position, net in driven_nets { @positions[net] = u32(position) }
 
-  has_few = drivers.size < columns.few_drivers(wiring.net_count())
-  if has_few {
-    @reached.lines.fill(blank)
-    for net in driven_nets {
-      for pin in wiring.pins_on(net) { @reached.set(level_cell(pin)) }
-    }
-  }
+  few_pins = columns.few_pins_on(wiring, driven_nets)
+  has_few = few_pins is not none
+  if take few_pins is some(pins) { @reached = pins }
 
   @codes = Codes.new(drivers.size)
   @drivers = drivers
@@ -118,7 +114,7 @@ pub fn Counting.start_round(edit self, wiring: Wiring, take round: Round) {
   spread(wiring, @positions, has_few, pair_count, edit @planes, edit @reached.lines)
 }
 
-// Fills in a Counting's `planes`, and also `reached` unless the round has few drivers.
+// Fills in a Counting's `planes`, and also `reached` unless the round reaches few pins.
 simd fn spread(
   wiring: Wiring,
   positions: [u32],

@@ -12,26 +12,25 @@ const has_driver: u32 = 1 << 31
 pub fn Circuit.answer_rows(edit self, count: Size, edit rows: [Line]) -> Bool {
   if count > columns.max_rows or @wiring.net_count() > @first_padless { return false }
 
-  var driven = List<NetId>(), lows = @lows.take()
+  var driven = List<u32>(), lows = @lows.take()
   lows.grow_to(@wiring.net_count(), 0)
   if not @note_drivers(count, rows, edit lows, edit driven) { return false }
 
-  if driven.size < columns.few_drivers(lows.size) {
+  is_listed = driven.size <= columns.max_followed(@wiring)
+  if is_listed {
     for group in Set.of(driven.filter_map(net => @group_of.get(net))) {
       share_lows(@groups[group], edit lows)
-      driven.extend(@groups[group])
+      for net in @groups[group] { driven.push(u32(net)) }
     }
-
-    var reached = Cells.zeros(@wiring.pin_count())
-    for net in driven {
-      for pin in @wiring.pins_on(net) { reached.set(level_cell(pin)) }
-    }
-
-    @write_readings(count, reached, lows, edit rows)
-    for net in driven { lows[net] = 0 }
   } else {
     for group in @groups { share_lows(group, edit lows) }
-    @write_readings(count, none, lows, edit rows)
+  }
+
+  reached = columns.few_pins_on(@wiring, driven)
+  @write_readings(count, reached, lows, edit rows)
+  if is_listed {
+    for net in driven { lows[net] = 0 }
+  } else {
     lows.fill(0)
   }
 
@@ -49,11 +48,11 @@ simd fn Circuit.note_drivers(
   count: Size,
   rows: [Line],
   edit lows: [u32],
-  edit driven: List<NetId>,
+  edit driven: List<u32>,
 ) -> Bool {
   simd512.enable()
   for rail in [ground, power] { lows[rail] = has_driver }
-  (pin_nets, most) = (@wiring.pin_nets[..], columns.few_drivers(lows.size))
+  (pin_nets, most) = (@wiring.pin_nets[..], columns.max_followed(@wiring))
   var clashes: u32 = 0
   for index, kinds in @kinds.lines {
     patterns = rows[index * count..(index + 1) * count - 1]
@@ -77,7 +76,7 @@ simd fn Circuit.note_drivers(
       lows[net] = columns.column(block, pin) | has_driver
     })
 
-    if driven.size < most {
+    if driven.size <= most {
       cells.each_pin(0, drivers, pin => driven.push(line_nets[pin]))
     }
   }
@@ -92,13 +91,7 @@ fn share_lows(group: [NetId], edit lows: [u32]) {
 }
 
 // If there's a `reached`, no other pins are on driven nets.
-simd fn Circuit.write_readings(
-  self,
-  count: Size,
-  reached: read Cells?,
-  lows: [u32],
-  edit rows: [Line],
-) {
+simd fn Circuit.write_readings(self, count: Size, reached: Cells?, lows: [u32], edit rows: [Line]) {
   simd512.enable()
   var block = columns.blank_block
   for index in 0..@resting.lines.size {
