@@ -211,8 +211,8 @@ inline fn write_line(enabled: Line, pairs: [Line], width: Int, first: Size, edit
   }
 }
 
-// A reader's pin, and the patterns in which it didn't read what was sent.
-pub data Error { pin: PinId, patterns: Lows }
+// A reader's pin, and the batch's patterns in which it didn't read what was sent.
+pub data Error { pin: u32, patterns: u32 }
 
 // `rows` has what came out while a batch went in.
 pub simd fn Counting.errors(
@@ -242,7 +242,7 @@ pub simd fn Counting.errors(
     })
 
     cells.each_pin(index, any_wrong, pin => {
-      errors.push(Error { pin, patterns: u64(columns.column(block, pin)) << batch.first })
+      errors.push(Error { pin: u32(pin), patterns: columns.column(block, pin) })
     })
   }
 
@@ -254,17 +254,25 @@ inline fn wrong_cells(reading: Line, resting: Line, sent: Line, reached: Line) -
   line_of(k => ((reading[k] ^ resting[k]) & level_cells) ^ (~sent[k] & reached[k]))
 }
 
-// `errors` has those of all the round's batches.
-pub fn Counting.mistakes(self, wiring: Wiring, take errors: List<Error>) -> List<Mistake> {
-  errors.sort_by_int(error => error.pin)
-  var mistakes = List<Mistake>()
-  for error in errors {
-    pin = error.pin
-    if mistakes.last()?.pin != pin {
-      mistakes.push(Mistake { pin, lows: @expected_at(wiring, pin) })
+// Merges the errors of a round's first batch with those of its second, if it has one. Each list is
+// in the order of its pins.
+pub fn Counting.mistakes(self, wiring: Wiring, first: [Error], second: [Error]) -> List<Mistake> {
+  var mistakes = List<Mistake>(), a = first, b = second
+  mistakes.reserve_exact(first.size + second.size)
+  while not a.is_empty() or not b.is_empty() {
+    pin = if b.is_empty() { a[0].pin } else { min(b[0].pin, a.first()?.pin else b[0].pin) }
+    var lows = @expected_at(wiring, pin)
+    if a.first()?.pin == pin {
+      lows ^= a[0].patterns
+      a = a[1..]
     }
 
-    mistakes[mistakes.size - 1].lows ^= error.patterns
+    if b.first()?.pin == pin {
+      lows ^= u64(b[0].patterns) << @codes.width
+      b = b[1..]
+    }
+
+    mistakes.push(Mistake { pin, lows })
   }
 
   mistakes

@@ -53,3 +53,24 @@ test "neither silence nor a bridge of two codes looks like a code" {
 test "patterns grow with the logarithm of the drivers" {
   expect [1, 2, 3, 1024, 1025].map(count => Codes.new(count).pattern_count()) == [2, 2, 4, 20, 22]
 }
+
+test "a round of over 30 patterns is sent as its codes, and then their complements" {
+  expect Codes.new(1 << 15).batches() == [Batch { first: 0, count: 30 }]
+  expect Codes.new((1 << 15) + 1).batches()
+    == [Batch { first: 0, count: 16 }, Batch { first: 16, count: 16 }]
+}
+
+test "the errors of two batches are merged by pin" {
+  wiring = bus_board().wiring
+  var round = Counting.new(wiring)
+  round.start_round(wiring, Survey.of(wiring).rounds[0])
+
+  // Pins 0 and 8 should read 0b00_11, and nothing drives pin 2.
+  first = [Error { pin: 0, patterns: 0b01 }, Error { pin: 2, patterns: 0b10 }]
+  second = [Error { pin: 2, patterns: 0b01 }, Error { pin: 8, patterns: 0b10 }]
+  expect round.mistakes(wiring, first, second) == [
+    Mistake { pin: 0, lows: 0b00_10 },
+    Mistake { pin: 2, lows: 0b01_10 },
+    Mistake { pin: 8, lows: 0b10_11 },
+  ]
+}

@@ -55,14 +55,14 @@ fn count_off(wiring: Wiring, take rounds: List<Round>, edit seen: Evidence) -> I
   buffer.grow_to((row_counts.max() else 0) * cells.lines_for(wiring.pin_count()), cells.blank)
   for next in take rounds {
     round.start_round(wiring, next)
-    var errors = List<patterns.Error>()
-    for batch in round.codes.batches() {
+    var errors = [List<patterns.Error>(), []]
+    for index, batch in round.codes.batches() {
       size = batch.row_count() * cells.lines_for(wiring.pin_count())
       send_batch(wiring, round, batch, edit buffer[..size])
-      errors.append(round.errors(batch, buffer[..size], seen.resting, seen.readers))
+      errors[index] = round.errors(batch, buffer[..size], seen.resting, seen.readers)
     }
 
-    seen.note_round(wiring, round, round.mistakes(wiring, errors))
+    seen.note_round(wiring, round, round.mistakes(wiring, errors[0], errors[1]))
     count += round.codes.pattern_count()
   }
 
