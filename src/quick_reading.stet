@@ -54,7 +54,9 @@ fn Draft.read_other_line(edit self, text: Str, start: Size, edit words: List<Str
 fn Draft.add_nets(edit self, piece: Piece, first: Size, end: Size) {
   if first == end { return }
   @board.catalog.end_part()
-  if @wiring.net_count() == 2 { @board.net_names.reserve(@wiring.pin_count() / 2) }
+
+  // Boards tend to have three or four pins to a net.
+  if @wiring.net_count() == 2 { @board.net_names.reserve(@wiring.pin_count() / 3) }
 
   labels = piece.passive_labels
   for label in labels[labels.partition_point(it => it.net < first)..] {
