@@ -34,3 +34,25 @@ expect 1 'patterns  30 counting, 2 to follow up' \
 awk 'BEGIN { for (c = 0; c < 50; c++) for (p = 0; p < 1000; p++) print "open U" c "." p }' > unit
 expect 1 'patterns  30 counting, 25,000 to follow up' \
   'FAIL: 25,000 connections, 0 passed, 25,000 failed, 0 untested'
+
+# This one has 400,000 pins, so it's read and surveyed on all cores, and counted in two batches.
+awk 'BEGIN {
+  print "part big 0xb16b00b5 8"
+  for (p = 0; p < 2000; p++) print "io", p
+  for (c = 0; c < 200; c++) print "chip U" c, "big"
+  for (c = 0; c < 100; c++) for (p = 0; p < 2000; p++) print "net N" c "_" p, "U" c "." p, "U" c + 100 "." p
+}' > board
+
+: > unit
+expect 0 'patterns  36 counting, 0 to follow up' \
+  'PASS: 200,000 connections, 200,000 passed, 0 failed, 0 untested'
+
+printf 'open U199.1999\nbridge U3.7 U3.8\n' > unit
+expect 1 'patterns  36 counting, 2 to follow up' \
+  'bridge    U3.7 U103.7 on N3_7 with U3.8 U103.8 on N3_8' \
+  'open      one or more of U99.1999 U199.1999 on N99_1999' \
+  'FAIL: 200,000 connections, 199,997 passed, 3 failed, 0 untested'
+
+# A pin that's on two nets is caught, however far apart they are.
+echo 'net LAST U0.0' >> board
+"$PROGRAM" board unit 2>&1 | grep -qF 'board:202202: U0.0 is already on N0_0'
