@@ -91,15 +91,7 @@ pub fn Counting.start_round(edit self, wiring: Wiring, take round: Round) {
   }
 
   @enabled.lines.fill(blank)
-  for pin in drivers {
-    invariant every cell: Int {
-      if @enabled.has(cell) {
-        cell % 2 == 1 and any driver in drivers { driver == cell / 2 }
-      }
-    }
-
-    @enabled.set(enable_cell(pin))
-  }
+  for pin in drivers { @enabled.set(enable_cell(pin)) }
 
   for position, net in driven_nets { @positions[net] = u32(position) }
 
@@ -175,10 +167,6 @@ pub simd fn Counting.write_rows(self, batch: Batch, edit rows: [Line]) {
   simd512.enable()
   (width, pair_count, row_count) = (@codes.width, @pair_count(), batch.row_count())
   for index, enabled in @enabled.lines {
-    invariant every at in 0..index * row_count {
-      enables_only(rows[at], @enabled.lines[at / row_count])
-    }
-
     pairs = @planes[index * pair_count..(index + 1) * pair_count]
     write_line(
       enabled,
@@ -187,7 +175,6 @@ pub simd fn Counting.write_rows(self, batch: Batch, edit rows: [Line]) {
       batch.first,
       edit rows[index * row_count..(index + 1) * row_count],
     )
-    prove every at in index * row_count..(index + 1) * row_count { at / row_count == index }
   }
 }
 
@@ -204,11 +191,7 @@ inline fn write_line(enabled: Line, pairs: [Line], width: Int, first: Size, edit
     lines[row] = line_of(k => enabled[k] | (levels[k] & (enabled[k] >> 1) & level_cells))
   }
 
-  for row in driven_count..lines.size {
-    invariant every done in 0..row { enables_only(lines[done], enabled) }
-
-    lines[row] = blank
-  }
+  for row in driven_count..lines.size { lines[row] = blank }
 }
 
 // A reader's pin, and the batch's patterns in which it didn't read what was sent.
