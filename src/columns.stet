@@ -1,6 +1,5 @@
 // Turns rows of levels on their side. A column has one pin's level in each of up to 32 rows, so
 // that one lookup by the pin's net serves for all of them.
-import hint
 import ./cells { Cells, Line, blank, line_of, pins_per_line, words_per_line }
 import ./nets { Wiring }
 import ./protocol { level_cell, level_cells }
@@ -84,11 +83,9 @@ pub fn few_pins_on(wiring: Wiring, nets: [u32]) -> Cells? {
   pins
 }
 
-// Inlined, this would move each column into a vector, which is slower than storing it.
 fn gather(nets: [u32], by_net: [u32], edit block: Block) {
   require nets.size >= pins_per_line
 
-  hint.no_inline()
   for k in 0..words_per_line {
     for p in 0..16 {
       block[p][k] = u64(by_net[nets[32 * k + p]]) | (u64(by_net[nets[32 * k + 16 + p]]) << 32)

@@ -130,8 +130,8 @@ fn verdict_text(board: Board, found: Diagnosis) -> Text {
   total = board.first_spare() - [ground, power].count(rail => not board.is_connection(rail))
   failed = found.findings.count(it => it.verdict == :failed and board.is_connection(it.net))
   untested = found.findings.count(it => it.verdict == :untested)
-  passed = total - failed - untested
-  counts = "{passed.with_commas()} passed, {failed.with_commas()} failed, {untested.with_commas()} untested"
+  totals = [total - failed - untested, failed, untested]
+  counts = Verdict.all.map(kind => "{totals[Int(kind)].with_commas()} {kind.name}").join(", ")
   "{headline(found.verdict())}: {total.with_noun("connection")}, {counts}\n"
 }
 
