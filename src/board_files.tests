@@ -16,7 +16,8 @@ test "a file read in windows gives the board that its text does" (seed: u64) {
 
 test "a window may end anywhere, even in a line that's longer than several" {
   gap = " ".repeat(600)
-  text = "\u{feff}part p 0x1 2\nio A B é\nchip U p\nnet X U.A{gap}U.é\n\nnet Y U.B{each("", "\n")}"
+  ending = each("", "\n")
+  text = "\u{feff}part p 0x1 2\nio A B é\nchip U p\nnet X U.A{gap}U.é\n\nnet Y U.B{ending}"
   io.save("board", text)
   for size in 1..50 { expect read_quickly("board", size) == boards.parse(text) }
 }
