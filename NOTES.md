@@ -25,6 +25,8 @@
   and such a bridge fails the board. Its own joint isn't tested or reported.
 - A connection with any pin of a passive part never passes, though faults at its other pins are found.
 - A connection with several `out` pins takes another round of counting for each after the first.
+- The report counts the follow-ups whose readings were needed. Each goes in while the last one's
+  reading comes out, so a pin that this reading clears may be driven too, and isn't counted.
 - A pin whose readings fit no lasting fault is reported as `erratic`, and fails its connection.
 - A chip is known by its ID and the lengths of its two registers. One that copies all three is taken
   for the real part. Two parts on one board can't share an ID.

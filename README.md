@@ -60,11 +60,14 @@ reads it. The tester has to find its faults through the four wires.
 ## What's proved, and what's tested
 
 Proved, for any board and any readings:
-- No test pattern enables two drivers on one connection, or a driver on a rail.
 - No test pattern is sent unless the IDs that were read match the description in number and order.
-- A connection passes only if it can be tested, each of its joints is on record as conducting, and
-  none of its pins as misreading. The board passes only if that's true of every connection. Making
-  that record from the readings is only tested.
+- The counting patterns that are written for a round enable no pin but that round's drivers. That a
+  round has at most one driver on a connection, and none on a rail, is only tested.
+- A pin on a rail is never picked for a follow-up. That a follow-up enables just its own pin is only
+  tested.
+- A connection that's examined passes only if the chain can test it, each of its joints is on record
+  as conducting, and none of its pins as misreading. Making that record is only tested. So is finding
+  its passive pins, and picking which connections to examine: the rest pass unexamined.
 
 Checked on every pattern: the simulator, whose chips power up with all their drivers enabled, panics
 if two are ever driving one connection, or one is driving a rail.
@@ -73,14 +76,36 @@ Only tested:
 - The diagnosis. On boards of five or six pins, it's run on every combination of opens and bridges,
   and has to say exactly what a plain model says could be known. On larger random boards, it's
   compared with the faults that were put in.
+- The whole report, and each complaint about the input, against the plain version in src/plain.
 - Reading the files, shifting the words, and printing the report.
 - Checking the registers' lengths, and that no pin is driven while the chips are identified.
-- The simulator, against plain chips that shift a bit at a time.
-- Speed. A good board of 50,000 pins takes 30 counting patterns and about 20 ms. With every one of
-  its joints open, it takes 25,000 more patterns and about 1.3 s.
+- The simulator, against plain chips that shift a bit at a time, and its handling of many words at
+  once, against clocking each by itself.
+
+## Speed
+
+    bench/make_load.py tmp/load
+    bench/time_load.py tmp/load tmp/soldertest
+
+times ten units of a board that has 400,000 pins. On four cores, a good one takes about 16 ms and
+18 MB, and one with 4,000 faults about 40 ms and 20 MB. Each follow-up is a scan of the whole chain,
+which takes about 2 µs there. The worst boards that were tried have 25,000 outputs on one net, or all
+bridged together, and take 1 to 8 s.
+
+A description is read fastest if its chips come before its nets, and each `net` starts its line and
+has an ASCII name with no dot. Other layouts can take three times as long.
 
 ## The code
 
-src/tester.stet runs the test, with identify, patterns and evidence, and scan turns its patterns into
-words. diagnosis and report explain the result. src/protocol.stet is the chips' data sheet, and
-src/simulator/ has the unit behind the wires.
+src/boards.stet has the board. reading takes its description a statement at a time, and words any
+mistake, while board_files, quick_reading and net_lines read a sound one on all cores.
+
+src/tester.stet runs the test, with identify, survey, patterns and evidence, and scan turns its
+patterns into words. diagnosis and report explain the result. src/protocol.stet is the data sheet of
+the chips and the adapter, and src/simulator/ has the unit behind the wires.
+
+Patterns and readings are kept as cells, 256 pins to a line. columns turns a batch of them on its
+side, so that a pin's net is looked up once for all.
+
+src/plain/ is the program as it was before tuning, and is only used by tests. To change what the
+program does, change both.
