@@ -1,4 +1,5 @@
 // A row of bits, packed 64 to a word. Bit 0 is the first to be shifted.
+import masks
 
 pub const word_size = 64
 
@@ -95,5 +96,32 @@ pub inline fn each_one<E>(word: u64, visit: fn(Size) fails E) {
   while left != 0 {
     visit(left.trailing_zeros())
     left &= left - 1
+  }
+}
+
+// The positions of the bits that are set in a word, from the lowest.
+pub type Ones { left: u64 }
+
+pub inline fn ones(word: u64) -> Ones { Ones { left: word } }
+
+// Whether this position is still to come.
+pub spec fn Ones.has(self, at: Int) -> Bool { has_bit(@left, at) }
+
+pub Ones is Iterator {
+  inline fn next(edit self) -> Size? {
+    claim if result is some(at) {
+      at < 64 and (old self).has(at) and every lower in 0..at { not (old self).has(lower) }
+    }
+
+    claim if result is none {
+      every at in 0..64 { not (old self).has(at) }
+    }
+
+    claim every at in 0..64 { @has(at) == ((old self).has(at) and result != at) }
+
+    if @left == 0 { return none }
+    at = masks.first_set_bit(@left)
+    @left = masks.clear_first_set_bit(@left)
+    at
   }
 }

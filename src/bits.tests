@@ -47,3 +47,9 @@ test "each_one visits the bits that are set" (word: u64) {
   expect List.filled_by(64, at => visited.has(at)) == lowest_bits(word, 64)
   expect visited.size == word.count_ones()
 }
+
+test "ones yields what each_one visits" (word: u64) {
+  var visited = List<Int>()
+  each_one(word, at => visited.push(at))
+  expect ones(word).map(at => Int(at)) == visited
+}

@@ -7,7 +7,7 @@ import ./bits
 import ./names { NameList, NameTable, max_short_size }
 import ./parts { Catalog, Part }
 import ./statements { Statement, each_statement }
-import ./nets { NetId, PinId, Wiring, ground, is_rail, loose, power }
+import ./nets { Listing, NetId, PinId, Wiring, ground, is_rail, power }
 
 pub data Chip { name: Text, part: Frozen<Part>, first_pin: PinId }
 
@@ -21,7 +21,8 @@ pub type Terminal = scanned(PinId) | passive(NetId)
 pub type Board {
   pub readonly catalog: Catalog = Catalog.new(),
   pub readonly chips: List<Chip> = [],  // starting nearest TDO
-  pub readonly wiring: Frozen<Wiring> = Frozen.of(Wiring {}),
+  pub readonly wiring: Frozen<Wiring> =
+    Frozen.of(Wiring.of(Listing.new()) else panic("it has no pins")),
   pub readonly passive_pins: List<PassivePin> = [],  // in the order of their nets
   chip_names: NameTable = NameTable.new(),
   net_names: NameList = NameList.new(),
@@ -31,8 +32,7 @@ pub type Board {
 
 // A net has at least one pin of some sort, unless it's a rail.
 pub spec fn is_well_formed(board: Board) -> Bool {
-  nets.is_consistent(board.wiring)
-    and 2 <= board.first_spare() <= board.wiring.net_count()
+  2 <= board.first_spare() <= board.wiring.net_count()
     and every net in 2..board.wiring.net_count() {
       not board.wiring.pins_on(net).is_empty() or board.passive_pins.any(pin => pin.net == net)
     }

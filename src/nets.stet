@@ -1,4 +1,6 @@
 // Which of the chain's pins are meant to be connected, in flat lists and without any names.
+part listing
+
 import masks
 import ./bits { Bits }
 import ./parts { PinKind }
@@ -13,32 +15,56 @@ pub const power = 1
 
 pub fn is_rail(net: NetId) -> Bool { net == ground or net == power }
 
-// What `pin_nets` has for a pin that isn't on a net yet.
-pub const loose: u32 = 0xffff_ffff
-
 // The pins of net n are in `members`, from `starts[n]` up to `starts[n + 1]`. A rail's are kept
 // apart, since any statement may add to them.
-pub data Wiring {
-  kinds: Bits = Bits.new(),  // as in a Part
-  pin_nets: List<u32> = [],
-  rail_pins: [List<u32>; 2] = [[], []],
-  members: List<u32> = [],
-  starts: List<u32> = [0, 0, 0],
+pub type Wiring {
+  pub readonly kinds: Bits,  // as in a Part
+  pub readonly pin_nets: List<u32>,
+  pub readonly rail_pins: [List<u32>; 2],
+  pub readonly members: List<u32>,
+  pub readonly starts: List<u32>,
+}
+  claim @kinds.size / 2 == @pin_nets.size and are_starts(@starts, @members.size)
+  claim is_consistent(@pin_nets, @rail_pins, @members, @starts)
+
+spec fn are_starts(starts: [u32], member_count: Int) -> Bool {
+  starts.size >= 3
+    and starts[2] == 0
+    and starts[starts.size - 1] == member_count
+    and every later in 0..starts.size {
+      every net in 0..later { starts[net] <= starts[later] }
+    }
+}
+
+spec fn listed_on(rail_pins: [List<u32>; 2], members: [u32], starts: [u32], net: Int) -> [u32] {
+  if 0 <= net < 2 { return rail_pins[net] }
+  if not (2 <= net < starts.size - 1 and starts[net] <= starts[net + 1] <= members.size) {
+    return []
+  }
+
+  members[starts[net]..starts[net + 1]]
 }
 
 // The lists agree: each pin is listed once, on the net that it's said to be on.
-pub spec fn is_consistent(wiring: Wiring) -> Bool {
-  wiring.kinds.size == 2 * wiring.pin_nets.size
-    and wiring.starts.size >= 3
-    and (every net in 0..wiring.starts.size - 1 {
-      wiring.starts[net] <= wiring.starts[net + 1] <= wiring.members.size
-    })
-    and (every net in 0..wiring.starts.size - 1 {
-      every pin in wiring.pins_on(net) { wiring.pin_nets.get(pin) == u32(net) }
-    })
-    and (every pin, net in wiring.pin_nets {
-      net < wiring.starts.size - 1 and wiring.pins_on(net).count(it => it == pin) == 1
-    })
+spec fn is_consistent(
+  pin_nets: [u32],
+  rail_pins: [List<u32>; 2],
+  members: [u32],
+  starts: [u32],
+) -> Bool {
+  opaque
+
+  (every pin, net in pin_nets {
+    any it in listed_on(rail_pins, members, starts, net) { it == pin }
+  })
+    and every net in 0..starts.size - 1 {
+      pins = listed_on(rail_pins, members, starts, net)
+      every at, pin in pins {
+        pin < pin_nets.size
+          and pin_nets[pin] == net
+          and every earlier in 0..at { pins[earlier] != pin }
+      }
+    }
 }
 
 pub inline fn Wiring.pin_count(self) -> Size { @kinds.size / 2 }
@@ -55,82 +81,3 @@ pub inline fn Wiring.pins_on(self, net: NetId) -> [u32] {
 pub const lookahead = 8
 
 pub inline fn Wiring.prefetch(self, net: NetId) { @members.prefetch(@starts[net]) }
-
-// Makes the pins that were added to `kinds` loose. When the chips come before the nets, as is
-// usual, the long lists are made just once.
-pub fn Wiring.make_room(edit self) {
-  if @pin_nets.size == @pin_count() { return }
-  if @pin_nets.is_empty() {
-    @pin_nets.reserve_exact(@pin_count())
-    @members.reserve_exact(@pin_count())
-    @starts.reserve_exact(@pin_count() / 2)
-  }
-
-  @pin_nets.grow_to(@pin_count(), loose)
-}
-
-// `net` is a rail, or the one that `end_net` will make next.
-pub fn Wiring.connect(edit self, pin: PinId, net: NetId) {
-  @pin_nets[pin] = u32(net)
-  if is_rail(net) { @rail_pins[net].push(u32(pin)) } else { @members.push(u32(pin)) }
-}
-
-// Makes a net of the members that were added since the last one.
-pub inline fn Wiring.end_net(edit self) { @starts.push(u32(@members.size)) }
-
-// Adds a net for the members between each two of `starts`. Their pins stay loose until `tell_pins`.
-pub fn Wiring.add_nets(edit self, members: [u32], starts: [u32]) {
-  @make_room()
-  offset = @members.size - Int(starts[0])
-  @members.extend(members[starts[0]..starts[starts.size - 1]])
-  for start in starts[1..] { @starts.push(u32(offset + start)) }
-}
-
-const run_size = 1024
-
-// Puts each member on its net.
-pub fn Wiring.tell_pins(edit self) {
-  @make_room()
-
-  // Nets are short, so the end of a loop for each would be mispredicted. This marks where they end
-  // in a run of members, and then goes through the run.
-  var next_net = 2
-  for first in 0..@members.size by run_size {
-    pins = @members[first..min(first + run_size, @members.size)]
-    var net = u32(next_net), ends = [u32(0); run_size]
-    for end in @starts[next_net + 1..] {
-      if end >= first + pins.size { break }
-      ends[end - first] += 1
-      next_net += 1
-    }
-
-    for at, pin in pins {
-      if at + 16 < pins.size { @pin_nets.prefetch(pins[at + 16]) }
-      net += ends[at]
-      @pin_nets[pin] = net
-    }
-  }
-}
-
-// Once no pin is loose, each is listed at least once, so any more mean that one is listed twice.
-pub fn Wiring.has_repeat(self) -> Bool {
-  @members.size + @rail_pins[ground].size + @rail_pins[power].size > @pin_count()
-}
-
-// Gives each loose pin a net of its own, so that a bridge to it is found like any other.
-pub simd fn Wiring.add_spare_nets(edit self) {
-  @make_room()
-  for first in 0..@pin_nets.size by 64 {
-    bits.each_one(loose_pins(@pin_nets[first..]), at => {
-      @pin_nets[first + at] = u32(@net_count())
-      @members.push(u32(first + at))
-      @end_net()
-    })
-  }
-}
-
-// Has a bit for each of the first 64 pins that's loose.
-inline fn loose_pins(pin_nets: [u32]) -> u64 {
-  if pin_nets.size >= 64 { return masks.bitmask_x64(k => pin_nets[k] == loose) }
-  masks.bitmask_x64(k => pin_nets.get(k) == loose)
-}

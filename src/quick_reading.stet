@@ -50,25 +50,25 @@ fn Draft.read_other_line(edit self, text: Str, start: Size, edit words: List<Str
   }
 }
 
-// Adds the piece's nets from number `first` up to `end`, but doesn't tell their pins.
+// Adds the piece's nets from number `first` up to `end`.
 fn Draft.add_nets(edit self, piece: Piece, first: Size, end: Size) {
   if first == end { return }
   @board.catalog.end_part()
 
   // Boards tend to have three or four pins to a net.
-  if @wiring.net_count() == 2 { @board.net_names.reserve(@wiring.pin_count() / 3) }
+  if @listing.net_count() == 2 { @board.net_names.reserve(@listing.pin_count() / 3) }
 
   labels = piece.passive_labels
   for label in labels[labels.partition_point(it => it.net < first)..] {
     if label.net >= end { break }
-    net = @wiring.net_count() + label.net - first
+    net = @listing.net_count() + label.net - first
     if @connect_passive(net, piece.kept.bytes[label.start..label.end]) is not none {
       fail HasMistake {}
     }
   }
 
   @board.net_names.extend(piece.names, first, end)
-  @wiring.add_nets(piece.members, piece.starts[first..end + 1])
+  @listing.add_nets(piece.members, piece.starts[first..end + 1])
 }
 
 pub fn QuickReader.finish(take self) -> Board {
@@ -76,16 +76,17 @@ pub fn QuickReader.finish(take self) -> Board {
   if draft.board.chips.is_empty() { fail HasMistake {} }
 
   // The rails are in the list of names, so a net that's named for one is a repeat too.
-  var wiring = take draft.wiring
+  var listing = take draft.listing
   names = draft.board.net_names
-  (_, has_repeat) = if wiring.pin_count() >= many_pins {
-    parallel.both_complete(() => wiring.tell_pins(), () => names.has_repeat())
+  (wiring, has_repeat) = if listing.pin_count() >= many_pins {
+    parallel.both_complete(
+      () => Wiring.of(replace(edit listing, Listing.new())),
+      () => names.has_repeat(),
+    )
   } else {
-    (wiring.tell_pins(), names.has_repeat())
+    (Wiring.of(listing), names.has_repeat())
   }
 
-  draft.wiring = wiring
-  board = finish(draft)
-  if has_repeat or board.wiring.has_repeat() { fail HasMistake {} }
-  board
+  if has_repeat { fail HasMistake {} }
+  finish(draft.board, wiring else fail HasMistake {})
 }

@@ -4,7 +4,7 @@ part of boards
 // The board gets its wiring at the end.
 type Draft {
   board: Board = Board {},
-  wiring: Wiring = Wiring {},
+  listing: Listing = Listing.new(),
   passive_names: NameTable = NameTable.new(),
   used_net_names: NameTable = NameTable.new(),
   part_with_id: Map<u32, Text> = Map(),
@@ -31,7 +31,8 @@ fn parse_carefully(text: Str) -> Board {
   var draft = Draft.new()
   each_statement(text, statement => draft.read(statement))
   if draft.board.chips.is_empty() { fail NoChips {} }
-  finish(draft)
+  wiring = Wiring.of(draft.listing) else panic("a pin that's listed twice was refused")
+  finish(draft.board, wiring)
 }
 
 fn Draft.new() -> Draft {
@@ -74,8 +75,8 @@ fn Draft.add_chip(edit self, statement: Statement) {
 
   @check_new_name(name, statement)
   _ = @board.chip_names.add(name)
-  first_pin = @wiring.pin_count()
-  @wiring.kinds.append(part.kinds)
+  first_pin = @listing.pin_count()
+  @listing.kinds.append(part.kinds)
   @board.chips.push(Chip { name, part, first_pin })
 }
 
@@ -92,14 +93,14 @@ fn Draft.add_net(edit self, statement: Statement) {
 
   if not @used_net_names.add(name) { fail statement.invalid("there's already a net {name}") }
   @board.net_names.push(name)
-  for label in statement.operands[1..] { @connect(@wiring.net_count(), label, statement) }
-  @wiring.end_net()
+  for label in statement.operands[1..] { @connect(@listing.net_count(), label, statement) }
+  @listing.end_net()
 }
 
 // `net` is a rail, or the net that's being added.
 fn Draft.connect(edit self, net: NetId, label: Str, statement: Statement) {
   other = if @board.find_pin(label) is some(pin) {
-    @connect_scanned(net, pin)
+    @listing.connect(pin, net)
   } else if is_passive_pin(@passive_names, label) {
     @connect_passive(net, label)
   } else {
@@ -111,14 +112,7 @@ fn Draft.connect(edit self, net: NetId, label: Str, statement: Statement) {
   }
 }
 
-// If the pin is already on a net, these two return that net and change nothing.
-fn Draft.connect_scanned(edit self, net: NetId, pin: PinId) -> NetId? {
-  @wiring.make_room()
-  if @wiring.pin_nets[pin] != loose { return @wiring.net_of(pin) }
-  @wiring.connect(pin, net)
-  none
-}
-
+// If the pin is already on a net, this returns that net and changes nothing.
 fn Draft.connect_passive(edit self, net: NetId, label: [u8]) -> NetId? {
   if @board.passive_labels.find(label) is some(index) { return @board.passive_nets[index] }
   _ = @board.passive_labels.add(label)
@@ -132,9 +126,8 @@ fn is_passive_pin(passive_names: NameTable, label: [u8]) -> Bool {
   not name.is_empty() and passive_names.has(owner)
 }
 
-fn finish(take draft: Draft) -> Board {
-  var board = take draft.board, wiring = take draft.wiring
-  wiring.add_spare_nets()
+fn finish(take unwired: Board, take wiring: Wiring) -> Board {
+  var board = unwired
   board.wiring = Frozen.of(wiring)
   for label, net in board.passive_nets { board.passive_pins.push(PassivePin { net, label }) }
   board.passive_pins.sort_by(pin => pin.net)

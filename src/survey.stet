@@ -53,10 +53,8 @@ pub spec fn are_links(wiring: Wiring, is_linked: Cells) -> Bool {
 // threads.
 pub fn Survey.of(wiring: Wiring, nets_per_task: Size = 8192) -> Survey {
   require nets_per_task > 0
-  tested claim if nets.is_consistent(wiring) { are_links(wiring, result.is_linked) }
-  tested claim if nets.is_consistent(wiring) {
-    every round in result.rounds { is_round(wiring, round.drivers) }
-  }
+  tested claim are_links(wiring, result.is_linked)
+  tested claim every round in result.rounds { is_round(wiring, round.drivers) }
 
   sections = parallel.filled_by((wiring.net_count() - 2).ceil_div(nets_per_task), task => {
     from = 2 + task * nets_per_task

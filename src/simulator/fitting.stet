@@ -2,7 +2,7 @@
 // there, up to the first missing chip.
 import /src/bits { Bits }
 import /src/boards { Board }
-import /src/nets { PinId, Wiring, ground, is_rail, power }
+import /src/nets { Listing, PinId, Wiring, ground, is_rail, power }
 import /src/units { Unit }
 
 pub data Fitted {
@@ -40,15 +40,15 @@ pub fn fit(board: Board, unit: Unit) -> Fitted {
 
 // The nets keep their numbers, and each pin that has no pad gets a new one.
 fn renumbered(pads: Wiring, pin_on: [PinId?], kinds: Bits) -> Wiring {
-  var wiring = Wiring { kinds, pin_nets: List.filled(kinds.size / 2, nets.loose) }
+  var listing = Listing.new()
+  listing.kinds = kinds
   for net in 0..pads.net_count() {
     for pad in pads.pins_on(net) {
-      if pin_on[pad] is some(pin) { wiring.connect(pin, net) }
+      if pin_on[pad] is some(pin) { _ = listing.connect(pin, net) }
     }
 
-    if not is_rail(net) { wiring.end_net() }
+    if not is_rail(net) { listing.end_net() }
   }
 
-  wiring.add_spare_nets()
-  wiring
+  Wiring.of(listing) else panic("each pad is on one net")
 }
