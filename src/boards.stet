@@ -19,23 +19,40 @@ pub type Terminal = scanned(PinId) | passive(NetId)
 
 // The nets that have no names come last. Each is one spare pin's.
 pub type Board {
-  pub readonly catalog: Catalog = Catalog.new(),
-  pub readonly chips: List<Chip> = [],  // starting nearest TDO
-  pub readonly wiring: Frozen<Wiring> =
-    Frozen.of(Wiring.of(Listing.new()) else panic("it has no pins")),
-  pub readonly passive_pins: List<PassivePin> = [],  // in the order of their nets
-  chip_names: NameTable = NameTable.new(),
-  net_names: NameList = NameList.new(),
-  passive_labels: NameTable = NameTable.new(),
-  passive_nets: List<NetId> = [],  // for each of those labels
+  pub readonly catalog: Catalog,
+  pub readonly chips: List<Chip>,  // starting nearest TDO
+  pub readonly wiring: Frozen<Wiring>,
+  pub readonly passive_pins: List<PassivePin>,
+  chip_names: NameTable,
+  net_names: NameList,
+  passive_labels: NameTable,
+  passive_nets: List<NetId>,  // for each of those labels
+}
+  // Every board is well formed, however its description was read.
+  claim are_end_to_end(@chips, @wiring.pin_count())
+  claim 2 <= @net_names.size() <= @wiring.net_count()
+  claim are_in_order(@passive_pins)
+  claim has_no_bare_net(@wiring, @passive_pins)
+
+// Each chip's pins follow the last one's, and together they're the whole chain's.
+spec fn are_end_to_end(chips: [Chip], pin_count: Int) -> Bool {
+  chips.size > 0 and chips[0].first_pin == 0 and every place, chip in chips {
+    end = if place + 1 < chips.size { chips[place + 1].first_pin } else { pin_count }
+    chip.first_pin < end and chip.first_pin + chip.part.pins.size() == end
+  }
+}
+
+spec fn are_in_order(passive_pins: [PassivePin]) -> Bool {
+  every later, pin in passive_pins {
+    every at in 0..later { passive_pins[at].net <= pin.net }
+  }
 }
 
 // A net has at least one pin of some sort, unless it's a rail.
-pub spec fn is_well_formed(board: Board) -> Bool {
-  2 <= board.first_spare() <= board.wiring.net_count()
-    and every net in 2..board.wiring.net_count() {
-      not board.wiring.pins_on(net).is_empty() or board.passive_pins.any(pin => pin.net == net)
-    }
+spec fn has_no_bare_net(wiring: Wiring, passive_pins: [PassivePin]) -> Bool {
+  every net in 2..wiring.net_count() {
+    wiring.starts[net] < wiring.starts[net + 1] or any pin in passive_pins { pin.net == net }
+  }
 }
 
 pub fn Board.first_spare(self) -> NetId { @net_names.size() }
@@ -43,8 +60,22 @@ pub fn Board.is_spare(self, net: NetId) -> Bool { net >= @first_spare() }
 
 // Neither a spare pin nor an unused rail is an intended connection.
 pub fn Board.is_connection(self, net: NetId) -> Bool {
+  claim result
+    == if net >= 2 {
+      net < @first_spare()
+    } else {
+      @wiring.rail_pins[net].size > 0 or any pin in @passive_pins { pin.net == net }
+    }
+
   if not is_rail(net) { return not @is_spare(net) }
-  not (@wiring.pins_on(net).is_empty() and @passive_pins_on(net).is_empty())
+  not @wiring.pins_on(net).is_empty() or has_passive_pin(@passive_pins, net)
+}
+
+fn has_passive_pin(passive_pins: [PassivePin], net: NetId) -> Bool {
+  proved require are_in_order(passive_pins)
+  claim result == any pin in passive_pins { pin.net == net }
+
+  passive_pins.get(passive_pins.partition_point(pin => pin.net < net))?.net == net
 }
 
 pub fn Board.passive_pins_on(self, net: NetId) -> [PassivePin] {
@@ -54,14 +85,14 @@ pub fn Board.passive_pins_on(self, net: NetId) -> [PassivePin] {
 
 pub fn Board.find_chip(self, name: Str) -> Size? { @chip_names.find(name) }
 
-fn Board.find_pin(self, label: [u8]) -> PinId? {
+fn find_pin(chips: [Chip], chip_names: NameTable, label: [u8]) -> PinId? {
   (owner, name) = label.cut('.')
-  chip = @chips[try @chip_names.find(owner)]
+  chip = chips[try chip_names.find(owner)]
   chip.first_pin + try chip.part.pins.find(try name)
 }
 
 pub fn Board.find_terminal(self, label: Str) -> Terminal? {
-  if @find_pin(label) is some(pin) { return :scanned(pin) }
+  if find_pin(@chips, @chip_names, label) is some(pin) { return :scanned(pin) }
   :passive(@passive_nets[try @passive_labels.find(label)])
 }
 

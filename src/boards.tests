@@ -102,3 +102,9 @@ test "the quick reader agrees on odd lines" {
     expect_readers_agree(two_chips + lines)
   }
 }
+
+test "a rail is a connection if it has a pin of any sort" {
+  board = parse(two_chips + each("net A J1.1\nground J1.2", "power J1.1 U1.A\nground U1.B"))
+  expect board.is_connection(ground)
+  expect board.is_connection(power) == not board.wiring.pins_on(power).is_empty()
+}

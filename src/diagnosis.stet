@@ -70,7 +70,7 @@ spec fn deserves_pass(board: Board, seen: Evidence, id: NetId) -> Bool {
 
 pub fn diagnose(board: Board, seen: Evidence) -> Diagnosis {
   // A connection passes by having no finding.
-  tested claim if boards.is_well_formed(board) and survey.are_links(board.wiring, seen.is_linked) {
+  tested claim if survey.are_links(board.wiring, seen.is_linked) {
     every id in 0..board.wiring.net_count() {
       if board.is_connection(id) and result.findings.all(it => it.net != id) {
         deserves_pass(board, seen, id)

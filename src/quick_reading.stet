@@ -23,11 +23,7 @@ pub fn QuickReader.add_head(edit self, text: Str) -> Size {
 }
 
 pub fn QuickReader.known(self) -> Known {
-  Known {
-    chips: @draft.board.chips,
-    chip_names: @draft.board.chip_names,
-    passive_names: @draft.passive_names,
-  }
+  Known { chips: @draft.chips, chip_names: @draft.chip_names, passive_names: @draft.passive_names }
 }
 
 // The piece follows the lines that were added before.
@@ -53,10 +49,10 @@ fn Draft.read_other_line(edit self, text: Str, start: Size, edit words: List<Str
 // Adds the piece's nets from number `first` up to `end`.
 fn Draft.add_nets(edit self, piece: Piece, first: Size, end: Size) {
   if first == end { return }
-  @board.catalog.end_part()
+  @catalog.end_part()
 
   // Boards tend to have three or four pins to a net.
-  if @listing.net_count() == 2 { @board.net_names.reserve(@listing.pin_count() / 3) }
+  if @listing.net_count() == 2 { @net_names.reserve(@listing.pin_count() / 3) }
 
   labels = piece.passive_labels
   for label in labels[labels.partition_point(it => it.net < first)..] {
@@ -67,17 +63,17 @@ fn Draft.add_nets(edit self, piece: Piece, first: Size, end: Size) {
     }
   }
 
-  @board.net_names.extend(piece.names, first, end)
+  @net_names.extend(piece.names, first, end)
   @listing.add_nets(piece.members, piece.starts[first..end + 1])
 }
 
 pub fn QuickReader.finish(take self) -> Board {
   var draft = take @draft
-  if draft.board.chips.is_empty() { fail HasMistake {} }
+  if draft.chips.is_empty() { fail HasMistake {} }
 
   // The rails are in the list of names, so a net that's named for one is a repeat too.
-  var listing = take draft.listing
-  names = draft.board.net_names
+  var listing = draft.take_listing()
+  names = draft.net_names
   (wiring, has_repeat) = if listing.pin_count() >= many_pins {
     parallel.both_complete(
       () => Wiring.of(replace(edit listing, Listing.new())),
@@ -88,5 +84,5 @@ pub fn QuickReader.finish(take self) -> Board {
   }
 
   if has_repeat { fail HasMistake {} }
-  finish(draft.board, wiring else fail HasMistake {})
+  draft.finish(wiring else fail HasMistake {})
 }

@@ -1,10 +1,15 @@
 // Reads a board's description, a statement at a time.
 part of boards
 
-// The board gets its wiring at the end.
+// A Board's fields while they grow, and what it takes to notice a mistake.
 type Draft {
-  board: Board = Board {},
+  catalog: Catalog = Catalog.new(),
+  chips: List<Chip> = [],
   listing: Listing = Listing.new(),
+  chip_names: NameTable = NameTable.new(),
+  net_names: NameList = NameList.new(),
+  passive_labels: NameTable = NameTable.new(),
+  passive_nets: List<NetId> = [],
   passive_names: NameTable = NameTable.new(),
   used_net_names: NameTable = NameTable.new(),
   part_with_id: Map<u32, Text> = Map(),
@@ -13,8 +18,6 @@ type Draft {
 pub data NoChips {}
 
 pub fn parse(text: Str) -> Board {
-  tested claim if succeeds { is_well_formed(result) }
-
   parse_quickly(text) catch _ { parse_carefully(text) }
 }
 
@@ -30,19 +33,19 @@ fn parse_quickly(text: Str) -> Board {
 fn parse_carefully(text: Str) -> Board {
   var draft = Draft.new()
   each_statement(text, statement => draft.read(statement))
-  if draft.board.chips.is_empty() { fail NoChips {} }
-  wiring = Wiring.of(draft.listing) else panic("a pin that's listed twice was refused")
-  finish(draft.board, wiring)
+  if draft.chips.is_empty() { fail NoChips {} }
+  wiring = Wiring.of(draft.take_listing()) else panic("a pin that's listed twice was refused")
+  draft.finish(wiring)
 }
 
 fn Draft.new() -> Draft {
   var draft = Draft {}
-  for rail in ["ground", "power"] { draft.board.net_names.push(rail) }
+  for rail in ["ground", "power"] { draft.net_names.push(rail) }
   draft
 }
 
 fn Draft.read(edit self, statement: Statement) {
-  if @board.catalog.read(statement) { return }
+  if @catalog.read(statement) { return }
   match statement.keyword {
     "chip" => @add_chip(statement)
     "passive" => for name in statement.operands {
@@ -58,14 +61,14 @@ fn Draft.read(edit self, statement: Statement) {
 
 fn Draft.check_new_name(self, name: Str, statement: Statement) {
   if name.has('.') { fail statement.invalid("the name {name} can't have a dot") }
-  if @board.chip_names.has(name) or @passive_names.has(name) {
+  if @chip_names.has(name) or @passive_names.has(name) {
     fail statement.invalid("{name} is already on the board")
   }
 }
 
 fn Draft.add_chip(edit self, statement: Statement) {
   [name, part_name] = statement.operands else fail statement.invalid("expected: chip NAME PART")
-  part = @board.catalog.find(part_name, statement)
+  part = @catalog.find(part_name, statement)
 
   // If two parts shared an ID, either could be fitted in the other's place unnoticed.
   owner = @part_with_id.get_or_insert(part.id, part.name)
@@ -74,10 +77,10 @@ fn Draft.add_chip(edit self, statement: Statement) {
   }
 
   @check_new_name(name, statement)
-  _ = @board.chip_names.add(name)
+  _ = @chip_names.add(name)
   first_pin = @listing.pin_count()
   @listing.kinds.append(part.kinds)
-  @board.chips.push(Chip { name, part, first_pin })
+  @chips.push(Chip { name, part, first_pin })
 }
 
 fn Draft.add_net(edit self, statement: Statement) {
@@ -87,19 +90,19 @@ fn Draft.add_net(edit self, statement: Statement) {
   }
 
   // Otherwise a net whose name was left out would silently lose its first pin.
-  if @board.find_pin(name) is not none or is_passive_pin(@passive_names, name) {
+  if find_pin(@chips, @chip_names, name) is not none or is_passive_pin(@passive_names, name) {
     fail statement.invalid("{name} is a pin, so it can't name a net")
   }
 
   if not @used_net_names.add(name) { fail statement.invalid("there's already a net {name}") }
-  @board.net_names.push(name)
+  @net_names.push(name)
   for label in statement.operands[1..] { @connect(@listing.net_count(), label, statement) }
   @listing.end_net()
 }
 
 // `net` is a rail, or the net that's being added.
 fn Draft.connect(edit self, net: NetId, label: Str, statement: Statement) {
-  other = if @board.find_pin(label) is some(pin) {
+  other = if find_pin(@chips, @chip_names, label) is some(pin) {
     @listing.connect(pin, net)
   } else if is_passive_pin(@passive_names, label) {
     @connect_passive(net, label)
@@ -108,15 +111,15 @@ fn Draft.connect(edit self, net: NetId, label: Str, statement: Statement) {
   }
 
   if other is some(id) {
-    fail statement.invalid("{label} is already on {@board.net_name(id)}")
+    fail statement.invalid("{label} is already on {@net_names.text(id)}")
   }
 }
 
 // If the pin is already on a net, this returns that net and changes nothing.
 fn Draft.connect_passive(edit self, net: NetId, label: [u8]) -> NetId? {
-  if @board.passive_labels.find(label) is some(index) { return @board.passive_nets[index] }
-  _ = @board.passive_labels.add(label)
-  @board.passive_nets.push(net)
+  if @passive_labels.find(label) is some(index) { return @passive_nets[index] }
+  _ = @passive_labels.add(label)
+  @passive_nets.push(net)
   none
 }
 
@@ -126,10 +129,51 @@ fn is_passive_pin(passive_names: NameTable, label: [u8]) -> Bool {
   not name.is_empty() and passive_names.has(owner)
 }
 
-fn finish(take unwired: Board, take wiring: Wiring) -> Board {
-  var board = unwired
-  board.wiring = Frozen.of(wiring)
-  for label, net in board.passive_nets { board.passive_pins.push(PassivePin { net, label }) }
-  board.passive_pins.sort_by(pin => pin.net)
-  board
+fn Draft.take_listing(edit self) -> Listing { replace(edit @listing, Listing.new()) }
+
+// Every board is made here. The readers aren't proved, so this checks what they've left.
+fn Draft.finish(take self, take wiring: Wiring) -> Board {
+  var passive_pins = List<PassivePin>()
+  for label, net in @passive_nets { passive_pins.push(PassivePin { net, label }) }
+  passive_pins.sort_by(pin => pin.net)
+
+  if not 2 <= @net_names.size() <= wiring.net_count() { panic("a name has no net") }
+  check_chips(@chips, wiring.pin_count())
+  check_nets(wiring, passive_pins)
+  Board {
+    catalog: take @catalog,
+    chips: take @chips,
+    wiring: Frozen.of(wiring),
+    passive_pins,
+    chip_names: take @chip_names,
+    net_names: take @net_names,
+    passive_labels: take @passive_labels,
+    passive_nets: take @passive_nets,
+  }
+}
+
+fn check_chips(chips: [Chip], pin_count: Size) {
+  claim are_end_to_end(chips, pin_count)
+
+  var end = 0
+  for place, chip in chips {
+    invariant if place == 0 { end == 0 } else { are_end_to_end(chips[..place], end) }
+
+    if chip.first_pin != end or chip.part.pins.size() == 0 { panic("a chip is out of place") }
+    end += chip.part.pins.size()
+  }
+
+  if chips.is_empty() or end != pin_count { panic("the chips don't have the chain's pins") }
+}
+
+fn check_nets(wiring: Wiring, passive_pins: [PassivePin]) {
+  proved require are_in_order(passive_pins)
+  claim has_no_bare_net(wiring, passive_pins)
+
+  starts = wiring.starts[..]
+  for net in 2..starts.size - 1 {
+    if starts[net] == starts[net + 1] and not has_passive_pin(passive_pins, net) {
+      panic("a net has no pins")
+    }
+  }
 }
