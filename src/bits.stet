@@ -28,8 +28,13 @@ pub inline fn Bits.filled_by(size: Size, word: fn(Size) -> u64) -> Bits {
   Bits { words, size }
 }
 
+pub spec fn Bits.has(self, at: Int) -> Bool {
+  0 <= at < @size and has_bit(@words[at / 64], at % 64)
+}
+
 pub fn Bits.get(self, at: Int) -> Bool {
   require 0 <= at < @size
+  claim result == @has(at)
 
   (@words[at / 64] >> (at % 64)) & 1 == 1
 }

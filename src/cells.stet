@@ -69,7 +69,7 @@ pub inline fn Cells.word(self, index: Size) -> u64 {
 
 pub spec fn Cells.has(self, cell: Int) -> Bool {
   0 <= cell < @lines.size * cells_per_line
-    and (@lines[cell / cells_per_line][cell / 64 % words_per_line] >> (cell % 64)) & 1 == 1
+    and has_bit(@lines[cell / cells_per_line][cell / 64 % words_per_line], cell % 64)
 }
 
 pub inline fn Cells.get(self, cell: Size) -> Bool {
@@ -86,5 +86,8 @@ pub inline fn Cells.set(edit self, cell: Size) {
 }
 
 pub inline fn Cells.clear(edit self, cell: Size) {
+  claim @lines.size == old @lines.size
+  claim every other: Int { @has(other) == (other != cell and (old self).has(other)) }
+
   @lines[cell / cells_per_line][cell / 64 % words_per_line] &= ~(u64(1) <<% (cell % 64))
 }

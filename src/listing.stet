@@ -210,6 +210,7 @@ proof fn listed_just_once(
   require every pin, net in pin_nets { is_listed(rail_pins, members, starts, pin, net) }
   require rail_pins[0].size + rail_pins[1].size + members.size <= pin_nets.size
   claim is_consistent(pin_nets, rail_pins, members, starts)
+  claim every pin in members { pin < pin_nets.size }
 
   all = rail_pins[0] + rail_pins[1] + members
   covers_once(all, pin_nets.size)

@@ -25,6 +25,7 @@ pub type Wiring {
   pub readonly starts: List<u32>,
 }
   claim @kinds.size / 2 == @pin_nets.size and are_starts(@starts, @members.size)
+  claim every pin in @members { pin < @pin_nets.size }
   claim is_consistent(@pin_nets, @rail_pins, @members, @starts)
 
 spec fn are_starts(starts: [u32], member_count: Int) -> Bool {
@@ -69,12 +70,44 @@ spec fn is_consistent(
 
 pub inline fn Wiring.pin_count(self) -> Size { @kinds.size / 2 }
 pub inline fn Wiring.net_count(self) -> Size { @starts.size - 1 }
-pub inline fn Wiring.net_of(self, pin: PinId) -> NetId { @pin_nets[pin] }
-pub inline fn Wiring.kind_of(self, pin: PinId) -> PinKind { parts.kind_at(@kinds, pin) }
+
+pub inline fn Wiring.net_of(self, pin: PinId) -> NetId {
+  claim result == @pin_nets[pin]
+    and result < @net_count()
+    and any it in @listed(result) { it == pin }
+
+  @pin_nets[pin]
+}
+
+pub inline fn Wiring.kind_of(self, pin: PinId) -> PinKind {
+  claim result.can_read == @reads(pin) and result.can_drive == @drives(pin)
+
+  parts.kind_at(@kinds, pin)
+}
 
 // In the order that the description lists them.
 pub inline fn Wiring.pins_on(self, net: NetId) -> [u32] {
+  claim result == @listed(net)
+
   if is_rail(net) { @rail_pins[net][..] } else { @members[@starts[net]..@starts[net + 1]] }
+}
+
+pub spec fn Wiring.listed(self, net: Int) -> [u32] {
+  claim every pin in result { pin < @pin_nets.size and @pin_nets[pin] == net }
+  claim every at, pin in result {
+    every earlier in 0..at { result[earlier] != pin }
+  }
+
+  listed_on(@rail_pins, @members, @starts, net)
+}
+
+pub spec fn Wiring.reads(self, pin: Int) -> Bool { @kinds.has(2 * pin) }
+pub spec fn Wiring.drives(self, pin: Int) -> Bool { @kinds.has(2 * pin + 1) or not @reads(pin) }
+
+pub proof fn is_on_its_net(wiring: Wiring, pin: Int) {
+  require 0 <= pin < wiring.pin_nets.size
+  claim wiring.pin_nets[pin] < wiring.net_count()
+  claim any it in wiring.listed(wiring.pin_nets[pin]) { it == pin }
 }
 
 // How many nets ahead to prefetch, when only a few of the board's are visited.
