@@ -12,6 +12,10 @@ pub type Line = [u64; words_per_line]
 
 pub const blank: Line = [0; words_per_line]
 
+pub spec fn has_cell(line: Line, cell: Int) -> Bool {
+  0 <= cell < cells_per_line and has_bit(line[cell / 64], cell % 64)
+}
+
 pub inline fn line_of(word: fn(Int) -> u64) -> Line {
   var line = blank
   for k in 0..words_per_line { line[k] = word(k) }
@@ -69,7 +73,7 @@ pub inline fn Cells.word(self, index: Size) -> u64 {
 
 pub spec fn Cells.has(self, cell: Int) -> Bool {
   0 <= cell < @lines.size * cells_per_line
-    and has_bit(@lines[cell / cells_per_line][cell / 64 % words_per_line], cell % 64)
+    and has_cell(@lines[cell / cells_per_line], cell % cells_per_line)
 }
 
 pub inline fn Cells.get(self, cell: Size) -> Bool {

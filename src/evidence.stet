@@ -3,6 +3,7 @@ import ./cells { Cells, blank, line_of, words_per_line }
 import ./nets { NetId, PinId, Wiring, ground, is_rail, power }
 import ./patterns { Counting, Lows, Mistake }
 import ./protocol { enable_cell, level_cell, level_cells }
+import ./safety
 import ./touching { Touching }
 
 // The masks pick pins by their level cells.
@@ -145,7 +146,7 @@ pub fn Evidence.is_suspicious(self, wiring: Wiring, pin: PinId) -> Bool {
 }
 
 pub fn Evidence.next_suspect(self, wiring: Wiring, from: PinId) -> PinId? {
-  claim patterns.is_safe_probe(wiring, result)
+  claim safety.is_safe_probe(wiring, result)
 
   for index in from / 32..wiring.kinds.words.size {
     var left = @untraced.word(index) & ~@conducting.word(index)

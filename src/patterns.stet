@@ -8,8 +8,8 @@ import cpu/simd512
 import ./bits
 import ./cells { Cells, Line, blank, line_of, words_per_line }
 import ./columns
-import ./nets { NetId, PinId, Wiring, ground, power }
-import ./protocol { enable_cell, level_cell, level_cells }
+import ./nets { NetId, PinId, Wiring }
+import ./protocol { enable_cell, level_cell, level_cells, row_has }
 import ./survey { Round }
 
 // Bit n is set if a pin is low in a round's pattern number n.
@@ -56,6 +56,11 @@ pub type Counting {
   // pin's net. That only holds for the pins that are reached.
   planes: List<Line> = [],
 }
+  claim every cell: Int {
+    if @enabled.has(cell) {
+      cell % 2 == 1 and any pin in @drivers { pin == cell / 2 }
+    }
+  }
 
 pub fn Counting.new(wiring: Wiring) -> Counting {
   Counting {
@@ -76,11 +81,7 @@ pub fn Counting.expected_at(self, wiring: Wiring, pin: PinId) -> Lows {
 fn Counting.pair_count(self) -> Size { (@codes.width + 1) / 2 }
 
 pub fn Counting.start_round(edit self, wiring: Wiring, take round: Round) {
-  claim every cell: Int {
-    if @enabled.has(cell) {
-      cell % 2 == 1 and any pin in (old round).drivers { pin == cell / 2 }
-    }
-  }
+  claim @drivers == (old round).drivers
 
   Round { drivers, nets: driven_nets } = take round
   line_count = @enabled.lines.size
@@ -162,7 +163,13 @@ pub simd fn Counting.write_rows(self, batch: Batch, edit rows: [Line]) {
   require rows.size == @enabled.lines.size * batch.row_count()
 
   // No pattern enables a pin that isn't one of the round's drivers.
-  claim every at, line in rows { enables_only(line, @enabled.lines[at / batch.row_count()]) }
+  claim every row in 0..batch.row_count() {
+    every pin: PinId {
+      if row_has(rows, batch.row_count(), row, 2 * pin + 1) {
+        any it in @drivers { it == pin }
+      }
+    }
+  }
 
   simd512.enable()
   (width, pair_count, row_count) = (@codes.width, @pair_count(), batch.row_count())
@@ -175,6 +182,13 @@ pub simd fn Counting.write_rows(self, batch: Batch, edit rows: [Line]) {
       batch.first,
       edit rows[index * row_count..(index + 1) * row_count],
     )
+  }
+
+  prove every at, line in rows { enables_only(line, @enabled.lines[at / row_count]) }
+  prove every row in 0..row_count {
+    every pin: PinId {
+      if row_has(rows, row_count, row, 2 * pin + 1) { @enabled.has(2 * pin + 1) }
+    }
   }
 }
 
@@ -259,11 +273,4 @@ pub fn Counting.mistakes(self, wiring: Wiring, first: [Error], second: [Error]) 
   }
 
   mistakes
-}
-
-// In a probe, one pin pulls low and nothing else is driven. Exactly the pins that touch it will
-// follow. With no pin, it's the idle pattern.
-pub spec fn is_safe_probe(wiring: Wiring, driver: PinId?) -> Bool {
-  pin = driver else return true
-  pin < wiring.pin_nets.size and wiring.pin_nets[pin] != ground and wiring.pin_nets[pin] != power
 }

@@ -20,6 +20,12 @@ pub port Wires {
     require count > 0, rows.size == count * frame.size.ceil_div(cells.cells_per_line)
 }
 
+// Whether a row has a cell set, if there are `count` rows laid out as for `shift_rows`.
+pub spec fn row_has(rows: [Line], count: Int, row: Int, cell: Int) -> Bool {
+  at = cell / cells.cells_per_line * count + row
+  cell >= 0 and 0 <= at < rows.size and cells.has_cell(rows[at], cell % cells.cells_per_line)
+}
+
 // The cells of one line in which TDO wasn't as expected.
 pub data Difference { index: Size, cells: Line }
 

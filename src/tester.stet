@@ -6,6 +6,7 @@ import ./identify
 import ./nets { PinId, Wiring }
 import ./patterns { Batch, Counting }
 import ./protocol { Wires }
+import ./safety
 import ./scan
 import ./survey { Round, Survey }
 
@@ -30,6 +31,21 @@ pub fn run(board: Board) -> Results {
     instruction != :drive or (identify.check returned _ and send_idle returned _)
   }
 
+  // No pattern enables two drivers on one net, or a driver on a rail. The only exception is the one
+  // that measures the registers, which never has the pins.
+  claim before Wires.shift_rows(frame, count, rows) {
+    frame.size == 2 * board.wiring.pin_count() and safety.are_safe_rows(board.wiring, count, rows)
+  }
+
+  claim before scan.changed_pins(pin_count, enabled, _, _) {
+    pin_count == board.wiring.pin_count() and safety.is_safe_probe(board.wiring, enabled)
+  }
+
+  claim before scan.pins(pin_count, enabled) {
+    (pin_count == board.wiring.pin_count() and enabled is none)
+      or scan.load(instruction: :drive) never called
+  }
+
   identify.check(board)
   take_control(board)
 
@@ -50,6 +66,8 @@ fn take_control(board: Board) {
 
 // Returns the number of patterns.
 fn count_off(wiring: Wiring, take rounds: List<Round>, edit seen: Evidence) -> Int {
+  proved require every round in rounds { survey.is_round(wiring, round.drivers) }
+
   var round = Counting.new(wiring), buffer = List<Line>(), count = 0
   row_counts = rounds.map(it => patterns.Codes.new(it.drivers.size).batches()[0].row_count())
   buffer.grow_to((row_counts.max() else 0) * cells.lines_for(wiring.pin_count()), cells.blank)
@@ -94,6 +112,8 @@ fn follow_up(wiring: Wiring, edit seen: Evidence) -> Int {
 
 // Leaves the readings in `rows`, and nothing driven.
 fn send_batch(wiring: Wiring, round: Counting, batch: Batch, edit rows: [Line]) {
+  proved require survey.is_round(wiring, round.drivers)
+
   round.write_rows(batch, edit rows)
   scan.batch(wiring.pin_count(), batch.row_count(), edit rows)
 }
@@ -101,7 +121,7 @@ fn send_batch(wiring: Wiring, round: Counting, batch: Batch, edit rows: [Line]) 
 fn send_idle(wiring: Wiring) -> Cells { scan.pins(wiring.pin_count(), none) }
 
 fn send_probe(wiring: Wiring, driver: PinId?, resting: Cells, edit changes: scan.Changes) {
-  proved require patterns.is_safe_probe(wiring, driver)
+  proved require safety.is_safe_probe(wiring, driver)
 
   scan.changed_pins(wiring.pin_count(), driver, resting, edit changes)
 }

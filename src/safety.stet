@@ -1,0 +1,28 @@
+// What it takes for a pattern to do no harm. These are only used by claims.
+import ./cells { Line }
+import ./nets { PinId, Wiring, ground, power }
+import ./protocol { row_has }
+
+spec fn may_drive(wiring: Wiring, pin: PinId) -> Bool {
+  pin < wiring.pin_nets.size and wiring.pin_nets[pin] != ground and wiring.pin_nets[pin] != power
+}
+
+// No row enables a pin that's on a rail or isn't there, or two pins that are on one net.
+pub spec fn are_safe_rows(wiring: Wiring, count: Int, rows: [Line]) -> Bool {
+  every row in 0..count {
+    every a: PinId {
+      if row_has(rows, count, row, 2 * a + 1) {
+        may_drive(wiring, a) and every b in 0..a {
+          if row_has(rows, count, row, 2 * b + 1) { wiring.pin_nets[a] != wiring.pin_nets[b] }
+        }
+      }
+    }
+  }
+}
+
+// In a probe, one pin pulls low and nothing else is driven. Exactly the pins that touch it will
+// follow. With no pin, it's the idle pattern.
+pub spec fn is_safe_probe(wiring: Wiring, driver: PinId?) -> Bool {
+  pin = driver else return true
+  may_drive(wiring, pin)
+}
