@@ -16,7 +16,7 @@ pub fn Bits.new() -> Bits { Bits {} }
 
 pub fn Bits.zeros(size: Size) -> Bits {
   claim result.size == size
-  claim every at in 0..size { not result.get(at) }
+  claim every at in 0..size { not result.has(at) }
 
   Bits { words: List.filled((size + 63) / 64, u64(0)), size }
 }
@@ -42,7 +42,7 @@ pub fn Bits.get(self, at: Int) -> Bool {
 pub fn Bits.set(edit self, at: Int) {
   require 0 <= at < @size
   claim @size == old @size
-  claim every other in 0..@size { @get(other) == (other == at or (old self).get(other)) }
+  claim every other: Int { @has(other) == (other == at or (old self).has(other)) }
 
   @words[at / 64] |= u64(1) <<% (at % 64)
 }

@@ -59,13 +59,13 @@ pub fn Board.first_spare(self) -> NetId { @net_names.size() }
 pub fn Board.is_spare(self, net: NetId) -> Bool { net >= @first_spare() }
 
 // Neither a spare pin nor an unused rail is an intended connection.
+pub spec fn Board.is_intended(self, net: Int) -> Bool {
+  if not 0 <= net < 2 { return 2 <= net < @first_spare() }
+  @wiring.rail_pins[net].size > 0 or any pin in @passive_pins { pin.net == net }
+}
+
 pub fn Board.is_connection(self, net: NetId) -> Bool {
-  claim result
-    == if net >= 2 {
-      net < @first_spare()
-    } else {
-      @wiring.rail_pins[net].size > 0 or any pin in @passive_pins { pin.net == net }
-    }
+  claim result == @is_intended(net)
 
   if not is_rail(net) { return not @is_spare(net) }
   not @wiring.pins_on(net).is_empty() or has_passive_pin(@passive_pins, net)

@@ -1,8 +1,8 @@
 // A bit for each cell of the chain's pin registers: a pattern, a reading, or a mask that picks out
 // some pins. They're kept in lines of eight words, which the processor handles as one or two
 // vectors.
-import ./bits { Bits, word_size }
-import ./protocol { cells_per_pin }
+import ./bits { Bits, Ones, word_size }
+import ./protocol { cells_per_pin, level_cells, pins_per_word }
 
 pub const words_per_line = 8
 pub const cells_per_line = words_per_line * word_size
@@ -24,6 +24,8 @@ pub inline fn line_of(word: fn(Int) -> u64) -> Line {
 
 // Has a bit for each word that isn't 0.
 inline fn used_words(line: Line) -> u8 {
+  claim every k in 0..64 { has_bit(result, k) == (k < words_per_line and line[k] != 0) }
+
   var used: u8 = 0
   for k in 0..words_per_line {
     used |= if line[k] != 0 { u8(1) << k } else { 0 }
@@ -39,6 +41,61 @@ pub inline fn each_pin<E>(index: Size, line: Line, visit: fn(Size) fails E) {
   bits.each_one(used_words(line), k => {
     protocol.each_pin_in(index * words_per_line + k, line[k], pin => visit(pin))
   })
+}
+
+// The pins whose level cells are set in a line, from the lowest. Unlike `each_pin`, this lets a
+// loop's invariant say which are left.
+pub type Pins { first: Size, line: Line, unread: Ones, k: Size, left: Ones }
+  claim @k < words_per_line
+  claim every k in 0..words_per_line { @line[k] & ~level_cells == 0 }
+  claim every k in 0..64 {
+    if @unread.has(k) { k < words_per_line and @line[k] != 0 }
+  }
+  claim every at in 0..64 {
+    if @left.has(at) {
+      at % 2 == 0 and every k in 0..@k + 1 { not @unread.has(k) }
+    }
+  }
+
+// `line` is the register's line number `index`.
+pub inline fn pins_in(index: Size, line: Line) -> Pins {
+  claim every pin: Int {
+    result.has(pin) == has_cell(line, 2 * (pin - index * pins_per_line))
+  }
+
+  levels = line_of(k => line[k] & level_cells)
+  unread = bits.ones(used_words(levels))
+  Pins { first: index * pins_per_line, line: levels, unread, k: 0, left: bits.ones(0) }
+}
+
+// Whether this pin is still to come.
+pub spec fn Pins.has(self, pin: Int) -> Bool {
+  cell = 2 * (pin - @first)
+  0 <= cell < cells_per_line
+    and ((cell / 64 == @k and @left.has(cell % 64))
+      or (@unread.has(cell / 64) and has_cell(@line, cell)))
+}
+
+pub Pins is Iterator {
+  inline fn next(edit self) -> Size? {
+    claim if result is none {
+      every pin: Int { not (old self).has(pin) }
+    }
+
+    claim if result is some(pin) {
+      (old self).has(pin) and every lower in 0..pin { not (old self).has(lower) }
+    }
+
+    claim every pin: Int { @has(pin) == ((old self).has(pin) and result != pin) }
+
+    at = @left.next() else {
+      @k = try @unread.next()
+      @left = bits.ones(@line[@k])
+      @left.next() else panic("the word isn't 0")
+    }
+
+    @first + @k * pins_per_word + at / cells_per_pin
+  }
 }
 
 pub fn lines_for(pin_count: Size) -> Size { pin_count.ceil_div(pins_per_line) }

@@ -11,6 +11,13 @@ test "cells agree with a row of bits, across words and lines" (marked: List<u16>
   for index, line in all.lines { each_pin(index, line, pin => visited.push(pin)) }
   expect visited == Set.of(marked.map(n => Int(n) % row.size)).keys().sorted().map(cell => cell / 2)
 
+  var yielded = List<Int>()
+  for index, line in all.lines {
+    for pin in pins_in(index, line) { yielded.push(pin) }
+  }
+
+  expect yielded == List.filled_by(pin_count, pin => pin).filter(pin => row.get(2 * pin))
+
   for n in marked { all.clear(n % row.size) }
   expect all.lines.all(line => is_blank(line))
 }

@@ -1,7 +1,7 @@
 // Turns the evidence into faults by pin, and a verdict for each connection.
 import ./bits { Bits }
 import ./boards { Board }
-import ./cells { line_of }
+import ./cells { line_of, pins_per_line }
 import ./evidence { Evidence }
 import ./nets { NetId, PinId, Wiring, ground, is_rail, power }
 import ./protocol { level_cells }
@@ -42,61 +42,76 @@ pub data Diagnosis {
   findings: List<Finding>,
 }
 
-spec fn is_driver(wiring: Wiring, id: PinId) -> Bool { wiring.kind_of(id) != :input }
-spec fn is_reader(wiring: Wiring, id: PinId) -> Bool { wiring.kind_of(id) != :output }
-
 // Every joint that the chain has on this net could make a difference to some reading.
-spec fn is_testable(wiring: Wiring, id: NetId) -> Bool {
-  pins = wiring.pins_on(id)
-  if id == power { return false }
+spec fn is_testable(wiring: Wiring, id: Int) -> Bool {
   if id == ground {
-    return every pin in pins { is_reader(wiring, pin) }
+    return every pin in wiring.listed(id) { wiring.reads(pin) }
   }
 
-  pins.size >= 2
-    and (any pin in pins { is_driver(wiring, pin) })
-    and (any pin in pins { is_reader(wiring, pin) })
+  survey.is_link(wiring, id)
 }
 
-spec fn is_sound(wiring: Wiring, seen: Evidence, id: NetId) -> Bool {
-  is_testable(wiring, id) and every pin in wiring.pins_on(id) {
-    seen.conducting.has(2 * Int(pin)) and not seen.misreading.has(2 * Int(pin))
+spec fn is_sound(wiring: Wiring, seen: Evidence, id: Int) -> Bool {
+  is_testable(wiring, id) and every pin in wiring.listed(id) {
+    seen.conducting.has(2 * pin) and not seen.misreading.has(2 * pin)
   }
 }
 
-spec fn deserves_pass(board: Board, seen: Evidence, id: NetId) -> Bool {
+pub spec fn deserves_pass(board: Board, seen: Evidence, id: Int) -> Bool {
   is_sound(board.wiring, seen, id) and every pin in board.passive_pins { pin.net != id }
 }
 
+spec fn is_in_any(groups: [List<NetId>], id: Int) -> Bool {
+  any group in groups {
+    any net in group { net == id }
+  }
+}
+
 pub fn diagnose(board: Board, seen: Evidence) -> Diagnosis {
-  // A connection passes by having no finding.
-  tested claim if survey.are_links(board.wiring, seen.is_linked) {
-    every id in 0..board.wiring.net_count() {
-      if board.is_connection(id) and result.findings.all(it => it.net != id) {
-        deserves_pass(board, seen, id)
-      }
+  proved require survey.are_links(board.wiring, seen.is_linked)
+
+  // A connection passes by having no finding, and does so just if it deserves to and has no bridge.
+  claim every finding in result.findings { finding.verdict != :passed }
+  claim every id in 0..board.wiring.net_count() {
+    if board.is_intended(id) {
+      (every finding in result.findings { finding.net != id })
+        == (deserves_pass(board, seen, id) and not is_in_any(result.bridges, id))
+    }
+  }
+
+  // The board passes only if every connection does.
+  claim if result.verdict() == :passed {
+    result.bridges.is_empty() and every id in 0..board.wiring.net_count() {
+      if board.is_intended(id) { deserves_pass(board, seen, id) }
     }
   }
 
   bridges = seen.touching.groups()
-  var group_of = Map<NetId, NetId>(), has_passive = Bits.zeros(board.wiring.net_count())
-  var in_doubt = nets_with_odd_pins(board, seen)
-  for rail in [ground, power] { in_doubt.set(rail) }
-  for pin in board.passive_pins { has_passive.set(pin.net) }
-  for group in bridges {
-    for net in group {
-      group_of[net] = group[0]
-      in_doubt.set(net)
+  group_of = lowest_nets(bridges)
+  has_passive = nets_with_passive_pins(board)
+  ids = set_in_either(nets_in_doubt(board, seen, bridges), has_passive)
+  prove every id in 0..board.wiring.net_count() {
+    if board.is_intended(id) and not ids.has(id) {
+      deserves_pass(board, seen, id) and not is_in_any(bridges, id)
     }
   }
 
-  var ids = List<NetId>(), findings = List<Finding>()
-  for index, word in in_doubt.words {
-    bits.each_one(word | has_passive.words[index], at => ids.push(index * bits.word_size + at))
-  }
-
+  var findings = List<Finding>()
   findings.reserve_exact(ids.size)
   for at, id in ids {
+    invariant every finding in findings {
+      finding.verdict != :passed
+        and not (board.is_intended(finding.net)
+          and deserves_pass(board, seen, finding.net)
+          and not is_in_any(bridges, finding.net))
+    }
+
+    invariant every done in ids[..at] {
+      not board.is_intended(done)
+        or (deserves_pass(board, seen, done) and not is_in_any(bridges, done))
+        or any finding in findings { finding.net == done }
+    }
+
     if ids.get(at + nets.lookahead) is some(later) { board.wiring.prefetch(later) }
     finding = examine(board.wiring, seen, id, group_of.get(id), has_passive.get(id))
     is_news = if board.is_connection(id) {
@@ -111,18 +126,119 @@ pub fn diagnose(board: Board, seen: Evidence) -> Diagnosis {
   Diagnosis { bridges, findings }
 }
 
+// For each net that's in a group, the group's lowest.
+fn lowest_nets(groups: [List<NetId>]) -> Map<NetId, NetId> {
+  claim every id: NetId { result.has(id) == is_in_any(groups, id) }
+
+  var lowest = Map<NetId, NetId>()
+  for group in groups {
+    for net in group { lowest[net] = group[0] }
+  }
+
+  lowest
+}
+
+fn nets_with_passive_pins(board: Board) -> Bits {
+  claim result.size == board.wiring.net_count()
+  claim every id: Int {
+    result.has(id) == any pin in board.passive_pins { pin.net == id }
+  }
+
+  var has_passive = Bits.zeros(board.wiring.net_count())
+  for pin in board.passive_pins { has_passive.set(pin.net) }
+  has_passive
+}
+
+// Any other connection passes without being examined, unless it has a passive part's pin.
+fn nets_in_doubt(board: Board, seen: Evidence, bridges: [List<NetId>]) -> Bits {
+  proved require survey.are_links(board.wiring, seen.is_linked)
+  claim result.size == board.wiring.net_count()
+  claim every id: Int {
+    if is_in_any(bridges, id) { result.has(id) }
+  }
+
+  claim every id in 0..board.first_spare() {
+    result.has(id)
+      or is_sound(board.wiring, seen, id)
+      or any pin in board.passive_pins { pin.net == id }
+  }
+
+  var in_doubt = nets_with_odd_pins(board, seen)
+  prove every id in 2..board.first_spare() {
+    if not in_doubt.has(id) and board.wiring.listed(id).size > 0 {
+      is_sound(board.wiring, seen, id)
+    }
+  } by {
+    prove every pin in board.wiring.listed(id) { is_accounted_for(board, seen, in_doubt, pin) }
+    prove is_accounted_for(board, seen, in_doubt, board.wiring.listed(id)[0])
+  }
+
+  for rail in [ground, power] { in_doubt.set(rail) }
+  for group in bridges {
+    for net in group { in_doubt.set(net) }
+  }
+
+  in_doubt
+}
+
+fn set_in_either(a: Bits, b: Bits) -> List<Size> {
+  require a.size == b.size
+  claim every at in 0..a.size {
+    if a.has(at) or b.has(at) { result.has(at) }
+  }
+
+  var found = List<Size>()
+  for index, word in a.words {
+    invariant every at in 0..64 * index {
+      if a.has(at) or b.has(at) { found.has(at) }
+    }
+
+    for offset in bits.ones(word | b.words[index]) {
+      invariant every at in 0..64 * index + 64 {
+        if a.has(at) or b.has(at) { found.has(at) or _rest.has(at - 64 * index) }
+      }
+
+      found.push(index * bits.word_size + offset)
+    }
+  }
+
+  found
+}
+
+spec fn is_accounted_for(board: Board, seen: Evidence, odd: Bits, pin: Int) -> Bool {
+  if not 0 <= pin < board.wiring.pin_nets.size { return true }
+  net = board.wiring.pin_nets[pin]
+  net >= board.first_spare()
+    or odd.has(net)
+    or (seen.is_linked.has(2 * pin)
+      and seen.conducting.has(2 * pin)
+      and not seen.misreading.has(2 * pin))
+}
+
 // Leaves out each net whose pins are all linked and conducting, and each spare, unless a pin
 // misread.
 fn nets_with_odd_pins(board: Board, seen: Evidence) -> Bits {
+  claim result.size == board.wiring.net_count()
+  claim every pin in 0..board.wiring.pin_count() { is_accounted_for(board, seen, result, pin) }
+
   var odd = Bits.zeros(board.wiring.net_count())
-  for index, linked in seen.is_linked.lines {
-    (conducting, misreading) = (seen.conducting.lines[index], seen.misreading.lines[index])
+  for index in 0..cells.lines_for(board.wiring.pin_count()) {
+    invariant odd.size == board.wiring.net_count()
+    invariant every pin in 0..index * pins_per_line { is_accounted_for(board, seen, odd, pin) }
+
+    (linked, conducting) = (seen.is_linked.lines[index], seen.conducting.lines[index])
+    misreading = seen.misreading.lines[index]
     unproven = line_of(k => (~(linked[k] & conducting[k]) | misreading[k]) & level_cells)
-    cells.each_pin(index, unproven, pin => {
-      if pin >= board.wiring.pin_count() { return }
+    for pin in cells.pins_in(index, unproven) {
+      invariant odd.size == board.wiring.net_count()
+      invariant every done in 0..(index + 1) * pins_per_line {
+        _rest.has(done) or is_accounted_for(board, seen, odd, done)
+      }
+
+      if pin >= board.wiring.pin_count() { continue }
       net = board.wiring.net_of(pin)
       if not board.is_spare(net) or seen.misread(pin) { odd.set(net) }
-    })
+    }
   }
 
   odd
@@ -138,6 +254,7 @@ pub fn Diagnosis.verdict(self) -> Verdict {
 fn examine(wiring: Wiring, seen: Evidence, id: NetId, group: NetId?, has_passive: Bool) -> Finding {
   require id < wiring.net_count()
   claim result.net == id
+  claim if result.fault is not none { result.verdict == :failed }
   claim (result.verdict == :passed)
     == (is_sound(wiring, seen, id) and not has_passive and group is none)
 
@@ -162,7 +279,7 @@ fn examine(wiring: Wiring, seen: Evidence, id: NetId, group: NetId?, has_passive
 // Accounts for a net's pins that weren't seen to conduct.
 fn explain_silence(wiring: Wiring, seen: Evidence, id: NetId, rail: u8?) -> (Fault?, Obstacle?) {
   claim (result.0 is none and result.1 is none)
-    == every pin in wiring.pins_on(id) { seen.conducting.has(2 * Int(pin)) }
+    == every pin in wiring.listed(id) { seen.conducting.has(2 * pin) }
 
   pins = wiring.pins_on(id)
   if pins.all(pin => seen.conducts(pin)) { return (none, none) }
@@ -203,6 +320,8 @@ pub fn Finding.leaves_untested(self, wiring: Wiring, seen: Evidence, pin: PinId)
 
 // What keeps the chain from testing this net, even on a flawless board.
 fn obstacle_in(wiring: Wiring, id: NetId) -> Obstacle? {
+  claim (result is none) == is_testable(wiring, id)
+
   pins = wiring.pins_on(id)
   if id == power { return :on_power }
   if id == ground {

@@ -59,6 +59,14 @@ fn bad_line(file: cli.File, invalid: Invalid) -> BadInput {
 }
 
 fn test_unit(board: Board, unit: Unit) -> (List<u8>, Exit) {
+  claim if result.1 == :passed {
+    last tester.run(tested) returned results
+      and identical(tested, board)
+      and every id in 0..board.wiring.net_count() {
+        if board.is_intended(id) { diagnosis.deserves_pass(board, results.evidence, id) }
+      }
+  }
+
   results = with Wires = Chain.new(board, unit) {
     tester.run(board) catch mismatch {
       return (report.mismatch_text(board, mismatch).into_bytes(), :wrong_chips)
@@ -80,6 +88,9 @@ fn stop(exit: Exit, message: Str) -> u8 {
 }
 
 fn main() -> u8 {
+  // Once the command line has been read, the exit code is 0 only for a unit that passed.
+  claim result != 0 or read_board never called or last test_unit returned (_, :passed)
+
   options = cli.read<Options>("soldertest") catch e { return cli.report(e) }
   board = read_board(options.board) catch e { return stop(:bad_input, e.message) }
   unit = read_unit(board, options.unit) catch e { return stop(:bad_input, e.message) }

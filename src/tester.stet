@@ -13,6 +13,8 @@ import ./survey { Round, Survey }
 pub data Results { evidence: Evidence, counting_patterns: Int, follow_ups: Int }
 
 pub fn run(board: Board) -> Results {
+  claim if succeeds { survey.are_links(board.wiring, result.evidence.is_linked) }
+
   // Once the chips have their pins, the senders below are the only way to change what they drive.
   claim never uses Wires except [
     identify.check,
