@@ -9,8 +9,20 @@ pub type Width = Int where 1 <= it <= word_size
 // The last word's unused bits stay 0, so that `==` and `push` can work on whole words.
 pub type Bits { pub readonly words: List<u64> = [], pub readonly size: Size = 0 }
   where words.size == (size + 63) / 64
+  claim every at in @size..64 * @words.size { not has_bit(@words[at / 64], at % 64) }
 
-pub fn low_mask(width: Width) -> u64 { u64.max_value() >> (word_size - width) }
+pub fn low_mask(width: Width) -> u64 {
+  claim every n in 0..word_size { has_bit(result, n) == (n < width) }
+
+  u64.max_value() >> (word_size - width)
+}
+
+pub inline fn only(at: Int) -> u64 {
+  require 0 <= at < word_size
+  claim every n in 0..word_size { has_bit(result, n) == (n == at) }
+
+  u64(1) << at
+}
 
 pub fn Bits.new() -> Bits { Bits {} }
 
@@ -39,6 +51,12 @@ pub fn Bits.get(self, at: Int) -> Bool {
   (@words[at / 64] >> (at % 64)) & 1 == 1
 }
 
+pub inline fn Bits.word(self, index: Size) -> u64 {
+  claim every n in 0..word_size { has_bit(result, n) == @has(index * word_size + n) }
+
+  @words[index]
+}
+
 pub fn Bits.set(edit self, at: Int) {
   require 0 <= at < @size
   claim @size == old @size
@@ -56,6 +74,7 @@ pub fn Bits.clear(edit self, at: Int) {
 // Returns `width` bits, starting with the one at `at`.
 pub fn Bits.field(self, at: Int, width: Width) -> u64 {
   require 0 <= at <= @size - width
+  claim every n in 0..word_size { has_bit(result, n) == (n < width and @has(at + n)) }
 
   offset = at % 64
   var value = @words[at / 64] >> offset
@@ -65,6 +84,11 @@ pub fn Bits.field(self, at: Int, width: Width) -> u64 {
 
 // Adds the lowest `width` bits of `value` at the end.
 pub fn Bits.push(edit self, value: u64, width: Width) {
+  claim @size == old @size + width
+  claim every at in 0..@size {
+    @has(at) == if at < old @size { (old self).has(at) } else { has_bit(value, at - old @size) }
+  }
+
   kept = value & low_mask(width)
   offset = @size % 64
   if offset == 0 {
@@ -80,8 +104,18 @@ pub fn Bits.push(edit self, value: u64, width: Width) {
 // Adds `count` bits of `source` at the end, starting with the one at `from`.
 pub fn Bits.push_range(edit self, source: Bits, from: Int, count: Size) {
   require 0 <= from <= source.size - count
+  claim @size == old @size + count
+  claim every at in 0..@size {
+    @has(at) == if at < old @size { (old self).has(at) } else { source.has(from + at - old @size) }
+  }
 
   for done in 0..count by word_size {
+    invariant @size == old @size + min(done, count)
+    invariant every at in 0..@size {
+      @has(at)
+        == if at < old @size { (old self).has(at) } else { source.has(from + at - old @size) }
+    }
+
     width = min(count - done, word_size)
     @push(source.field(from + done, width), width)
   }

@@ -35,8 +35,36 @@ pub data Steps { tms: u64, cycles: Width }
 // The cycles of a scan. Between its steps, it shifts `size` cells, with TMS high only for the last.
 pub data Frame { before: Steps, size: Size, after: Steps }
 
+// A scan of `size` cells, from idle to idle. TMS is high for `select_cycles` to choose a register,
+// which is one for data and two for instructions, and low for two to capture it. It's high for the
+// last cell of the shift and once more to update, and then low to go idle.
+pub spec data Scan { select_cycles: Int, size: Int }
+
+pub spec fn Scan.first_shift(self) -> Int { @select_cycles + 2 }
+pub spec fn Scan.cycles(self) -> Int { @first_shift() + @size + 2 }
+
+pub spec fn Scan.tms_at(self, cycle: Int) -> Bool {
+  cycle < @select_cycles or cycle == @cycles() - 3 or cycle == @cycles() - 2
+}
+
+pub spec fn data_scan(size: Int) -> Scan { Scan { select_cycles: 1, size } }
+
+// The frame's cycles are those of a data scan of `size` cells.
+pub spec fn Frame.is_data_scan(self, size: Int) -> Bool {
+  scan = data_scan(size)
+  @size == size
+    and @before.cycles == scan.first_shift()
+    and @before.cycles + size + @after.cycles == scan.cycles()
+    and (every n in 0..@before.cycles { has_bit(@before.tms, n) == scan.tms_at(n) })
+    and every n in 0..@after.cycles {
+      has_bit(@after.tms, n) == scan.tms_at(@before.cycles + size + n)
+    }
+}
+
 // From idle, this selects and captures the data registers. Then it updates them, and goes idle.
 pub fn data_frame(size: Size) -> Frame {
+  claim if size > 0 { result.is_data_scan(size) }
+
   Frame { before: Steps { tms: 0b001, cycles: 3 }, size, after: Steps { tms: 0b01, cycles: 2 } }
 }
 

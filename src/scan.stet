@@ -1,13 +1,26 @@
 // Bit-bangs whole scans over the test wires. Each begins and ends with the chips idle.
 import ./bits { Bits, word_size }
-import ./boards { Board }
+import ./boards { Board, Chip }
 import ./cells { Cells, Line, blank, cells_per_line, line_of, words_per_line }
 import ./nets { PinId }
-import ./protocol { Difference, Instruction, Wires, cells_per_pin, enable_cell, level_cells }
+import ./protocol { Difference, Instruction, Scan, Wires, cells_per_pin, enable_cell, level_cells }
+
+// How many cycles a function has clocked so far.
+spec fn clocked() -> Int {
+  Wires.clock.calls.sum(call => call.args.cycles)
+    + cells_per_line * Wires.compare.calls.sum(call => call.args.expected.size)
+}
 
 // Five high cycles of TMS reset the chips from any state, and a low one leaves them idle. A reset
 // turns every driver off.
-pub fn reset() { _ = Wires.clock(0b0_11111, 0, 6) }
+pub fn reset() {
+  claim clocked() == 6
+  claim before Wires.clock(tms, _, cycles) {
+    every n in 0..cycles { has_bit(tms, n) == (clocked() + n < 5) }
+  }
+
+  _ = Wires.clock(0b0_11111, 0, 6)
+}
 
 // Shifts `input` through the selected registers, and returns what came out. The registers capture
 // before the shift, so that's the response to the previous scan's pattern.
@@ -15,21 +28,65 @@ pub fn data(input: Bits) -> Bits { run(1, input) }
 
 pub fn instructions(input: Bits) -> Bits { run(2, input) }
 
-// Gives every chip the same instruction.
-pub fn load(board: Board, instruction: Instruction) {
-  var opcodes = Bits.new()
-  for chip in board.chips {
-    opcodes.push(instruction.opcode(chip.part.instruction_size), chip.part.instruction_size)
-  }
+// Where a chip's instruction register starts in the chain's.
+pub spec fn instruction_start(chips: [Chip], place: Int) -> Int {
+  require 0 <= place <= chips.size
 
-  _ = instructions(opcodes)
+  chips[..place].sum(chip => chip.part.instruction_size)
 }
 
-// TMS is high for `select_cycles` to choose a register, and low for two to capture it. It's high
-// for the last bit of the shift and once more to update, and then low to go idle. Those cycles
-// share words with the data, so that only a scan's last word is short.
+pub spec fn are_opcodes(input: Bits, chips: [Chip], instruction: Instruction) -> Bool {
+  input.size == instruction_start(chips, chips.size) and every place, chip in chips {
+    every n in 0..chip.part.instruction_size {
+      input.has(instruction_start(chips, place) + n)
+        == has_bit(instruction.opcode(chip.part.instruction_size), n)
+    }
+  }
+}
+
+// Gives every chip the same instruction.
+pub fn load(board: Board, instruction: Instruction) {
+  claim run.calls.size == 1
+  claim before run(select_cycles, input) {
+    select_cycles == 2 and are_opcodes(input, board.chips, instruction)
+  }
+
+  _ = instructions(opcodes(board.chips, instruction))
+}
+
+fn opcodes(chips: [Chip], instruction: Instruction) -> Bits {
+  claim are_opcodes(result, chips, instruction)
+
+  var all = Bits.new()
+  for count, chip in chips {
+    invariant all.size == instruction_start(chips, count)
+    invariant every place in 0..count {
+      size = chips[place].part.instruction_size
+      instruction_start(chips, place) + size <= all.size and every n in 0..size {
+        all.has(instruction_start(chips, place) + n) == has_bit(instruction.opcode(size), n)
+      }
+    }
+
+    all.push(instruction.opcode(chip.part.instruction_size), chip.part.instruction_size)
+  }
+
+  all
+}
+
+// The cycles that select and update a register share words with the data, so that only a scan's
+// last word is short.
 fn run(select_cycles: Int, input: Bits) -> Bits {
-  require input.size > 0
+  require input.size > 0, 1 <= select_cycles <= 2
+
+  // The wires carry one whole scan of the input, and nothing else.
+  spec scan = Scan { select_cycles, size: input.size }
+  claim clocked() == scan.cycles()
+  claim before Wires.clock(tms, tdi, cycles) {
+    every n in 0..cycles {
+      has_bit(tms, n) == scan.tms_at(clocked() + n)
+        and has_bit(tdi, n) == input.has(clocked() + n - scan.first_shift())
+    }
+  }
 
   start = select_cycles + 2
   end = start + input.size
@@ -39,13 +96,26 @@ fn run(select_cycles: Int, input: Bits) -> Bits {
   tms.set(end)
   tdi.append(input)
   tdi.push(0, 2)
+  prove every cycle in 0..scan.cycles() {
+    tms.has(cycle) == scan.tms_at(cycle) and tdi.has(cycle) == input.has(cycle - start)
+  }
 
-  for index, word in tdi.words {
+  for index in 0..tdi.words.size {
+    invariant clocked() == min(index * word_size, scan.cycles())
+
     cycles = min(tdi.size - index * word_size, word_size)
-    tdo.push(Wires.clock(tms.words[index], word, cycles), cycles)
+    tdo.push(Wires.clock(tms.word(index), tdi.word(index), cycles), cycles)
   }
 
   tdo.slice(start, input.size)
+}
+
+// The levels that TMS and TDI should have in one cycle of a scan that enables at most one pin.
+spec fn is_probe_cycle(pin_count: Int, enabled: PinId?, cycle: Int, tms: Bool, tdi: Bool) -> Bool {
+  scan = protocol.data_scan(2 * pin_count)
+  0 <= cycle < scan.cycles()
+    and tms == scan.tms_at(cycle)
+    and tdi == (enabled is some(pin) and cycle == scan.first_shift() + 2 * pin + 1)
 }
 
 // Shifts in a pattern for `pin_count` pins, in which only the enable cell of `enabled` is set. Any
@@ -59,34 +129,74 @@ inline fn stream(
   receive: fn(Size, Line),
 ) {
   require pin_count > 0, expected.size == cells.lines_for(pin_count)
+  proved require if enabled is some(pin) { pin < pin_count }
+
+  // The wires carry one whole scan of that pattern, and nothing else.
+  claim before Wires.clock(tms, tdi, cycles) {
+    every n in 0..cycles {
+      is_probe_cycle(pin_count, enabled, clocked() + n, has_bit(tms, n), has_bit(tdi, n))
+    }
+  }
+
+  claim before Wires.compare(lines, _) {
+    every n in 0..lines.size * cells_per_line {
+      is_probe_cycle(pin_count, enabled, clocked() + n, false, false)
+    }
+  }
+
+  claim clocked() == protocol.data_scan(2 * pin_count).cycles()
+  claim never uses Wires except [Wires.clock, Wires.compare]
 
   frame = protocol.data_frame(pin_count * cells_per_pin)
   last = expected.size - 1
-  var tdi = blank, marked = last
-  if enabled is some(pin) {
-    cell = enable_cell(pin)
-    marked = cell / cells_per_line
-    tdi[cell / 64 % words_per_line] = u64(1) << (cell % 64)
-  }
+  marked = if enabled is some(pin) { enable_cell(pin) / cells_per_line } else { last }
 
   _ = Wires.clock(frame.before.tms, 0, frame.before.cycles)
   Wires.compare(expected[..marked], edit scratch)
   for difference in scratch { receive(difference.index, difference.cells) }
+  var tdo = blank
   if marked < last {
-    receive(marked, line_of(k => Wires.clock(0, tdi[k], word_size) ^ expected[marked][k]))
-    tdi = blank
+    for k in 0..words_per_line {
+      invariant clocked() == 3 + marked * cells_per_line + k * word_size
+
+      tdo[k] = Wires.clock(0, probe_word(enabled, marked * words_per_line + k), word_size)
+    }
+
+    receive(marked, line_of(k => tdo[k] ^ expected[marked][k]))
+    tdo = blank
     Wires.compare(expected[marked + 1..last], edit scratch)
     for difference in scratch { receive(marked + 1 + difference.index, difference.cells) }
   }
 
-  size = frame.size - last * cells_per_line
-  tdo = protocol.shift_last_line(tdi, size, (tms, word, n) => Wires.clock(tms, word, n))
+  // TMS is high for the last cell, which ends the shift.
+  (first_word, last_word) = (last * words_per_line, (frame.size - 1) / word_size)
+  for index in first_word..last_word {
+    invariant clocked() == 3 + index * word_size
+
+    tdo[index - first_word] = Wires.clock(0, probe_word(enabled, index), word_size)
+  }
+
+  cycles = frame.size - last_word * word_size
+  tdo[last_word - first_word] =
+    Wires.clock(bits.only(cycles - 1), probe_word(enabled, last_word), cycles)
   receive(last, line_of(k => tdo[k] ^ expected[last][k]))
   _ = Wires.clock(frame.after.tms, 0, frame.after.cycles)
 }
 
+// Returns word number `index` of the pattern.
+inline fn probe_word(enabled: PinId?, index: Size) -> u64 {
+  claim every n in 0..word_size {
+    has_bit(result, n) == (enabled is some(pin) and index * word_size + n == 2 * pin + 1)
+  }
+
+  cell = enable_cell(enabled else return 0)
+  if cell / word_size == index { bits.only(cell % word_size) } else { 0 }
+}
+
 // Sends a pattern that enables at most one pin's driver, and returns the reading that comes out.
 pub fn pins(pin_count: Size, enabled: PinId?) -> Cells {
+  proved require if enabled is some(pin) { pin < pin_count }
+
   zeros = Cells.zeros(pin_count)
   var reading = Cells.zeros(pin_count), scratch = List<Difference>()
   scratch.reserve_exact(zeros.lines.size)
@@ -107,6 +217,8 @@ pub fn Changes.new() -> Changes { Changes {} }
 
 // Sends a pattern as `pins` does.
 pub fn changed_pins(pin_count: Size, enabled: PinId?, resting: Cells, edit changes: Changes) {
+  proved require if enabled is some(pin) { pin < pin_count }
+
   var changed = changes.pins.take()
   changed.clear()
   stream(pin_count, enabled, resting.lines, edit changes.scratch, (index, line) => {

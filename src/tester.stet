@@ -36,15 +36,12 @@ pub fn run(board: Board) -> Results {
   // No pattern enables two drivers on one net, or a driver on a rail. The only exception is the one
   // that measures the registers, which never has the pins.
   claim before Wires.shift_rows(frame, count, rows) {
-    frame.size == 2 * board.wiring.pin_count() and safety.are_safe_rows(board.wiring, count, rows)
+    frame.is_data_scan(2 * board.wiring.pin_count())
+      and safety.are_safe_rows(board.wiring, count, rows)
   }
 
-  claim before scan.changed_pins(pin_count, enabled, _, _) {
-    pin_count == board.wiring.pin_count() and safety.is_safe_probe(board.wiring, enabled)
-  }
-
-  claim before scan.pins(pin_count, enabled) {
-    (pin_count == board.wiring.pin_count() and enabled is none)
+  claim before scan.stream(pin_count, enabled, _, _, _) {
+    (pin_count == board.wiring.pin_count() and safety.is_safe_probe(board.wiring, enabled))
       or scan.load(instruction: :drive) never called
   }
 
