@@ -35,7 +35,7 @@ pub type Board {
   claim has_no_bare_net(@wiring, @passive_pins)
 
 // Each chip's pins follow the last one's, and together they're the whole chain's.
-spec fn are_end_to_end(chips: [Chip], pin_count: Int) -> Bool {
+pub spec fn are_end_to_end(chips: [Chip], pin_count: Int) -> Bool {
   chips.size > 0 and chips[0].first_pin == 0 and every place, chip in chips {
     end = if place + 1 < chips.size { chips[place + 1].first_pin } else { pin_count }
     chip.first_pin < end and chip.first_pin + chip.part.pins.size() == end

@@ -3,7 +3,7 @@ import ./bits { Bits }
 import ./boards { Board, Chip }
 import ./cells { Cells }
 import ./parts { IdCode, id_size }
-import ./protocol { level_cells }
+import ./protocol { Wires }
 import ./scan
 
 // What the chain says is in one place.
@@ -27,11 +27,79 @@ spec fn are_ids_of(chips: [Chip], codes: [u32]) -> Bool {
     and every place, chip in chips { codes[place] == chip.part.id }
 }
 
+// A register of each of these sizes starts with a mark and has no other, and one more follows the
+// last.
+spec fn are_marked_off(sizes: [Int], is_mark: fn(Int) -> Bool) -> Bool {
+  every place, size in sizes {
+    every offset in 0..size + 1 {
+      is_mark(sizes[..place].sum() + offset) == (offset == 0 or offset == size)
+    }
+  }
+}
+
+// So chips whose registers have other sizes can't give the same marks.
+pub proof fn marks_show_sizes(described: [Int], fitted: [Int], marks: [Bool]) {
+  require described.size == fitted.size
+  require every size in described + fitted { size > 0 }
+  require are_marked_off(described, at => marks.get(at) == true)
+  require are_marked_off(fitted, at => marks.get(at) == true)
+  claim described == fitted
+
+  prove every count in 0..described.size + 1 { described[..count] == fitted[..count] } by {
+    if count > 0 {
+      size = min(described[count - 1], fitted[count - 1])
+      prove described[..count - 1] == fitted[..count - 1]
+      prove marks.get(described[..count - 1].sum() + size) == true
+      prove described[count - 1] == fitted[count - 1]
+    }
+  }
+}
+
+spec fn shows_instruction_sizes(chips: [Chip], output: Bits) -> Bool {
+  are_marked_off(chips.map(chip => Int(chip.part.instruction_size)), at => output.has(at))
+}
+
+spec fn shows_pin_counts(chips: [Chip], output: Cells) -> Bool {
+  are_marked_off(chips.map(chip => Int(chip.part.pins.size())), pin => output.has(2 * pin + 1))
+}
+
+// This leaves every chip bypassed, however long its register really is.
+spec fn is_all_ones(chips: [Chip], input: Bits) -> Bool {
+  input.size >= chips.size * parts.max_instruction_size
+    and every at in 0..input.size { input.has(at) }
+}
+
+spec fn have_ids_matched(chips: [Chip]) -> Bool {
+  last read_ids returned codes and are_ids_of(chips, codes)
+}
+
+spec fn have_instruction_sizes_matched(chips: [Chip]) -> Bool {
+  any scan.instructions(input) returned output {
+    is_all_ones(chips, input) and shows_instruction_sizes(chips, output)
+  }
+}
+
 pub fn check(board: Board) {
+  // It succeeds only if the chips' IDs and the lengths of both their registers are as described.
+  claim if succeeds { have_ids_matched(board.chips) }
+  claim if succeeds { have_instruction_sizes_matched(board.chips) }
   claim if succeeds {
-    last read_ids returned codes and are_ids_of(board.chips, codes)
+    last scan.pins returned output and shows_pin_counts(board.chips, output)
   }
 
+  // Only an instruction can give the chips their pins, and these are the only two that are sent.
+  // Each is only sent once the chips are known well enough for it to land as it's meant to.
+  claim never uses Wires except [scan.reset, scan.data, scan.instructions, scan.pins]
+  claim before scan.instructions(input) {
+    have_ids_matched(board.chips)
+      and (is_all_ones(board.chips, input)
+        or (have_instruction_sizes_matched(board.chips)
+          and scan.are_opcodes(input, board.chips, :preload)))
+  }
+
+  // Whatever the chips were doing, they've let go of their pins before any data is shifted.
+  claim before scan.run(_, _) { scan.reset returned _ }
+  claim before scan.pins(_, _) { scan.reset returned _ }
   claim before scan.load(_, instruction) { instruction != :drive }
 
   scan.reset()
@@ -76,48 +144,108 @@ fn answer_in(code: u32) -> Answer {
   if IdCode.of(code) is some(id) { :chip(id) } else { :silence }
 }
 
-// This shifts in enough ones to leave every chip bypassed, however long its register really is.
 fn check_instruction_sizes(board: Board) {
-  var ones = Bits.new()
-  for _ in 0..=board.chips.size { ones.push(u64.max_value(), parts.max_instruction_size) }
+  claim if succeeds { have_instruction_sizes_matched(board.chips) }
+  claim before scan.instructions(input) { is_all_ones(board.chips, input) }
+
+  ones = Bits.filled_by((board.chips.size + 1) * parts.max_instruction_size, _ => u64.max_value())
   output = scan.instructions(ones)
   sizes = board.chips.map(chip => Int(chip.part.instruction_size))
-  if first_wrong_size(sizes, at => output.get(at)) is some(place) {
-    fail Mismatch.wrong_instruction_size(place)
-  }
+  if first_wrong_size(sizes, output) is some(place) { fail Mismatch.wrong_instruction_size(place) }
 }
 
-fn check_pin_counts(board: Board) {
-  scan.load(board, :preload)
+// Returns the first register whose next mark isn't where its size says.
+fn first_wrong_size(sizes: [Int], marks: Bits) -> Size? {
+  claim (result is none) == are_marked_off(sizes, at => marks.has(at))
 
-  // One extra pin goes in first, and comes out marked like the start of another chip.
-  pin_count = board.wiring.pin_count()
-  output = scan.pins(pin_count + 1, 0)
-  var marks = Cells.zeros(pin_count + 1)
-  for chip in board.chips { marks.set(protocol.enable_cell(chip.first_pin)) }
-  marks.set(protocol.enable_cell(pin_count))
-
-  for index in 0..marks.lines.size {
-    wrong = cells.line_of(k => (output.lines[index][k] ^ marks.lines[index][k]) & ~level_cells)
-    cells.each_pin(index, wrong, pin => {
-      // A mark that's missing from a chip's start shows that the chip before it is too long.
-      place = board.chips.partition_point(chip => chip.first_pin < pin) - 1
-      fail Mismatch.wrong_pin_count(max(place, 0))
-    })
-  }
-}
-
-// Each register starts with a mark, and one more follows the last. Returns the first register
-// whose next mark isn't where its size says.
-fn first_wrong_size(sizes: [Int], is_mark: fn(Int) -> Bool) -> Size? {
   var start = 0
   for place, size in sizes {
-    for offset in 0..=size {
-      if is_mark(start + offset) != (offset == 0 or offset == size) { return place }
+    invariant start == sizes[..place].sum()
+    invariant every done in 0..place {
+      every offset in 0..sizes[done] + 1 {
+        marks.has(sizes[..done].sum() + offset) == (offset == 0 or offset == sizes[done])
+      }
+    }
+
+    for offset in 0..size + 1 {
+      if marks.get(start + offset) != (offset == 0 or offset == size) { return place }
     }
 
     start += size
   }
 
   none
+}
+
+fn check_pin_counts(board: Board) {
+  claim if succeeds {
+    last scan.pins returned output and shows_pin_counts(board.chips, output)
+  }
+
+  scan.load(board, :preload)
+
+  // One extra pin goes in first, and comes out marked like the start of another chip.
+  pin_count = board.wiring.pin_count()
+  output = scan.pins(pin_count + 1, 0)
+  if first_wrong_mark(output, expected_marks(board.chips, pin_count)) is some(pin) {
+    // A mark that's missing from a chip's start shows that the chip before it is too long.
+    place = board.chips.partition_point(chip => chip.first_pin < pin) - 1
+    fail Mismatch.wrong_pin_count(max(place, 0))
+  }
+
+  proof starts_show_pin_counts(board.chips, pin_count, output)
+}
+
+spec fn is_start(chips: [Chip], pin_count: Int, pin: Int) -> Bool {
+  pin == pin_count or any chip in chips { chip.first_pin == pin }
+}
+
+fn expected_marks(chips: [Chip], pin_count: Size) -> Cells {
+  claim result.lines.size == cells.lines_for(pin_count + 1)
+  claim every pin: Int { result.has(2 * pin + 1) == is_start(chips, pin_count, pin) }
+
+  var marks = Cells.zeros(pin_count + 1)
+  for chip in chips { marks.set(protocol.enable_cell(chip.first_pin)) }
+  marks.set(protocol.enable_cell(pin_count))
+  marks
+}
+
+// Returns the first pin whose enable cell isn't as expected.
+fn first_wrong_mark(output: Cells, expected: Cells) -> Size? {
+  claim if result is none {
+    every pin in 0..expected.lines.size * cells.pins_per_line {
+      output.has(2 * pin + 1) == expected.has(2 * pin + 1)
+    }
+  }
+
+  for index, marks in expected.lines {
+    invariant every pin in 0..index * cells.pins_per_line {
+      output.has(2 * pin + 1) == expected.has(2 * pin + 1)
+    }
+
+    line = output.lines[index]
+    var wrong = cells.pins_in(index, cells.line_of(k => (line[k] ^ marks[k]) >> 1))
+    if wrong.next() is some(pin) { return pin }
+  }
+
+  none
+}
+
+proof fn starts_show_pin_counts(chips: [Chip], pin_count: Int, output: Cells) {
+  require boards.are_end_to_end(chips, pin_count)
+  require every pin in 0..pin_count + 1 {
+    output.has(2 * pin + 1) == is_start(chips, pin_count, pin)
+  }
+
+  claim shows_pin_counts(chips, output)
+
+  sizes = chips.map(chip => Int(chip.part.pins.size()))
+  prove every place in 0..chips.size { chips[place].first_pin == sizes[..place].sum() }
+  prove every later in 0..chips.size {
+    every place in 0..later {
+      chips[place].first_pin + sizes[place] <= chips[later].first_pin
+    }
+  }
+
+  prove every place in 0..chips.size { chips[place].first_pin + sizes[place] <= pin_count }
 }

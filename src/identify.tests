@@ -1,3 +1,4 @@
+import ./parts { InstructionSize }
 import ./protocol { Wires }
 import ./simulator/chain { Chain }
 import ./units { Unit }
@@ -47,6 +48,31 @@ test "a chip with the right ID and a register of the wrong length is named" {
   for pins in ["A", "A B C", "A B C D E F G H I J"] {
     expect mismatch_with("part c 0x11 3\nio {pins}\nfit {chip} c") == :wrong_pin_count(place)
   }
+}
+
+test "any chips whose registers have other lengths are refused" (
+  sizes: [InstructionSize; 3],
+  pin_counts: [u8; 3],
+  is_as_described: [Bool; 6],
+) {
+  var faults = "", is_right = true
+  for place, chip in three_chips().chips {
+    size = if is_as_described[place] { chip.part.instruction_size } else { sizes[place] }
+    count = if is_as_described[3 + place] {
+      chip.part.pins.size()
+    } else {
+      Int(pin_counts[place]) + 1
+    }
+
+    pins = List.filled_by(count, pin => "{pin}").join(" ")
+    faults.add(
+      "part p{place} 0x{chip.part.id.hex(1)} {size}\nio {pins}\nfit {chip.name} p{place}\n"
+    )
+    is_right = is_right and size == chip.part.instruction_size and count == chip.part.pins.size()
+  }
+
+  // The chips power up with every driver enabled, and the simulator panics if they get their pins.
+  expect (mismatch_with(faults) is none) == is_right
 }
 
 test "two wrong lengths can't make up for each other" {

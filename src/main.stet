@@ -32,6 +32,9 @@ table Exit    | code: u8 {
   lost_output | 5
 }
 
+// So the tester's rules are the whole program's.
+claim never uses Wires except [tester.run]
+
 data BadInput { message: Text }
 
 fn read_board(file: cli.File) -> Board {

@@ -118,6 +118,9 @@ pub type Instruction =
   | bypass    // selects a register of one bit
 
 pub fn Instruction.opcode(self, size: InstructionSize) -> u64 {
+  // Each fits in the register, and no other can be taken for :drive, nor can all ones.
+  claim result <= bits.low_mask(size) and (result == 0) == (self == :drive)
+
   match self {
     :drive => 0
     :preload => 1

@@ -25,13 +25,26 @@ pub fn run(board: Board) -> Results {
     send_probe,
   ]
 
+  // Each of these has a claim about the cycles that it clocks, or a rule below.
+  claim never uses Wires except [scan.reset, scan.run, scan.stream, Wires.shift_rows]
+
   // Nothing is sent until the chips are known, and they only get their pins after a safe pattern.
   claim before send_batch(_, _, _, _) { identify.check returned _ }
   claim before send_idle(_) { identify.check returned _ }
   claim before send_probe(_, _, _, _) { identify.check returned _ }
-  claim before scan.load(_, instruction) {
-    instruction != :drive or (identify.check returned _ and send_idle returned _)
+  claim before scan.load(loaded, instruction) {
+    instruction != :drive
+      or (identify.check returned _
+        and identical(loaded, board)
+        and last scan.load(_, earlier) returned _
+        and earlier == :preload
+        and last scan.pins(pin_count, enabled) returned _
+        and pin_count == board.wiring.pin_count()
+        and enabled is none
+        and after scan.load(_, _) returned _ { scan.pins called })
   }
+
+  claim before identify.check(checked) { identical(checked, board) }
 
   // No pattern enables two drivers on one net, or a driver on a rail. The only exception is the one
   // that measures the registers, which never has the pins.
