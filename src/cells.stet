@@ -16,6 +16,10 @@ pub spec fn has_cell(line: Line, cell: Int) -> Bool {
   0 <= cell < cells_per_line and has_bit(line[cell / 64], cell % 64)
 }
 
+pub spec fn has_only_levels(line: Line) -> Bool {
+  every k in 0..words_per_line { line[k] & ~level_cells == 0 }
+}
+
 pub inline fn line_of(word: fn(Int) -> u64) -> Line {
   var line = blank
   for k in 0..words_per_line { line[k] = word(k) }
@@ -47,7 +51,7 @@ pub inline fn each_pin<E>(index: Size, line: Line, visit: fn(Size) fails E) {
 // loop's invariant say which are left.
 pub type Pins { first: Size, line: Line, unread: Ones, k: Size, left: Ones }
   claim @k < words_per_line
-  claim every k in 0..words_per_line { @line[k] & ~level_cells == 0 }
+  claim has_only_levels(@line)
   claim every k in 0..64 {
     if @unread.has(k) { k < words_per_line and @line[k] != 0 }
   }
