@@ -4,10 +4,13 @@
 // bit in each pattern, and then the complement. So every code is low in exactly half the patterns.
 // Bridged drivers are low in more than half, and a pin that nothing reaches is low in none, so
 // neither can be mistaken for a code.
+part proofs/patterns
+
+import masks
 import cpu/simd512
 import ./bits
-import ./cells { Cells, Line, blank, line_of, words_per_line }
-import ./columns
+import ./cells { Cells, Line, blank, has_cell, line_of, pins_per_line, words_per_line }
+import ./columns { Block }
 import ./nets { NetId, PinId, Wiring }
 import ./protocol { enable_cell, level_cell, level_cells, row_has }
 import ./survey { Round }
@@ -16,23 +19,46 @@ import ./survey { Round }
 pub type Lows = u64
 
 // The codes of a round that has `count` drivers.
-pub type Codes { count: Size, width: Int } where 1 <= width <= 32
+pub type Codes { pub readonly count: Size, pub readonly width: Int } where 1 <= width <= 32
+  claim @count <= 1 << @width
 
 pub fn Codes.new(count: Size) -> Codes {
   require count > 0
+  claim result.count == count
+
+  // A round takes no more patterns than it must to give each driver its own code.
+  claim result.width == 1 or 1 << (result.width - 1) < count
 
   Codes { count, width: max(u64(count - 1).bit_width(), 1) }
 }
 
 pub fn Codes.pattern_count(self) -> Int { 2 * @width }
 
+// Whether the driver at this position pulls low in a pattern.
+pub spec fn Codes.is_low(self, position: Size, number: Int) -> Bool {
+  if number < @width {
+    number >= 0 and not has_bit(u64(position), number)
+  } else {
+    number < 2 * @width and has_bit(u64(position), number - @width)
+  }
+}
+
 pub fn Codes.sent_by(self, position: Size) -> Lows {
+  claim if position < @count {
+    every number in 0..64 { has_bit(result, number) == @is_low(position, number) }
+  }
+
   code = u64(position)
   (~code & bits.low_mask(@width)) | (code << @width)
 }
 
 // Returns the position of the driver that sends exactly this.
 pub fn Codes.sender_of(self, lows: Lows) -> Size? {
+  claim if result is some(position) { position < @count and @sent_by(position) == lows }
+  claim if result is none {
+    every position in 0..@count { @sent_by(position) != lows }
+  }
+
   position = Int(lows >> @width)
   if position < @count and @sent_by(position) == lows { position } else { none }
 }
@@ -62,7 +88,75 @@ pub type Counting {
     }
   }
 
+// The position of the net's driver, or else `absent`.
+spec fn Counting.entry_for(self, net: Int) -> u32 { @positions.get(net) else absent }
+
+// Whether the net's driver pulls it low in a pattern.
+pub spec fn Counting.pulls_low(self, net: Int, number: Int) -> Bool {
+  @has_driver(net) and @codes.is_low(@entry_for(net), number)
+}
+
+pub spec fn Counting.has_driver(self, net: Int) -> Bool { @entry_for(net) != absent }
+
+spec fn are_positions(wiring: Wiring, drivers: [u32], positions: [u32]) -> Bool {
+  positions.size == wiring.net_count()
+    and drivers.size < absent
+    and (every position, pin in drivers {
+      wiring.pin_nets.get(pin) is some(net)
+        and 2 <= net < positions.size
+        and positions[net] == position
+        and survey.is_turn(wiring, pin, net)
+    })
+    and every net, position in positions {
+      position == absent
+        or (drivers.get(position) is some(pin)
+          and wiring.pin_nets.get(pin) is some(its_net)
+          and its_net == net)
+    }
+}
+
+pub spec fn Counting.is_for(self, wiring: Wiring) -> Bool {
+  are_positions(wiring, @drivers, @positions)
+    and @enabled.lines.size == cells.lines_for(wiring.pin_count())
+    and @reached.lines.size == @enabled.lines.size
+}
+
+spec fn are_reached(wiring: Wiring, positions: [u32], index: Int, line: Line) -> Bool {
+  every pin in 0..pins_per_line {
+    if wiring.pin_nets.get(index * pins_per_line + pin) is some(net) {
+      has_cell(line, 2 * pin) == ((positions.get(net) else absent) != absent)
+    }
+  }
+}
+
+spec fn are_planes(wiring: Wiring, positions: [u32], index: Int, pairs: [Line]) -> Bool {
+  every pin in 0..pins_per_line {
+    if wiring.pin_nets.get(index * pins_per_line + pin) is some(net)
+        and positions.get(net) is some(position) {
+      position == absent or columns.has_column(pairs, pin, position)
+    }
+  }
+}
+
+spec fn pairs_for(planes: [Line], pair_count: Int, index: Int) -> [Line] {
+  (from, to) = (index * pair_count, (index + 1) * pair_count)
+  if 0 <= from <= to <= planes.size { planes[from..to] } else { [] }
+}
+
+// All of its fields describe the same round.
+pub spec fn Counting.is_started(self, wiring: Wiring) -> Bool {
+  @is_for(wiring)
+    and @codes.count == @drivers.size
+    and (every pin in @drivers { @enabled.has(2 * pin + 1) })
+    and every index, line in @reached.lines {
+      are_reached(wiring, @positions, index, line)
+        and are_planes(wiring, @positions, index, pairs_for(@planes, (@codes.width + 1) / 2, index))
+    }
+}
+
 pub fn Counting.new(wiring: Wiring) -> Counting {
+  claim result.is_for(wiring)
+
   Counting {
     enabled: Cells.zeros(wiring.pin_count()),
     reached: Cells.zeros(wiring.pin_count()),
@@ -75,36 +169,92 @@ pub fn Counting.position_of(self, net: NetId) -> Size? {
 }
 
 pub fn Counting.expected_at(self, wiring: Wiring, pin: PinId) -> Lows {
+  claim if @is_started(wiring) {
+    every number in 0..64 {
+      has_bit(result, number) == @pulls_low(wiring.pin_nets[pin], number)
+    }
+  }
+
   @codes.sent_by(@position_of(wiring.net_of(pin)) else return 0)
 }
 
 fn Counting.pair_count(self) -> Size { (@codes.width + 1) / 2 }
 
 pub fn Counting.start_round(edit self, wiring: Wiring, take round: Round) {
-  claim @drivers == (old round).drivers
+  require round.drivers.size < absent
+  proved require @is_for(wiring), round.is_within(wiring, 2, wiring.net_count())
+  claim @drivers == (old round).drivers and @is_started(wiring)
 
-  Round { drivers, nets: driven_nets } = take round
-  line_count = @enabled.lines.size
-  if @drivers.size < line_count {
-    for pin in @drivers { @positions[wiring.net_of(pin)] = absent }
-  } else {
-    @positions.fill(absent)
-  }
-
-  @enabled.lines.fill(blank)
-  for pin in drivers { @enabled.set(enable_cell(pin)) }
-
-  for position, net in driven_nets { @positions[net] = u32(position) }
-
-  few_pins = columns.few_pins_on(wiring, driven_nets)
+  move_positions(wiring, @drivers, round, edit @positions)
+  few_pins = few_reached(wiring, round, @positions)
   has_few = few_pins is not none
   if take few_pins is some(pins) { @reached = pins }
 
-  @codes = Codes.new(drivers.size)
-  @drivers = drivers
+  enable_only(round.drivers, edit @enabled)
+  @codes = Codes.new(round.drivers.size)
+  @drivers = take round.drivers
   pair_count = @pair_count()
-  @planes.grow_to(line_count * pair_count, blank)
+  @planes.grow_to(@enabled.lines.size * pair_count, blank)
   spread(wiring, @positions, has_few, pair_count, edit @planes, edit @reached.lines)
+}
+
+fn move_positions(wiring: Wiring, last_drivers: [u32], round: Round, edit positions: [u32]) {
+  proved require are_positions(wiring, last_drivers, positions)
+  proved require round.is_within(wiring, 2, wiring.net_count()), round.drivers.size < absent
+  claim are_positions(wiring, round.drivers, positions)
+
+  if last_drivers.size < cells.lines_for(wiring.pin_count()) {
+    for done, pin in last_drivers {
+      invariant every net, position in positions {
+        position == absent or (position >= done and position == (old positions)[net])
+      }
+
+      positions[wiring.net_of(pin)] = absent
+    }
+  } else {
+    positions.fill(absent)
+  }
+
+  for position, net in round.nets {
+    invariant every done in 0..position { positions[round.nets[done]] == done }
+    invariant every other, done in positions {
+      done == absent or (done < position and round.nets[done] == other)
+    }
+
+    positions[net] = u32(position)
+  }
+}
+
+fn few_reached(wiring: Wiring, round: Round, _positions: [u32]) -> Cells? {
+  proved require are_positions(wiring, round.drivers, _positions)
+  proved require round.is_within(wiring, 2, wiring.net_count())
+  claim if result is some(pins) {
+    pins.lines.size == cells.lines_for(wiring.pin_count())
+      and every index, line in pins.lines { are_reached(wiring, _positions, index, line) }
+  }
+
+  pins = try columns.few_pins_on(wiring, round.nets)
+  prove every pin, net in wiring.pin_nets {
+    pins.has(2 * pin) == ((_positions.get(net) else absent) != absent)
+  }
+
+  prove every index, line in pins.lines {
+    every pin in 0..pins_per_line {
+      has_cell(line, 2 * pin) == pins.has(2 * (index * pins_per_line + pin))
+    }
+  }
+
+  pins
+}
+
+fn enable_only(drivers: [u32], edit enabled: Cells) {
+  claim enabled.lines.size == old enabled.lines.size
+  claim every cell: Int {
+    enabled.has(cell) == any pin in drivers { cell == 2 * pin + 1 }
+  }
+
+  enabled.lines.fill(blank)
+  for pin in drivers { enabled.set(enable_cell(pin)) }
 }
 
 // Fills in a Counting's `planes`, and also `reached` unless the round reaches few pins.
@@ -116,23 +266,69 @@ simd fn spread(
   edit planes: [Line],
   edit reached: [Line],
 ) {
+  proved require if has_few {
+    every index, line in reached { are_reached(wiring, positions, index, line) }
+  }
+
+  claim every index, line in reached {
+    are_reached(wiring, positions, index, line)
+      and are_planes(wiring, positions, index, pairs_for(planes, pair_count, index))
+  }
+
   simd512.enable()
   var block = columns.blank_block
   for index in 0..reached.size {
+    invariant every done, line in reached {
+      if has_few or done < index { are_reached(wiring, positions, done, line) }
+    }
+
+    invariant every done in 0..index {
+      are_planes(wiring, positions, done, pairs_for(planes, pair_count, done))
+    }
+
+    invariant index * pair_count <= planes.size
+
     if not has_few {
       columns.rows_of_nets(wiring.pin_nets, index, positions, edit block)
-      var all = copy block[0]
-      for pair in 1..block.size {
-        for k in 0..words_per_line { all[k] &= block[pair][k] }
-      }
-
-      reached[index] = line_of(k => ~(all[k] & (all[k] >> 1)) & level_cells)
+      reached[index] = not_all_ones(block)
     } else if not cells.is_blank(reached[index]) {
       columns.rows_of_some(wiring.pin_nets, index, reached[index], positions, edit block)
     }
 
-    for pair in 0..pair_count { planes[index * pair_count + pair] = block[pair] }
+    prove are_reached(wiring, positions, index, reached[index])
+    prove are_planes(wiring, positions, index, block)
+    spec before = planes
+    edit pairs = planes[index * pair_count..(index + 1) * pair_count]
+    for pair in 0..pair_count { pairs[pair] = block[pair] }
+    prove pairs_for(planes, pair_count, index) == block[..pair_count]
+    prove every done in 0..index {
+      pairs_for(planes, pair_count, done) == pairs_for(before, pair_count, done)
+    }
   }
+}
+
+// Returns the level cells of the pins whose columns aren't `absent`.
+inline fn not_all_ones(block: Block) -> Line {
+  claim every pin in 0..pins_per_line {
+    every column: u32 {
+      if columns.has_column(block, pin, column) { has_cell(result, 2 * pin) == (column != absent) }
+    }
+  } by {
+    prove has_cell(result, 2 * pin)
+      != every number in 0..32 { columns.has_in_row(block, number, pin) }
+    prove (column == absent) == every number in 0..32 { has_bit(column, number) } by bits
+  }
+
+  var all = copy block[0]
+  for pair in 1..block.size {
+    invariant every cell in 0..cells.cells_per_line {
+      has_cell(all, cell) == every done in 0..pair { has_cell(block[done], cell) }
+    }
+
+    all = line_of(k => all[k] & block[pair][k])
+  }
+
+  line_of(k => ~(all[k] & (all[k] >> 1)) & level_cells)
 }
 
 // Some of a round's patterns that are sent together. They're followed by an idle one, which fetches
@@ -143,24 +339,73 @@ pub fn Batch.row_count(self) -> Size { @count + 1 }
 
 // If a round has too many patterns for one batch, the complements get their own.
 pub fn Codes.batches(self) -> List<Batch> {
+  claim result == [Batch { first: 0, count: 2 * @width }]
+    or result == [Batch { first: 0, count: @width }, Batch { first: @width, count: @width }]
+
   if @pattern_count() < columns.max_rows { return [Batch { first: 0, count: @pattern_count() }] }
   [Batch { first: 0, count: @width }, Batch { first: @width, count: @width }]
 }
 
 // Returns the level that each pin's net is sent in a pattern, given a line's planes.
 inline fn levels_in(pairs: [Line], width: Int, number: Size) -> Line {
+  claim every pin in 0..pins_per_line {
+    has_cell(result, 2 * pin) == is_sent_high(pairs, width, number, pin)
+  }
+
   plane = columns.row(pairs, if number < width { number } else { number - width })
-  flip = if number < width { 0 } else { level_cells }
-  line_of(k => plane[k] ^ flip)
+  flipped_if(number >= width, plane)
+}
+
+inline fn flipped_if(is_flipped: Bool, levels: Line) -> Line {
+  claim every pin in 0..pins_per_line {
+    has_cell(result, 2 * pin) == (has_cell(levels, 2 * pin) != is_flipped)
+  }
+
+  flip = if is_flipped { level_cells } else { 0 }
+  line_of(k => levels[k] ^ flip)
+}
+
+spec fn is_sent_high(pairs: [Line], width: Int, number: Int, pin: Int) -> Bool {
+  if number < width {
+    columns.has_in_row(pairs, number, pin)
+  } else {
+    not columns.has_in_row(pairs, number - width, pin)
+  }
+}
+
+pub spec fn Counting.has_batch(self, batch: Batch) -> Bool {
+  batch.first + batch.count <= 2 * @codes.width
 }
 
 spec fn enables_only(line: Line, enabled: Line) -> Bool {
   every k in 0..words_per_line { line[k] & ~level_cells & ~enabled[k] == 0 }
 }
 
+// Each pin that's enabled in `enabled` is driving its level for this pattern.
+spec fn drives_levels(line: Line, enabled: Line, pairs: [Line], width: Int, number: Int) -> Bool {
+  every pin in 0..pins_per_line {
+    if has_cell(enabled, 2 * pin + 1) and not has_cell(enabled, 2 * pin) {
+      has_cell(line, 2 * pin + 1)
+        and has_cell(line, 2 * pin) == is_sent_high(pairs, width, number, pin)
+    }
+  }
+}
+
+// In each of the batch's patterns, each driver sends that bit of its code.
+pub spec fn Counting.is_sent_in(self, wiring: Wiring, batch: Batch, rows: [Line]) -> Bool {
+  every row in 0..batch.count {
+    every pin, net in wiring.pin_nets {
+      protocol.pulls_low(rows, batch.count + 1, row, pin)
+        == (@enabled.has(2 * pin + 1) and @pulls_low(net, batch.first + row))
+    }
+  }
+}
+
 // Writes a batch, laid out as for Wires.shift_rows.
-pub simd fn Counting.write_rows(self, batch: Batch, edit rows: [Line]) {
+pub simd fn Counting.write_rows(self, _wiring: Wiring, batch: Batch, edit rows: [Line]) {
   require rows.size == @enabled.lines.size * batch.row_count()
+  proved require @is_started(_wiring), @has_batch(batch)
+  claim @is_sent_in(_wiring, batch, rows)
 
   // No pattern enables a pin that isn't one of the round's drivers.
   claim every row in 0..batch.row_count() {
@@ -174,6 +419,23 @@ pub simd fn Counting.write_rows(self, batch: Batch, edit rows: [Line]) {
   simd512.enable()
   (width, pair_count, row_count) = (@codes.width, @pair_count(), batch.row_count())
   for index, enabled in @enabled.lines {
+    invariant every at in 0..index * row_count {
+      enables_only(rows[at], @enabled.lines[at / row_count])
+    }
+
+    invariant index * pair_count <= @planes.size
+    invariant every done in 0..index {
+      every row in 0..batch.count {
+        drives_levels(
+          rows[done * row_count + row],
+          @enabled.lines[done],
+          pairs_for(@planes, pair_count, done),
+          width,
+          batch.first + row,
+        )
+      }
+    }
+
     pairs = @planes[index * pair_count..(index + 1) * pair_count]
     write_line(
       enabled,
@@ -184,11 +446,32 @@ pub simd fn Counting.write_rows(self, batch: Batch, edit rows: [Line]) {
     )
   }
 
-  prove every at, line in rows { enables_only(line, @enabled.lines[at / row_count]) }
   prove every row in 0..row_count {
     every pin: PinId {
       if row_has(rows, row_count, row, 2 * pin + 1) { @enabled.has(2 * pin + 1) }
     }
+  }
+
+  prove every row in 0..batch.count {
+    every pin, net in _wiring.pin_nets {
+      if @enabled.has(2 * pin + 1) {
+        protocol.pulls_low(rows, row_count, row, pin) == @pulls_low(net, batch.first + row)
+      }
+    }
+  } by {
+    index = pin / pins_per_line
+    line_shows_net(self, _wiring, pin, batch.first + row)
+    prove @has_driver(net) and not @enabled.has(2 * pin)
+    prove pairs_for(@planes, pair_count, index).size > 0
+    prove drives_levels(
+      rows[index * row_count + row],
+      @enabled.lines[index],
+      pairs_for(@planes, pair_count, index),
+      width,
+      batch.first + row,
+    )
+    prove has_cell(@enabled.lines[index], 2 * (pin % pins_per_line) + 1)
+      and not has_cell(@enabled.lines[index], 2 * (pin % pins_per_line))
   }
 }
 
@@ -196,16 +479,32 @@ pub simd fn Counting.write_rows(self, batch: Batch, edit rows: [Line]) {
 inline fn write_line(enabled: Line, pairs: [Line], width: Int, first: Size, edit lines: [Line]) {
   require lines.size > 0
   claim every line in lines { enables_only(line, enabled) }
+  claim every row in 0..lines.size - 1 {
+    drives_levels(lines[row], enabled, pairs, width, first + row)
+  }
 
   driven_count = if cells.is_blank(enabled) { 0 } else { lines.size - 1 }
   for row in 0..driven_count {
     invariant every done in 0..row { enables_only(lines[done], enabled) }
+    invariant every done in 0..row {
+      drives_levels(lines[done], enabled, pairs, width, first + done)
+    }
 
-    levels = levels_in(pairs, width, first + row)
-    lines[row] = line_of(k => enabled[k] | (levels[k] & (enabled[k] >> 1) & level_cells))
+    lines[row] = driving(enabled, levels_in(pairs, width, first + row))
   }
 
   for row in driven_count..lines.size { lines[row] = blank }
+}
+
+inline fn driving(enabled: Line, levels: Line) -> Line {
+  claim enables_only(result, enabled)
+  claim every pin in 0..pins_per_line {
+    if has_cell(enabled, 2 * pin + 1) and not has_cell(enabled, 2 * pin) {
+      has_cell(result, 2 * pin + 1) and has_cell(result, 2 * pin) == has_cell(levels, 2 * pin)
+    }
+  }
+
+  line_of(k => enabled[k] | (levels[k] & (enabled[k] >> 1) & level_cells))
 }
 
 // A reader's pin, and the batch's patterns in which it didn't read what was sent.

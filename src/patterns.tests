@@ -33,9 +33,9 @@ test "a round counts, and then sends the complements" {
   wiring = bus_board().wiring
   var round = Counting.new(wiring), rows = [blank; 3]
   round.start_round(wiring, Survey.of(wiring).rounds[0])
-  round.write_rows(Batch { first: 0, count: 2 }, edit rows)
+  round.write_rows(wiring, Batch { first: 0, count: 2 }, edit rows)
   expect rows.map(line => drawn(line)) == ["-1-0-0----", "-0-0-1----", "----------"]
-  round.write_rows(Batch { first: 2, count: 2 }, edit rows)
+  round.write_rows(wiring, Batch { first: 2, count: 2 }, edit rows)
   expect rows.map(line => drawn(line)) == ["-0-1-1----", "-1-1-0----", "----------"]
 }
 

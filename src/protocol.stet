@@ -26,6 +26,11 @@ pub spec fn row_has(rows: [Line], count: Int, row: Int, cell: Int) -> Bool {
   cell >= 0 and 0 <= at < rows.size and cells.has_cell(rows[at], cell % cells.cells_per_line)
 }
 
+// Whether the pattern in a row has a pin's driver enabled, and its level low.
+pub spec fn pulls_low(rows: [Line], count: Int, row: Int, pin: Int) -> Bool {
+  row_has(rows, count, row, 2 * pin + 1) and not row_has(rows, count, row, 2 * pin)
+}
+
 // The cells of one line in which TDO wasn't as expected.
 pub data Difference { index: Size, cells: Line }
 

@@ -79,11 +79,14 @@ fn take_control(board: Board) {
 // Returns the number of patterns.
 fn count_off(wiring: Wiring, take rounds: List<Round>, edit seen: Evidence) -> Int {
   proved require every round in rounds { survey.is_round(wiring, round.drivers) }
+  proved require every round in rounds { round.is_within(wiring, 2, wiring.net_count()) }
 
   var round = Counting.new(wiring), buffer = List<Line>(), count = 0
   row_counts = rounds.map(it => patterns.Codes.new(it.drivers.size).batches()[0].row_count())
   buffer.grow_to((row_counts.max() else 0) * cells.lines_for(wiring.pin_count()), cells.blank)
   for next in take rounds {
+    invariant round.is_for(wiring)
+
     round.start_round(wiring, next)
     var errors = [List<patterns.Error>(), []]
     for index, batch in round.codes.batches() {
@@ -125,8 +128,9 @@ fn follow_up(wiring: Wiring, edit seen: Evidence) -> Int {
 // Leaves the readings in `rows`, and nothing driven.
 fn send_batch(wiring: Wiring, round: Counting, batch: Batch, edit rows: [Line]) {
   proved require survey.is_round(wiring, round.drivers)
+  proved require round.is_started(wiring), round.has_batch(batch)
 
-  round.write_rows(batch, edit rows)
+  round.write_rows(wiring, batch, edit rows)
   scan.batch(wiring.pin_count(), batch.row_count(), edit rows)
 }
 
