@@ -26,6 +26,39 @@ pub inline fn line_of(word: fn(Int) -> u64) -> Line {
   line
 }
 
+pub inline fn both(a: Line, b: Line) -> Line {
+  claim every cell: Int {
+    has_cell(result, cell) == (has_cell(a, cell) and has_cell(b, cell))
+  }
+
+  line_of(k => a[k] & b[k])
+}
+
+pub inline fn either(a: Line, b: Line) -> Line {
+  claim every cell: Int {
+    has_cell(result, cell) == (has_cell(a, cell) or has_cell(b, cell))
+  }
+
+  line_of(k => a[k] | b[k])
+}
+
+inline fn levels_of(line: Line) -> Line {
+  claim has_only_levels(result)
+  claim every cell: Int {
+    has_cell(result, cell) == (cell % 2 == 0 and has_cell(line, cell))
+  }
+
+  line_of(k => line[k] & level_cells)
+}
+
+pub inline fn enabled_in(line: Line) -> Line {
+  claim every cell: Int {
+    has_cell(result, cell) == (cell % 2 == 0 and has_cell(line, cell + 1))
+  }
+
+  line_of(k => (line[k] >> 1) & level_cells)
+}
+
 // Has a bit for each word that isn't 0.
 inline fn used_words(line: Line) -> u8 {
   claim every k in 0..64 { has_bit(result, k) == (k < words_per_line and line[k] != 0) }
@@ -67,7 +100,7 @@ pub inline fn pins_in(index: Size, line: Line) -> Pins {
     result.has(pin) == has_cell(line, 2 * (pin - index * pins_per_line))
   }
 
-  levels = line_of(k => line[k] & level_cells)
+  levels = levels_of(line)
   unread = bits.ones(used_words(levels))
   Pins { first: index * pins_per_line, line: levels, unread, k: 0, left: bits.ones(0) }
 }
@@ -112,12 +145,40 @@ pub fn Cells.zeros(pin_count: Size) -> Cells {
 }
 
 pub fn Cells.of(row: Bits) -> Cells {
+  claim result.lines.size == lines_for(row.size / cells_per_pin)
+  claim every cell: Int { result.has(cell) == row.has(cell) }
+
   var all = Cells.zeros(row.size / cells_per_pin)
   for index, word in row.words {
+    invariant all.lines.size == lines_for(row.size / cells_per_pin)
+      and index <= all.lines.size * words_per_line
+    invariant every at, line in all.lines {
+      every k in 0..words_per_line {
+        line[k]
+          == if at * words_per_line + k < index { row.words[at * words_per_line + k] } else { 0 }
+      }
+    }
+
     all.lines[index / words_per_line][index % words_per_line] = word
   }
 
   all
+}
+
+// Keeps only the level cells.
+pub fn Cells.levels(self) -> Cells {
+  claim result.lines.size == @lines.size
+  claim every cell: Int { result.has(cell) == (cell % 2 == 0 and @has(cell)) }
+
+  Cells { lines: @lines.map(line => levels_of(line)) }
+}
+
+// Returns the level cells of the pins whose enable cells are set.
+pub fn Cells.enabled_pins(self) -> Cells {
+  claim result.lines.size == @lines.size
+  claim every cell: Int { result.has(cell) == (cell % 2 == 0 and @has(cell + 1)) }
+
+  Cells { lines: @lines.map(line => enabled_in(line)) }
 }
 
 // Returns the first `size` cells.

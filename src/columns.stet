@@ -54,12 +54,35 @@ pub inline fn of_rows(count: Size, levels: fn(Size) -> Line) -> Block {
       }
     }
 
-    block[pair] = pair_of(levels(2 * pair), levels(2 * pair + 1))
+    put_pair(edit block, pair, levels(2 * pair), levels(2 * pair + 1))
   }
 
-  if count % 2 == 1 { block[count / 2] = pair_of(levels(count - 1), blank) }
+  if count % 2 == 1 { put_pair(edit block, count / 2, levels(count - 1), blank) }
+
+  // The rows are all there before they're turned.
+  prove every number in 0..max_rows {
+    every pin in 0..pins_per_line {
+      has_in_row(block, number, pin) == (number < count and has_cell(levels(number), 2 * pin))
+    }
+  }
+
   transpose(edit block)
   block
+}
+
+inline fn put_pair(edit block: Block, pair: Size, even: Line, odd: Line) {
+  claim every number in 0..max_rows {
+    every pin in 0..pins_per_line {
+      has_in_row(block, number, pin)
+        == if number / 2 != pair {
+          has_in_row(old block, number, pin)
+        } else {
+          has_cell(if number % 2 == 0 { even } else { odd }, 2 * pin)
+        }
+    }
+  }
+
+  block[pair] = pair_of(even, odd)
 }
 
 inline fn pair_of(even: Line, odd: Line) -> Line {

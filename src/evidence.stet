@@ -31,11 +31,11 @@ pub fn Evidence.new(wiring: Wiring, take is_linked: Cells, take resting: Cells) 
   kinds = Cells.of(wiring.kinds)
   var evidence = Evidence {
     resting,
-    readers: kinds.map(word => word & level_cells),
+    readers: kinds.levels(),
     is_linked,
     conducting: Cells.zeros(wiring.pin_count()),
     misreading: Cells.zeros(wiring.pin_count()),
-    untraced: kinds.map(word => (word >> 1) & level_cells),
+    untraced: kinds.enabled_pins(),
     was_low: List.filled(wiring.net_count(), false),
   }
 

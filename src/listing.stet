@@ -60,7 +60,7 @@ pub fn Wiring.of(take listing: Listing) -> Wiring? {
   Listing { kinds, pin_nets: room, rail_pins, members: listed, starts: listed_starts } =
     take listing
   var pin_nets = room, members = listed, starts = listed_starts
-  if not are_in_order(starts, members.size) { return none }
+  if kinds.size % 2 != 0 or not are_in_order(starts, members.size) { return none }
 
   pin_nets.clear()
   pin_nets.grow_to(kinds.size / 2, loose)

@@ -3,6 +3,7 @@ part listing
 
 import masks
 import ./bits { Bits }
+import ./cells { Cells }
 import ./parts { PinKind }
 
 // Pins are numbered along the whole chain, starting nearest TDO.
@@ -24,7 +25,7 @@ pub type Wiring {
   pub readonly members: List<u32>,
   pub readonly starts: List<u32>,
 }
-  claim @kinds.size / 2 == @pin_nets.size and are_starts(@starts, @members.size)
+  claim @kinds.size == 2 * @pin_nets.size and are_starts(@starts, @members.size)
   claim every pin in @members { pin < @pin_nets.size }
   claim is_consistent(@pin_nets, @rail_pins, @members, @starts)
 
@@ -99,6 +100,14 @@ pub spec fn Wiring.listed(self, net: Int) -> [u32] {
   }
 
   listed_on(@rail_pins, @members, @starts, net)
+}
+
+// As `net_of`, but for any number.
+pub spec fn Wiring.net_at(self, pin: Int) -> NetId { @pin_nets.get(pin) else ground }
+
+// `readers` has the level cells of just the pins that read.
+pub spec fn Wiring.are_readers(self, readers: Cells) -> Bool {
+  every pin: Int { readers.has(2 * pin) == @reads(pin) }
 }
 
 pub spec fn Wiring.reads(self, pin: Int) -> Bool { @kinds.has(2 * pin) }

@@ -4,7 +4,7 @@
 // bit in each pattern, and then the complement. So every code is low in exactly half the patterns.
 // Bridged drivers are low in more than half, and a pin that nothing reaches is low in none, so
 // neither can be mistaken for a code.
-part proofs/patterns
+part mistakes, proofs/patterns
 
 import masks
 import cpu/simd512
@@ -65,9 +65,6 @@ pub fn Codes.sender_of(self, lows: Lows) -> Size? {
 
 // What `positions` has for a net that has no driver in the round.
 const absent: u32 = 0xffff_ffff
-
-// A reader whose readings in a round weren't what its net's driver sent.
-pub data Mistake { pin: PinId, lows: Lows }
 
 // The patterns of one round, and the readings that they'd give on a flawless board. Its memory is
 // used again for each round.
@@ -171,7 +168,7 @@ pub fn Counting.position_of(self, net: NetId) -> Size? {
 pub fn Counting.expected_at(self, wiring: Wiring, pin: PinId) -> Lows {
   claim if @is_started(wiring) {
     every number in 0..64 {
-      has_bit(result, number) == @pulls_low(wiring.pin_nets[pin], number)
+      has_bit(result, number) == @pulls_low(wiring.net_at(pin), number)
     }
   }
 
@@ -505,71 +502,4 @@ inline fn driving(enabled: Line, levels: Line) -> Line {
   }
 
   line_of(k => enabled[k] | (levels[k] & (enabled[k] >> 1) & level_cells))
-}
-
-// A reader's pin, and the batch's patterns in which it didn't read what was sent.
-pub data Error { pin: u32, patterns: u32 }
-
-// `rows` has what came out while a batch went in.
-pub simd fn Counting.errors(
-  self,
-  batch: Batch,
-  rows: [Line],
-  resting: Cells,
-  readers: Cells,
-) -> List<Error> {
-  simd512.enable()
-  (width, pair_count, row_count) = (@codes.width, @pair_count(), batch.row_count())
-  var errors = List<Error>()
-  for index in 0..@enabled.lines.size {
-    readings = rows[index * row_count + 1..(index + 1) * row_count]
-    (rest, reached, reads) = (resting.lines[index], @reached.lines[index], readers.lines[index])
-    pairs = @planes[index * pair_count..(index + 1) * pair_count]
-
-    var any_wrong = blank
-    for row, reading in readings {
-      wrong = wrong_cells(reading, rest, levels_in(pairs, width, batch.first + row), reached)
-      for k in 0..words_per_line { any_wrong[k] |= wrong[k] & reads[k] }
-    }
-
-    if cells.is_blank(any_wrong) { continue }
-    block = columns.of_rows(batch.count, row => {
-      wrong_cells(readings[row], rest, levels_in(pairs, width, batch.first + row), reached)
-    })
-
-    cells.each_pin(index, any_wrong, pin => {
-      errors.push(Error { pin: u32(pin), patterns: columns.column(block, pin) })
-    })
-  }
-
-  errors
-}
-
-// A pin's reading should differ from its resting one just where its net's driver sends a 0.
-inline fn wrong_cells(reading: Line, resting: Line, sent: Line, reached: Line) -> Line {
-  line_of(k => ((reading[k] ^ resting[k]) & level_cells) ^ (~sent[k] & reached[k]))
-}
-
-// Merges the errors of a round's first batch with those of its second, if it has one. Each list is
-// in the order of its pins.
-pub fn Counting.mistakes(self, wiring: Wiring, first: [Error], second: [Error]) -> List<Mistake> {
-  var mistakes = List<Mistake>(), a = first, b = second
-  mistakes.reserve_exact(first.size + second.size)
-  while not a.is_empty() or not b.is_empty() {
-    pin = if b.is_empty() { a[0].pin } else { min(b[0].pin, a.first()?.pin else b[0].pin) }
-    var lows = @expected_at(wiring, pin)
-    if a.first()?.pin == pin {
-      lows ^= a[0].patterns
-      a = a[1..]
-    }
-
-    if b.first()?.pin == pin {
-      lows ^= u64(b[0].patterns) << @codes.width
-      b = b[1..]
-    }
-
-    mistakes.push(Mistake { pin, lows })
-  }
-
-  mistakes
 }

@@ -4,7 +4,7 @@ import ./cells { Cells, Line }
 import ./evidence { Evidence }
 import ./identify
 import ./nets { PinId, Wiring }
-import ./patterns { Batch, Counting }
+import ./patterns { Batch, Counting, Error, Mistake }
 import ./protocol { Wires }
 import ./safety
 import ./scan
@@ -79,6 +79,7 @@ fn take_control(board: Board) {
 // Returns the number of patterns.
 fn count_off(wiring: Wiring, take rounds: List<Round>, edit seen: Evidence) -> Int {
   proved require every round in rounds { survey.is_round(wiring, round.drivers) }
+  proved require wiring.are_readers(seen.readers)
   proved require every round in rounds { round.is_within(wiring, 2, wiring.net_count()) }
 
   var round = Counting.new(wiring), buffer = List<Line>(), count = 0
@@ -88,18 +89,44 @@ fn count_off(wiring: Wiring, take rounds: List<Round>, edit seen: Evidence) -> I
     invariant round.is_for(wiring)
 
     round.start_round(wiring, next)
-    var errors = [List<patterns.Error>(), []]
-    for index, batch in round.codes.batches() {
-      size = batch.row_count() * cells.lines_for(wiring.pin_count())
-      send_batch(wiring, round, batch, edit buffer[..size])
-      errors[index] = round.errors(batch, buffer[..size], seen.resting, seen.readers)
-    }
-
-    seen.note_round(wiring, round, round.mistakes(wiring, errors[0], errors[1]))
+    seen.note_round(wiring, round, run_round(wiring, round, seen, edit buffer))
     count += round.codes.pattern_count()
   }
 
   count
+}
+
+fn run_round(
+  wiring: Wiring,
+  round: Counting,
+  seen: Evidence,
+  edit buffer: [Line],
+) -> List<Mistake> {
+  proved require survey.is_round(wiring, round.drivers), round.is_started(wiring)
+  proved require wiring.are_readers(seen.readers)
+
+  batches = round.codes.batches()
+  first = run_batch(wiring, round, batches[0], seen, edit buffer)
+  if batches.size == 1 { return round.mistakes(wiring, first, []) }
+  round.mistakes(wiring, first, run_batch(wiring, round, batches[1], seen, edit buffer))
+}
+
+fn run_batch(
+  wiring: Wiring,
+  round: Counting,
+  batch: Batch,
+  seen: Evidence,
+  edit buffer: [Line],
+) -> List<Error> {
+  proved require survey.is_round(wiring, round.drivers),
+    round.is_started(wiring),
+    round.has_batch(batch)
+  proved require wiring.are_readers(seen.readers)
+  claim patterns.are_errors(wiring, batch, result)
+
+  edit rows = buffer[..batch.row_count() * cells.lines_for(wiring.pin_count())]
+  send_batch(wiring, round, batch, edit rows)
+  round.errors(wiring, batch, rows, seen.resting, seen.readers)
 }
 
 // Probes each pin that's still suspicious when its turn comes, and returns how many there were.

@@ -45,7 +45,7 @@ pub fn Circuit.new(board: Board, unit: Unit) -> Circuit {
   var copper = Touching.new()
   for (a, b) in unit.bridges { copper.join(a, b) }
   kinds = Cells.of(fitted.kinds)
-  readers = kinds.map(word => word & level_cells)
+  readers = kinds.levels()
   var circuit = Circuit {
     wiring: fitted.wiring,
     first_padless: board.wiring.net_count(),
