@@ -181,13 +181,17 @@ pub fn Cells.enabled_pins(self) -> Cells {
   Cells { lines: @lines.map(line => enabled_in(line)) }
 }
 
+// Returns the level cells of the pins that have either cell set.
+pub fn Cells.pins(self) -> Cells {
+  claim every cell: Int {
+    result.has(cell) == (cell % 2 == 0 and (@has(cell) or @has(cell + 1)))
+  }
+
+  Cells { lines: @lines.map(line => either(levels_of(line), enabled_in(line))) }
+}
+
 // Returns the first `size` cells.
 pub fn Cells.to_bits(self, size: Size) -> Bits { Bits.filled_by(size, index => @word(index)) }
-
-// Keeps what `keep` returns for each word.
-pub inline fn Cells.map(self, keep: fn(u64) -> u64) -> Cells {
-  Cells { lines: @lines.map(line => line_of(k => keep(line[k]))) }
-}
 
 pub inline fn Cells.word(self, index: Size) -> u64 {
   @lines[index / words_per_line][index % words_per_line]

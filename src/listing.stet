@@ -53,14 +53,14 @@ pub fn Listing.add_nets(edit self, members: [u32], starts: [u32]) {
 }
 
 // Gives each pin that isn't listed a net of its own, so that a bridge to it is found like any
-// other. Returns none if a pin is listed twice, or if the last net wasn't ended.
+// other. Returns none if a pin is listed twice or has no kind, or if the last net wasn't ended.
 pub fn Wiring.of(take listing: Listing) -> Wiring? {
   claim if result is some(wiring) { wiring.kinds == old listing.kinds }
 
   Listing { kinds, pin_nets: room, rail_pins, members: listed, starts: listed_starts } =
     take listing
   var pin_nets = room, members = listed, starts = listed_starts
-  if kinds.size % 2 != 0 or not are_in_order(starts, members.size) { return none }
+  if not are_kinds(kinds) or not are_in_order(starts, members.size) { return none }
 
   pin_nets.clear()
   pin_nets.grow_to(kinds.size / 2, loose)
@@ -72,6 +72,31 @@ pub fn Wiring.of(take listing: Listing) -> Wiring? {
   if rail_pins[ground].size + rail_pins[power].size + members.size > pin_nets.size { return none }
   proof listed_just_once(pin_nets, rail_pins, members, starts)
   Wiring { kinds, pin_nets, rail_pins, members, starts }
+}
+
+fn are_kinds(kinds: Bits) -> Bool {
+  claim if result { kinds.size % 2 == 0 }
+  claim if result {
+    every pin in 0..kinds.size / 2 { kinds.has(2 * pin) or kinds.has(2 * pin + 1) }
+  }
+
+  for index in 0..kinds.words.size {
+    invariant every pin in 0..min(32 * index, kinds.size / 2) {
+      kinds.has(2 * pin) or kinds.has(2 * pin + 1)
+    }
+
+    if not has_kinds(kinds.word(index), min(kinds.size - 64 * index, 64)) { return false }
+  }
+
+  kinds.size % 2 == 0
+}
+
+inline fn has_kinds(word: u64, width: Width) -> Bool {
+  claim if result {
+    every at in 0..width { at % 2 == 1 or has_bit(word, at) or has_bit(word, at + 1) }
+  }
+
+  ~(word | (word >> 1)) & level_cells & bits.low_mask(width) == 0
 }
 
 simd fn are_in_order(starts: [u32], member_count: Size) -> Bool {

@@ -2,9 +2,10 @@
 part listing
 
 import masks
-import ./bits { Bits }
+import ./bits { Bits, Width }
 import ./cells { Cells }
 import ./parts { PinKind }
+import ./protocol { level_cells }
 
 // Pins are numbered along the whole chain, starting nearest TDO.
 pub type PinId = Size
@@ -26,6 +27,7 @@ pub type Wiring {
   pub readonly starts: List<u32>,
 }
   claim @kinds.size == 2 * @pin_nets.size and are_starts(@starts, @members.size)
+  claim every pin in 0..@pin_nets.size { @kinds.has(2 * pin) or @kinds.has(2 * pin + 1) }
   claim every pin in @members { pin < @pin_nets.size }
   claim is_consistent(@pin_nets, @rail_pins, @members, @starts)
 
@@ -111,7 +113,7 @@ pub spec fn Wiring.are_readers(self, readers: Cells) -> Bool {
 }
 
 pub spec fn Wiring.reads(self, pin: Int) -> Bool { @kinds.has(2 * pin) }
-pub spec fn Wiring.drives(self, pin: Int) -> Bool { @kinds.has(2 * pin + 1) or not @reads(pin) }
+pub spec fn Wiring.drives(self, pin: Int) -> Bool { @kinds.has(2 * pin + 1) }
 
 pub proof fn is_on_its_net(wiring: Wiring, pin: Int) {
   require 0 <= pin < wiring.pin_nets.size

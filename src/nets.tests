@@ -2,7 +2,11 @@ import random
 
 // The first two lists are the rails'.
 fn listing_of(pin_count: Size, lists: [List<u32>]) -> Listing {
-  var listing = Listing { kinds: Bits.zeros(2 * pin_count), rail_pins: [lists[0], lists[1]] }
+  var listing = Listing {
+    kinds: Bits.filled_by(2 * pin_count, _ => u64.max_value()),
+    rail_pins: [lists[0], lists[1]],
+  }
+
   for pins in lists[2..] { listing.add_nets(pins, [0, u32(pins.size)]) }
   listing
 }
@@ -32,5 +36,14 @@ test "lists make a wiring unless a pin is repeated, with empty nets and across r
 test "a net that wasn't ended makes no wiring" {
   var listing = listing_of(2, [[], []])
   expect listing.connect(1, 2) is none and listing.connect(1, ground) == 2
+  expect Wiring.of(listing) is none
+}
+
+test "a pin that neither reads nor drives makes no wiring" {
+  var listing = listing_of(40, [[], []])
+  pin = each(0, 31, 32, 39)
+  listing.kinds.clear(2 * pin)
+  expect Wiring.of(copy listing)?.kind_of(pin) == :output
+  listing.kinds.clear(2 * pin + 1)
   expect Wiring.of(listing) is none
 }

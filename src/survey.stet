@@ -65,9 +65,7 @@ pub spec fn is_link(wiring: Wiring, net: Int) -> Bool {
 }
 
 pub spec fn are_links(wiring: Wiring, is_linked: Cells) -> Bool {
-  every pin, net in wiring.pin_nets {
-    if is_linked.has(2 * pin) { is_link(wiring, net) }
-  }
+  every pin, net in wiring.pin_nets { is_linked.has(2 * pin) == is_link(wiring, net) }
 }
 
 // A core surveys `nets_per_task` nets at a time. A small board has no more, and so starts no
@@ -85,7 +83,7 @@ pub fn Survey.of(wiring: Wiring, nets_per_task: Size = 8192) -> Survey {
     Section.of(wiring, from, min(from + nets_per_task, wiring.net_count()))
   })
 
-  var is_linked = Cells.of(wiring.kinds).map(word => (word | (word >> 1)) & level_cells)
+  var is_linked = Cells.of(wiring.kinds).pins()
   for rail in [ground, power] { unlink(wiring.pins_on(rail), edit is_linked) }
 
   var rounds = List<Round>()
@@ -94,6 +92,10 @@ pub fn Survey.of(wiring: Wiring, nets_per_task: Size = 8192) -> Survey {
     spec from = min(2 + task * nets_per_task, wiring.net_count())
 
     invariant every round in rounds { round.is_within(wiring, 2, from) }
+    invariant every pin, net in wiring.pin_nets {
+      if is_link(wiring, net) { is_linked.has(2 * pin) }
+    }
+
     invariant every net in 0..from {
       is_link(wiring, net) or every pin in wiring.listed(net) { not is_linked.has(2 * pin) }
     }
@@ -104,9 +106,7 @@ pub fn Survey.of(wiring: Wiring, nets_per_task: Size = 8192) -> Survey {
     add_rounds(section.rounds, edit rounds)
   }
 
-  prove every pin, net in wiring.pin_nets {
-    if is_linked.has(2 * pin) { is_link(wiring, net) }
-  } by {
+  prove every pin, net in wiring.pin_nets { is_linked.has(2 * pin) == is_link(wiring, net) } by {
     nets.is_on_its_net(wiring, pin)
   }
 
@@ -139,7 +139,7 @@ spec fn Section.is_of(self, wiring: Wiring, from: Int, to: Int) -> Bool {
 }
 
 spec fn has_unlinked(wiring: Wiring, from: Int, to: Int, unlinked: [u32]) -> Bool {
-  every net in from..to {
+  (every pin in unlinked { not is_link(wiring, wiring.net_at(pin)) }) and every net in from..to {
     is_link(wiring, net) or every pin in wiring.listed(net) { unlinked.has(pin) }
   }
 }
@@ -198,7 +198,7 @@ proof fn marks_show_link(wiring: Wiring, net: Int, outs: u64, drivers: u64) {
 
   require net >= 2, 1 <= pins.size <= 64, are_marks(outs, drivers, wiring.kinds, pins)
 
-  claim pins.size < 2 or drivers == 0 or outs == bits.low_mask(pins.size) or is_link(wiring, net)
+  claim (pins.size < 2 or drivers == 0 or outs == bits.low_mask(pins.size)) != is_link(wiring, net)
 
   if pins.size >= 2 and drivers != 0 and outs != bits.low_mask(pins.size) {
     driver = masks.first_set_bit(drivers)
@@ -300,7 +300,7 @@ inline fn even_bits(word: u64) -> u32 {
 // it has both a driver and a reader.
 fn add_turns(wiring: Wiring, net: NetId, edit first: Round, edit later: List<Round>) -> Bool {
   require net >= 2
-  claim if result and wiring.listed(net).size >= 2 { is_link(wiring, net) }
+  claim if wiring.listed(net).size >= 2 { result == is_link(wiring, net) }
   claim every from: Int {
     if from <= net
         and (old first).is_within(wiring, from, net)
@@ -340,9 +340,8 @@ fn add_turns(wiring: Wiring, net: NetId, edit first: Round, edit later: List<Rou
 }
 
 inline fn unlink(pins: [u32], edit is_linked: Cells) {
-  claim every pin in pins { not is_linked.has(2 * pin) }
   claim every cell: Int {
-    if is_linked.has(cell) { (old is_linked).has(cell) }
+    is_linked.has(cell) == ((old is_linked).has(cell) and every pin in pins { cell != 2 * pin })
   }
 
   for pin in pins { is_linked.clear(level_cell(pin)) }
