@@ -42,6 +42,14 @@ pub inline fn either(a: Line, b: Line) -> Line {
   line_of(k => a[k] | b[k])
 }
 
+pub inline fn without(a: Line, b: Line) -> Line {
+  claim every cell: Int {
+    has_cell(result, cell) == (has_cell(a, cell) and not has_cell(b, cell))
+  }
+
+  line_of(k => a[k] & ~b[k])
+}
+
 inline fn levels_of(line: Line) -> Line {
   claim has_only_levels(result)
   claim every cell: Int {
@@ -107,6 +115,8 @@ pub inline fn pins_in(index: Size, line: Line) -> Pins {
 
 // Whether this pin is still to come.
 pub spec fn Pins.has(self, pin: Int) -> Bool {
+  opaque
+
   cell = 2 * (pin - @first)
   0 <= cell < cells_per_line
     and ((cell / 64 == @k and @left.has(cell % 64))
@@ -220,4 +230,32 @@ pub inline fn Cells.clear(edit self, cell: Size) {
   claim every other: Int { @has(other) == (other != cell and (old self).has(other)) }
 
   @lines[cell / cells_per_line][cell / 64 % words_per_line] &= ~(u64(1) <<% (cell % 64))
+}
+
+// Sets each cell that's set in `line`, which is the register's line number `index`.
+pub inline fn Cells.set_line(edit self, index: Size, line: Line) {
+  claim @lines.size == old @lines.size
+  claim every cell: Int {
+    @has(cell) == ((old self).has(cell) or has_cell(line, cell - index * cells_per_line))
+  }
+
+  @lines[index] = either(@lines[index], line)
+}
+
+pub inline fn Cells.clear_line(edit self, index: Size, line: Line) {
+  claim @lines.size == old @lines.size
+  claim every cell: Int {
+    @has(cell) == ((old self).has(cell) and not has_cell(line, cell - index * cells_per_line))
+  }
+
+  @lines[index] = without(@lines[index], line)
+}
+
+// Returns the cells of one word that are set here, and not in `other`.
+pub inline fn Cells.word_without(self, index: Size, other: Cells) -> u64 {
+  claim every at in 0..word_size {
+    has_bit(result, at) == (@has(index * word_size + at) and not other.has(index * word_size + at))
+  }
+
+  @word(index) & ~other.word(index)
 }

@@ -1,9 +1,14 @@
 // What the readings show about a unit, and which pins still need a closer look.
-import ./cells { Cells, blank, line_of, words_per_line }
+part round_notes, proofs/evidence
+
+import ./bits
+import ./cells { Cells, Line, has_cell, line_of, pins_per_line }
 import ./nets { NetId, PinId, Wiring, ground, is_rail, power }
+import ./outcomes { Outcome }
 import ./patterns { Counting, Lows, Mistake }
-import ./protocol { enable_cell, level_cell, level_cells }
+import ./protocol { enable_cell, level_cell }
 import ./safety
+import ./survey
 import ./touching { Touching }
 
 // The masks pick pins by their level cells.
@@ -27,7 +32,35 @@ pub type Evidence {
   pub readonly touching: Touching = Touching.new(),
 }
 
+// The record is about this wiring.
+pub spec fn Evidence.is_for(self, wiring: Wiring) -> Bool {
+  wiring.are_readers(@readers)
+    and survey.are_links(wiring, @is_linked)
+    and every pin in 0..wiring.pin_count() {
+      if @is_untraced(pin) { wiring.drives(pin) }
+    }
+}
+
+pub spec fn Evidence.has_contact(self, pin: Int) -> Bool { @conducting.has(2 * pin) }
+pub spec fn Evidence.has_misread(self, pin: Int) -> Bool { @misreading.has(2 * pin) }
+pub spec fn Evidence.is_untraced(self, pin: Int) -> Bool { @untraced.has(2 * pin) }
+
+pub spec fn Evidence.rests_low(self, wiring: Wiring, pin: Int) -> Bool {
+  wiring.reads(pin) and not @resting.has(2 * pin)
+}
+
 pub fn Evidence.new(wiring: Wiring, take is_linked: Cells, take resting: Cells) -> Evidence {
+  proved require survey.are_links(wiring, is_linked)
+  claim result.is_for(wiring) and result.resting == old resting
+
+  // At rest, a reader should be low just if it's on ground. If it's low, its joint conducts.
+  claim every pin in 0..wiring.pin_count() {
+    result.has_contact(pin) == result.rests_low(wiring, pin)
+      and result.has_misread(pin)
+        == (wiring.reads(pin) and result.rests_low(wiring, pin) != (wiring.net_at(pin) == ground))
+      and result.is_untraced(pin) == wiring.drives(pin)
+  }
+
   kinds = Cells.of(wiring.kinds)
   var evidence = Evidence {
     resting,
@@ -39,121 +72,121 @@ pub fn Evidence.new(wiring: Wiring, take is_linked: Cells, take resting: Cells) 
     was_low: List.filled(wiring.net_count(), false),
   }
 
-  for index in 0..kinds.lines.size {
-    lows = line_of(k => evidence.readers.lines[index][k] & ~evidence.resting.lines[index][k])
-    cells.each_pin(index, lows, pin => {
-      if wiring.net_of(pin) != ground { evidence.misreading.set(level_cell(pin)) }
-      evidence.note_contact(wiring, pin, ground)
-      evidence.was_low[wiring.net_of(pin)] = true
-    })
+  evidence.note_resting_lows(wiring)
+  evidence.note_highs_on_ground(wiring)
+  evidence
+}
+
+fn Evidence.note_resting_lows(edit self, wiring: Wiring) {
+  proved require wiring.are_readers(@readers),
+    @readers.lines.size == cells.lines_for(wiring.pin_count())
+  proved require every pin in 0..wiring.pin_count() {
+    not @has_contact(pin) and not @has_misread(pin)
   }
 
-  for pin in wiring.pins_on(ground) {
-    if evidence.can_read(pin) and not evidence.conducts(pin) {
-      evidence.misreading.set(level_cell(pin))
+  claim every pin in 0..wiring.pin_count() {
+    @has_contact(pin) == @rests_low(wiring, pin)
+      and @has_misread(pin) == (@has_contact(pin) and wiring.net_at(pin) != ground)
+  }
+
+  for index in 0..@readers.lines.size {
+    invariant every pin in 0..wiring.pin_count() {
+      @has_contact(pin) == (pin < index * pins_per_line and @rests_low(wiring, pin))
+        and @has_misread(pin) == (@has_contact(pin) and wiring.net_at(pin) != ground)
+    }
+
+    lows = cells.without(@readers.lines[index], @resting.lines[index])
+    for pin in cells.pins_in(index, lows) {
+      invariant every other: Int {
+        if _rest.has(other) { other / pins_per_line == index and @rests_low(wiring, other) }
+      }
+
+      invariant every other in 0..wiring.pin_count() {
+        @has_contact(other)
+            == (other < (index + 1) * pins_per_line
+              and not _rest.has(other)
+              and @rests_low(wiring, other))
+          and @has_misread(other) == (@has_contact(other) and wiring.net_at(other) != ground)
+      }
+
+      if wiring.net_of(pin) != ground { @misreading.set(level_cell(pin)) }
+      @note_contact(wiring, pin, ground)
+      @was_low[wiring.net_of(pin)] = true
     }
   }
+}
 
-  evidence
+fn Evidence.note_highs_on_ground(edit self, wiring: Wiring) {
+  proved require wiring.are_readers(@readers)
+  claim every pin in 0..wiring.pin_count() {
+    @has_misread(pin)
+      == ((old self).has_misread(pin)
+        or (wiring.reads(pin) and wiring.net_at(pin) == ground and not @has_contact(pin)))
+  }
+
+  grounded = wiring.pins_on(ground)
+  for done, pin in grounded {
+    invariant every other in 0..wiring.pin_count() {
+      @has_misread(other)
+        == ((old self).has_misread(other)
+          or (wiring.reads(other)
+            and not @has_contact(other)
+            and any it in grounded[..done] { it == other }))
+    }
+
+    if @can_read(pin) and not @conducts(pin) { @misreading.set(level_cell(pin)) }
+  }
+
+  prove every pin in 0..wiring.pin_count() {
+    (wiring.net_at(pin) == ground) == any it in grounded { it == pin }
+  } by {
+    nets.is_on_its_net(wiring, pin)
+  }
 }
 
 pub inline fn Evidence.conducts(self, pin: PinId) -> Bool { @conducting.get(level_cell(pin)) }
 pub inline fn Evidence.misread(self, pin: PinId) -> Bool { @misreading.get(level_cell(pin)) }
 inline fn Evidence.can_read(self, pin: PinId) -> Bool { @readers.get(level_cell(pin)) }
 
-// `mistakes` is in the order of its pins. Every other reader got just what its net's driver sent.
-pub fn Evidence.note_round(edit self, wiring: Wiring, round: Counting, mistakes: [Mistake]) {
-  var is_wrong = Cells.zeros(wiring.pin_count()), mixtures = Set<Lows>()
-  for mistake in mistakes {
-    is_wrong.set(level_cell(mistake.pin))
-    @misreading.set(level_cell(mistake.pin))
-    if mistake.lows == 0 { continue }
-    match round.codes.sender_of(mistake.lows) {
-      some(position) => @note_signal(wiring, round.drivers[position], mistake.pin)
-      none => _ = mixtures.add(mistake.lows)
-    }
-  }
-
-  // A net that has a mistake is taken a pin at a time, and the others all at once.
-  var faultless = copy round.reached
-  for mistake in mistakes {
-    if not faultless.get(level_cell(mistake.pin)) { continue }
-    net = wiring.net_of(mistake.pin)
-    driver = round.drivers[round.position_of(net) else panic("a net that's reached has a driver")]
-    var listener: PinId? = none
-    for pin in wiring.pins_on(net) {
-      faultless.clear(level_cell(pin))
-      if pin == driver or not @can_read(pin) or is_wrong.get(level_cell(pin)) { continue }
-      @conducting.set(level_cell(pin))
-      listener = pin
-    }
-
-    if listener is some(pin) { @note_signal(wiring, driver, pin) }
-  }
-
-  @note_faultless(faultless, round.enabled)
-  @note_mixtures(wiring, round, mistakes, mixtures)
-}
-
-simd fn Evidence.note_faultless(edit self, faultless: Cells, enabled: Cells) {
-  for index, sound in faultless.lines {
-    drivers = line_of(k => enabled.lines[index][k] >> 1)
-    (linked, readers) = (@is_linked.lines[index], @readers.lines[index])
-    (conducting, untraced) = (@conducting.lines[index], @untraced.lines[index])
-    @conducting.lines[index] =
-      line_of(k => conducting[k] | (sound[k] & linked[k] & (readers[k] | drivers[k])))
-    @untraced.lines[index] = line_of(k => untraced[k] & ~drivers[k])
-  }
-}
-
-// A driver is traced unless its code may have been mixed with another's.
-fn Evidence.note_mixtures(
-  edit self,
-  wiring: Wiring,
-  round: Counting,
-  mistakes: [Mistake],
-  mixtures: Set<Lows>,
-) {
-  for mistake in mistakes {
-    if not round.enabled.get(enable_cell(mistake.pin)) { continue }
-    if mistake.lows == 0 { @note_stuck(wiring, mistake.pin) }
-    if mixtures.has(mistake.lows) { @untraced.set(level_cell(mistake.pin)) }
-  }
-
-  if mixtures.is_empty() { return }
-  mixed = mixtures.keys()
-  for index, enabled in round.enabled.lines {
-    (readers, conducting) = (@readers.lines[index], @conducting.lines[index])
-    unheard_outputs = line_of(k => (enabled[k] >> 1) & ~readers[k] & ~conducting[k])
-    cells.each_pin(index, unheard_outputs, pin => {
-      if is_within_any(round.expected_at(wiring, pin), mixed) { @untraced.set(level_cell(pin)) }
-    })
-  }
-}
-
-simd fn is_within_any(sent: Lows, mixtures: [Lows]) -> Bool {
-  mixtures.any(mix => mix & sent == sent)
-}
-
 // Whether driving this pin alone could show something new. On a flawless board, it never could.
 // Once a pin isn't suspicious, it stays so.
-pub fn Evidence.is_suspicious(self, wiring: Wiring, pin: PinId) -> Bool {
-  net = wiring.net_of(pin)
-  if is_rail(net) or @conducts(pin) or not @untraced.get(level_cell(pin)) { return false }
+pub spec fn Evidence.suspects(self, wiring: Wiring, pin: Int) -> Bool {
+  net = wiring.net_at(pin)
 
   // A reader that missed its own net's signal is already known to be open.
+  net >= 2
+    and not @has_contact(pin)
+    and @is_untraced(pin)
+    and not (wiring.reads(pin) and @has_been_low(net))
+}
+
+pub spec fn Evidence.has_been_low(self, net: Int) -> Bool { @was_low.get(net) == true }
+
+pub fn Evidence.is_suspicious(self, wiring: Wiring, pin: PinId) -> Bool {
+  proved require @is_for(wiring)
+  claim result == @suspects(wiring, pin)
+
+  net = wiring.net_of(pin)
+  if is_rail(net) or @conducts(pin) or not @untraced.get(level_cell(pin)) { return false }
   not (@can_read(pin) and @was_low[net])
 }
 
 pub fn Evidence.next_suspect(self, wiring: Wiring, from: PinId) -> PinId? {
+  proved require @is_for(wiring)
   claim safety.is_safe_probe(wiring, result)
+  claim if result is some(pin) { pin >= from and @suspects(wiring, pin) }
+  claim every pin in from..(result else wiring.pin_count()) { not @suspects(wiring, pin) }
 
   for index in from / 32..wiring.kinds.words.size {
-    var left = @untraced.word(index) & ~@conducting.word(index)
-    while left != 0 {
-      pin = 32 * index + left.trailing_zeros() / 2
+    invariant every pin in from..32 * index { not @suspects(wiring, pin) }
+
+    for cell in bits.ones(@untraced.word_without(index, @conducting)) {
+      invariant every pin in from..32 * index + 32 {
+        not @suspects(wiring, pin) or _rest.has(2 * pin - 64 * index)
+      }
+
+      pin = 32 * index + cell / 2
       if pin >= from and @is_suspicious(wiring, pin) { return pin }
-      left &= left - 1
     }
   }
 
@@ -162,7 +195,40 @@ pub fn Evidence.next_suspect(self, wiring: Wiring, from: PinId) -> PinId? {
 
 // `changed` has the pins whose readings changed when `driver` pulled low alone.
 pub fn Evidence.note_probe(edit self, wiring: Wiring, driver: PinId, changed: [PinId]) {
-  for pin in changed {
+  proved require @is_for(wiring)
+
+  // The pins that followed it conduct. So does the driver, if any did or a rail held it.
+  claim every pin: Int {
+    @has_contact(pin)
+      == ((old self).has_contact(pin)
+        or if pin == driver {
+          (wiring.reads(driver) and not changed.has(driver))
+            or any it in changed { it != driver and wiring.reads(it) }
+        } else {
+          wiring.reads(pin) and any it in changed { it == pin }
+        })
+  }
+
+  claim every pin: Int {
+    @is_untraced(pin) == ((old self).is_untraced(pin) and pin != driver)
+  }
+
+  claim every net: Int {
+    if (old self).has_been_low(net) { @has_been_low(net) }
+  }
+
+  for done, pin in changed {
+    invariant every net: Int {
+      if (old self).has_been_low(net) { @has_been_low(net) }
+    }
+
+    invariant every other: Int {
+      @has_contact(other)
+        == ((old self).has_contact(other) or any it in changed[..done] {
+          it != driver and wiring.reads(it) and (other == it or other == driver)
+        })
+    }
+
     if @can_read(pin) { @note_signal(wiring, driver, pin) }
   }
 
@@ -171,19 +237,39 @@ pub fn Evidence.note_probe(edit self, wiring: Wiring, driver: PinId, changed: [P
 }
 
 fn Evidence.note_signal(edit self, wiring: Wiring, driver: PinId, reader: PinId) {
+  claim every pin: Int {
+    @has_contact(pin)
+      == ((old self).has_contact(pin) or (driver != reader and (pin == driver or pin == reader)))
+  }
+
+  claim every net: Int {
+    @has_been_low(net)
+      == ((old self).has_been_low(net)
+        or (driver != reader and (net == wiring.net_at(driver) or net == wiring.net_at(reader))))
+  }
+
   // A pin hears itself inside its chip, however bad its joint is.
   if driver == reader { return }
   @conducting.set(level_cell(driver))
   @note_contact(wiring, reader, wiring.net_of(driver))
-  for pin in [driver, reader] { @was_low[wiring.net_of(pin)] = true }
+  @was_low[wiring.net_of(driver)] = true
+  @was_low[wiring.net_of(reader)] = true
 }
 
 // A pin that can't move its own level is held by a rail.
 fn Evidence.note_stuck(edit self, wiring: Wiring, pin: PinId) {
+  claim every other: Int {
+    @has_contact(other) == ((old self).has_contact(other) or other == pin)
+  }
+
   @note_contact(wiring, pin, if @resting.get(level_cell(pin)) { power } else { ground })
 }
 
 fn Evidence.note_contact(edit self, wiring: Wiring, pin: PinId, net: NetId) {
+  claim every other: Int {
+    @has_contact(other) == ((old self).has_contact(other) or other == pin)
+  }
+
   @conducting.set(level_cell(pin))
   @touching.join(wiring.net_of(pin), net)
 }

@@ -54,10 +54,14 @@ pub fn Codes.sent_by(self, position: Size) -> Lows {
 
 // Returns the position of the driver that sends exactly this.
 pub fn Codes.sender_of(self, lows: Lows) -> Size? {
-  claim if result is some(position) { position < @count and @sent_by(position) == lows }
-  claim if result is none {
-    every position in 0..@count { @sent_by(position) != lows }
+  claim every position in 0..@count {
+    (result == position)
+      == every number in 0..64 { has_bit(lows, number) == @is_low(position, number) }
+  } by {
+    code_shows_position(self, position, lows)
   }
+
+  claim if result is some(position) { position < @count }
 
   position = Int(lows >> @width)
   if position < @count and @sent_by(position) == lows { position } else { none }
@@ -90,9 +94,17 @@ spec fn Counting.entry_for(self, net: Int) -> u32 { @positions.get(net) else abs
 
 // Whether the net's driver pulls it low in a pattern.
 pub spec fn Counting.pulls_low(self, net: Int, number: Int) -> Bool {
+  opaque
+
   @has_driver(net) and @codes.is_low(@entry_for(net), number)
 }
 
+// The net's driver pulls low in just these patterns.
+pub spec fn Counting.is_code(self, lows: Lows, net: Int) -> Bool {
+  every number in 0..64 { has_bit(lows, number) == @pulls_low(net, number) }
+}
+
+pub spec fn Counting.is_driver(self, pin: Int) -> Bool { @enabled.has(2 * pin + 1) }
 pub spec fn Counting.has_driver(self, net: Int) -> Bool { @entry_for(net) != absent }
 
 spec fn are_positions(wiring: Wiring, drivers: [u32], positions: [u32]) -> Bool {
@@ -142,6 +154,10 @@ spec fn pairs_for(planes: [Line], pair_count: Int, index: Int) -> [Line] {
 
 // All of its fields describe the same round.
 pub spec fn Counting.is_started(self, wiring: Wiring) -> Bool {
+  opaque
+
+  claim if result { @is_for(wiring) }
+
   @is_for(wiring)
     and @codes.count == @drivers.size
     and (every pin in @drivers { @enabled.has(2 * pin + 1) })
@@ -161,8 +177,27 @@ pub fn Counting.new(wiring: Wiring) -> Counting {
   }
 }
 
-pub fn Counting.position_of(self, net: NetId) -> Size? {
+fn Counting.position_of(self, net: NetId) -> Size? {
   if @positions[net] == absent { none } else { Int(@positions[net]) }
+}
+
+pub fn Counting.driver_of(self, _wiring: Wiring, net: NetId) -> PinId {
+  proved require @is_started(_wiring)
+  claim @is_driver(result) and _wiring.net_at(result) == net
+
+  @drivers[@position_of(net) else panic("a net that's reached has a driver")]
+}
+
+// Returns the driver that sends exactly this.
+pub fn Counting.sender_of(self, _wiring: Wiring, lows: Lows) -> PinId? {
+  proved require @is_started(_wiring)
+  claim every pin: Int {
+    (result == pin) == (@is_driver(pin) and @is_code(lows, _wiring.net_at(pin)))
+  } by {
+    if @is_driver(pin) { driver_has_position(self, _wiring, pin) }
+  }
+
+  PinId(@drivers[try @codes.sender_of(lows)])
 }
 
 pub fn Counting.expected_at(self, wiring: Wiring, pin: PinId) -> Lows {

@@ -79,14 +79,15 @@ fn take_control(board: Board) {
 // Returns the number of patterns.
 fn count_off(wiring: Wiring, take rounds: List<Round>, edit seen: Evidence) -> Int {
   proved require every round in rounds { survey.is_round(wiring, round.drivers) }
-  proved require wiring.are_readers(seen.readers)
+  proved require seen.is_for(wiring)
   proved require every round in rounds { round.is_within(wiring, 2, wiring.net_count()) }
+  claim seen.is_for(wiring)
 
   var round = Counting.new(wiring), buffer = List<Line>(), count = 0
   row_counts = rounds.map(it => patterns.Codes.new(it.drivers.size).batches()[0].row_count())
   buffer.grow_to((row_counts.max() else 0) * cells.lines_for(wiring.pin_count()), cells.blank)
   for next in take rounds {
-    invariant round.is_for(wiring)
+    invariant round.is_for(wiring) and seen.is_for(wiring)
 
     round.start_round(wiring, next)
     seen.note_round(wiring, round, run_round(wiring, round, seen, edit buffer))
@@ -104,6 +105,7 @@ fn run_round(
 ) -> List<Mistake> {
   proved require survey.is_round(wiring, round.drivers), round.is_started(wiring)
   proved require wiring.are_readers(seen.readers)
+  claim every mistake in result { wiring.reads(mistake.pin) }
 
   batches = round.codes.batches()
   first = run_batch(wiring, round, batches[0], seen, edit buffer)
@@ -134,11 +136,15 @@ fn run_batch(
 // A probe's reading is shifted out while the next probe goes in. If that reading clears the next
 // pin, its probe has only served to fetch the reading, as an idle pattern would, and isn't counted.
 fn follow_up(wiring: Wiring, edit seen: Evidence) -> Int {
+  proved require seen.is_for(wiring)
+
   var count = 0
   var changes = scan.Changes.new()
   var sent: PinId? = none
   var next = seen.next_suspect(wiring, 0)
   while sent is not none or next is not none {
+    invariant seen.is_for(wiring)
+
     send_probe(wiring, next, seen.resting, edit changes)
     if sent is some(pin) and seen.is_suspicious(wiring, pin) {
       seen.note_probe(wiring, pin, changes.pins)

@@ -38,3 +38,83 @@ proof fn line_shows_net(round: Counting, wiring: Wiring, pin: Int, number: Int) 
   prove are_planes(wiring, round.positions, pin / pins_per_line, pairs)
   prove wiring.pin_nets.get(pin / pins_per_line * pins_per_line + pin % pins_per_line) == net
 }
+
+proof fn code_shows_position(codes: Codes, position: Size, lows: Lows) {
+  require position < codes.count
+
+  spec is_code = every number in 0..64 { has_bit(lows, number) == codes.is_low(position, number) }
+  claim if is_code { lows >> codes.width == position }
+  claim every other: u64 {
+    if is_code
+        and every number in 0..64 { has_bit(other, number) == codes.is_low(position, number) } {
+      other == lows
+    }
+  } by {
+    have_same_bits(other, lows)
+  }
+
+  if is_code {
+    prove every number in 0..64 {
+      has_bit(lows >> codes.width, number) == has_bit(u64(position), number)
+    }
+
+    have_same_bits(lows >> codes.width, u64(position))
+  }
+}
+
+pub proof fn have_same_bits(a: u64, b: u64) {
+  claim (a == b) == every at in 0..64 { has_bit(a, at) == has_bit(b, at) } by bits
+}
+
+proof fn driver_has_position(round: Counting, wiring: Wiring, pin: Int) {
+  require round.is_started(wiring), round.is_driver(pin)
+
+  spec net = wiring.net_at(pin)
+  claim 0 <= pin < wiring.pin_count() and net >= 2 and survey.is_turn(wiring, pin, net)
+  claim round.has_driver(net) and round.drivers.get(round.entry_for(net)) is some(it) and it == pin
+  claim round.entry_for(net) < round.codes.count
+}
+
+// All that the proofs about evidence need to know of a round.
+pub proof fn drivers_are_apart(round: Counting, wiring: Wiring, a: Int, b: Int) {
+  require round.is_started(wiring), round.is_driver(a), round.is_driver(b)
+
+  spec net = wiring.net_at(a)
+  claim 0 <= a < wiring.pin_count()
+    and net >= 2
+    and survey.is_turn(wiring, a, net)
+    and round.has_driver(net)
+  claim any number in 0..64 { round.pulls_low(net, number) }
+  claim a == b or any number in 0..64 {
+    round.pulls_low(net, number) and not round.pulls_low(wiring.net_at(b), number)
+  }
+
+  driver_has_position(round, wiring, a)
+  driver_has_position(round, wiring, b)
+  codes_are_apart(round.codes, round.entry_for(net), round.entry_for(wiring.net_at(b)))
+  prove round.pulls_low(net, 0) or round.pulls_low(net, round.codes.width)
+  prove every number in 0..64 {
+    round.pulls_low(net, number) == round.codes.is_low(round.entry_for(net), number)
+      and round.pulls_low(wiring.net_at(b), number)
+        == round.codes.is_low(round.entry_for(wiring.net_at(b)), number)
+  }
+}
+
+pub proof fn is_reached_by_driver(round: Counting, wiring: Wiring, pin: Int) {
+  require round.is_started(wiring), 0 <= pin < wiring.pin_count()
+
+  spec net = wiring.net_at(pin)
+  claim round.reached.has(2 * pin) == round.has_driver(net)
+  claim round.has_driver(net) == any driver in 0..wiring.pin_count() {
+    round.is_driver(driver) and wiring.net_at(driver) == net
+  }
+
+  claim every number: Int {
+    if round.pulls_low(net, number) {
+      round.has_driver(net) and 0 <= number < 2 * round.codes.width
+    }
+  }
+
+  line_shows_net(round, wiring, pin, 0)
+  if round.has_driver(net) { prove round.is_driver(round.drivers[round.entry_for(net)]) }
+}

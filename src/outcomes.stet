@@ -1,0 +1,75 @@
+// What a round's readings show, in the plainest terms. These are only used by claims.
+import ./nets { Wiring }
+import ./patterns { Counting, Lows, Mistake }
+
+// Any reader that has no mistake read just what its net's driver sent.
+pub spec data Outcome { wiring: Wiring, round: Counting, mistakes: [Mistake] }
+
+pub spec fn Outcome.is_mistaken(self, pin: Int) -> Bool {
+  any mistake in @mistakes { mistake.pin == pin }
+}
+
+pub spec fn Outcome.is_code_of(self, lows: Lows, driver: Int) -> Bool {
+  @round.is_driver(driver) and @round.is_code(lows, @wiring.net_at(driver))
+}
+
+// The reader got the code of its own net's driver, which is another pin.
+pub spec fn Outcome.is_heard(self, driver: Int, reader: Int) -> Bool {
+  driver != reader
+    and @round.is_driver(driver)
+    and @wiring.reads(reader)
+    and @wiring.net_at(driver) == @wiring.net_at(reader)
+    and not @is_mistaken(reader)
+}
+
+// The reader got another pin's code by mistake.
+pub spec fn Outcome.is_overheard(self, mistake: Mistake, driver: Int) -> Bool {
+  driver != mistake.pin and @is_code_of(mistake.lows, driver)
+}
+
+// The pin drove, and didn't even hear itself.
+pub spec fn Outcome.is_stuck(self, pin: Int) -> Bool {
+  @round.is_driver(pin) and any mistake in @mistakes { mistake.pin == pin and mistake.lows == 0 }
+}
+
+// Some reader got this, and no one driver sent it.
+pub spec fn Outcome.is_mixture(self, lows: Lows) -> Bool {
+  lows != 0
+    and (any mistake in @mistakes { mistake.lows == lows })
+    and every driver: Size { not @is_code_of(lows, driver) }
+}
+
+// A signal crossed the pin's own net, to it or from it.
+pub spec fn Outcome.has_own_signal(self, pin: Int) -> Bool {
+  opaque
+
+  any other: Size { @is_heard(pin, other) or @is_heard(other, pin) }
+}
+
+// The pin is at either end of the stray signal that this mistake shows.
+pub spec fn Outcome.is_stray(self, mistake: Mistake, pin: Int) -> Bool {
+  opaque
+
+  any driver: Size {
+    @is_overheard(mistake, driver) and (pin == driver or pin == mistake.pin)
+  }
+}
+
+// A signal went between this pin and another, or a rail held it.
+pub spec fn Outcome.shows_contact(self, pin: Int) -> Bool {
+  @has_own_signal(pin) or @is_stuck(pin) or any mistake in @mistakes { @is_stray(mistake, pin) }
+}
+
+// The driver's code may have been mixed with another's, so it isn't known which pins follow it.
+pub spec fn Outcome.may_be_mixed(self, driver: Int) -> Bool {
+  any mistake in @mistakes {
+    @is_mixture(mistake.lows)
+      and if @wiring.reads(driver) {
+        mistake.pin == driver
+      } else {
+        every number in 0..64 {
+          if @round.pulls_low(@wiring.net_at(driver), number) { has_bit(mistake.lows, number) }
+        }
+      }
+  }
+}

@@ -1,0 +1,69 @@
+// Lemmas about what a round shows.
+part of evidence
+
+// On a net that has no mistake, the driver and every reader show contact if the net is a link.
+proof fn link_carries_signal(outcome: Outcome, pin: Int) {
+  (wiring, round) = (outcome.wiring, outcome.round)
+
+  require round.is_started(wiring), 0 <= pin < wiring.pin_count()
+
+  spec net = wiring.net_at(pin)
+  claim if outcome.has_own_signal(pin) { round.has_driver(net) }
+  claim if not has_mistake(wiring, outcome.mistakes, net) {
+    outcome.has_own_signal(pin)
+      == (round.has_driver(net)
+        and survey.is_link(wiring, net)
+        and (wiring.reads(pin) or round.is_driver(pin)))
+  }
+
+  patterns.is_reached_by_driver(round, wiring, pin)
+  nets.is_on_its_net(wiring, pin)
+  prove every other: Size {
+    if outcome.is_heard(pin, other) or outcome.is_heard(other, pin) {
+      round.has_driver(net) and survey.is_link(wiring, net)
+    }
+  } by {
+    driver = if outcome.is_heard(pin, other) { pin } else { other }
+    patterns.drivers_are_apart(round, wiring, driver, driver)
+    nets.is_on_its_net(wiring, other)
+  }
+
+  if round.is_driver(pin)
+      and survey.is_link(wiring, net)
+      and not has_mistake(wiring, outcome.mistakes, net) {
+    patterns.drivers_are_apart(round, wiring, pin, pin)
+    prove any other in wiring.listed(net) { other != pin and wiring.reads(other) }
+    prove every other in wiring.listed(net) {
+      if other != pin and wiring.reads(other) { outcome.is_heard(pin, other) }
+    }
+  } else if wiring.reads(pin)
+      and not round.is_driver(pin)
+      and not has_mistake(wiring, outcome.mistakes, net) {
+    prove every driver in 0..wiring.pin_count() {
+      if round.is_driver(driver) and wiring.net_at(driver) == net { outcome.is_heard(driver, pin) }
+    }
+  }
+}
+
+proof fn signal_is_drivers(outcome: Outcome, is_wrong: Cells, driver: Size, pin: Size) {
+  (wiring, round) = (outcome.wiring, outcome.round)
+
+  require round.is_started(wiring),
+    round.is_driver(driver),
+    wiring.net_at(pin) == wiring.net_at(driver)
+  require every other: Int { is_wrong.has(2 * other) == outcome.is_mistaken(other) }
+
+  claim outcome.has_own_signal(pin) == is_on_signal(wiring, is_wrong, driver, pin)
+
+  prove every other: Size {
+    if round.is_driver(other) and wiring.net_at(other) == wiring.net_at(driver) { other == driver }
+  } by {
+    patterns.drivers_are_apart(round, wiring, driver, other)
+  }
+
+  prove every other: Size {
+    outcome.is_heard(driver, other) == is_listener(wiring, is_wrong, driver, other)
+  }
+
+  prove outcome.is_heard(driver, pin) == is_listener(wiring, is_wrong, driver, pin)
+}
