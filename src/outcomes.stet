@@ -1,6 +1,11 @@
 // What a round's readings show, in the plainest terms. These are only used by claims.
+part proofs/outcomes
+
+import ./cells { Cells, Line }
 import ./nets { Wiring }
-import ./patterns { Counting, Lows, Mistake }
+import ./patterns { Counting, Batch, Error, Lows, Mistake }
+import ./protocol
+import ./solder { Solder }
 
 // Any reader that has no mistake read just what its net's driver sent.
 pub spec data Outcome { wiring: Wiring, round: Counting, mistakes: [Mistake] }
@@ -72,4 +77,90 @@ pub spec fn Outcome.may_be_mixed(self, driver: Int) -> Bool {
         }
       }
   }
+}
+
+// Whether the reader would be pulled low in one of the round's patterns.
+pub spec fn would_hear(
+  solder: Solder,
+  wiring: Wiring,
+  round: Counting,
+  reader: Int,
+  number: Int,
+) -> Bool {
+  opaque
+
+  any driver in 0..wiring.pin_count() {
+    round.is_driver(driver)
+      and round.pulls_low(wiring.net_at(driver), number)
+      and solder.reaches(wiring, driver, reader)
+  }
+}
+
+// Whether the pin would read what it shouldn't in one of the round's patterns.
+spec fn would_be_wrong(
+  solder: Solder,
+  wiring: Wiring,
+  round: Counting,
+  pin: Int,
+  number: Int,
+) -> Bool {
+  wiring.reads(pin)
+    and would_hear(solder, wiring, round, pin, number)
+      != round.pulls_low(wiring.net_at(pin), number)
+}
+
+// A unit that's soldered like this would have had just these errors in a batch.
+pub spec fn are_errors_of(
+  solder: Solder,
+  wiring: Wiring,
+  round: Counting,
+  batch: Batch,
+  errors: [Error],
+) -> Bool {
+  every pin in 0..wiring.pin_count() {
+    every row in 0..batch.count {
+      patterns.has_error(errors, pin, row)
+        == would_be_wrong(solder, wiring, round, pin, batch.first + row)
+    }
+  }
+}
+
+// A unit that's soldered like this would have had just these readings.
+pub spec fn Outcome.fits(self, solder: Solder) -> Bool {
+  opaque
+
+  (every mistake in @mistakes {
+    @wiring.reads(mistake.pin) and every number in 0..64 {
+      has_bit(mistake.lows, number) == would_hear(solder, @wiring, @round, mistake.pin, number)
+    }
+  })
+    and every pin in 0..@wiring.pin_count() {
+      if @wiring.reads(pin) and not @is_mistaken(pin) {
+        @would_hear_code(solder, pin, @wiring.net_at(pin))
+      }
+    }
+}
+
+// The reader would get just what this net's driver sends.
+pub spec fn Outcome.would_hear_code(self, solder: Solder, reader: Int, net: Int) -> Bool {
+  every number in 0..64 {
+    would_hear(solder, @wiring, @round, reader, number) == @round.pulls_low(net, number)
+  }
+}
+
+// Every signal that the round shows is real, and every pin that seems stuck is.
+pub spec fn Outcome.is_true_of(self, solder: Solder) -> Bool {
+  (every driver: Size {
+    every reader: Size {
+      if @is_heard(driver, reader) { solder.reaches(@wiring, driver, reader) }
+    }
+  })
+    and (every mistake in @mistakes {
+      every driver: Size {
+        if @is_overheard(mistake, driver) { solder.reaches(@wiring, driver, mistake.pin) }
+      }
+    })
+    and every pin: Size {
+      if @is_stuck(pin) { @wiring.reads(pin) and not solder.reaches(@wiring, pin, pin) }
+    }
 }

@@ -230,6 +230,14 @@ pub fn changed_pins(pin_count: Size, enabled: PinId?, resting: Cells, edit chang
 
 // Sends each of `count` patterns, and replaces it with the reading for the one before. They're laid
 // out as for Wires.shift_rows.
-pub fn batch(pin_count: Size, count: Size, edit rows: [Line]) {
+//
+// For claims to name, it returns the patterns.
+pub fn batch(pin_count: Size, count: Size, edit rows: [Line]) -> ProofOnly<List<Line>> {
+  claim result == old rows
+  claim before Wires.shift_rows(_, row_count, sent) { row_count == count and sent == old rows }
+  claim last Wires.shift_rows(_, _, readings) returned _ and readings == rows
+
+  spec sent = rows
   Wires.shift_rows(protocol.data_frame(pin_count * cells_per_pin), count, edit rows)
+  proof_only(sent)
 }

@@ -4,13 +4,22 @@ import ./cells { Cells, Line }
 import ./evidence { Evidence }
 import ./identify
 import ./nets { PinId, Wiring }
+import ./outcomes { Outcome }
 import ./patterns { Batch, Counting, Error, Mistake }
 import ./protocol { Wires }
 import ./safety
 import ./scan
+import ./solder { Solder }
 import ./survey { Round, Survey }
 
 pub data Results { evidence: Evidence, counting_patterns: Int, follow_ups: Int }
+
+// A unit that's soldered like this would have given each reading of the counting so far.
+spec fn has_counted_as(wiring: Wiring, solder: Solder) -> Bool {
+  every scan.batch(_, count, readings) returned sent {
+    solder.gives_rows(wiring, count, sent, readings)
+  }
+}
 
 pub fn run(board: Board) -> Results {
   claim if succeeds { survey.are_links(board.wiring, result.evidence.is_linked) }
@@ -106,11 +115,36 @@ fn run_round(
   proved require survey.is_round(wiring, round.drivers), round.is_started(wiring)
   proved require wiring.are_readers(seen.readers)
   claim every mistake in result { wiring.reads(mistake.pin) }
+  claim every solder: Solder {
+    if has_counted_as(wiring, solder) and solder.gives_resting(wiring, seen.resting) {
+      Outcome { wiring, round, mistakes: result }.fits(solder)
+    }
+  }
 
   batches = round.codes.batches()
   first = run_batch(wiring, round, batches[0], seen, edit buffer)
-  if batches.size == 1 { return round.mistakes(wiring, first, []) }
-  round.mistakes(wiring, first, run_batch(wiring, round, batches[1], seen, edit buffer))
+  second: List<Error> = if batches.size == 1 {
+    []
+  } else {
+    run_batch(wiring, round, batches[1], seen, edit buffer)
+  }
+
+  mistakes = round.mistakes(wiring, first, second)
+  prove every solder: Solder {
+    if has_counted_as(wiring, solder) and solder.gives_resting(wiring, seen.resting) {
+      Outcome { wiring, round, mistakes }.fits(solder)
+    }
+  } by {
+    outcomes.mistakes_fit(
+      Outcome { wiring, round, mistakes },
+      solder,
+      batches[0].count,
+      first,
+      second,
+    )
+  }
+
+  mistakes
 }
 
 fn run_batch(
@@ -125,10 +159,25 @@ fn run_batch(
     round.has_batch(batch)
   proved require wiring.are_readers(seen.readers)
   claim patterns.are_errors(wiring, batch, result)
+  claim every solder: Solder {
+    if has_counted_as(wiring, solder) and solder.gives_resting(wiring, seen.resting) {
+      outcomes.are_errors_of(solder, wiring, round, batch, result)
+    }
+  }
 
   edit rows = buffer[..batch.row_count() * cells.lines_for(wiring.pin_count())]
-  send_batch(wiring, round, batch, edit rows)
-  round.errors(wiring, batch, rows, seen.resting, seen.readers)
+  sent = send_batch(wiring, round, batch, edit rows)
+  errors = round.errors(wiring, batch, rows, seen.resting, seen.readers)
+  prove every solder: Solder {
+    if solder.gives_rows(wiring, batch.count + 1, sent, rows)
+        and solder.gives_resting(wiring, seen.resting) {
+      outcomes.are_errors_of(solder, wiring, round, batch, errors)
+    }
+  } by {
+    outcomes.readings_fit(solder, wiring, round, batch, sent, rows, seen.resting)
+  }
+
+  errors
 }
 
 // Probes each pin that's still suspicious when its turn comes, and returns how many there were.
@@ -159,9 +208,18 @@ fn follow_up(wiring: Wiring, edit seen: Evidence) -> Int {
 }
 
 // Leaves the readings in `rows`, and nothing driven.
-fn send_batch(wiring: Wiring, round: Counting, batch: Batch, edit rows: [Line]) {
+fn send_batch(
+  wiring: Wiring,
+  round: Counting,
+  batch: Batch,
+  edit rows: [Line],
+) -> ProofOnly<List<Line>> {
   proved require survey.is_round(wiring, round.drivers)
   proved require round.is_started(wiring), round.has_batch(batch)
+  claim round.is_sent_in(wiring, batch, result)
+  claim every solder: Solder {
+    if has_counted_as(wiring, solder) { solder.gives_rows(wiring, batch.count + 1, result, rows) }
+  }
 
   round.write_rows(wiring, batch, edit rows)
   scan.batch(wiring.pin_count(), batch.row_count(), edit rows)

@@ -1,0 +1,89 @@
+// How a unit is really soldered, and what it would then read. The tester never has one of these,
+// but its claims are about every one that would have given the readings that it got.
+import ./cells { Cells, Line }
+import ./nets { PinId, Wiring, ground, power }
+import ./protocol { row_has }
+
+// `metals` has a name for the piece of metal that each net is part of.
+pub data Solder { opens: List<PinId>, metals: List<Int> }
+
+pub spec fn Solder.is_open(self, pin: Int) -> Bool {
+  opaque
+
+  any it in @opens { it == pin }
+}
+
+spec fn Solder.metal(self, net: Int) -> Int {
+  opaque
+
+  @metals.get(net) else net
+}
+
+pub spec fn Solder.touch(self, a: Int, b: Int) -> Bool { @metal(a) == @metal(b) }
+
+// A rail beats any driver.
+pub spec fn Solder.is_held(self, net: Int) -> Bool { @touch(net, ground) or @touch(net, power) }
+
+// Any other pin reads high unless it's driven.
+pub spec fn Solder.is_grounded(self, wiring: Wiring, pin: Int) -> Bool {
+  not @is_open(pin) and @touch(wiring.net_at(pin), ground)
+}
+
+// Whether the reader goes low when the driver pulls low, whatever other drivers do. A pin hears
+// itself inside its chip, even if its joint is open.
+pub spec fn Solder.reaches(self, wiring: Wiring, driver: Int, reader: Int) -> Bool {
+  if @is_open(driver) or @is_open(reader) { return driver == reader }
+  @touch(wiring.net_at(driver), wiring.net_at(reader)) and not @is_held(wiring.net_at(driver))
+}
+
+// This is its reading with nothing driven.
+pub spec fn Solder.gives_resting(self, wiring: Wiring, reading: Cells) -> Bool {
+  every pin in 0..wiring.pin_count() {
+    if wiring.reads(pin) { reading.has(2 * pin) != @is_grounded(wiring, pin) }
+  }
+}
+
+// Whether any driver in a row of patterns pulls the reader low.
+pub spec fn Solder.is_pulled(
+  self,
+  wiring: Wiring,
+  rows: [Line],
+  count: Int,
+  row: Int,
+  reader: Int,
+) -> Bool {
+  any driver in 0..wiring.pin_count() {
+    wiring.drives(driver)
+      and protocol.pulls_low(rows, count, row, driver)
+      and @reaches(wiring, driver, reader)
+  }
+}
+
+// These readings come out while those patterns go in, each a row after its pattern.
+pub spec fn Solder.gives_rows(
+  self,
+  wiring: Wiring,
+  count: Int,
+  patterns: [Line],
+  readings: [Line],
+) -> Bool {
+  opaque
+
+  every row in 0..count - 1 {
+    every pin in 0..wiring.pin_count() {
+      if wiring.reads(pin) {
+        row_has(readings, count, row + 1, 2 * pin)
+          != (@is_grounded(wiring, pin) or @is_pulled(wiring, patterns, count, row, pin))
+      }
+    }
+  }
+}
+
+// These are the readers that change when one pin pulls low alone.
+pub spec fn Solder.gives_changes(self, wiring: Wiring, driver: Int, changed: [PinId]) -> Bool {
+  every pin: PinId {
+    if wiring.reads(pin) {
+      changed.has(pin) == (wiring.drives(driver) and @reaches(wiring, driver, pin))
+    }
+  }
+}
