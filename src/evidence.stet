@@ -8,6 +8,7 @@ import ./outcomes { Outcome }
 import ./patterns { Counting, Lows, Mistake }
 import ./protocol { enable_cell, level_cell }
 import ./safety
+import ./solder { Solder }
 import ./survey
 import ./touching { Touching }
 
@@ -49,9 +50,36 @@ pub spec fn Evidence.rests_low(self, wiring: Wiring, pin: Int) -> Bool {
   wiring.reads(pin) and not @resting.has(2 * pin)
 }
 
+// All that's on record is true of a unit that's soldered like this.
+pub spec fn Evidence.is_true_of(self, wiring: Wiring, solder: Solder) -> Bool {
+  solder.gives_resting(wiring, @resting)
+    and (every net: Int { solder.touch(net, @touching.leader(net)) })
+    and (every pin in 0..wiring.pin_count() {
+      if @has_contact(pin) { @is_contact_true(wiring, solder, pin) }
+    })
+    and every net: Int {
+      if @has_been_low(net) { @is_low_true(wiring, solder, net) }
+    }
+}
+
+// The joint is sound, and if a rail holds its net, that's on record too.
+spec fn Evidence.is_contact_true(self, wiring: Wiring, solder: Solder, pin: Int) -> Bool {
+  net = wiring.net_at(pin)
+  not solder.is_open(pin)
+    and (not solder.is_held(net) or @touching.joins(net, ground) or @touching.joins(net, power))
+}
+
+spec fn Evidence.is_low_true(self, wiring: Wiring, solder: Solder, net: Int) -> Bool {
+  (solder.touch(net, ground) or not solder.is_held(net))
+    and any pin in 0..wiring.pin_count() { wiring.net_at(pin) == net and @has_contact(pin) }
+}
+
 pub fn Evidence.new(wiring: Wiring, take is_linked: Cells, take resting: Cells) -> Evidence {
   proved require survey.are_links(wiring, is_linked)
   claim result.is_for(wiring) and result.resting == old resting
+  claim every solder: Solder {
+    if solder.gives_resting(wiring, result.resting) { result.is_true_of(wiring, solder) }
+  }
 
   // At rest, a reader should be low just if it's on ground. If it's low, its joint conducts.
   claim every pin in 0..wiring.pin_count() {
@@ -89,7 +117,15 @@ fn Evidence.note_resting_lows(edit self, wiring: Wiring) {
       and @has_misread(pin) == (@has_contact(pin) and wiring.net_at(pin) != ground)
   }
 
+  claim every solder: Solder {
+    if (old self).is_true_of(wiring, solder) { @is_true_of(wiring, solder) }
+  }
+
   for index in 0..@readers.lines.size {
+    invariant every solder: Solder {
+      if (old self).is_true_of(wiring, solder) { @is_true_of(wiring, solder) }
+    }
+
     invariant every pin in 0..wiring.pin_count() {
       @has_contact(pin) == (pin < index * pins_per_line and @rests_low(wiring, pin))
         and @has_misread(pin) == (@has_contact(pin) and wiring.net_at(pin) != ground)
@@ -97,6 +133,10 @@ fn Evidence.note_resting_lows(edit self, wiring: Wiring) {
 
     lows = cells.without(@readers.lines[index], @resting.lines[index])
     for pin in cells.pins_in(index, lows) {
+      invariant every solder: Solder {
+        if (old self).is_true_of(wiring, solder) { @is_true_of(wiring, solder) }
+      }
+
       invariant every other: Int {
         if _rest.has(other) { other / pins_per_line == index and @rests_low(wiring, other) }
       }
@@ -110,8 +150,7 @@ fn Evidence.note_resting_lows(edit self, wiring: Wiring) {
       }
 
       if wiring.net_of(pin) != ground { @misreading.set(level_cell(pin)) }
-      @note_contact(wiring, pin, ground)
-      @was_low[wiring.net_of(pin)] = true
+      @note_grounded(wiring, pin)
     }
   }
 }
@@ -217,7 +256,21 @@ pub fn Evidence.note_probe(edit self, wiring: Wiring, driver: PinId, changed: [P
     if (old self).has_been_low(net) { @has_been_low(net) }
   }
 
+  claim every solder: Solder {
+    if (old self).is_true_of(wiring, solder)
+        and wiring.drives(driver)
+        and solder.gives_changes(wiring, driver, changed) {
+      @is_true_of(wiring, solder)
+    }
+  }
+
   for done, pin in changed {
+    invariant every solder: Solder {
+      if (old self).is_true_of(wiring, solder) and solder.gives_changes(wiring, driver, changed) {
+        @is_true_of(wiring, solder)
+      }
+    }
+
     invariant every net: Int {
       if (old self).has_been_low(net) { @has_been_low(net) }
     }
@@ -248,10 +301,17 @@ fn Evidence.note_signal(edit self, wiring: Wiring, driver: PinId, reader: PinId)
         or (driver != reader and (net == wiring.net_at(driver) or net == wiring.net_at(reader))))
   }
 
+  claim every solder: Solder {
+    if (old self).is_true_of(wiring, solder) and solder.reaches(wiring, driver, reader) {
+      @is_true_of(wiring, solder)
+    }
+  }
+
   // A pin hears itself inside its chip, however bad its joint is.
   if driver == reader { return }
   @conducting.set(level_cell(driver))
-  @note_contact(wiring, reader, wiring.net_of(driver))
+  @conducting.set(level_cell(reader))
+  @touching.join(wiring.net_of(reader), wiring.net_of(driver))
   @was_low[wiring.net_of(driver)] = true
   @was_low[wiring.net_of(reader)] = true
 }
@@ -262,14 +322,29 @@ fn Evidence.note_stuck(edit self, wiring: Wiring, pin: PinId) {
     @has_contact(other) == ((old self).has_contact(other) or other == pin)
   }
 
-  @note_contact(wiring, pin, if @resting.get(level_cell(pin)) { power } else { ground })
+  claim every solder: Solder {
+    if (old self).is_true_of(wiring, solder)
+        and wiring.reads(pin)
+        and not solder.reaches(wiring, pin, pin) {
+      @is_true_of(wiring, solder)
+    }
+  }
+
+  @conducting.set(level_cell(pin))
+  @touching.join(wiring.net_of(pin), if @resting.get(level_cell(pin)) { power } else { ground })
 }
 
-fn Evidence.note_contact(edit self, wiring: Wiring, pin: PinId, net: NetId) {
+inline fn Evidence.note_grounded(edit self, wiring: Wiring, pin: PinId) {
   claim every other: Int {
     @has_contact(other) == ((old self).has_contact(other) or other == pin)
   }
 
-  @conducting.set(level_cell(pin))
-  @touching.join(wiring.net_of(pin), net)
+  claim every solder: Solder {
+    if (old self).is_true_of(wiring, solder) and @rests_low(wiring, pin) {
+      @is_true_of(wiring, solder)
+    }
+  }
+
+  @note_stuck(wiring, pin)
+  @was_low[wiring.net_of(pin)] = true
 }

@@ -22,9 +22,18 @@ pub fn Evidence.note_round(edit self, wiring: Wiring, round: Counting, mistakes:
     }
   }
 
+  claim every solder: Solder {
+    if (old self).is_true_of(wiring, solder) and outcome.fits(solder) {
+      @is_true_of(wiring, solder)
+    }
+  } by {
+    outcomes.shows_only_truth(outcome, solder)
+  }
+
   is_wrong = @note_misreadings(wiring, mistakes)
   mixtures = @note_strays(wiring, round, mistakes)
   faultless = @note_nets_with_mistakes(wiring, round, mistakes, is_wrong)
+  spec before_faultless = self
   @note_faultless(faultless, round.enabled)
   prove every pin in 0..wiring.pin_count() {
     if not has_mistake(wiring, mistakes, wiring.net_at(pin)) {
@@ -35,6 +44,14 @@ pub fn Evidence.note_round(edit self, wiring: Wiring, round: Counting, mistakes:
     }
   } by {
     link_carries_signal(outcome, pin)
+  }
+
+  prove every solder: Solder {
+    if before_faultless.is_true_of(wiring, solder) and outcome.is_true_of(solder) {
+      @is_true_of(wiring, solder)
+    }
+  } by {
+    own_signals_are_true(before_faultless, self, outcome, solder)
   }
 
   @note_stuck_drivers(wiring, round, mistakes)
@@ -91,8 +108,20 @@ fn Evidence.note_strays(
       == ((old self).has_contact(pin) or any mistake in mistakes { outcome.is_stray(mistake, pin) })
   }
 
+  claim every solder: Solder {
+    if (old self).is_true_of(wiring, solder) and outcome.is_true_of(solder) {
+      @is_true_of(wiring, solder)
+    }
+  }
+
   var mixtures = Set<Lows>()
   for done, mistake in mistakes {
+    invariant every solder: Solder {
+      if (old self).is_true_of(wiring, solder) and outcome.is_true_of(solder) {
+        @is_true_of(wiring, solder)
+      }
+    }
+
     invariant every it in mistakes[..done] {
       if outcome.is_mixture(it.lows) { mixtures.has(it.lows) }
     }
@@ -145,6 +174,12 @@ fn Evidence.note_nets_with_mistakes(
         == ((old self).has_contact(pin) or (is_done and outcome.has_own_signal(pin)))
   }
 
+  claim every solder: Solder {
+    if (old self).is_true_of(wiring, solder) and outcome.is_true_of(solder) {
+      @is_true_of(wiring, solder)
+    }
+  }
+
   prove every pin in 0..wiring.pin_count() {
     round.reached.has(2 * pin) == round.has_driver(wiring.net_at(pin))
       and (round.has_driver(wiring.net_at(pin)) or not outcome.has_own_signal(pin))
@@ -156,6 +191,12 @@ fn Evidence.note_nets_with_mistakes(
   var faultless = copy round.reached
   for done, mistake in mistakes {
     invariant faultless.lines.size == round.reached.lines.size
+    invariant every solder: Solder {
+      if (old self).is_true_of(wiring, solder) and outcome.is_true_of(solder) {
+        @is_true_of(wiring, solder)
+      }
+    }
+
     invariant every pin in 0..wiring.pin_count() {
       is_done = has_mistake(wiring, mistakes[..done], wiring.net_at(pin))
       faultless.has(2 * pin) == (round.has_driver(wiring.net_at(pin)) and not is_done)
@@ -177,6 +218,10 @@ fn Evidence.note_nets_with_mistakes(
       }
     } by {
       signal_is_drivers(outcome, is_wrong, driver, pin)
+    }
+
+    prove every pin: Size {
+      if is_listener(wiring, is_wrong, driver, pin) { outcome.is_heard(driver, pin) }
     }
 
     @note_listeners(wiring, driver, is_wrong, edit faultless)
@@ -216,6 +261,14 @@ fn Evidence.note_listeners(
       and @has_contact(pin)
         == ((old self).has_contact(pin)
           or (is_on_net and is_on_signal(wiring, is_wrong, driver, pin)))
+  }
+
+  claim every solder: Solder {
+    if (old self).is_true_of(wiring, solder) and every pin: Size {
+      if is_listener(wiring, is_wrong, driver, pin) { solder.reaches(wiring, driver, pin) }
+    } {
+      @is_true_of(wiring, solder)
+    }
   }
 
   pins = wiring.pins_on(wiring.net_of(driver))
@@ -293,7 +346,19 @@ fn Evidence.note_stuck_drivers(edit self, wiring: Wiring, round: Counting, mista
     @has_contact(pin) == ((old self).has_contact(pin) or outcome.is_stuck(pin))
   }
 
+  claim every solder: Solder {
+    if (old self).is_true_of(wiring, solder) and outcome.is_true_of(solder) {
+      @is_true_of(wiring, solder)
+    }
+  }
+
   for done, mistake in mistakes {
+    invariant every solder: Solder {
+      if (old self).is_true_of(wiring, solder) and outcome.is_true_of(solder) {
+        @is_true_of(wiring, solder)
+      }
+    }
+
     invariant every pin: Int {
       @has_contact(pin)
         == ((old self).has_contact(pin)

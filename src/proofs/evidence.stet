@@ -67,3 +67,27 @@ proof fn signal_is_drivers(outcome: Outcome, is_wrong: Cells, driver: Size, pin:
 
   prove outcome.is_heard(driver, pin) == is_listener(wiring, is_wrong, driver, pin)
 }
+
+proof fn own_signals_are_true(before: Evidence, after: Evidence, outcome: Outcome, solder: Solder) {
+  wiring = outcome.wiring
+
+  require before.is_true_of(wiring, solder), outcome.is_true_of(solder)
+  require identical(after.touching, before.touching),
+    after.was_low == before.was_low,
+    after.resting == before.resting
+  require every pin in 0..wiring.pin_count() {
+    if before.has_contact(pin) {
+      after.has_contact(pin)
+    } else {
+      not after.has_contact(pin) or outcome.has_own_signal(pin)
+    }
+  }
+
+  claim after.is_true_of(wiring, solder)
+
+  prove every pin in 0..wiring.pin_count() {
+    if outcome.has_own_signal(pin) {
+      not solder.is_open(pin) and not solder.is_held(wiring.net_at(pin))
+    }
+  }
+}
