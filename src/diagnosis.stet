@@ -5,6 +5,7 @@ import ./cells { line_of, pins_per_line }
 import ./evidence { Evidence }
 import ./nets { NetId, PinId, Wiring, ground, is_rail, power }
 import ./protocol { level_cells }
+import ./solder { Solder }
 import ./survey
 
 // A fault within one net.
@@ -67,6 +68,22 @@ spec fn is_in_any(groups: [List<NetId>], id: Int) -> Bool {
   }
 }
 
+// The diagnosis is true of a unit that's soldered like this.
+pub spec fn Diagnosis.is_true_of(self, board: Board, solder: Solder) -> Bool {
+  // Nets that are called bridged do touch.
+  (every group in @bridges {
+    every a in group {
+      every b in group { solder.touch(a, b) }
+    }
+  })
+    // A connection that passes has no open joint.
+    and every id in 0..board.wiring.net_count() {
+      if board.is_intended(id) and every finding in @findings { finding.net != id } {
+        every pin in board.wiring.listed(id) { not solder.is_open(pin) }
+      }
+    }
+}
+
 pub fn diagnose(board: Board, seen: Evidence) -> Diagnosis {
   proved require survey.are_links(board.wiring, seen.is_linked)
 
@@ -84,6 +101,10 @@ pub fn diagnose(board: Board, seen: Evidence) -> Diagnosis {
     result.bridges.is_empty() and every id in 0..board.wiring.net_count() {
       if board.is_intended(id) { deserves_pass(board, seen, id) }
     }
+  }
+
+  claim every solder: Solder {
+    if seen.is_true_of(board.wiring, solder) { result.is_true_of(board, solder) }
   }
 
   bridges = seen.touching.groups()

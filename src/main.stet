@@ -11,6 +11,7 @@ import ./diagnosis
 import ./protocol { Wires }
 import ./report
 import ./simulator/chain { Chain }
+import ./solder { Solder }
 import ./statements { Invalid }
 import ./tester
 import ./units { Unit }
@@ -68,6 +69,13 @@ fn test_unit(board: Board, unit: Unit) -> (List<u8>, Exit) {
       and every id in 0..board.wiring.net_count() {
         if board.is_intended(id) { diagnosis.deserves_pass(board, results.evidence, id) }
       }
+  }
+
+  // What's reported is true of every unit that would have given the same readings.
+  claim before report.results_text(_, _, found) {
+    every solder: Solder {
+      if tester.has_answered_as(board.wiring, solder) { found.is_true_of(board, solder) }
+    }
   }
 
   results = with Wires = Chain.new(board, unit) {

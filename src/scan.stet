@@ -210,14 +210,21 @@ pub fn pins(pin_count: Size, enabled: PinId?) -> Cells {
   reading
 }
 
-// The pins whose levels in a reading weren't as they are at rest.
-pub type Changes { pub readonly pins: List<PinId> = [], scratch: List<Difference> = [] }
+// The pins whose levels in a reading weren't as they are at rest. A reading answers the pattern
+// before the one that fetched it, so this tracks both for claims.
+pub type Changes {
+  pub readonly pins: List<PinId> = [],
+  pub readonly answered: ProofOnly<PinId?> = proof_only(none),
+  pub readonly sent: ProofOnly<PinId?> = proof_only(none),
+  scratch: List<Difference> = [],
+}
 
 pub fn Changes.new() -> Changes { Changes {} }
 
 // Sends a pattern as `pins` does.
 pub fn changed_pins(pin_count: Size, enabled: PinId?, resting: Cells, edit changes: Changes) {
   proved require if enabled is some(pin) { pin < pin_count }
+  claim changes.answered == old changes.sent and changes.sent == enabled
 
   var changed = changes.pins.take()
   changed.clear()
@@ -226,6 +233,8 @@ pub fn changed_pins(pin_count: Size, enabled: PinId?, resting: Cells, edit chang
   })
 
   changes.pins = changed
+  changes.answered = proof_only(changes.sent)
+  changes.sent = proof_only(enabled)
 }
 
 // Sends each of `count` patterns, and replaces it with the reading for the one before. They're laid

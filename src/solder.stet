@@ -81,7 +81,7 @@ pub spec fn Solder.gives_rows(
 
 // These are the readers that change when one pin pulls low alone.
 pub spec fn Solder.gives_changes(self, wiring: Wiring, driver: Int, changed: [PinId]) -> Bool {
-  every pin: PinId {
+  every pin in 0..wiring.pin_count() {
     if wiring.reads(pin) {
       changed.has(pin) == (wiring.drives(driver) and @reaches(wiring, driver, pin))
     }

@@ -21,7 +21,29 @@ spec fn has_counted_as(wiring: Wiring, solder: Solder) -> Bool {
   }
 }
 
+// The same, for each follow-up.
+spec fn has_followed_as(wiring: Wiring, solder: Solder) -> Bool {
+  every scan.changed_pins(_, _, _, changes) returned _ {
+    if changes.answered is some(driver) { solder.gives_changes(wiring, driver, changes.pins) }
+  }
+}
+
+// A unit that's soldered like this would have given every reading of the test.
+pub spec fn has_answered_as(wiring: Wiring, solder: Solder) -> Bool {
+  last scan.pins returned resting
+    and solder.gives_resting(wiring, resting)
+    and has_counted_as(wiring, solder)
+    and has_followed_as(wiring, solder)
+}
+
 pub fn run(board: Board) -> Results {
+  // The evidence is true of every unit that would have given the same readings.
+  claim if succeeds {
+    every solder: Solder {
+      if has_answered_as(board.wiring, solder) { result.evidence.is_true_of(board.wiring, solder) }
+    }
+  }
+
   claim if succeeds { survey.are_links(board.wiring, result.evidence.is_linked) }
 
   // Once the chips have their pins, the senders below are the only way to change what they drive.
@@ -91,12 +113,22 @@ fn count_off(wiring: Wiring, take rounds: List<Round>, edit seen: Evidence) -> I
   proved require seen.is_for(wiring)
   proved require every round in rounds { round.is_within(wiring, 2, wiring.net_count()) }
   claim seen.is_for(wiring)
+  claim every solder: Solder {
+    if has_counted_as(wiring, solder) and (old seen).is_true_of(wiring, solder) {
+      seen.is_true_of(wiring, solder)
+    }
+  }
 
   var round = Counting.new(wiring), buffer = List<Line>(), count = 0
   row_counts = rounds.map(it => patterns.Codes.new(it.drivers.size).batches()[0].row_count())
   buffer.grow_to((row_counts.max() else 0) * cells.lines_for(wiring.pin_count()), cells.blank)
   for next in take rounds {
     invariant round.is_for(wiring) and seen.is_for(wiring)
+    invariant every solder: Solder {
+      if has_counted_as(wiring, solder) and (old seen).is_true_of(wiring, solder) {
+        seen.is_true_of(wiring, solder)
+      }
+    }
 
     round.start_round(wiring, next)
     seen.note_round(wiring, round, run_round(wiring, round, seen, edit buffer))
@@ -186,13 +218,24 @@ fn run_batch(
 // pin, its probe has only served to fetch the reading, as an idle pattern would, and isn't counted.
 fn follow_up(wiring: Wiring, edit seen: Evidence) -> Int {
   proved require seen.is_for(wiring)
+  claim before scan.changed_pins(_, _, resting, _) { resting == (old seen).resting }
+  claim every solder: Solder {
+    if has_followed_as(wiring, solder) and (old seen).is_true_of(wiring, solder) {
+      seen.is_true_of(wiring, solder)
+    }
+  }
 
   var count = 0
   var changes = scan.Changes.new()
   var sent: PinId? = none
   var next = seen.next_suspect(wiring, 0)
   while sent is not none or next is not none {
-    invariant seen.is_for(wiring)
+    invariant seen.is_for(wiring) and changes.sent == sent
+    invariant every solder: Solder {
+      if has_followed_as(wiring, solder) and (old seen).is_true_of(wiring, solder) {
+        seen.is_true_of(wiring, solder)
+      }
+    }
 
     send_probe(wiring, next, seen.resting, edit changes)
     if sent is some(pin) and seen.is_suspicious(wiring, pin) {
