@@ -104,7 +104,7 @@ pub fn diagnose(board: Board, seen: Evidence) -> Diagnosis {
   }
 
   claim every solder: Solder {
-    if seen.is_true_of(board.wiring, solder) { result.is_true_of(board, solder) }
+    if seen.fits(board.wiring, solder) { result.is_true_of(board, solder) }
   }
 
   bridges = seen.touching.groups()

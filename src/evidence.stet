@@ -74,11 +74,32 @@ spec fn Evidence.is_low_true(self, wiring: Wiring, solder: Solder, net: Int) -> 
     and any pin in 0..wiring.pin_count() { wiring.net_at(pin) == net and @has_contact(pin) }
 }
 
+// Nothing that the patterns so far could show about such a unit has been missed.
+pub spec fn Evidence.is_thorough(self, wiring: Wiring, solder: Solder) -> Bool {
+  every pin in 0..wiring.pin_count() { @is_thorough_at(wiring, solder, pin) }
+}
+
+spec fn Evidence.is_thorough_at(self, wiring: Wiring, solder: Solder, pin: Int) -> Bool {
+  if @has_contact(pin) {
+    return solder.has_follower(wiring, pin) and every reader in 0..wiring.pin_count() {
+      if solder.is_follower(wiring, pin, reader) { @has_contact(reader) }
+    }
+  }
+
+  not @rests_low(wiring, pin)
+    and not (wiring.drives(pin) and not @is_untraced(pin) and solder.is_noticed(wiring, pin))
+}
+
+// The record is true of such a unit, and thorough.
+pub spec fn Evidence.fits(self, wiring: Wiring, solder: Solder) -> Bool {
+  @is_true_of(wiring, solder) and @is_thorough(wiring, solder)
+}
+
 pub fn Evidence.new(wiring: Wiring, take is_linked: Cells, take resting: Cells) -> Evidence {
   proved require survey.are_links(wiring, is_linked)
   claim result.is_for(wiring) and result.resting == old resting
   claim every solder: Solder {
-    if solder.gives_resting(wiring, result.resting) { result.is_true_of(wiring, solder) }
+    if solder.gives_resting(wiring, result.resting) { result.fits(wiring, solder) }
   }
 
   // At rest, a reader should be low just if it's on ground. If it's low, its joint conducts.
@@ -199,6 +220,10 @@ pub spec fn Evidence.suspects(self, wiring: Wiring, pin: Int) -> Bool {
     and not (wiring.reads(pin) and @has_been_low(net))
 }
 
+pub spec fn Evidence.is_final(self, wiring: Wiring) -> Bool {
+  every pin in 0..wiring.pin_count() { not @suspects(wiring, pin) }
+}
+
 pub spec fn Evidence.has_been_low(self, net: Int) -> Bool { @was_low.get(net) == true }
 
 pub fn Evidence.is_suspicious(self, wiring: Wiring, pin: PinId) -> Bool {
@@ -257,11 +282,13 @@ pub fn Evidence.note_probe(edit self, wiring: Wiring, driver: PinId, changed: [P
   }
 
   claim every solder: Solder {
-    if (old self).is_true_of(wiring, solder)
+    if (old self).fits(wiring, solder)
         and wiring.drives(driver)
         and solder.gives_changes(wiring, driver, changed) {
-      @is_true_of(wiring, solder)
+      @fits(wiring, solder)
     }
+  } by {
+    probe_is_thorough(old self, self, wiring, solder, driver)
   }
 
   for done, pin in changed {

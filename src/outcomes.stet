@@ -164,3 +164,20 @@ pub spec fn Outcome.is_true_of(self, solder: Solder) -> Bool {
       if @is_stuck(pin) { @wiring.reads(pin) and not solder.reaches(@wiring, pin, pin) }
     }
 }
+
+// A signal that gets to one reader on some metal gets to them all, and a driver that would be
+// noticed is, unless its code may have been mixed.
+pub spec fn Outcome.is_thorough(self, solder: Solder) -> Bool {
+  (every pin in 0..@wiring.pin_count() {
+    if @shows_contact(pin) {
+      solder.has_follower(@wiring, pin) and every reader in 0..@wiring.pin_count() {
+        if solder.is_follower(@wiring, pin, reader) { @shows_contact(reader) }
+      }
+    }
+  })
+    and every pin in 0..@wiring.pin_count() {
+      if @round.is_driver(pin) and solder.is_noticed(@wiring, pin) {
+        @shows_contact(pin) or @may_be_mixed(pin)
+      }
+    }
+}

@@ -23,11 +23,11 @@ pub fn Evidence.note_round(edit self, wiring: Wiring, round: Counting, mistakes:
   }
 
   claim every solder: Solder {
-    if (old self).is_true_of(wiring, solder) and outcome.fits(solder) {
-      @is_true_of(wiring, solder)
-    }
+    if (old self).fits(wiring, solder) and outcome.fits(solder) { @fits(wiring, solder) }
   } by {
     outcomes.shows_only_truth(outcome, solder)
+    outcomes.shows_all_truth(outcome, solder)
+    round_is_thorough(old self, self, outcome, solder)
   }
 
   is_wrong = @note_misreadings(wiring, mistakes)

@@ -36,6 +36,25 @@ pub spec fn Solder.reaches(self, wiring: Wiring, driver: Int, reader: Int) -> Bo
   @touch(wiring.net_at(driver), wiring.net_at(reader)) and not @is_held(wiring.net_at(driver))
 }
 
+// Driving this pin alone would show that its joint conducts, since a rail holds it or another pin
+// follows it.
+pub spec fn Solder.is_noticed(self, wiring: Wiring, driver: Int) -> Bool {
+  (wiring.reads(driver) and not @reaches(wiring, driver, driver))
+    or any reader in 0..wiring.pin_count() {
+      reader != driver and @is_follower(wiring, driver, reader)
+    }
+}
+
+pub spec fn Solder.is_follower(self, wiring: Wiring, pin: Int, reader: Int) -> Bool {
+  wiring.reads(reader) and @reaches(wiring, pin, reader)
+}
+
+// If the pin can be moved at all, some reader would follow it.
+pub spec fn Solder.has_follower(self, wiring: Wiring, pin: Int) -> Bool {
+  not @reaches(wiring, pin, pin)
+    or any reader in 0..wiring.pin_count() { @is_follower(wiring, pin, reader) }
+}
+
 // This is its reading with nothing driven.
 pub spec fn Solder.gives_resting(self, wiring: Wiring, reading: Cells) -> Bool {
   every pin in 0..wiring.pin_count() {

@@ -40,11 +40,12 @@ pub fn run(board: Board) -> Results {
   // The evidence is true of every unit that would have given the same readings.
   claim if succeeds {
     every solder: Solder {
-      if has_answered_as(board.wiring, solder) { result.evidence.is_true_of(board.wiring, solder) }
+      if has_answered_as(board.wiring, solder) { result.evidence.fits(board.wiring, solder) }
     }
   }
 
   claim if succeeds { survey.are_links(board.wiring, result.evidence.is_linked) }
+  claim if succeeds { result.evidence.is_final(board.wiring) }
 
   // Once the chips have their pins, the senders below are the only way to change what they drive.
   claim never uses Wires except [
@@ -114,8 +115,8 @@ fn count_off(wiring: Wiring, take rounds: List<Round>, edit seen: Evidence) -> I
   proved require every round in rounds { round.is_within(wiring, 2, wiring.net_count()) }
   claim seen.is_for(wiring)
   claim every solder: Solder {
-    if has_counted_as(wiring, solder) and (old seen).is_true_of(wiring, solder) {
-      seen.is_true_of(wiring, solder)
+    if has_counted_as(wiring, solder) and (old seen).fits(wiring, solder) {
+      seen.fits(wiring, solder)
     }
   }
 
@@ -125,8 +126,8 @@ fn count_off(wiring: Wiring, take rounds: List<Round>, edit seen: Evidence) -> I
   for next in take rounds {
     invariant round.is_for(wiring) and seen.is_for(wiring)
     invariant every solder: Solder {
-      if has_counted_as(wiring, solder) and (old seen).is_true_of(wiring, solder) {
-        seen.is_true_of(wiring, solder)
+      if has_counted_as(wiring, solder) and (old seen).fits(wiring, solder) {
+        seen.fits(wiring, solder)
       }
     }
 
@@ -218,10 +219,11 @@ fn run_batch(
 // pin, its probe has only served to fetch the reading, as an idle pattern would, and isn't counted.
 fn follow_up(wiring: Wiring, edit seen: Evidence) -> Int {
   proved require seen.is_for(wiring)
+  claim seen.is_final(wiring)
   claim before scan.changed_pins(_, _, resting, _) { resting == (old seen).resting }
   claim every solder: Solder {
-    if has_followed_as(wiring, solder) and (old seen).is_true_of(wiring, solder) {
-      seen.is_true_of(wiring, solder)
+    if has_followed_as(wiring, solder) and (old seen).fits(wiring, solder) {
+      seen.fits(wiring, solder)
     }
   }
 
@@ -231,9 +233,13 @@ fn follow_up(wiring: Wiring, edit seen: Evidence) -> Int {
   var next = seen.next_suspect(wiring, 0)
   while sent is not none or next is not none {
     invariant seen.is_for(wiring) and changes.sent == sent
+    invariant every pin in 0..(next else wiring.pin_count()) {
+      sent == pin or not seen.suspects(wiring, pin)
+    }
+
     invariant every solder: Solder {
-      if has_followed_as(wiring, solder) and (old seen).is_true_of(wiring, solder) {
-        seen.is_true_of(wiring, solder)
+      if has_followed_as(wiring, solder) and (old seen).fits(wiring, solder) {
+        seen.fits(wiring, solder)
       }
     }
 

@@ -91,3 +91,55 @@ proof fn own_signals_are_true(before: Evidence, after: Evidence, outcome: Outcom
     }
   }
 }
+
+proof fn round_is_thorough(before: Evidence, after: Evidence, outcome: Outcome, solder: Solder) {
+  wiring = outcome.wiring
+
+  require before.is_thorough(wiring, solder),
+    outcome.is_thorough(solder),
+    after.resting == before.resting
+  require every pin in 0..wiring.pin_count() {
+    after.has_contact(pin) == (before.has_contact(pin) or outcome.shows_contact(pin))
+  }
+
+  require every pin in 0..wiring.pin_count() {
+    if not outcome.round.is_driver(pin) {
+      after.is_untraced(pin) == before.is_untraced(pin)
+    } else if outcome.may_be_mixed(pin) {
+      after.is_untraced(pin) or after.has_contact(pin)
+    }
+  }
+
+  claim after.is_thorough(wiring, solder)
+
+  prove every pin in 0..wiring.pin_count() { after.is_thorough_at(wiring, solder, pin) } by {
+    prove before.is_thorough_at(wiring, solder, pin)
+  }
+}
+
+proof fn probe_is_thorough(
+  before: Evidence,
+  after: Evidence,
+  wiring: Wiring,
+  solder: Solder,
+  driver: Size,
+) {
+  require before.is_thorough(wiring, solder), after.resting == before.resting
+  require every pin in 0..wiring.pin_count() {
+    after.has_contact(pin)
+        == (before.has_contact(pin)
+          or if pin == driver {
+            solder.is_noticed(wiring, driver)
+          } else {
+            solder.is_follower(wiring, driver, pin)
+          })
+      and after.is_untraced(pin) == (before.is_untraced(pin) and pin != driver)
+  }
+
+  require driver < wiring.pin_count()
+  claim after.is_thorough(wiring, solder)
+
+  prove every pin in 0..wiring.pin_count() { after.is_thorough_at(wiring, solder, pin) } by {
+    prove before.is_thorough_at(wiring, solder, pin)
+  }
+}

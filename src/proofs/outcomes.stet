@@ -147,3 +147,230 @@ pub proof fn shows_only_truth(outcome: Outcome, solder: Solder) {
     if solder.reaches(wiring, pin, pin) { hears_what_reaches(outcome, solder, pin, pin) }
   }
 }
+
+pub proof fn shows_all_truth(outcome: Outcome, solder: Solder) {
+  wiring = outcome.wiring
+
+  require outcome.round.is_started(wiring), outcome.fits(solder)
+
+  claim outcome.is_thorough(solder)
+
+  prove every pin in 0..wiring.pin_count() {
+    if outcome.shows_contact(pin) {
+      solder.has_follower(wiring, pin) and every reader in 0..wiring.pin_count() {
+        if solder.is_follower(wiring, pin, reader) { outcome.shows_contact(reader) }
+      }
+    }
+  } by {
+    contact_spreads(outcome, solder, pin)
+  }
+
+  prove every pin in 0..wiring.pin_count() {
+    if outcome.round.is_driver(pin) and solder.is_noticed(wiring, pin) {
+      outcome.shows_contact(pin) or outcome.may_be_mixed(pin)
+    }
+  } by {
+    driver_is_noticed(outcome, solder, pin)
+  }
+}
+
+// Another pin would get just this driver's code.
+spec fn is_clear_signal(outcome: Outcome, solder: Solder, driver: Int, reader: Int) -> Bool {
+  opaque
+
+  driver != reader
+    and outcome.round.is_driver(driver)
+    and outcome.wiring.reads(reader)
+    and outcome.would_hear_code(solder, reader, outcome.wiring.net_at(driver))
+}
+
+proof fn contact_spreads(outcome: Outcome, solder: Solder, pin: Size) {
+  wiring = outcome.wiring
+
+  require outcome.round.is_started(wiring), outcome.fits(solder), outcome.shows_contact(pin)
+
+  claim solder.has_follower(wiring, pin)
+  claim every reader in 0..wiring.pin_count() {
+    if solder.is_follower(wiring, pin, reader) { outcome.shows_contact(reader) }
+  }
+
+  shows_only_truth(outcome, solder)
+  prove every driver: Size {
+    every reader: Size {
+      if is_clear_signal(outcome, solder, driver, reader) and (pin == driver or pin == reader) {
+        solder.has_follower(wiring, pin) and every other in 0..wiring.pin_count() {
+          if solder.is_follower(wiring, pin, other) { outcome.shows_contact(other) }
+        }
+      }
+    }
+  } by {
+    signal_spreads(outcome, solder, driver, reader)
+  }
+
+  prove every other: Size {
+    (not outcome.is_heard(pin, other) or is_clear_signal(outcome, solder, pin, other))
+      and (not outcome.is_heard(other, pin) or is_clear_signal(outcome, solder, other, pin))
+  }
+
+  prove every mistake in outcome.mistakes {
+    every driver: Size {
+      if outcome.is_overheard(mistake, driver) {
+        is_clear_signal(outcome, solder, driver, mistake.pin)
+      }
+    }
+  }
+}
+
+proof fn signal_spreads(outcome: Outcome, solder: Solder, driver: Size, reader: Size) {
+  wiring = outcome.wiring
+
+  require outcome.round.is_started(wiring),
+    outcome.fits(solder),
+    is_clear_signal(outcome, solder, driver, reader)
+
+  claim reader != driver and solder.is_follower(wiring, driver, reader)
+  claim every other in 0..wiring.pin_count() {
+    if solder.is_follower(wiring, driver, other) { outcome.shows_contact(other) }
+  }
+
+  code_comes_from_its_driver(outcome, solder, driver, reader)
+  signal_shows_contact(outcome, solder, driver, reader)
+  prove every other in 0..wiring.pin_count() {
+    if solder.is_follower(wiring, driver, other) and other != driver {
+      outcome.shows_contact(other)
+    }
+  } by {
+    hear_alike(outcome, solder, reader, other)
+    signal_shows_contact(outcome, solder, driver, other)
+  }
+}
+
+proof fn hear_alike(outcome: Outcome, solder: Solder, a: Int, b: Int) {
+  (wiring, round) = (outcome.wiring, outcome.round)
+
+  require solder.reaches(wiring, a, b)
+
+  claim every number in 0..64 {
+    would_hear(solder, wiring, round, a, number) == would_hear(solder, wiring, round, b, number)
+  }
+
+  prove every driver: Int {
+    solder.reaches(wiring, driver, a) == solder.reaches(wiring, driver, b)
+  }
+}
+
+proof fn signal_shows_contact(outcome: Outcome, solder: Solder, driver: Size, reader: Size) {
+  (wiring, round) = (outcome.wiring, outcome.round)
+
+  require round.is_started(wiring),
+    outcome.fits(solder),
+    is_clear_signal(outcome, solder, driver, reader)
+
+  claim outcome.shows_contact(driver) and outcome.shows_contact(reader)
+
+  if outcome.is_mistaken(reader) {
+    prove every mistake in outcome.mistakes {
+      if mistake.pin == reader {
+        outcome.is_stray(mistake, driver) and outcome.is_stray(mistake, reader)
+      }
+    } by {
+      prove outcome.is_overheard(mistake, driver)
+    }
+  } else {
+    code_comes_from_its_driver(outcome, solder, driver, reader)
+    faultless_reader_has_driver(outcome, solder, driver, reader)
+    prove outcome.is_heard(driver, reader)
+  }
+}
+
+// Only its own net's driver reaches a reader that made no mistake.
+proof fn faultless_reader_has_driver(outcome: Outcome, solder: Solder, driver: Size, reader: Size) {
+  (wiring, round) = (outcome.wiring, outcome.round)
+
+  require round.is_started(wiring), outcome.fits(solder), round.is_driver(driver)
+  require solder.is_follower(wiring, driver, reader), not outcome.is_mistaken(reader)
+
+  claim wiring.net_at(driver) == wiring.net_at(reader)
+  claim outcome.would_hear_code(solder, reader, wiring.net_at(driver))
+
+  prove outcome.would_hear_code(solder, reader, wiring.net_at(reader))
+  hears_what_reaches(outcome, solder, driver, reader)
+  patterns.drivers_are_apart(round, wiring, driver, driver)
+  patterns.is_reached_by_driver(round, wiring, reader)
+  prove round.has_driver(wiring.net_at(reader))
+  prove every other in 0..wiring.pin_count() {
+    if round.is_driver(other) and wiring.net_at(other) == wiring.net_at(reader) { other == driver }
+  } by {
+    patterns.drivers_are_apart(round, wiring, driver, other)
+  }
+}
+
+// A reader that the driver reaches gets either its code or a mixture.
+proof fn unmixed_code_is_clear(outcome: Outcome, solder: Solder, driver: Size, reader: Size) {
+  (wiring, round) = (outcome.wiring, outcome.round)
+
+  require round.is_started(wiring),
+    outcome.fits(solder),
+    round.is_driver(driver),
+    not outcome.may_be_mixed(driver)
+  require solder.is_follower(wiring, driver, reader), reader == driver or not wiring.reads(driver)
+
+  claim outcome.would_hear_code(solder, reader, wiring.net_at(driver))
+
+  hears_what_reaches(outcome, solder, driver, reader)
+  patterns.drivers_are_apart(round, wiring, driver, driver)
+  if not outcome.is_mistaken(reader) {
+    faultless_reader_has_driver(outcome, solder, driver, reader)
+  }
+
+  prove every mistake in outcome.mistakes {
+    if mistake.pin == reader { outcome.is_code_of(mistake.lows, driver) }
+  } by {
+    prove every number in 0..64 {
+      if round.pulls_low(wiring.net_at(driver), number) { has_bit(mistake.lows, number) }
+    }
+
+    prove mistake.lows != 0 and not outcome.is_mixture(mistake.lows)
+    prove every other: Size {
+      if outcome.is_code_of(mistake.lows, other) { other == driver }
+    } by {
+      patterns.drivers_are_apart(round, wiring, driver, other)
+    }
+  }
+}
+
+proof fn driver_is_noticed(outcome: Outcome, solder: Solder, driver: Size) {
+  (wiring, round) = (outcome.wiring, outcome.round)
+
+  require round.is_started(wiring), outcome.fits(solder), round.is_driver(driver)
+
+  claim if solder.is_noticed(wiring, driver) {
+    outcome.shows_contact(driver) or outcome.may_be_mixed(driver)
+  }
+
+  if wiring.reads(driver) and not solder.reaches(wiring, driver, driver) {
+    patterns.drivers_are_apart(round, wiring, driver, driver)
+    prove every number in 0..64 { not would_hear(solder, wiring, round, driver, number) }
+    prove outcome.is_mistaken(driver)
+    prove every mistake in outcome.mistakes {
+      if mistake.pin == driver { mistake.lows == 0 }
+    } by {
+      patterns.have_same_bits(mistake.lows, 0)
+    }
+  } else if not outcome.may_be_mixed(driver) {
+    prove every reader in 0..wiring.pin_count() {
+      if reader != driver and solder.is_follower(wiring, driver, reader) {
+        outcome.shows_contact(driver)
+      }
+    } by {
+      unmixed_code_is_clear(
+        outcome,
+        solder,
+        driver,
+        if wiring.reads(driver) { driver } else { reader },
+      )
+      hear_alike(outcome, solder, driver, reader)
+      signal_shows_contact(outcome, solder, driver, reader)
+    }
+  }
+}
