@@ -1,4 +1,6 @@
 // Turns the evidence into faults by pin, and a verdict for each connection.
+part proofs/diagnosis
+
 import ./bits { Bits }
 import ./boards { Board }
 import ./cells { line_of, pins_per_line }
@@ -7,6 +9,7 @@ import ./nets { NetId, PinId, Wiring, ground, is_rail, power }
 import ./protocol { level_cells }
 import ./solder { Solder }
 import ./survey
+import ./touching { Touching }
 
 // A fault within one net.
 pub type Fault =
@@ -68,14 +71,40 @@ spec fn is_in_any(groups: [List<NetId>], id: Int) -> Bool {
   }
 }
 
+spec fn Finding.is_true_of(self, wiring: Wiring, seen: Evidence, solder: Solder) -> Bool {
+  opaque
+
+  pins = wiring.listed(@net)
+
+  // Each open joint is listed, as a fault or as untested.
+  (every pin in pins {
+    if solder.is_open(pin) {
+      @is_untested(wiring, seen, pin) or (@is_blamed(wiring, seen, pin) and @fault != :erratic)
+    }
+  })
+    and match @fault {
+      // A joint is only named on its own if it's open.
+      some(:open) => every pin in pins {
+        if @is_blamed(wiring, seen, pin) { solder.is_open(pin) }
+      }
+
+      // Of the faults that are listed together, at least one is real.
+      some(:dead(may_be_power)) =>
+        (any pin in pins { solder.is_open(pin) }) or (may_be_power and solder.touch(@net, power))
+
+      else => true
+    }
+}
+
 // The diagnosis is true of a unit that's soldered like this.
-pub spec fn Diagnosis.is_true_of(self, board: Board, solder: Solder) -> Bool {
+pub spec fn Diagnosis.is_true_of(self, board: Board, seen: Evidence, solder: Solder) -> Bool {
   // Nets that are called bridged do touch.
   (every group in @bridges {
     every a in group {
       every b in group { solder.touch(a, b) }
     }
   })
+    and (every finding in @findings { finding.is_true_of(board.wiring, seen, solder) })
     // A connection that passes has no open joint.
     and every id in 0..board.wiring.net_count() {
       if board.is_intended(id) and every finding in @findings { finding.net != id } {
@@ -85,7 +114,7 @@ pub spec fn Diagnosis.is_true_of(self, board: Board, solder: Solder) -> Bool {
 }
 
 pub fn diagnose(board: Board, seen: Evidence) -> Diagnosis {
-  proved require survey.are_links(board.wiring, seen.is_linked)
+  proved require survey.are_links(board.wiring, seen.is_linked), seen.is_final(board.wiring)
 
   // A connection passes by having no finding, and does so just if it deserves to and has no bridge.
   claim every finding in result.findings { finding.verdict != :passed }
@@ -104,11 +133,12 @@ pub fn diagnose(board: Board, seen: Evidence) -> Diagnosis {
   }
 
   claim every solder: Solder {
-    if seen.fits(board.wiring, solder) { result.is_true_of(board, solder) }
+    if seen.fits(board.wiring, solder) { result.is_true_of(board, seen, solder) }
   }
 
   bridges = seen.touching.groups()
   group_of = lowest_nets(bridges)
+  prove every id: NetId { is_lowest(seen.touching, id, group_of.get(id) else id) }
   has_passive = nets_with_passive_pins(board)
   ids = set_in_either(nets_in_doubt(board, seen, bridges), has_passive)
   prove every id in 0..board.wiring.net_count() {
@@ -125,6 +155,12 @@ pub fn diagnose(board: Board, seen: Evidence) -> Diagnosis {
         and not (board.is_intended(finding.net)
           and deserves_pass(board, seen, finding.net)
           and not is_in_any(bridges, finding.net))
+    }
+
+    invariant every solder: Solder {
+      if seen.fits(board.wiring, solder) {
+        every finding in findings { finding.is_true_of(board.wiring, seen, solder) }
+      }
     }
 
     invariant every done in ids[..at] {
@@ -150,6 +186,9 @@ pub fn diagnose(board: Board, seen: Evidence) -> Diagnosis {
 // For each net that's in a group, the group's lowest.
 fn lowest_nets(groups: [List<NetId>]) -> Map<NetId, NetId> {
   claim every id: NetId { result.has(id) == is_in_any(groups, id) }
+  claim every id, lowest in result {
+    any group in groups { group.has(id) and group[0] == lowest }
+  }
 
   var lowest = Map<NetId, NetId>()
   for group in groups {
@@ -271,9 +310,22 @@ pub fn Diagnosis.verdict(self) -> Verdict {
   if @findings.is_empty() { :passed } else { :untested }
 }
 
+spec fn is_lowest(touching: Touching, id: NetId, lowest: NetId) -> Bool {
+  touching.joins(id, lowest) and every net: NetId {
+    if touching.joins(net, id) { lowest <= net }
+  }
+}
+
 // If the net is bridged, `group` is the lowest net of those that touch.
 fn examine(wiring: Wiring, seen: Evidence, id: NetId, group: NetId?, has_passive: Bool) -> Finding {
   require id < wiring.net_count()
+  proved require seen.is_final(wiring), is_lowest(seen.touching, id, group else id)
+  claim every solder: Solder {
+    if seen.fits(wiring, solder) { result.is_true_of(wiring, seen, solder) }
+  } by {
+    finding_is_true(wiring, seen, solder, result)
+  }
+
   claim result.net == id
   claim if result.fault is not none { result.verdict == :failed }
   claim (result.verdict == :passed)
@@ -297,8 +349,41 @@ fn examine(wiring: Wiring, seen: Evidence, id: NetId, group: NetId?, has_passive
   Finding { net: id, verdict, fault, obstacle, rail }
 }
 
+spec fn is_explanation(
+  wiring: Wiring,
+  seen: Evidence,
+  id: NetId,
+  rail: u8?,
+  fault: Fault?,
+  obstacle: Obstacle?,
+) -> Bool {
+  pins = wiring.listed(id)
+  if every pin in pins { seen.has_contact(pin) } {
+    return obstacle is none and fault is none | some(:erratic)
+  }
+
+  if rail is some(level) {
+    return fault is not some(:dead(_)) and every pin in pins {
+      seen.has_contact(pin)
+        or if shows_rail(wiring, pin, level) { fault == :open } else { obstacle is not none }
+    }
+  }
+
+  match fault {
+    some(:open) => obstacle is none and any pin in pins { seen.has_contact(pin) }
+    some(:dead(may_be_power)) => is_testable(wiring, id)
+      and every pin in pins {
+        not seen.has_contact(pin)
+          and not (may_be_power and wiring.reads(pin) and wiring.drives(pin))
+      }
+      and (may_be_power or any pin in pins { wiring.reads(pin) and wiring.drives(pin) })
+    else => obstacle is not none
+  }
+}
+
 // Accounts for a net's pins that weren't seen to conduct.
 fn explain_silence(wiring: Wiring, seen: Evidence, id: NetId, rail: u8?) -> (Fault?, Obstacle?) {
+  claim is_explanation(wiring, seen, id, rail, result.0, result.1)
   claim (result.0 is none and result.1 is none)
     == every pin in wiring.listed(id) { seen.conducting.has(2 * pin) }
 
@@ -324,7 +409,18 @@ fn explain_silence(wiring: Wiring, seen: Evidence, id: NetId, rail: u8?) -> (Fau
 }
 
 // Whether the finding's fault is at this pin of its net, or may be.
+spec fn Finding.is_blamed(self, wiring: Wiring, seen: Evidence, pin: Int) -> Bool {
+  match @fault {
+    none => false
+    some(:open) => not seen.has_contact(pin) and not @is_untested(wiring, seen, pin)
+    some(:dead(_)) => true
+    some(:erratic) => seen.has_misread(pin)
+  }
+}
+
 pub fn Finding.blames(self, wiring: Wiring, seen: Evidence, pin: PinId) -> Bool {
+  claim result == @is_blamed(wiring, seen, pin)
+
   fault = @fault else return false
   match fault {
     :open => not seen.conducts(pin) and not @leaves_untested(wiring, seen, pin)
@@ -334,7 +430,15 @@ pub fn Finding.blames(self, wiring: Wiring, seen: Evidence, pin: PinId) -> Bool 
 }
 
 // Whether the finding's obstacle kept this pin of its net from being tested.
+spec fn Finding.is_untested(self, wiring: Wiring, seen: Evidence, pin: Int) -> Bool {
+  @obstacle is not none
+    and not seen.has_contact(pin)
+    and not (@rail is some(level) and shows_rail(wiring, pin, level))
+}
+
 pub fn Finding.leaves_untested(self, wiring: Wiring, seen: Evidence, pin: PinId) -> Bool {
+  claim result == @is_untested(wiring, seen, pin)
+
   if @obstacle is none or seen.conducts(pin) { return false }
   not (@rail is some(level) and would_show_rail(wiring, pin, level))
 }
@@ -357,7 +461,13 @@ fn obstacle_in(wiring: Wiring, id: NetId) -> Obstacle? {
 
 // Whether a sound joint on copper that touches this rail would have been noticed. Any reader sees
 // ground. Power looks like silence, except to a pin that tried to pull it low.
+spec fn shows_rail(wiring: Wiring, pin: Int, rail: Int) -> Bool {
+  wiring.reads(pin) and (rail == ground or (wiring.drives(pin) and wiring.net_at(pin) != power))
+}
+
 fn would_show_rail(wiring: Wiring, pin: PinId, rail: NetId) -> Bool {
+  claim result == shows_rail(wiring, pin, rail)
+
   kind = wiring.kind_of(pin)
   if rail == ground { kind.can_read } else { kind == :two_way and wiring.net_of(pin) != power }
 }

@@ -72,9 +72,11 @@ fn test_unit(board: Board, unit: Unit) -> (List<u8>, Exit) {
   }
 
   // What's reported is true of every unit that would have given the same readings.
-  claim before report.results_text(_, _, found) {
+  claim before report.results_text(_, results, found) {
     every solder: Solder {
-      if tester.has_answered_as(board.wiring, solder) { found.is_true_of(board, solder) }
+      if tester.has_answered_as(board.wiring, solder) {
+        found.is_true_of(board, results.evidence, solder)
+      }
     }
   }
 

@@ -143,3 +143,32 @@ proof fn probe_is_thorough(
     prove before.is_thorough_at(wiring, solder, pin)
   }
 }
+
+// At the end of the test, these are the only reasons for a sound joint not to be on record.
+pub proof fn silence_has_a_reason(seen: Evidence, wiring: Wiring, solder: Solder, pin: Size) {
+  require seen.fits(wiring, solder), seen.is_final(wiring), pin < wiring.pin_count()
+  require not solder.is_open(pin), not seen.has_contact(pin)
+
+  spec net = wiring.net_at(pin)
+  claim not (wiring.reads(pin) and solder.touch(net, ground))
+  claim not (wiring.drives(pin) and net >= 2 and solder.is_noticed(wiring, pin))
+  claim every other in wiring.listed(net) {
+    if seen.has_contact(other) {
+      seen.touching.joins(net, ground) or seen.touching.joins(net, power)
+    }
+  } by {
+    prove seen.is_thorough_at(wiring, solder, other)
+    prove if seen.has_contact(other) { seen.is_contact_true(wiring, solder, other) }
+  }
+
+  prove seen.is_thorough_at(wiring, solder, pin) and not seen.suspects(wiring, pin)
+  prove every other in 0..wiring.pin_count() {
+    if wiring.net_at(other) == net and seen.has_contact(other) and wiring.reads(pin) {
+      solder.is_held(net)
+    }
+  } by {
+    prove seen.is_thorough_at(wiring, solder, other)
+  }
+
+  prove not (wiring.drives(pin) and net >= 2 and solder.is_noticed(wiring, pin))
+}
