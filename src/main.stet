@@ -8,6 +8,7 @@ import system
 import ./board_files
 import ./boards { Board, NoChips }
 import ./diagnosis
+import ./nets
 import ./protocol { Wires }
 import ./report
 import ./simulator/chain { Chain }
@@ -69,6 +70,17 @@ fn test_unit(board: Board, unit: Unit) -> (List<u8>, Exit) {
       and every id in 0..board.wiring.net_count() {
         if board.is_intended(id) { diagnosis.deserves_pass(board, results.evidence, id) }
       }
+  }
+
+  // So no unit with an open joint on one of its connections could have passed.
+  claim every pin, net in board.wiring.pin_nets {
+    if result.1 == :passed and board.is_intended(net) {
+      every solder: Solder {
+        not (solder.is_open(pin) and tester.has_answered_as(board.wiring, solder))
+      }
+    }
+  } by {
+    nets.is_on_its_net(board.wiring, pin)
   }
 
   // What's reported is true of every unit that would have given the same readings.

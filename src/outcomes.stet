@@ -181,3 +181,24 @@ pub spec fn Outcome.is_thorough(self, solder: Solder) -> Bool {
       }
     }
 }
+
+// After each of these patterns, the pin differs from its resting level just if a pin on its own net
+// pulled low. That's how it reads on a flawless board.
+pub spec fn follows_own_net(
+  wiring: Wiring,
+  count: Int,
+  patterns: [Line],
+  readings: [Line],
+  resting: Cells,
+  pin: Int,
+) -> Bool {
+  opaque
+
+  every row in 0..count - 1 {
+    has_changed = protocol.row_has(readings, count, row + 1, 2 * pin) != resting.has(2 * pin)
+    has_changed == any driver in 0..wiring.pin_count() {
+      wiring.net_at(driver) == wiring.net_at(pin)
+        and protocol.pulls_low(patterns, count, row, driver)
+    }
+  }
+}

@@ -196,6 +196,8 @@ inline fn probe_word(enabled: PinId?, index: Size) -> u64 {
 // Sends a pattern that enables at most one pin's driver, and returns the reading that comes out.
 pub fn pins(pin_count: Size, enabled: PinId?) -> Cells {
   proved require if enabled is some(pin) { pin < pin_count }
+  claim stream.calls.size == 1
+  claim before stream(count, pin, _, _, _) { count == pin_count and pin == enabled }
 
   zeros = Cells.zeros(pin_count)
   var reading = Cells.zeros(pin_count), scratch = List<Difference>()
@@ -224,6 +226,8 @@ pub fn Changes.new() -> Changes { Changes {} }
 // Sends a pattern as `pins` does.
 pub fn changed_pins(pin_count: Size, enabled: PinId?, resting: Cells, edit changes: Changes) {
   proved require if enabled is some(pin) { pin < pin_count }
+  claim stream.calls.size == 1
+  claim before stream(count, pin, _, _, _) { count == pin_count and pin == enabled }
   claim changes.answered == old changes.sent and changes.sent == enabled
 
   var changed = changes.pins.take()

@@ -3,7 +3,7 @@ import ./boards { Board }
 import ./cells { Cells, Line }
 import ./evidence { Evidence }
 import ./identify
-import ./nets { PinId, Wiring }
+import ./nets { PinId, Wiring, ground }
 import ./outcomes { Outcome }
 import ./patterns { Batch, Counting, Error, Mistake }
 import ./protocol { Wires }
@@ -36,7 +36,26 @@ pub spec fn has_answered_as(wiring: Wiring, solder: Solder) -> Bool {
     and has_followed_as(wiring, solder)
 }
 
+// In each counting pattern so far, the pin has changed just if a pin on its own net pulled low.
+pub spec fn has_read_right(wiring: Wiring, resting: Cells, pin: Int) -> Bool {
+  every scan.batch(_, count, readings) returned sent {
+    outcomes.follows_own_net(wiring, count, sent, readings, resting, pin)
+  }
+}
+
 pub fn run(board: Board) -> Results {
+  // Whatever the readings are, a reader that's ever wrong at rest or in the counting is on record.
+  claim if succeeds {
+    last scan.pins returned resting
+      and resting == result.evidence.resting
+      and every pin in 0..board.wiring.pin_count() {
+        if board.wiring.reads(pin) and not result.evidence.has_misread(pin) {
+          resting.has(2 * pin) == (board.wiring.net_at(pin) != ground)
+            and has_read_right(board.wiring, resting, pin)
+        }
+      }
+  }
+
   // The evidence is true of every unit that would have given the same readings.
   claim if succeeds {
     every solder: Solder {
@@ -114,6 +133,12 @@ fn count_off(wiring: Wiring, take rounds: List<Round>, edit seen: Evidence) -> I
   proved require seen.is_for(wiring)
   proved require every round in rounds { round.is_within(wiring, 2, wiring.net_count()) }
   claim seen.is_for(wiring)
+  claim every pin in 0..wiring.pin_count() {
+    if wiring.reads(pin) and not seen.has_misread(pin) {
+      not (old seen).has_misread(pin) and has_read_right(wiring, seen.resting, pin)
+    }
+  }
+
   claim every solder: Solder {
     if has_counted_as(wiring, solder) and (old seen).fits(wiring, solder) {
       seen.fits(wiring, solder)
@@ -125,6 +150,12 @@ fn count_off(wiring: Wiring, take rounds: List<Round>, edit seen: Evidence) -> I
   buffer.grow_to((row_counts.max() else 0) * cells.lines_for(wiring.pin_count()), cells.blank)
   for next in take rounds {
     invariant round.is_for(wiring) and seen.is_for(wiring)
+    invariant every pin in 0..wiring.pin_count() {
+      if wiring.reads(pin) and not seen.has_misread(pin) {
+        not (old seen).has_misread(pin) and has_read_right(wiring, seen.resting, pin)
+      }
+    }
+
     invariant every solder: Solder {
       if has_counted_as(wiring, solder) and (old seen).fits(wiring, solder) {
         seen.fits(wiring, solder)
@@ -148,6 +179,12 @@ fn run_round(
   proved require survey.is_round(wiring, round.drivers), round.is_started(wiring)
   proved require wiring.are_readers(seen.readers)
   claim every mistake in result { wiring.reads(mistake.pin) }
+  claim every pin in 0..wiring.pin_count() {
+    if wiring.reads(pin) {
+      has_read_right(wiring, seen.resting, pin) or any mistake in result { mistake.pin == pin }
+    }
+  }
+
   claim every solder: Solder {
     if has_counted_as(wiring, solder) and solder.gives_resting(wiring, seen.resting) {
       Outcome { wiring, round, mistakes: result }.fits(solder)
@@ -192,6 +229,12 @@ fn run_batch(
     round.has_batch(batch)
   proved require wiring.are_readers(seen.readers)
   claim patterns.are_errors(wiring, batch, result)
+  claim every pin in 0..wiring.pin_count() {
+    if wiring.reads(pin) {
+      has_read_right(wiring, seen.resting, pin) or any error in result { error.pin == pin }
+    }
+  }
+
   claim every solder: Solder {
     if has_counted_as(wiring, solder) and solder.gives_resting(wiring, seen.resting) {
       outcomes.are_errors_of(solder, wiring, round, batch, result)
@@ -208,6 +251,15 @@ fn run_batch(
     }
   } by {
     outcomes.readings_fit(solder, wiring, round, batch, sent, rows, seen.resting)
+  }
+
+  prove every pin in 0..wiring.pin_count() {
+    if wiring.reads(pin) and every error in errors { error.pin != pin } {
+      outcomes.follows_own_net(wiring, batch.count + 1, sent, rows, seen.resting, pin)
+    }
+  } by {
+    prove every row in 0..batch.count { not patterns.has_error(errors, pin, row) }
+    outcomes.right_pin_follows_net(wiring, round, batch, sent, rows, seen.resting, pin)
   }
 
   errors
@@ -266,6 +318,10 @@ fn send_batch(
   proved require survey.is_round(wiring, round.drivers)
   proved require round.is_started(wiring), round.has_batch(batch)
   claim round.is_sent_in(wiring, batch, result)
+  claim every scan.batch(_, count, readings) returned sent {
+    count == batch.count + 1 and sent == result and readings == rows
+  }
+
   claim every solder: Solder {
     if has_counted_as(wiring, solder) { solder.gives_rows(wiring, batch.count + 1, result, rows) }
   }

@@ -37,6 +37,28 @@ pub proof fn readings_fit(
   }
 }
 
+pub proof fn right_pin_follows_net(
+  wiring: Wiring,
+  round: Counting,
+  batch: Batch,
+  sent: [Line],
+  rows: [Line],
+  resting: Cells,
+  pin: Size,
+) {
+  require round.is_started(wiring), round.is_sent_in(wiring, batch, sent), pin < wiring.pin_count()
+  require every row in 0..batch.count { not round.is_wrong(wiring, batch, rows, resting, pin, row) }
+  claim follows_own_net(wiring, batch.count + 1, sent, rows, resting, pin)
+
+  patterns.is_reached_by_driver(round, wiring, pin)
+  prove every row in 0..batch.count {
+    every driver in 0..wiring.pin_count() {
+      protocol.pulls_low(sent, batch.count + 1, row, driver)
+        == (round.is_driver(driver) and round.pulls_low(wiring.net_at(driver), batch.first + row))
+    }
+  }
+}
+
 // The first batch has `count` patterns, and the second has any that are left.
 pub proof fn mistakes_fit(
   outcome: Outcome,
