@@ -110,12 +110,6 @@ pub fn Bits.push_range(edit self, source: Bits, from: Int, count: Size) {
   }
 
   for done in 0..count by word_size {
-    invariant @size == old @size + min(done, count)
-    invariant every at in 0..@size {
-      @has(at)
-        == if at < old @size { (old self).has(at) } else { source.has(from + at - old @size) }
-    }
-
     width = min(count - done, word_size)
     @push(source.field(from + done, width), width)
   }

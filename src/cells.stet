@@ -11,6 +11,7 @@ pub const pins_per_line = cells_per_line / cells_per_pin
 pub type Line = [u64; words_per_line]
 
 pub const blank: Line = [0; words_per_line]
+pub const full: Line = [u64.max_value(); words_per_line]
 
 pub spec fn has_cell(line: Line, cell: Int) -> Bool {
   0 <= cell < cells_per_line and has_bit(line[cell / 64], cell % 64)
@@ -50,7 +51,7 @@ pub inline fn without(a: Line, b: Line) -> Line {
   line_of(k => a[k] & ~b[k])
 }
 
-inline fn levels_of(line: Line) -> Line {
+pub inline fn levels_of(line: Line) -> Line {
   claim has_only_levels(result)
   claim every cell: Int {
     has_cell(result, cell) == (cell % 2 == 0 and has_cell(line, cell))

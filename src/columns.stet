@@ -201,17 +201,7 @@ pub fn few_pins_on(wiring: Wiring, nets: [u32]) -> Cells? {
   if nets.size > max_followed(wiring) { return none }
   if nets.sum(net => wiring.pins_on(net).size) > wiring.pin_count() / 8 + 2 { return none }
   var pins = Cells.zeros(wiring.pin_count())
-  for done, net in nets {
-    invariant pins.lines.size == cells.lines_for(wiring.pin_count())
-    invariant every cell: Int {
-      pins.has(cell)
-        == (cell % 2 == 0
-          and wiring.pin_nets.get(cell / 2) is some(its_net)
-          and nets[..done].has(its_net))
-    }
-
-    set_net(wiring, net, edit pins)
-  }
+  for net in nets { set_net(wiring, net, edit pins) }
 
   pins
 }
@@ -230,8 +220,6 @@ inline fn set_net(wiring: Wiring, net: Size, edit pins: Cells) {
   for pin in wiring.pins_on(net) { pins.set(level_cell(pin)) }
   prove every pin, its_net in wiring.pin_nets {
     if its_net == net { pins.has(2 * pin) }
-  } by {
-    nets.is_on_its_net(wiring, pin)
   }
 }
 
@@ -242,10 +230,6 @@ fn gather(nets: [u32], by_net: [u32], edit block: Block) {
   }
 
   for k in 0..words_per_line {
-    invariant every pin in 0..32 * k {
-      nets[pin] < by_net.size and column_of(block, pin) == by_net[nets[pin]]
-    }
-
     for p in 0..16 {
       invariant every pin in 0..32 * k + 32 {
         if pin < 32 * k or pin % 16 < p {
@@ -272,6 +256,7 @@ inline fn transpose(edit block: Block) {
   exchange<2>(edit block)
   exchange<1>(edit block)
 
+  // Each exchange has swapped one bit of a pair's row number with that bit of its column number.
   prove every k in 0..words_per_line {
     every i in 0..16 {
       every j in 0..16 { are_mirrored(block, old block, k, i, j) }
@@ -294,8 +279,6 @@ inline fn swap_corners<distance>(upper: u64, lower: u64) -> (u64, u64) {
       pairs_at(result.0, j) == pairs_at(lower, j - distance)
         and pairs_at(result.1, j) == pairs_at(lower, j)
     }
-  } by {
-    cases j
   }
 
   near: u64 = match distance {
@@ -329,11 +312,6 @@ inline fn exchange<distance>(edit block: Block) {
     var upper = block[low], lower = block[low + distance]
     prove upper == (old block)[low] and lower == (old block)[low + distance]
     for k in 0..words_per_line {
-      invariant every done in 0..k {
-        is_exchanged<distance>(upper[done], old block, low, done)
-          and is_exchanged<distance>(lower[done], old block, low + distance, done)
-      }
-
       (upper[k], lower[k]) = swap_corners<distance>(block[low][k], block[low + distance][k])
     }
 

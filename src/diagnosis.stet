@@ -3,10 +3,9 @@ part proofs/diagnosis
 
 import ./bits { Bits }
 import ./boards { Board }
-import ./cells { line_of, pins_per_line }
+import ./cells { pins_per_line }
 import ./evidence { Evidence }
 import ./nets { NetId, PinId, Wiring, ground, is_rail, power }
-import ./protocol { level_cells }
 import ./solder { Solder }
 import ./survey
 import ./touching { Touching }
@@ -228,9 +227,6 @@ fn nets_in_doubt(board: Board, seen: Evidence, bridges: [List<NetId>]) -> Bits {
     if not in_doubt.has(id) and board.wiring.listed(id).size > 0 {
       is_sound(board.wiring, seen, id)
     }
-  } by {
-    prove every pin in board.wiring.listed(id) { is_accounted_for(board, seen, in_doubt, pin) }
-    prove is_accounted_for(board, seen, in_doubt, board.wiring.listed(id)[0])
   }
 
   for rail in [ground, power] { in_doubt.set(rail) }
@@ -249,10 +245,6 @@ fn set_in_either(a: Bits, b: Bits) -> List<Size> {
 
   var found = List<Size>()
   for index, word in a.words {
-    invariant every at in 0..64 * index {
-      if a.has(at) or b.has(at) { found.has(at) }
-    }
-
     for offset in bits.ones(word | b.words[index]) {
       invariant every at in 0..64 * index + 64 {
         if a.has(at) or b.has(at) { found.has(at) or _rest.has(at - 64 * index) }
@@ -286,10 +278,7 @@ fn nets_with_odd_pins(board: Board, seen: Evidence) -> Bits {
     invariant odd.size == board.wiring.net_count()
     invariant every pin in 0..index * pins_per_line { is_accounted_for(board, seen, odd, pin) }
 
-    (linked, conducting) = (seen.is_linked.lines[index], seen.conducting.lines[index])
-    misreading = seen.misreading.lines[index]
-    unproven = line_of(k => (~(linked[k] & conducting[k]) | misreading[k]) & level_cells)
-    for pin in cells.pins_in(index, unproven) {
+    for pin in unproven_pins(seen, index) {
       invariant odd.size == board.wiring.net_count()
       invariant every done in 0..(index + 1) * pins_per_line {
         _rest.has(done) or is_accounted_for(board, seen, odd, done)
@@ -302,6 +291,19 @@ fn nets_with_odd_pins(board: Board, seen: Evidence) -> Bits {
   }
 
   odd
+}
+
+inline fn unproven_pins(seen: Evidence, index: Size) -> cells.Pins {
+  claim every pin in index * pins_per_line..(index + 1) * pins_per_line {
+    result.has(pin)
+      or (seen.is_linked.has(2 * pin) and seen.has_contact(pin) and not seen.has_misread(pin))
+  }
+
+  heard = cells.both(seen.is_linked.lines[index], seen.conducting.lines[index])
+  cells.pins_in(
+    index,
+    cells.without(cells.full, cells.without(heard, seen.misreading.lines[index])),
+  )
 }
 
 // The whole board's verdict.

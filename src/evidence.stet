@@ -143,10 +143,6 @@ fn Evidence.note_resting_lows(edit self, wiring: Wiring) {
   }
 
   for index in 0..@readers.lines.size {
-    invariant every solder: Solder {
-      if (old self).is_true_of(wiring, solder) { @is_true_of(wiring, solder) }
-    }
-
     invariant every pin in 0..wiring.pin_count() {
       @has_contact(pin) == (pin < index * pins_per_line and @rests_low(wiring, pin))
         and @has_misread(pin) == (@has_contact(pin) and wiring.net_at(pin) != ground)
@@ -195,12 +191,6 @@ fn Evidence.note_highs_on_ground(edit self, wiring: Wiring) {
     }
 
     if @can_read(pin) and not @conducts(pin) { @misreading.set(level_cell(pin)) }
-  }
-
-  prove every pin in 0..wiring.pin_count() {
-    (wiring.net_at(pin) == ground) == any it in grounded { it == pin }
-  } by {
-    nets.is_on_its_net(wiring, pin)
   }
 }
 
@@ -296,10 +286,6 @@ pub fn Evidence.note_probe(edit self, wiring: Wiring, driver: PinId, changed: [P
       if (old self).is_true_of(wiring, solder) and solder.gives_changes(wiring, driver, changed) {
         @is_true_of(wiring, solder)
       }
-    }
-
-    invariant every net: Int {
-      if (old self).has_been_low(net) { @has_been_low(net) }
     }
 
     invariant every other: Int {

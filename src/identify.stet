@@ -45,14 +45,7 @@ pub proof fn marks_show_sizes(described: [Int], fitted: [Int], marks: [Bool]) {
   require are_marked_off(fitted, at => marks.get(at) == true)
   claim described == fitted
 
-  prove every count in 0..described.size + 1 { described[..count] == fitted[..count] } by {
-    if count > 0 {
-      size = min(described[count - 1], fitted[count - 1])
-      prove described[..count - 1] == fitted[..count - 1]
-      prove marks.get(described[..count - 1].sum() + size) == true
-      prove described[count - 1] == fitted[count - 1]
-    }
-  }
+  prove every count in 0..described.size + 1 { described[..count] == fitted[..count] }
 }
 
 spec fn shows_instruction_sizes(chips: [Chip], output: Bits) -> Bool {
@@ -161,11 +154,6 @@ fn first_wrong_size(sizes: [Int], marks: Bits) -> Size? {
   var start = 0
   for place, size in sizes {
     invariant start == sizes[..place].sum()
-    invariant every done in 0..place {
-      every offset in 0..sizes[done] + 1 {
-        marks.has(sizes[..done].sum() + offset) == (offset == 0 or offset == sizes[done])
-      }
-    }
 
     for offset in 0..size + 1 {
       if marks.get(start + offset) != (offset == 0 or offset == size) { return place }
@@ -205,7 +193,15 @@ fn expected_marks(chips: [Chip], pin_count: Size) -> Cells {
   claim every pin: Int { result.has(2 * pin + 1) == is_start(chips, pin_count, pin) }
 
   var marks = Cells.zeros(pin_count + 1)
-  for chip in chips { marks.set(protocol.enable_cell(chip.first_pin)) }
+  for place, chip in chips {
+    // Saying this makes the proof quick.
+    invariant every pin: Int {
+      marks.has(2 * pin + 1) == any done in 0..place { chips[done].first_pin == pin }
+    }
+
+    marks.set(protocol.enable_cell(chip.first_pin))
+  }
+
   marks.set(protocol.enable_cell(pin_count))
   marks
 }

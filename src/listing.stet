@@ -81,10 +81,6 @@ fn are_kinds(kinds: Bits) -> Bool {
   }
 
   for index in 0..kinds.words.size {
-    invariant every pin in 0..min(32 * index, kinds.size / 2) {
-      kinds.has(2 * pin) or kinds.has(2 * pin + 1)
-    }
-
     if not has_kinds(kinds.word(index), min(kinds.size - 64 * index, 64)) { return false }
   }
 
@@ -145,19 +141,10 @@ fn tell_members(rail_pins: [List<u32>; 2], members: [u32], starts: [u32], edit p
   // begin in a run of members, and then goes through the run.
   var next_net = 3
   for first in 0..members.size by run_size {
-    invariant if first < members.size {
-      3 <= next_net < starts.size and starts[next_net - 1] <= first <= starts[next_net]
-    }
-
-    invariant every pin, net in pin_nets {
-      net == (old pin_nets)[pin] or is_listed(rail_pins, members, starts, pin, net)
-    }
-
     pins = members[first..min(first + run_size, members.size)]
     var net = u32(next_net - 1), begun = [u32(0); run_size]
     spec first_net = next_net
     while starts[next_net] < first + pins.size {
-      invariant first_net <= next_net < starts.size and starts[next_net - 1] < first + pins.size
       invariant every at in 0..run_size { begun[at] < next_net and starts[begun[at]] <= first + at }
       invariant every done in first_net..next_net { begun[starts[done] - first] >= done }
 
@@ -167,15 +154,13 @@ fn tell_members(rail_pins: [List<u32>; 2], members: [u32], starts: [u32], edit p
 
     for at, pin in pins {
       invariant first_net - 1 <= net < next_net and starts[net] <= first + at <= starts[net + 1]
-      invariant every other, its_net in pin_nets {
-        its_net == (old pin_nets)[other] or is_listed(rail_pins, members, starts, other, its_net)
-      }
 
       if at + 16 < pins.size { pin_nets.prefetch(pins[at + 16]) }
       net = max(net, begun[at])
+
+      // Of the nets that begin at one place, all but the last are empty, so that one has the
+      // member.
       prove starts[net] <= first + at < starts[net + 1]
-      prove members[first + at] == pin
-      prove is_listed(rail_pins, members, starts, pin, net)
       pin_nets[pin] = net
     }
   }
@@ -197,12 +182,8 @@ simd fn add_spare_nets(
 
   for first in 0..pin_nets.size by 64 {
     invariant are_starts(starts, members.size)
-    invariant every pin, net in pin_nets {
-      (pin >= first and net == loose) or is_listed(rail_pins, members, starts, pin, net)
-    }
 
     for at in bits.ones(loose_pins(pin_nets[first..])) {
-      invariant are_starts(starts, members.size)
       invariant every pin, net in pin_nets {
         (net == loose and (pin >= first + 64 or _rest.has(pin - first)))
           or is_listed(rail_pins, members, starts, pin, net)

@@ -79,8 +79,6 @@ fn test_unit(board: Board, unit: Unit) -> (List<u8>, Exit) {
         not (solder.is_open(pin) and tester.has_answered_as(board.wiring, solder))
       }
     }
-  } by {
-    nets.is_on_its_net(board.wiring, pin)
   }
 
   // What's reported is true of every unit that would have given the same readings.

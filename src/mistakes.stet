@@ -85,8 +85,6 @@ pub simd fn Counting.errors(
     reads = readers.lines[index]
     prove every pin in index * pins_per_line..(index + 1) * pins_per_line {
       has_cell(reads, 2 * (pin - index * pins_per_line)) == _wiring.reads(pin)
-    } by {
-      prove readers.has(2 * pin) == has_cell(reads, 2 * (pin - index * pins_per_line))
     }
 
     prove every pin in index * pins_per_line..(index + 1) * pins_per_line {
@@ -195,8 +193,6 @@ inline fn LineOfBatch.add_errors(self, index: Size, reads: Line, edit errors: Li
   if cells.is_blank(any_wrong) { return }
   block = @wrong_columns()
   for pin in cells.pins_in(index, any_wrong) {
-    invariant are_in_order(errors) and (old errors).is_prefix_of(errors)
-    invariant every at in old errors.size..errors.size { @is_error(errors[at], first, reads) }
     invariant every later: Int {
       if _rest.has(later) {
         has_cell(any_wrong, 2 * (later - first)) and every error in errors { error.pin < later }
@@ -253,7 +249,6 @@ pub fn Counting.mistakes(self, wiring: Wiring, first: [Error], second: [Error]) 
   var mistakes = List<Mistake>(), a: Size = 0, b: Size = 0
   mistakes.reserve_exact(first.size + second.size)
   while a < first.size or b < second.size {
-    invariant a <= first.size and b <= second.size
     invariant every at in 0..a {
       (b == second.size or first[at].pin < second[b].pin)
         and any mistake in mistakes { mistake.pin == first[at].pin }
@@ -262,12 +257,6 @@ pub fn Counting.mistakes(self, wiring: Wiring, first: [Error], second: [Error]) 
     invariant every at in 0..b {
       (a == first.size or second[at].pin < first[a].pin)
         and any mistake in mistakes { mistake.pin == second[at].pin }
-    }
-
-    invariant every mistake in mistakes {
-      wiring.reads(mistake.pin) and every number in 0..64 {
-        has_bit(mistake.lows, number) == @was_low(wiring, first, second, mistake.pin, number)
-      }
     }
 
     pin = if b == second.size {

@@ -270,12 +270,6 @@ fn few_reached(wiring: Wiring, round: Round, _positions: [u32]) -> Cells? {
     pins.has(2 * pin) == ((_positions.get(net) else absent) != absent)
   }
 
-  prove every index, line in pins.lines {
-    every pin in 0..pins_per_line {
-      has_cell(line, 2 * pin) == pins.has(2 * (index * pins_per_line + pin))
-    }
-  }
-
   pins
 }
 
@@ -314,12 +308,6 @@ simd fn spread(
       if has_few or done < index { are_reached(wiring, positions, done, line) }
     }
 
-    invariant every done in 0..index {
-      are_planes(wiring, positions, done, pairs_for(planes, pair_count, done))
-    }
-
-    invariant index * pair_count <= planes.size
-
     if not has_few {
       columns.rows_of_nets(wiring.pin_nets, index, positions, edit block)
       reached[index] = not_all_ones(block)
@@ -327,7 +315,6 @@ simd fn spread(
       columns.rows_of_some(wiring.pin_nets, index, reached[index], positions, edit block)
     }
 
-    prove are_reached(wiring, positions, index, reached[index])
     prove are_planes(wiring, positions, index, block)
     spec before = planes
     edit pairs = planes[index * pair_count..(index + 1) * pair_count]
@@ -348,7 +335,9 @@ inline fn not_all_ones(block: Block) -> Line {
   } by {
     prove has_cell(result, 2 * pin)
       != every number in 0..32 { columns.has_in_row(block, number, pin) }
-    prove (column == absent) == every number in 0..32 { has_bit(column, number) } by bits
+
+    // Only `absent` has all its bits set.
+    have_same_bits(column, absent)
   }
 
   var all = copy block[0]
@@ -357,10 +346,21 @@ inline fn not_all_ones(block: Block) -> Line {
       has_cell(all, cell) == every done in 0..pair { has_cell(block[done], cell) }
     }
 
-    all = line_of(k => all[k] & block[pair][k])
+    all = cells.both(all, block[pair])
   }
 
-  line_of(k => ~(all[k] & (all[k] >> 1)) & level_cells)
+  // Each line of the block has two rows.
+  prove every pin in 0..pins_per_line {
+    (has_cell(all, 2 * pin) and has_cell(all, 2 * pin + 1))
+      == every number in 0..32 { columns.has_in_row(block, number, pin) }
+  } by {
+    prove every pair in 0..16 {
+      columns.has_in_row(block, 2 * pair, pin) == has_cell(block[pair], 2 * pin)
+        and columns.has_in_row(block, 2 * pair + 1, pin) == has_cell(block[pair], 2 * pin + 1)
+    }
+  }
+
+  cells.levels_of(cells.without(cells.full, cells.both(all, cells.enabled_in(all))))
 }
 
 // Some of a round's patterns that are sent together. They're followed by an idle one, which fetches
@@ -494,7 +494,6 @@ pub simd fn Counting.write_rows(self, _wiring: Wiring, batch: Batch, edit rows: 
     index = pin / pins_per_line
     line_shows_net(self, _wiring, pin, batch.first + row)
     prove @has_driver(net) and not @enabled.has(2 * pin)
-    prove pairs_for(@planes, pair_count, index).size > 0
     prove drives_levels(
       rows[index * row_count + row],
       @enabled.lines[index],
@@ -502,8 +501,6 @@ pub simd fn Counting.write_rows(self, _wiring: Wiring, batch: Batch, edit rows: 
       width,
       batch.first + row,
     )
-    prove has_cell(@enabled.lines[index], 2 * (pin % pins_per_line) + 1)
-      and not has_cell(@enabled.lines[index], 2 * (pin % pins_per_line))
   }
 }
 
@@ -517,11 +514,6 @@ inline fn write_line(enabled: Line, pairs: [Line], width: Int, first: Size, edit
 
   driven_count = if cells.is_blank(enabled) { 0 } else { lines.size - 1 }
   for row in 0..driven_count {
-    invariant every done in 0..row { enables_only(lines[done], enabled) }
-    invariant every done in 0..row {
-      drives_levels(lines[done], enabled, pairs, width, first + done)
-    }
-
     lines[row] = driving(enabled, levels_in(pairs, width, first + row))
   }
 

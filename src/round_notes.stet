@@ -27,7 +27,6 @@ pub fn Evidence.note_round(edit self, wiring: Wiring, round: Counting, mistakes:
   } by {
     outcomes.shows_only_truth(outcome, solder)
     outcomes.shows_all_truth(outcome, solder)
-    round_is_thorough(old self, self, outcome, solder)
   }
 
   is_wrong = @note_misreadings(wiring, mistakes)
@@ -58,8 +57,6 @@ pub fn Evidence.note_round(edit self, wiring: Wiring, round: Counting, mistakes:
   @note_mixtures(wiring, round, mistakes, mixtures)
   prove every pin in 0..wiring.pin_count() {
     if round.is_driver(pin) { wiring.drives(pin) }
-  } by {
-    patterns.drivers_are_apart(round, wiring, pin, pin)
   }
 }
 
@@ -74,15 +71,7 @@ fn Evidence.note_misreadings(edit self, wiring: Wiring, mistakes: [Mistake]) -> 
   }
 
   var is_wrong = Cells.zeros(wiring.pin_count())
-  for done, mistake in mistakes {
-    invariant every pin: Int {
-      is_wrong.has(2 * pin) == any it in mistakes[..done] { it.pin == pin }
-    }
-
-    invariant every pin: Int {
-      @has_misread(pin) == ((old self).has_misread(pin) or is_wrong.has(2 * pin))
-    }
-
+  for mistake in mistakes {
     is_wrong.set(level_cell(mistake.pin))
     @misreading.set(level_cell(mistake.pin))
   }
@@ -116,28 +105,12 @@ fn Evidence.note_strays(
 
   var mixtures = Set<Lows>()
   for done, mistake in mistakes {
-    invariant every solder: Solder {
-      if (old self).is_true_of(wiring, solder) and outcome.is_true_of(solder) {
-        @is_true_of(wiring, solder)
-      }
-    }
-
-    invariant every it in mistakes[..done] {
-      if outcome.is_mixture(it.lows) { mixtures.has(it.lows) }
-    }
-
     invariant every pin: Int {
       @has_contact(pin)
         == ((old self).has_contact(pin) or any it in mistakes[..done] { outcome.is_stray(it, pin) })
     }
 
     sender = round.sender_of(wiring, mistake.lows)
-    prove every pin: Int {
-      outcome.is_stray(mistake, pin)
-        == (sender is some(driver)
-          and driver != mistake.pin
-          and (pin == driver or pin == mistake.pin))
-    }
 
     if sender is some(driver) {
       @note_signal(wiring, driver, mistake.pin)
@@ -183,30 +156,15 @@ fn Evidence.note_nets_with_mistakes(
   prove every pin in 0..wiring.pin_count() {
     round.reached.has(2 * pin) == round.has_driver(wiring.net_at(pin))
       and (round.has_driver(wiring.net_at(pin)) or not outcome.has_own_signal(pin))
-  } by {
-    patterns.is_reached_by_driver(round, wiring, pin)
-    link_carries_signal(outcome, pin)
   }
 
   var faultless = copy round.reached
   for done, mistake in mistakes {
-    invariant faultless.lines.size == round.reached.lines.size
-    invariant every solder: Solder {
-      if (old self).is_true_of(wiring, solder) and outcome.is_true_of(solder) {
-        @is_true_of(wiring, solder)
-      }
-    }
-
     invariant every pin in 0..wiring.pin_count() {
       is_done = has_mistake(wiring, mistakes[..done], wiring.net_at(pin))
       faultless.has(2 * pin) == (round.has_driver(wiring.net_at(pin)) and not is_done)
         and @has_contact(pin)
           == ((old self).has_contact(pin) or (is_done and outcome.has_own_signal(pin)))
-    }
-
-    prove every net: Int {
-      has_mistake(wiring, mistakes[..done + 1], net)
-        == (has_mistake(wiring, mistakes[..done], net) or net == wiring.net_at(mistake.pin))
     }
 
     if not faultless.get(level_cell(mistake.pin)) { continue }
@@ -218,10 +176,6 @@ fn Evidence.note_nets_with_mistakes(
       }
     } by {
       signal_is_drivers(outcome, is_wrong, driver, pin)
-    }
-
-    prove every pin: Size {
-      if is_listener(wiring, is_wrong, driver, pin) { outcome.is_heard(driver, pin) }
     }
 
     @note_listeners(wiring, driver, is_wrong, edit faultless)
@@ -274,13 +228,10 @@ fn Evidence.note_listeners(
   pins = wiring.pins_on(wiring.net_of(driver))
   prove every pin in 0..wiring.pin_count() {
     (wiring.net_at(pin) == wiring.net_at(driver)) == any it in pins { it == pin }
-  } by {
-    nets.is_on_its_net(wiring, pin)
   }
 
   var listener: PinId? = none
   for done, pin in pins {
-    invariant faultless.lines.size == old faultless.lines.size
     invariant if listener is some(it) {
       is_listener(wiring, is_wrong, driver, it) and @has_contact(it)
     } else {
@@ -310,8 +261,6 @@ simd fn Evidence.note_faultless(edit self, faultless: Cells, enabled: Cells) {
   claim every pin: Int { @has_noted_faultless(old self, faultless, enabled, pin) }
 
   for index, sound in faultless.lines {
-    invariant @conducting.lines.size == old @conducting.lines.size
-      and @untraced.lines.size == old @untraced.lines.size
     invariant every pin: Int {
       if pin < index * pins_per_line {
         @has_noted_faultless(old self, faultless, enabled, pin)
@@ -352,18 +301,11 @@ fn Evidence.note_stuck_drivers(edit self, wiring: Wiring, round: Counting, mista
     }
   }
 
-  for done, mistake in mistakes {
+  for mistake in mistakes {
     invariant every solder: Solder {
       if (old self).is_true_of(wiring, solder) and outcome.is_true_of(solder) {
         @is_true_of(wiring, solder)
       }
-    }
-
-    invariant every pin: Int {
-      @has_contact(pin)
-        == ((old self).has_contact(pin)
-          or (round.is_driver(pin)
-            and any it in mistakes[..done] { it.pin == pin and it.lows == 0 }))
     }
 
     if mistake.lows == 0 and round.enabled.get(enable_cell(mistake.pin)) {
@@ -466,8 +408,6 @@ inline fn Evidence.unheard_outputs(self, round: Counting, index: Size) -> cells.
 simd fn is_within_any(sent: Lows, mixtures: [Lows]) -> Bool {
   claim every mix in mixtures {
     result or any number in 0..64 { has_bit(sent, number) and not has_bit(mix, number) }
-  } by {
-    patterns.have_same_bits(mix & sent, sent)
   }
 
   mixtures.any(mix => mix & sent == sent)

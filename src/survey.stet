@@ -106,10 +106,6 @@ pub fn Survey.of(wiring: Wiring, nets_per_task: Size = 8192) -> Survey {
     add_rounds(section.rounds, edit rounds)
   }
 
-  prove every pin, net in wiring.pin_nets { is_linked.has(2 * pin) == is_link(wiring, net) } by {
-    nets.is_on_its_net(wiring, pin)
-  }
-
   if rounds[0].drivers.is_empty() { rounds.clear() }
   Survey { rounds, is_linked }
 }
@@ -155,7 +151,6 @@ fn Section.of(wiring: Wiring, from: NetId, to: NetId) -> Section {
   for net in from..to {
     invariant first.is_within(wiring, from, net)
     invariant every round in later { round.is_within(wiring, from, net) }
-    invariant has_unlinked(wiring, from, net, unlinked)
 
     start = Int(wiring.starts[net] - offset)
     pins = members[start..wiring.starts[net + 1] - offset]
@@ -250,10 +245,6 @@ fn mark_members(kinds: Bits, members: [u32]) -> (List<u8>, List<u8>) {
   var outputs = List<u8>(), inputs = List<u8>()
   for chunk in 0..members.size.ceil_div(32) {
     invariant outputs.size == 4 * chunk and inputs.size == 4 * chunk
-    invariant every at in 0..min(32 * chunk, members.size) {
-      is_marked(outputs, at) != kinds.has(2 * members[at])
-        and is_marked(inputs, at) != kinds.has(2 * members[at] + 1)
-    }
 
     gathered = kinds_of(kinds, members[32 * chunk..min(32 * chunk + 32, members.size)])
     put_marks(edit outputs, even_bits(~gathered))

@@ -318,6 +318,11 @@ fn send_batch(
   proved require survey.is_round(wiring, round.drivers)
   proved require round.is_started(wiring), round.has_batch(batch)
   claim round.is_sent_in(wiring, batch, result)
+  claim before Wires.shift_rows(frame, count, sent) {
+    frame == protocol.data_frame(2 * wiring.pin_count())
+      and safety.are_safe_rows(wiring, count, sent)
+  }
+
   claim every scan.batch(_, count, readings) returned sent {
     count == batch.count + 1 and sent == result and readings == rows
   }
@@ -327,6 +332,9 @@ fn send_batch(
   }
 
   round.write_rows(wiring, batch, edit rows)
+
+  // The rows enable only the round's drivers, which may all be driven at once.
+  prove safety.are_safe_rows(wiring, batch.count + 1, rows)
   scan.batch(wiring.pin_count(), batch.row_count(), edit rows)
 }
 

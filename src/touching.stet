@@ -88,7 +88,6 @@ pub fn Touching.groups(self) -> List<List<NetId>> {
   labels = @sets.labels(@nets.size)
   var by_label = List.filled(labels.size, List<NetId>())
   for index, net in @nets {
-    invariant by_label.size == labels.size
     invariant every label, group in by_label { @has_label(group, label, index) }
 
     by_label[labels[index]].push(net)

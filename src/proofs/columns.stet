@@ -32,28 +32,7 @@ proof fn rows_are_columns(rows: Block, columns: Block) {
     }
   } by {
     prove are_mirrored(rows, columns, pin / 32, number / 2, pin % 16)
-    prove are_mirrored(rows, columns, pin / 32, pin % 16, number / 2)
-    row_is_column(rows, columns, pin / 32, pin / 16 % 2, pin % 16, number / 2, number % 2)
-    row_is_column(columns, rows, pin / 32, pin / 16 % 2, pin % 16, number / 2, number % 2)
   }
-}
-
-proof fn row_is_column(rows: Block, columns: Block, k: Int, half: Int, j: Int, i: Int, odd: Int) {
-  require 0 <= k < words_per_line, 0 <= half < 2, 0 <= j < 16, 0 <= i < 16, 0 <= odd < 2
-  require are_mirrored(rows, columns, k, i, j)
-
-  spec pin = 32 * k + 16 * half + j
-  claim has_in_row(rows, 2 * i + odd, pin) == has_in_column(columns, 2 * i + odd, pin)
-
-  pairs_have_bit(rows[i][k], j, 32 * half + odd)
-  pairs_have_bit(columns[j][k], i, 32 * half + odd)
-  prove has_in_row(rows, 2 * i + odd, pin) == has_bit(rows[i][k], 32 * half + odd + 2 * j)
-  prove has_in_column(columns, 2 * i + odd, pin) == has_bit(columns[j][k], 32 * half + odd + 2 * i)
-}
-
-proof fn pairs_have_bit(word: u64, j: Int, at: Int) {
-  require 0 <= j < 16, at is 0 | 1 | 32 | 33
-  claim has_bit(pairs_at(word, j), at) == has_bit(word, at + 2 * j)
 }
 
 // Word `k` of line `i` is as an exchange of corners should leave it.

@@ -19,6 +19,8 @@ proof fn finding_is_true(wiring: Wiring, seen: Evidence, solder: Solder, finding
   }
 
   prove if finding.rail is some(level) { solder.touch(id, level) }
+
+  // None of the reasons for a sound joint's silence applies to a pin that's named as open.
   prove every pin in pins {
     if finding.fault == :open and finding.is_blamed(wiring, seen, pin) { solder.is_open(pin) }
   } by {

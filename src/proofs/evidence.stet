@@ -17,30 +17,17 @@ proof fn link_carries_signal(outcome: Outcome, pin: Int) {
   }
 
   patterns.is_reached_by_driver(round, wiring, pin)
-  nets.is_on_its_net(wiring, pin)
   prove every other: Size {
     if outcome.is_heard(pin, other) or outcome.is_heard(other, pin) {
       round.has_driver(net) and survey.is_link(wiring, net)
     }
-  } by {
-    driver = if outcome.is_heard(pin, other) { pin } else { other }
-    patterns.drivers_are_apart(round, wiring, driver, driver)
-    nets.is_on_its_net(wiring, other)
   }
 
   if round.is_driver(pin)
       and survey.is_link(wiring, net)
       and not has_mistake(wiring, outcome.mistakes, net) {
-    patterns.drivers_are_apart(round, wiring, pin, pin)
-    prove any other in wiring.listed(net) { other != pin and wiring.reads(other) }
     prove every other in wiring.listed(net) {
       if other != pin and wiring.reads(other) { outcome.is_heard(pin, other) }
-    }
-  } else if wiring.reads(pin)
-      and not round.is_driver(pin)
-      and not has_mistake(wiring, outcome.mistakes, net) {
-    prove every driver in 0..wiring.pin_count() {
-      if round.is_driver(driver) and wiring.net_at(driver) == net { outcome.is_heard(driver, pin) }
     }
   }
 }
@@ -54,18 +41,6 @@ proof fn signal_is_drivers(outcome: Outcome, is_wrong: Cells, driver: Size, pin:
   require every other: Int { is_wrong.has(2 * other) == outcome.is_mistaken(other) }
 
   claim outcome.has_own_signal(pin) == is_on_signal(wiring, is_wrong, driver, pin)
-
-  prove every other: Size {
-    if round.is_driver(other) and wiring.net_at(other) == wiring.net_at(driver) { other == driver }
-  } by {
-    patterns.drivers_are_apart(round, wiring, driver, other)
-  }
-
-  prove every other: Size {
-    outcome.is_heard(driver, other) == is_listener(wiring, is_wrong, driver, other)
-  }
-
-  prove outcome.is_heard(driver, pin) == is_listener(wiring, is_wrong, driver, pin)
 }
 
 proof fn own_signals_are_true(before: Evidence, after: Evidence, outcome: Outcome, solder: Solder) {
@@ -92,31 +67,6 @@ proof fn own_signals_are_true(before: Evidence, after: Evidence, outcome: Outcom
   }
 }
 
-proof fn round_is_thorough(before: Evidence, after: Evidence, outcome: Outcome, solder: Solder) {
-  wiring = outcome.wiring
-
-  require before.is_thorough(wiring, solder),
-    outcome.is_thorough(solder),
-    after.resting == before.resting
-  require every pin in 0..wiring.pin_count() {
-    after.has_contact(pin) == (before.has_contact(pin) or outcome.shows_contact(pin))
-  }
-
-  require every pin in 0..wiring.pin_count() {
-    if not outcome.round.is_driver(pin) {
-      after.is_untraced(pin) == before.is_untraced(pin)
-    } else if outcome.may_be_mixed(pin) {
-      after.is_untraced(pin) or after.has_contact(pin)
-    }
-  }
-
-  claim after.is_thorough(wiring, solder)
-
-  prove every pin in 0..wiring.pin_count() { after.is_thorough_at(wiring, solder, pin) } by {
-    prove before.is_thorough_at(wiring, solder, pin)
-  }
-}
-
 proof fn probe_is_thorough(
   before: Evidence,
   after: Evidence,
@@ -139,9 +89,7 @@ proof fn probe_is_thorough(
   require driver < wiring.pin_count()
   claim after.is_thorough(wiring, solder)
 
-  prove every pin in 0..wiring.pin_count() { after.is_thorough_at(wiring, solder, pin) } by {
-    prove before.is_thorough_at(wiring, solder, pin)
-  }
+  prove every pin in 0..wiring.pin_count() { after.is_thorough_at(wiring, solder, pin) }
 }
 
 // At the end of the test, these are the only reasons for a sound joint not to be on record.
@@ -158,17 +106,11 @@ pub proof fn silence_has_a_reason(seen: Evidence, wiring: Wiring, solder: Solder
     }
   } by {
     prove seen.is_thorough_at(wiring, solder, other)
-    prove if seen.has_contact(other) { seen.is_contact_true(wiring, solder, other) }
   }
 
-  prove seen.is_thorough_at(wiring, solder, pin) and not seen.suspects(wiring, pin)
   prove every other in 0..wiring.pin_count() {
     if wiring.net_at(other) == net and seen.has_contact(other) and wiring.reads(pin) {
       solder.is_held(net)
     }
-  } by {
-    prove seen.is_thorough_at(wiring, solder, other)
   }
-
-  prove not (wiring.drives(pin) and net >= 2 and solder.is_noticed(wiring, pin))
 }

@@ -32,8 +32,6 @@ pub proof fn readings_fit(
 
     prove solder.is_pulled(wiring, sent, batch.count + 1, row, pin)
       == would_hear(solder, wiring, round, pin, batch.first + row)
-    prove not (solder.is_grounded(wiring, pin)
-      and would_hear(solder, wiring, round, pin, batch.first + row))
   }
 }
 
@@ -51,12 +49,6 @@ pub proof fn right_pin_follows_net(
   claim follows_own_net(wiring, batch.count + 1, sent, rows, resting, pin)
 
   patterns.is_reached_by_driver(round, wiring, pin)
-  prove every row in 0..batch.count {
-    every driver in 0..wiring.pin_count() {
-      protocol.pulls_low(sent, batch.count + 1, row, driver)
-        == (round.is_driver(driver) and round.pulls_low(wiring.net_at(driver), batch.first + row))
-    }
-  }
 }
 
 // The first batch has `count` patterns, and the second has any that are left.
@@ -94,14 +86,6 @@ pub proof fn mistakes_fit(
           == would_hear(solder, wiring, round, pin, number)
       }
     }
-  } by {
-    prove patterns.has_error(first, pin, number)
-      == (number < count and would_be_wrong(solder, wiring, round, pin, number))
-    prove patterns.has_error(second, pin, number - width)
-      == (count <= number < 2 * width and would_be_wrong(solder, wiring, round, pin, number))
-    prove every net: Int {
-      if round.pulls_low(net, number) { number < 2 * width }
-    }
   }
 }
 
@@ -116,12 +100,10 @@ proof fn code_comes_from_its_driver(outcome: Outcome, solder: Solder, driver: In
   claim solder.reaches(wiring, driver, reader)
 
   patterns.drivers_are_apart(round, wiring, driver, driver)
-  prove any number in 0..64 { would_hear(solder, wiring, round, reader, number) }
   prove every other in 0..wiring.pin_count() {
     if round.is_driver(other) and solder.reaches(wiring, other, reader) { other == driver }
   } by {
     patterns.drivers_are_apart(round, wiring, other, driver)
-    hears_what_reaches(outcome, solder, other, reader)
   }
 }
 
@@ -135,8 +117,6 @@ proof fn hears_what_reaches(outcome: Outcome, solder: Solder, driver: Int, reade
       would_hear(solder, wiring, round, reader, number)
     }
   }
-
-  patterns.drivers_are_apart(round, wiring, driver, driver)
 }
 
 pub proof fn shows_only_truth(outcome: Outcome, solder: Solder) {
@@ -145,14 +125,6 @@ pub proof fn shows_only_truth(outcome: Outcome, solder: Solder) {
   require outcome.round.is_started(wiring), outcome.fits(solder)
 
   claim outcome.is_true_of(solder)
-
-  prove every driver: Size {
-    every reader: Size {
-      if outcome.is_heard(driver, reader) { solder.reaches(wiring, driver, reader) }
-    }
-  } by {
-    code_comes_from_its_driver(outcome, solder, driver, reader)
-  }
 
   prove every mistake in outcome.mistakes {
     every driver: Size {
@@ -166,7 +138,6 @@ pub proof fn shows_only_truth(outcome: Outcome, solder: Solder) {
     if outcome.is_stuck(pin) { wiring.reads(pin) and not solder.reaches(wiring, pin, pin) }
   } by {
     patterns.drivers_are_apart(outcome.round, wiring, pin, pin)
-    if solder.reaches(wiring, pin, pin) { hears_what_reaches(outcome, solder, pin, pin) }
   }
 }
 
@@ -256,28 +227,12 @@ proof fn signal_spreads(outcome: Outcome, solder: Solder, driver: Size, reader: 
   }
 
   code_comes_from_its_driver(outcome, solder, driver, reader)
-  signal_shows_contact(outcome, solder, driver, reader)
   prove every other in 0..wiring.pin_count() {
     if solder.is_follower(wiring, driver, other) and other != driver {
       outcome.shows_contact(other)
     }
   } by {
-    hear_alike(outcome, solder, reader, other)
     signal_shows_contact(outcome, solder, driver, other)
-  }
-}
-
-proof fn hear_alike(outcome: Outcome, solder: Solder, a: Int, b: Int) {
-  (wiring, round) = (outcome.wiring, outcome.round)
-
-  require solder.reaches(wiring, a, b)
-
-  claim every number in 0..64 {
-    would_hear(solder, wiring, round, a, number) == would_hear(solder, wiring, round, b, number)
-  }
-
-  prove every driver: Int {
-    solder.reaches(wiring, driver, a) == solder.reaches(wiring, driver, b)
   }
 }
 
@@ -301,7 +256,6 @@ proof fn signal_shows_contact(outcome: Outcome, solder: Solder, driver: Size, re
   } else {
     code_comes_from_its_driver(outcome, solder, driver, reader)
     faultless_reader_has_driver(outcome, solder, driver, reader)
-    prove outcome.is_heard(driver, reader)
   }
 }
 
@@ -319,7 +273,6 @@ proof fn faultless_reader_has_driver(outcome: Outcome, solder: Solder, driver: S
   hears_what_reaches(outcome, solder, driver, reader)
   patterns.drivers_are_apart(round, wiring, driver, driver)
   patterns.is_reached_by_driver(round, wiring, reader)
-  prove round.has_driver(wiring.net_at(reader))
   prove every other in 0..wiring.pin_count() {
     if round.is_driver(other) and wiring.net_at(other) == wiring.net_at(reader) { other == driver }
   } by {
@@ -340,7 +293,6 @@ proof fn unmixed_code_is_clear(outcome: Outcome, solder: Solder, driver: Size, r
   claim outcome.would_hear_code(solder, reader, wiring.net_at(driver))
 
   hears_what_reaches(outcome, solder, driver, reader)
-  patterns.drivers_are_apart(round, wiring, driver, driver)
   if not outcome.is_mistaken(reader) {
     faultless_reader_has_driver(outcome, solder, driver, reader)
   }
@@ -348,11 +300,6 @@ proof fn unmixed_code_is_clear(outcome: Outcome, solder: Solder, driver: Size, r
   prove every mistake in outcome.mistakes {
     if mistake.pin == reader { outcome.is_code_of(mistake.lows, driver) }
   } by {
-    prove every number in 0..64 {
-      if round.pulls_low(wiring.net_at(driver), number) { has_bit(mistake.lows, number) }
-    }
-
-    prove mistake.lows != 0 and not outcome.is_mixture(mistake.lows)
     prove every other: Size {
       if outcome.is_code_of(mistake.lows, other) { other == driver }
     } by {
@@ -371,14 +318,8 @@ proof fn driver_is_noticed(outcome: Outcome, solder: Solder, driver: Size) {
   }
 
   if wiring.reads(driver) and not solder.reaches(wiring, driver, driver) {
-    patterns.drivers_are_apart(round, wiring, driver, driver)
     prove every number in 0..64 { not would_hear(solder, wiring, round, driver, number) }
     prove outcome.is_mistaken(driver)
-    prove every mistake in outcome.mistakes {
-      if mistake.pin == driver { mistake.lows == 0 }
-    } by {
-      patterns.have_same_bits(mistake.lows, 0)
-    }
   } else if not outcome.may_be_mixed(driver) {
     prove every reader in 0..wiring.pin_count() {
       if reader != driver and solder.is_follower(wiring, driver, reader) {
@@ -391,7 +332,6 @@ proof fn driver_is_noticed(outcome: Outcome, solder: Solder, driver: Size) {
         driver,
         if wiring.reads(driver) { driver } else { reader },
       )
-      hear_alike(outcome, solder, driver, reader)
       signal_shows_contact(outcome, solder, driver, reader)
     }
   }

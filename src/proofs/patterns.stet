@@ -10,8 +10,6 @@ pub proof fn codes_are_apart(codes: Codes, a: Size, b: Size) {
   if a != b {
     at = masks.first_set_bit(u64(a) ^ u64(b))
     prove at < codes.width and has_bit(u64(a), at) != has_bit(u64(b), at)
-    prove (codes.is_low(a, at) and not codes.is_low(b, at))
-      or (codes.is_low(a, at + codes.width) and not codes.is_low(b, at + codes.width))
   }
 }
 
@@ -28,15 +26,6 @@ proof fn line_shows_net(round: Counting, wiring: Wiring, pin: Int, number: Int) 
     is_sent_high(pairs, round.codes.width, number, pin % pins_per_line)
       != round.pulls_low(net, number)
   }
-
-  prove are_reached(
-    wiring,
-    round.positions,
-    pin / pins_per_line,
-    round.reached.lines[pin / pins_per_line],
-  )
-  prove are_planes(wiring, round.positions, pin / pins_per_line, pairs)
-  prove wiring.pin_nets.get(pin / pins_per_line * pins_per_line + pin % pins_per_line) == net
 }
 
 proof fn code_shows_position(codes: Codes, position: Size, lows: Lows) {
@@ -92,7 +81,6 @@ pub proof fn drivers_are_apart(round: Counting, wiring: Wiring, a: Int, b: Int) 
   driver_has_position(round, wiring, a)
   driver_has_position(round, wiring, b)
   codes_are_apart(round.codes, round.entry_for(net), round.entry_for(wiring.net_at(b)))
-  prove round.pulls_low(net, 0) or round.pulls_low(net, round.codes.width)
   prove every number in 0..64 {
     round.pulls_low(net, number) == round.codes.is_low(round.entry_for(net), number)
       and round.pulls_low(wiring.net_at(b), number)
@@ -114,7 +102,4 @@ pub proof fn is_reached_by_driver(round: Counting, wiring: Wiring, pin: Int) {
       round.has_driver(net) and 0 <= number < 2 * round.codes.width
     }
   }
-
-  line_shows_net(round, wiring, pin, 0)
-  if round.has_driver(net) { prove round.is_driver(round.drivers[round.entry_for(net)]) }
 }

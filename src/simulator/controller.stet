@@ -42,10 +42,6 @@ pub proof fn scan_shifts_its_cells(scan: Scan) {
   claim state_after(scan, scan.cycles() - 1)
     == if is_data { State.update_data } else { State.update_instruction }
   claim state_after(scan, scan.cycles()) == :idle
-
-  prove every cycle in scan.first_shift()..scan.first_shift() + scan.size {
-    state_after(scan, cycle) == shifting
-  }
 }
 
 test "five high cycles reset it from any state" {
