@@ -131,6 +131,13 @@ pub fn diagnose(board: Board, seen: Evidence) -> Diagnosis {
     }
   }
 
+  // No bridge that's on record is left out.
+  claim every a: NetId {
+    every b: NetId {
+      if a != b and seen.touching.joins(a, b) { is_in_any(result.bridges, a) }
+    }
+  }
+
   claim every solder: Solder {
     if seen.fits(board.wiring, solder) { result.is_true_of(board, seen, solder) }
   }

@@ -72,6 +72,10 @@ fn test_unit(board: Board, unit: Unit) -> (List<u8>, Exit) {
       }
   }
 
+  claim if result.1 == :passed {
+    last diagnosis.diagnose returned found and found.bridges.is_empty()
+  }
+
   // So no unit with an open joint on one of its connections could have passed.
   claim every pin, net in board.wiring.pin_nets {
     if result.1 == :passed and board.is_intended(net) {
@@ -79,6 +83,16 @@ fn test_unit(board: Board, unit: Unit) -> (List<u8>, Exit) {
         not (solder.is_open(pin) and tester.has_answered_as(board.wiring, solder))
       }
     }
+  }
+
+  // The report gets the diagnosis of this test's evidence.
+  claim before report.results_text(_, results, found) {
+    last tester.run returned tested
+      and identical(tested, results)
+      and last diagnosis.diagnose(diagnosed, seen) returned made
+      and identical(diagnosed, board)
+      and identical(seen, results.evidence)
+      and identical(made, found)
   }
 
   // What's reported is true of every unit that would have given the same readings.

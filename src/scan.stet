@@ -24,9 +24,17 @@ pub fn reset() {
 
 // Shifts `input` through the selected registers, and returns what came out. The registers capture
 // before the shift, so that's the response to the previous scan's pattern.
-pub fn data(input: Bits) -> Bits { run(1, input) }
+pub fn data(input: Bits) -> Bits {
+  claim before run(select_cycles, shifted) { select_cycles == 1 and shifted == input }
 
-pub fn instructions(input: Bits) -> Bits { run(2, input) }
+  run(1, input)
+}
+
+pub fn instructions(input: Bits) -> Bits {
+  claim before run(select_cycles, shifted) { select_cycles == 2 and shifted == input }
+
+  run(2, input)
+}
 
 // Where a chip's instruction register starts in the chain's.
 pub spec fn instruction_start(chips: [Chip], place: Int) -> Int {

@@ -85,16 +85,22 @@ pub fn run(board: Board) -> Results {
   claim before send_batch(_, _, _, _) { identify.check returned _ }
   claim before send_idle(_) { identify.check returned _ }
   claim before send_probe(_, _, _, _) { identify.check returned _ }
-  claim before scan.load(loaded, instruction) {
+  claim before scan.load(_, instruction) {
     instruction != :drive
       or (identify.check returned _
-        and identical(loaded, board)
         and last scan.load(_, earlier) returned _
         and earlier == :preload
         and last scan.pins(pin_count, enabled) returned _
         and pin_count == board.wiring.pin_count()
         and enabled is none
         and after scan.load(_, _) returned _ { scan.pins called })
+  }
+
+  // An instruction only lands as it's meant to if the registers have the described lengths.
+  claim before scan.load(loaded, instruction) {
+    identical(loaded, board)
+      and (identify.check returned _
+        or (instruction == :preload and identify.check_instruction_sizes returned _))
   }
 
   claim before identify.check(checked) { identical(checked, board) }
