@@ -60,27 +60,47 @@ reads it. The tester has to find its faults through the four wires.
 ## What's proved, and what's tested
 
 Proved, for any board and any readings:
-- No test pattern is sent unless the IDs that were read match the description in number and order.
-- The counting patterns that are written for a round enable no pin but that round's drivers. That a
-  round has at most one driver on a connection, and none on a rail, is only tested.
-- A pin on a rail is never picked for a follow-up. That a follow-up enables just its own pin is only
-  tested.
-- A connection that's examined passes only if the chain can test it, each of its joints is on record
-  as conducting, and none of its pins as misreading. Making that record is only tested. So is finding
-  its passive pins, and picking which connections to examine: the rest pass unexamined.
+- No test pattern enables two drivers on one connection, or a driver on a rail. A follow-up enables
+  only its own pin. The chips get their pins only after an idle pattern has replaced what they held.
+- Testing stops unless the IDs that were read match the description in number and order, and the
+  marks that were read show both registers of each chip at their described lengths. Until then the
+  only instructions sent are all ones and preload, and neither drives a pin.
+- In each scan that the tester clocks, TMS and TDI carry just the pattern or the instruction that
+  was meant, cycle by cycle. Counting patterns go to the adapter as whole rows, and the proof stops
+  there.
+- A connection passes only if the chain can test it, it has no passive pin, each of its joints was
+  seen to conduct, and each of its readers read right at rest and in every counting pattern.
+- The board passes, and a test exits with 0, only if every connection passes and no bridge was
+  found.
+
+Proved, for every set of lasting opens and bridges that would have given the readings:
+- A connection that has an open joint doesn't pass, and that joint is listed as a fault or as
+  untested.
+- A joint that's named as open on its own is open. So one that the readings leave in doubt is never
+  singled out. When a line lists several faults as "one or more of", at least one of them is real.
+- Connections that are called bridged do touch.
+
+Those three rest on the electrical model in src/solder.stet, and say nothing of noisy readings. All
+the proofs are about the board as it was read, and run from the readings that src/scan.stet returns
+to the diagnosis that's handed to the report. They don't say that a run never panics.
+
+Every board, however it was read, has each pin listed once and on its own net. That's proved of the
+code that builds it. The rest of being well formed is checked on every run, as the board is made:
+each net has a pin, the nets' lists are in order, and the chips' pins are end to end.
 
 Checked on every pattern: the simulator, whose chips power up with all their drivers enabled, panics
 if two are ever driving one connection, or one is driving a rail.
 
 Only tested:
-- The diagnosis. On boards of five or six pins, it's run on every combination of opens and bridges,
-  and has to say exactly what a plain model says could be known. On larger random boards, it's
-  compared with the faults that were put in.
+- That the diagnosis says all that can be known: that a good board passes, that bridges in reach are
+  found, and that no joint is left in doubt needlessly. On boards of five or six pins, it's run on
+  every combination of opens and bridges, and has to say exactly what a plain model says could be
+  known. On larger random boards, it's compared with the faults that were put in.
+- That the right chips are accepted, and that a good board takes few patterns and full words.
+- Reading the files, gathering TDO's words into readings, and printing the report with its totals.
 - The whole report, and each complaint about the input, against the plain version in src/plain.
-- Reading the files, shifting the words, and printing the report.
-- Checking the registers' lengths, and that no pin is driven while the chips are identified.
-- The simulator, against plain chips that shift a bit at a time, and its handling of many words at
-  once, against clocking each by itself.
+- The simulator, against the electrical model, and against plain chips that shift a bit at a time.
+  Its handling of whole rows and of many words at once is compared with clocking each by itself.
 
 ## Speed
 
@@ -97,8 +117,9 @@ has an ASCII name with no dot. Other layouts can take three times as long.
 
 ## The code
 
-src/boards.stet has the board. reading takes its description a statement at a time, and words any
-mistake, while board_files, quick_reading and net_lines read a sound one on all cores.
+src/boards.stet has the board, and nets its wiring. reading takes a description a statement at a
+time, and words any mistake, while board_files, quick_reading and net_lines read a sound one on all
+cores.
 
 src/tester.stet runs the test, with identify, survey, patterns and evidence, and scan turns its
 patterns into words. diagnosis and report explain the result. src/protocol.stet is the data sheet of
@@ -106,6 +127,10 @@ the chips and the adapter, and src/simulator/ has the unit behind the wires.
 
 Patterns and readings are kept as cells, 256 pins to a line. columns turns a batch of them on its
 side, so that a pin's net is looked up once for all.
+
+The main claims are on `tester.run`, `identify.check`, `diagnosis.diagnose` and `test_unit` in
+src/main.stet. safety, solder and outcomes define their terms, and src/proofs/ has the longer
+lemmas.
 
 src/plain/ is the program as it was before tuning, and is only used by tests. To change what the
 program does, change both.
