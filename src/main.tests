@@ -129,6 +129,16 @@ test "a mistake in the input is reported with its file and line" with scenarios 
   })
 }
 
+test "a net can't be named for a pin that's declared later" with scenarios {
+  head = "part p 0x1 2\nio A\nchip U1 p\nchip U2 p\n"
+  with_tool(() => {
+    expect run_on(head + "net U3.A U1.A U2.A\nchip U3 p", "open U3.A")
+      == refused("board:5: U3.A is a pin, so it can't name a net")
+    expect run_on(head + "net J1.1 U1.A U2.A\npassive J1", "")
+      == refused("board:5: J1.1 is a pin, so it can't name a net")
+  })
+}
+
 test "a report that can't be written is an error, and not a pass" with scenarios {
   with_tool(() => {
     write_file("board", small_board)
