@@ -61,11 +61,12 @@ test refusal {
   "net A J1.1\nnet B J1.1"              => "J1.1 is already on A"
 }
 
-// Near the end of a text, every line is left to the careful reader, so this pads it.
+// Near the end of a text, every line is left to the careful reader.
+fn padded(text: Str) -> Text { "{text}\n#{"-".repeat(margin)}" }
+
 fn expect_readers_agree(text: Str) {
-  padded = "{text}\n#{"-".repeat(margin)}"
-  careful: Board? = parse_carefully(padded) catch _ { none }
-  quick: Board? = parse_quickly(padded) catch _ { none }
+  careful: Board? = parse_carefully(padded(text)) catch _ { none }
+  quick: Board? = parse_quickly(padded(text)) catch _ { none }
   expect quick == careful
 }
 
@@ -101,6 +102,27 @@ test "the quick reader agrees on odd lines" {
   ] {
     expect_readers_agree(two_chips + lines)
   }
+}
+
+// Either the description is refused, or the net of `line` has each of the `pins` that it mentions.
+fn expect_no_pin_lost(description: Str, line: Str, pins: [Text]) {
+  board = parse(description) catch _ { return }
+  name = line.words().list()[1]
+  for pin in pins.filter(pin => line.words().has(pin)) {
+    expect board.find_terminal(pin).map(it => board.net_name(board.net_of(it))) == name
+  }
+}
+
+test "a net has each pin that its line mentions, whatever order the statements are in" (seed: u64) {
+  var rng = random.new(seed)
+  var pins: List<Text> = ["U1.A", "U1.B.2", "U2.A", "PROCESSOR.A", "J.1", "J.2"]
+  rng.shuffle(edit pins)
+
+  name = ["", "N", "V3.3", "U1.C"][rng.below(4)]
+  line = "net {name} {pins[..rng.between(1, 3)].join(" ")}"
+  var lines: List<Text> = ["chip U1 p", "chip U2 p", "chip PROCESSOR p", "passive J", line]
+  rng.shuffle(edit lines)
+  expect_no_pin_lost(padded("part p 0x1 2\nio A B.2\n{lines.join("\n")}"), line, pins)
 }
 
 test "a rail is a connection if it has a pin of any sort" {
