@@ -6,7 +6,7 @@ import parallel
 import ./bits
 import ./names { NameList, NameTable, max_short_size }
 import ./parts { Catalog, Part }
-import ./statements { Statement, each_statement }
+import ./statements { Invalid, Statement, each_statement }
 import ./nets { Listing, NetId, PinId, Wiring, ground, is_rail, power }
 
 pub data Chip { name: Text, part: Frozen<Part>, first_pin: PinId }

@@ -12,8 +12,12 @@ type Draft {
   passive_nets: List<NetId> = [],
   passive_names: NameTable = NameTable.new(),
   used_net_names: NameTable = NameTable.new(),
+  dotted_nets: List<DottedNet> = [],
   part_with_id: Map<u32, Text> = Map(),
 }
+
+// A net whose name has a dot, and so could be that of a pin which is declared later.
+data DottedNet { net: NetId, line: Int }
 
 pub data NoChips {}
 
@@ -89,15 +93,22 @@ fn Draft.add_net(edit self, statement: Statement) {
     fail statement.invalid("{name} is a rail, so leave out the word net")
   }
 
-  // Otherwise a net whose name was left out would silently lose its first pin.
-  if find_pin(@chips, @chip_names, name) is not none or is_passive_pin(@passive_names, name) {
-    fail statement.invalid("{name} is a pin, so it can't name a net")
+  if name.has('.') {
+    @check_net_name(name, statement.line)
+    @dotted_nets.push(DottedNet { net: @net_names.size(), line: statement.line })
   }
 
   if not @used_net_names.add(name) { fail statement.invalid("there's already a net {name}") }
   @net_names.push(name)
   for label in statement.operands[1..] { @connect(@listing.net_count(), label, statement) }
   @listing.end_net()
+}
+
+// A net whose name was left out mustn't silently lose its first pin.
+fn Draft.check_net_name(self, name: Str, line: Int) {
+  if find_pin(@chips, @chip_names, name) is not none or is_passive_pin(@passive_names, name) {
+    fail Invalid { line, message: "{name} is a pin, so it can't name a net" }
+  }
 }
 
 // `net` is a rail, or the net that's being added.
@@ -133,6 +144,8 @@ fn Draft.take_listing(edit self) -> Listing { replace(edit @listing, Listing.new
 
 // Every board is made here. The readers aren't proved, so this checks what they've left.
 fn Draft.finish(take self, take wiring: Wiring) -> Board {
+  for dotted in @dotted_nets { @check_net_name(@net_names.text(dotted.net), dotted.line) }
+
   var passive_pins = List<PassivePin>()
   for label, net in @passive_nets { passive_pins.push(PassivePin { net, label }) }
   passive_pins.sort_by(pin => pin.net)

@@ -1,6 +1,6 @@
 // A board's intended connections, or nets, and the reader of its description.
 import ./parts { Catalog, Part, PinKind }
-import ./statements { Statement, each_statement }
+import ./statements { Invalid, Statement, each_statement }
 
 // Pins are numbered along the whole chain, starting nearest TDO.
 pub type PinId = Size
@@ -54,7 +54,7 @@ type Draft {
   nets: List<Net> = [Net { name: "ground" }, Net { name: "power" }],
   terminals: Map<Text, Terminal> = Map(),
   is_passive: Map<Text, Bool> = Map(),  // by the name of each chip and passive part
-  net_names: Set<Text> = Set(),
+  net_lines: Map<Text, Int> = Map(),    // by the name of each net
   part_with_id: Map<u32, Text> = Map(),
 }
 
@@ -64,6 +64,7 @@ pub fn parse(text: Str) -> Board {
   var draft = Draft {}
   each_statement(text, statement => draft.read(statement))
   if draft.chips.is_empty() { fail NoChips {} }
+  for name, line in draft.net_lines { draft.check_net_name(name, line) }
   finish(draft)
 }
 
@@ -111,14 +112,18 @@ fn Draft.add_net(edit self, statement: Statement) {
     fail statement.invalid("{name} is a rail, so leave out the word net")
   }
 
-  // Otherwise a net whose name was left out would silently lose its first pin.
-  if @terminals.has(name) or @is_passive_pin(name) {
-    fail statement.invalid("{name} is a pin, so it can't name a net")
-  }
-
-  if not @net_names.add(name) { fail statement.invalid("there's already a net {name}") }
+  @check_net_name(name, statement.line)
+  if @net_lines.has(name) { fail statement.invalid("there's already a net {name}") }
+  @net_lines[name] = statement.line
   @nets.push(Net { name })
   @connect_all(@nets.size - 1, statement.operands[1..], statement)
+}
+
+// A net whose name was left out mustn't silently lose its first pin.
+fn Draft.check_net_name(self, name: Str, line: Int) {
+  if @terminals.has(name) or @is_passive_pin(name) {
+    fail Invalid { line, message: "{name} is a pin, so it can't name a net" }
+  }
 }
 
 fn Draft.connect_all(edit self, net: NetId, labels: [Str], statement: Statement) {
