@@ -139,6 +139,15 @@ test "a net can't be named for a pin that's declared later" with scenarios {
   })
 }
 
+test "a no-break space doesn't hide a pin in the word before it" with scenarios {
+  head = "part p 0x1 2\nio A B C\nchip U p\npassive J\n"
+  with_tool(() => {
+    for line in ["net X\u{a0}U.A U.B U.C", "net X J.1\u{a0}U.A U.B U.C"] {
+      expect run_on(head + line, "open U.A") == refused("board:5: a space isn't ASCII")
+    }
+  })
+}
+
 test "a report that can't be written is an error, and not a pass" with scenarios {
   with_tool(() => {
     write_file("board", small_board)
