@@ -105,25 +105,34 @@ test "the quick reader agrees on odd lines" {
   }
 }
 
-// Either the description is refused, or the net of `line` has each of the `pins` that it mentions.
-fn expect_no_pin_lost(description: Str, line: Str, pins: [Text]) {
+// Either the description is refused, or the net has each of the `pins` that's among its `words`.
+fn expect_no_pin_lost(description: Str, words: [Text], pins: [Text]) {
   board = parse(description) catch _ { return }
-  name = line.words().list()[1]
-  for pin in pins.filter(pin => line.words().has(pin)) {
-    expect board.find_terminal(pin).map(it => board.net_name(board.net_of(it))) == name
+  for pin in pins.filter(pin => words.has(pin)) {
+    expect board.find_terminal(pin).map(it => board.net_name(board.net_of(it))) == words[1]
   }
 }
 
-test "a net has each pin that its line mentions, whatever order the statements are in" (seed: u64) {
+const spaces: List<Char> = List
+  .filled_by(0x10000, code => u32(code))
+  .filter_map(code => Char.of(code))
+  .filter(c => c.is_space())
+
+test "a net has each pin that its line mentions, however it's spaced or placed" (seed: u64) {
   var rng = random.new(seed)
   var pins: List<Text> = ["U1.A", "U1.B.2", "U2.A", "PROCESSOR.A", "J.1", "J.2"]
-  rng.shuffle(edit pins)
+  for space in spaces {
+    rng.shuffle(edit pins)
+    var words: List<Text> = ["net"]
+    if rng.chance(0.75) { words.push(["N", "V3.3", "U1.C"][rng.below(3)]) }
+    words.extend(pins[..rng.between(1, 3)])
 
-  name = ["", "N", "V3.3", "U1.C"][rng.below(4)]
-  line = "net {name} {pins[..rng.between(1, 3)].join(" ")}"
-  var lines: List<Text> = ["chip U1 p", "chip U2 p", "chip PROCESSOR p", "passive J", line]
-  rng.shuffle(edit lines)
-  expect_no_pin_lost(padded("part p 0x1 2\nio A B.2\n{lines.join("\n")}"), line, pins)
+    gap = rng.between(1, words.size - 1)
+    line = "{words[..gap].join(" ")}{space}{words[gap..].join(" ")}"
+    var lines: List<Text> = ["chip U1 p", "chip U2 p", "chip PROCESSOR p", "passive J", line]
+    rng.shuffle(edit lines)
+    expect_no_pin_lost(padded("part p 0x1 2\nio A B.2\n{lines.join("\n")}"), words, pins)
+  }
 }
 
 test "a rail is a connection if it has a pin of any sort" {
