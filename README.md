@@ -36,8 +36,9 @@ connection that the chain can't reach may go unseen, even if the other connectio
 
 ## The two files
 
-Each line is a statement. A word that begins with `#` starts a comment, and a name has to be declared
-before it's used. The first file describes the board as it's meant to be.
+Each line is a statement, and ends with LF or CR LF. Spaces or tabs separate its words, and a space
+that isn't ASCII is refused. A word that begins with `#` starts a comment, and a name has to be
+declared before it's used. The first file describes the board as it's meant to be.
 
 | Statement | Meaning |
 |-|-|

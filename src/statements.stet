@@ -40,11 +40,7 @@ pub inline fn read_line(
     var end = text.bytes.skip(at, visible)
     if end < text.size and not separators.has(text[end]) {
       end += text.bytes[end..].find_in_or_end(separators)
-
-      // Names are printed in the report as they are.
-      if text[at..end].chars.any(c => c.is_unsafe_to_print()) {
-        fail Invalid { line, message: "a word has a control character" }
-      }
+      check_word(text[at..end], line)
     }
 
     words.push(text[at..end])
@@ -56,4 +52,13 @@ pub inline fn read_line(
   }
 
   min(at + text.bytes[at..].find_or_end('\n') + 1, text.size)
+}
+
+// Names are printed in the report as they are, and one word mustn't look like two.
+fn check_word(word: Str, line: Int) {
+  if word.chars.any(c => c.is_unsafe_to_print()) {
+    fail Invalid { line, message: "a word has a control character" }
+  }
+
+  if word.chars.any(c => c.is_space()) { fail Invalid { line, message: "a space isn't ASCII" } }
 }

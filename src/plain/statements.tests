@@ -18,6 +18,7 @@ pub fn each_statement(text: Str, handle: fn(Statement) fails Invalid) {
         fail Invalid { line, message: "a word has a control character" }
       }
 
+      if word.chars.any(c => c.is_space()) { fail Invalid { line, message: "a space isn't ASCII" } }
       words.push(word)
     }
 
