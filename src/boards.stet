@@ -33,6 +33,7 @@ pub type Board {
   claim 2 <= @net_names.size() <= @wiring.net_count()
   claim are_in_order(@passive_pins)
   claim has_no_bare_net(@wiring, @passive_pins)
+  claim not @catalog.is_unfinished  // So no other file can add to its parts.
 
 // Each chip's pins follow the last one's, and together they're the whole chain's.
 pub spec fn are_end_to_end(chips: [Chip], pin_count: Int) -> Bool {

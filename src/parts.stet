@@ -37,7 +37,7 @@ pub inline fn kind_at(kinds: Bits, pin: Int) -> PinKind {
 pub type Catalog {
   parts: List<Frozen<Part>> = [],
   names: NameTable = NameTable.new(),
-  is_unfinished: Bool = false,
+  pub readonly is_unfinished: Bool = false,
 }
 
 pub fn Catalog.new() -> Catalog { Catalog {} }
