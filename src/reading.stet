@@ -145,6 +145,7 @@ fn Draft.take_listing(edit self) -> Listing { replace(edit @listing, Listing.new
 // Every board is made here. The readers aren't proved, so this checks what they've left.
 fn Draft.finish(take self, take wiring: Wiring) -> Board {
   for dotted in @dotted_nets { @check_net_name(@net_names.text(dotted.net), dotted.line) }
+  @catalog.end_part()
 
   var passive_pins = List<PassivePin>()
   for label, net in @passive_nets { passive_pins.push(PassivePin { net, label }) }

@@ -65,6 +65,7 @@ pub fn parse(text: Str) -> Board {
   each_statement(text, statement => draft.read(statement))
   if draft.chips.is_empty() { fail NoChips {} }
   for name, line in draft.net_lines { draft.check_net_name(name, line) }
+  draft.catalog.end_part()
   finish(draft)
 }
 

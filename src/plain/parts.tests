@@ -37,12 +37,14 @@ pub fn Catalog.read(edit self, statement: Statement) -> Bool {
   } else if PinKind.all.first_where(kind => kind.keyword == statement.keyword) is some(kind) {
     @add_pins(statement, kind)
   } else {
-    @unfinished = none
+    @end_part()
     return false
   }
 
   true
 }
+
+pub fn Catalog.end_part(edit self) { @unfinished = none }
 
 fn Catalog.add_part(edit self, statement: Statement) {
   [name, id_text, size_text] =
