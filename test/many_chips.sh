@@ -1,0 +1,27 @@
+#!/bin/sh
+# Runs $PROGRAM on a chain of 500,000 chips. A run takes about a second at most, but would take
+# minutes if the work for each statement or each line of the report grew with the board.
+set -eu
+
+# Prints its argument for each chip, with the chip's number in place of each @.
+each_chip() {
+  awk -v text="$1" 'BEGIN {
+    count = split(text, pieces, "@")
+    for (c = 0; c < 500000; c++) {
+      for (p = 1; p < count; p++) printf "%s%d", pieces[p], c
+      print pieces[count]
+    }
+  }'
+}
+
+# Takes the exit code, and some text that the report should have once for each chip.
+expect() {
+  code=0
+  timeout 20 "$PROGRAM" board unit > out || code=$?
+  [ "$code" = "$1" ] || { echo "for '$2', expected exit code $1, but got $code"; exit 1; }
+  [ "$(grep -cF -- "$2" out)" = 500000 ] || { echo "expected '$2' for each chip"; exit 1; }
+}
+
+{ printf 'part wren 0x1 2\nio A B\n'; each_chip 'chip U@ wren'; } > board
+{ printf 'part kite 0x3 2\nio A B\n'; each_chip 'fit U@ kite'; } > unit
+expect 4 'found another part (0x00000003)'
