@@ -25,3 +25,21 @@ expect() {
 { printf 'part wren 0x1 2\nio A B\n'; each_chip 'chip U@ wren'; } > board
 { printf 'part kite 0x3 2\nio A B\n'; each_chip 'fit U@ kite'; } > unit
 expect 4 'found another part (0x00000003)'
+
+# This board has each kind of statement for each chip, and the units get each kind of fault.
+{
+  each_chip 'part p@ 0x@1 2\nio A B\nin C D\nout E\nchip U@ p@\npassive J@'
+  each_chip 'net N@ U@.A U@.B U@.C\nnet V@.3 J@.1\nground U@.D\npower U@.E'
+} > board
+
+: > unit
+expect 3 'no test register'
+
+each_chip 'open U@.C' > unit
+expect 1 'open      U'
+
+each_chip 'bridge U@.A ground\nopen U@.D' > unit
+expect 1 '.D on ground'
+
+{ each_chip 'fit U@ p499999'; echo 'missing U499999'; each_chip 'extra p@'; } > unit
+expect 4 ': expected p'
