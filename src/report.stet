@@ -135,9 +135,14 @@ fn verdict_text(board: Board, found: Diagnosis) -> Text {
   "{headline(found.verdict())}: {total.with_noun("connection")}, {counts}\n"
 }
 
+type PartNames = Map<u32, Text>  // by their IDs
+
 pub fn mismatch_text(board: Board, mismatch: Mismatch) -> Text {
   lines: List<Text> = match mismatch {
-    :wrong_ids(differences) => differences.map(it => difference_text(board, it.place, it.found))
+    :wrong_ids(differences) => {
+      names: PartNames = Map.of(board.chips, chip => (u32(chip.part.id), chip.part.name))
+      differences.map(it => difference_text(board, names, it.place, it.found))
+    }
     :wrong_instruction_size(place) => {
       chip = board.chips[place]
       ["{chip.name}: its instruction register doesn't have {chip.part.instruction_size} bits"]
@@ -154,19 +159,19 @@ pub fn mismatch_text(board: Board, mismatch: Mismatch) -> Text {
   text + "STOPPED: the chips differ from the description, so no connection was tested\n"
 }
 
-fn difference_text(board: Board, place: Size, found: Answer) -> Text {
-  found_text = answer_text(board, found)
+fn difference_text(board: Board, names: PartNames, place: Size, found: Answer) -> Text {
+  found_text = answer_text(names, found)
   if board.chips.get(place) is some(chip) {
-    "{chip.name}: expected {answer_text(board, :chip(chip.part.id))}, found {found_text}"
+    "{chip.name}: expected {answer_text(names, :chip(chip.part.id))}, found {found_text}"
   } else {
-    "after {board.chips[place - 1].name}: expected {answer_text(board, :end)}, found {found_text}"
+    "after {board.chips[place - 1].name}: expected {answer_text(names, :end)}, found {found_text}"
   }
 }
 
-fn answer_text(board: Board, answer: Answer) -> Text {
+fn answer_text(names: PartNames, answer: Answer) -> Text {
   match answer {
     :chip(id) => {
-      name = board.chips.first_where(chip => chip.part.id == id)?.part.name else "another part"
+      name = names.get(id) else "another part"
       "{name} (0x{id.hex(8)})"
     }
     :end => "the end of the chain"

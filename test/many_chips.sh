@@ -1,5 +1,5 @@
 #!/bin/sh
-# Runs $PROGRAM on a chain of 500,000 chips. A run takes about a second at most, but would take
+# Runs $PROGRAM on a chain of 500,000 chips. A run takes a second or two, but would take
 # minutes if the work for each statement or each line of the report grew with the board.
 set -eu
 
