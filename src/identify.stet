@@ -106,6 +106,11 @@ pub fn check(board: Board) {
 }
 
 fn read_ids(count: Size) -> List<u32> {
+  // Each code is just what the chain sent for its place.
+  claim last scan.data returned output and every place, code in result {
+    every n in 0..id_size { has_bit(code, n) == output.has(place * id_size + n) }
+  }
+
   var input = Bits.new()
   for _ in 0..count { input.push(end_marker, id_size) }
   output = scan.data(input)
