@@ -131,6 +131,11 @@ pub fn diagnose(board: Board, seen: Evidence) -> Diagnosis {
     }
   }
 
+  // Any bridge or fault that's listed fails the board.
+  claim if not result.bridges.is_empty() or any it in result.findings { it.fault is not none } {
+    result.verdict() == :failed
+  }
+
   // No bridge that's on record is left out.
   claim every a: NetId {
     every b: NetId {
@@ -158,6 +163,7 @@ pub fn diagnose(board: Board, seen: Evidence) -> Diagnosis {
   for at, id in ids {
     invariant every finding in findings {
       finding.verdict != :passed
+        and (finding.fault is none or finding.verdict == :failed)
         and not (board.is_intended(finding.net)
           and deserves_pass(board, seen, finding.net)
           and not is_in_any(bridges, finding.net))

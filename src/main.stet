@@ -85,6 +85,12 @@ fn test_unit(board: Board, unit: Unit) -> (List<u8>, Exit) {
     }
   }
 
+  // The line is told to stop just if the chips differ, and a fault is never taken for a mere gap.
+  claim (result.1 == :wrong_chips) == (tester.run failed _)
+  claim every diagnosis.diagnose(_, _) returned found {
+    (result.1 == :faults) == (found.verdict() == :failed)
+  }
+
   // The report gets the diagnosis of this test's evidence.
   claim before report.results_text(_, results, found) {
     last tester.run returned tested

@@ -96,6 +96,11 @@ pub fn run(board: Board) -> Results {
         and after scan.load(_, _) returned _ { scan.pins called })
   }
 
+  // The chips are reset when the test ends, so their pins aren't left under its control.
+  claim after scan.load(_, instruction) returned _ {
+    if instruction == :drive { scan.reset called }
+  }
+
   // An instruction only lands as it's meant to if the registers have the described lengths.
   claim before scan.load(loaded, instruction) {
     identical(loaded, board)
