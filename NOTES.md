@@ -8,28 +8,41 @@
 - Should a board with no faults, but with connections that couldn't be tested, count as good? Here
   it's INCOMPLETE, with an exit code of its own, so that the line can decide.
 - Only the chain's chips and the two rails drive anything. There's no way to describe another
-  driver, such as an oscillator.
+  driver, such as an oscillator, so the tester would drive against it.
+- Should a description with no connections be refused? Here it passes, with "0 connections" and exit
+  code 0, so a file that was cut off before its nets passes a unit whatever joints are open.
+- Should a CR with no LF after it end a line, or be refused? Here it's a space, so a comment runs on
+  past it, and hides what an editor may show as the next statement.
+- Should readings that contradict each other get a report of their own? Here one noisy reading, or a
+  look-alike chip, fails the board but can be reported as a bridge or an open that isn't there.
+- Should the follow-ups have a limit? Here they don't, so tens of thousands of connections that are
+  all bridged together can take minutes. With one, the report would leave some joints unexplained.
 
 ## Rules that must always hold
 1. No pattern enables two drivers on the same intended connection, or any driver on a rail. That
    includes whatever the chips hold at power-up.
 2. If the chips found differ from the board description, testing stops before any pin is driven.
 3. A connection that can't be tested, or that has an open joint, is never marked as passed.
-4. A good joint is never named as open on its own, and connections that don't touch are never
-   called bridged.
+4. If the readings come from lasting opens and bridges, a good joint is never named as open on its
+   own, and connections that don't touch are never called bridged.
 5. Faults that the readings can't tell apart are listed together.
-6. A board is quick to test: a good one takes a few dozen patterns, with 64 clocks to a word.
+6. A board is quick to test: a good one takes a few dozen patterns for each round of counting and no
+   follow-up, with 64 clocks to a word.
 
 ## Other rules
 - A pin that the description doesn't connect is a spare. It's driven and read to find bridges to it,
-  and such a bridge fails the board. Its own joint isn't tested or reported.
+  and one that's found fails the board. Its own joint isn't tested or reported. A bridge that changes
+  no reading, as from a spare `out` pin to a rail or a spare `in` pin to power, leaves the board passing.
 - A connection with any pin of a passive part never passes, though faults at its other pins are found.
 - A connection with several `out` pins takes another round of counting for each after the first.
 - The report counts the follow-ups whose readings were needed. Each goes in while the last one's
   reading comes out, so a pin that this reading clears may be driven too, and isn't counted.
-- A pin whose readings fit no lasting fault is reported as `erratic`, and fails its connection.
+- A pin that read wrongly is reported as `erratic` if its connection has no other fault or bridge,
+  and fails that connection.
 - A chip is known by its ID and the lengths of its two registers. One that copies all three is taken
   for the real part. Two parts on one board can't share an ID.
 - A missing chip hides those beyond it. A unit whose rails are bridged has no power, so its first
   chip gives no answer.
-- A pin can be on only one connection, and a net can't be named like a pin or a rail.
+- A pin can be on only one connection, and a net can't be named like a rail or a pin, even one that's
+  declared later.
+- A part's pins come straight after it, in the same file.

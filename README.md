@@ -62,7 +62,8 @@ reads it. The tester has to find its faults through the four wires.
 
 Proved, for any board and any readings:
 - No test pattern enables two drivers on one connection, or a driver on a rail. A follow-up enables
-  only its own pin. The chips get their pins only after an idle pattern has replaced what they held.
+  only its own pin. The chips get their pins only after an idle pattern has replaced what they held,
+  and are reset afterwards.
 - Testing stops unless the IDs that were read match the description in number and order, and the
   marks that were read show both registers of each chip at their described lengths. Until then the
   only instructions sent are all ones and preload, and neither drives a pin.
@@ -72,7 +73,8 @@ Proved, for any board and any readings:
 - A connection passes only if the chain can test it, it has no passive pin, each of its joints was
   seen to conduct, and each of its readers read right at rest and in every counting pattern.
 - The board passes, and a test exits with 0, only if every connection passes and no bridge was
-  found.
+  found. If a fault or a bridge is listed, the verdict is FAIL. It's STOPPED just if the chips were
+  refused.
 
 Proved, for every set of lasting opens and bridges that would have given the readings:
 - A connection that has an open joint doesn't pass, and that joint is listed as a fault or as
@@ -98,7 +100,8 @@ Only tested:
   every combination of opens and bridges, and has to say exactly what a plain model says could be
   known. On larger random boards, it's compared with the faults that were put in.
 - That the right chips are accepted, and that a good board takes few patterns and full words.
-- Reading the files, gathering TDO's words into readings, and printing the report with its totals.
+- Reading the files, and that a net gets each pin that its line mentions.
+- Gathering TDO's words into readings, and printing the report with its totals.
 - The whole report, and each complaint about the input, against the plain version in src/plain.
 - The simulator, against the electrical model, and against plain chips that shift a bit at a time.
   Its handling of whole rows and of many words at once is compared with clocking each by itself.
@@ -110,8 +113,9 @@ Only tested:
 
 times ten units of a board that has 400,000 pins. On four cores, a good one takes about 16 ms and
 18 MB, and one with 4,000 faults about 40 ms and 20 MB. Each follow-up is a scan of the whole chain,
-which takes about 2 µs there. The worst boards that were tried have 25,000 outputs on one net, or all
-bridged together, and take 1 to 8 s.
+which takes about 2 µs there. Outputs that touch each need patterns of their own, so there the time
+grows with the square of their number. 80,000 on one net take 5 s. 20,000 nets of an output and an
+input, all bridged together, take 5 s too, and 80,000 take over a minute.
 
 A description is read fastest if its chips come before its nets, and each `net` starts its line and
 has an ASCII name with no dot. Other layouts can take three times as long.
