@@ -31,8 +31,9 @@
 
 ## Other rules
 - A pin that the description doesn't connect is a spare. It's driven and read to find bridges to it,
-  and one that's found fails the board. Its own joint isn't tested or reported. A bridge that changes
-  no reading, as from a spare `out` pin to a rail or a spare `in` pin to power, leaves the board passing.
+  and one that's found fails the board. Its own joint isn't tested or reported. A bridge that
+  changes no reading, as from a spare `out` pin to a rail or a spare `in` pin to power, leaves the
+  board passing.
 - A connection with any pin of a passive part never passes, though faults at its other pins are found.
 - A connection with several `out` pins takes another round of counting for each after the first.
 - The report counts the follow-ups whose readings were needed. Each goes in while the last one's
@@ -43,6 +44,6 @@
   for the real part. Two parts on one board can't share an ID.
 - A missing chip hides those beyond it. A unit whose rails are bridged has no power, so its first
   chip gives no answer.
-- A pin can be on only one connection, and a net can't be named like a rail or a pin, even one that's
-  declared later.
+- A pin can be on only one connection, and a net can't be named like a rail or a pin, even one
+  that's declared later.
 - A part's pins come straight after it, in the same file.

@@ -73,8 +73,8 @@ Proved, for any board and any readings:
 - A connection passes only if the chain can test it, it has no passive pin, each of its joints was
   seen to conduct, and each of its readers read right at rest and in every counting pattern.
 - The board passes, and a test exits with 0, only if every connection passes and no bridge was
-  found. If a fault or a bridge is listed, the verdict is FAIL. It's STOPPED just if the chips were
-  refused.
+  found. If a fault or a bridge was found, the test's outcome is FAIL, and it's STOPPED just if the
+  chips were refused. Turning those two into exit codes 1 and 4 is only tested.
 
 Proved, for every set of lasting opens and bridges that would have given the readings:
 - A connection that has an open joint doesn't pass, and that joint is listed as a fault or as
