@@ -148,6 +148,42 @@ test "a no-break space doesn't hide a pin in the word before it" with scenarios 
   })
 }
 
+const unwired_board = "part p 0x1001 4\nio A B\nchip U1 p\nchip U2 p\n"
+
+test "a board with no connections is refused, whatever its unit is like" with scenarios {
+  with_tool(() => {
+    for rest in ["", "passive J1\nground\npower\n", "# net X U1.A U2.A\n"] {
+      for unit in ["open U1.A\n", "", "missing U1\n", "open U3.A\n"] {
+        expect run_on(unwired_board + rest, unit) == refused("board: the board has no connections")
+        expect_same_as_plain(unwired_board + rest, unit)
+      }
+    }
+
+    expect run_command("board other") == refused("board: the board has no connections")
+    expect run_on(unwired_board + "net X", "") == refused("board:5: expected: net NAME PIN...")
+    expect run_on("passive J1\nground", "") == refused("board: the board has no chips")
+  })
+}
+
+test "one connection is enough, even if it can't be tested" with scenarios {
+  head = unwired_board + "passive J1\n"
+  with_tool(() => {
+    expect run_on(head + "ground J1.1\n", "") == reported(3, [
+      "patterns  4 counting, 0 to follow up",
+      "untested  J1.1 on ground: no test register",
+      "INCOMPLETE: 1 connection, 0 passed, 0 failed, 1 untested",
+    ])
+
+    for line in ["power J1.1", "power U1.A", "net X J1.1", "net X U1.A"] {
+      expect run_on(head + line, "").stdout.contains("\nINCOMPLETE: 1 connection,")
+    }
+
+    for line in ["ground U1.A", "net X U1.A U2.A"] {
+      expect run_on(head + line, "").stdout.contains("\nPASS: 1 connection,")
+    }
+  })
+}
+
 test "a report that can't be written is an error, and not a pass" with scenarios {
   with_tool(() => {
     write_file("board", small_board)
