@@ -76,6 +76,13 @@ fn test_unit(board: Board, unit: Unit) -> (List<u8>, Exit) {
     last diagnosis.diagnose returned found and found.bridges.is_empty()
   }
 
+  // No unit passes unless at least one connection was tested.
+  claim if result.1 == :passed {
+    last tester.run returned results and any id in 0..board.wiring.net_count() {
+      board.is_intended(id) and diagnosis.deserves_pass(board, results.evidence, id)
+    }
+  }
+
   // So no unit with an open joint on one of its connections could have passed.
   claim every pin, net in board.wiring.pin_nets {
     if result.1 == :passed and board.is_intended(net) {
