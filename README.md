@@ -49,6 +49,10 @@ declared before it's used. The first file describes the board as it's meant to b
 | `net DATA0 U1.A1 U2.D0 J1.3` | An intended connection |
 | `ground U1.C4`, `power U2.WP#` | Pins that are tied to a rail, and so are never driven |
 
+A connection is a net, or a rail that has a pin of a chip or of a passive part. A description with
+no connections is refused. One that was cut off after some of its nets can't be told from a smaller
+board, so a unit can pass with open joints on the nets that were lost.
+
 The second says what's wrong with the simulated unit, and is empty if nothing is. Only the simulator
 reads it. The tester has to find its faults through the four wires.
 
@@ -72,6 +76,7 @@ Proved, for any board and any readings:
   there.
 - A connection passes only if the chain can test it, it has no passive pin, each of its joints was
   seen to conduct, and each of its readers read right at rest and in every counting pattern.
+- No unit passes unless at least one connection was tested.
 - The board passes, and a test exits with 0, only if every connection passes and no bridge was
   found. If a fault or a bridge was found, the test's outcome is FAIL, and it's STOPPED just if the
   chips were refused. Turning those two into exit codes 1 and 4 is only tested.

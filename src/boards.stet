@@ -33,6 +33,7 @@ pub type Board {
   claim 2 <= @net_names.size() <= @wiring.net_count()
   claim are_in_order(@passive_pins)
   claim has_no_bare_net(@wiring, @passive_pins)
+  claim has_connection(@wiring, @passive_pins, @net_names.size())
   claim not @catalog.is_unfinished  // So no other file can add to its parts.
 
 // Each chip's pins follow the last one's, and together they're the whole chain's.
@@ -56,6 +57,13 @@ spec fn has_no_bare_net(wiring: Wiring, passive_pins: [PassivePin]) -> Bool {
   }
 }
 
+// There's a named net besides the rails, or a rail has a pin of some sort.
+spec fn has_connection(wiring: Wiring, passive_pins: [PassivePin], first_spare: Int) -> Bool {
+  first_spare > 2 or any rail in 0..2 {
+    wiring.rail_pins[rail].size > 0 or any pin in passive_pins { pin.net == rail }
+  }
+}
+
 pub fn Board.first_spare(self) -> NetId { @net_names.size() }
 pub fn Board.is_spare(self, net: NetId) -> Bool { net >= @first_spare() }
 
@@ -69,7 +77,13 @@ pub fn Board.is_connection(self, net: NetId) -> Bool {
   claim result == @is_intended(net)
 
   if not is_rail(net) { return not @is_spare(net) }
-  not @wiring.pins_on(net).is_empty() or has_passive_pin(@passive_pins, net)
+  has_any_pin(@wiring, @passive_pins, net)
+}
+
+fn has_any_pin(wiring: Wiring, passive_pins: [PassivePin], net: NetId) -> Bool {
+  proved require are_in_order(passive_pins)
+
+  not wiring.pins_on(net).is_empty() or has_passive_pin(passive_pins, net)
 }
 
 fn has_passive_pin(passive_pins: [PassivePin], net: NetId) -> Bool {

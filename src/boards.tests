@@ -32,6 +32,7 @@ fn refusal(lines: Str) -> Text {
     return match e {
       Invalid(invalid) => invalid.message
       NoChips(_) => "no chips"
+      NoConnections(_) => "no connections"
     }
   }
 

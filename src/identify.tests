@@ -1,11 +1,12 @@
 import ./parts { InstructionSize }
 import ./protocol { Wires }
+import ./samples
 import ./simulator/chain { Chain }
 import ./units { Unit }
 
 fn three_chips() -> Board {
   described = "part a 0x11 3\nio A B\npart b 0x13 4\nio A B C\nchip U1 a\nchip U2 b\nchip U3 a"
-  boards.parse(described) catch _ { panic("the board is valid") }
+  boards.parse(samples.unwired(described)) catch _ { panic("the board is valid") }
 }
 
 fn mismatch_of(unit: Unit) -> Mismatch? {

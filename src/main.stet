@@ -6,7 +6,7 @@ import cli
 import io
 import system
 import ./board_files
-import ./boards { Board, NoChips }
+import ./boards { Board, NoChips, NoConnections }
 import ./diagnosis
 import ./nets
 import ./protocol { Wires }
@@ -46,6 +46,7 @@ fn read_board(file: cli.File) -> Board {
     fail match e {
       Invalid(invalid) => bad_line(file, invalid)
       NoChips(_) => BadInput { message: "{file}: the board has no chips" }
+      NoConnections(_) => BadInput { message: "{file}: the board has no connections" }
     }
   }
 }

@@ -20,6 +20,7 @@ type Draft {
 data DottedNet { net: NetId, line: Int }
 
 pub data NoChips {}
+pub data NoConnections {}
 
 pub fn parse(text: Str) -> Board {
   parse_quickly(text) catch _ { parse_carefully(text) }
@@ -154,6 +155,9 @@ fn Draft.finish(take self, take wiring: Wiring) -> Board {
   if not 2 <= @net_names.size() <= wiring.net_count() { panic("a name has no net") }
   check_chips(@chips, wiring.pin_count())
   check_nets(wiring, passive_pins)
+  has_rail = has_any_pin(wiring, passive_pins, ground) or has_any_pin(wiring, passive_pins, power)
+  if @net_names.size() == 2 and not has_rail { fail NoConnections {} }
+
   Board {
     catalog: take @catalog,
     chips: take @chips,

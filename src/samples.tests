@@ -96,6 +96,9 @@ pub fn sample(edit rng: Rng, max_pins: Int) -> Sample {
   Sample { board, unit }
 }
 
+// Adds the connection that every board needs, and leaves all the chips' pins spare.
+pub fn unwired(chips: Str) -> Text { "{chips}\npassive J\nground J.1" }
+
 // Makes one mistake, most often by putting a word or a line where it doesn't belong.
 pub fn spoil(edit rng: Rng, text: Str) -> Text {
   var lines = text.split('\n').map(line => line.split(' ').map(word => "{word}"))

@@ -36,6 +36,6 @@ test refusal {
 }
 
 test "a unit's file can't add pins to the part that ends the board's" {
-  board = boards.parse("part wren 0x11 4\nio A\nchip U1 wren\npart kite 0x13 4\nio A")
+  board = boards.parse("part wren 0x11 4\nio A\nchip U1 wren\nnet N U1.A\npart kite 0x13 4\nio A")
   expect parse(board, "io B") fails Invalid { line: 1, message: "pins have to follow their part" }
 }

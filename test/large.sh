@@ -56,3 +56,7 @@ expect 1 'patterns  36 counting, 2 to follow up' \
 # A pin that's on two nets is caught, however far apart they are.
 echo 'net LAST U0.0' >> board
 "$PROGRAM" board unit 2>&1 | grep -qF 'board:202202: U0.0 is already on N0_0'
+
+# A description that's read in windows is refused too, if it has no connections.
+awk 'BEGIN { print "part p 0x1 2\nio A"; for (c = 0; c < 50000; c++) print "chip U" c, "p" }' > board
+"$PROGRAM" board unit 2>&1 | grep -qxF 'soldertest: board: the board has no connections'

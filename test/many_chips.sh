@@ -22,7 +22,7 @@ expect() {
   [ "$(grep -cF -- "$2" out)" = 500000 ] || { echo "expected '$2' for each chip"; exit 1; }
 }
 
-{ printf 'part wren 0x1 2\nio A B\n'; each_chip 'chip U@ wren'; } > board
+{ printf 'part wren 0x1 2\nio A B\n'; each_chip 'chip U@ wren'; echo 'ground U0.A'; } > board
 { printf 'part kite 0x3 2\nio A B\n'; each_chip 'fit U@ kite'; } > unit
 expect 4 'found another part (0x00000003)'
 

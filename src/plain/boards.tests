@@ -59,6 +59,7 @@ type Draft {
 }
 
 pub data NoChips {}
+pub data NoConnections {}
 
 pub fn parse(text: Str) -> Board {
   var draft = Draft {}
@@ -66,7 +67,9 @@ pub fn parse(text: Str) -> Board {
   if draft.chips.is_empty() { fail NoChips {} }
   for name, line in draft.net_lines { draft.check_net_name(name, line) }
   draft.catalog.end_part()
-  finish(draft)
+  board = finish(draft)
+  if not board.nets.any(net => net.is_connection()) { fail NoConnections {} }
+  board
 }
 
 fn Draft.read(edit self, statement: Statement) {

@@ -1,7 +1,7 @@
 // The plain version of the whole program, which the fast one is compared with. It keeps a record
 // for each pin and net, sends every word by itself, and simulates one pattern at a time. To change
 // what the program does, change this first.
-import ./boards { NoChips }
+import ./boards { NoChips, NoConnections }
 import ./chain { Chain }
 import ./diagnosis
 import ./protocol { Wires }
@@ -16,6 +16,7 @@ pub fn run(board_text: Str, unit_text: Str) -> (u8, Text) {
     return match e {
       Invalid(invalid) => (2, "board:{invalid.line}: {invalid.message}")
       NoChips(_) => (2, "board: the board has no chips")
+      NoConnections(_) => (2, "board: the board has no connections")
     }
   }
 

@@ -11,7 +11,7 @@ fn spare_chain(pin_counts: [Int]) -> Chain {
     text.add("part p{index} 0x{index}a1 {index + 2}\nio {pins}\nchip U{index} p{index}\n")
   }
 
-  board = boards.parse(text) catch _ { panic("the board is valid") }
+  board = boards.parse(samples.unwired(text)) catch _ { panic("the board is valid") }
   Chain.new(board, units.flawless(board))
 }
 
