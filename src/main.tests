@@ -184,6 +184,53 @@ test "one connection is enough, even if it can't be tested" with scenarios {
   })
 }
 
+fn bad_ending(place: Str) -> CommandResult { refused("{place}: a line must end with LF or CR LF") }
+
+test "a comment doesn't hide the next statement" with scenarios {
+  net = unwired_board + "net X U1.A U2.A"
+  with_tool(() => {
+    for ending in samples.bad_endings {
+      expect run_on("{net} # data{ending}net Y U1.B U2.B\n", "open U1.B\n") == bad_ending("board:5")
+      expect run_on("{net}\nnet Y U1.B U2.B\n", "\r\n# from the oven{ending}open U1.B\n")
+        == bad_ending("unit:2")
+    }
+  })
+}
+
+test "a bad ending is refused at a file's very end" with scenarios {
+  board = unwired_board + "net X U1.A U2.A\nnet Y U1.B U2.B"
+  with_tool(() => {
+    for ending in samples.bad_endings {
+      expect run_on(board + ending, "") == bad_ending("board:6")
+      expect run_on(board, ending) == bad_ending("unit:1")
+    }
+  })
+}
+
+test "a bad ending comes after an earlier line's mistake, and before any other" with scenarios {
+  with_tool(() => {
+    expect run_on("wire\n\r", "") == refused("board:1: a board has no statement wire")
+    for line in ["wire \r ", "part \u{1b} \u{a0} # \r\r\nwire", "\r"] {
+      expect run_on(line, "") == bad_ending("board:1")
+      expect run_on(unwired_board + line, "\r") == bad_ending("board:5")
+      expect run_on(small_board, line) == bad_ending("unit:1")
+    }
+  })
+}
+
+test "LF and CR LF may be mixed, and a comment may hold any other text" with scenarios {
+  with_tool(() => {
+    for comment in ["10\u{a0}kΩ", samples.odd_comment] {
+      board = "{unwired_board}net X U1.A U2.A\r\nnet Y U1.B U2.B # {comment}\r\n"
+      expect run_on(board, "# from the oven\r\nopen U1.B") == reported(1, [
+        "patterns  2 counting, 1 to follow up",
+        "open      one or more of U1.B U2.B on Y",
+        "FAIL: 2 connections, 1 passed, 1 failed, 0 untested",
+      ])
+    }
+  })
+}
+
 test "a report that can't be written is an error, and not a pass" with scenarios {
   with_tool(() => {
     write_file("board", small_board)

@@ -11,6 +11,12 @@ fn name(edit rng: Rng, letter: Str, number: Int) -> Text {
   "{prefixes[rng.below(prefixes.size)]}{letter}{number}{suffix}"
 }
 
+// An editor may show any of these as a line's end.
+pub const bad_endings: List<Text> = ["\r", "\u{b}", "\u{c}", "\u{85}", "\u{2028}", "\u{2029}"]
+
+// Each of these is next to a bad ending, or shares some of its bytes.
+pub const odd_comment = "\t\u{e}\u{1c}\u{84}\u{86}\u{c5}\u{2005}\u{2027}\u{202a}\u{20a8}\u{3029}"
+
 fn line(edit rng: Rng, words: [Text]) -> Text {
   if rng.chance(0.8) { return words.join(" ") + "\n" }
   gaps = [" ", "   ", "\t", " \r", "\u{c}"]
