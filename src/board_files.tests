@@ -22,6 +22,22 @@ test "a window may end anywhere, even in a line that's longer than several" {
   for size in 1..50 { expect read_quickly("board", size) == boards.parse(text) }
 }
 
+test "a file with a bad ending anywhere is left to the caller" {
+  var rng = random.new(each(0..6))
+  nets = "net X U.A J.1 # data\r\nnet Y U.B\r\n#{"-".repeat(80)}\nnet Z U.C"
+  text = "part p 0x1 2 # head\nio A B C\nchip U p\npassive J\n{nets}{each("", " # last")}"
+  window_size = each(7, 150)
+  io.save("board", text)
+  expect read_quickly("board", window_size) == boards.parse(text)
+
+  io.save("board", text + "\r")
+  expect read_quickly("board", window_size) is none
+  samples.each_bad_ending(edit rng, text, (spoiled, _) => {
+    io.save("board", spoiled)
+    expect read_quickly("board", window_size) is none
+  })
+}
+
 test "a net on the first line isn't skipped" {
   io.save("board", "{each("", "\u{feff}")}net X U.A\npart p 0x1 2\nio A\nchip U p\n")
   expect read_quickly("board", 20) is none

@@ -207,6 +207,20 @@ test "a bad ending is refused at a file's very end" with scenarios {
   })
 }
 
+test "a bad ending is refused on its own line, wherever it is in either file" (seed: u64) {
+  var rng = random.new(seed)
+  sample = samples.sample(edit rng, 8)
+  message = "a line must end with LF or CR LF"
+  samples.each_bad_ending(edit rng, sample.board, (text, line) => {
+    expect boards.parse(text) fails Invalid { line, message }
+  })
+
+  board = boards.parse(sample.board)
+  samples.each_bad_ending(edit rng, "# from the oven\r\n{sample.unit}", (text, line) => {
+    expect units.parse(board, text) fails Invalid { line, message }
+  })
+}
+
 test "a bad ending comes after an earlier line's mistake, and before any other" with scenarios {
   with_tool(() => {
     expect run_on("wire\n\r", "") == refused("board:1: a board has no statement wire")

@@ -19,8 +19,8 @@ pub const odd_comment = "\t\u{e}\u{1c}\u{84}\u{86}\u{c5}\u{2005}\u{2027}\u{202a}
 
 fn line(edit rng: Rng, words: [Text]) -> Text {
   if rng.chance(0.8) { return words.join(" ") + "\n" }
-  gaps = [" ", "   ", "\t", " \r", "\u{c}"]
-  endings = ["\n", "\r\n", " \n\n", " # U1.A é \u{1b}\n", "\n# net A B\n"]
+  gaps = [" ", "   ", "\t", " \t"]
+  endings = ["\n", "\r\n", " \n\n", " # U1.A é \u{1b}\n", "\n# net A B\n", " #{odd_comment}\r\n"]
   indent = if rng.chance(0.3) { "  " } else { "" }
   "{indent}{words.join(gaps[rng.below(gaps.size)])}{endings[rng.below(endings.size)]}"
 }
@@ -104,6 +104,16 @@ pub fn sample(edit rng: Rng, max_pins: Int) -> Sample {
 
 // Adds the connection that every board needs, and leaves all the chips' pins spare.
 pub fn unwired(chips: Str) -> Text { "{chips}\npassive J\nground J.1" }
+
+// Puts a bad ending before each of the text's characters in turn, and then at its end. `check` gets
+// each of those texts, with the number of the spoiled line.
+pub fn each_bad_ending<E>(edit rng: Rng, text: Str, check: fn(Str, Int) fails E) {
+  for at in 0..=text.size {
+    if at < text.size and text.bytes.decode_char(at) is none { continue }
+    rest = "{bad_endings[rng.below(bad_endings.size)]}{text[at..]}"
+    if not rest.starts_with("\r\n") { check("{text[..at]}{rest}", text[..at].count("\n") + 1) }
+  }
+}
 
 // Makes one mistake, most often by putting a word or a line where it doesn't belong.
 pub fn spoil(edit rng: Rng, text: Str) -> Text {

@@ -21,6 +21,15 @@ pub fn each_statement(text: Str, handle: fn(Statement) fails Invalid) {
   }
 }
 
+// A break is any character that an editor may show as a line's end.
+spec fn has_break_at(text: [u8], at: Int) -> Bool {
+  if not 0 <= at < text.size { return false }
+  text[at] is '\n' | '\r' | '\u{b}' | '\u{c}'
+    or text[at..].starts_with("\u{85}")
+    or text[at..].starts_with("\u{2028}")
+    or text[at..].starts_with("\u{2029}")
+}
+
 // Passes on the statement of the line that starts at `start`, if it has one, and returns where the
 // next line starts. `words` is scratch space.
 //
@@ -33,6 +42,15 @@ pub inline fn read_line(
   handle: fn(Statement) fails Invalid,
 ) -> Size {
   from text
+
+  // What's taken for one line looks like one line, so it can't hide a second statement.
+  claim if succeeds {
+    every at in start..result {
+      if has_break_at(text.bytes, at) {
+        text.bytes[at..result] == "\n" or text.bytes[at..result] == "\r\n"
+      }
+    }
+  }
 
   words.clear()
   var at = text.bytes.skip(start, blanks)
