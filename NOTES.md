@@ -9,8 +9,6 @@
   it's INCOMPLETE, with an exit code of its own, so that the line can decide.
 - Only the chain's chips and the two rails drive anything. There's no way to describe another
   driver, such as an oscillator, so the tester would drive against it.
-- Should a CR with no LF after it end a line, or be refused? Here it's a space, so a comment runs on
-  past it, and hides what an editor may show as the next statement.
 - Should readings that contradict each other get a report of their own? Here one noisy reading, or a
   look-alike chip, fails the board but can be reported as a bridge or an open that isn't there.
 - Should the follow-ups have a limit? Here they don't, so tens of thousands of connections that are
@@ -27,6 +25,8 @@
 6. A board is quick to test: a good one takes a few dozen patterns for each round of counting and no
    follow-up, with 64 clocks to a word.
 7. No unit passes unless at least one connection was tested.
+8. A file is either refused, or each statement that its reader would see on a line of its own takes
+   effect.
 
 ## Other rules
 - A pin that the description doesn't connect is a spare. It's driven and read to find bridges to it,

@@ -36,9 +36,15 @@ connection that the chain can't reach may go unseen, even if the other connectio
 
 ## The two files
 
-Each line is a statement, and ends with LF or CR LF. Spaces or tabs separate its words, and a space
-that isn't ASCII is refused. A word that begins with `#` starts a comment, and a name has to be
-declared before it's used. The first file describes the board as it's meant to be.
+Each line is a statement. Spaces or tabs separate its words, and a space that isn't ASCII is
+refused. A word that begins with `#` starts a comment, and a name has to be declared before it's
+used.
+
+A line ends with LF or CR LF, which may be mixed, and the last one needs no ending. Anything else
+that can be shown as a line's end is refused, even in a comment: a CR with no LF straight after it,
+vertical tab, form feed, U+0085, U+2028 and U+2029. A comment may hold any other text.
+
+The first file describes the board as it's meant to be.
 
 | Statement | Meaning |
 |-|-|
@@ -94,7 +100,12 @@ to the diagnosis that's handed to the report. They don't say that a run never pa
 
 Every board, however it was read, has each pin listed once and on its own net. That's proved of the
 code that builds it. The rest of being well formed is checked on every run, as the board is made:
-each net has a pin, the nets' lists are in order, and the chips' pins are end to end.
+it has a connection, each net has a pin, the nets' lists are in order, and the chips' pins are end
+to end.
+
+It's also proved that a line of a unit's file is accepted only if nothing in it can be shown as a
+line's end, apart from its own LF or CR LF. A description has quicker ways to be read, so there
+that's only tested.
 
 Checked on every pattern: the simulator, whose chips power up with all their drivers enabled, panics
 if two are ever driving one connection, or one is driving a rail.
@@ -105,7 +116,8 @@ Only tested:
   every combination of opens and bridges, and has to say exactly what a plain model says could be
   known. On larger random boards, it's compared with the faults that were put in.
 - That the right chips are accepted, and that a good board takes few patterns and full words.
-- Reading the files, and that a net gets each pin that its line mentions.
+- Reading the files: that a sound one is accepted, that each statement takes effect, and that a net
+  gets each pin that its line mentions.
 - Gathering TDO's words into readings, and printing the report with its totals.
 - The whole report, and each complaint about the input, against the plain version in src/plain.
 - The simulator, against the electrical model, and against plain chips that shift a bit at a time.

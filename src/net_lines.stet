@@ -43,9 +43,11 @@ pub fn Piece.of(known: Known, text: Str) -> Piece {
     (label.start, label.end) = (start, piece.kept.size)
   }
 
+  // Each line keeps its own ending, since an added LF would make a CR at the file's end look right.
   for edit line in piece.other_lines {
     start = piece.kept.size
-    piece.kept.add("{text[line.start..].cut('\n').0}\n")
+    rest = text[line.start..]
+    piece.kept.add(rest.first_bytes(rest.bytes.find_or_end('\n') + 1))
     line.start = start
   }
 
@@ -56,9 +58,9 @@ pub fn Piece.of(known: Known, text: Str) -> Piece {
 simd fn Piece.split_lines(edit self, known: Known, text: [u8], edit pin_names: List<u64>) {
   var at: Size = 0
   while at < text.size {
-    if @add_net(known, text, at, edit pin_names) is some(end) {
+    if @add_net(known, text, at, edit pin_names) is some(next) {
       @starts.push(u32(@members.size))
-      at = end + 1
+      at = next
     } else {
       net_count = @starts.size - 1
       @names.truncate(net_count)
@@ -81,8 +83,8 @@ inline fn short_key(text: [u8], start: Size, size: Int) -> u64 {
   text.load_le64(start) & bits.low_mask(8 * size)
 }
 
-// Returns where the line ends, or none if it's not an ordinary net, of chips that are already
-// known.
+// Returns where the next line starts, or none if this one isn't an ordinary net, of chips that are
+// already known.
 inline fn Piece.add_net(
   edit self,
   known: Known,
@@ -108,7 +110,7 @@ inline fn Piece.add_net(
   }
 
   var at = base + name_size, has_pin = false
-  while text[at] == ' ' or text[at] is '\t' | '\r' {
+  while text[at] == ' ' or text[at] == '\t' {
     at += 1
     gaps &= gaps -% 1
     if gaps == 0 {
@@ -126,10 +128,7 @@ inline fn Piece.add_net(
       pin_names.push(pin_name(text, dot + 1, end))
       has_pin = true
     } else if at < end {
-      if text[at] == '#' {
-        return if has_pin { at + text[at..].find_or_end('\n') } else { none }
-      }
-
+      if text[at] == '#' { break }
       if not known.is_plain_passive_pin(text[at..end]) { return none }
       @passive_labels.push(PassiveLabel { net: @starts.size - 1, start: at, end })
       has_pin = true
@@ -138,7 +137,13 @@ inline fn Piece.add_net(
     at = end
   }
 
-  if has_pin and text[at] == '\n' { at } else { none }
+  if not has_pin { return none }
+  match text[at] {
+    '\n' => at + 1
+    '\r' if text[at + 1] == '\n' => at + 2
+    '#' => (try statements.find_ending(text, at)).1
+    else => none
+  }
 }
 
 inline fn find_name(names: NameTable, text: [u8], start: Size, end: Size) -> Size? {

@@ -121,7 +121,7 @@ pub fn spoil(edit rng: Rng, text: Str) -> Text {
   source = copy lines[rng.below(lines.size)]
   at = rng.below(lines.size)
   word = rng.below(lines[at].size)
-  oddities = ["ground", "power", "net", "J", "J.", ".", "#", "\u{0}", "\u{7f}", "\u{85}", "\u{b}"]
+  oddities = bad_endings + ["ground", "power", "net", "J", "J.", ".", "#", "\u{0}", "\u{7f}"]
   match rng.below(7) {
     0 => lines.insert(at, source)
     1 => lines[at][word] = source[min(word, source.size - 1)]

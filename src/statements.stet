@@ -1,13 +1,13 @@
 // The syntax that both input files share: one statement on each line, made of words.
+import masks
 
 pub data Statement { line: Int, keyword: Str, operands: [Str] }
 pub data Invalid { line: Int, message: Text }
 
 pub fn Statement.invalid(self, message: Str) -> Invalid { Invalid { line: @line, message } }
 
-const blanks = ascii_set(" \t\r\u{c}")
+const blanks = ascii_set(" \t")
 const visible = ascii_set_where(c => c is '!'..='~')
-const separators = ascii_set(" \t\r\u{c}\n")
 
 // A file may start with a byte order mark, and one that was converted twice may have two.
 pub fn without_marks(text: Str) -> Str { text.trim_prefix("\u{feff}").trim_prefix("\u{feff}") }
@@ -28,6 +28,48 @@ spec fn has_break_at(text: [u8], at: Int) -> Bool {
     or text[at..].starts_with("\u{85}")
     or text[at..].starts_with("\u{2028}")
     or text[at..].starts_with("\u{2029}")
+}
+
+// The same test for three bytes of UTF-8, in a form that can be vectorized.
+inline fn starts_break(first: u8, second: u8, third: u8) -> Bool {
+  first is '\n'..='\r'
+    or (first == 0xc2 and second == 0x85)
+    or (first == 0xe2 and second == 0x80 and third is 0xa8 | 0xa9)
+}
+
+// Returns where the first break from `start` on is, or else the text's size.
+simd fn find_break(text: [u8], start: Size) -> Size {
+  require start <= text.size
+  claim start <= result <= text.size and (result == text.size or has_break_at(text, result))
+  claim every at in start..result { not has_break_at(text, at) }
+
+  // A break that starts in a block of 32 bytes may take two more.
+  var at = start
+  while at + 34 <= text.size {
+    invariant start <= at <= text.size and every done in start..at { not has_break_at(text, done) }
+
+    found = masks.bitmask_x32(k => starts_break(text[at + k], text[at + k + 1], text[at + k + 2]))
+    if found != 0 { return at + masks.first_set_bit(found) }
+    at += 32
+  }
+
+  while at < text.size {
+    invariant start <= at <= text.size and every done in start..at { not has_break_at(text, done) }
+
+    if starts_break(text[at], text.get(at + 1) else 0, text.get(at + 2) else 0) { break }
+    at += 1
+  }
+
+  at
+}
+
+// For the line that `start` is in, returns where its ending starts and where the next line does.
+// Returns none if it has a break other than LF or CR LF.
+pub inline fn find_ending(text: [u8], start: Size) -> (Size, Size)? {
+  end = find_break(text, start)
+  if end == text.size { return (end, end) }
+  if text[end] == '\n' { return (end, end + 1) }
+  if text[end] == '\r' and text.get(end + 1) == '\n' { (end, end + 2) } else { none }
 }
 
 // Passes on the statement of the line that starts at `start`, if it has one, and returns where the
@@ -52,12 +94,15 @@ pub inline fn read_line(
     }
   }
 
+  (line_end, next) = find_ending(text, start)
+    else fail Invalid { line, message: "a line must end with LF or CR LF" }
+
   words.clear()
   var at = text.bytes.skip(start, blanks)
-  while at < text.size and text[at] is not '\n' | '#' {
+  while at < line_end and text[at] != '#' {
     var end = text.bytes.skip(at, visible)
-    if end < text.size and not separators.has(text[end]) {
-      end += text.bytes[end..].find_in_or_end(separators)
+    if end < line_end and not blanks.has(text[end]) {
+      end += text.bytes[end..line_end].find_in_or_end(blanks)
       check_word(text[at..end], line)
     }
 
@@ -69,7 +114,7 @@ pub inline fn read_line(
     handle(Statement { line, keyword: words[0], operands: words[1..] })
   }
 
-  min(at + text.bytes[at..].find_or_end('\n') + 1, text.size)
+  next
 }
 
 // Names are printed in the report as they are, and one word mustn't look like two.

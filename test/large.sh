@@ -53,6 +53,12 @@ expect 1 'patterns  36 counting, 2 to follow up' \
   'open      one or more of U99.1999 U199.1999 on N99_1999' \
   'FAIL: 200,000 connections, 199,997 passed, 3 failed, 0 untested'
 
+# A lone CR is caught in a comment far into the file, and at its very end.
+awk 'NR == 100000 { printf "%s # data\r", $0; next } { print }' board > hidden
+"$PROGRAM" hidden unit 2>&1 | grep -qF 'hidden:100000: a line must end with LF or CR LF'
+{ cat board; printf '# the end\r'; } > cut
+"$PROGRAM" cut unit 2>&1 | grep -qF 'cut:202202: a line must end with LF or CR LF'
+
 # A pin that's on two nets is caught, however far apart they are.
 echo 'net LAST U0.0' >> board
 "$PROGRAM" board unit 2>&1 | grep -qF 'board:202202: U0.0 is already on N0_0'

@@ -7,8 +7,13 @@ pub fn Statement.invalid(self, message: Str) -> Invalid { Invalid { line: @line,
 
 // A comment starts at a word that begins with #, so that RESET# can still be a name.
 pub fn each_statement(text: Str, handle: fn(Statement) fails Invalid) {
-  for index, content in text.trim_prefix("\u{feff}").lines() {
+  unmarked = text.trim_prefix("\u{feff}").trim_prefix("\u{feff}").replace("\r\n", "\n")
+  for index, content in unmarked.split('\n').list() {
     line = index + 1
+    if content.chars.any(c => c is '\r' | '\u{b}' | '\u{c}' | '\u{85}' | '\u{2028}' | '\u{2029}') {
+      fail Invalid { line, message: "a line must end with LF or CR LF" }
+    }
+
     var words = List<Str>()
     for word in content.words() {
       if word.starts_with("#") { break }
