@@ -1,18 +1,7 @@
 # Notes
 
 ## Open questions
-- SPEC.md gives no electrical model. Here a pin that nothing drives reads high, low wins when bridged
-  drivers disagree, and a rail beats any driver. The diagnosis relies on all three.
-- A bridge is taken to be on the board's side of a joint, so it joins two whole connections, and an
-  open pin takes no part in it. Can a ball touch its neighbor and miss its own pad?
-- Should a board with no faults, but with connections that couldn't be tested, count as good? Here
-  it's INCOMPLETE, with an exit code of its own, so that the line can decide.
-- Only the chain's chips and the two rails drive anything. There's no way to describe another
-  driver, such as an oscillator, so the tester would drive against it.
-- Should readings that contradict each other get a report of their own? Here one noisy reading, or a
-  look-alike chip, fails the board but can be reported as a bridge or an open that isn't there.
-- Should the follow-ups have a limit? Here they don't, so tens of thousands of connections that are
-  all bridged together can take minutes. With one, the report would leave some joints unexplained.
+None.
 
 ## Rules that must always hold
 1. No pattern enables two drivers on the same intended connection, or any driver on a rail. That
@@ -29,6 +18,16 @@
    effect.
 
 ## Other rules
+- A pin that nothing drives reads high, low wins when bridged drivers disagree, and a rail beats any
+  driver.
+- A bridge joins two whole connections, and an open pin takes no part in it. A ball that misses its
+  pad and touches a neighbor isn't simulated.
+- INCOMPLETE has its own exit code, and isn't a pass.
+- Only the chain's chips and the two rails drive anything. Any other driver can't be described, and
+  mustn't be called `passive`, since the tester would drive against it.
+- Readings that contradict each other get no report of their own. Noise or a look-alike chip may be
+  reported as a solder fault.
+- Follow-ups have no limit.
 - A pin that the description doesn't connect is a spare. It's driven and read to find bridges to it,
   and one that's found fails the board. Its own joint isn't tested or reported. A bridge that
   changes no reading, as from a spare `out` pin to a rail or a spare `in` pin to power, leaves the

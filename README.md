@@ -30,7 +30,7 @@ connection that the chain can't reach may go unseen, even if the other connectio
 | 0 | PASS: every connection was tested, and is sound |
 | 1 | FAIL: there's a fault |
 | 2 | The command line or an input file is wrong |
-| 3 | INCOMPLETE: no fault was found, but some connections couldn't be tested |
+| 3 | INCOMPLETE: no fault was found, but some connections couldn't be tested. This isn't a pass |
 | 4 | STOPPED: the chips differ from the description |
 | 5 | The report couldn't be written |
 
@@ -59,14 +59,32 @@ A connection is a net, or a rail that has a pin of a chip or of a passive part. 
 no connections is refused. One that was cut off after some of its nets can't be told from a smaller
 board, so a unit can pass with open joints on the nets that were lost.
 
-The second says what's wrong with the simulated unit, and is empty if nothing is. Only the simulator
-reads it. The tester has to find its faults through the four wires.
+**Don't call a part `passive` if it drives a pin,** as an oscillator does. A driver outside the
+chain can't be described, and the tester would drive against it.
+
+The second file says what's wrong with the simulated unit, and is empty if nothing is. Only the
+simulator reads it. The tester has to find its faults through the four wires.
 
 | Statement | Meaning |
 |-|-|
 | `open U3.CLK U1.C3` | These joints don't conduct |
 | `bridge U1.A3 U1.A4` | Solder joins two pins. Either may be `ground` or `power` |
 | `fit U2 pipit`, `missing U2`, `extra pipit` | A wrong chip, an empty place, or one more chip at the chain's far end. This file may declare parts too |
+
+## Limits
+
+- The diagnosis assumes that a pin which nothing drives reads high, that low wins when bridged
+  drivers disagree, and that a rail beats any driver.
+- A bridge joins whole connections. A ball that misses its pad and touches a neighbor isn't
+  simulated.
+- A bridge that changes no reading leaves the board passing. That includes one from a spare
+  (unconnected) `out` pin to a rail, or from a spare `in` pin to power.
+- A look-alike chip, with the right ID and the right lengths of register, is taken for the real one.
+- Readings that contradict each other get no report of their own. Noise or a look-alike chip may be
+  reported as a solder fault that isn't there. A pin that read wrongly is only called `erratic` if
+  its connection has no other fault or bridge.
+- Follow-ups have no limit, and a connection takes another round of counting for each `out` pin
+  after its first. So some units take minutes (see Speed).
 
 ## What's proved, and what's tested
 
