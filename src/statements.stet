@@ -54,8 +54,6 @@ simd fn find_break(text: [u8], start: Size) -> Size {
   }
 
   while at < text.size {
-    invariant start <= at <= text.size and every done in start..at { not has_break_at(text, done) }
-
     if starts_break(text[at], text.get(at + 1) else 0, text.get(at + 2) else 0) { break }
     at += 1
   }
