@@ -2,6 +2,7 @@
 import ./bits { Width }
 import ./cells { Line }
 import ./parts { InstructionSize }
+import ./sparse { Pattern }
 
 // The four test wires, as an adapter offers them.
 pub port Wires {
@@ -9,9 +10,10 @@ pub port Wires {
   // sampled into bit n of the result.
   clock(tms: u64, tdi: u64, cycles: Width) -> u64
 
-  // Clocks a word for each of `expected`'s, with TMS and TDI low, and compares TDO with it, as a
-  // player of JTAG's vector files does. It does just what `compare_by_words` does.
-  compare(expected: [Line], edit differences: List<Difference>)
+  // Clocks a word for each of `expected`'s, with TMS low and the start of `tdi` on TDI, and
+  // compares TDO with it, as a player of JTAG's vector files does. It does just what
+  // `compare_by_words` does.
+  compare(tdi: Pattern, expected: [Line], edit differences: List<Difference>)
 
   // Clocks a frame for each of `count` rows in turn, with the row on TDI, and replaces the row with
   // what came out on TDO. The rows are interleaved: line n of row r is `rows[n * count + r]`. It
@@ -74,13 +76,15 @@ pub fn data_frame(size: Size) -> Frame {
 }
 
 pub inline fn compare_by_words(
+  tdi: Pattern,
   expected: [Line],
   edit differences: List<Difference>,
   clock: fn(u64, u64, Width) -> u64,
 ) {
   differences.clear()
   for index, line in expected {
-    changed = cells.line_of(k => clock(0, 0, bits.word_size) ^ line[k])
+    first = index * cells.words_per_line
+    changed = cells.line_of(k => clock(0, tdi.word(first + k), bits.word_size) ^ line[k])
     if not cells.is_blank(changed) { differences.push(Difference { index, cells: changed }) }
   }
 }

@@ -9,6 +9,7 @@ import ./nets { ground, power }
 import ./parts { PinKind }
 import ./protocol { Difference, Frame, Wires }
 import ./simulator/chain { Chain }
+import ./sparse { Pattern }
 import ./tester
 import ./units { Unit }
 
@@ -113,8 +114,9 @@ fn NoisyWires.clock_word(edit self, tms: u64, tdi: u64, cycles: Width) -> u64 {
 NoisyWires is Wires {
   fn clock(edit self, tms: u64, tdi: u64, cycles: Width) -> u64 { @clock_word(tms, tdi, cycles) }
 
-  fn compare(edit self, expected: [Line], edit differences: List<Difference>) {
+  fn compare(edit self, tdi: Pattern, expected: [Line], edit differences: List<Difference>) {
     protocol.compare_by_words(
+      tdi,
       expected,
       edit differences,
       (tms, word, n) => @clock_word(tms, word, n),

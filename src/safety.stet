@@ -2,6 +2,7 @@
 import ./cells { Line }
 import ./nets { PinId, Wiring, ground, power }
 import ./protocol { row_has }
+import ./sparse { Pattern }
 
 spec fn may_drive(wiring: Wiring, pin: PinId) -> Bool {
   pin < wiring.pin_nets.size and wiring.pin_nets[pin] != ground and wiring.pin_nets[pin] != power
@@ -18,6 +19,21 @@ pub spec fn are_safe_rows(wiring: Wiring, count: Int, rows: [Line]) -> Bool {
       }
     }
   }
+}
+
+// The same, for one pattern.
+pub spec fn is_safe(wiring: Wiring, pattern: Pattern) -> Bool {
+  every a: PinId {
+    if pattern.has(2 * a + 1) {
+      may_drive(wiring, a) and every b in 0..a {
+        if pattern.has(2 * b + 1) { wiring.pin_nets[a] != wiring.pin_nets[b] }
+      }
+    }
+  }
+}
+
+pub spec fn is_idle(pattern: Pattern) -> Bool {
+  every cell: Int { not pattern.has(cell) }
 }
 
 // In a probe, one pin pulls low and nothing else is driven. Exactly the pins that touch it will

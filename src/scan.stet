@@ -4,6 +4,7 @@ import ./boards { Board, Chip }
 import ./cells { Cells, Line, blank, cells_per_line, line_of, words_per_line }
 import ./nets { PinId }
 import ./protocol { Difference, Instruction, Scan, Wires, cells_per_pin, enable_cell, level_cells }
+import ./sparse { Pattern }
 
 // How many cycles a function has clocked so far.
 spec fn clocked() -> Int {
@@ -118,37 +119,36 @@ fn run(select_cycles: Int, input: Bits) -> Bits {
   tdo.slice(start, input.size)
 }
 
-// The levels that TMS and TDI should have in one cycle of a scan that enables at most one pin.
-spec fn is_probe_cycle(pin_count: Int, enabled: PinId?, cycle: Int, tms: Bool, tdi: Bool) -> Bool {
+// The levels that TMS and TDI should have in one cycle of a pattern's scan.
+spec fn is_cycle_of(pin_count: Int, pattern: Pattern, cycle: Int, tms: Bool, tdi: Bool) -> Bool {
   scan = protocol.data_scan(2 * pin_count)
+  cell = cycle - scan.first_shift()
   0 <= cycle < scan.cycles()
     and tms == scan.tms_at(cycle)
-    and tdi == (enabled is some(pin) and cycle == scan.first_shift() + 2 * pin + 1)
+    and tdi == (0 <= cell < scan.size and pattern.has(cell))
 }
 
-// Shifts in a pattern for `pin_count` pins, in which only the enable cell of `enabled` is set. Any
-// line that comes out unlike `expected`'s is passed to `receive`, as its number and the cells that
-// differ. `scratch` is only kept for its memory.
+// Shifts in a pattern for `pin_count` pins. Any line that comes out unlike `expected`'s is passed
+// to `receive`, as its number and the cells that differ. `scratch` is only kept for its memory.
 inline fn stream(
   pin_count: Size,
-  enabled: PinId?,
+  pattern: Pattern,
   expected: [Line],
   edit scratch: List<Difference>,
   receive: fn(Size, Line),
 ) {
   require pin_count > 0, expected.size == cells.lines_for(pin_count)
-  proved require if enabled is some(pin) { pin < pin_count }
 
   // The wires carry one whole scan of that pattern, and nothing else.
   claim before Wires.clock(tms, tdi, cycles) {
     every n in 0..cycles {
-      is_probe_cycle(pin_count, enabled, clocked() + n, has_bit(tms, n), has_bit(tdi, n))
+      is_cycle_of(pin_count, pattern, clocked() + n, has_bit(tms, n), has_bit(tdi, n))
     }
   }
 
-  claim before Wires.compare(lines, _) {
+  claim before Wires.compare(tdi, lines, _) {
     every n in 0..lines.size * cells_per_line {
-      is_probe_cycle(pin_count, enabled, clocked() + n, false, false)
+      is_cycle_of(pin_count, pattern, clocked() + n, false, tdi.has(n))
     }
   }
 
@@ -157,62 +157,37 @@ inline fn stream(
 
   frame = protocol.data_frame(pin_count * cells_per_pin)
   last = expected.size - 1
-  marked = if enabled is some(pin) { enable_cell(pin) / cells_per_line } else { last }
 
   _ = Wires.clock(frame.before.tms, 0, frame.before.cycles)
-  Wires.compare(expected[..marked], edit scratch)
+  Wires.compare(pattern, expected[..last], edit scratch)
   for difference in scratch { receive(difference.index, difference.cells) }
-  var tdo = blank
-  if marked < last {
-    for k in 0..words_per_line {
-      invariant clocked() == 3 + marked * cells_per_line + k * word_size
-
-      tdo[k] = Wires.clock(0, probe_word(enabled, marked * words_per_line + k), word_size)
-    }
-
-    receive(marked, line_of(k => tdo[k] ^ expected[marked][k]))
-    tdo = blank
-    Wires.compare(expected[marked + 1..last], edit scratch)
-    for difference in scratch { receive(marked + 1 + difference.index, difference.cells) }
-  }
 
   // TMS is high for the last cell, which ends the shift.
   (first_word, last_word) = (last * words_per_line, (frame.size - 1) / word_size)
+  var tdo = blank
   for index in first_word..last_word {
     invariant clocked() == 3 + index * word_size
 
-    tdo[index - first_word] = Wires.clock(0, probe_word(enabled, index), word_size)
+    tdo[index - first_word] = Wires.clock(0, pattern.word(index), word_size)
   }
 
   cycles = frame.size - last_word * word_size
-  tdo[last_word - first_word] =
-    Wires.clock(bits.only(cycles - 1), probe_word(enabled, last_word), cycles)
+  tdo[last_word - first_word] = Wires.clock(bits.only(cycles - 1), pattern.word(last_word), cycles)
   receive(last, line_of(k => tdo[k] ^ expected[last][k]))
   _ = Wires.clock(frame.after.tms, 0, frame.after.cycles)
 }
 
-// Returns word number `index` of the pattern.
-inline fn probe_word(enabled: PinId?, index: Size) -> u64 {
-  claim every n in 0..word_size {
-    has_bit(result, n) == (enabled is some(pin) and index * word_size + n == 2 * pin + 1)
-  }
-
-  cell = enable_cell(enabled else return 0)
-  if cell / word_size == index { bits.only(cell % word_size) } else { 0 }
-}
-
-// Sends a pattern that enables at most one pin's driver, and returns the reading that comes out.
-pub fn pins(pin_count: Size, enabled: PinId?) -> Cells {
-  proved require if enabled is some(pin) { pin < pin_count }
+// Sends a pattern, and returns the reading that comes out.
+pub fn pins(pin_count: Size, pattern: Pattern) -> Cells {
   claim stream.calls.size == 1
-  claim before stream(count, pin, _, _, _) { count == pin_count and pin == enabled }
+  claim before stream(count, sent, _, _, _) { count == pin_count and sent == pattern }
 
   zeros = Cells.zeros(pin_count)
   var reading = Cells.zeros(pin_count), scratch = List<Difference>()
   scratch.reserve_exact(zeros.lines.size)
   stream(
     pin_count,
-    enabled,
+    pattern,
     zeros.lines,
     edit scratch,
     (index, line) => reading.lines[index] = line,
@@ -231,16 +206,30 @@ pub type Changes {
 
 pub fn Changes.new() -> Changes { Changes {} }
 
-// Sends a pattern as `pins` does.
-pub fn changed_pins(pin_count: Size, enabled: PinId?, resting: Cells, edit changes: Changes) {
+// Sends the pattern `idle`, with the enable cell of `enabled` set too.
+pub fn changed_pins(
+  pin_count: Size,
+  idle: Pattern,
+  enabled: PinId?,
+  resting: Cells,
+  edit changes: Changes,
+) {
   proved require if enabled is some(pin) { pin < pin_count }
   claim stream.calls.size == 1
-  claim before stream(count, pin, _, _, _) { count == pin_count and pin == enabled }
+  claim before stream(count, sent, _, _, _) {
+    count == pin_count and every cell: Int {
+      sent.has(cell) == (idle.has(cell) or (enabled is some(pin) and cell == 2 * pin + 1))
+    }
+  }
+
   claim changes.answered == old changes.sent and changes.sent == enabled
+
+  var pattern = copy idle
+  if enabled is some(pin) { pattern.set(enable_cell(pin)) }
 
   var changed = changes.pins.take()
   changed.clear()
-  stream(pin_count, enabled, resting.lines, edit changes.scratch, (index, line) => {
+  stream(pin_count, pattern, resting.lines, edit changes.scratch, (index, line) => {
     cells.each_pin(index, line_of(k => line[k] & level_cells), pin => changed.push(pin))
   })
 

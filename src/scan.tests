@@ -41,17 +41,17 @@ test "a probe lands on its pin, wherever that is in a word or a line" {
   with Wires = Chain.new(board, units.flawless(board)) {
     reset()
     load(board, :preload)
-    resting = pins(pin_count, none)
+    resting = pins(pin_count, Pattern.new())
     load(board, :drive)
 
     var changes = Changes.new(), sent = List<PinId>()
     for pin in [0, 31, 32, 255, 256, group - 1, group, pin_count - 1].filter(it => it < pin_count) {
-      changed_pins(pin_count, pin, resting, edit changes)
+      changed_pins(pin_count, Pattern.new(), pin, resting, edit changes)
       expect changes.pins == sent
       sent = [pin]
     }
 
-    changed_pins(pin_count, none, resting, edit changes)
-    expect changes.pins == sent and pins(pin_count, none) == resting
+    changed_pins(pin_count, Pattern.new(), none, resting, edit changes)
+    expect changes.pins == sent and pins(pin_count, Pattern.new()) == resting
   }
 }

@@ -6,6 +6,7 @@ import ./protocol { Wires, enable_cell, level_cell }
 import ./samples
 import ./scan
 import ./simulator/chain { Chain }
+import ./sparse { Pattern }
 import ./survey { Survey }
 import ./units { Unit }
 
@@ -46,12 +47,13 @@ test "the simulator reads as the model of its faults does" (seed: u64) {
   solder = solder_of(board, unit)
   if solder.metals[ground] == solder.metals[power] { return }  // It has no power, so it stops.
 
+  idle = Pattern.new()
   with Wires = Chain.new(board, unit) {
     scan.reset()
     scan.load(board, :preload)
-    _ = scan.pins(wiring.pin_count(), none)
+    _ = scan.pins(wiring.pin_count(), idle)
     scan.load(board, :drive)
-    resting = scan.pins(wiring.pin_count(), none)
+    resting = scan.pins(wiring.pin_count(), idle)
     claim solder.gives_resting(wiring, resting)
 
     for round in Survey.of(wiring).rounds {
@@ -63,8 +65,8 @@ test "the simulator reads as the model of its faults does" (seed: u64) {
 
       var changes = scan.Changes.new()
       for driver in round.drivers {
-        scan.changed_pins(wiring.pin_count(), driver, resting, edit changes)
-        scan.changed_pins(wiring.pin_count(), none, resting, edit changes)
+        scan.changed_pins(wiring.pin_count(), idle, driver, resting, edit changes)
+        scan.changed_pins(wiring.pin_count(), idle, none, resting, edit changes)
         claim solder.gives_changes(wiring, driver, changes.pins)
       }
     }

@@ -12,6 +12,7 @@ import ./protocol { Wires }
 import ./safety
 import ./scan
 import ./solder { Solder }
+import ./sparse { Pattern }
 import ./survey { Round, Survey }
 
 pub data Results { evidence: Evidence, counting_patterns: Int, follow_ups: Int }
@@ -25,7 +26,7 @@ spec fn has_counted_as(wiring: Wiring, solder: Solder) -> Bool {
 
 // The same, for each follow-up.
 spec fn has_followed_as(wiring: Wiring, solder: Solder) -> Bool {
-  every scan.changed_pins(_, _, _, changes) returned _ {
+  every scan.changed_pins(_, _, _, _, changes) returned _ {
     if changes.answered is some(driver) { solder.gives_changes(wiring, driver, changes.pins) }
   }
 }
@@ -90,9 +91,9 @@ pub fn run(board: Board) -> Results {
       or (identify.check returned _
         and last scan.load(_, earlier) returned _
         and earlier == :preload
-        and last scan.pins(pin_count, enabled) returned _
+        and last scan.pins(pin_count, pattern) returned _
         and pin_count == board.wiring.pin_count()
-        and enabled is none
+        and safety.is_idle(pattern)
         and after scan.load(_, _) returned _ { scan.pins called })
   }
 
@@ -117,8 +118,8 @@ pub fn run(board: Board) -> Results {
       and safety.are_safe_rows(board.wiring, count, rows)
   }
 
-  claim before scan.stream(pin_count, enabled, _, _, _) {
-    (pin_count == board.wiring.pin_count() and safety.is_safe_probe(board.wiring, enabled))
+  claim before scan.stream(pin_count, pattern, _, _, _) {
+    (pin_count == board.wiring.pin_count() and safety.is_safe(board.wiring, pattern))
       or scan.load(instruction: :drive) never called
   }
 
@@ -147,7 +148,7 @@ fn take_control(board: Board) {
 fn follow_up(wiring: Wiring, edit seen: Evidence) -> Int {
   proved require seen.is_for(wiring)
   claim seen.is_final(wiring)
-  claim before scan.changed_pins(_, _, resting, _) { resting == (old seen).resting }
+  claim before scan.changed_pins(_, _, _, resting, _) { resting == (old seen).resting }
   claim every solder: Solder {
     if has_followed_as(wiring, solder) and (old seen).fits(wiring, solder) {
       seen.fits(wiring, solder)
@@ -183,10 +184,10 @@ fn follow_up(wiring: Wiring, edit seen: Evidence) -> Int {
   count
 }
 
-fn send_idle(wiring: Wiring) -> Cells { scan.pins(wiring.pin_count(), none) }
+fn send_idle(wiring: Wiring) -> Cells { scan.pins(wiring.pin_count(), Pattern.new()) }
 
 fn send_probe(wiring: Wiring, driver: PinId?, resting: Cells, edit changes: scan.Changes) {
   proved require safety.is_safe_probe(wiring, driver)
 
-  scan.changed_pins(wiring.pin_count(), driver, resting, edit changes)
+  scan.changed_pins(wiring.pin_count(), Pattern.new(), driver, resting, edit changes)
 }

@@ -8,8 +8,9 @@ import /src/boards { Board }
 import /src/cells { Line, cells_per_line, words_per_line }
 import /src/parts { IdCode, InstructionSize }
 import /src/protocol { Difference, Frame, Instruction, Wires }
+import /src/sparse { Pattern, Word }
 import /src/units { Unit }
-import ./circuit { Circuit, Word, bits_of, words_of }
+import ./circuit { Circuit, bits_of, words_of }
 import ./controller { State }
 
 type Chip {
@@ -67,15 +68,16 @@ pub fn Chain.new(board: Board, unit: Unit) -> Chain {
 pub Chain is Wires {
   fn clock(edit self, tms: u64, tdi: u64, cycles: Width) -> u64 { @clock_word(tms, tdi, cycles) }
 
-  fn compare(edit self, expected: [Line], edit differences: List<Difference>) {
-    first = @shifted_out / cells_per_line
-    end = (first + expected.size) * cells_per_line
-    is_in_step = @is_direct and @shifted_out % cells_per_line == 0 and end <= @cell_count
+  fn compare(edit self, tdi: Pattern, expected: [Line], edit differences: List<Difference>) {
+    end = expected.size * cells_per_line
+    is_in_step = @is_direct and @shifted_out == 0 and end <= @cell_count
     if is_in_step and @state == :shift_data and not @is_broken {
-      compare_lines(@circuit.levels.lines[first..first + expected.size], expected, edit differences)
+      compare_lines(@circuit.levels.lines[..expected.size], expected, edit differences)
+      @received.extend(tdi.words[..tdi.words.partition_point(word => word.index < end / 64)])
       @shifted_out = end
     } else {
       protocol.compare_by_words(
+        tdi,
         expected,
         edit differences,
         (tms, word, n) => @clock_word(tms, word, n),

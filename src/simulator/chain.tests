@@ -113,9 +113,13 @@ test "comparing many lines is the same as clocking each of their words" (seed: u
       }
     })
 
+    var tdi = Pattern.new()
+    for _ in 0..rng.below(20) { tdi.set(rng.below(6 * cells_per_line)) }
+
     var found = List<Difference>(), by_words = List<Difference>()
-    with Wires = edit chain { Wires.compare(expected, edit found) }
+    with Wires = edit chain { Wires.compare(tdi, expected, edit found) }
     protocol.compare_by_words(
+      tdi,
       expected,
       edit by_words,
       (tms, word, n) => plain.clock_word(tms, word, n),

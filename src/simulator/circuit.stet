@@ -10,12 +10,10 @@ import /src/cells { Cells, Line, line_of, words_per_line }
 import /src/columns
 import /src/nets { NetId, PinId, Wiring, ground, is_rail, power }
 import /src/protocol { each_pin_in, enable_cell, level_cell, level_cells }
+import /src/sparse { Word }
 import /src/touching { Touching }
 import /src/units { Unit }
 import ./fitting
-
-// One word of a pattern. A pattern is a list of those that aren't 0.
-pub data Word { index: Size, cells: u64 }
 
 // The pins are those of the chips that are really there. Masks pick them by their level cells.
 pub type Circuit {
