@@ -7,15 +7,12 @@ import ./bits
 import ./names { NameList, NameTable, max_short_size }
 import ./parts { Catalog, Part }
 import ./statements { Invalid, Statement, each_statement }
-import ./nets { Listing, NetId, PinId, Wiring, ground, is_rail, power }
+import ./nets { Hold, Level, Listing, NetId, PinId, Terminal, Wiring, ground, is_rail, power }
 
 pub data Chip { name: Text, part: Frozen<Part>, first_pin: PinId }
 
 // A pin of a part that has no test register. `label` is its index in the board's `passive_labels`.
 pub data PassivePin { net: NetId, label: Size }
-
-// What a label such as U1.A4 names.
-pub type Terminal = scanned(PinId) | passive(NetId)
 
 // The nets that have no names come last. Each is one spare pin's.
 pub type Board {
@@ -34,6 +31,7 @@ pub type Board {
   claim are_in_order(@passive_pins)
   claim has_no_bare_net(@wiring, @passive_pins)
   claim has_connection(@wiring, @passive_pins, @net_names.size())
+  claim every net, _ in @wiring.holds { net < @net_names.size() }
   claim not @catalog.is_unfinished  // So no other file can add to its parts.
 
 // Each chip's pins follow the last one's, and together they're the whole chain's.
@@ -106,15 +104,16 @@ fn find_pin(chips: [Chip], chip_names: NameTable, label: [u8]) -> PinId? {
   chip.first_pin + try chip.part.pins.find(try name)
 }
 
+// Finds what a label such as U1.A4 names.
 pub fn Board.find_terminal(self, label: Str) -> Terminal? {
   if find_pin(@chips, @chip_names, label) is some(pin) { return :scanned(pin) }
-  :passive(@passive_nets[try @passive_labels.find(label)])
+  :passive(try @passive_labels.find(label))
 }
 
 pub fn Board.net_of(self, terminal: Terminal) -> NetId {
   match terminal {
     :scanned(pin) => @wiring.net_of(pin)
-    :passive(net) => net
+    :passive(label) => @passive_nets[label]
   }
 }
 

@@ -63,6 +63,45 @@ test refusal {
   "net A J1.1\nnet B J1.1"              => "J1.1 is already on A"
 }
 
+test "each pin of a hold becomes its net's holder" {
+  nets = "net A U1.A U2.A\nnet B J1.1 J1.2\nhold low J1.2 U2.A\nnet C U1.C\nhold high U1.C"
+  expect parse(padded(two_chips + nets)).wiring.holds == Map.of_pairs([
+    (NetId(2), Hold { holder: :scanned(3), level: :low }),
+    (NetId(3), Hold { holder: :passive(1), level: :low }),
+    (NetId(4), Hold { holder: :scanned(2), level: :high }),
+  ])
+
+  expect_readers_agree(two_chips + nets)
+}
+
+// The lines start at number 10, and a later one has a mistake of its own.
+fn hold_refusal(lines: Str) -> Text {
+  text = "{two_chips}net A U1.A U1.B U1.C J1.1\nground U2.C J1.2\n{lines}"
+  expect_readers_agree(text)
+  _ = parse(text + "\nwire") catch e {
+    if e is Invalid(invalid) { return "{invalid.line}: {invalid.message}" }
+  }
+
+  "accepted"
+}
+
+test hold_refusal {
+  "hold"                          => "10: expected: hold low PIN... or hold high PIN..."
+  "hold low # U1.A"               => "10: expected: hold low PIN... or hold high PIN..."
+  "hold LOW U1.A"                 => "10: expected: hold low PIN... or hold high PIN..."
+  "hold high U1.B"                => "10: U1.B can't drive, so it can't hold a net"
+  "hold low U2.A"                 => "10: no earlier net has U2.A"
+  "hold low U2.C"                 => "10: no earlier net has U2.C"
+  "hold low J1.2"                 => "10: no earlier net has J1.2"
+  "hold low A"                    => "10: no earlier net has A"
+  "hold low U2.A\nnet B U2.A"     => "10: no earlier net has U2.A"
+  "hold low J1.3\nnet B J1.3"     => "10: no earlier net has J1.3"
+  "chip U3 wren\nhold low U3.A"   => "11: no earlier net has U3.A"
+  "hold low U1.A U1.A"            => "10: A is already held"
+  "hold low U1.C\nhold high J1.1" => "11: A is already held"
+  "hold low U1.A"                 => "11: a board has no statement wire"
+}
+
 // Near the end of a text, every line is left to the careful reader.
 fn padded(text: Str) -> Text { "{text}\n#{"-".repeat(margin)}" }
 

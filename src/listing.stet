@@ -7,7 +7,7 @@ const loose: u32 = 0xffff_ffff
 // The lists of a Wiring, while they grow and needn't agree.
 pub type Listing {
   pub kinds: Bits = Bits.new(),
-  pin_nets: List<u32> = [],  // of the pins that were given to `connect`
+  pub readonly pin_nets: List<u32> = [],  // of the pins that were given to `connect`
   rail_pins: [List<u32>; 2] = [[], []],
   members: List<u32> = [],
   starts: List<u32> = [0, 0, 0],

@@ -1,5 +1,5 @@
 // Which of the chain's pins are meant to be connected, in flat lists and without any names.
-part listing
+part listing, holds
 
 import masks
 import ./bits { Bits, Width }
@@ -17,6 +17,9 @@ pub const power = 1
 
 pub fn is_rail(net: NetId) -> Bool { net == ground or net == power }
 
+// A pin of any sort. A passive part's is known by its index in the board's `passive_labels`.
+pub type Terminal = scanned(PinId) | passive(label: Size)
+
 // The pins of net n are in `members`, from `starts[n]` up to `starts[n + 1]`. A rail's are kept
 // apart, since any statement may add to them.
 pub type Wiring {
@@ -25,11 +28,14 @@ pub type Wiring {
   pub readonly rail_pins: [List<u32>; 2],
   pub readonly members: List<u32>,
   pub readonly starts: List<u32>,
+  pub readonly holds: Map<NetId, Hold> = Map(),
+  pub readonly has_low_hold: Bool = false,
 }
   claim @kinds.size == 2 * @pin_nets.size and are_starts(@starts, @members.size)
   claim every pin in 0..@pin_nets.size { @kinds.has(2 * pin) or @kinds.has(2 * pin + 1) }
   claim every pin in @members { pin < @pin_nets.size }
   claim is_consistent(@pin_nets, @rail_pins, @members, @starts)
+  claim are_holds(@holds, @has_low_hold, @kinds, @pin_nets, @starts.size - 1)
 
 spec fn are_starts(starts: [u32], member_count: Int) -> Bool {
   starts.size >= 3

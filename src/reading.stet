@@ -13,11 +13,15 @@ type Draft {
   passive_names: NameTable = NameTable.new(),
   used_net_names: NameTable = NameTable.new(),
   dotted_nets: List<DottedNet> = [],
+  stated_holds: List<StatedHold> = [],
   part_with_id: Map<u32, Text> = Map(),
 }
 
 // A net whose name has a dot, and so could be that of a pin which is declared later.
 data DottedNet { net: NetId, line: Int }
+
+// One pin of a `hold` statement, which came after the first `net_count` nets.
+data StatedHold { label: Text, level: Level, line: Int, net_count: Size }
 
 pub data NoChips {}
 pub data NoConnections {}
@@ -36,8 +40,12 @@ fn parse_quickly(text: Str) -> Board {
 
 // This stops at the first mistake.
 fn parse_carefully(text: Str) -> Board {
-  var draft = Draft.new()
-  each_statement(text, statement => draft.read(statement))
+  var draft = Draft.new(), holds = Map<NetId, Hold>()
+  each_statement(text, statement => {
+    draft.read(statement)
+    draft.place_holds(draft.listing.pin_nets, edit holds)
+  })
+
   if draft.chips.is_empty() { fail NoChips {} }
   wiring = Wiring.of(draft.take_listing()) else panic("a pin that's listed twice was refused")
   draft.finish(wiring)
@@ -60,6 +68,7 @@ fn Draft.read(edit self, statement: Statement) {
     "net" => @add_net(statement)
     "ground" => for label in statement.operands { @connect(ground, label, statement) }
     "power" => for label in statement.operands { @connect(power, label, statement) }
+    "hold" => @add_holds(statement)
     else => fail statement.invalid("a board has no statement {statement.keyword}")
   }
 }
@@ -141,12 +150,64 @@ fn is_passive_pin(passive_names: NameTable, label: [u8]) -> Bool {
   not name.is_empty() and passive_names.has(owner)
 }
 
+fn Draft.add_holds(edit self, statement: Statement) {
+  usage = "expected: hold low PIN... or hold high PIN..."
+  [name, _, ..] = statement.operands else fail statement.invalid(usage)
+  level = Level.from_name(name) else fail statement.invalid(usage)
+  net_count = @listing.net_count()
+  for label in statement.operands[1..] {
+    @stated_holds.push(StatedHold { label, level, line: statement.line, net_count })
+  }
+}
+
+// Adds the stated holds that `holds` doesn't have yet. This is a step of its own because the quick
+// reader only knows its pins' nets at the end.
+fn Draft.place_holds(self, pin_nets: [u32], edit holds: Map<NetId, Hold>) {
+  for stated in @stated_holds[holds.size..] {
+    (label, line) = (stated.label[..], stated.line)
+    (holder, net) = @find_holder(stated, pin_nets)
+      else fail Invalid { line, message: "no earlier net has {label}" }
+
+    if holder is :scanned(pin) and not @can_drive(pin) {
+      fail Invalid { line, message: "{label} can't drive, so it can't hold a net" }
+    }
+
+    if holds.has(net) {
+      fail Invalid { line, message: "{@net_names.text(net)} is already held" }
+    }
+
+    holds[net] = Hold { holder, level: stated.level }
+  }
+}
+
+// Returns none unless a `net` line before the hold has its pin.
+fn Draft.find_holder(self, stated: StatedHold, pin_nets: [u32]) -> (Terminal, NetId)? {
+  (holder, net) = if find_pin(@chips, @chip_names, stated.label) is some(pin) {
+    (Terminal.scanned(pin), NetId(try pin_nets.get(pin)))
+  } else {
+    label = try @passive_labels.find(stated.label)
+    (Terminal.passive(label), @passive_nets[label])
+  }
+
+  if is_rail(net) or net >= stated.net_count { none } else { (holder, net) }
+}
+
+fn Draft.can_drive(self, pin: PinId) -> Bool {
+  chip = @chips[@chips.partition_point(it => it.first_pin <= pin) - 1]
+  parts.kind_at(chip.part.kinds, pin - chip.first_pin).can_drive
+}
+
 fn Draft.take_listing(edit self) -> Listing { replace(edit @listing, Listing.new()) }
 
 // Every board is made here. The readers aren't proved, so this checks what they've left.
 fn Draft.finish(take self, take wiring: Wiring) -> Board {
   for dotted in @dotted_nets { @check_net_name(@net_names.text(dotted.net), dotted.line) }
   @catalog.end_part()
+
+  var holds = Map<NetId, Hold>()
+  @place_holds(wiring.pin_nets, edit holds)
+  if holds.any((net, _) => net >= @net_names.size()) { panic("a spare is held") }
+  wiring.set_holds(holds)
 
   var passive_pins = List<PassivePin>()
   for label, net in @passive_nets { passive_pins.push(PassivePin { net, label }) }

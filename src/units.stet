@@ -1,6 +1,6 @@
 // One board as it was really assembled. Only the simulator sees this, and never the tester.
-import ./boards { Board, Terminal }
-import ./nets { NetId, PinId, ground, power }
+import ./boards { Board }
+import ./nets { NetId, PinId, Terminal, ground, power }
 import ./parts { Catalog, Part }
 import ./statements { Statement, each_statement }
 

@@ -15,11 +15,14 @@ pub fn is_rail(net: NetId) -> Bool { net == ground or net == power }
 pub data Chip { name: Text, part: Part }
 pub data Pin { label: Text, kind: PinKind, net: NetId }
 
+pub data Hold { holder: Text, is_low: Bool }  // with the holder's label
+
 pub data Net {
   name: Text,
   pins: List<PinId> = [],
   passive_pins: List<Text> = [],  // the pins of parts that have no test register
   is_spare: Bool = false,
+  hold: Hold? = none,
 }
 
 // Neither a spare pin nor an unused rail is an intended connection.
@@ -80,6 +83,7 @@ fn Draft.read(edit self, statement: Statement) {
     "net" => @add_net(statement)
     "ground" => @connect_all(ground, statement.operands, statement)
     "power" => @connect_all(power, statement.operands, statement)
+    "hold" => @add_holds(statement)
     else => fail statement.invalid("a board has no statement {statement.keyword}")
   }
 }
@@ -155,6 +159,25 @@ fn Draft.connect(edit self, net: NetId, label: Str, statement: Statement) -> Net
   }
 
   none
+}
+
+fn Draft.add_holds(edit self, statement: Statement) {
+  if statement.operands.size < 2 or statement.operands[0] is not "low" | "high" {
+    fail statement.invalid("expected: hold low PIN... or hold high PIN...")
+  }
+
+  for label in statement.operands[1..] {
+    edit net = @nets[2..].first_where(it => {
+      it.passive_pins.has(label) or it.pins.any(pin => @pins[pin].label == label)
+    }) else fail statement.invalid("no earlier net has {label}")
+
+    if @terminals.get(label) is some(:scanned(pin)) and @pins[pin].kind == :input {
+      fail statement.invalid("{label} can't drive, so it can't hold a net")
+    }
+
+    if net.hold is not none { fail statement.invalid("{net.name} is already held") }
+    net.hold = Hold { holder: label, is_low: statement.operands[0] == "low" }
+  }
 }
 
 // A passive part's pins aren't declared, so they may have any names.

@@ -1,0 +1,58 @@
+// Nets that are kept at one level all through the test.
+part of nets
+
+pub type Level = low | high
+
+// The holder is the net's only driver.
+pub data Hold { holder: Terminal, level: Level }
+
+spec fn is_hold(net: Int, hold: Hold, kinds: Bits, pin_nets: [u32], net_count: Int) -> Bool {
+  2 <= net < net_count and match hold.holder {
+    :scanned(pin) => pin < pin_nets.size and pin_nets[pin] == net and kinds.has(2 * pin + 1)
+    :passive(_) => true
+  }
+}
+
+spec fn are_holds(
+  holds: Map<NetId, Hold>,
+  has_low_hold: Bool,
+  kinds: Bits,
+  pin_nets: [u32],
+  net_count: Int,
+) -> Bool {
+  opaque
+
+  every net, hold in holds {
+    is_hold(net, hold, kinds, pin_nets, net_count) and (has_low_hold or hold.level == :high)
+  }
+}
+
+pub fn Wiring.set_holds(edit self, take holds: Map<NetId, Hold>) {
+  for net, hold in holds {
+    if not 2 <= net < @net_count() { panic("a hold has no net") }
+    if hold.holder is :scanned(pin) and (@net_of(pin) != net or not @kind_of(pin).can_drive) {
+      panic("a holder can't drive its net")
+    }
+  }
+
+  @has_low_hold = holds.any((_, hold) => hold.level == :low)
+  @holds = holds
+}
+
+pub spec fn Wiring.hold_at(self, net: Int) -> Hold? {
+  opaque
+
+  claim if result is some(hold) {
+    is_hold(net, hold, @kinds, @pin_nets, @net_count()) and (@has_low_hold or hold.level == :high)
+  }
+
+  @holds.get(try NetId.of(net))
+}
+
+pub inline fn Wiring.hold_on(self, net: NetId) -> Hold? {
+  claim result == @hold_at(net)
+
+  if @holds.is_empty() { none } else { @holds.get(net) }
+}
+
+pub spec fn Wiring.is_held(self, net: Int) -> Bool { @hold_at(net) is not none }
