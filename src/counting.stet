@@ -2,9 +2,9 @@
 part of tester
 
 // Returns the number of patterns.
-fn count_off(wiring: Wiring, take rounds: List<Round>, edit seen: Evidence) -> Int {
+fn count_off(wiring: Wiring, idle: Pattern, take rounds: List<Round>, edit seen: Evidence) -> Int {
   proved require every round in rounds { survey.is_round(wiring, round.drivers) }
-  proved require seen.is_for(wiring)
+  proved require seen.is_for(wiring), safety.is_idle(wiring, idle)
   proved require every round in rounds { round.is_within(wiring, 2, wiring.net_count()) }
   claim seen.is_for(wiring)
   claim every pin in 0..wiring.pin_count() {
@@ -37,7 +37,7 @@ fn count_off(wiring: Wiring, take rounds: List<Round>, edit seen: Evidence) -> I
     }
 
     round.start_round(wiring, next)
-    seen.note_round(wiring, round, run_round(wiring, round, seen, edit buffer))
+    seen.note_round(wiring, round, run_round(wiring, idle, round, seen, edit buffer))
     count += round.codes.pattern_count()
   }
 
@@ -46,12 +46,13 @@ fn count_off(wiring: Wiring, take rounds: List<Round>, edit seen: Evidence) -> I
 
 fn run_round(
   wiring: Wiring,
+  idle: Pattern,
   round: Counting,
   seen: Evidence,
   edit buffer: [Line],
 ) -> List<Mistake> {
   proved require survey.is_round(wiring, round.drivers), round.is_started(wiring)
-  proved require wiring.are_readers(seen.readers)
+  proved require wiring.are_readers(seen.readers), safety.is_idle(wiring, idle)
   claim every mistake in result { wiring.reads(mistake.pin) }
   claim every pin in 0..wiring.pin_count() {
     if wiring.reads(pin) {
@@ -66,11 +67,11 @@ fn run_round(
   }
 
   batches = round.codes.batches()
-  first = run_batch(wiring, round, batches[0], seen, edit buffer)
+  first = run_batch(wiring, idle, round, batches[0], seen, edit buffer)
   second: List<Error> = if batches.size == 1 {
     []
   } else {
-    run_batch(wiring, round, batches[1], seen, edit buffer)
+    run_batch(wiring, idle, round, batches[1], seen, edit buffer)
   }
 
   mistakes = round.mistakes(wiring, first, second)
@@ -93,6 +94,7 @@ fn run_round(
 
 fn run_batch(
   wiring: Wiring,
+  idle: Pattern,
   round: Counting,
   batch: Batch,
   seen: Evidence,
@@ -101,7 +103,7 @@ fn run_batch(
   proved require survey.is_round(wiring, round.drivers),
     round.is_started(wiring),
     round.has_batch(batch)
-  proved require wiring.are_readers(seen.readers)
+  proved require wiring.are_readers(seen.readers), safety.is_idle(wiring, idle)
   claim patterns.are_errors(wiring, batch, result)
   claim every pin in 0..wiring.pin_count() {
     if wiring.reads(pin) {
@@ -116,7 +118,7 @@ fn run_batch(
   }
 
   edit rows = buffer[..batch.row_count() * cells.lines_for(wiring.pin_count())]
-  sent = send_batch(wiring, round, batch, edit rows)
+  sent = send_batch(wiring, idle, round, batch, edit rows)
   errors = round.errors(wiring, batch, rows, seen.resting, seen.readers)
   prove every solder: Solder {
     if solder.gives_rows(wiring, batch.count + 1, sent, rows)
@@ -139,19 +141,21 @@ fn run_batch(
   errors
 }
 
-// Leaves the readings in `rows`, and nothing driven.
+// Leaves the readings in `rows`, and only the holders driving.
 fn send_batch(
   wiring: Wiring,
+  idle: Pattern,
   round: Counting,
   batch: Batch,
   edit rows: [Line],
 ) -> ProofOnly<List<Line>> {
   proved require survey.is_round(wiring, round.drivers)
-  proved require round.is_started(wiring), round.has_batch(batch)
+  proved require round.is_started(wiring), round.has_batch(batch), safety.is_idle(wiring, idle)
   claim round.is_sent_in(wiring, batch, result)
   claim before Wires.shift_rows(frame, count, sent) {
     frame == protocol.data_frame(2 * wiring.pin_count())
       and safety.are_safe_rows(wiring, count, sent)
+      and safety.rows_keep_holds(wiring, count, sent)
   }
 
   claim every scan.batch(_, count, readings) returned sent {
@@ -163,8 +167,9 @@ fn send_batch(
   }
 
   round.write_rows(wiring, batch, edit rows)
+  idle.add_to_rows(batch.row_count(), edit rows)
 
-  // The rows enable only the round's drivers, which may all be driven at once.
+  // The rows enable only the round's drivers and the holders, which may all be driven at once.
   prove safety.are_safe_rows(wiring, batch.count + 1, rows)
   scan.batch(wiring.pin_count(), batch.row_count(), edit rows)
 }

@@ -205,6 +205,7 @@ pub spec fn Evidence.suspects(self, wiring: Wiring, pin: Int) -> Bool {
 
   // A reader that missed its own net's signal is already known to be open.
   net >= 2
+    and not wiring.is_held(net)
     and not @has_contact(pin)
     and @is_untraced(pin)
     and not (wiring.reads(pin) and @has_been_low(net))
@@ -222,7 +223,7 @@ pub fn Evidence.is_suspicious(self, wiring: Wiring, pin: PinId) -> Bool {
 
   net = wiring.net_of(pin)
   if is_rail(net) or @conducts(pin) or not @untraced.get(level_cell(pin)) { return false }
-  not (@can_read(pin) and @was_low[net])
+  not (@can_read(pin) and @was_low[net]) and wiring.hold_on(net) is none
 }
 
 pub fn Evidence.next_suspect(self, wiring: Wiring, from: PinId) -> PinId? {

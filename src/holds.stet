@@ -56,3 +56,12 @@ pub inline fn Wiring.hold_on(self, net: NetId) -> Hold? {
 }
 
 pub spec fn Wiring.is_held(self, net: Int) -> Bool { @hold_at(net) is not none }
+pub spec fn Wiring.is_held_low(self, net: Int) -> Bool { @hold_at(net)?.level == :low }
+
+pub spec fn Wiring.is_holder(self, pin: Int) -> Bool {
+  @hold_at(@net_at(pin))?.holder is some(:scanned(holder)) and holder == pin
+}
+
+pub spec fn Wiring.holds_low(self, pin: Int) -> Bool {
+  @is_holder(pin) and @is_held_low(@net_at(pin))
+}

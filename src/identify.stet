@@ -180,9 +180,7 @@ fn check_pin_counts(board: Board) {
 
   // One extra pin goes in first, and comes out marked like the start of another chip.
   pin_count = board.wiring.pin_count()
-  var extra = Pattern.new()
-  extra.set(protocol.enable_cell(0))
-  output = scan.pins(pin_count + 1, extra)
+  output = scan.pins(pin_count + 1, Pattern.of([protocol.enable_cell(0)]))
   if first_wrong_mark(output, expected_marks(board.chips, pin_count)) is some(pin) {
     // A mark that's missing from a chip's start shows that the chip before it is too long.
     place = board.chips.partition_point(chip => chip.first_pin < pin) - 1

@@ -13,7 +13,23 @@ import ./cells { Cells, Line, blank, has_cell, line_of, pins_per_line, words_per
 import ./columns { Block }
 import ./nets { NetId, PinId, Wiring }
 import ./protocol { enable_cell, level_cell, level_cells, row_has }
+import ./safety
+import ./sparse { Pattern }
 import ./survey { Round }
+
+// Only the holders drive. Every other pattern adds its drivers to this one.
+pub fn idle_pattern(wiring: Wiring) -> Pattern {
+  claim safety.is_idle(wiring, result)
+
+  var wanted = List<Size>()
+  for _, hold in wiring.holds {
+    :scanned(pin) = hold.holder else continue
+    wanted.push(enable_cell(pin))
+    if hold.level == :high { wanted.push(level_cell(pin)) }
+  }
+
+  Pattern.of(wanted)
+}
 
 // Bit n is set if a pin is low in a round's pattern number n.
 pub type Lows = u64

@@ -32,13 +32,43 @@ pub spec fn is_safe(wiring: Wiring, pattern: Pattern) -> Bool {
   }
 }
 
-pub spec fn is_idle(pattern: Pattern) -> Bool {
-  every cell: Int { not pattern.has(cell) }
+// What a pattern may have in a pin's two cells: a holder drives its level, and no other pin drives
+// a held net.
+spec fn keeps_hold(wiring: Wiring, pin: Int, is_enabled: Bool, is_high: Bool) -> Bool {
+  if wiring.is_holder(pin) { return is_enabled and is_high != wiring.holds_low(pin) }
+  not (is_enabled and wiring.is_held(wiring.net_at(pin)))
 }
 
-// In a probe, one pin pulls low and nothing else is driven. Exactly the pins that touch it will
-// follow. With no pin, it's the idle pattern.
+pub spec fn rows_keep_holds(wiring: Wiring, count: Int, rows: [Line]) -> Bool {
+  every row in 0..count {
+    every pin: PinId {
+      keeps_hold(
+        wiring,
+        pin,
+        row_has(rows, count, row, 2 * pin + 1),
+        row_has(rows, count, row, 2 * pin),
+      )
+    }
+  }
+}
+
+pub spec fn keeps_holds(wiring: Wiring, pattern: Pattern) -> Bool {
+  every pin: PinId {
+    keeps_hold(wiring, pin, pattern.has(2 * pin + 1), pattern.has(2 * pin))
+  }
+}
+
+// The holders drive their levels, and every other cell is clear.
+pub spec fn is_idle(wiring: Wiring, pattern: Pattern) -> Bool {
+  every pin: PinId {
+    pattern.has(2 * pin + 1) == wiring.is_holder(pin)
+      and pattern.has(2 * pin) == (wiring.is_holder(pin) and not wiring.holds_low(pin))
+  }
+}
+
+// In a probe, one pin pulls low, and nothing else is driven but the holders. Exactly the pins that
+// touch it will follow. With no pin, it's the idle pattern.
 pub spec fn is_safe_probe(wiring: Wiring, driver: PinId?) -> Bool {
   pin = driver else return true
-  may_drive(wiring, pin)
+  may_drive(wiring, pin) and not wiring.is_held(wiring.net_at(pin))
 }

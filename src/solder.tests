@@ -2,11 +2,11 @@
 // the simulator's are those of the Solder that has its faults.
 import random { Rng }
 import ./boards { Board }
+import ./patterns { idle_pattern }
 import ./protocol { Wires, enable_cell, level_cell }
 import ./samples
 import ./scan
 import ./simulator/chain { Chain }
-import ./sparse { Pattern }
 import ./survey { Survey }
 import ./units { Unit }
 
@@ -47,7 +47,7 @@ test "the simulator reads as the model of its faults does" (seed: u64) {
   solder = solder_of(board, unit)
   if solder.metals[ground] == solder.metals[power] { return }  // It has no power, so it stops.
 
-  idle = Pattern.new()
+  idle = idle_pattern(wiring)
   with Wires = Chain.new(board, unit) {
     scan.reset()
     scan.load(board, :preload)

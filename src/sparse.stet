@@ -1,5 +1,7 @@
 // A pattern in which few pins drive, kept as just its words that aren't 0.
 import ./bits { word_size }
+import ./cells { Line, words_per_line }
+import ./protocol { level_cells, row_has }
 
 // Word number `index` of a pattern.
 pub data Word { index: Size, cells: u64 }
@@ -23,6 +25,17 @@ pub fn Pattern.new() -> Pattern {
   Pattern {}
 }
 
+pub fn Pattern.of(wanted: [Size]) -> Pattern {
+  claim every cell: Int {
+    result.has(cell) == any it in wanted { it == cell }
+  }
+
+  // In this order, no word has to be moved.
+  var pattern = Pattern.new()
+  for cell in wanted.sorted() { pattern.set(cell) }
+  pattern
+}
+
 // Where word number `index` is, or would go.
 inline fn Pattern.place_of(self, index: Size) -> Size {
   claim result <= @words.size and every at, word in @words { (at < result) == (word.index < index) }
@@ -40,11 +53,26 @@ pub fn Pattern.word(self, index: Size) -> u64 {
 pub fn Pattern.set(edit self, cell: Size) {
   claim every other: Int { @has(other) == (other == cell or (old self).has(other)) }
 
-  (index, cells) = (cell / word_size, bits.only(cell % word_size))
+  (index, bit) = (cell / word_size, bits.only(cell % word_size))
   at = @place_of(index)
   if at < @words.size and @words[at].index == index {
-    @words[at].cells |= cells
+    @words[at].cells |= bit
   } else {
-    @words.insert(at, Word { index, cells })
+    @words.insert(at, Word { index, cells: bit })
   }
+}
+
+// Has each of the pattern's drivers drive its level in all of `count` rows, which are laid out as
+// for Wires.shift_rows.
+pub fn Pattern.add_to_rows(self, count: Size, edit rows: [Line]) {
+  for word in @words {
+    (index, k) = (word.index / words_per_line, word.index % words_per_line)
+    for edit line in rows[index * count..(index + 1) * count] {
+      line[k] = with_drivers(line[k], word.cells)
+    }
+  }
+}
+
+inline fn with_drivers(word: u64, drivers: u64) -> u64 {
+  (word & ~((drivers >> 1) & level_cells)) | drivers
 }

@@ -23,10 +23,11 @@ inline fn Round.add(edit self, driver: u32, net: NetId) {
   @nets.push(u32(net))
 }
 
-// The first round has a driver for every net that can be driven. An output can't be tested by
-// reading it, so a net that has several gives each a turn in a later round.
+// The first round has a driver for every net that can be driven and isn't held. An output can't be
+// tested by reading it, so a net that has several gives each a turn in a later round.
 //
-// `is_linked` has the level cell of each pin whose net has a driver, and another pin that reads.
+// `is_linked` has the level cell of each pin whose net has a driver and another pin that reads, and
+// isn't held.
 pub data Survey { rounds: List<Round>, is_linked: Cells }
 
 // These pins may all be driven at once.
@@ -39,11 +40,12 @@ pub spec fn is_round(wiring: Wiring, pins: [u32]) -> Bool {
     }
 }
 
-// The driver is on the net. It's an output if the net has any, so it's never the only reader there
-// unless it's alone.
+// The driver is on the net, which isn't held. It's an output if the net has any, so it's never the
+// only reader there unless it's alone.
 pub spec fn is_turn(wiring: Wiring, driver: Int, net: Int) -> Bool {
   0 <= driver < wiring.pin_nets.size
     and wiring.pin_nets[driver] == net
+    and not wiring.is_held(net)
     and wiring.drives(driver)
     and (not wiring.reads(driver) or every pin in wiring.listed(net) { wiring.reads(pin) })
 }
@@ -57,9 +59,9 @@ pub spec fn Round.is_within(self, wiring: Wiring, from: Int, to: Int) -> Bool {
   }
 }
 
-// The net isn't a rail, and has one pin to drive and another to read.
+// The net isn't a rail or held, and has one pin to drive and another to read.
 pub spec fn is_link(wiring: Wiring, net: Int) -> Bool {
-  net != ground and net != power and any a in wiring.listed(net) {
+  net != ground and net != power and not wiring.is_held(net) and any a in wiring.listed(net) {
     wiring.drives(a) and any b in wiring.listed(net) { a != b and wiring.reads(b) }
   }
 }
@@ -155,7 +157,11 @@ fn Section.of(wiring: Wiring, from: NetId, to: NetId) -> Section {
     start = Int(wiring.starts[net] - offset)
     pins = members[start..wiring.starts[net + 1] - offset]
     prove pins == wiring.listed(net)
-    if pins.is_empty() { continue }
+    if pins.is_empty() or wiring.hold_on(net) is not none {
+      unlinked.extend(pins)
+      continue
+    }
+
     if pins.size > max_marked {
       if not add_turns(wiring, net, edit first, edit later) { unlinked.extend(pins) }
       continue
@@ -191,7 +197,8 @@ spec fn are_marks(outs: u64, drivers: u64, kinds: Bits, pins: [u32]) -> Bool {
 proof fn marks_show_link(wiring: Wiring, net: Int, outs: u64, drivers: u64) {
   pins = wiring.listed(net)
 
-  require net >= 2, 1 <= pins.size <= 64, are_marks(outs, drivers, wiring.kinds, pins)
+  require net >= 2, not wiring.is_held(net)
+  require 1 <= pins.size <= 64, are_marks(outs, drivers, wiring.kinds, pins)
 
   claim (pins.size < 2 or drivers == 0 or outs == bits.low_mask(pins.size)) != is_link(wiring, net)
 
@@ -291,6 +298,7 @@ inline fn even_bits(word: u64) -> u32 {
 // it has both a driver and a reader.
 fn add_turns(wiring: Wiring, net: NetId, edit first: Round, edit later: List<Round>) -> Bool {
   require net >= 2
+  proved require not wiring.is_held(net)
   claim if wiring.listed(net).size >= 2 { result == is_link(wiring, net) }
   claim every from: Int {
     if from <= net

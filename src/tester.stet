@@ -83,9 +83,9 @@ pub fn run(board: Board) -> Results {
   claim never uses Wires except [scan.reset, scan.run, scan.stream, Wires.shift_rows]
 
   // Nothing is sent until the chips are known, and they only get their pins after a safe pattern.
-  claim before send_batch(_, _, _, _) { identify.check returned _ }
-  claim before send_idle(_) { identify.check returned _ }
-  claim before send_probe(_, _, _, _) { identify.check returned _ }
+  claim before send_batch(_, _, _, _, _) { identify.check returned _ }
+  claim before send_idle(_, _) { identify.check returned _ }
+  claim before send_probe(_, _, _, _, _) { identify.check returned _ }
   claim before scan.load(_, instruction) {
     instruction != :drive
       or (identify.check returned _
@@ -93,7 +93,7 @@ pub fn run(board: Board) -> Results {
         and earlier == :preload
         and last scan.pins(pin_count, pattern) returned _
         and pin_count == board.wiring.pin_count()
-        and safety.is_idle(pattern)
+        and safety.is_idle(board.wiring, pattern)
         and after scan.load(_, _) returned _ { scan.pins called })
   }
 
@@ -123,21 +123,31 @@ pub fn run(board: Board) -> Results {
       or scan.load(instruction: :drive) never called
   }
 
+  // In all those patterns, each chip's holder drives its level, and no other pin drives a held net.
+  claim before Wires.shift_rows(_, count, rows) {
+    safety.rows_keep_holds(board.wiring, count, rows)
+  }
+
+  claim before scan.stream(_, pattern, _, _, _) {
+    safety.keeps_holds(board.wiring, pattern) or scan.load(instruction: :drive) never called
+  }
+
   identify.check(board)
-  take_control(board)
+  idle = patterns.idle_pattern(board.wiring)
+  take_control(board, idle)
 
   Survey { rounds, is_linked } = Survey.of(board.wiring)
-  var seen = Evidence.new(board.wiring, is_linked, send_idle(board.wiring))
-  counting_patterns = count_off(board.wiring, rounds, edit seen)
-  follow_ups = follow_up(board.wiring, edit seen)
+  var seen = Evidence.new(board.wiring, is_linked, send_idle(board.wiring, idle))
+  counting_patterns = count_off(board.wiring, idle, rounds, edit seen)
+  follow_ups = follow_up(board.wiring, idle, edit seen)
   scan.reset()
   Results { evidence: seen, counting_patterns, follow_ups }
 }
 
-// The registers power up holding anything, so they're cleared before they get the pins.
-fn take_control(board: Board) {
+// The registers power up holding anything, so they get the idle pattern before they get the pins.
+fn take_control(board: Board, idle: Pattern) {
   scan.load(board, :preload)
-  _ = send_idle(board.wiring)
+  _ = send_idle(board.wiring, idle)
   scan.load(board, :drive)
 }
 
@@ -145,8 +155,8 @@ fn take_control(board: Board) {
 //
 // A probe's reading is shifted out while the next probe goes in. If that reading clears the next
 // pin, its probe has only served to fetch the reading, as an idle pattern would, and isn't counted.
-fn follow_up(wiring: Wiring, edit seen: Evidence) -> Int {
-  proved require seen.is_for(wiring)
+fn follow_up(wiring: Wiring, idle: Pattern, edit seen: Evidence) -> Int {
+  proved require seen.is_for(wiring), safety.is_idle(wiring, idle)
   claim seen.is_final(wiring)
   claim before scan.changed_pins(_, _, _, resting, _) { resting == (old seen).resting }
   claim every solder: Solder {
@@ -171,7 +181,7 @@ fn follow_up(wiring: Wiring, edit seen: Evidence) -> Int {
       }
     }
 
-    send_probe(wiring, next, seen.resting, edit changes)
+    send_probe(wiring, idle, next, seen.resting, edit changes)
     if sent is some(pin) and seen.is_suspicious(wiring, pin) {
       seen.note_probe(wiring, pin, changes.pins)
       count += 1
@@ -184,10 +194,16 @@ fn follow_up(wiring: Wiring, edit seen: Evidence) -> Int {
   count
 }
 
-fn send_idle(wiring: Wiring) -> Cells { scan.pins(wiring.pin_count(), Pattern.new()) }
+fn send_idle(wiring: Wiring, idle: Pattern) -> Cells { scan.pins(wiring.pin_count(), idle) }
 
-fn send_probe(wiring: Wiring, driver: PinId?, resting: Cells, edit changes: scan.Changes) {
+fn send_probe(
+  wiring: Wiring,
+  idle: Pattern,
+  driver: PinId?,
+  resting: Cells,
+  edit changes: scan.Changes,
+) {
   proved require safety.is_safe_probe(wiring, driver)
 
-  scan.changed_pins(wiring.pin_count(), Pattern.new(), driver, resting, edit changes)
+  scan.changed_pins(wiring.pin_count(), idle, driver, resting, edit changes)
 }

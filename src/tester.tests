@@ -3,11 +3,11 @@ import ./simulator/chain { Chain }
 import ./units
 
 // Two chips, with each of `width` pins wired straight across.
-fn ribbon(width: Int) -> Board {
+fn ribbon(width: Int, holds: Str = "") -> Board {
   pins = List.filled_by(width, pin => "P{pin}")
   var text = "part wren 0x11 4\nio {pins.join(" ")}\nchip U1 wren\nchip U2 wren\n"
   for pin in pins { text.add("net {pin} U1.{pin} U2.{pin}\n") }
-  boards.parse(text) catch _ { panic("the board is valid") }
+  boards.parse(text + holds) catch _ { panic("the board is valid") }
 }
 
 fn chain_of(board: Board, faults: Str) -> Chain {
@@ -67,4 +67,14 @@ test "with a wrong chip, nothing is sent after the IDs are read" {
     expect run(ribbon(2)) fails :wrong_ids(_)
     expect Wires.clock.calls.size == 3  // One word resets the chain, and two read it.
   }
+}
+
+// The simulator panics if a pattern disturbs a held net.
+test "held nets take no place in counting or follow-ups" {
+  board = ribbon(258, "hold low U1.P0\nhold high U2.P257")
+  results = results_of(board, "open U1.P0 U1.P257 U1.P1 U1.P256")
+  expect results.counting_patterns == 16 and results.follow_ups == 2
+
+  all_held = results_of(ribbon(2, "hold low U1.P0 U2.P1"), "open U1.P0")
+  expect all_held.counting_patterns == 0 and all_held.follow_ups == 0
 }

@@ -7,6 +7,7 @@ import ./statements { Statement, each_statement }
 pub data Unit {
   fitted: List<Frozen<Part>?>,  // for each place in the chain, starting nearest TDO
   opens: List<PinId> = [],
+  passive_opens: Set<Size> = Set(),  // by their labels
   bridges: List<(NetId, NetId)> = [],
 }
 
@@ -26,8 +27,10 @@ fn Unit.read(edit self, board: Board, catalog: Catalog, statement: Statement) {
     "open" => {
       if statement.operands.is_empty() { fail statement.invalid("expected: open PIN...") }
       for label in statement.operands {
-        // A passive part neither drives nor reads, so its open joint changes no level.
-        if find_terminal(board, label, statement) is :scanned(pin) { @opens.push(pin) }
+        match find_terminal(board, label, statement) {
+          :scanned(pin) => @opens.push(pin)
+          :passive(index) => _ = @passive_opens.add(index)
+        }
       }
     }
     "bridge" => {

@@ -15,7 +15,7 @@ type Contact { kind: PinKind, node: Size, net: NetId? }
 pub type Circuit {
   contacts: List<Contact> = [],
   readers: List<List<Size>> = [],  // for each node, the pins that would follow a driver on it
-  resting: Bits = Bits.new(),      // what the chain captures when nothing is driven
+  resting: Bits = Bits.new(),      // what the chain captures when no chip drives
   net_count: Size,
   pub readonly has_power: Bool,
 }
@@ -44,6 +44,15 @@ pub fn Circuit.new(board: Board, unit: Unit) -> Circuit {
     }
 
     first_pad += pad_count
+  }
+
+  for id, net in board.nets {
+    hold = net.hold else continue
+    if hold.is_low
+        and net.passive_pins.has(hold.holder)
+        and not unit.passive_opens.has(hold.holder) {
+      for reader in circuit.readers[copper.find(id)] { circuit.resting.clear(level_cell(reader)) }
+    }
   }
 
   circuit

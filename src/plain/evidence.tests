@@ -86,6 +86,7 @@ pub fn Evidence.note_round(edit self, board: Board, round: [PinId], readings: [B
 pub fn Evidence.is_suspicious(self, board: Board, id: PinId) -> Bool {
   pin = board.pins[id]
   if not pin.kind.can_drive or is_rail(pin.net) { return false }
+  if board.nets[pin.net].hold is not none { return false }
   if @pins[id].conducts or @pins[id].is_traced { return false }
 
   // A reader that missed its own net's signal is already known to be open.

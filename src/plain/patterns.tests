@@ -24,7 +24,7 @@ pub fn rounds(board: Board) -> List<List<PinId>> {
 fn drivers_to_try(board: Board) -> List<PinId> {
   var drivers = List<PinId>()
   for id, net in board.nets {
-    if is_rail(id) { continue }
+    if is_rail(id) or net.hold is not none { continue }
     count_before = drivers.size
     for pin in net.pins {
       if board.pins[pin].kind == :output { drivers.push(pin) }
@@ -81,8 +81,18 @@ pub fn Codes.sender_of(self, lows: Lows) -> Size? {
   if position < @count and @sent_by(position) == lows { position } else { none }
 }
 
-// Nothing is driven.
-pub fn idle(board: Board) -> Bits { Bits.zeros(board.pins.size * cells_per_pin) }
+// Only the holders drive.
+pub fn idle(board: Board) -> Bits {
+  var cells = Bits.zeros(board.pins.size * cells_per_pin)
+  for net in board.nets {
+    if net.hold is some(hold) and board.terminals.get(hold.holder) is some(:scanned(pin)) {
+      cells.set(enable_cell(pin))
+      if not hold.is_low { cells.set(level_cell(pin)) }
+    }
+  }
+
+  cells
+}
 
 pub fn counting(board: Board, round: [PinId]) -> List<Bits> {
   codes = Codes.new(round.size)
@@ -100,7 +110,7 @@ pub fn counting(board: Board, round: [PinId]) -> List<Bits> {
   sequence
 }
 
-// One pin pulls low, and nothing else is driven. Exactly the pins that touch it will follow.
+// One pin pulls low, beside the holders. Exactly the pins that touch it will follow.
 pub fn probe(board: Board, pin: PinId) -> Bits {
   var cells = idle(board)
   cells.set(enable_cell(pin))

@@ -6,6 +6,7 @@ import ./statements { Statement, each_statement }
 pub data Unit {
   fitted: List<Part?>,  // for each place in the chain, starting nearest TDO
   opens: List<PinId> = [],
+  passive_opens: List<Text> = [],
   bridges: List<(NetId, NetId)> = [],
 }
 
@@ -25,8 +26,10 @@ fn Unit.read(edit self, board: Board, catalog: Catalog, statement: Statement) {
     "open" => {
       if statement.operands.is_empty() { fail statement.invalid("expected: open PIN...") }
       for label in statement.operands {
-        // A passive part neither drives nor reads, so its open joint changes no level.
-        if find_terminal(board, label, statement) is :scanned(pin) { @opens.push(pin) }
+        match find_terminal(board, label, statement) {
+          :scanned(pin) => @opens.push(pin)
+          :passive(_) => @passive_opens.push(label)
+        }
       }
     }
     "bridge" => {

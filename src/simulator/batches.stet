@@ -11,6 +11,7 @@ const has_driver: u32 = 1 << 31
 // sent together.
 pub fn Circuit.answer_rows(edit self, count: Size, edit rows: [Line]) -> Bool {
   if count > columns.max_rows or @wiring.net_count() > @first_padless { return false }
+  @check_holders_in_rows(count, rows)
 
   var driven = List<u32>(), lows = @lows.take()
   lows.grow_to(@wiring.net_count(), 0)
@@ -42,7 +43,7 @@ pub fn Circuit.answer_rows(edit self, count: Size, edit rows: [Line]) -> Bool {
 inline fn pulled_low(word: u64) -> u64 { (word >> 1) & ~word & level_cells }
 
 // Fills in the columns of the nets that are driven by any pattern but the last, and lists the first
-// few of those nets. Returns false if one has two drivers, or is a rail.
+// few of those nets. Returns false if one has two drivers, or is a rail or held.
 simd fn Circuit.note_drivers(
   self,
   count: Size,
@@ -52,6 +53,7 @@ simd fn Circuit.note_drivers(
 ) -> Bool {
   simd512.enable()
   for rail in [ground, power] { lows[rail] = has_driver }
+  for net, _ in @wiring.holds { lows[net] = has_driver }
   (pin_nets, most) = (@wiring.pin_nets[..], columns.max_followed(@wiring))
   var clashes: u32 = 0
   for index, kinds in @kinds.lines {

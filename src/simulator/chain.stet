@@ -285,7 +285,7 @@ fn Chain.latch_queue(edit self) {
 }
 
 fn Chain.drive_pins(edit self) {
-  if @driving_count == 0 { return @circuit.drive([]) }
+  if @driving_count == 0 { return @circuit.release() }
   if @driving_count == @chips.size { return @circuit.drive(@latched) }
 
   latched = bits_of(@latched, @cell_count)

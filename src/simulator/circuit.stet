@@ -1,7 +1,7 @@
 // The simulated unit's copper and solder: which pins touch, and what each of them reads.
 //
 // A pin that nothing drives reads high. Low wins between drivers, and a rail beats any driver.
-part batches
+part batches, holders
 
 import cpu/simd512
 import /src/bits { Bits }
@@ -24,14 +24,17 @@ pub type Circuit {
   follows: Cells,             // the pins that read what's driven on their nets
   groups: List<List<NetId>>,  // of bridged nets
   group_of: Map<NetId, Size> = Map(),
-  resting: Cells,  // what the chain captures when nothing is driven
+  resting: Cells,                    // what the chain captures when only the holders drive
+  released: Cells = Cells.zeros(0),  // the same, when no chip has its pins
+  holding: List<Word> = [],          // the pattern that has the chips' holders drive
+  is_released: Bool = true,
   pub readonly has_power: Bool = true,
 
   // What the chain captures now, and the pins at which that isn't the same as at rest.
   pub readonly levels: Cells = Cells.zeros(0),
   lowered: List<PinId> = [],
 
-  // Scratch space. Between calls, `lows` has 0 for each net but the rails, or is empty.
+  // Scratch space. Between calls, `lows` has 0 for each net that isn't a rail or held, or is empty.
   lows: List<u32> = [],
   driven_nets: Set<NetId> = Set(),
   low_groups: Set<Size> = Set(),
@@ -62,7 +65,8 @@ pub fn Circuit.new(board: Board, unit: Unit) -> Circuit {
 
   for rail in [ground, power] { circuit.tie(rail, rail) }
   for index in 0..circuit.groups.size { circuit.add_group(index) }
-  circuit.levels = circuit.resting
+  circuit.add_holders(fitted.wiring, unit)
+  circuit.levels = circuit.released
   circuit
 }
 
@@ -75,7 +79,7 @@ fn Circuit.add_group(edit self, index: Size) {
   }
 }
 
-// Holds a net at a rail's level.
+// Ties a net to a rail's level.
 fn Circuit.tie(edit self, net: NetId, rail: NetId) {
   for pin in @wiring.pins_on(net) {
     @follows.clear(level_cell(pin))
@@ -83,9 +87,18 @@ fn Circuit.tie(edit self, net: NetId, rail: NetId) {
   }
 }
 
+// No chip has its pins any more.
+pub fn Circuit.release(edit self) {
+  if not @is_released { @levels = @released }
+  @is_released = true
+}
+
 // Has the chips drive `pattern` in place of the last one. It panics if that would damage even a
-// flawless board.
+// flawless board, or disturb a held net.
 pub fn Circuit.drive(edit self, pattern: [Word]) {
+  @check_holders(pattern)
+  if @is_released { @levels = @resting }
+  @is_released = false
   for pin in @lowered { @levels.set(level_cell(pin)) }
   @lowered.clear()
   @driven_nets.clear()
@@ -96,6 +109,7 @@ pub fn Circuit.drive(edit self, pattern: [Word]) {
       net = @wiring.net_of(pin)
       if net >= @first_padless { panic("a pin that isn't in the description is driven") }
       if is_rail(net) { panic("a driver is enabled on a rail") }
+      if @wiring.hold_on(net) is not none { panic("a held net has a second driver") }
       if not @driven_nets.add(net) { panic("two drivers are enabled on one net") }
       if (word.cells >> (level_cell(pin) % 64)) & 1 == 0 { @pull_low(pin, net) }
     })

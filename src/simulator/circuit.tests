@@ -7,14 +7,17 @@ const description = """
     in C
   chip U1 wren
   chip U2 wren
-  net X U1.A U2.A
+  passive J
+  net X U1.A U2.A J.1 J.2
   net Y U1.B U2.C
   ground U2.B
   """
 
 // Has a character for each pin: A, B and C of U1, and then of U2. In `drives`, a dash is off.
-fn levels(faults: Str, drives: Str) -> Text {
-  board = boards.parse(description) catch _ { panic("the board is valid") }
+fn levels(faults: Str, drives: Str) -> Text { held_levels("", faults, drives) }
+
+fn held_levels(holds: Str, faults: Str, drives: Str) -> Text {
+  board = boards.parse("{description}\n{holds}") catch _ { panic("the board is valid") }
   unit = units.parse(board, faults) catch _ { panic("the unit is valid") }
   var cells = Bits.zeros(2 * drives.size)
   for pin, drive in drives.bytes {
@@ -40,6 +43,29 @@ test levels {
   "bridge U1.A power", "0-----"             => "111101"
   "bridge U1.A ground", "1-----"            => "011001"
   "bridge U1.A ground\nopen U1.A", "1-----" => "111001"
+}
+
+test held_levels {
+  "hold low U1.A", "", "0-----"                  => "011001"
+  "hold low U1.A", "open U1.A", "0-----"         => "011101"
+  "hold low U1.A", "bridge U1.A power", "0-----" => "111101"
+  "hold low U1.A", "bridge U1.A U1.B", "01----"  => "001000"
+  "hold high U1.A", "bridge U1.A U1.B", "10----" => "001000"
+  "hold low J.1", "open J.2", "------"           => "011001"
+  "hold low J.1", "open J.1", "------"           => "111101"
+}
+
+test "a holder that lets go, or a second driver on its net, stops the simulation" {
+  (holds, drives) = each(
+    ("hold low U1.A", "------"),
+    ("hold low U1.A", "1-----"),
+    ("hold high U1.A", "0-----"),
+    ("hold high U1.A", "1--1--"),
+    ("hold low J.1", "0-----"),
+  )
+
+  sim.allow_panics(1)
+  expect tasks.isolated(() => held_levels(holds, "", drives)) fails tasks.StopReport { .. }
 }
 
 test "a chip with too few or too many pins moves the others along the chain" {

@@ -38,7 +38,8 @@ pub fn fit(board: Board, unit: Unit) -> Fitted {
   Fitted { wiring, kinds, first_pins, opens: unit.opens.filter_map(pad => pin_on[pad]) }
 }
 
-// The nets keep their numbers, and each pin that has no pad gets a new one.
+// The nets keep their numbers, and each pin that has no pad gets a new one. The holds are left
+// out, since chips of the wrong length are refused before any level matters.
 fn renumbered(pads: Wiring, pin_on: [PinId?], kinds: Bits) -> Wiring {
   var listing = Listing.new()
   listing.kinds = kinds
