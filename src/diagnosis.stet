@@ -1,11 +1,11 @@
 // Turns the evidence into faults by pin, and a verdict for each connection.
-part proofs/diagnosis
+part held_nets, proofs/diagnosis
 
 import ./bits { Bits }
-import ./boards { Board }
+import ./boards { Board, PassivePin }
 import ./cells { pins_per_line }
 import ./evidence { Evidence }
-import ./nets { NetId, PinId, Wiring, ground, is_rail, power }
+import ./nets { Hold, NetId, PinId, Wiring, ground, is_rail, power }
 import ./solder { Solder }
 import ./survey
 import ./touching { Touching }
@@ -13,7 +13,7 @@ import ./touching { Touching }
 // A fault within one net.
 pub type Fault =
   | open                      // Each of the pins that are blamed has an open joint.
-  | dead(may_be_power: Bool)  // No signal crosses it, and any of its joints could be the cause.
+  | dead(may_be_power: Bool)  // No signal crosses it, and any blamed joint could be the cause.
   | erratic                   // No set of lasting opens and bridges gives these pins' readings.
 
 // Why a joint couldn't be tested.
@@ -25,6 +25,8 @@ pub table Obstacle | reason: Str {
   on_power         | "an open joint would read high too"
   output_on_ground | "an output can't be driven against ground"
   masked           | "hidden by the bridge to a rail"
+  held_low         | "held low"
+  held_high        | "held high"
 }
 
 pub type Verdict = passed | failed | untested
@@ -33,8 +35,9 @@ pub data Finding {
   net: NetId,
   verdict: Verdict,
   fault: Fault?,
-  obstacle: Obstacle?,  // for the chain's pins, since a passive part's are never tested
-  rail: u8?,            // the one that the net is, or touches
+  obstacle: Obstacle?,          // for the chain's pins, since a passive part's are never tested
+  rail: u8?,                    // the one that the net is, or touches
+  blames_holder: Bool = false,  // The net is held low, and the fault is or may be at its holder.
 }
 
 pub data Diagnosis {
@@ -348,7 +351,13 @@ fn examine(wiring: Wiring, seen: Evidence, id: NetId, group: NetId?, has_passive
 
   lowest = group else id
   rail: u8? = if is_rail(lowest) { u8(lowest) } else { none }
-  var (fault, obstacle) = explain_silence(wiring, seen, id, rail)
+  hold = wiring.hold_on(id)
+  blames_holder = hold?.level == :low and has_lost_level(wiring, seen, id)
+  var (fault, obstacle) = match hold {
+    some(it) => explain_held(wiring, seen, id, it, blames_holder)
+    none => explain_silence(wiring, seen, id, rail)
+  }
+
   if fault is none and group is none and wiring.pins_on(id).any(pin => seen.misread(pin)) {
     fault = :erratic
   }
@@ -361,7 +370,7 @@ fn examine(wiring: Wiring, seen: Evidence, id: NetId, group: NetId?, has_passive
     :passed
   }
 
-  Finding { net: id, verdict, fault, obstacle, rail }
+  Finding { net: id, verdict, fault, obstacle, rail, blames_holder }
 }
 
 spec fn is_explanation(
@@ -428,7 +437,7 @@ spec fn Finding.is_blamed(self, wiring: Wiring, seen: Evidence, pin: Int) -> Boo
   match @fault {
     none => false
     some(:open) => not seen.has_contact(pin) and not @is_untested(wiring, seen, pin)
-    some(:dead(_)) => true
+    some(:dead(_)) => not @is_untested(wiring, seen, pin)
     some(:erratic) => seen.has_misread(pin)
   }
 }
@@ -439,7 +448,7 @@ pub fn Finding.blames(self, wiring: Wiring, seen: Evidence, pin: PinId) -> Bool 
   fault = @fault else return false
   match fault {
     :open => not seen.conducts(pin) and not @leaves_untested(wiring, seen, pin)
-    :dead(_) => true
+    :dead(_) => not @leaves_untested(wiring, seen, pin)
     :erratic => seen.misread(pin)
   }
 }
@@ -448,13 +457,21 @@ pub fn Finding.blames(self, wiring: Wiring, seen: Evidence, pin: PinId) -> Bool 
 spec fn Finding.is_untested(self, wiring: Wiring, seen: Evidence, pin: Int) -> Bool {
   @obstacle is not none
     and not seen.has_contact(pin)
-    and not (@rail is some(level) and shows_rail(wiring, pin, level))
+    and if @obstacle is some(:held_low | :held_high) {
+      not shows_in_held(wiring, pin, @fault, @blames_holder)
+    } else {
+      not (@rail is some(level) and shows_rail(wiring, pin, level))
+    }
 }
 
 pub fn Finding.leaves_untested(self, wiring: Wiring, seen: Evidence, pin: PinId) -> Bool {
   claim result == @is_untested(wiring, seen, pin)
 
   if @obstacle is none or seen.conducts(pin) { return false }
+  if @obstacle is some(:held_low | :held_high) {
+    return not would_show_in_held(wiring, pin, @fault, @blames_holder)
+  }
+
   not (@rail is some(level) and would_show_rail(wiring, pin, level))
 }
 
@@ -468,6 +485,7 @@ fn obstacle_in(wiring: Wiring, id: NetId) -> Obstacle? {
     return if pins.all(pin => wiring.kind_of(pin).can_read) { none } else { :output_on_ground }
   }
 
+  if wiring.hold_on(id) is some(hold) { return obstacle_of(hold) }
   if pins.size < 2 { return :alone }
   if not pins.any(pin => wiring.kind_of(pin).can_drive) { return :no_driver }
   if not pins.any(pin => wiring.kind_of(pin).can_read) { return :no_reader }

@@ -20,6 +20,7 @@ fn summary(nets: Str, faults: Str) -> Text {
     for fault in finding.faults {
       notes.push(match fault {
         :open(pin) => "open {board.label(pin)}"
+        :open_passive_holder => "open holder"
         :dead(may_be_power) => if may_be_power { "dead or power" } else { "dead" }
         :erratic(pin) => "erratic {board.label(pin)}"
       })
@@ -63,4 +64,14 @@ test "an untestable connection doesn't pass, even on a flawless board" {
   expect summary("net A U.out1 U.out2", "") == "A untested, no_reader U.out1 U.out2"
   expect summary("power U.io1 U.in1", "") == "power untested, on_power U.io1 U.in1"
   expect summary("ground U.in1 U.out1", "") == "ground untested, output_on_ground U.out1"
+}
+
+test "a held net is judged by its readers alone" {
+  expect summary("net A U.io1 U.out1\nhold low U.io1", "open U.io1")
+    == "A untested, held_low U.io1 U.out1"
+  expect summary("net A J.1\nhold low J.1", "open J.1") == "A untested, passive J.1"
+  expect summary("net A U.io1 U.in1 U.out1\nhold high U.io1", "open U.io1\nbridge U.in1 ground")
+    == "ground+A, A failed, open U.io1, held_high U.out1"
+  expect summary("net A J.1 U.in1 U.in2\nhold low J.1", "open J.1 U.in2\nbridge J.1 U.io1")
+    == "A+U.io1, A failed, open U.in2, open holder"
 }

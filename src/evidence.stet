@@ -14,7 +14,7 @@ import ./touching { Touching }
 
 // The masks pick pins by their level cells.
 pub type Evidence {
-  pub readonly resting: Cells,  // the reading with nothing driven
+  pub readonly resting: Cells,  // the reading with only the holders driving
   pub readonly readers: Cells,
   pub readonly is_linked: Cells,  // as in a Survey
 
@@ -48,6 +48,12 @@ pub spec fn Evidence.is_untraced(self, pin: Int) -> Bool { @untraced.has(2 * pin
 
 pub spec fn Evidence.rests_low(self, wiring: Wiring, pin: Int) -> Bool {
   wiring.reads(pin) and not @resting.has(2 * pin)
+}
+
+// The pin wouldn't read as it does at rest if its joint were open. It would be high, unless it
+// heard itself holding low.
+pub spec fn Evidence.shows_at_rest(self, wiring: Wiring, pin: Int) -> Bool {
+  wiring.reads(pin) and @resting.has(2 * pin) == wiring.holds_low(pin)
 }
 
 // All that's on record is true of a unit that's soldered like this.
@@ -86,7 +92,7 @@ spec fn Evidence.is_thorough_at(self, wiring: Wiring, solder: Solder, pin: Int) 
     }
   }
 
-  not @rests_low(wiring, pin)
+  not @shows_at_rest(wiring, pin)
     and not (wiring.drives(pin) and not @is_untraced(pin) and solder.is_noticed(wiring, pin))
 }
 
@@ -102,11 +108,12 @@ pub fn Evidence.new(wiring: Wiring, take is_linked: Cells, take resting: Cells) 
     if solder.gives_resting(wiring, result.resting) { result.fits(wiring, solder) }
   }
 
-  // At rest, a reader should be low just if it's on ground. If it's low, its joint conducts.
+  // At rest, a reader should be low just if it's on ground or held low.
   claim every pin in 0..wiring.pin_count() {
-    result.has_contact(pin) == result.rests_low(wiring, pin)
+    result.has_contact(pin) == result.shows_at_rest(wiring, pin)
       and result.has_misread(pin)
-        == (wiring.reads(pin) and result.rests_low(wiring, pin) != (wiring.net_at(pin) == ground))
+        == (wiring.reads(pin)
+          and result.rests_low(wiring, pin) != wiring.stays_low(wiring.net_at(pin)))
       and result.is_untraced(pin) == wiring.drives(pin)
   }
 
@@ -122,7 +129,7 @@ pub fn Evidence.new(wiring: Wiring, take is_linked: Cells, take resting: Cells) 
   }
 
   evidence.note_resting_lows(wiring)
-  evidence.note_highs_on_ground(wiring)
+  evidence.note_resting_highs(wiring)
   evidence
 }
 
@@ -134,8 +141,8 @@ fn Evidence.note_resting_lows(edit self, wiring: Wiring) {
   }
 
   claim every pin in 0..wiring.pin_count() {
-    @has_contact(pin) == @rests_low(wiring, pin)
-      and @has_misread(pin) == (@has_contact(pin) and wiring.net_at(pin) != ground)
+    @has_contact(pin) == (@rests_low(wiring, pin) and not wiring.holds_low(pin))
+      and @has_misread(pin) == (@has_contact(pin) and not wiring.stays_low(wiring.net_at(pin)))
   }
 
   claim every solder: Solder {
@@ -144,8 +151,9 @@ fn Evidence.note_resting_lows(edit self, wiring: Wiring) {
 
   for index in 0..@readers.lines.size {
     invariant every pin in 0..wiring.pin_count() {
-      @has_contact(pin) == (pin < index * pins_per_line and @rests_low(wiring, pin))
-        and @has_misread(pin) == (@has_contact(pin) and wiring.net_at(pin) != ground)
+      @has_contact(pin)
+          == (pin < index * pins_per_line and @rests_low(wiring, pin) and not wiring.holds_low(pin))
+        and @has_misread(pin) == (@has_contact(pin) and not wiring.stays_low(wiring.net_at(pin)))
     }
 
     lows = cells.without(@readers.lines[index], @resting.lines[index])
@@ -162,41 +170,38 @@ fn Evidence.note_resting_lows(edit self, wiring: Wiring) {
         @has_contact(other)
             == (other < (index + 1) * pins_per_line
               and not _rest.has(other)
-              and @rests_low(wiring, other))
-          and @has_misread(other) == (@has_contact(other) and wiring.net_at(other) != ground)
+              and @rests_low(wiring, other)
+              and not wiring.holds_low(other))
+          and @has_misread(other)
+            == (@has_contact(other) and not wiring.stays_low(wiring.net_at(other)))
       }
 
-      if wiring.net_of(pin) != ground { @misreading.set(level_cell(pin)) }
-      @note_grounded(wiring, pin)
+      if wiring.is_low_holder(pin) { continue }
+      if not wiring.should_be_low(wiring.net_of(pin)) { @misreading.set(level_cell(pin)) }
+      @note_low(wiring, pin)
     }
   }
 }
 
-fn Evidence.note_highs_on_ground(edit self, wiring: Wiring) {
-  proved require wiring.are_readers(@readers)
-  claim every pin in 0..wiring.pin_count() {
-    @has_misread(pin)
-      == ((old self).has_misread(pin)
-        or (wiring.reads(pin) and wiring.net_at(pin) == ground and not @has_contact(pin)))
-  }
-
-  grounded = wiring.pins_on(ground)
-  for done, pin in grounded {
-    invariant every other in 0..wiring.pin_count() {
-      @has_misread(other)
-        == ((old self).has_misread(other)
-          or (wiring.reads(other)
-            and not @has_contact(other)
-            and any it in grounded[..done] { it == other }))
+fn Evidence.note_resting_highs(edit self, wiring: Wiring) {
+  for net in wiring.low_nets() {
+    for pin in wiring.pins_on(net) {
+      if not @can_read(pin) or not @resting.get(level_cell(pin)) { continue }
+      @misreading.set(level_cell(pin))
+      if wiring.is_low_holder(pin) { @note_stuck(wiring, pin) }
     }
-
-    if @can_read(pin) and not @conducts(pin) { @misreading.set(level_cell(pin)) }
   }
 }
 
 pub inline fn Evidence.conducts(self, pin: PinId) -> Bool { @conducting.get(level_cell(pin)) }
 pub inline fn Evidence.misread(self, pin: PinId) -> Bool { @misreading.get(level_cell(pin)) }
 inline fn Evidence.can_read(self, pin: PinId) -> Bool { @readers.get(level_cell(pin)) }
+
+pub inline fn Evidence.is_low_at_rest(self, wiring: Wiring, pin: PinId) -> Bool {
+  claim result == @rests_low(wiring, pin)
+
+  wiring.kind_of(pin).can_read and not @resting.get(level_cell(pin))
+}
 
 // Whether driving this pin alone could show something new. On a flawless board, it never could.
 // Once a pin isn't suspicious, it stays so.
@@ -345,10 +350,15 @@ fn Evidence.note_stuck(edit self, wiring: Wiring, pin: PinId) {
   }
 
   @conducting.set(level_cell(pin))
-  @touching.join(wiring.net_of(pin), if @resting.get(level_cell(pin)) { power } else { ground })
+  net = wiring.net_of(pin)
+  if @resting.get(level_cell(pin)) {
+    @touching.join(net, power)
+  } else if not wiring.should_be_low(net) {
+    @touching.join(net, ground)
+  }
 }
 
-inline fn Evidence.note_grounded(edit self, wiring: Wiring, pin: PinId) {
+inline fn Evidence.note_low(edit self, wiring: Wiring, pin: PinId) {
   claim every other: Int {
     @has_contact(other) == ((old self).has_contact(other) or other == pin)
   }

@@ -1,16 +1,16 @@
 // A diagnosis spelled out, with a finding for every connection, and its pins listed.
-import ./boards { Board }
+import ./boards { Board, PassivePin }
 import ./diagnosis { Diagnosis, Obstacle, Verdict }
 import ./evidence { Evidence }
 import ./nets { NetId, PinId }
 
-pub type Fault = open(PinId) | dead(may_be_power: Bool) | erratic(PinId)
+pub type Fault = open(PinId) | open_passive_holder | dead(may_be_power: Bool) | erratic(PinId)
 pub data Gap { labels: List<Text>, obstacle: Obstacle }
 pub data Finding { net: NetId, verdict: Verdict, faults: List<Fault> = [], gaps: List<Gap> = [] }
 pub data Findings { verdict: Verdict, bridges: List<List<NetId>>, findings: List<Finding> }
 
-pub fn passive_labels(board: Board, net: NetId) -> List<Text> {
-  board.passive_pins_on(net).map(pin => {
+pub fn passive_labels(board: Board, net: NetId, except: PassivePin? = none) -> List<Text> {
+  board.passive_pins_on(net).filter(pin => pin != except).map(pin => {
     var label = List<u8>()
     board.write_passive_label(pin, edit label)
     label.into_text_lossy()
@@ -34,12 +34,15 @@ pub fn diagnose(board: Board, seen: Evidence) -> Findings {
 fn spelled_out(board: Board, seen: Evidence, finding: diagnosis.Finding) -> Finding {
   pins = board.wiring.pins_on(finding.net)
   blamed = pins.filter(pin => finding.blames(board.wiring, seen, pin))
-  faults: List<Fault> = match finding.fault {
+  var faults: List<Fault> = match finding.fault {
     some(:open) => blamed.map(pin => Fault.open(pin))
     some(:dead(may_be_power)) => [:dead(may_be_power)]
     some(:erratic) => blamed.map(pin => Fault.erratic(pin))
     none => []
   }
+
+  holder = finding.blamed_passive_pin(board.wiring)
+  if holder is not none and finding.fault == :open { faults.push(:open_passive_holder) }
 
   var gaps = List<Gap>()
   if finding.obstacle is some(obstacle) {
@@ -47,7 +50,7 @@ fn spelled_out(board: Board, seen: Evidence, finding: diagnosis.Finding) -> Find
     gaps.push(Gap { labels: untested.map(pin => board.label(pin)), obstacle })
   }
 
-  labels = passive_labels(board, finding.net)
+  labels = passive_labels(board, finding.net, holder)
   if not labels.is_empty() { gaps.push(Gap { labels, obstacle: :passive }) }
   Finding { net: finding.net, verdict: finding.verdict, faults, gaps }
 }

@@ -65,3 +65,30 @@ pub spec fn Wiring.is_holder(self, pin: Int) -> Bool {
 pub spec fn Wiring.holds_low(self, pin: Int) -> Bool {
   @is_holder(pin) and @is_held_low(@net_at(pin))
 }
+
+pub inline fn Wiring.is_low_holder(self, pin: PinId) -> Bool {
+  claim result == @holds_low(pin)
+
+  @hold_on(@net_of(pin)) == Hold { holder: :scanned(pin), level: :low }
+}
+
+// On a flawless board, the net is low all through the test.
+pub spec fn Wiring.stays_low(self, net: Int) -> Bool { net == ground or @is_held_low(net) }
+
+pub inline fn Wiring.should_be_low(self, net: NetId) -> Bool {
+  claim result == @stays_low(net)
+
+  net == ground or @hold_on(net)?.level == :low
+}
+
+// Returns ground, and then each net that's held low, in order.
+pub fn Wiring.low_nets(self) -> List<NetId> {
+  claim every net: NetId { result.has(net) == @stays_low(net) }
+
+  var low: List<NetId> = [ground]
+  for net, hold in @holds {
+    if hold.level == :low { low.push(net) }
+  }
+
+  low.sorted()
+}

@@ -68,9 +68,11 @@ fn write_bridged_net(board: Board, net: NetId, edit out: List<u8>) {
 }
 
 fn write_fault(board: Board, seen: Evidence, finding: Finding, fault: Fault, edit out: List<u8>) {
+  holder = finding.blamed_passive_pin(board.wiring)
   if fault is :dead(may_be_power) {
     out.extend("open      one or more of")
-    write_pins(board, finding.net, edit out, _ => true)
+    write_pins(board, finding.net, edit out, pin => finding.blames(board.wiring, seen, pin))
+    if holder is some(pin) { write_passive_pins(board, [pin], edit out) }
     write_on(board, finding.net, edit out)
     if may_be_power {
       out.extend(", or else {board.net_name(finding.net)} is bridged to power")
@@ -85,6 +87,13 @@ fn write_fault(board: Board, seen: Evidence, finding: Finding, fault: Fault, edi
     board.write_label(pin, edit out)
     write_on(board, finding.net, edit out)
     out.extend(if fault is :open { "\n" } else { ": no lasting fault fits its readings\n" })
+  }
+
+  if holder is some(pin) {
+    out.extend("open      ")
+    board.write_passive_label(pin, edit out)
+    write_on(board, finding.net, edit out)
+    out.push('\n')
   }
 }
 
@@ -106,11 +115,22 @@ fn write_untested(board: Board, seen: Evidence, findings: [Finding], edit out: L
 
     count = passive_pins.find_where(pin => pin.net != finding.net) else passive_pins.size
     if count == 0 { continue }
-    out.extend("untested ")
-    write_passive_pins(board, passive_pins[..count], edit out)
-    write_obstacle(board, finding.net, :passive, edit out)
+    pins = passive_pins[..count]
+    match finding.blamed_passive_pin(board.wiring) {
+      some(holder) => write_unscanned(board, pins.filter(pin => pin != holder), edit out)
+      none => write_unscanned(board, pins, edit out)
+    }
+
     passive_pins = passive_pins[count..]
   }
+}
+
+// The pins are all on one net.
+fn write_unscanned(board: Board, pins: [PassivePin], edit out: List<u8>) {
+  if pins.is_empty() { return }
+  out.extend("untested ")
+  write_passive_pins(board, pins, edit out)
+  write_obstacle(board, pins[0].net, :passive, edit out)
 }
 
 fn write_obstacle(board: Board, net: NetId, obstacle: Obstacle, edit out: List<u8>) {

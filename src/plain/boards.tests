@@ -30,6 +30,8 @@ pub fn Net.is_connection(self) -> Bool {
   not @is_spare and not (@pins.is_empty() and @passive_pins.is_empty())
 }
 
+pub fn Net.is_held_low(self) -> Bool { @hold?.is_low == true }
+
 // What a label such as U1.A4 names.
 pub type Terminal = scanned(PinId) | passive(NetId)
 

@@ -1,12 +1,12 @@
 // Turns the evidence into faults by pin, and a verdict for each connection.
-import ./boards { Board, NetId, PinId, ground, power }
+import ./boards { Board, Hold, NetId, PinId, ground, power }
 import ./evidence { Evidence, PinEvidence }
 
 // A fault within one net.
 pub type Fault =
-  | open(PinId)
-  | dead(may_be_power: Bool)  // No signal crosses it, and any of its joints could be the cause.
-  | erratic(PinId)            // No set of lasting opens and bridges gives this pin's readings.
+  | open(label: Text)
+  | dead(labels: List<Text>, may_be_power: Bool)  // Any of these joints could be the cause.
+  | erratic(PinId)                                // No lasting faults give this pin's readings.
 
 // Why a joint couldn't be tested.
 pub table Obstacle | reason: Str {
@@ -17,6 +17,8 @@ pub table Obstacle | reason: Str {
   on_power         | "an open joint would read high too"
   output_on_ground | "an output can't be driven against ground"
   masked           | "hidden by the bridge to a rail"
+  held_low         | "held low"
+  held_high        | "held high"
 }
 
 pub data Gap { labels: List<Text>, obstacle: Obstacle }
@@ -61,24 +63,65 @@ fn examine(
 ) -> Finding {
   net = board.nets[id]
   silent = net.pins.filter(pin => not seen[pin].conducts)
-  var (faults, gaps) = explain_silence(board, id, group, silent)
+  var (faults, gaps) = match net.hold {
+    some(hold) => explain_held(board, seen, id, hold)
+    none => explain_silence(board, id, group, silent)
+  }
+
   if faults.is_empty() and not is_bridged {
     faults = net.pins.filter(pin => seen[pin].misread).map(pin => Fault.erratic(pin))
   }
 
-  if not net.passive_pins.is_empty() {
-    gaps.push(Gap { labels: net.passive_pins, obstacle: :passive })
-  }
+  passive_pins = net.passive_pins.filter(label => not is_on_open_line(faults, label))
+  if not passive_pins.is_empty() { gaps.push(Gap { labels: passive_pins, obstacle: :passive }) }
 
   verdict: Verdict = if is_bridged or not faults.is_empty() {
     :failed
-  } else if obstacle_in(board, id) is none and gaps.is_empty() {
+  } else if net.hold is none and obstacle_in(board, id) is none and gaps.is_empty() {
     :passed
   } else {
     :untested
   }
 
   Finding { net: id, verdict, faults, gaps }
+}
+
+fn is_on_open_line(faults: [Fault], label: Str) -> Bool {
+  faults.any(fault => fault == :open(label) or (fault is :dead(labels, _) and labels.has(label)))
+}
+
+fn explain_held(
+  board: Board,
+  seen: [PinEvidence],
+  id: NetId,
+  hold: Hold,
+) -> (List<Fault>, List<Gap>) {
+  faults = held_faults(board, seen, id, hold)
+  rest = board.nets[id].pins.filter(pin => {
+    not seen[pin].conducts and not is_on_open_line(faults, board.pins[pin].label)
+  })
+
+  if rest.is_empty() { return (faults, []) }
+  (faults, [gap_of(board, rest, if hold.is_low { :held_low } else { :held_high })])
+}
+
+fn held_faults(board: Board, seen: [PinEvidence], id: NetId, hold: Hold) -> List<Fault> {
+  net = board.nets[id]
+  var readers = net.pins.filter(pin => board.pins[pin].kind.can_read)
+  io_holder: PinId? = readers.first_where(pin => board.pins[pin].label == hold.holder)
+  if hold.is_low { readers.retain(pin => pin != io_holder) }
+  if hold.is_low and io_holder is some(pin) and not seen[pin].rests_low { return [] }
+
+  stayed_high = readers.filter(pin => not seen[pin].conducts).map(pin => board.pins[pin].label)
+  was_ever_low = stayed_high.size < readers.size
+  if not hold.is_low or readers.any(pin => seen[pin].rests_low) {
+    return if was_ever_low { stayed_high.map(label => Fault.open(label)) } else { [] }
+  }
+
+  labels = net.pins.map(pin => board.pins[pin].label) + net.passive_pins
+  suspects = labels.filter(label => label == hold.holder or stayed_high.has(label))
+  if was_ever_low { return suspects.map(label => Fault.open(label)) }
+  if readers.is_empty() { [] } else { [:dead(suspects, io_holder is none)] }
 }
 
 // Accounts for each of a net's pins that wasn't seen to conduct.
@@ -93,7 +136,11 @@ fn explain_silence(
   if boards.is_rail(group) {
     var opens = List<Fault>(), hidden = List<PinId>()
     for pin in silent {
-      if would_show_rail(board, pin, group) { opens.push(:open(pin)) } else { hidden.push(pin) }
+      if would_show_rail(board, pin, group) {
+        opens.push(:open(board.pins[pin].label))
+      } else {
+        hidden.push(pin)
+      }
     }
 
     if hidden.is_empty() { return (opens, []) }
@@ -102,11 +149,15 @@ fn explain_silence(
   }
 
   // If any pin conducts, a driver and a reader both reach this copper, so a sound joint would show.
-  if silent.size < board.nets[id].pins.size { return (silent.map(pin => Fault.open(pin)), []) }
+  if silent.size < board.nets[id].pins.size {
+    return (silent.map(pin => Fault.open(board.pins[pin].label)), [])
+  }
+
   if obstacle is some(reason) { return ([], [gap_of(board, silent, reason)]) }
 
   // Only a pin that can both drive and read would notice being held high.
-  ([:dead(may_be_power: not silent.any(pin => board.pins[pin].kind == :two_way))], [])
+  may_be_power = not silent.any(pin => board.pins[pin].kind == :two_way)
+  ([:dead(silent.map(pin => board.pins[pin].label), may_be_power)], [])
 }
 
 // What keeps the chain from testing this net, even on a flawless board.

@@ -12,13 +12,16 @@ pub data PinEvidence {
   // It read something that it wouldn't have on a flawless board.
   misread: Bool = false,
 
+  // It's a reader, and was low with only the holders driving.
+  rests_low: Bool = false,
+
   // It has driven, and all the pins that follow it are known.
   is_traced: Bool = false,
 }
 
 pub type Evidence {
   pub readonly pins: List<PinEvidence>,
-  resting: Bits,  // the reading with nothing driven
+  resting: Bits,  // the reading with only the holders driving
 
   // For each net, whether it has been seen low. If so, every reader that it reaches was seen too.
   was_low: List<Bool>,
@@ -35,9 +38,13 @@ pub fn Evidence.new(board: Board, resting: Bits) -> Evidence {
   for id, pin in board.pins {
     if not pin.kind.can_read { continue }
     is_low = not resting.get(level_cell(id))
-    evidence.pins[id].misread = is_low != (pin.net == ground)
-    if is_low {
-      evidence.note_contact(board, id, ground)
+    net = board.nets[pin.net]
+    evidence.pins[id].misread = is_low != (pin.net == ground or net.is_held_low())
+    evidence.pins[id].rests_low = is_low
+    if net.is_held_low() and net.hold?.holder == pin.label {
+      if not is_low { evidence.note_contact(board, id, power) }
+    } else if is_low {
+      evidence.note_stuck(board, id)
       evidence.was_low[pin.net] = true
     }
   }
@@ -119,7 +126,9 @@ fn Evidence.note_signal(edit self, board: Board, driver: PinId, reader: PinId) {
 
 // A pin that can't move its own level is held by a rail.
 fn Evidence.note_stuck(edit self, board: Board, pin: PinId) {
-  @note_contact(board, pin, if @resting.get(level_cell(pin)) { power } else { ground })
+  if @resting.get(level_cell(pin)) { return @note_contact(board, pin, power) }
+  @pins[pin].conducts = true
+  if not board.nets[board.pins[pin].net].is_held_low() { @note_contact(board, pin, ground) }
 }
 
 fn Evidence.note_contact(edit self, board: Board, pin: PinId, net: NetId) {

@@ -42,10 +42,10 @@ fn scanned_labels(board: Board, net: NetId) -> List<Text> {
 fn fault_text(board: Board, net: NetId, fault: Fault) -> Text {
   name = board.nets[net].name
   match fault {
-    :open(pin) => "open      {board.pins[pin].label} on {name}"
-    :dead(may_be_power) => {
+    :open(label) => "open      {label} on {name}"
+    :dead(labels, may_be_power) => {
       other_cause = if may_be_power { ", or else {name} is bridged to power" } else { "" }
-      "open      one or more of {scanned_labels(board, net).join(" ")} on {name}{other_cause}"
+      "open      one or more of {labels.join(" ")} on {name}{other_cause}"
     }
     :erratic(pin) =>
       "erratic   {board.pins[pin].label} on {name}: no lasting fault fits its readings"
