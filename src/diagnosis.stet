@@ -36,13 +36,18 @@ pub data Finding {
   verdict: Verdict,
   fault: Fault?,
   obstacle: Obstacle?,          // for the chain's pins, since a passive part's are never tested
-  rail: u8?,                    // the one that the net is, or touches
+  rail: u8?,                    // the one that the net is or touches, or ground if it's pulled low
   blames_holder: Bool = false,  // The net is held low, and the fault is or may be at its holder.
 }
 
 pub data Diagnosis {
   // Each is a set of nets that touch. The readings can't show which of their pins do.
   bridges: List<List<NetId>>,
+
+  // Each of `pulled_low` touches one or more of `low_sources`, and the readings can't show which.
+  // If either list is empty, so is the other.
+  pulled_low: List<NetId>,
+  low_sources: List<NetId>,
 
   // One for each intended connection that didn't pass, and each spare pin with a fault.
   findings: List<Finding>,
@@ -71,6 +76,11 @@ spec fn is_in_any(groups: [List<NetId>], id: Int) -> Bool {
   any group in groups {
     any net in group { net == id }
   }
+}
+
+// The net is on a line about a bridge.
+pub spec fn Diagnosis.is_bridged(self, id: NetId) -> Bool {
+  is_in_any(@bridges, id) or @pulled_low.has(id) or @low_sources.has(id)
 }
 
 spec fn Finding.is_true_of(self, wiring: Wiring, seen: Evidence, solder: Solder) -> Bool {
@@ -123,7 +133,7 @@ pub fn diagnose(board: Board, seen: Evidence) -> Diagnosis {
   claim every id in 0..board.wiring.net_count() {
     if board.is_intended(id) {
       (every finding in result.findings { finding.net != id })
-        == (deserves_pass(board, seen, id) and not is_in_any(result.bridges, id))
+        == (deserves_pass(board, seen, id) and not result.is_bridged(id))
     }
   }
 
@@ -161,6 +171,9 @@ pub fn diagnose(board: Board, seen: Evidence) -> Diagnosis {
     }
   }
 
+  pulled_low = ids.filter(id => is_pulled_low(board.wiring, seen, id))
+  low_sources: List<NetId> = if pulled_low.is_empty() { [] } else { board.wiring.low_nets() }
+
   var findings = List<Finding>()
   findings.reserve_exact(ids.size)
   for at, id in ids {
@@ -185,7 +198,14 @@ pub fn diagnose(board: Board, seen: Evidence) -> Diagnosis {
     }
 
     if ids.get(at + nets.lookahead) is some(later) { board.wiring.prefetch(later) }
-    finding = examine(board.wiring, seen, id, group_of.get(id), has_passive.get(id))
+    finding = examine(
+      board.wiring,
+      seen,
+      id,
+      group_of.get(id),
+      has_passive.get(id),
+      not pulled_low.is_empty(),
+    )
     is_news = if board.is_connection(id) {
       finding.verdict != :passed
     } else {
@@ -195,7 +215,14 @@ pub fn diagnose(board: Board, seen: Evidence) -> Diagnosis {
     if is_news { findings.push(finding) }
   }
 
-  Diagnosis { bridges, findings }
+  Diagnosis { bridges, pulled_low, low_sources, findings }
+}
+
+// Whether the net has a reader that's wrongly low at rest, and a holder may be the cause.
+inline fn is_pulled_low(wiring: Wiring, seen: Evidence, id: NetId) -> Bool {
+  not wiring.low_means_ground(id)
+    and wiring.pins_on(id).any(pin => seen.is_low_at_rest(wiring, pin))
+    and not wiring.should_be_low(id)
 }
 
 // For each net that's in a group, the group's lowest.
@@ -324,7 +351,8 @@ inline fn unproven_pins(seen: Evidence, index: Size) -> cells.Pins {
 
 // The whole board's verdict.
 pub fn Diagnosis.verdict(self) -> Verdict {
-  if not @bridges.is_empty() or @findings.any(it => it.verdict == :failed) { return :failed }
+  if not @bridges.is_empty() or not @pulled_low.is_empty() { return :failed }
+  if @findings.any(it => it.verdict == :failed) { return :failed }
   if @findings.is_empty() { :passed } else { :untested }
 }
 
@@ -335,7 +363,14 @@ spec fn is_lowest(touching: Touching, id: NetId, lowest: NetId) -> Bool {
 }
 
 // If the net is bridged, `group` is the lowest net of those that touch.
-fn examine(wiring: Wiring, seen: Evidence, id: NetId, group: NetId?, has_passive: Bool) -> Finding {
+fn examine(
+  wiring: Wiring,
+  seen: Evidence,
+  id: NetId,
+  group: NetId?,
+  has_passive: Bool,
+  is_any_pulled_low: Bool,
+) -> Finding {
   require id < wiring.net_count()
   proved require seen.is_final(wiring), is_lowest(seen.touching, id, group else id)
   claim every solder: Solder {
@@ -350,7 +385,9 @@ fn examine(wiring: Wiring, seen: Evidence, id: NetId, group: NetId?, has_passive
     == (is_sound(wiring, seen, id) and not has_passive and group is none)
 
   lowest = group else id
-  rail: u8? = if is_rail(lowest) { u8(lowest) } else { none }
+  is_low = is_any_pulled_low and is_pulled_low(wiring, seen, id)
+  is_bridged = group is not none or is_low or (is_any_pulled_low and wiring.should_be_low(id))
+  rail: u8? = if is_low { ground } else if is_rail(lowest) { u8(lowest) } else { none }
   hold = wiring.hold_on(id)
   blames_holder = hold?.level == :low and has_lost_level(wiring, seen, id)
   var (fault, obstacle) = match hold {
@@ -358,11 +395,11 @@ fn examine(wiring: Wiring, seen: Evidence, id: NetId, group: NetId?, has_passive
     none => explain_silence(wiring, seen, id, rail)
   }
 
-  if fault is none and group is none and wiring.pins_on(id).any(pin => seen.misread(pin)) {
+  if fault is none and not is_bridged and wiring.pins_on(id).any(pin => seen.misread(pin)) {
     fault = :erratic
   }
 
-  verdict: Verdict = if group is not none or fault is not none {
+  verdict: Verdict = if is_bridged or fault is not none {
     :failed
   } else if has_passive or obstacle is not none or obstacle_in(wiring, id) is not none {
     :untested

@@ -335,7 +335,7 @@ fn Evidence.note_signal(edit self, wiring: Wiring, driver: PinId, reader: PinId)
   @was_low[wiring.net_of(reader)] = true
 }
 
-// A pin that can't move its own level is held by a rail.
+// A pin that can't move its own level touches a rail, or a holder that pulls low.
 fn Evidence.note_stuck(edit self, wiring: Wiring, pin: PinId) {
   claim every other: Int {
     @has_contact(other) == ((old self).has_contact(other) or other == pin)
@@ -353,7 +353,7 @@ fn Evidence.note_stuck(edit self, wiring: Wiring, pin: PinId) {
   net = wiring.net_of(pin)
   if @resting.get(level_cell(pin)) {
     @touching.join(net, power)
-  } else if not wiring.should_be_low(net) {
+  } else if wiring.low_means_ground(net) {
     @touching.join(net, ground)
   }
 }

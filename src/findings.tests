@@ -7,7 +7,14 @@ import ./nets { NetId, PinId }
 pub type Fault = open(PinId) | open_passive_holder | dead(may_be_power: Bool) | erratic(PinId)
 pub data Gap { labels: List<Text>, obstacle: Obstacle }
 pub data Finding { net: NetId, verdict: Verdict, faults: List<Fault> = [], gaps: List<Gap> = [] }
-pub data Findings { verdict: Verdict, bridges: List<List<NetId>>, findings: List<Finding> }
+
+pub data Findings {
+  verdict: Verdict,
+  bridges: List<List<NetId>>,
+  pulled_low: List<NetId>,
+  low_sources: List<NetId>,
+  findings: List<Finding>,
+}
 
 pub fn passive_labels(board: Board, net: NetId, except: PassivePin? = none) -> List<Text> {
   board.passive_pins_on(net).filter(pin => pin != except).map(pin => {
@@ -28,7 +35,13 @@ pub fn diagnose(board: Board, seen: Evidence) -> Findings {
     }
   }
 
-  Findings { verdict: found.verdict(), bridges: found.bridges, findings: all }
+  Findings {
+    verdict: found.verdict(),
+    bridges: found.bridges,
+    pulled_low: found.pulled_low,
+    low_sources: found.low_sources,
+    findings: all,
+  }
 }
 
 fn spelled_out(board: Board, seen: Evidence, finding: diagnosis.Finding) -> Finding {

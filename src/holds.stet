@@ -81,6 +81,11 @@ pub inline fn Wiring.should_be_low(self, net: NetId) -> Bool {
   net == ground or @hold_on(net)?.level == :low
 }
 
+// Whether only ground could keep this net low at rest. No holder beats a rail.
+pub inline fn Wiring.low_means_ground(self, net: NetId) -> Bool {
+  is_rail(net) or not @has_low_hold
+}
+
 // Returns ground, and then each net that's held low, in order.
 pub fn Wiring.low_nets(self) -> List<NetId> {
   claim every net: NetId { result.has(net) == @stays_low(net) }

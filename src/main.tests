@@ -465,3 +465,31 @@ test "a bad hold is refused on its line" with scenarios {
       == refused("board:24: U2.CS can't drive, so it can't hold a net")
   })
 }
+
+test "a net that's low at rest may touch ground or any net that's held low" with scenarios {
+  with_tool(() => {
+    expect_report(held_board, "bridge U1.A U1.RST\nbridge U2.B ground", 1, [
+      "patterns  4 counting, 0 to follow up",
+      "bridge    U1.A U2.A on D0 with one or more of ground ENABLE RESET READY",
+      "bridge    U1.B U2.B on D1 with one or more of ground ENABLE RESET READY",
+      "untested  U1.CS U2.CS U3.CS on SELECT: held high",
+      "untested  U1.EN on ENABLE: held low",
+      "untested  U1.RST U3.WD on RESET: held low",
+      "untested  X1.3 on READY: no test register",
+      "FAIL: 7 connections, 1 passed, 5 failed, 1 untested",
+    ])
+
+    board = held_board.replace("net D0 U1.A U2.A", "ground U2.A")
+    expect_report(board, "bridge U1.B U1.C\nbridge U1.A X1.3\nbridge U1.CS ground\nopen U2.CS", 1, [
+      "patterns  4 counting, 1 to follow up",
+      "bridge    U1.CS U2.CS U3.CS on SELECT with one or more of ground ENABLE RESET READY",
+      "bridge    U1.A (spare) with one or more of ground ENABLE RESET READY",
+      "bridge    U1.B U2.B on D1 with U1.C U2.C on D2",
+      "open      U2.CS on SELECT",
+      "untested  U1.EN on ENABLE: held low",
+      "untested  U1.RST U3.WD on RESET: held low",
+      "untested  X1.3 on READY: no test register",
+      "FAIL: 7 connections, 0 passed, 7 failed, 0 untested",
+    ])
+  })
+}

@@ -13,6 +13,7 @@ pub fn results_text(board: Board, results: Results, found: Diagnosis) -> List<u8
   out.extend("patterns  {results.counting_patterns.with_commas()} counting, ")
   out.extend("{results.follow_ups.with_commas()} to follow up\n")
 
+  write_pulled_low(board, found, edit out)
   for group in found.bridges {
     for index, net in group {
       out.extend(if index == 0 { "bridge   " } else { " with" })
@@ -64,6 +65,16 @@ fn write_bridged_net(board: Board, net: NetId, edit out: List<u8>) {
     write_pins(board, net, edit out, _ => true)
     write_passive_pins(board, board.passive_pins_on(net), edit out)
     write_on(board, net, edit out)
+  }
+}
+
+fn write_pulled_low(board: Board, found: Diagnosis, edit out: List<u8>) {
+  sources = found.low_sources.map(net => board.net_name(net)).join(" ")
+  ending = " with one or more of {sources}\n"
+  for net in found.pulled_low {
+    out.extend("bridge   ")
+    write_bridged_net(board, net, edit out)
+    out.extend(ending)
   }
 }
 

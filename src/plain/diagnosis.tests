@@ -28,6 +28,7 @@ pub data Finding { net: NetId, verdict: Verdict, faults: List<Fault>, gaps: List
 pub data Diagnosis {
   // Each is a set of nets that touch. The readings can't show which of their pins do.
   bridges: List<List<NetId>>,
+  pulled_low: List<NetId>,  // Each touches ground or a net that's held low.
   findings: List<Finding>,  // one for each intended connection, and each spare pin with a fault
 }
 
@@ -38,18 +39,33 @@ pub fn diagnose(board: Board, seen: Evidence) -> Diagnosis {
     if group != net { members.get_or_insert(group, [group]).push(net) }
   }
 
+  var pulled_low = List<NetId>()
+  if board.nets.any(net => net.is_held_low()) {
+    for id, net in board.nets {
+      if boards.is_rail(id) or net.is_held_low() { continue }
+      if net.pins.any(pin => seen.pins[pin].rests_low) { pulled_low.push(id) }
+    }
+  }
+
   var findings = List<Finding>()
   for id, net in board.nets {
-    finding = examine(board, seen.pins, id, groups[id], members.has(groups[id]))
+    is_source = not pulled_low.is_empty() and (id == ground or net.is_held_low())
+    finding = if pulled_low.has(id) {
+      examine(board, seen.pins, id, ground, true)
+    } else {
+      examine(board, seen.pins, id, groups[id], is_source or members.has(groups[id]))
+    }
+
     if net.is_connection() or not finding.faults.is_empty() { findings.push(finding) }
   }
 
-  Diagnosis { bridges: members.values(), findings }
+  Diagnosis { bridges: members.values(), pulled_low, findings }
 }
 
 // The whole board's verdict.
 pub fn Diagnosis.verdict(self) -> Verdict {
-  if not @bridges.is_empty() or @findings.any(it => it.verdict == :failed) { return :failed }
+  if not @bridges.is_empty() or not @pulled_low.is_empty() { return :failed }
+  if @findings.any(it => it.verdict == :failed) { return :failed }
   if @findings.any(it => it.verdict == :untested) { :untested } else { :passed }
 }
 

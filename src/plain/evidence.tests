@@ -128,7 +128,9 @@ fn Evidence.note_signal(edit self, board: Board, driver: PinId, reader: PinId) {
 fn Evidence.note_stuck(edit self, board: Board, pin: PinId) {
   if @resting.get(level_cell(pin)) { return @note_contact(board, pin, power) }
   @pins[pin].conducts = true
-  if not board.nets[board.pins[pin].net].is_held_low() { @note_contact(board, pin, ground) }
+  if is_rail(board.pins[pin].net) or not board.nets.any(net => net.is_held_low()) {
+    @note_contact(board, pin, ground)
+  }
 }
 
 fn Evidence.note_contact(edit self, board: Board, pin: PinId, net: NetId) {

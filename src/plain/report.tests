@@ -9,6 +9,11 @@ pub fn results_text(board: Board, results: Results, found: Diagnosis) -> Text {
   text.add("patterns  {results.counting_patterns.with_commas()} counting, ")
   text.add("{results.follow_ups.with_commas()} to follow up\n")
 
+  held_low = board.nets.filter(net => net.is_held_low()).map(net => net.name).join(" ")
+  for net in found.pulled_low {
+    text.add("bridge    {net_text(board, net)} with one or more of ground {held_low}\n")
+  }
+
   for nets in found.bridges {
     text.add("bridge    {nets.map(net => net_text(board, net)).join(" with ")}\n")
   }
