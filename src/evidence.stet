@@ -68,15 +68,24 @@ pub spec fn Evidence.is_true_of(self, wiring: Wiring, solder: Solder) -> Bool {
     }
 }
 
-// The joint is sound, and if a rail holds its net, that's on record too.
+// The joint is sound, and if no pattern can move its net, that's on record too.
 spec fn Evidence.is_contact_true(self, wiring: Wiring, solder: Solder, pin: Int) -> Bool {
-  net = wiring.net_at(pin)
   not solder.is_open(pin)
-    and (not solder.is_held(net) or @touching.joins(net, ground) or @touching.joins(net, power))
+    and (not solder.is_fixed(wiring, wiring.net_at(pin)) or @shows_fixed(wiring, pin))
+}
+
+// On a held net, only the holder pulls low, so no other pin could notice power.
+pub spec fn Evidence.shows_fixed(self, wiring: Wiring, pin: Int) -> Bool {
+  net = wiring.net_at(pin)
+  if @rests_low(wiring, pin) {
+    @touching.joins(net, ground) or not wiring.low_means_ground(net)
+  } else {
+    @touching.joins(net, power) and (not wiring.is_held(net) or wiring.holds_low(pin))
+  }
 }
 
 spec fn Evidence.is_low_true(self, wiring: Wiring, solder: Solder, net: Int) -> Bool {
-  (solder.touch(net, ground) or not solder.is_held(net))
+  (solder.is_kept_low(wiring, net) or not solder.is_fixed(wiring, net))
     and any pin in 0..wiring.pin_count() { wiring.net_at(pin) == net and @has_contact(pin) }
 }
 
@@ -344,7 +353,8 @@ fn Evidence.note_stuck(edit self, wiring: Wiring, pin: PinId) {
   claim every solder: Solder {
     if (old self).is_true_of(wiring, solder)
         and wiring.reads(pin)
-        and not solder.reaches(wiring, pin, pin) {
+        and not solder.reaches(wiring, pin, pin)
+        and (not wiring.is_held(wiring.net_at(pin)) or @shows_at_rest(wiring, pin)) {
       @is_true_of(wiring, solder)
     }
   }

@@ -34,6 +34,8 @@ pub fn sample(edit rng: Rng, max_pins: Int) -> Sample {
   var board = line(edit rng, ["passive", "J", "CONNECTOR"]), unit = ""
   var parts = List<List<Text>>(), labels = List<Text>(), free = List<Text>(), net_count = 0
   output_share = [0.0, 0.1, 0.4][rng.below(3)]
+  hold_share = [0.0, 0.0, 0.1, 0.5][rng.below(4)]
+  var inputs = Set<(Int, Text)>(), drivers = Set<Text>(), late_holds = ""
   chip_count = rng.between(1, 6)
   for chip in 0..chip_count {
     if parts.is_empty() or (parts.size < 4 and rng.chance(0.5)) {
@@ -44,7 +46,9 @@ pub fn sample(edit rng: Rng, max_pins: Int) -> Sample {
       board.add("part p{parts.size} {header}\n")
       unit.add("part twin{parts.size} {header}\n")
       for pin in pins {
-        board.add(line(edit rng, [keyword(edit rng, output_share), pin]))
+        kind = keyword(edit rng, output_share)
+        if kind == "in" { _ = inputs.add((parts.size, pin)) }
+        board.add(line(edit rng, [kind, pin]))
         unit.add("{keyword(edit rng, 0.3)} {pin}\n")
       }
 
@@ -55,6 +59,9 @@ pub fn sample(edit rng: Rng, max_pins: Int) -> Sample {
     part = rng.below(parts.size)
     board.add(line(edit rng, ["chip", chip_name, "p{part}"]))
     labels.append(parts[part].map(pin => "{chip_name}.{pin}"))
+    drivers.extend(
+      parts[part].filter(pin => not inputs.has((part, pin))).map(pin => "{chip_name}.{pin}")
+    )
     free.extend(labels[labels.size - parts[part].size..])
 
     // A twin passes for the real part, but its pins are of other kinds.
@@ -77,13 +84,21 @@ pub fn sample(edit rng: Rng, max_pins: Int) -> Sample {
       words.append(free.split_off(max(free.size - size, 0)))
       if rng.chance(0.1) {
         labels.push("{["J", "CONNECTOR"][rng.below(2)]}.{net_count}")
+        _ = drivers.add(labels[labels.size - 1])
         words.insert(words.size - rng.below(2), labels[labels.size - 1])
       }
 
       board.add(line(edit rng, words))
       net_count += 1
+
+      holder = words[rng.below(words.size)]
+      if words[0] != "net" or not drivers.has(holder) or not rng.chance(hold_share) { continue }
+      hold = line(edit rng, ["hold", ["low", "high"][rng.below(2)], holder])
+      if rng.chance(0.5) { board.add(hold) } else { late_holds = hold + late_holds }
     }
   }
+
+  board.add(late_holds)
 
   most_faults = [1, 4, labels.size / 8 + 1, labels.size][rng.below(4)]
   for _ in 0..rng.below(most_faults) { unit.add("open {labels[rng.below(labels.size)]}\n") }

@@ -17,7 +17,12 @@ fn solder_of(board: Board, unit: Unit) -> Solder {
     metals = metals.map(metal => if metal == merged { kept } else { metal })
   }
 
-  Solder { opens: unit.opens, metals }
+  cut_off = board.passive_pins.filter(pin => {
+    unit.passive_opens.has(pin.label)
+      and board.wiring.hold_on(pin.net)?.holder == :passive(pin.label)
+  })
+
+  Solder { opens: unit.opens, metals, cut_off: cut_off.map(pin => pin.net) }
 }
 
 fn any_unit(edit rng: Rng, board: Board) -> Unit {
@@ -25,6 +30,10 @@ fn any_unit(edit rng: Rng, board: Board) -> Unit {
   for _ in 0..rng.below(6) { unit.opens.push(rng.below(board.wiring.pin_count())) }
   for _ in 0..rng.below(6) {
     unit.bridges.push((rng.below(board.wiring.net_count()), rng.below(board.wiring.net_count())))
+  }
+
+  for pin in board.passive_pins {
+    if rng.chance(0.3) { _ = unit.passive_opens.add(pin.label) }
   }
 
   unit
@@ -57,8 +66,9 @@ test "the simulator reads as the model of its faults does" (seed: u64) {
     claim solder.gives_resting(wiring, resting)
 
     for round in Survey.of(wiring).rounds {
-      patterns =
+      var patterns =
         List.filled_by(3, _ => any_pattern(edit rng, wiring, round.drivers)) + [cells.blank]
+      idle.add_to_rows(4, edit patterns)
       var rows = copy patterns
       _ = scan.batch(wiring.pin_count(), rows.size, edit rows)
       claim solder.gives_rows(wiring, rows.size, patterns, rows)

@@ -62,7 +62,7 @@ proof fn own_signals_are_true(before: Evidence, after: Evidence, outcome: Outcom
 
   prove every pin in 0..wiring.pin_count() {
     if outcome.has_own_signal(pin) {
-      not solder.is_open(pin) and not solder.is_held(wiring.net_at(pin))
+      not solder.is_open(pin) and not solder.is_fixed(wiring, wiring.net_at(pin))
     }
   }
 }
@@ -110,7 +110,7 @@ pub proof fn silence_has_a_reason(seen: Evidence, wiring: Wiring, solder: Solder
 
   prove every other in 0..wiring.pin_count() {
     if wiring.net_at(other) == net and seen.has_contact(other) and wiring.reads(pin) {
-      solder.is_held(net)
+      solder.is_fixed(wiring, net)
     }
   }
 }

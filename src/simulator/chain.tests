@@ -1,6 +1,7 @@
 import random { Rng }
 import sim
 import tasks
+import /src/patterns { idle_pattern }
 import /src/samples
 
 // Every pin is spare, so no pattern can do harm, and a pin reads only its own driver.
@@ -134,10 +135,10 @@ test "comparing many lines is the same as clocking each of their words" (seed: u
   }
 }
 
-// A chain whose chips have their pins, and drive none.
+// A chain whose chips have their pins, and drive only the holders.
 fn driving_chain(board: Board, unit: Unit) -> Chain {
   var chain = Chain.new(board, unit)
-  chain.latched = []
+  chain.latched = idle_pattern(board.wiring).words
   _ = chain.clock_word(0, 0, 1)
   for edit chip in chain.chips { chip.instruction = :drive }
   chain.follow_instructions()
@@ -151,7 +152,7 @@ fn random_rows(edit rng: Rng, board: Board, count: Size, may_vary: Bool) -> List
   share = [0.0, 0.01, 0.8][rng.below(3)]
   for net in 2..board.wiring.net_count() {
     pins = board.wiring.pins_on(net)
-    if pins.is_empty() or not rng.chance(share) { continue }
+    if pins.is_empty() or board.wiring.holds.has(net) or not rng.chance(share) { continue }
     var pin = Int(pins[rng.below(pins.size)])
     for row in 0..count {
       if may_vary { pin = pins[rng.below(pins.size)] }
@@ -159,6 +160,7 @@ fn random_rows(edit rng: Rng, board: Board, count: Size, may_vary: Bool) -> List
     }
   }
 
+  idle_pattern(board.wiring).add_to_rows(count, edit rows)
   rows
 }
 
@@ -187,8 +189,10 @@ test "a batch of rows is the same as clocking each of their words" (seed: u64) {
   }
 }
 
-fn send_in_batch(patterns: [u64]) {
-  board = boards.parse("part p 0x1 2\nio A B C\nchip U p\nnet X U.A U.B\nground U.C") catch _ {
+fn send_in_batch(patterns: [u64], holds: Str = "") {
+  board = boards.parse(
+    "part p 0x1 2\nio A B C\nchip U p\nnet X U.A U.B\nground U.C\n{holds}"
+  ) catch _ {
     panic("the board is valid")
   }
 
@@ -204,4 +208,12 @@ test "an unsafe pattern stops the simulation, wherever it is in a batch" {
   patterns[each(0..3)] = each(0b00_11_11, 0b10_00_00)
   sim.allow_panics(1)
   expect tasks.isolated(() => send_in_batch(patterns)) fails tasks.StopReport { .. }
+}
+
+test "so does one that disturbs a held net" {
+  var patterns = [u64(0b00_00_10); 3]
+  send_in_batch(patterns, "hold low U.A")
+  patterns[each(0..3)] = each(0, 0b00_00_11, 0b00_10_10)
+  sim.allow_panics(1)
+  expect tasks.isolated(() => send_in_batch(patterns, "hold low U.A")) fails tasks.StopReport { .. }
 }
