@@ -53,6 +53,25 @@ expect 1 'patterns  36 counting, 2 to follow up' \
   'open      one or more of U99.1999 U199.1999 on N99_1999' \
   'FAIL: 200,000 connections, 199,997 passed, 3 failed, 0 untested'
 
+# Holds may be anywhere in the file, and in any word of the chain.
+cp board unheld
+awk '{ print } /^net/ && ++n % 500 == 0 { print "hold", (n == 500 || n == 200000 ? "low" : "high"), $4 }' unheld > board
+
+: > unit
+expect 3 'patterns  36 counting, 0 to follow up' \
+  'untested  U199.1999 on N99_1999: held low' \
+  'INCOMPLETE: 200,000 connections, 199,600 passed, 0 failed, 400 untested'
+
+printf 'open U199.1999 U199.1998\nbridge U3.7 U0.499\n' > unit
+expect 1 'patterns  36 counting, 1 to follow up' \
+  'bridge    U3.7 U103.7 on N3_7 with one or more of ground N0_499 N99_1999' \
+  'open      one or more of U99.1999 U199.1999 on N99_1999' \
+  'FAIL: 200,000 connections, 199,598 passed, 4 failed, 398 untested'
+
+echo 'hold high U0.499' >> board
+"$PROGRAM" board unit 2>&1 | grep -qF 'board:202602: N0_499 is already held'
+mv unheld board
+
 # A lone CR is caught in a comment far into the file, and at its very end.
 awk 'NR == 100000 { printf "%s # data\r", $0; next } { print }' board > hidden
 "$PROGRAM" hidden unit 2>&1 | grep -qF 'hidden:100000: a line must end with LF or CR LF'

@@ -43,3 +43,11 @@ expect 1 '.D on ground'
 
 { each_chip 'fit U@ p499999'; echo 'missing U499999'; each_chip 'extra p@'; } > unit
 expect 4 ': expected p'
+
+each_chip 'hold low U@.A\nhold high J@.1' | tac >> board
+
+: > unit
+expect 3 ': held low'
+
+each_chip 'bridge U@.A U0.A\nopen U@.C' > unit
+expect 1 'open      U'

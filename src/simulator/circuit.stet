@@ -96,7 +96,6 @@ pub fn Circuit.release(edit self) {
 // Has the chips drive `pattern` in place of the last one. It panics if that would damage even a
 // flawless board, or disturb a held net.
 pub fn Circuit.drive(edit self, pattern: [Word]) {
-  @check_holders(pattern)
   if @is_released { @levels = @resting }
   @is_released = false
   for pin in @lowered { @levels.set(level_cell(pin)) }
@@ -104,7 +103,9 @@ pub fn Circuit.drive(edit self, pattern: [Word]) {
   @driven_nets.clear()
   @low_groups.clear()
 
+  var checked: Size = 0
   for word in pattern {
+    if @has_only_holders(word, edit checked) { continue }
     each_pin_in(word.index, word.cells & @kinds.word(word.index) & ~level_cells, pin => {
       net = @wiring.net_of(pin)
       if net >= @first_padless { panic("a pin that isn't in the description is driven") }
@@ -114,6 +115,8 @@ pub fn Circuit.drive(edit self, pattern: [Word]) {
       if (word.cells >> (level_cell(pin) % 64)) & 1 == 0 { @pull_low(pin, net) }
     })
   }
+
+  if checked < @holding.size { panic("a holder isn't enabled") }
 }
 
 fn Circuit.pull_low(edit self, driver: PinId, net: NetId) {

@@ -34,13 +34,15 @@ fn Circuit.keep_low(edit self, net: NetId) {
   for index in 0..@groups[group].size { @tie(@groups[group][index], ground) }
 }
 
-fn Circuit.check_holders(self, pattern: [Word]) {
-  var at = 0
-  for held in @holding {
-    while at < pattern.size and pattern[at].index != held.index { at += 1 }
-    check_word(held, pattern.get(at)?.cells else 0)
-    at += 1
-  }
+// Checks any holders in a pattern's next word, and returns whether it has nothing else. `checked`
+// counts the words of `holding` that have come so far.
+inline fn Circuit.has_only_holders(self, word: Word, edit checked: Size) -> Bool {
+  held = @holding.get(checked) else return false
+  if held.index != word.index { return false }
+  checked += 1
+  if word.cells == held.cells { return true }
+  check_word(held, word.cells)
+  false
 }
 
 fn Circuit.check_holders_in_rows(self, count: Size, rows: [Line]) {
