@@ -61,12 +61,14 @@ spec fn drives_levels(line: Line, enabled: Line, pairs: [Line], width: Int, numb
   }
 }
 
-// In each of the batch's patterns, each driver sends that bit of its code.
+// In each of the batch's patterns, each driver sends that bit of its code. No other pin pulls low
+// unless it's a low holder.
 pub spec fn Counting.is_sent_in(self, wiring: Wiring, batch: Batch, rows: [Line]) -> Bool {
   every row in 0..batch.count {
     every pin, net in wiring.pin_nets {
-      protocol.pulls_low(rows, batch.count + 1, row, pin)
-        == (@enabled.has(2 * pin + 1) and @pulls_low(net, batch.first + row))
+      wiring.holds_low(pin)
+        or protocol.pulls_low(rows, batch.count + 1, row, pin)
+          == (@enabled.has(2 * pin + 1) and @pulls_low(net, batch.first + row))
     }
   }
 }

@@ -96,15 +96,19 @@ spec fn Finding.is_true_of(self, wiring: Wiring, seen: Evidence, solder: Solder)
   })
     and match @fault {
       // A joint is only named on its own if it's open.
-      some(:open) => every pin in pins {
-        if @is_blamed(wiring, seen, pin) { solder.is_open(pin) }
-      }
+      some(:open) => (not @blames_holder or solder.has_open_holder(wiring, @net))
+        and every pin in pins {
+          if @is_blamed(wiring, seen, pin) { solder.is_open(pin) }
+        }
 
       // Of the faults that are listed together, at least one is real.
-      some(:dead(may_be_power)) =>
-        (any pin in pins { solder.is_open(pin) }) or (may_be_power and solder.touch(@net, power))
+      some(:dead(may_be_power)) => (any pin in pins {
+        @is_blamed(wiring, seen, pin) and solder.is_open(pin)
+      })
+        or (@blames_holder and solder.has_open_holder(wiring, @net))
+        or (may_be_power and solder.touch(@net, power))
 
-      else => true
+      else => not @blames_holder
     }
 }
 
@@ -116,6 +120,9 @@ pub spec fn Diagnosis.is_true_of(self, board: Board, seen: Evidence, solder: Sol
       every b in group { solder.touch(a, b) }
     }
   })
+    and (every net in @pulled_low {
+      any source in @low_sources { source != net and solder.touch(net, source) }
+    })
     and (every finding in @findings { finding.is_true_of(board.wiring, seen, solder) })
     // A connection that passes has no open joint.
     and every id in 0..board.wiring.net_count() {
@@ -137,15 +144,31 @@ pub fn diagnose(board: Board, seen: Evidence) -> Diagnosis {
     }
   }
 
-  // The board passes only if every connection does.
-  claim if result.verdict() == :passed {
-    result.bridges.is_empty() and every id in 0..board.wiring.net_count() {
-      if board.is_intended(id) { deserves_pass(board, seen, id) }
+  // A held net never passes.
+  claim every id: NetId {
+    if board.wiring.is_held(id) {
+      any finding in result.findings { finding.net == id }
     }
   }
 
+  // A net that's pulled low is listed with everything that could be the cause.
+  claim every id: NetId {
+    result.low_sources.has(id) == (not result.pulled_low.is_empty() and board.wiring.stays_low(id))
+  }
+
+  // The board passes only if every connection does.
+  claim if result.verdict() == :passed {
+    result.bridges.is_empty()
+      and result.pulled_low.is_empty()
+      and every id in 0..board.wiring.net_count() {
+        if board.is_intended(id) { deserves_pass(board, seen, id) }
+      }
+  }
+
   // Any bridge or fault that's listed fails the board.
-  claim if not result.bridges.is_empty() or any it in result.findings { it.fault is not none } {
+  claim if not result.bridges.is_empty()
+      or not result.pulled_low.is_empty()
+      or any it in result.findings { it.fault is not none } {
     result.verdict() == :failed
   }
 
@@ -174,6 +197,25 @@ pub fn diagnose(board: Board, seen: Evidence) -> Diagnosis {
   pulled_low = ids.filter(id => is_pulled_low(board.wiring, seen, id))
   low_sources: List<NetId> = if pulled_low.is_empty() { [] } else { board.wiring.low_nets() }
 
+  prove every id: NetId {
+    pulled_low.has(id) == (ids.has(id) and seems_pulled_low(board.wiring, seen, id))
+  }
+
+  prove every id: NetId {
+    low_sources.has(id) == (not pulled_low.is_empty() and board.wiring.stays_low(id))
+  }
+
+  prove ids.has(ground)
+  prove every solder: Solder {
+    if seen.fits(board.wiring, solder) {
+      every net in pulled_low {
+        any source in low_sources { source != net and solder.touch(net, source) }
+      }
+    }
+  } by {
+    lows_have_sources(board.wiring, seen, solder, pulled_low, low_sources)
+  }
+
   var findings = List<Finding>()
   findings.reserve_exact(ids.size)
   for at, id in ids {
@@ -182,7 +224,9 @@ pub fn diagnose(board: Board, seen: Evidence) -> Diagnosis {
         and (finding.fault is none or finding.verdict == :failed)
         and not (board.is_intended(finding.net)
           and deserves_pass(board, seen, finding.net)
-          and not is_in_any(bridges, finding.net))
+          and not is_in_any(bridges, finding.net)
+          and not pulled_low.has(finding.net)
+          and not low_sources.has(finding.net))
     }
 
     invariant every solder: Solder {
@@ -193,7 +237,10 @@ pub fn diagnose(board: Board, seen: Evidence) -> Diagnosis {
 
     invariant every done in ids[..at] {
       not board.is_intended(done)
-        or (deserves_pass(board, seen, done) and not is_in_any(bridges, done))
+        or (deserves_pass(board, seen, done)
+          and not is_in_any(bridges, done)
+          and not pulled_low.has(done)
+          and not low_sources.has(done))
         or any finding in findings { finding.net == done }
     }
 
@@ -219,7 +266,17 @@ pub fn diagnose(board: Board, seen: Evidence) -> Diagnosis {
 }
 
 // Whether the net has a reader that's wrongly low at rest, and a holder may be the cause.
+spec fn seems_pulled_low(wiring: Wiring, seen: Evidence, id: NetId) -> Bool {
+  opaque
+
+  not wiring.low_means_ground(id)
+    and not wiring.is_held_low(id)
+    and any pin in wiring.listed(id) { seen.rests_low(wiring, pin) }
+}
+
 inline fn is_pulled_low(wiring: Wiring, seen: Evidence, id: NetId) -> Bool {
+  claim result == seems_pulled_low(wiring, seen, id)
+
   not wiring.low_means_ground(id)
     and wiring.pins_on(id).any(pin => seen.is_low_at_rest(wiring, pin))
     and not wiring.should_be_low(id)
@@ -254,7 +311,7 @@ fn nets_with_passive_pins(board: Board) -> Bits {
 // Any other connection passes without being examined, unless it has a passive part's pin.
 fn nets_in_doubt(board: Board, seen: Evidence, bridges: [List<NetId>]) -> Bits {
   proved require survey.are_links(board.wiring, seen.is_linked)
-  claim result.size == board.wiring.net_count()
+  claim result.size == board.wiring.net_count() and result.has(ground)
   claim every id: Int {
     if is_in_any(bridges, id) { result.has(id) }
   }
@@ -373,16 +430,25 @@ fn examine(
 ) -> Finding {
   require id < wiring.net_count()
   proved require seen.is_final(wiring), is_lowest(seen.touching, id, group else id)
+  proved require is_any_pulled_low or not seems_pulled_low(wiring, seen, id)
   claim every solder: Solder {
     if seen.fits(wiring, solder) { result.is_true_of(wiring, seen, solder) }
   } by {
-    finding_is_true(wiring, seen, solder, result)
+    if wiring.is_held(id) {
+      held_finding_is_true(wiring, seen, solder, result)
+    } else {
+      finding_is_true(wiring, seen, solder, result)
+    }
   }
 
   claim result.net == id
   claim if result.fault is not none { result.verdict == :failed }
   claim (result.verdict == :passed)
-    == (is_sound(wiring, seen, id) and not has_passive and group is none)
+    == (is_sound(wiring, seen, id)
+      and not has_passive
+      and group is none
+      and not seems_pulled_low(wiring, seen, id)
+      and not (is_any_pulled_low and wiring.stays_low(id)))
 
   lowest = group else id
   is_low = is_any_pulled_low and is_pulled_low(wiring, seen, id)
@@ -419,6 +485,7 @@ spec fn is_explanation(
   obstacle: Obstacle?,
 ) -> Bool {
   pins = wiring.listed(id)
+  if obstacle is some(:held_low | :held_high) { return false }
   if every pin in pins { seen.has_contact(pin) } {
     return obstacle is none and fault is none | some(:erratic)
   }
@@ -432,7 +499,8 @@ spec fn is_explanation(
 
   match fault {
     some(:open) => obstacle is none and any pin in pins { seen.has_contact(pin) }
-    some(:dead(may_be_power)) => is_testable(wiring, id)
+    some(:dead(may_be_power)) => obstacle is none
+      and is_testable(wiring, id)
       and every pin in pins {
         not seen.has_contact(pin)
           and not (may_be_power and wiring.reads(pin) and wiring.drives(pin))
@@ -444,6 +512,7 @@ spec fn is_explanation(
 
 // Accounts for a net's pins that weren't seen to conduct.
 fn explain_silence(wiring: Wiring, seen: Evidence, id: NetId, rail: u8?) -> (Fault?, Obstacle?) {
+  proved require not wiring.is_held(id)
   claim is_explanation(wiring, seen, id, rail, result.0, result.1)
   claim (result.0 is none and result.1 is none)
     == every pin in wiring.listed(id) { seen.conducting.has(2 * pin) }
@@ -515,6 +584,7 @@ pub fn Finding.leaves_untested(self, wiring: Wiring, seen: Evidence, pin: PinId)
 // What keeps the chain from testing this net, even on a flawless board.
 fn obstacle_in(wiring: Wiring, id: NetId) -> Obstacle? {
   claim (result is none) == is_testable(wiring, id)
+  claim if result is some(:held_low | :held_high) { wiring.is_held(id) }
 
   pins = wiring.pins_on(id)
   if id == power { return :on_power }

@@ -192,13 +192,68 @@ fn Evidence.note_resting_lows(edit self, wiring: Wiring) {
   }
 }
 
+// If `is_done`, the record has gained what the pin would show by being high on a net that's low.
+spec fn Evidence.has_noted_high(
+  self,
+  before: Evidence,
+  wiring: Wiring,
+  pin: Int,
+  is_done: Bool,
+) -> Bool {
+  is_wrong = is_done and wiring.reads(pin) and @resting.has(2 * pin)
+  @has_misread(pin) == (before.has_misread(pin) or is_wrong)
+    and @has_contact(pin) == (before.has_contact(pin) or (is_wrong and wiring.holds_low(pin)))
+}
+
 fn Evidence.note_resting_highs(edit self, wiring: Wiring) {
-  for net in wiring.low_nets() {
-    for pin in wiring.pins_on(net) {
-      if not @can_read(pin) or not @resting.get(level_cell(pin)) { continue }
-      @misreading.set(level_cell(pin))
-      if wiring.is_low_holder(pin) { @note_stuck(wiring, pin) }
+  proved require wiring.are_readers(@readers)
+  claim every pin in 0..wiring.pin_count() {
+    @has_noted_high(old self, wiring, pin, wiring.stays_low(wiring.net_at(pin)))
+  }
+
+  claim every solder: Solder {
+    if (old self).is_true_of(wiring, solder) { @is_true_of(wiring, solder) }
+  }
+
+  low_nets = wiring.low_nets()
+  for done, net in low_nets {
+    invariant every pin in 0..wiring.pin_count() {
+      @has_noted_high(old self, wiring, pin, low_nets[..done].has(wiring.net_at(pin)))
     }
+
+    invariant every solder: Solder {
+      if (old self).is_true_of(wiring, solder) { @is_true_of(wiring, solder) }
+    }
+
+    @note_highs_on(wiring, net)
+  }
+}
+
+fn Evidence.note_highs_on(edit self, wiring: Wiring, net: NetId) {
+  proved require wiring.are_readers(@readers)
+  claim every pin in 0..wiring.pin_count() {
+    @has_noted_high(old self, wiring, pin, wiring.net_at(pin) == net)
+  } by {
+    nets.is_on_its_net(wiring, pin)
+  }
+
+  claim every solder: Solder {
+    if (old self).is_true_of(wiring, solder) { @is_true_of(wiring, solder) }
+  }
+
+  pins = wiring.pins_on(net)
+  for done, pin in pins {
+    invariant every other in 0..wiring.pin_count() {
+      @has_noted_high(old self, wiring, other, any it in pins[..done] { it == other })
+    }
+
+    invariant every solder: Solder {
+      if (old self).is_true_of(wiring, solder) { @is_true_of(wiring, solder) }
+    }
+
+    if not @can_read(pin) or not @resting.get(level_cell(pin)) { continue }
+    @misreading.set(level_cell(pin))
+    if wiring.is_low_holder(pin) { @note_stuck(wiring, pin) }
   }
 }
 
@@ -289,6 +344,7 @@ pub fn Evidence.note_probe(edit self, wiring: Wiring, driver: PinId, changed: [P
   claim every solder: Solder {
     if (old self).fits(wiring, solder)
         and wiring.drives(driver)
+        and not wiring.is_held(wiring.net_at(driver))
         and solder.gives_changes(wiring, driver, changed) {
       @fits(wiring, solder)
     }
@@ -374,7 +430,9 @@ inline fn Evidence.note_low(edit self, wiring: Wiring, pin: PinId) {
   }
 
   claim every solder: Solder {
-    if (old self).is_true_of(wiring, solder) and @rests_low(wiring, pin) {
+    if (old self).is_true_of(wiring, solder)
+        and @rests_low(wiring, pin)
+        and not wiring.holds_low(pin) {
       @is_true_of(wiring, solder)
     }
   }

@@ -21,7 +21,15 @@ fn is_listener(wiring: Wiring, pin: PinId) -> Bool {
 
 // For a net that's held low: it has readers, none is low at rest, and its holder hasn't shown that
 // power is the cause.
+spec fn is_level_lost(wiring: Wiring, seen: Evidence, id: NetId) -> Bool {
+  (any pin in wiring.listed(id) { listens(wiring, pin) }) and every pin in wiring.listed(id) {
+    if wiring.holds_low(pin) { not seen.has_contact(pin) } else { not seen.rests_low(wiring, pin) }
+  }
+}
+
 fn has_lost_level(wiring: Wiring, seen: Evidence, id: NetId) -> Bool {
+  claim result == is_level_lost(wiring, seen, id)
+
   pins = wiring.pins_on(id)
   pins.any(pin => is_listener(wiring, pin)) and not pins.any(pin => {
     if wiring.is_low_holder(pin) { seen.conducts(pin) } else { seen.is_low_at_rest(wiring, pin) }
@@ -36,12 +44,38 @@ fn explain_held(
   hold: Hold,
   blames_holder: Bool,
 ) -> (Fault?, Obstacle?) {
+  proved require wiring.hold_at(id) == hold
+  proved require if blames_holder { is_level_lost(wiring, seen, id) }
+  claim is_held_fault(wiring, seen, id, result.0, blames_holder)
+  claim result.1 is some(:held_low | :held_high)
+    or (result.1 is none and every pin in wiring.listed(id) {
+      seen.has_contact(pin) or shows_in_held(wiring, pin, result.0, blames_holder)
+    })
+
   fault = fault_in_held(wiring, seen, id, hold, blames_holder)
   is_settled = wiring.pins_on(id).all(pin => {
     seen.conducts(pin) or would_show_in_held(wiring, pin, fault, blames_holder)
   })
 
   (fault, if is_settled { none } else { obstacle_of(hold) })
+}
+
+spec fn is_held_fault(
+  wiring: Wiring,
+  seen: Evidence,
+  id: NetId,
+  fault: Fault?,
+  blames_holder: Bool,
+) -> Bool {
+  pins = wiring.listed(id)
+  match fault {
+    some(:open) => any pin in pins { seen.has_contact(pin) and not wiring.holds_low(pin) }
+    some(:dead(may_be_power)) => blames_holder
+      and (every pin in pins { not seen.has_contact(pin) })
+      and (may_be_power
+        or (wiring.hold_at(id)?.holder is some(:scanned(pin)) and wiring.reads(pin)))
+    else => not blames_holder
+  }
 }
 
 fn fault_in_held(
@@ -51,6 +85,10 @@ fn fault_in_held(
   hold: Hold,
   blames_holder: Bool,
 ) -> Fault? {
+  proved require wiring.hold_at(id) == hold
+  proved require if blames_holder { is_level_lost(wiring, seen, id) }
+  claim is_held_fault(wiring, seen, id, result, blames_holder)
+
   pins = wiring.pins_on(id)
 
   // Only power could show in a low holder, and then an open reader looks like a sound one.

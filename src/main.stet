@@ -77,6 +77,11 @@ fn test_unit(board: Board, unit: Unit) -> (List<u8>, Exit) {
     last diagnosis.diagnose returned found and found.bridges.is_empty()
   }
 
+  // A board that holds a net never passes.
+  claim if result.1 == :passed {
+    every id: nets.NetId { not board.wiring.is_held(id) }
+  }
+
   // No unit passes unless at least one connection was tested.
   claim if result.1 == :passed {
     last tester.run returned results and any id in 0..board.wiring.net_count() {

@@ -161,7 +161,11 @@ pub spec fn Outcome.is_true_of(self, solder: Solder) -> Bool {
       }
     })
     and every pin: Size {
-      if @is_stuck(pin) { @wiring.reads(pin) and not solder.reaches(@wiring, pin, pin) }
+      if @is_stuck(pin) {
+        @wiring.reads(pin)
+          and not solder.reaches(@wiring, pin, pin)
+          and not @wiring.is_held(@wiring.net_at(pin))
+      }
     }
 }
 
@@ -183,7 +187,7 @@ pub spec fn Outcome.is_thorough(self, solder: Solder) -> Bool {
 }
 
 // After each of these patterns, the pin differs from its resting level just if a pin on its own net
-// pulled low. That's how it reads on a flawless board.
+// pulled low, and never if that net is held. That's how it reads on a flawless board.
 pub spec fn follows_own_net(
   wiring: Wiring,
   count: Int,
@@ -198,6 +202,7 @@ pub spec fn follows_own_net(
     has_changed = protocol.row_has(readings, count, row + 1, 2 * pin) != resting.has(2 * pin)
     has_changed == any driver in 0..wiring.pin_count() {
       wiring.net_at(driver) == wiring.net_at(pin)
+        and not wiring.is_held(wiring.net_at(pin))
         and protocol.pulls_low(patterns, count, row, driver)
     }
   }

@@ -23,12 +23,26 @@ pub fn idle_pattern(wiring: Wiring) -> Pattern {
 
   var wanted = List<Size>()
   for _, hold in wiring.holds {
+    invariant every cell: Size {
+      wanted.has(cell) == (is_idle_cell(wiring, cell) and not _rest.has(wiring.net_at(cell / 2)))
+    }
+
     :scanned(pin) = hold.holder else continue
+    prove wiring.hold_at(wiring.net_at(pin)) == hold
     wanted.push(enable_cell(pin))
     if hold.level == :high { wanted.push(level_cell(pin)) }
   }
 
+  prove every pin: PinId {
+    (any it in wanted { it == 2 * pin }) == is_idle_cell(wiring, 2 * pin)
+      and (any it in wanted { it == 2 * pin + 1 }) == is_idle_cell(wiring, 2 * pin + 1)
+  }
+
   Pattern.of(wanted)
+}
+
+spec fn is_idle_cell(wiring: Wiring, cell: Int) -> Bool {
+  wiring.is_holder(cell / 2) and (cell % 2 == 1 or not wiring.holds_low(cell / 2))
 }
 
 // Bit n is set if a pin is low in a round's pattern number n.

@@ -216,11 +216,7 @@ pub fn changed_pins(
 ) {
   proved require if enabled is some(pin) { pin < pin_count }
   claim stream.calls.size == 1
-  claim before stream(count, sent, _, _, _) {
-    count == pin_count and every cell: Int {
-      sent.has(cell) == (idle.has(cell) or (enabled is some(pin) and cell == 2 * pin + 1))
-    }
-  }
+  claim before stream(count, sent, _, _, _) { count == pin_count and sent.is_probe(idle, enabled) }
 
   claim changes.answered == old changes.sent and changes.sent == enabled
 

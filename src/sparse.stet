@@ -19,6 +19,13 @@ pub spec fn Pattern.has(self, cell: Int) -> Bool {
   }
 }
 
+// The pattern is `idle`, with the driver's enable cell set too.
+pub spec fn Pattern.is_probe(self, idle: Pattern, driver: Size?) -> Bool {
+  every cell: Int {
+    @has(cell) == (idle.has(cell) or (driver is some(pin) and cell == 2 * pin + 1))
+  }
+}
+
 pub fn Pattern.new() -> Pattern {
   claim every cell: Int { not result.has(cell) }
 
@@ -65,14 +72,84 @@ pub fn Pattern.set(edit self, cell: Size) {
 // Has each of the pattern's drivers drive its level in all of `count` rows, which are laid out as
 // for Wires.shift_rows.
 pub fn Pattern.add_to_rows(self, count: Size, edit rows: [Line]) {
-  for word in @words {
-    (index, k) = (word.index / words_per_line, word.index % words_per_line)
-    for edit line in rows[index * count..(index + 1) * count] {
-      line[k] = with_drivers(line[k], word.cells)
+  claim @is_added(count, old rows, rows)
+
+  for done, word in @words {
+    invariant every row in 0..count {
+      every cell: Int {
+        row_has(rows, count, row, cell)
+          == if cell >= 0 and any it in @words[..done] { it.index == cell / word_size } {
+            @covers(cell, row_has(old rows, count, row, cell))
+          } else {
+            row_has(old rows, count, row, cell)
+          }
+      }
+    }
+
+    prove every cell: Int {
+      if cell >= 0 and cell / word_size == word.index {
+        @has(cell) == has_bit(word.cells, cell % word_size)
+          and (cell % 2 == 1 or @has(cell + 1) == has_bit(word.cells, cell % word_size + 1))
+      }
+    }
+
+    add_word(word, count, edit rows)
+  }
+}
+
+// What a cell becomes when the pattern is added.
+spec fn Pattern.covers(self, cell: Int, was_set: Bool) -> Bool {
+  @has(cell) or (was_set and not (cell % 2 == 0 and @has(cell + 1)))
+}
+
+pub spec fn Pattern.is_added(self, count: Int, before: [Line], after: [Line]) -> Bool {
+  every row in 0..count {
+    every cell: Int {
+      row_has(after, count, row, cell) == @covers(cell, row_has(before, count, row, cell))
     }
   }
 }
 
+spec fn covers_bit(drivers: u64, at: Int, was_set: Bool) -> Bool {
+  has_bit(drivers, at) or (was_set and not (at % 2 == 0 and has_bit(drivers, at + 1)))
+}
+
+inline fn add_word(word: Word, count: Size, edit rows: [Line]) {
+  claim every row in 0..count {
+    every cell: Int {
+      was_set = row_has(old rows, count, row, cell)
+      row_has(rows, count, row, cell)
+        == if cell >= 0 and cell / word_size == word.index {
+          covers_bit(word.cells, cell % word_size, was_set)
+        } else {
+          was_set
+        }
+    }
+  }
+
+  (index, k) = (word.index / words_per_line, word.index % words_per_line)
+  for at in index * count..(index + 1) * count {
+    invariant at == index * count or at <= rows.size
+    invariant every other, line in rows {
+      every j in 0..words_per_line {
+        was = (old rows)[other][j]
+        line[j]
+          == if j == k and index * count <= other < at {
+            with_drivers(was, word.cells)
+          } else {
+            was
+          }
+      }
+    }
+
+    rows[at][k] = with_drivers(rows[at][k], word.cells)
+  }
+}
+
 inline fn with_drivers(word: u64, drivers: u64) -> u64 {
+  claim every at in 0..word_size {
+    has_bit(result, at) == covers_bit(drivers, at, has_bit(word, at))
+  }
+
   (word & ~((drivers >> 1) & level_cells)) | drivers
 }

@@ -39,7 +39,7 @@ pub spec fn has_answered_as(wiring: Wiring, solder: Solder) -> Bool {
     and has_followed_as(wiring, solder)
 }
 
-// In each counting pattern so far, the pin has changed just if a pin on its own net pulled low.
+// In each counting pattern so far, the pin has changed just as it would on a flawless board.
 pub spec fn has_read_right(wiring: Wiring, resting: Cells, pin: Int) -> Bool {
   every scan.batch(_, count, readings) returned sent {
     outcomes.follows_own_net(wiring, count, sent, readings, resting, pin)
@@ -53,7 +53,7 @@ pub fn run(board: Board) -> Results {
       and resting == result.evidence.resting
       and every pin in 0..board.wiring.pin_count() {
         if board.wiring.reads(pin) and not result.evidence.has_misread(pin) {
-          resting.has(2 * pin) == (board.wiring.net_at(pin) != ground)
+          resting.has(2 * pin) != board.wiring.stays_low(board.wiring.net_at(pin))
             and has_read_right(board.wiring, resting, pin)
         }
       }
@@ -96,6 +96,9 @@ pub fn run(board: Board) -> Results {
         and safety.is_idle(board.wiring, pattern)
         and after scan.load(_, _) returned _ { scan.pins called })
   }
+
+  // No instruction takes the pins away again, which would make the holders let go.
+  claim before scan.load(_, _) { scan.load(instruction: :drive) never called }
 
   // The chips are reset when the test ends, so their pins aren't left under its control.
   claim after scan.load(_, instruction) returned _ {
@@ -171,6 +174,7 @@ fn follow_up(wiring: Wiring, idle: Pattern, edit seen: Evidence) -> Int {
   var next = seen.next_suspect(wiring, 0)
   while sent is not none or next is not none {
     invariant seen.is_for(wiring) and changes.sent == sent
+    invariant safety.is_safe_probe(wiring, sent) and safety.is_safe_probe(wiring, next)
     invariant every pin in 0..(next else wiring.pin_count()) {
       sent == pin or not seen.suspects(wiring, pin)
     }
@@ -203,7 +207,13 @@ fn send_probe(
   resting: Cells,
   edit changes: scan.Changes,
 ) {
-  proved require safety.is_safe_probe(wiring, driver)
+  proved require safety.is_idle(wiring, idle), safety.is_safe_probe(wiring, driver)
+  claim before scan.stream(pin_count, pattern, _, _, _) {
+    pin_count == wiring.pin_count()
+      and safety.is_safe(wiring, pattern)
+      and safety.keeps_holds(wiring, pattern)
+  }
 
+  proof safety.probe_is_safe(wiring, idle, driver)
   scan.changed_pins(wiring.pin_count(), idle, driver, resting, edit changes)
 }

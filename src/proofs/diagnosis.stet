@@ -5,11 +5,15 @@ proof fn finding_is_true(wiring: Wiring, seen: Evidence, solder: Solder, finding
   (id, pins) = (finding.net, wiring.listed(finding.net))
 
   require seen.fits(wiring, solder), seen.is_final(wiring)
+  require not wiring.is_held(id), not finding.blames_holder
   require is_explanation(wiring, seen, id, finding.rail, finding.fault, finding.obstacle)
   require if finding.rail is some(level) {
-    level < 2 and seen.touching.joins(id, level)
+    (level < 2 and seen.touching.joins(id, level))
+      or (level == ground and seems_pulled_low(wiring, seen, id))
   } else {
-    not seen.touching.joins(id, ground) and not seen.touching.joins(id, power)
+    not seen.touching.joins(id, ground)
+      and not seen.touching.joins(id, power)
+      and not seems_pulled_low(wiring, seen, id)
   }
 
   claim finding.is_true_of(wiring, seen, solder)
@@ -18,7 +22,13 @@ proof fn finding_is_true(wiring: Wiring, seen: Evidence, solder: Solder, finding
     if solder.is_open(pin) { not seen.has_contact(pin) }
   }
 
-  prove if finding.rail is some(level) { solder.touch(id, level) }
+  prove if finding.rail is some(level) {
+    if level == ground { solder.is_kept_low(wiring, id) } else { solder.touch(id, power) }
+  }
+
+  prove if finding.rail is none {
+    every pin in pins { not seen.shows_fixed(wiring, pin) }
+  }
 
   // None of the reasons for a sound joint's silence applies to a pin that's named as open.
   prove every pin in pins {
@@ -29,7 +39,7 @@ proof fn finding_is_true(wiring: Wiring, seen: Evidence, solder: Solder, finding
 
   if finding.fault is some(:dead(may_be_power)) and every pin in pins { not solder.is_open(pin) } {
     prove every pin in pins {
-      not (wiring.reads(pin) and solder.touch(id, ground))
+      not (wiring.reads(pin) and solder.is_kept_low(wiring, id))
         and not (wiring.drives(pin) and solder.is_noticed(wiring, pin))
     } by {
       evidence.silence_has_a_reason(seen, wiring, solder, pin)
@@ -42,5 +52,61 @@ proof fn finding_is_true(wiring: Wiring, seen: Evidence, solder: Solder, finding
     }
 
     prove may_be_power and solder.touch(id, power)
+  }
+}
+
+proof fn held_finding_is_true(wiring: Wiring, seen: Evidence, solder: Solder, finding: Finding) {
+  (id, pins) = (finding.net, wiring.listed(finding.net))
+
+  require seen.fits(wiring, solder), seen.is_final(wiring), wiring.is_held(id)
+  require if finding.blames_holder { wiring.is_held_low(id) and is_level_lost(wiring, seen, id) }
+  require is_held_fault(wiring, seen, id, finding.fault, finding.blames_holder)
+  require finding.obstacle is some(:held_low | :held_high)
+    or (finding.obstacle is none and every pin in pins {
+      seen.has_contact(pin) or shows_in_held(wiring, pin, finding.fault, finding.blames_holder)
+    })
+
+  claim finding.is_true_of(wiring, seen, solder)
+
+  prove every pin in pins {
+    if solder.is_open(pin) { not seen.has_contact(pin) }
+  }
+
+  // A sound reader is low whenever its net is.
+  prove every pin in pins {
+    if listens(wiring, pin) and not solder.is_open(pin) and not seen.has_contact(pin) {
+      not solder.is_kept_low(wiring, id) and finding.fault != :open
+    }
+  } by {
+    evidence.silence_has_a_reason(seen, wiring, solder, pin)
+  }
+
+  // So if the holder is sound too, only power can be keeping the net high.
+  if finding.blames_holder and not solder.has_open_holder(wiring, id) {
+    prove solder.is_fixed(wiring, id)
+    prove finding.fault != :open
+    if wiring.hold_at(id)?.holder is some(:scanned(pin)) and wiring.reads(pin) {
+      nets.is_on_its_net(wiring, pin)
+      evidence.silence_has_a_reason(seen, wiring, solder, pin)
+      prove solder.is_kept_low(wiring, id)
+    }
+  }
+}
+
+proof fn lows_have_sources(
+  wiring: Wiring,
+  seen: Evidence,
+  solder: Solder,
+  lows: [NetId],
+  sources: [NetId],
+) {
+  require solder.gives_resting(wiring, seen.resting)
+  require every net in lows { seems_pulled_low(wiring, seen, net) }
+  require lows.size == 0 or every net: NetId { sources.has(net) == wiring.stays_low(net) }
+  claim every net in lows {
+    any source in sources { source != net and solder.touch(net, source) }
+  } by {
+    prove solder.is_kept_low(wiring, net) and not wiring.stays_low(net)
+    prove sources.has(ground)
   }
 }

@@ -98,11 +98,14 @@ pub proof fn silence_has_a_reason(seen: Evidence, wiring: Wiring, solder: Solder
   require not solder.is_open(pin), not seen.has_contact(pin)
 
   spec net = wiring.net_at(pin)
-  claim not (wiring.reads(pin) and solder.touch(net, ground))
-  claim not (wiring.drives(pin) and net >= 2 and solder.is_noticed(wiring, pin))
+  claim if wiring.reads(pin) { solder.is_kept_low(wiring, net) == wiring.holds_low(pin) }
+  claim not (wiring.drives(pin)
+    and net >= 2
+    and not wiring.is_held(net)
+    and solder.is_noticed(wiring, pin))
   claim every other in wiring.listed(net) {
-    if seen.has_contact(other) {
-      seen.touching.joins(net, ground) or seen.touching.joins(net, power)
+    if seen.has_contact(other) and (wiring.reads(pin) or not wiring.is_held(net)) {
+      seen.shows_fixed(wiring, other)
     }
   } by {
     prove seen.is_thorough_at(wiring, solder, other)

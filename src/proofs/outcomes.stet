@@ -20,17 +20,21 @@ pub proof fn readings_fit(
     }
   } by {
     prove every driver: Size {
-      if round.is_driver(driver) { wiring.drives(driver) }
+      if round.is_driver(driver) {
+        wiring.drives(driver) and not wiring.is_held(wiring.net_at(driver))
+      }
     } by {
       patterns.drivers_are_apart(round, wiring, driver, driver)
     }
 
     prove every driver in 0..wiring.pin_count() {
-      protocol.pulls_low(sent, batch.count + 1, row, driver)
-        == (round.is_driver(driver) and round.pulls_low(wiring.net_at(driver), batch.first + row))
+      wiring.holds_low(driver)
+        or protocol.pulls_low(sent, batch.count + 1, row, driver)
+          == (round.is_driver(driver) and round.pulls_low(wiring.net_at(driver), batch.first + row))
     }
 
-    prove solder.is_pulled(wiring, sent, batch.count + 1, row, pin)
+    prove (solder.is_pulled(wiring, sent, batch.count + 1, row, pin)
+        and not solder.rests_low(wiring, pin))
       == would_hear(solder, wiring, round, pin, batch.first + row)
   }
 }
@@ -135,7 +139,11 @@ pub proof fn shows_only_truth(outcome: Outcome, solder: Solder) {
   }
 
   prove every pin: Size {
-    if outcome.is_stuck(pin) { wiring.reads(pin) and not solder.reaches(wiring, pin, pin) }
+    if outcome.is_stuck(pin) {
+      wiring.reads(pin)
+        and not solder.reaches(wiring, pin, pin)
+        and not wiring.is_held(wiring.net_at(pin))
+    }
   } by {
     patterns.drivers_are_apart(outcome.round, wiring, pin, pin)
   }
