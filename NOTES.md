@@ -35,7 +35,8 @@ None.
   and one that's found fails the board. Its own joint isn't tested or reported. A bridge that
   changes no reading, as from a spare `out` pin to a rail or a spare `in` pin to power, leaves the
   board passing.
-- A connection with any pin of a passive part never passes, though faults at its other pins are found.
+- A connection with any pin of a passive part never passes, though faults at its other pins are
+  found.
 - A connection with several `out` pins takes another round of counting for each after the first,
   unless it's held.
 - The report counts the follow-ups whose readings were needed. Each goes in while the last one's
@@ -65,8 +66,9 @@ None.
   4. It has readers, and all stay high. One or more of the holder and the readers is open, or else,
      unless the holder is `io`, the net is bridged to power.
 - `open` lines name a net's chain pins in its order, and a passive holder last.
-- A held net's chain pins that are neither sound nor on an `open` line are untested, as `held low` or
-  `held high`. Its passive pins have `no test register`, except a holder that's on an `open` line.
+- A held net's chain pins that are neither sound nor on an `open` line are untested, as `held low`
+  or `held high`. Its passive pins have `no test register`, except a holder that's on an `open`
+  line.
 - If any net is held low, each other net or spare with a reader that's low at rest gets its own
   `bridge` line, with one or more of ground and every net held low, in the nets' order. Every
   connection on it fails. These lines come before the other bridges, in the nets' order with spares

@@ -21,8 +21,8 @@ prints
     untested  J1.2 on SERIAL: no test register
     FAIL: 10 connections, 4 passed, 4 failed, 2 untested
 
-Faults that the readings can't tell apart share a line. A `bridge` line lists connections that touch,
-directly or through each other, and the solder could be at any of their pins. A bridge to a
+Faults that the readings can't tell apart share a line. A `bridge` line lists connections that
+touch, directly or through each other, and the solder could be at any of their pins. A bridge to a
 connection that the chain can't reach may go unseen, even if the other connection passes.
 
 | Exit code | Meaning |
@@ -51,16 +51,16 @@ The first file describes the board as it's meant to be.
 | `part wren 0x10a510df 5` | A kind of chip, with its odd 32-bit ID and its instruction's size, from 2 to 32 bits |
 | `io A1 A2`, `in C3`, `out D1` | That part's next pins, in its register's order. They drive and read, only read, or only drive |
 | `chip U1 wren` | The next chip in the chain, starting nearest TDO |
-| `passive J1 R4` | Parts that have no test register, and drive nothing |
+| `passive J1 R4` | Parts that have no test register, and drive only the pins that a `hold` names |
 | `net DATA0 U1.A1 U2.D0 J1.3` | An intended connection |
 | `ground U1.C4`, `power U2.WP#` | Pins that are tied to a rail, and so are never driven |
+| `hold low U1.D1 PS1.4`, `hold high U1.B1` | Each pin keeps its net at that level all through the test (see Held nets) |
 
 A connection is a net, or a rail that has a pin of a chip or of a passive part. A description with
 no connections is refused. One that was cut off after some of its nets can't be told from a smaller
 board, so a unit can pass with open joints on the nets that were lost.
 
-**Don't call a part `passive` if it drives a pin,** as an oscillator does. A driver outside the
-chain can't be described, and the tester would drive against it.
+**If a `passive` part drives a pin, say so with `hold`,** or the tester will drive against it.
 
 The second file says what's wrong with the simulated unit, and is empty if nothing is. Only the
 simulator reads it. The tester has to find its faults through the four wires.
@@ -71,8 +71,43 @@ simulator reads it. The tester has to find its faults through the four wires.
 | `bridge U1.A3 U1.A4` | Solder joins two pins. Either may be `ground` or `power` |
 | `fit U2 pipit`, `missing U2`, `extra pipit` | A wrong chip, an empty place, or one more chip at the chain's far end. This file may declare parts too |
 
+## Held nets
+
+A reset, a supply's enable or a chip select mustn't be toggled, and a part outside the chain may
+drive a net of its own. examples/held.board ends with
+
+    net SELECT# U1.B1 U2.CS#
+    net RESET#  U1.D1 U2.RESET#
+    net GOOD#   PS1.4 U1.C3
+
+    hold high U1.B1
+    hold low  U1.D1 PS1.4
+
+Each pin of a `hold` is its net's *holder*. It has to be on an earlier `net` line and can't be an
+`in` pin, and a net can be held only once. A chip's holder drives its level from when the chips get
+their pins until the final reset, and a passive part's is driven by that part. The tester drives no
+other pin on a held net, but still reads them.
+
+A held net never passes, since a bridge to the rail of its level looks the same. So a good unit of
+such a board is INCOMPLETE. With examples/held.unit, which bridges DATA0 to RESET#, the tester
+prints
+
+    chain     2 chips, as described
+    patterns  2 counting, 0 to follow up
+    bridge    U1.A1 U2.D0 on DATA0 with one or more of ground RESET# GOOD#
+    untested  U1.B1 U2.CS# on SELECT#: held high
+    untested  U1.D1 on RESET#: held low
+    untested  PS1.4 on GOOD#: no test register
+    FAIL: 5 connections, 1 passed, 3 failed, 1 untested
+
+A net that's held low looks just like ground, so the line lists them all, and each connection on it
+fails. NOTES.md has the rules for a held net's own joints.
+
 ## Limits
 
+- A bridge can still move a held net. Low wins, so one that's held high follows any net that it's
+  bridged to, and a rail beats a holder of either level.
+- A driver outside the chain that changes, like a running oscillator, can't be described.
 - The diagnosis assumes that a pin which nothing drives reads high, that low wins when bridged
   drivers disagree, and that a rail beats any driver.
 - A bridge joins whole connections. A ball that misses its pad and touches a neighbor isn't
@@ -90,8 +125,10 @@ simulator reads it. The tester has to find its faults through the four wires.
 
 Proved, for any board and any readings:
 - No test pattern enables two drivers on one connection, or a driver on a rail. A follow-up enables
-  only its own pin. The chips get their pins only after an idle pattern has replaced what they held,
-  and are reset afterwards.
+  only its own pin and the holders. The chips get their pins only after an idle pattern, in which
+  just the holders drive, has replaced what they held, and are reset afterwards.
+- In that pattern and every later one, each chip's holder drives its level, and no other chain pin
+  drives a held net.
 - Testing stops unless the IDs that were read match the description in number and order, and the
   marks that were read show both registers of each chip at their described lengths. Until then the
   only instructions sent are all ones and preload, and neither drives a pin.
@@ -100,40 +137,46 @@ Proved, for any board and any readings:
   there.
 - A connection passes only if the chain can test it, it has no passive pin, each of its joints was
   seen to conduct, and each of its readers read right at rest and in every counting pattern.
+- A held net never passes, and nor does its board.
 - No unit passes unless at least one connection was tested.
 - The board passes, and a test exits with 0, only if every connection passes and no bridge was
   found. If a fault or a bridge was found, the test's outcome is FAIL, and it's STOPPED just if the
   chips were refused. Turning those two into exit codes 1 and 4 is only tested.
 
 Proved, for every set of lasting opens and bridges that would have given the readings:
-- A connection that has an open joint doesn't pass, and that joint is listed as a fault or as
-  untested.
+- A connection that has an open joint doesn't pass. If that joint is a chip's, it's listed as a
+  fault or as untested. Listing a passive part's pins is only tested.
 - A joint that's named as open on its own is open. So one that the readings leave in doubt is never
   singled out. When a line lists several faults as "one or more of", at least one of them is real.
-- Connections that are called bridged do touch.
+- Connections that are called bridged do touch. A net that's called bridged to "one or more of"
+  several touches one of them, and they're just ground and every net that's held low.
 
 Those three rest on the electrical model in src/solder.stet, and say nothing of noisy readings. All
 the proofs are about the board as it was read, and run from the readings that src/scan.stet returns
 to the diagnosis that's handed to the report. They don't say that a run never panics.
 
 Every board, however it was read, has each pin listed once and on its own net. That's proved of the
-code that builds it. The rest of being well formed is checked on every run, as the board is made:
-it has a connection, each net has a pin, the nets' lists are in order, and the chips' pins are end
-to end.
+code that builds it. The rest of being well formed is checked on every run, as the board is made: it
+has a connection, each net has a pin, the nets' lists are in order, the chips' pins are end to end,
+and each chip's holder can drive and is on the net that it holds, which isn't a rail or a spare.
 
 It's also proved that a line of a unit's file is accepted only if nothing in it can be shown as a
 line's end, apart from its own LF or CR LF. A description has quicker ways to be read, so there
 that's only tested.
 
 Checked on every pattern: the simulator, whose chips power up with all their drivers enabled, panics
-if two are ever driving one connection, or one is driving a rail.
+if two are ever driving one connection, one is driving a rail, a holder isn't driving its level, or
+another pin is driving a held net.
 
 Only tested:
-- That the diagnosis says all that can be known: that a good board passes, that bridges in reach are
-  found, and that no joint is left in doubt needlessly. On boards of five or six pins, it's run on
-  every combination of opens and bridges, and has to say exactly what a plain model says could be
-  known. On larger random boards, it's compared with the faults that were put in.
-- That the right chips are accepted, and that a good board takes few patterns and full words.
+- That the diagnosis says all that can be known: that a good unit never fails and passes if it can
+  be tested, that bridges in reach are found, and that no joint is left in doubt needlessly. On
+  boards of five or six pins, it's run on every combination of opens and bridges, and has to say
+  exactly what a plain model says could be known, except that a line lists even those nets held low
+  that the readings have cleared. On larger random boards without holds, it's compared with the
+  faults that were put in.
+- That the right chips are accepted, and that a good board takes few patterns, full words and no
+  follow-up.
 - Reading the files: that a sound one is accepted, that each statement takes effect, and that a net
   gets each pin that its line mentions.
 - Gathering TDO's words into readings, and printing the report with its totals.
@@ -152,21 +195,25 @@ which takes about 2 µs there. Outputs that touch each need patterns of their ow
 grows with the square of their number. 80,000 on one net take 5 s. 20,000 nets of an output and an
 input, all bridged together, take 5 s too, and 80,000 take over a minute.
 
+With `--holds`, make_load.py holds 300 of the nets. That adds about 5% to a good unit's time, and
+15% to that of the one with 4,000 faults.
+
 A description is read fastest if its chips come before its nets, and each `net` starts its line and
 has an ASCII name with no dot. Other layouts can take three times as long.
 
 ## The code
 
-src/boards.stet has the board, and nets its wiring. reading takes a description a statement at a
-time, and words any mistake, while board_files, quick_reading and net_lines read a sound one on all
-cores.
+src/boards.stet has the board, nets its wiring, and holds the held nets. reading takes a description
+a statement at a time, and words any mistake, while board_files, quick_reading and net_lines read a
+sound one on all cores.
 
 src/tester.stet runs the test, with identify, survey, patterns and evidence, and scan turns its
-patterns into words. diagnosis and report explain the result. src/protocol.stet is the data sheet of
-the chips and the adapter, and src/simulator/ has the unit behind the wires.
+patterns into words. diagnosis, held_nets and report explain the result. src/protocol.stet is the
+data sheet of the chips and the adapter, and src/simulator/ has the unit behind the wires.
 
 Patterns and readings are kept as cells, 256 pins to a line. columns turns a batch of them on its
-side, so that a pin's net is looked up once for all.
+side, so that a pin's net is looked up once for all. sparse has the idle pattern and the follow-ups,
+in which few pins drive.
 
 The main claims are on `tester.run`, `identify.check`, `diagnosis.diagnose` and `test_unit` in
 src/main.stet. safety, solder and outcomes define their terms, and src/proofs/ has the longer

@@ -279,11 +279,14 @@ test "damaged input is refused or tested, and never panics" (
 
 const example_board: [u8] = embed "../examples/logger.board"
 const example_unit: [u8] = embed "../examples/faulty.unit"
+const held_example_board: [u8] = embed "../examples/held.board"
+const held_example_unit: [u8] = embed "../examples/held.unit"
 const readme: [u8] = embed "../README.md"
 
 test "the README shows what its example prints" with scenarios {
+  (board, unit) = each((example_board, example_unit), (held_example_board, held_example_unit))
   with_tool(() => {
-    result = run_on(example_board.utf8_lossy(), example_unit.utf8_lossy())
+    result = run_on(board.utf8_lossy(), unit.utf8_lossy())
     shown = result.stdout.trim_end().replace("\n", "\n    ")
     expect result.exit_code == 1 and readme.contains("prints\n\n    {shown}\n\n")
   })
