@@ -8,6 +8,7 @@ import ./findings { Findings }
 import ./nets { ground, power }
 import ./parts { PinKind }
 import ./protocol { Difference, Frame, Wires }
+import ./samples
 import ./simulator/chain { Chain }
 import ./sparse { Pattern }
 import ./tester
@@ -100,6 +101,17 @@ test "a flawless unit has no faults, and needs no follow-up" (seed: u64) {
   results = with Wires = Chain.new(board, units.flawless(board)) { tester.run(board) }
   expect results.follow_ups == 0
   expect findings.diagnose(board, results.evidence).verdict != :failed
+}
+
+test "a flawless unit's held nets are untested, and need no follow-up" (seed: u64) {
+  var rng = random.new(seed)
+  board = boards.parse(samples.sample(edit rng, 100).board)
+  results = with Wires = Chain.new(board, units.flawless(board)) { tester.run(board) }
+  found = findings.diagnose(board, results.evidence)
+  expect results.follow_ups == 0 and found.verdict != :failed
+  for net, _ in board.wiring.holds {
+    expect found.findings.any(it => it.net == net and it.verdict == :untested)
+  }
 }
 
 // Flips the bits of `noise` in the adapter's word number `noisy_word`.

@@ -78,3 +78,11 @@ test "held nets take no place in counting or follow-ups" {
   all_held = results_of(ribbon(2, "hold low U1.P0 U2.P1"), "open U1.P0")
   expect all_held.counting_patterns == 0 and all_held.follow_ups == 0
 }
+
+test "with a wrong chip, not even the holders are driven" {
+  board = ribbon(2, "hold low U1.P0")
+  with Wires = chain_of(board, "part kite 0x13 4\nio A B\nfit U2 kite") {
+    expect run(board) fails :wrong_ids(_)
+    expect Wires.clock.calls.size == 3 and Wires.compare never called
+  }
+}
