@@ -221,10 +221,6 @@ fn Evidence.note_resting_highs(edit self, wiring: Wiring) {
       @has_noted_high(old self, wiring, pin, low_nets[..done].has(wiring.net_at(pin)))
     }
 
-    invariant every solder: Solder {
-      if (old self).is_true_of(wiring, solder) { @is_true_of(wiring, solder) }
-    }
-
     @note_highs_on(wiring, net)
   }
 }
@@ -233,8 +229,6 @@ fn Evidence.note_highs_on(edit self, wiring: Wiring, net: NetId) {
   proved require wiring.are_readers(@readers)
   claim every pin in 0..wiring.pin_count() {
     @has_noted_high(old self, wiring, pin, wiring.net_at(pin) == net)
-  } by {
-    nets.is_on_its_net(wiring, pin)
   }
 
   claim every solder: Solder {

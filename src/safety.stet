@@ -77,9 +77,5 @@ pub proof fn probe_is_safe(wiring: Wiring, idle: Pattern, driver: PinId?) {
   require is_idle(wiring, idle), is_safe_probe(wiring, driver)
   claim every probe: Pattern {
     if probe.is_probe(idle, driver) { is_safe(wiring, probe) and keeps_holds(wiring, probe) }
-  } by {
-    prove every pin: PinId {
-      probe.has(2 * pin + 1) == (wiring.is_holder(pin) or driver == pin)
-    }
   }
 }

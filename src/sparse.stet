@@ -130,6 +130,8 @@ inline fn add_word(word: Word, count: Size, edit rows: [Line]) {
   (index, k) = (word.index / words_per_line, word.index % words_per_line)
   for at in index * count..(index + 1) * count {
     invariant at == index * count or at <= rows.size
+
+    // Only one word changes in each of the lines that are done.
     invariant every other, line in rows {
       every j in 0..words_per_line {
         was = (old rows)[other][j]

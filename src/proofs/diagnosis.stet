@@ -26,10 +26,6 @@ proof fn finding_is_true(wiring: Wiring, seen: Evidence, solder: Solder, finding
     if level == ground { solder.is_kept_low(wiring, id) } else { solder.touch(id, power) }
   }
 
-  prove if finding.rail is none {
-    every pin in pins { not seen.shows_fixed(wiring, pin) }
-  }
-
   // None of the reasons for a sound joint's silence applies to a pin that's named as open.
   prove every pin in pins {
     if finding.fault == :open and finding.is_blamed(wiring, seen, pin) { solder.is_open(pin) }
@@ -68,10 +64,6 @@ proof fn held_finding_is_true(wiring: Wiring, seen: Evidence, solder: Solder, fi
 
   claim finding.is_true_of(wiring, seen, solder)
 
-  prove every pin in pins {
-    if solder.is_open(pin) { not seen.has_contact(pin) }
-  }
-
   // A sound reader is low whenever its net is.
   prove every pin in pins {
     if listens(wiring, pin) and not solder.is_open(pin) and not seen.has_contact(pin) {
@@ -107,6 +99,5 @@ proof fn lows_have_sources(
     any source in sources { source != net and solder.touch(net, source) }
   } by {
     prove solder.is_kept_low(wiring, net) and not wiring.stays_low(net)
-    prove sources.has(ground)
   }
 }
