@@ -168,10 +168,10 @@ test "a batch of rows is the same as clocking each of their words" (seed: u64) {
   var rng = random.new(seed)
   sample = samples.sample(edit rng, 200)
   board = boards.parse(sample.board)
-  var chain = driving_chain(board, units.parse(board, sample.unit))
-  if chain.cell_count != 2 * board.wiring.pin_count() { return }
+  unit = units.parse(board, sample.unit)
+  if Chain.new(board, unit).cell_count != 2 * board.wiring.pin_count() { return }
 
-  var plain = copy chain
+  var chain = driving_chain(board, unit), plain = copy chain
   frame = protocol.data_frame(chain.cell_count)
   for _ in 0..3 {
     count = [1, 2, 3, 9, 32, 33][rng.below(6)]
