@@ -196,7 +196,7 @@ grows with the square of their number. 80,000 on one net take 5 s. 20,000 nets o
 input, all bridged together, take 5 s too, and 80,000 take over a minute.
 
 With `--holds`, make_load.py holds 300 of the nets. That adds about 5% to a good unit's time, and
-15% to that of the one with 4,000 faults.
+15% to that of the one with 4,000 faults, since each follow-up takes about 1 µs more.
 
 A description is read fastest if its chips come before its nets, and each `net` starts its line and
 has an ASCII name with no dot. Other layouts can take three times as long.
