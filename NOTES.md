@@ -1,7 +1,9 @@
 # Notes
 
 ## Open questions
-None.
+- Should a unit pass if every one of its connections is waived? The ticket for waivers says that a
+  waived connection is no reason for INCOMPLETE, but doesn't lift rule 7. So the rule is kept: such
+  a unit is INCOMPLETE, with `0 passed, 0 failed, 0 untested` and the rest waived.
 
 ## Rules that must always hold
 1. No pattern enables two drivers on the same intended connection, or any driver on a rail. That
@@ -13,12 +15,14 @@ None.
 5. Faults that the readings can't tell apart are listed together.
 6. A board is quick to test: a good one takes a few dozen patterns for each round of counting and no
    follow-up, with 64 clocks to a word.
-7. No unit passes unless at least one connection was tested.
+7. No unit passes unless at least one connection was tested. A waived one doesn't count.
 8. A file is either refused, or each statement that its reader would see on a line of its own takes
    effect.
 9. While the test has the pins, each chip's holder drives its level, and no other chain pin drives a
    held net.
 10. A held net never passes, and a good unit never fails.
+11. A waiver never hides a fault that the test finds.
+12. A waived connection is never counted as passed.
 
 ## Other rules
 - A pin that nothing drives reads high, low wins when bridged drivers disagree, and a rail beats any
@@ -73,3 +77,8 @@ None.
   `bridge` line, with one or more of ground and every net held low, in the nets' order. Every
   connection on it fails. These lines come before the other bridges, in the nets' order with spares
   last. The net's joints are judged as for a bridge to ground, unless it's held high.
+- `waive` names `ground`, `power` or nets from earlier `net` lines. Any other name, or none, is
+  refused. A name may be repeated, and a rail needn't have pins.
+- A named connection that would be untested is waived: its `untested` lines begin with `waived`, and
+  it doesn't keep the unit from passing. One that passes or fails is reported as if it weren't named.
+- The totals end with the count of waived connections, even 0, just if there's a `waive` line.
