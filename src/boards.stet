@@ -1,9 +1,9 @@
 // A board's chips and intended connections, or nets, with the names that its description gives.
-part reading, quick_reading, net_lines
+part reading, quick_reading, net_lines, waivers
 
 import masks
 import parallel
-import ./bits
+import ./bits { Bits }
 import ./names { NameList, NameTable, max_short_size }
 import ./parts { Catalog, Part }
 import ./statements { Invalid, Statement, each_statement }
@@ -20,6 +20,7 @@ pub type Board {
   pub readonly chips: List<Chip>,  // starting nearest TDO
   pub readonly wiring: Frozen<Wiring>,
   pub readonly passive_pins: List<PassivePin>,
+  waived: Bits,  // for each net that has a name, or empty if there's no `waive` line
   chip_names: NameTable,
   net_names: NameList,
   passive_labels: NameTable,
@@ -64,6 +65,11 @@ spec fn has_connection(wiring: Wiring, passive_pins: [PassivePin], first_spare: 
 
 pub fn Board.first_spare(self) -> NetId { @net_names.size() }
 pub fn Board.is_spare(self, net: NetId) -> Bool { net >= @first_spare() }
+
+pub fn Board.has_waivers(self) -> Bool { @waived.size > 0 }
+
+// Whether a `waive` line names the net.
+pub fn Board.has_waiver(self, net: NetId) -> Bool { net < @waived.size and @waived.get(net) }
 
 // Neither a spare pin nor an unused rail is an intended connection.
 pub spec fn Board.is_intended(self, net: Int) -> Bool {

@@ -75,7 +75,7 @@ test "each pin of a hold becomes its net's holder" {
 }
 
 // The lines start at number 10, and a later one has a mistake of its own.
-fn hold_refusal(lines: Str) -> Text {
+fn first_mistake(lines: Str) -> Text {
   text = "{two_chips}net A U1.A U1.B U1.C J1.1\nground U2.C J1.2\n{lines}"
   expect_readers_agree(text)
   _ = parse(text + "\nwire") catch e {
@@ -85,7 +85,7 @@ fn hold_refusal(lines: Str) -> Text {
   "accepted"
 }
 
-test hold_refusal {
+test first_mistake {
   "hold"                          => "10: expected: hold low PIN... or hold high PIN..."
   "hold low # U1.A"               => "10: expected: hold low PIN... or hold high PIN..."
   "hold LOW U1.A"                 => "10: expected: hold low PIN... or hold high PIN..."
@@ -100,6 +100,37 @@ test hold_refusal {
   "hold low U1.A U1.A"            => "10: A is already held"
   "hold low U1.C\nhold high J1.1" => "11: A is already held"
   "hold low U1.A"                 => "11: a board has no statement wire"
+}
+
+test "a waiver has to name a rail or an earlier net" {
+  for (lines, expected) in [
+    ("waive", "10: expected: waive NAME..."),
+    ("waive # A", "10: expected: waive NAME..."),
+    ("waive A a", "10: there's no earlier net a"),
+    ("waive J1.1", "10: there's no earlier net J1.1"),
+    ("waive U2.A", "10: there's no earlier net U2.A"),
+    ("waive J1", "10: there's no earlier net J1"),
+    ("waive B\nnet B U2.A", "10: there's no earlier net B"),
+    ("waive B\nnet B U2.A\nwaive B", "10: there's no earlier net B"),
+    ("waive A\nwaive A A_LONG_NAME", "11: there's no earlier net A_LONG_NAME"),
+    ("waive A B\nnet A U2.A", "10: there's no earlier net B"),
+    ("waive A A ground power", "11: a board has no statement wire"),
+  ] {
+    expect first_mistake(lines) == expected
+  }
+}
+
+test "just the nets that are named have waivers" {
+  nets = "net A U1.A\nnet A_LONG_NAME U2.A\nnet A_LONG_NAME2 U1.B\nnet V3.3 J1.1\n"
+  expect not parse(two_chips + nets).has_waivers()
+
+  text = "waive power\n{two_chips}{nets}waive V3.3 A_LONG_NAME V3.3\nnet B U1.C\nwaive B power"
+  board = parse(padded(text))
+  expect board.has_waivers()
+  expect List.filled_by(board.wiring.net_count(), net => net).filter(net => board.has_waiver(net))
+    == [power, 3, 5, 6]
+
+  expect_readers_agree(text)
 }
 
 // Near the end of a text, every line is left to the careful reader.

@@ -158,6 +158,12 @@ pub fn NameTable.find(self, name: [u8]) -> Size? {
   @search(long_hash(name), key => is_long(key) and @list.long_name(key) == name)
 }
 
+// Finds the name that's at `index` in another list.
+pub inline fn NameTable.find_listed(self, names: NameList, index: Size) -> Size? {
+  key = names.keys[index]
+  if is_long(key) { @find(names.long_name(key)) } else { @find_short(key) }
+}
+
 pub fn NameTable.has(self, name: [u8]) -> Bool { @find(name) is not none }
 
 // Returns false if the name is there already.

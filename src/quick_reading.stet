@@ -74,15 +74,16 @@ pub fn QuickReader.finish(take self) -> Board {
   // The rails are in the list of names, so a net that's named for one is a repeat too.
   var listing = draft.take_listing()
   names = draft.net_names
-  (wiring, has_repeat) = if listing.pin_count() >= many_pins {
+  waivers = draft.waivers
+  (wiring, (has_repeat, waived)) = if listing.pin_count() >= many_pins {
     parallel.both_complete(
       () => Wiring.of(replace(edit listing, Listing.new())),
-      () => names.has_repeat(),
+      () => (names.has_repeat(), waivers.find_nets(names)),
     )
   } else {
-    (Wiring.of(listing), names.has_repeat())
+    (Wiring.of(listing), (names.has_repeat(), waivers.find_nets(names)))
   }
 
   if has_repeat { fail HasMistake {} }
-  draft.finish(wiring else fail HasMistake {})
+  draft.finish(wiring else fail HasMistake {}, waived else fail HasMistake {})
 }

@@ -14,6 +14,7 @@ type Draft {
   used_net_names: NameTable = NameTable.new(),
   dotted_nets: List<DottedNet> = [],
   stated_holds: List<StatedHold> = [],
+  waivers: Waivers = Waivers {},
   part_with_id: Map<u32, Text> = Map(),
 }
 
@@ -44,11 +45,13 @@ fn parse_carefully(text: Str) -> Board {
   each_statement(text, statement => {
     draft.read(statement)
     draft.place_holds(draft.listing.pin_nets, edit holds)
+    if statement.keyword == "waive" { draft.check_waivers(statement) }
   })
 
   if draft.chips.is_empty() { fail NoChips {} }
   wiring = Wiring.of(draft.take_listing()) else panic("a pin that's listed twice was refused")
-  draft.finish(wiring)
+  waived = draft.waivers.find_nets(draft.net_names) else panic("a bad waiver was refused")
+  draft.finish(wiring, waived)
 }
 
 fn Draft.new() -> Draft {
@@ -69,6 +72,7 @@ fn Draft.read(edit self, statement: Statement) {
     "ground" => for label in statement.operands { @connect(ground, label, statement) }
     "power" => for label in statement.operands { @connect(power, label, statement) }
     "hold" => @add_holds(statement)
+    "waive" => @add_waivers(statement)
     else => fail statement.invalid("a board has no statement {statement.keyword}")
   }
 }
@@ -200,7 +204,7 @@ fn Draft.can_drive(self, pin: PinId) -> Bool {
 fn Draft.take_listing(edit self) -> Listing { replace(edit @listing, Listing.new()) }
 
 // Every board is made here. The readers aren't proved, so this checks what they've left.
-fn Draft.finish(take self, take wiring: Wiring) -> Board {
+fn Draft.finish(take self, take wiring: Wiring, take waived: Bits) -> Board {
   for dotted in @dotted_nets { @check_net_name(@net_names.text(dotted.net), dotted.line) }
   @catalog.end_part()
 
@@ -224,6 +228,7 @@ fn Draft.finish(take self, take wiring: Wiring) -> Board {
     chips: take @chips,
     wiring: Frozen.of(wiring),
     passive_pins,
+    waived,
     chip_names: take @chip_names,
     net_names: take @net_names,
     passive_labels: take @passive_labels,

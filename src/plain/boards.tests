@@ -23,6 +23,7 @@ pub data Net {
   passive_pins: List<Text> = [],  // the pins of parts that have no test register
   is_spare: Bool = false,
   hold: Hold? = none,
+  has_waiver: Bool = false,
 }
 
 // Neither a spare pin nor an unused rail is an intended connection.
@@ -86,6 +87,7 @@ fn Draft.read(edit self, statement: Statement) {
     "ground" => @connect_all(ground, statement.operands, statement)
     "power" => @connect_all(power, statement.operands, statement)
     "hold" => @add_holds(statement)
+    "waive" => @add_waivers(statement)
     else => fail statement.invalid("a board has no statement {statement.keyword}")
   }
 }
@@ -179,6 +181,16 @@ fn Draft.add_holds(edit self, statement: Statement) {
 
     if net.hold is not none { fail statement.invalid("{net.name} is already held") }
     net.hold = Hold { holder: label, is_low: statement.operands[0] == "low" }
+  }
+}
+
+fn Draft.add_waivers(edit self, statement: Statement) {
+  if statement.operands.is_empty() { fail statement.invalid("expected: waive NAME...") }
+  for name in statement.operands {
+    edit net = @nets.first_where(it => it.name == name)
+      else fail statement.invalid("there's no earlier net {name}")
+
+    net.has_waiver = true
   }
 }
 
