@@ -29,7 +29,8 @@ pub table Obstacle | reason: Str {
   held_high        | "held high"
 }
 
-pub type Verdict = passed | failed | untested
+pub type Verdict = passed | failed | untested | waived  // for one connection
+pub type UnitVerdict = passed | failed | incomplete
 
 pub data Finding {
   net: NetId,
@@ -51,6 +52,7 @@ pub data Diagnosis {
 
   // One for each intended connection that didn't pass, and each spare pin with a fault.
   findings: List<Finding>,
+  has_pass: Bool,  // Some connection passed.
 }
 
 // Every joint that the chain has on this net could make a difference to some reading.
@@ -252,6 +254,7 @@ pub fn diagnose(board: Board, seen: Evidence) -> Diagnosis {
       group_of.get(id),
       has_passive.get(id),
       not pulled_low.is_empty(),
+      board.has_waiver(id),
     )
     is_news = if board.is_connection(id) {
       finding.verdict != :passed
@@ -262,7 +265,19 @@ pub fn diagnose(board: Board, seen: Evidence) -> Diagnosis {
     if is_news { findings.push(finding) }
   }
 
-  Diagnosis { bridges, pulled_low, low_sources, findings }
+  has_pass = is_any_left_out(board, findings)
+  Diagnosis { bridges, pulled_low, low_sources, findings, has_pass }
+}
+
+// Whether some connection has no finding.
+fn is_any_left_out(board: Board, findings: [Finding]) -> Bool {
+  var has_finding = Bits.zeros(board.wiring.net_count())
+  for finding in findings { has_finding.set(finding.net) }
+  for id in 0..board.first_spare() {
+    if not has_finding.get(id) and board.is_connection(id) { return true }
+  }
+
+  false
 }
 
 // Whether the net has a reader that's wrongly low at rest, and a holder may be the cause.
@@ -406,11 +421,11 @@ inline fn unproven_pins(seen: Evidence, index: Size) -> cells.Pins {
   )
 }
 
-// The whole board's verdict.
-pub fn Diagnosis.verdict(self) -> Verdict {
+// Waivers alone can't pass a unit, since nothing would have been tested.
+pub fn Diagnosis.verdict(self) -> UnitVerdict {
   if not @bridges.is_empty() or not @pulled_low.is_empty() { return :failed }
   if @findings.any(it => it.verdict == :failed) { return :failed }
-  if @findings.is_empty() { :passed } else { :untested }
+  if @has_pass and @findings.all(it => it.verdict == :waived) { :passed } else { :incomplete }
 }
 
 spec fn is_lowest(touching: Touching, id: NetId, lowest: NetId) -> Bool {
@@ -427,6 +442,7 @@ fn examine(
   group: NetId?,
   has_passive: Bool,
   is_any_pulled_low: Bool,
+  has_waiver: Bool,
 ) -> Finding {
   require id < wiring.net_count()
   proved require seen.is_final(wiring), is_lowest(seen.touching, id, group else id)
@@ -468,7 +484,7 @@ fn examine(
   verdict: Verdict = if is_bridged or fault is not none {
     :failed
   } else if has_passive or obstacle is not none or obstacle_in(wiring, id) is not none {
-    :untested
+    if has_waiver { :waived } else { :untested }
   } else {
     :passed
   }

@@ -1,6 +1,6 @@
 // A diagnosis spelled out, with a finding for every connection, and its pins listed.
 import ./boards { Board, PassivePin }
-import ./diagnosis { Diagnosis, Obstacle, Verdict }
+import ./diagnosis { Diagnosis, Obstacle, UnitVerdict, Verdict }
 import ./evidence { Evidence }
 import ./nets { NetId, PinId }
 
@@ -9,7 +9,7 @@ pub data Gap { labels: List<Text>, obstacle: Obstacle }
 pub data Finding { net: NetId, verdict: Verdict, faults: List<Fault> = [], gaps: List<Gap> = [] }
 
 pub data Findings {
-  verdict: Verdict,
+  verdict: UnitVerdict,
   bridges: List<List<NetId>>,
   pulled_low: List<NetId>,
   low_sources: List<NetId>,

@@ -133,7 +133,7 @@ fn test_unit(board: Board, unit: Unit) -> (List<u8>, Exit) {
   exit: Exit = match found.verdict() {
     :passed => :passed
     :failed => :faults
-    :untested => :incomplete
+    :incomplete => :incomplete
   }
 
   (report.results_text(board, results, found), exit)

@@ -1,6 +1,6 @@
 // Puts a test's results into words.
 import ./boards { Board, PassivePin }
-import ./diagnosis { Diagnosis, Fault, Finding, Obstacle, Verdict }
+import ./diagnosis { Diagnosis, Fault, Finding, Obstacle, UnitVerdict, Verdict }
 import ./evidence { Evidence }
 import ./identify { Answer, Mismatch }
 import ./nets { NetId, PinId, ground, is_rail, power }
@@ -114,7 +114,7 @@ fn write_untested(board: Board, seen: Evidence, findings: [Finding], edit out: L
   for at, finding in findings {
     if findings.get(at + nets.lookahead) is some(later) { board.prefetch(later.net) }
     if finding.obstacle is some(obstacle) {
-      out.extend("untested ")
+      begin_gap(finding, edit out)
       write_pins(
         board,
         finding.net,
@@ -128,20 +128,24 @@ fn write_untested(board: Board, seen: Evidence, findings: [Finding], edit out: L
     if count == 0 { continue }
     pins = passive_pins[..count]
     match finding.blamed_passive_pin(board.wiring) {
-      some(holder) => write_unscanned(board, pins.filter(pin => pin != holder), edit out)
-      none => write_unscanned(board, pins, edit out)
+      some(holder) => write_unscanned(board, finding, pins.filter(pin => pin != holder), edit out)
+      none => write_unscanned(board, finding, pins, edit out)
     }
 
     passive_pins = passive_pins[count..]
   }
 }
 
-// The pins are all on one net.
-fn write_unscanned(board: Board, pins: [PassivePin], edit out: List<u8>) {
+// The pins are all on the finding's net.
+fn write_unscanned(board: Board, finding: Finding, pins: [PassivePin], edit out: List<u8>) {
   if pins.is_empty() { return }
-  out.extend("untested ")
+  begin_gap(finding, edit out)
   write_passive_pins(board, pins, edit out)
-  write_obstacle(board, pins[0].net, :passive, edit out)
+  write_obstacle(board, finding.net, :passive, edit out)
+}
+
+inline fn begin_gap(finding: Finding, edit out: List<u8>) {
+  out.extend(if finding.verdict == :waived { "waived   " } else { "untested " })
 }
 
 fn write_obstacle(board: Board, net: NetId, obstacle: Obstacle, edit out: List<u8>) {
@@ -151,18 +155,20 @@ fn write_obstacle(board: Board, net: NetId, obstacle: Obstacle, edit out: List<u
   out.push('\n')
 }
 
-table headline(verdict: Verdict) -> Str {
-  :passed   => "PASS"
-  :failed   => "FAIL"
-  :untested => "INCOMPLETE"
+table headline(verdict: UnitVerdict) -> Str {
+  :passed     => "PASS"
+  :failed     => "FAIL"
+  :incomplete => "INCOMPLETE"
 }
 
 fn verdict_text(board: Board, found: Diagnosis) -> Text {
   total = board.first_spare() - [ground, power].count(rail => not board.is_connection(rail))
   failed = found.findings.count(it => it.verdict == :failed and board.is_connection(it.net))
   untested = found.findings.count(it => it.verdict == :untested)
-  totals = [total - failed - untested, failed, untested]
-  counts = Verdict.all.map(kind => "{totals[Int(kind)].with_commas()} {kind.name}").join(", ")
+  waived = found.findings.count(it => it.verdict == :waived)
+  totals = [total - failed - untested - waived, failed, untested, waived]
+  kinds = Verdict.all.filter(kind => kind != :waived or board.has_waivers())
+  counts = kinds.map(kind => "{totals[Int(kind)].with_commas()} {kind.name}").join(", ")
   "{headline(found.verdict())}: {total.with_noun("connection")}, {counts}\n"
 }
 

@@ -22,7 +22,8 @@ pub table Obstacle | reason: Str {
 }
 
 pub data Gap { labels: List<Text>, obstacle: Obstacle }
-pub type Verdict = passed | failed | untested
+pub type Verdict = passed | failed | untested | waived
+pub type UnitVerdict = passed | failed | incomplete
 pub data Finding { net: NetId, verdict: Verdict, faults: List<Fault>, gaps: List<Gap> }
 
 pub data Diagnosis {
@@ -62,11 +63,11 @@ pub fn diagnose(board: Board, seen: Evidence) -> Diagnosis {
   Diagnosis { bridges: members.values(), pulled_low, findings }
 }
 
-// The whole board's verdict.
-pub fn Diagnosis.verdict(self) -> Verdict {
+pub fn Diagnosis.verdict(self) -> UnitVerdict {
   if not @bridges.is_empty() or not @pulled_low.is_empty() { return :failed }
   if @findings.any(it => it.verdict == :failed) { return :failed }
-  if @findings.any(it => it.verdict == :untested) { :untested } else { :passed }
+  if @findings.any(it => it.verdict == :untested) { return :incomplete }
+  if @findings.any(it => it.verdict == :passed) { :passed } else { :incomplete }
 }
 
 // `group` is the lowest net that this one touches.
@@ -95,6 +96,8 @@ fn examine(
     :failed
   } else if net.hold is none and obstacle_in(board, id) is none and gaps.is_empty() {
     :passed
+  } else if net.has_waiver {
+    :waived
   } else {
     :untested
   }

@@ -29,7 +29,7 @@ pub fn run(board_text: Str, unit_text: Str) -> (u8, Text) {
   code: u8 = match found.verdict() {
     :passed => 0
     :failed => 1
-    :untested => 3
+    :incomplete => 3
   }
 
   (code, report.results_text(board, results, found))

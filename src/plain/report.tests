@@ -1,6 +1,6 @@
 // Puts a test's results into words.
 import ./boards { Board, NetId }
-import ./diagnosis { Diagnosis, Fault, Verdict }
+import ./diagnosis { Diagnosis, Fault, UnitVerdict, Verdict }
 import ./identify { Answer, Mismatch }
 import ./tester { Results }
 
@@ -24,8 +24,9 @@ pub fn results_text(board: Board, results: Results, found: Diagnosis) -> Text {
 
   for finding in found.findings {
     name = board.nets[finding.net].name
+    word = if finding.verdict == :waived { "waived" } else { "untested" }
     for gap in finding.gaps {
-      text.add("untested  {gap.labels.join(" ")} on {name}: {gap.obstacle.reason}\n")
+      text.add("{word.pad_end(10)}{gap.labels.join(" ")} on {name}: {gap.obstacle.reason}\n")
     }
   }
 
@@ -57,15 +58,16 @@ fn fault_text(board: Board, net: NetId, fault: Fault) -> Text {
   }
 }
 
-table headline(verdict: Verdict) -> Str {
-  :passed   => "PASS"
-  :failed   => "FAIL"
-  :untested => "INCOMPLETE"
+table headline(verdict: UnitVerdict) -> Str {
+  :passed     => "PASS"
+  :failed     => "FAIL"
+  :incomplete => "INCOMPLETE"
 }
 
 fn verdict_text(board: Board, found: Diagnosis) -> Text {
   verdicts = found.findings.filter(it => board.nets[it.net].is_connection()).map(it => it.verdict)
-  counts = Verdict.all.map(kind => "{verdicts.count(it => it == kind).with_commas()} {kind.name}")
+  kinds = Verdict.all.filter(kind => kind != :waived or board.nets.any(net => net.has_waiver))
+  counts = kinds.map(kind => "{verdicts.count(it => it == kind).with_commas()} {kind.name}")
   "{headline(found.verdict())}: {verdicts.size.with_noun("connection")}, {counts.join(", ")}\n"
 }
 
