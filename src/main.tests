@@ -647,3 +647,45 @@ test "a unit doesn't pass on waivers alone" with scenarios {
       == refused("board: the board has no connections")
   })
 }
+
+// Returns a report's other lines, and its totals by their names.
+fn split_totals(stdout: Str) -> (List<Text>, Map<Text, Int>) {
+  var lines = stdout.lines().map(line => "{line}"), totals = Map<Text, Int>()
+  last_line = lines.pop() else panic("a report has lines")
+  words = last_line.replace(",", "").words().map(word => "{word}")
+  for at, word in words {
+    if word.to_int() is some(count) { totals[words[at + 1]] = count }
+  }
+
+  (lines, totals)
+}
+
+test "waivers change nothing but the gaps that they name" (seed: u64, is_good: Bool)
+    with scenarios {
+  var rng = random.new(seed)
+  sample = samples.sample(edit rng, [4, 32][rng.below(2)])
+  unit: Str = if is_good { "" } else { sample.unit }
+  board = "{sample.board}\nwaive ground"
+  waivers = board.lines().filter(line => line.words().first() == "waive")
+  with_tool(() => {
+    before = run_on(board.lines().filter(line => not waivers.has(line)).join("\n"), unit)
+    after = run_on(board, unit)
+    if before.exit_code == 4 {
+      expect after == before
+      return
+    }
+
+    (old_lines, old_totals) = split_totals(before.stdout)
+    (lines, totals) = split_totals(after.stdout)
+    expect lines.map(line => line.replace("waived   ", "untested ")) == old_lines
+    expect totals["passed"] == old_totals["passed"] and totals["failed"] == old_totals["failed"]
+    expect totals["untested"] + totals["waived"] == old_totals["untested"]
+    for line in lines.filter(line => line.starts_with("waived")) {
+      name = line.cut(':').0.words().last() else panic("a gap names its net")
+      expect waivers.any(waiver => waiver.words().has(name))
+    }
+
+    is_signed_off = before.exit_code == 3 and totals["untested"] == 0 and totals["passed"] > 0
+    expect after.exit_code == if is_signed_off { 0 } else { before.exit_code }
+  })
+}

@@ -4,6 +4,7 @@ import random { Rng }
 import ./bits { Width }
 import ./boards { Board }
 import ./cells { Line }
+import ./diagnosis { Verdict }
 import ./findings { Findings }
 import ./nets { ground, power }
 import ./parts { PinKind }
@@ -103,14 +104,15 @@ test "a flawless unit has no faults, and needs no follow-up" (seed: u64) {
   expect findings.diagnose(board, results.evidence).verdict != :failed
 }
 
-test "a flawless unit's held nets are untested, and need no follow-up" (seed: u64) {
+test "a flawless unit's held nets are untested or waived, and need no follow-up" (seed: u64) {
   var rng = random.new(seed)
   board = boards.parse(samples.sample(edit rng, 100).board)
   results = with Wires = Chain.new(board, units.flawless(board)) { tester.run(board) }
   found = findings.diagnose(board, results.evidence)
   expect results.follow_ups == 0 and found.verdict != :failed
   for net, _ in board.wiring.holds {
-    expect found.findings.any(it => it.net == net and it.verdict == :untested)
+    expected: Verdict = if board.has_waiver(net) { :waived } else { :untested }
+    expect found.findings.any(it => it.net == net and it.verdict == expected)
   }
 }
 

@@ -35,7 +35,9 @@ pub fn sample(edit rng: Rng, max_pins: Int) -> Sample {
   var parts = List<List<Text>>(), labels = List<Text>(), free = List<Text>(), net_count = 0
   output_share = [0.0, 0.1, 0.4][rng.below(3)]
   hold_share = [0.0, 0.0, 0.1, 0.5][rng.below(4)]
+  waiver_share = [0.0, 0.0, 0.3, 1.0][rng.below(4)]
   var inputs = Set<(Int, Text)>(), drivers = Set<Text>(), late_holds = ""
+  var late_waivers = List<Text>()
   chip_count = rng.between(1, 6)
   for chip in 0..chip_count {
     if parts.is_empty() or (parts.size < 4 and rng.chance(0.5)) {
@@ -91,6 +93,13 @@ pub fn sample(edit rng: Rng, max_pins: Int) -> Sample {
       board.add(line(edit rng, words))
       net_count += 1
 
+      if rng.chance(waiver_share) {
+        waived = if words[0] == "net" { words[1] } else { words[0] }
+        is_early = rng.chance(0.5)
+        if is_early { board.add(line(edit rng, ["waive", waived])) }
+        if not is_early or rng.chance(0.1) { late_waivers.push(waived) }
+      }
+
       holder = words[rng.below(words.size)]
       if words[0] != "net" or not drivers.has(holder) or not rng.chance(hold_share) { continue }
       hold = line(edit rng, ["hold", ["low", "high"][rng.below(2)], holder])
@@ -99,6 +108,8 @@ pub fn sample(edit rng: Rng, max_pins: Int) -> Sample {
   }
 
   board.add(late_holds)
+  rng.shuffle(edit late_waivers)
+  for names in late_waivers.chunks(3) { board.add(line(edit rng, ["waive"] + names)) }
 
   most_faults = [1, 4, labels.size / 8 + 1, labels.size][rng.below(4)]
   for _ in 0..rng.below(most_faults) { unit.add("open {labels[rng.below(labels.size)]}\n") }
