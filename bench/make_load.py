@@ -1,18 +1,19 @@
 #!/usr/bin/env python3
 """Writes a large board and ten units of it into a folder, for timing.
 
-usage: make_load.py FOLDER [--one-output] [--long-names] [--holds]
+usage: make_load.py FOLDER [--one-output] [--long-names] [--holds] [--waivers]
 
 The board has 200 chips of eight parts with 2,000 pins each. Units 0 to 6 are flawless, 7 and 8 have
 40 faults, and 9 has 4,000. Pins are dealt to nets at random, so some nets have several outputs and
-take more rounds of counting, unless --one-output is given. --holds holds 300 of the nets.
+take more rounds of counting, unless --one-output is given. --holds holds 300 of the nets,
+and --waivers waives 10,000, each on a line of its own.
 """
 import random
 import sys
 from pathlib import Path
 
 PARTS, CHIPS, PINS = 8, 200, 2000
-SPARES, ON_RAILS, HOLDS = 20_000, 7_000, 300
+SPARES, ON_RAILS, HOLDS, WAIVERS = 20_000, 7_000, 300, 10_000
 NET_SIZES = [2] * 14 + [3, 3, 4, 4, 6, 8, 16]
 FAULT_COUNTS = [0] * 7 + [40, 40, 4000]
 
@@ -55,7 +56,7 @@ for rail in ["ground", "power"]:
     for _ in range(ON_RAILS // 20):
         lines.append(" ".join([rail] + [label(free.pop()) for _ in range(10)]))
 
-count, holders = 0, []
+count, holders, on_connector, others = 0, [], [], []
 while len(free) > SPARES:
     net, size = [], rng.choice(NET_SIZES)
     while len(net) < size:
@@ -67,10 +68,14 @@ while len(free) > SPARES:
     connector = [f"J1.{count}"] if rng.random() < 0.05 else []
     lines.append(" ".join(["net", name, *map(label, net), *connector]))
     count += 1
+    (on_connector if connector else others).append(name)
     holders += [pin for pin in net if is_output(pin)][:1]
 
 if "--holds" in sys.argv:
     lines += [f"hold {['low', 'high'][pin % 2]} {label(pin)}" for pin in holders[:HOLDS]]
+
+if "--waivers" in sys.argv:
+    lines += [f"waive {name}" for name in ["ground", "power", *on_connector, *others][:WAIVERS]]
 
 folder.mkdir(parents=True, exist_ok=True)
 (folder / "board").write_text("\n".join(lines) + "\n")

@@ -68,6 +68,21 @@ expect 1 'patterns  36 counting, 1 to follow up' \
   'open      one or more of U99.1999 U199.1999 on N99_1999' \
   'FAIL: 200,000 connections, 199,598 passed, 4 failed, 398 untested'
 
+# So may waivers, and these 10,000 take in every held net.
+awk '{ print } /^net/ && ++n % 20 == 0 { print "waive", $2 }' board > waived
+mv board held
+mv waived board
+expect 1 'untested  U100.499 on N0_499: held low' 'waived    U0.999 U100.999 on N0_999: held high' \
+  'FAIL: 200,000 connections, 199,598 passed, 4 failed, 0 untested, 398 waived'
+
+: > unit
+expect 0 'patterns  36 counting, 0 to follow up' \
+  'PASS: 200,000 connections, 199,600 passed, 0 failed, 0 untested, 400 waived'
+
+awk 'NR == 100000 { print "waive N99_1999" } { print }' board > early
+"$PROGRAM" early unit 2>&1 | grep -qF "early:100000: there's no earlier net N99_1999"
+mv held board
+
 echo 'hold high U0.499' >> board
 "$PROGRAM" board unit 2>&1 | grep -qF 'board:202602: N0_499 is already held'
 mv unheld board

@@ -51,3 +51,8 @@ expect 3 ': held low'
 
 each_chip 'bridge U@.A U0.A\nopen U@.C' > unit
 expect 1 'open      U'
+
+{ each_chip 'waive N@ V@.3'; echo 'waive power'; } >> board
+
+: > unit
+expect 0 'waived    J'
