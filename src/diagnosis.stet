@@ -74,6 +74,11 @@ pub spec fn deserves_pass(board: Board, seen: Evidence, id: Int) -> Bool {
   is_sound(board.wiring, seen, id) and every pin in board.passive_pins { pin.net != id }
 }
 
+// The net has a waiver, and none of its pins ever read wrongly.
+pub spec fn is_excused(board: Board, seen: Evidence, id: NetId) -> Bool {
+  board.has_waiver(id) and every pin in board.wiring.listed(id) { not seen.has_misread(pin) }
+}
+
 spec fn is_in_any(groups: [List<NetId>], id: Int) -> Bool {
   any group in groups {
     any net in group { net == id }
@@ -83,6 +88,15 @@ spec fn is_in_any(groups: [List<NetId>], id: Int) -> Bool {
 // The net is on a line about a bridge.
 pub spec fn Diagnosis.is_bridged(self, id: NetId) -> Bool {
   is_in_any(@bridges, id) or @pulled_low.has(id) or @low_sources.has(id)
+}
+
+// The pin is on a `waived` line.
+pub spec fn Diagnosis.waives(self, wiring: Wiring, seen: Evidence, pin: Int) -> Bool {
+  any finding in @findings {
+    finding.net == wiring.net_at(pin)
+      and finding.verdict == :waived
+      and finding.is_untested(wiring, seen, pin)
+  }
 }
 
 spec fn Finding.is_true_of(self, wiring: Wiring, seen: Evidence, solder: Solder) -> Bool {
@@ -158,12 +172,28 @@ pub fn diagnose(board: Board, seen: Evidence) -> Diagnosis {
     result.low_sources.has(id) == (not result.pulled_low.is_empty() and board.wiring.stays_low(id))
   }
 
-  // The board passes only if every connection does.
+  // A waiver has no say in what fails. Any other finding is waived just if its net is named.
+  claim every finding in result.findings {
+    (finding.verdict == :failed) == (finding.fault is not none or result.is_bridged(finding.net))
+      and (finding.verdict == :waived)
+        == (finding.verdict != :failed and board.has_waiver(finding.net))
+  }
+
+  claim result.has_pass == any id in 0..board.wiring.net_count() {
+    board.is_intended(id) and every finding in result.findings { finding.net != id }
+  }
+
+  // The board passes only if some connection does, and each of the others is excused.
   claim if result.verdict() == :passed {
     result.bridges.is_empty()
       and result.pulled_low.is_empty()
+      and (any id in 0..board.wiring.net_count() {
+        board.is_intended(id) and deserves_pass(board, seen, id)
+      })
       and every id in 0..board.wiring.net_count() {
-        if board.is_intended(id) { deserves_pass(board, seen, id) }
+        if board.is_intended(id) {
+          deserves_pass(board, seen, id) or is_excused(board, seen, id)
+        }
       }
   }
 
@@ -231,6 +261,17 @@ pub fn diagnose(board: Board, seen: Evidence) -> Diagnosis {
           and not low_sources.has(finding.net))
     }
 
+    invariant every finding in findings {
+      (finding.verdict == :failed)
+          == (finding.fault is not none
+            or is_in_any(bridges, finding.net)
+            or pulled_low.has(finding.net)
+            or low_sources.has(finding.net))
+        and (finding.verdict == :waived)
+          == (finding.verdict != :failed and board.has_waiver(finding.net))
+        and (finding.verdict != :waived or is_excused(board, seen, finding.net))
+    }
+
     invariant every solder: Solder {
       if seen.fits(board.wiring, solder) {
         every finding in findings { finding.is_true_of(board.wiring, seen, solder) }
@@ -271,9 +312,23 @@ pub fn diagnose(board: Board, seen: Evidence) -> Diagnosis {
 
 // Whether some connection has no finding.
 fn is_any_left_out(board: Board, findings: [Finding]) -> Bool {
+  claim result == any id in 0..board.wiring.net_count() {
+    board.is_intended(id) and every finding in findings { finding.net != id }
+  }
+
   var has_finding = Bits.zeros(board.wiring.net_count())
-  for finding in findings { has_finding.set(finding.net) }
+  for at, finding in findings {
+    invariant has_finding.size == board.wiring.net_count()
+    invariant every id: Int {
+      has_finding.has(id) == any done in findings[..at] { done.net == id }
+    }
+
+    has_finding.set(finding.net)
+  }
+
   for id in 0..board.first_spare() {
+    invariant every done in 0..id { has_finding.has(done) or not board.is_intended(done) }
+
     if not has_finding.get(id) and board.is_connection(id) { return true }
   }
 
@@ -458,7 +513,17 @@ fn examine(
   }
 
   claim result.net == id
-  claim if result.fault is not none { result.verdict == :failed }
+  claim (result.verdict == :failed)
+    == (result.fault is not none
+      or group is not none
+      or seems_pulled_low(wiring, seen, id)
+      or (is_any_pulled_low and wiring.stays_low(id)))
+
+  claim (result.verdict == :waived) == (has_waiver and result.verdict is not :passed | :failed)
+  claim if result.verdict == :waived {
+    every pin in wiring.listed(id) { not seen.has_misread(pin) }
+  }
+
   claim (result.verdict == :passed)
     == (is_sound(wiring, seen, id)
       and not has_passive

@@ -69,7 +69,10 @@ fn test_unit(board: Board, unit: Unit) -> (List<u8>, Exit) {
     last tester.run(tested) returned results
       and identical(tested, board)
       and every id in 0..board.wiring.net_count() {
-        if board.is_intended(id) { diagnosis.deserves_pass(board, results.evidence, id) }
+        if board.is_intended(id) {
+          diagnosis.deserves_pass(board, results.evidence, id)
+            or diagnosis.is_excused(board, results.evidence, id)
+        }
       }
   }
 
@@ -77,9 +80,9 @@ fn test_unit(board: Board, unit: Unit) -> (List<u8>, Exit) {
     last diagnosis.diagnose returned found and found.bridges.is_empty()
   }
 
-  // A board that holds a net never passes.
+  // A board that holds a net never passes without a waiver for it.
   claim if result.1 == :passed {
-    every id: nets.NetId { not board.wiring.is_held(id) }
+    every id: nets.NetId { not board.wiring.is_held(id) or board.has_waiver(id) }
   }
 
   // No unit passes unless at least one connection was tested.
@@ -89,13 +92,30 @@ fn test_unit(board: Board, unit: Unit) -> (List<u8>, Exit) {
     }
   }
 
-  // So no unit with an open joint on one of its connections could have passed.
+  // So no unit with an open joint on a connection that has no waiver could have passed.
   claim every pin, net in board.wiring.pin_nets {
-    if result.1 == :passed and board.is_intended(net) {
+    if result.1 == :passed and board.is_intended(net) and not board.has_waiver(net) {
       every solder: Solder {
         not (solder.is_open(pin) and tester.has_answered_as(board.wiring, solder))
       }
     }
+  }
+
+  // A waiver never hides a fault. Nothing was found on a unit that passed, and if it has an open
+  // joint on a connection even so, the report lists that very joint as waived.
+  claim if result.1 == :passed {
+    last diagnosis.diagnose(_, seen) returned found
+      and found.pulled_low.is_empty()
+      and (every finding in found.findings { finding.fault is none })
+      and every solder: Solder {
+        if tester.has_answered_as(board.wiring, solder) {
+          every pin, net in board.wiring.pin_nets {
+            if solder.is_open(pin) and board.is_intended(net) {
+              found.waives(board.wiring, seen, pin)
+            }
+          }
+        }
+      }
   }
 
   // The line is told to stop just if the chips differ, and a fault is never taken for a mere gap.
