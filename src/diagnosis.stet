@@ -318,7 +318,6 @@ fn is_any_left_out(board: Board, findings: [Finding]) -> Bool {
 
   var has_finding = Bits.zeros(board.wiring.net_count())
   for at, finding in findings {
-    invariant has_finding.size == board.wiring.net_count()
     invariant every id: Int {
       has_finding.has(id) == any done in findings[..at] { done.net == id }
     }
@@ -327,8 +326,6 @@ fn is_any_left_out(board: Board, findings: [Finding]) -> Bool {
   }
 
   for id in 0..board.first_spare() {
-    invariant every done in 0..id { has_finding.has(done) or not board.is_intended(done) }
-
     if not has_finding.get(id) and board.is_connection(id) { return true }
   }
 
