@@ -80,5 +80,5 @@
 - `waive` names `ground`, `power` or nets from earlier `net` lines. Any other name, or none, is
   refused. A name may be repeated, and a rail needn't have pins.
 - A named connection that would be untested is waived: its `untested` lines begin with `waived`, and
-  it doesn't keep the unit from passing. One that passes or fails is reported as if it weren't named.
+  it doesn't keep the unit from passing. One that passes or fails is reported as with no waiver.
 - The totals end with the count of waived connections, even 0, just if there's a `waive` line.

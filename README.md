@@ -27,10 +27,10 @@ connection that the chain can't reach may go unseen, even if the other connectio
 
 | Exit code | Meaning |
 |-|-|
-| 0 | PASS: every connection was tested, and is sound |
+| 0 | PASS: every connection is sound or waived, and at least one was tested |
 | 1 | FAIL: there's a fault |
 | 2 | The command line or an input file is wrong |
-| 3 | INCOMPLETE: no fault was found, but some connections couldn't be tested. This isn't a pass |
+| 3 | INCOMPLETE: no fault was found, but some connections couldn't be tested and aren't waived, or all are waived. This isn't a pass |
 | 4 | STOPPED: the chips differ from the description |
 | 5 | The report couldn't be written |
 
@@ -55,6 +55,7 @@ The first file describes the board as it's meant to be.
 | `net DATA0 U1.A1 U2.D0 J1.3` | An intended connection |
 | `ground U1.C4`, `power U2.WP#` | Pins that are tied to a rail, and so are never driven |
 | `hold low U1.D1 PS1.4`, `hold high U1.B1` | Each pin keeps its net at that level all through the test (see Held nets) |
+| `waive SERIAL power` | These connections' untested joints are inspected elsewhere (see Waivers) |
 
 A connection is a net, or a rail that has a pin of a chip or of a passive part. A description with
 no connections is refused. One that was cut off after some of its nets can't be told from a smaller
@@ -89,8 +90,8 @@ their pins until the final reset, and a passive part's is driven by that part. T
 other pin on a held net, but still reads them.
 
 A held net never passes, since a bridge to the rail of its level looks the same. So a good unit of
-such a board is INCOMPLETE. With examples/held.unit, which bridges DATA0 to RESET#, the tester
-prints
+such a board is INCOMPLETE, unless its held nets are waived. With examples/held.unit, which bridges
+DATA0 to RESET#, the tester prints
 
     chain     2 chips, as described
     patterns  2 counting, 0 to follow up
@@ -103,8 +104,31 @@ prints
 A net that's held low looks just like ground, so the line lists them all, and each connection on it
 fails. NOTES.md has the rules for a held net's own joints.
 
+## Waivers
+
+If the line checks a connection's untested joints some other way, such as by X-ray, sign them off
+with `waive`, on any number of lines. Each name is `ground`, `power` or a net from an earlier `net`
+line. With
+
+    waive SERIAL power
+
+at the end of examples/logger.board, the test of a good unit prints
+
+    chain     3 chips, as described
+    patterns  8 counting, 0 to follow up
+    waived    U2.WP# on power: an open joint would read high too
+    waived    U1.B1 on SERIAL: no other pin of the chain is connected
+    waived    J1.2 on SERIAL: no test register
+    PASS: 10 connections, 8 passed, 0 failed, 0 untested, 2 waived
+
+A waiver only applies to a connection that would be counted as untested. One that passes or fails is
+reported as if it weren't named, with any `untested` lines that it has. The patterns don't change.
+
+At least one connection has to pass, so a unit whose connections are all waived is still INCOMPLETE.
+
 ## Limits
 
+- **A unit can pass with a fault on a waived connection, if the chain can't see that fault.**
 - A bridge can still move a held net. Low wins, so one that's held high follows any net that it's
   bridged to, and a rail beats a holder of either level.
 - A driver outside the chain that changes, like a running oscillator, can't be described.
@@ -137,15 +161,19 @@ Proved, for any board and any readings:
   there.
 - A connection passes only if the chain can test it, it has no passive pin, each of its joints was
   seen to conduct, and each of its readers read right at rest and in every counting pattern.
-- A held net never passes, and nor does its board.
-- No unit passes unless at least one connection was tested.
-- The board passes, and a test exits with 0, only if every connection passes and no bridge was
-  found. If a fault or a bridge was found, the test's outcome is FAIL, and it's STOPPED just if the
-  chips were refused. Turning those two into exit codes 1 and 4 is only tested.
+- A held net never passes, and nor does its board unless that net is waived.
+- No unit passes unless at least one connection was tested, and passed.
+- A connection is waived just if it has a waiver and neither passes nor fails. Waivers have no part
+  in the rules for passing and failing. Counting the totals is only tested.
+- The board passes, and a test exits with 0, only if no bridge was found, and every connection
+  passes or else has a waiver and no pin that read wrongly. If a fault or a bridge was found, the
+  test's outcome is FAIL whatever is waived, and it's STOPPED just if the chips were refused.
+  Turning those two into exit codes 1 and 4 is only tested.
 
 Proved, for every set of lasting opens and bridges that would have given the readings:
 - A connection that has an open joint doesn't pass. If that joint is a chip's, it's listed as a
-  fault or as untested. Listing a passive part's pins is only tested.
+  fault, as untested or as waived, and its unit can pass only if it's listed as waived. Listing a
+  passive part's pins is only tested.
 - A joint that's named as open on its own is open. So one that the readings leave in doubt is never
   singled out. When a line lists several faults as "one or more of", at least one of them is real.
 - Connections that are called bridged do touch. A net that's called bridged to "one or more of"
@@ -177,8 +205,9 @@ Only tested:
   faults that were put in.
 - That the right chips are accepted, and that a good board takes few patterns, full words and no
   follow-up.
-- Reading the files: that a sound one is accepted, that each statement takes effect, and that a net
-  gets each pin that its line mentions.
+- Reading the files: that a sound one is accepted, that each statement takes effect, that a net gets
+  each pin that its line mentions, and that just the connections that are named get waivers.
+- That waivers change nothing else in a report, and that a good unit can pass with its gaps waived.
 - Gathering TDO's words into readings, and printing the report with its totals.
 - The whole report, and each complaint about the input, against the plain version in src/plain.
 - The simulator, against the electrical model, and against plain chips that shift a bit at a time.
@@ -198,6 +227,9 @@ input, all bridged together, take 5 s too, and 80,000 take over a minute.
 With `--holds`, make_load.py holds 300 of the nets. That adds about 5% to a good unit's time, and
 15% to that of the one with 4,000 faults, since each follow-up takes about 1 µs more.
 
+With `--waivers`, it waives 10,000 connections. That adds about 3% to a good unit's time, or 10%
+with `--long-names`.
+
 A description is read fastest if its chips come before its nets, and each `net` starts its line and
 has an ASCII name with no dot. Other layouts can take three times as long.
 
@@ -205,7 +237,7 @@ has an ASCII name with no dot. Other layouts can take three times as long.
 
 src/boards.stet has the board, nets its wiring, and holds the held nets. reading takes a description
 a statement at a time, and words any mistake, while board_files, quick_reading and net_lines read a
-sound one on all cores.
+sound one on all cores. waivers finds the nets that are waived.
 
 src/tester.stet runs the test, with identify, survey, patterns and evidence, and scan turns its
 patterns into words. diagnosis, held_nets and report explain the result. src/protocol.stet is the

@@ -292,6 +292,16 @@ test "the README shows what its example prints" with scenarios {
   })
 }
 
+test "the README shows what a good unit prints with waivers" with scenarios {
+  waiver = "waive SERIAL power"
+  with_tool(() => {
+    result = run_on(example_board.utf8_lossy() + waiver, "")
+    shown = result.stdout.trim_end().replace("\n", "\n    ")
+    expect result.exit_code == 0 and readme.contains("\n\n    {waiver}\n\n")
+    expect readme.contains("prints\n\n    {shown}\n\n")
+  })
+}
+
 fn expect_same_as_plain(board: Str, unit: Str) {
   (exit_code, text) = plain.run(board, unit)
   expected = if exit_code == 2 { refused(text) } else { CommandResult { exit_code, stdout: text } }
