@@ -147,30 +147,41 @@ At least one connection has to pass, so a unit whose connections are all waived 
 
 ## What's proved, and what's tested
 
-Proved, for any board and any readings:
+The proofs show that the patterns are safe. With the right chips and no noise, they also show that a
+connection with an open joint doesn't pass, and that the opens and bridges which are reported are
+real. **That bridges are found at all is only tested,** and so is that a good unit passes.
+
+The proofs start from the board as it was read and the readings as they were gathered, and end at
+the diagnosis. So they don't cover reading the statements, or printing the report and its totals.
+They don't say that a run never panics.
+
+Proved about the patterns, for any board and any readings:
+- Testing stops unless the chips' IDs match the description in number and order, and both registers
+  of each chip measure as long as described. Until then, no instruction that drives a pin is sent.
+- The chips aren't told to drive until an idle pattern, which enables just the holders, has replaced
+  the one that they powered up with. They're reset at the end.
 - No test pattern enables two drivers on one connection, or a driver on a rail. A follow-up enables
-  only its own pin and the holders. The chips get their pins only after an idle pattern, in which
-  just the holders drive, has replaced what they held, and are reset afterwards.
-- In that pattern and every later one, each chip's holder drives its level, and no other chain pin
-  drives a held net.
-- Testing stops unless the IDs that were read match the description in number and order, and the
-  marks that were read show both registers of each chip at their described lengths. Until then the
-  only instructions sent are all ones and preload, and neither drives a pin.
+  only its own pin and the holders.
+- Every test pattern enables each chip's holder at its level, and no other pin on a held net. That
+  the chips start driving these patterns, and don't let go before the end, is only tested.
 - In each scan that the tester clocks, TMS and TDI carry just the pattern or the instruction that
-  was meant, cycle by cycle. Counting patterns go to the adapter as whole rows, and the proof stops
-  there.
-- A connection passes only if the chain can test it, it has no passive pin, each of its joints was
-  seen to conduct, and each of its readers read right at rest and in every counting pattern.
-- A held net never passes, and nor does its board unless that net is waived.
-- No unit passes unless at least one connection was tested, and passed.
-- A connection is waived just if it has a waiver and neither passes nor fails. Waivers have no part
-  in the rules for passing and failing. Counting the totals is only tested.
-- The board passes, and a test exits with 0, only if no bridge was found, and every connection
-  passes or else has a waiver and no pin that read wrongly. If a fault or a bridge was found, the
-  test's outcome is FAIL whatever is waived, and it's STOPPED just if the chips were refused.
+  was meant, cycle by cycle. The adapter clocks the counting patterns itself, which is only tested.
+
+Proved about the verdicts, for any board and any readings:
+- A connection passes only if the chain can test it, it isn't held, it has no passive pin, and each
+  of its joints was seen to conduct. A waiver makes no difference to that.
+- A connection fails just if a fault or a bridge is listed for it, even if it has a waiver. That a
+  waiver doesn't change which faults are listed is only tested.
+- A connection is waived just if it has a waiver and neither passes nor fails.
+- If a pin reads wrongly at rest or in a counting pattern, its connection doesn't pass. Nor does the
+  unit, even if that connection has a waiver. This doesn't cover spare pins.
+- A unit passes, and its test exits with 0, only if at least one connection passes, all the others
+  are waived, and no fault or bridge is listed.
+- The outcome is FAIL if a fault or a bridge is listed, and STOPPED just if the chips were refused.
   Turning those two into exit codes 1 and 4 is only tested.
 
-Proved, for every set of lasting opens and bridges that would have given the readings:
+Proved if the readings come from lasting opens and bridges, as src/solder.stet models them, and not
+from noise or a look-alike chip:
 - A connection that has an open joint doesn't pass. If that joint is a chip's, it's listed as a
   fault, as untested or as waived, and its unit can pass only if it's listed as waived. Listing a
   passive part's pins is only tested.
@@ -178,10 +189,6 @@ Proved, for every set of lasting opens and bridges that would have given the rea
   singled out. When a line lists several faults as "one or more of", at least one of them is real.
 - Connections that are called bridged do touch. A net that's called bridged to "one or more of"
   several touches one of them, and they're just ground and every net that's held low.
-
-Those three rest on the electrical model in src/solder.stet, and say nothing of noisy readings. All
-the proofs are about the board as it was read, and run from the readings that src/scan.stet returns
-to the diagnosis that's handed to the report. They don't say that a run never panics.
 
 Every board, however it was read, has each pin listed once and on its own net. That's proved of the
 code that builds it. The rest of being well formed is checked on every run, as the board is made: it
@@ -192,9 +199,9 @@ It's also proved that a line of a unit's file is accepted only if nothing in it 
 line's end, apart from its own LF or CR LF. A description has quicker ways to be read, so there
 that's only tested.
 
-Checked on every pattern: the simulator, whose chips power up with all their drivers enabled, panics
-if two are ever driving one connection, one is driving a rail, a holder isn't driving its level, or
-another pin is driving a held net.
+Checked on every pattern that the chips drive: the simulator panics if two pins drive one
+connection, one drives a rail, a holder doesn't drive its level, or another pin drives a held net.
+Its chips power up holding the worst pattern, with all their drivers enabled.
 
 Only tested:
 - That the diagnosis says all that can be known: that a good unit never fails and passes if it can
