@@ -57,3 +57,48 @@ The program has none of them, and README.md is corrected to say that they aren't
   `bridge U1.A3 U1.A4` then gets PASS.
 - Reset the chips just after they get their pins, so that the holders let go.
 - On a bridged net that has a waiver, list its open joints as untested.
+
+## 2027-01-08, of commit 4562a67
+
+A second look, where the review above didn't. **No bug was found.** The cases for the owner were all
+seen in the built program, and their numbers go on from that review's.
+
+### What was tried
+- About 38,000 random units against a separate model, which works out each report from the faults.
+  Every line after the first two matched, in order, as did the exit code and the number of counting
+  patterns. Sixty were of boards with up to 4 million pins, each run on one, three and four cores.
+  Most ran in a build without AVX-512, and some 350 on valgrind's emulated processor.
+- About 19,000 descriptions that put the reader's 128 KB boundaries at each byte of a small board,
+  with LF, CR LF, byte order marks and non-ASCII names. No report changed.
+- Odd command lines, other encodings, closed and non-blocking output, and 600 runs that were sent a
+  signal. No report was cut short without an exit code that shows it.
+- The bench's board in 13 other layouts and with nine styles of name, all in under 0.2 s.
+
+### For the owner to decide
+As above, "the logger" is examples/logger.board with `waive SERIAL power` at its end.
+
+10. **A passive pin's name can swallow a chip's pin.** Add `net BUS U1.B2 U1.B3 J1.3,U1.B4` and
+    `waive BUS` to the logger. `open U1.B4` gets PASS, with `waived    J1.3,U1.B4 on BUS`. With a
+    space for the comma, it gets FAIL. And with `ground J1.1,U1.B2`, U1.B2 is taken for a spare, so
+    the tester drives a pin that's meant to be on ground. Refusing case 1's net names wouldn't stop
+    these. Should a passive pin's name be refused if it has a second dot?
+11. **A short between the rails is reported as a missing chip.** On the logger,
+    `bridge U1.C4 U2.WP#` gets just what `missing U1` does: `U1: expected wren (0x10a510df), found
+    no answer`, STOPPED and exit code 4. NOTES.md says so, but neither the report nor README.md
+    mentions a short, so an operator may replace a good U1 and power the unit again. Should the line
+    name both causes?
+12. **A good unit would fail if a passive part conducts between two nets,** as a series resistor
+    does. Add `passive R1`, `net TX U1.B2 R1.1` and `net RX R1.2 U1.B3` to the logger, and let
+    `bridge R1.1 R1.2` stand for the resistor. That gets FAIL, even with both nets waived. One net
+    for all four pins works, but README.md doesn't say to write it so.
+13. **A terminal's control codes can disguise a comment as a statement.** Put `# note`, ESC and `E`
+    straight before the logger's `net CLOCK`. `cat` shows that net on a line of its own, but
+    `open U3.CLK` gets PASS, with 9 connections. README.md lets a comment hold this, though rule 8
+    in NOTES.md suggests otherwise. It's unlikely to happen by accident. Should comments refuse
+    control characters, as words do?
+14. **The files have to be UTF-8, which README.md doesn't say.** A comment `# 10 µF` that was saved
+    as Latin-1 gets `it isn't UTF-8 text` and exit code 2, with no line to look at.
+15. **Chips that are flooded with solder are slower than README.md's Speed suggests.** On the
+    bench's board, bridging all of one chip's pins that aren't on a rail took 0.4 s. Five chips
+    bridged together took 10 s, and twenty took 78 s, which is 4 ms for each follow-up. No real unit
+    is likely to come near that.
