@@ -1,10 +1,5 @@
 # Notes
 
-## Open questions
-- Should a unit pass if every one of its connections is waived? The ticket for waivers says that a
-  waived connection is no reason for INCOMPLETE, but doesn't lift rule 7. So the rule is kept: such
-  a unit is INCOMPLETE, with `0 passed, 0 failed, 0 untested` and the rest waived.
-
 ## Rules that must always hold
 1. No pattern enables two drivers on the same intended connection, or any driver on a rail. That
    includes whatever the chips hold at power-up.
@@ -15,7 +10,8 @@
 5. Faults that the readings can't tell apart are listed together.
 6. A board is quick to test: a good one takes a few dozen patterns for each round of counting and no
    follow-up, with 64 clocks to a word.
-7. No unit passes unless at least one connection was tested. A waived one doesn't count.
+7. No unit passes unless at least one connection was tested. A waived one doesn't count, so a unit
+   whose connections are all waived is INCOMPLETE.
 8. A file is either refused, or each statement that its reader would see on a line of its own takes
    effect.
 9. While the test has the pins, each chip's holder drives its level, and no other chain pin drives a
