@@ -699,3 +699,29 @@ test "waivers change nothing but the gaps that they name" (seed: u64, is_good: B
     expect after.exit_code == if is_signed_off { 0 } else { before.exit_code }
   })
 }
+
+// The lines after these start at number 7.
+const one_net = "part p 0x1001 4\nio A B C\nchip U1 p\nchip U2 p\npassive J1\nnet X U1.A U2.A\n"
+
+test "a net's name can't swallow a chip's pin" with scenarios {
+  with_tool(() => {
+    for name in ["DATA0U1.B", "DATA0,U1.B", "DATA0\u{200b}U1.B", "DATA0,U3.A,"] {
+      expect_result(
+        "{one_net}net {name} U2.B U2.C\nchip U3 p\n",
+        "open U1.B U3.A\n",
+        refused("board:7: the name {name} has a pin in it"),
+      )
+    }
+  })
+}
+
+test "a net's name may have other dots" with scenarios {
+  nets = "net VCC3.3 U1.B U2.B C3.1 # 10 µF\tby U1.B\r\nnet CPU1.Z U1.C U2.C\n"
+  with_tool(() => {
+    expect_result("{one_net}passive C3\n{nets}waive VCC3.3\n", "", reported(0, [
+      "patterns  4 counting, 0 to follow up",
+      "waived    C3.1 on VCC3.3: no test register",
+      "PASS: 3 connections, 2 passed, 0 failed, 0 untested, 1 waived",
+    ]))
+  })
+}
