@@ -725,3 +725,17 @@ test "a net's name may have other dots" with scenarios {
     ]))
   })
 }
+
+test "a passive part's pin can't swallow the next pin" with scenarios {
+  with_tool(() => {
+    expect_result(
+      one_net + "net BUS U1.B U2.B J1.3,U2.C\nwaive BUS\n",
+      "open U2.C\n",
+      refused("board:7: there's no pin J1.3,U2.C"),
+    )
+
+    for line in ["ground J1.1,U1.B\n", "power J1.1,U1.B\n"] {
+      expect_result(one_net + line, "", refused("board:7: there's no pin J1.1,U1.B"))
+    }
+  })
+}
