@@ -206,6 +206,61 @@ test "a net has each pin that its line mentions, however it's spaced or placed" 
   }
 }
 
+// What may be typed in place of a space. The last three don't show, or look like one.
+const slips: List<Text> = ["", ",", ".", "#", "_", "b", "0", "\u{200b}", "\u{2800}", "\u{3164}"]
+
+test "a line is refused if the space before any chip's pin is lost or mistyped" (seed: u64) {
+  var rng = random.new(seed)
+  text = samples.sample(edit rng, 8).board
+  (board, lines) = (parse(text), text.lines().map(line => "{line}"))
+  for index, line in lines {
+    words = line.words().list()
+    for at, word in words {
+      if word.starts_with("#") { break }
+      if board.find_terminal(word) is not some(:scanned(_)) { continue }
+      slip = slips[rng.below(slips.size)]
+      var spoiled = copy lines
+      spoiled[index] = "{words[..at].join(" ")}{slip}{words[at..].join(" ")}"
+      expect refused_line(spoiled.join("\n")) == index + 1
+    }
+  }
+}
+
+fn refused_line(text: Str) -> Int? {
+  expect_readers_agree(text)
+  _ = parse(text) catch e {
+    if e is Invalid(invalid) { return invalid.line }
+    panic("the board has chips and connections")
+  }
+
+  none
+}
+
+// With so few letters, one name is often inside another.
+fn short_word(edit rng: random.Rng, letters: [Str], most: Int) -> Text {
+  List.filled_by(rng.between(1, most), _ => letters[rng.below(letters.size)]).join("")
+}
+
+test "a net's name is refused just if it has any chip's pin in it" (seed: u64) {
+  var rng = random.new(seed)
+  letters = ["U", "é", "LONG_NAME", "."]
+  chips = Set.of(List.filled_by(3, _ => short_word(edit rng, letters[..3], 2))).keys()
+  var declarations = List<Text>(), labels = List<Text>()
+  for place, chip in chips {
+    pins = Set.of(List.filled_by(3, _ => short_word(edit rng, letters, 3))).keys()
+    declarations.push("part p{place} 0x{place}3 2\nio {pins.join(" ")}\nchip {chip} p{place}\n")
+    labels.append(pins.map(pin => "{chip}.{pin}"))
+  }
+
+  for _ in 0..30 {
+    (name, early) = (short_word(edit rng, letters, 10), rng.below(chips.size + 1))
+    head = two_chips + declarations[..early].join("")
+    line = refused_line("{head}net {name} U1.A\n{declarations[early..].join("")}")
+    has_pin = labels.any(label => name.contains(label))
+    expect line == if has_pin { head.count("\n") + 1 } else { none }
+  }
+}
+
 test "a rail is a connection if it has a pin of any sort" {
   board = parse(two_chips + each("net A J1.1\nground J1.2", "power J1.1 U1.A\nground U1.B"))
   expect board.is_connection(ground)

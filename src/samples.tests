@@ -148,13 +148,14 @@ pub fn spoil(edit rng: Rng, text: Str) -> Text {
   at = rng.below(lines.size)
   word = rng.below(lines[at].size)
   oddities = bad_endings + ["ground", "power", "net", "J", "J.", ".", "#", "\u{0}", "\u{7f}"]
-  match rng.below(7) {
+  match rng.below(8) {
     0 => lines.insert(at, source)
     1 => lines[at][word] = source[min(word, source.size - 1)]
     2 => lines[at][word] = source[rng.below(source.size)]
     3 => lines[at][word] = oddities[rng.below(oddities.size)]
     4 => lines[at][word].add(oddities[rng.below(oddities.size)])
     5 => lines[at].truncate(word)
+    6 => lines[at][word].add(source[rng.below(source.size)])
     else => _ = lines.remove(at)
   }
 
