@@ -19,6 +19,8 @@
 10. A held net never passes, and a good unit never fails.
 11. A waiver never hides a fault that the test finds.
 12. A waived connection is never counted as passed.
+13. If the space before a chip's pin is lost or mistyped, the description is refused, and that pin
+    never silently drops off its connection.
 
 ## Other rules
 - A pin that nothing drives reads high, low wins when bridged drivers disagree, and a rail beats any
@@ -48,7 +50,8 @@
 - A missing chip hides those beyond it. A unit whose rails are bridged has no power, so its first
   chip gives no answer.
 - A pin can be on only one connection, and a net can't be named like a rail or a pin, even one
-  that's declared later.
+  that's declared later. Nor can its name have a chip's pin anywhere in it. If the pin is declared
+  after the net, any other line's mistake may be reported first.
 - A part's pins come straight after it, in the same file.
 - `hold low` and `hold high` make each of their pins its net's holder. Another level, no pins, an
   `in` pin, a pin that no earlier `net` line has and a second hold on one net are refused.

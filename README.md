@@ -61,6 +61,10 @@ A connection is a net, or a rail that has a pin of a chip or of a passive part. 
 no connections is refused. One that was cut off after some of its nets can't be told from a smaller
 board, so a unit can pass with open joints on the nets that were lost.
 
+A net's name can't be a pin, or have a chip's pin anywhere in it, even if that chip is declared
+later. So a lost space, as in `net DATA0U1.A1 U2.D0`, is refused. Other dots are allowed, as in
+`VCC3.3` on a board with a passive part C3.
+
 **If a `passive` part drives a pin, say so with `hold`,** or the tester will drive against it.
 
 The second file says what's wrong with the simulated unit, and is empty if nothing is. Only the
@@ -129,6 +133,8 @@ At least one connection has to pass, so a unit whose connections are all waived 
 ## Limits
 
 - **A unit can pass with a fault on a waived connection, if the chain can't see that fault.**
+- A net's name can still swallow a passive part's pin, as in `net DATA0J1.3 U1.A1 U2.D0`. That pin
+  is then not listed as untested, and its connection can pass.
 - A bridge can still move a held net. Low wins, so one that's held high follows any net that it's
   bridged to, and a rail beats a holder of either level.
 - A driver outside the chain that changes, like a running oscillator, can't be described.

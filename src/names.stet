@@ -120,7 +120,11 @@ inline fn NameList.hash(self, key: u64) -> u64 {
 
 // Each slot has 0, or one more than a name's index. Their number is a power of two, and at most a
 // quarter are used, or a sixteenth in a small table, so that most searches end at the first.
-pub type NameTable { pub readonly list: NameList = NameList {}, slots: List<u32> = [0, 0, 0, 0] }
+pub type NameTable {
+  pub readonly list: NameList = NameList {},
+  pub readonly name_sizes: List<Size> = [],  // without repeats
+  slots: List<u32> = [0, 0, 0, 0],
+}
 
 pub fn NameTable.new() -> NameTable { NameTable {} }
 
@@ -170,6 +174,7 @@ pub fn NameTable.has(self, name: [u8]) -> Bool { @find(name) is not none }
 pub fn NameTable.add(edit self, name: [u8]) -> Bool {
   if @has(name) { return false }
   @list.push(name)
+  @name_sizes.push_unique(name.size)
   if min(16 * @size(), max(4 * @size(), 4096)) <= @slots.size {
     @give_slot(@size() - 1)
   } else {

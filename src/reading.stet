@@ -18,8 +18,9 @@ type Draft {
   part_with_id: Map<u32, Text> = Map(),
 }
 
-// A net whose name has a dot, and so could be that of a pin which is declared later.
-data DottedNet { net: NetId, line: Int }
+// A net whose name has a dot, and so could have a pin in it that's declared later. It came after
+// `owner_count` chips and passive parts.
+data DottedNet { net: NetId, line: Int, owner_count: Int }
 
 // One pin of a `hold` statement, which came after the first `net_count` nets.
 data StatedHold { label: Text, level: Level, line: Int, net_count: Size }
@@ -108,8 +109,9 @@ fn Draft.add_net(edit self, statement: Statement) {
   }
 
   if name.has('.') {
-    @check_net_name(name, statement.line)
-    @dotted_nets.push(DottedNet { net: @net_names.size(), line: statement.line })
+    line = statement.line
+    @check_net_name(name, line)
+    @dotted_nets.push(DottedNet { net: @net_names.size(), line, owner_count: @owner_count() })
   }
 
   if not @used_net_names.add(name) { fail statement.invalid("there's already a net {name}") }
@@ -118,11 +120,34 @@ fn Draft.add_net(edit self, statement: Statement) {
   @listing.end_net()
 }
 
-// A net whose name was left out mustn't silently lose its first pin.
+fn Draft.owner_count(self) -> Int { @chip_names.size() + @passive_names.size() }
+
+// A net mustn't silently lose its first pin if its name, or the space after that, was left out.
 fn Draft.check_net_name(self, name: Str, line: Int) {
   if find_pin(@chips, @chip_names, name) is not none or is_passive_pin(@passive_names, name) {
     fail Invalid { line, message: "{name} is a pin, so it can't name a net" }
   }
+
+  if @has_chip_pin_in(name) {
+    fail Invalid { line, message: "the name {name} has a pin in it" }
+  }
+}
+
+// Around each dot, this only tries the sizes that names really have, so a long word is quick too.
+fn Draft.has_chip_pin_in(self, word: [u8]) -> Bool {
+  var rest = word
+  while rest.cut('.') is (before, some(after)) {
+    for size in @chip_names.name_sizes {
+      if size > before.size { continue }
+      place = @chip_names.find(before.last_items(size)) else continue
+      pins = @chips[place].part.pins
+      if pins.name_sizes.any(it => it <= after.size and pins.has(after[..it])) { return true }
+    }
+
+    rest = after
+  }
+
+  false
 }
 
 // `net` is a rail, or the net that's being added.
@@ -205,7 +230,11 @@ fn Draft.take_listing(edit self) -> Listing { replace(edit @listing, Listing.new
 
 // Every board is made here. The readers aren't proved, so this checks what they've left.
 fn Draft.finish(take self, take wiring: Wiring, take waived: Bits) -> Board {
-  for dotted in @dotted_nets { @check_net_name(@net_names.text(dotted.net), dotted.line) }
+  for dotted in @dotted_nets {
+    if dotted.owner_count == @owner_count() { break }  // The rest were checked against every pin.
+    @check_net_name(@net_names.text(dotted.net), dotted.line)
+  }
+
   @catalog.end_part()
 
   var holds = Map<NetId, Hold>()

@@ -93,6 +93,10 @@ awk 'NR == 100000 { printf "%s # data\r", $0; next } { print }' board > hidden
 { cat board; printf '# the end\r'; } > cut
 "$PROGRAM" cut unit 2>&1 | grep -qF 'cut:202202: a line must end with LF or CR LF'
 
+# A net's name can't swallow a pin, even if its chip is declared at the file's very end.
+awk 'NR == 100000 { $2 = $2 "LATE.7" } { print } END { print "chip LATE big" }' board > joined
+"$PROGRAM" joined unit 2>&1 | grep -qF 'joined:100000: the name N48_1798LATE.7 has a pin in it'
+
 # A pin that's on two nets is caught, however far apart they are.
 echo 'net LAST U0.0' >> board
 "$PROGRAM" board unit 2>&1 | grep -qF 'board:202202: U0.0 is already on N0_0'

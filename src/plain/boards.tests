@@ -131,10 +131,14 @@ fn Draft.add_net(edit self, statement: Statement) {
   @connect_all(@nets.size - 1, statement.operands[1..], statement)
 }
 
-// A net whose name was left out mustn't silently lose its first pin.
+// A net mustn't silently lose its first pin if its name, or the space after that, was left out.
 fn Draft.check_net_name(self, name: Str, line: Int) {
   if @terminals.has(name) or @is_passive_pin(name) {
     fail Invalid { line, message: "{name} is a pin, so it can't name a net" }
+  }
+
+  if name.has('.') and @pins.any(pin => name.contains(pin.label)) {
+    fail Invalid { line, message: "the name {name} has a pin in it" }
   }
 }
 
