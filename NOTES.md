@@ -1,5 +1,11 @@
 # Notes
 
+## Open questions
+- Should rule 13 also refuse a slip that leaves a line which could have been meant? In
+  `net X U1.A U2.A #U3.A`, one of two spaces may have become `#`, and `U1.A B.2` without its space
+  may be a declared pin `AB.2` of U1. Comments may name pins, and a chip's pins may have dots, so
+  both are accepted, and the pin that was lost becomes a spare.
+
 ## Rules that must always hold
 1. No pattern enables two drivers on the same intended connection, or any driver on a rail. That
    includes whatever the chips hold at power-up.

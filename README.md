@@ -63,7 +63,8 @@ board, so a unit can pass with open joints on the nets that were lost.
 
 A net's name can't be a pin, or have a chip's pin anywhere in it, even if that chip is declared
 later. So a lost space, as in `net DATA0U1.A1 U2.D0`, is refused. Other dots are allowed, as in
-`VCC3.3` on a board with a passive part C3.
+`VCC3.3` on a board with a passive part C3. A passive part's pin has only the one dot, so
+`J1.3,U2.D0` is refused too. A chip's declared pins may have more.
 
 **If a `passive` part drives a pin, say so with `hold`,** or the tester will drive against it.
 
@@ -135,6 +136,8 @@ At least one connection has to pass, so a unit whose connections are all waived 
 - **A unit can pass with a fault on a waived connection, if the chain can't see that fault.**
 - A net's name can still swallow a passive part's pin, as in `net DATA0J1.3 U1.A1 U2.D0`. That pin
   is then not listed as untested, and its connection can pass.
+- A slip before a chip's pin isn't seen if it leaves a sound line: a `#` after a space starts a
+  comment, and `U1.A B.2` without its space is accepted if U1 has a pin named `AB.2`.
 - A bridge can still move a held net. Low wins, so one that's held high follows any net that it's
   bridged to, and a rail beats a holder of either level.
 - A driver outside the chain that changes, like a running oscillator, can't be described.
@@ -219,7 +222,8 @@ Only tested:
 - That the right chips are accepted, and that a good board takes few patterns, full words and no
   follow-up.
 - Reading the files: that a sound one is accepted, that each statement takes effect, that a net gets
-  each pin that its line mentions, and that just the connections that are named get waivers.
+  each pin that its line mentions, that a lost or mistyped space before a chip's pin is refused, and
+  that just the connections that are named get waivers.
 - That waivers change nothing else in a report, and that a good unit can pass with its gaps waived.
 - Gathering TDO's words into readings, and printing the report with its totals.
 - The whole report, and each complaint about the input, against the plain version in src/plain.

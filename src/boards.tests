@@ -52,11 +52,15 @@ test refusal {
   "net ground U1.A"                     => "ground is a rail, so leave out the word net"
   "net U1.A U2.A"                       => "U1.A is a pin, so it can't name a net"
   "net J1.1 U2.A"                       => "J1.1 is a pin, so it can't name a net"
+  "net J1.1.2 U2.A"                     => "J1.1.2 is a pin, so it can't name a net"
+  "net AJ1.1 U2.A"                      => "accepted"
   "net U3.3 U1.A\nchip U3 wren"         => "accepted"
   "net A U1.A\nnet A U2.A"              => "there's already a net A"
   "net A U1.D"                          => "there's no pin U1.D"
   "net A J1"                            => "there's no pin J1"
   "net A J1."                           => "there's no pin J1."
+  "net A J1.1.2"                        => "there's no pin J1.1.2"
+  "net A J1.1."                         => "there's no pin J1.1."
   "net A J2.1"                          => "there's no pin J2.1"
   "net A U1.A U1.A"                     => "U1.A is already on A"
   "power U1.A\nnet A U1.A"              => "U1.A is already on power"

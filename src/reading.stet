@@ -124,7 +124,8 @@ fn Draft.owner_count(self) -> Int { @chip_names.size() + @passive_names.size() }
 
 // A net mustn't silently lose its first pin if its name, or the space after that, was left out.
 fn Draft.check_net_name(self, name: Str, line: Int) {
-  if find_pin(@chips, @chip_names, name) is not none or is_passive_pin(@passive_names, name) {
+  is_chip_pin = find_pin(@chips, @chip_names, name) is not none
+  if is_chip_pin or starts_with_passive_pin(@passive_names, name) {
     fail Invalid { line, message: "{name} is a pin, so it can't name a net" }
   }
 
@@ -173,8 +174,13 @@ fn Draft.connect_passive(edit self, net: NetId, label: [u8]) -> NetId? {
   none
 }
 
-// A passive part's pins aren't declared, so they may have any names.
+// A passive part's pins aren't declared, so they may have any names. But a second dot could be the
+// next pin's, after a lost space.
 fn is_passive_pin(passive_names: NameTable, label: [u8]) -> Bool {
+  starts_with_passive_pin(passive_names, label) and label.count(byte => byte == '.') == 1
+}
+
+fn starts_with_passive_pin(passive_names: NameTable, label: [u8]) -> Bool {
   (owner, some(name)) = label.cut('.') else return false
   not name.is_empty() and passive_names.has(owner)
 }

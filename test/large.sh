@@ -97,6 +97,10 @@ awk 'NR == 100000 { printf "%s # data\r", $0; next } { print }' board > hidden
 awk 'NR == 100000 { $2 = $2 "LATE.7" } { print } END { print "chip LATE big" }' board > joined
 "$PROGRAM" joined unit 2>&1 | grep -qF 'joined:100000: the name N48_1798LATE.7 has a pin in it'
 
+# Nor can a passive part's pin.
+awk 'BEGIN { print "passive J" } NR == 99999 { $4 = "J.1," $4 } { print }' board > joined
+"$PROGRAM" joined unit 2>&1 | grep -qF "joined:100000: there's no pin J.1,U148.1797"
+
 # A pin that's on two nets is caught, however far apart they are.
 echo 'net LAST U0.0' >> board
 "$PROGRAM" board unit 2>&1 | grep -qF 'board:202202: U0.0 is already on N0_0'

@@ -133,7 +133,7 @@ fn Draft.add_net(edit self, statement: Statement) {
 
 // A net mustn't silently lose its first pin if its name, or the space after that, was left out.
 fn Draft.check_net_name(self, name: Str, line: Int) {
-  if @terminals.has(name) or @is_passive_pin(name) {
+  if @terminals.has(name) or @starts_with_passive_pin(name) {
     fail Invalid { line, message: "{name} is a pin, so it can't name a net" }
   }
 
@@ -198,8 +198,12 @@ fn Draft.add_waivers(edit self, statement: Statement) {
   }
 }
 
-// A passive part's pins aren't declared, so they may have any names.
+// A passive part's pins aren't declared, so they may have any names, with only the one dot.
 fn Draft.is_passive_pin(self, label: Str) -> Bool {
+  @starts_with_passive_pin(label) and label.count(".") == 1
+}
+
+fn Draft.starts_with_passive_pin(self, label: Str) -> Bool {
   (owner, some(name)) = label.cut('.') else return false
   not name.is_empty() and @is_passive.get(owner) == true
 }
