@@ -108,3 +108,9 @@ echo 'net LAST U0.0' >> board
 # A description that's read in windows is refused too, if it has no connections.
 awk 'BEGIN { print "part p 0x1 2\nio A"; for (c = 0; c < 50000; c++) print "chip U" c, "p" }' > board
 "$PROGRAM" board unit 2>&1 | grep -qxF 'soldertest: board: the board has no connections'
+
+# Searching a net's name for pins would take minutes if it grew with the square of the name's size.
+long=$(awk 'BEGIN { for (n = 0; n < 300000; n++) printf "U%d", n }')
+printf 'part p 0x1 2\nio A %s\nchip U p\nchip %s p\n' "$long" "$long" > board
+printf 'net %s.B%s.C U.A U.%s\n' "$long" "$long" "$long" >> board
+timeout 20 "$PROGRAM" board unit | grep -q '^PASS: 1 connection,'

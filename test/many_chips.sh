@@ -56,7 +56,3 @@ expect 1 'open      U'
 
 : > unit
 expect 0 'waived    J'
-
-# Searching a net's name for pins mustn't take time that grows with the square of its size.
-{ printf 'net '; { each_chip 'U@'; each_chip '.U@'; } | tr -d '\n'; echo ' J0.2'; } >> board
-expect 3 'waived    J'
