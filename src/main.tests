@@ -739,3 +739,18 @@ test "a passive part's pin can't swallow the next pin" with scenarios {
     }
   })
 }
+
+test "a silent first chip may be missing, or the rails may be bridged" with scenarios {
+  both_causes = stopped("""
+    U1: expected p (0x00001001), found no answer
+    chain     U1 is missing, or else power is bridged to ground
+    """)
+
+  with_tool(() => {
+    for unit in ["bridge ground power", "bridge U1.A ground\nbridge U2.A power\n", "missing U1\n"] {
+      expect_result(one_net, unit, both_causes)
+    }
+
+    expect_result(one_net, "missing U2\n", stopped("U2: expected p (0x00001001), found no answer"))
+  })
+}
