@@ -754,3 +754,25 @@ test "a silent first chip may be missing, or the rails may be bridged" with scen
     expect_result(one_net, "missing U2\n", stopped("U2: expected p (0x00001001), found no answer"))
   })
 }
+
+test "a report that stops names a real fault, and never blames a good chip alone" {
+  board = boards.parse(one_net + "chip U3 p\n")
+  var faults = "part other 0x3 4\nio A B C\npart long 0x1001 5\nio A B C\npart few 0x1001 4\nio A\n"
+  var good_chips = List<Text>(), bad_chips = List<Text>()
+  for chip in board.chips {
+    fault = each("", "missing @", "fit @ other", "fit @ long", "fit @ few")
+    faults.add("{fault.replace("@", chip.name)}\n")
+    if fault.is_empty() { good_chips.push(chip.name) } else { bad_chips.push(chip.name) }
+  }
+
+  short = each("", "bridge power ground", "bridge U3.A ground\nbridge U3.A U1.A\nbridge U2.A power")
+  (bytes, exit) = test_unit(board, units.parse(board, faults + short))
+  text = bytes.utf8_lossy()
+  expect (exit == :wrong_chips) == not (bad_chips.is_empty() and short.is_empty())
+  if short.is_empty() {
+    expect bad_chips.is_empty() or bad_chips.any(chip => text.contains(chip))
+    expect not good_chips.any(chip => text.contains(chip))
+  } else {
+    expect text.contains("or else power is bridged to ground")
+  }
+}
