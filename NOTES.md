@@ -13,7 +13,7 @@
 3. A connection that can't be tested, or that has an open joint, is never marked as passed.
 4. If the readings come from lasting opens and bridges, a good joint is never named as open on its
    own, and connections that don't touch are never called bridged.
-5. Faults that the readings can't tell apart are listed together.
+5. Faults that the readings can't tell apart are listed together, even when testing stops.
 6. A board is quick to test: a good one takes a few dozen patterns for each round of counting and no
    follow-up, with 64 clocks to a word.
 7. No unit passes unless at least one connection was tested. A waived one doesn't count, so a unit

@@ -25,6 +25,9 @@ Faults that the readings can't tell apart share a line. A `bridge` line lists co
 touch, directly or through each other, and the solder could be at any of their pins. A bridge to a
 connection that the chain can't reach may go unseen, even if the other connection passes.
 
+A unit whose rails are bridged has no power. So if the chip nearest TDO gives no answer, the report
+adds a line such as `U1 is missing, or else power is bridged to ground`.
+
 | Exit code | Meaning |
 |-|-|
 | 0 | PASS: every connection is sound or waived, and at least one was tested |
@@ -221,6 +224,7 @@ Only tested:
   faults that were put in.
 - That the right chips are accepted, and that a good board takes few patterns, full words and no
   follow-up.
+- That a report which stops names a real fault, and names a short between the rails if there is one.
 - Reading the files: that a sound one is accepted, that each statement takes effect, that a net gets
   each pin that its line mentions, that a lost or mistyped space before a chip's pin is refused, and
   that just the connections that are named get waivers.

@@ -103,8 +103,10 @@ test "the wrong chips stop the test" with scenarios {
   with_tool(() => {
     expect run_on(small_board, "fit U2 wren")
       == stopped("U2: expected heron (0x000020b3), found wren (0x000010a1)")
-    expect run_on(small_board, "missing U1")
-      == stopped("U1: expected wren (0x000010a1), found no answer")
+    expect run_on(small_board, "missing U1") == stopped("""
+      U1: expected wren (0x000010a1), found no answer
+      chain     U1 is missing, or else power is bridged to ground
+      """)
     expect run_on(small_board, "part kite 0x7 2\nin A\nextra kite")
       == stopped("after U2: expected the end of the chain, found another part (0x00000007)")
     expect run_on(small_board, "part fake 0x10a1 5\nio A B C D\nfit U1 fake")

@@ -2,7 +2,7 @@
 import ./boards { Board, PassivePin }
 import ./diagnosis { Diagnosis, Fault, Finding, Obstacle, UnitVerdict, Verdict }
 import ./evidence { Evidence }
-import ./identify { Answer, Mismatch }
+import ./identify { Answer, Difference, Mismatch }
 import ./nets { NetId, PinId, ground, is_rail, power }
 import ./tester { Results }
 
@@ -178,7 +178,12 @@ pub fn mismatch_text(board: Board, mismatch: Mismatch) -> Text {
   lines: List<Text> = match mismatch {
     :wrong_ids(differences) => {
       names: PartNames = Map.of(board.chips, chip => (u32(chip.part.id), chip.part.name))
-      differences.map(it => difference_text(board, names, it.place, it.found))
+      var texts = differences.map(it => difference_text(board, names, it.place, it.found))
+      if differences.has(Difference { place: 0, found: :silence }) {
+        texts.push("{board.chips[0].name} is missing, or else power is bridged to ground")
+      }
+
+      texts
     }
     :wrong_instruction_size(place) => {
       chip = board.chips[place]

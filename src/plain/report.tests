@@ -87,6 +87,10 @@ pub fn mismatch_text(board: Board, mismatch: Mismatch) -> Text {
 
   var text = ""
   for line in lines { text.add("chain     {line}\n") }
+  if mismatch is :wrong_ids([first, ..]) and first.place == 0 and first.found == :silence {
+    text.add("chain     {board.chips[0].name} is missing, or else power is bridged to ground\n")
+  }
+
   text + "STOPPED: the chips differ from the description, so no connection was tested\n"
 }
 
