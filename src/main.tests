@@ -778,3 +778,13 @@ test "a report that stops names a real fault, and never blames a good chip alone
     expect text.contains("or else power is bridged to ground")
   }
 }
+
+test "a terminal's control codes can't make a comment look like a statement" with scenarios {
+  message = "a comment has a control character"
+  with_tool(() => {
+    board = one_net + "# note\u{1b}Enet Y U1.B U2.B\n"
+    expect_result(board, "open U1.B\n", refused("board:7: {message}"))
+    expect_result(one_net, "# note\u{1b}Eopen U1.A\n", refused("unit:1: {message}"))
+    expect_result(one_net + "# \u{1b} \r \n", "", bad_ending("board:7"))
+  })
+}
