@@ -37,6 +37,14 @@ inline fn starts_break(first: u8, second: u8, third: u8) -> Bool {
     or (first == 0xe2 and second == 0x80 and third is 0xa8 | 0xa9)
 }
 
+// Besides the breaks, a terminal may act on any control character. Only a tab is harmless.
+spec fn has_control_at(text: [u8], at: Int) -> Bool {
+  if not 0 <= at < text.size { return false }
+  has_break_at(text, at)
+    or (text[at] is 0..=0x1f | 0x7f and text[at] != '\t')
+    or (text[at] == 0xc2 and text.get(at + 1) is some(0x80..=0x9f))
+}
+
 // Returns where the first break from `start` on is, or else the text's size.
 simd fn find_break(text: [u8], start: Size) -> Size {
   require start <= text.size
@@ -83,10 +91,11 @@ pub inline fn read_line(
 ) -> Size {
   from text
 
-  // What's taken for one line looks like one line, so it can't hide a second statement.
+  // What's taken for one line looks like one line, even in a terminal, so it can't hide a second
+  // statement.
   claim if succeeds {
     every at in start..result {
-      if has_break_at(text.bytes, at) {
+      if has_control_at(text.bytes, at) {
         text.bytes[at..result] == "\n" or text.bytes[at..result] == "\r\n"
       }
     }
