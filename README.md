@@ -45,7 +45,8 @@ used.
 
 A line ends with LF or CR LF, which may be mixed, and the last one needs no ending. Anything else
 that can be shown as a line's end is refused, even in a comment: a CR with no LF straight after it,
-vertical tab, form feed, U+0085, U+2028 and U+2029. A comment may hold any other text.
+vertical tab, form feed, U+0085, U+2028 and U+2029. Nor may a comment hold any other control
+character (U+0000 to U+001F, or U+007F to U+009F), apart from tab. It may hold any other text.
 
 The first file describes the board as it's meant to be.
 
@@ -207,9 +208,9 @@ code that builds it. The rest of being well formed is checked on every run, as t
 has a connection, each net has a pin, the nets' lists are in order, the chips' pins are end to end,
 and each chip's holder can drive and is on the net that it holds, which isn't a rail or a spare.
 
-It's also proved that a line of a unit's file is accepted only if nothing in it can be shown as a
-line's end, apart from its own LF or CR LF. A description has quicker ways to be read, so there
-that's only tested.
+It's also proved that a line of a unit's file is accepted only if it has no control character, and
+nothing that can be shown as a line's end, apart from tabs and its own LF or CR LF. A description
+has quicker ways to be read, so there that's only tested.
 
 Checked on every pattern that the chips drive: the simulator panics if two pins drive one
 connection, one drives a rail, a holder doesn't drive its level, or another pin drives a held net.

@@ -786,6 +786,8 @@ test "a terminal's control codes can't make a comment look like a statement" wit
     expect_result(board, "open U1.B\n", refused("board:7: {message}"))
     expect_result(one_net, "# note\u{1b}Eopen U1.A\n", refused("unit:1: {message}"))
     expect_result(one_net + "# \u{1b} \r \n", "", bad_ending("board:7"))
+    expect_result(one_net, "open \u{1b} # note", refused("unit:1: a word has a control character"))
+    expect_result(one_net, "open\u{a0} \u{1b}", refused("unit:1: a space isn't ASCII"))
   })
 }
 

@@ -14,13 +14,13 @@ fn name(edit rng: Rng, letter: Str, number: Int) -> Text {
 // An editor may show any of these as a line's end.
 pub const bad_endings: List<Text> = ["\r", "\u{b}", "\u{c}", "\u{85}", "\u{2028}", "\u{2029}"]
 
-// Each of these is next to a bad ending, or shares some of its bytes.
-pub const odd_comment = "\t\u{e}\u{1c}\u{84}\u{86}\u{c5}\u{2005}\u{2027}\u{202a}\u{20a8}\u{3029}"
+// Each of these is next to a bad ending or a control character, or shares some of its bytes.
+pub const odd_comment = "\t~\u{a0}\u{c5}\u{df}\u{2005}\u{2027}\u{202a}\u{20a8}\u{3029}"
 
 fn line(edit rng: Rng, words: [Text]) -> Text {
   if rng.chance(0.8) { return words.join(" ") + "\n" }
   gaps = [" ", "   ", "\t", " \t"]
-  endings = ["\n", "\r\n", " \n\n", " # U1.A é \u{1b}\n", "\n# net A B\n", " #{odd_comment}\r\n"]
+  endings = ["\n", "\r\n", " \n\n", " # U1.A é \t\n", "\n# net A B\n", " #{odd_comment}\r\n"]
   indent = if rng.chance(0.3) { "  " } else { "" }
   "{indent}{words.join(gaps[rng.below(gaps.size)])}{endings[rng.below(endings.size)]}"
 }
@@ -147,7 +147,8 @@ pub fn spoil(edit rng: Rng, text: Str) -> Text {
   source = copy lines[rng.below(lines.size)]
   at = rng.below(lines.size)
   word = rng.below(lines[at].size)
-  oddities = bad_endings + ["ground", "power", "net", "J", "J.", ".", "#", "\u{0}", "\u{7f}"]
+  oddities =
+    bad_endings + ["ground", "power", "net", "J", "J.", ".", "#", "\u{0}", "\u{7f}", " #\u{1b}"]
   match rng.below(8) {
     0 => lines.insert(at, source)
     1 => lines[at][word] = source[min(word, source.size - 1)]

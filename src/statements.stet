@@ -21,48 +21,43 @@ pub fn each_statement(text: Str, handle: fn(Statement) fails Invalid) {
   }
 }
 
-// A break is any character that an editor may show as a line's end.
-spec fn has_break_at(text: [u8], at: Int) -> Bool {
+// A control is any character that an editor may show as a line's end, or that a terminal may act
+// on, apart from tab.
+spec fn has_control_at(text: [u8], at: Int) -> Bool {
   if not 0 <= at < text.size { return false }
-  text[at] is '\n' | '\r' | '\u{b}' | '\u{c}'
-    or text[at..].starts_with("\u{85}")
+  (text[at] is 0..=0x1f | 0x7f and text[at] != '\t')
+    or (text[at] == 0xc2 and text.get(at + 1) is some(0x80..=0x9f))  // U+0080 to U+009F
     or text[at..].starts_with("\u{2028}")
     or text[at..].starts_with("\u{2029}")
 }
 
 // The same test for three bytes of UTF-8, in a form that can be vectorized.
-inline fn starts_break(first: u8, second: u8, third: u8) -> Bool {
-  first is '\n'..='\r'
-    or (first == 0xc2 and second == 0x85)
+inline fn starts_control(first: u8, second: u8, third: u8) -> Bool {
+  (first < ' ' and first != '\t')
+    or first == 0x7f
+    or (first == 0xc2 and second is 0x80..=0x9f)
     or (first == 0xe2 and second == 0x80 and third is 0xa8 | 0xa9)
 }
 
-// Besides the breaks, a terminal may act on any control character. Only a tab is harmless.
-spec fn has_control_at(text: [u8], at: Int) -> Bool {
-  if not 0 <= at < text.size { return false }
-  has_break_at(text, at)
-    or (text[at] is 0..=0x1f | 0x7f and text[at] != '\t')
-    or (text[at] == 0xc2 and text.get(at + 1) is some(0x80..=0x9f))
-}
-
-// Returns where the first break from `start` on is, or else the text's size.
-simd fn find_break(text: [u8], start: Size) -> Size {
+// Returns where the first control from `start` on is, or else the text's size.
+simd fn find_control(text: [u8], start: Size) -> Size {
   require start <= text.size
-  claim start <= result <= text.size and (result == text.size or has_break_at(text, result))
-  claim every at in start..result { not has_break_at(text, at) }
+  claim start <= result <= text.size and (result == text.size or has_control_at(text, result))
+  claim every at in start..result { not has_control_at(text, at) }
 
-  // A break that starts in a block of 32 bytes may take two more.
+  // A control that starts in a block of 32 bytes may take two more.
   var at = start
   while at + 34 <= text.size {
-    invariant start <= at <= text.size and every done in start..at { not has_break_at(text, done) }
+    invariant start <= at <= text.size
+      and every done in start..at { not has_control_at(text, done) }
 
-    found = masks.bitmask_x32(k => starts_break(text[at + k], text[at + k + 1], text[at + k + 2]))
+    found = masks.bitmask_x32(k => starts_control(text[at + k], text[at + k + 1], text[at + k + 2]))
     if found != 0 { return at + masks.first_set_bit(found) }
     at += 32
   }
 
   while at < text.size {
-    if starts_break(text[at], text.get(at + 1) else 0, text.get(at + 2) else 0) { break }
+    if starts_control(text[at], text.get(at + 1) else 0, text.get(at + 2) else 0) { break }
     at += 1
   }
 
@@ -70,9 +65,9 @@ simd fn find_break(text: [u8], start: Size) -> Size {
 }
 
 // For the line that `start` is in, returns where its ending starts and where the next line does.
-// Returns none if it has a break other than LF or CR LF.
+// Returns none if it has a control other than LF or CR LF.
 pub inline fn find_ending(text: [u8], start: Size) -> (Size, Size)? {
-  end = find_break(text, start)
+  end = find_control(text, start)
   if end == text.size { return (end, end) }
   if text[end] == '\n' { return (end, end + 1) }
   if text[end] == '\r' and text.get(end + 1) == '\n' { (end, end + 2) } else { none }
@@ -101,8 +96,7 @@ pub inline fn read_line(
     }
   }
 
-  (line_end, next) = find_ending(text, start)
-    else fail Invalid { line, message: "a line must end with LF or CR LF" }
+  (line_end, next) = find_ending(text, start) else fail control_mistake(text[start..], line)
 
   words.clear()
   var at = text.bytes.skip(start, blanks)
@@ -122,6 +116,23 @@ pub inline fn read_line(
   }
 
   next
+}
+
+// The first line of `text` has a control besides its ending. A word's own mistake comes after a bad
+// ending, and before the comment's.
+fn control_mistake(text: Str, line: Int) -> Invalid {
+  (before, after) = text.cut('\n')
+  content = if after is none { before } else { before.trim_suffix("\r") }
+  if content.chars.any(c => c is '\u{b}'..='\r' | '\u{85}' | '\u{2028}' | '\u{2029}') {
+    return Invalid { line, message: "a line must end with LF or CR LF" }
+  }
+
+  for word in content.words() {
+    if word.starts_with("#") { break }
+    check_word(word, line) catch invalid { return invalid }
+  }
+
+  Invalid { line, message: "a comment has a control character" }
 }
 
 // Names are printed in the report as they are, and one word mustn't look like two.

@@ -93,6 +93,10 @@ awk 'NR == 100000 { printf "%s # data\r", $0; next } { print }' board > hidden
 { cat board; printf '# the end\r'; } > cut
 "$PROGRAM" cut unit 2>&1 | grep -qF 'cut:202202: a line must end with LF or CR LF'
 
+# So is any other control character.
+awk 'NR == 100000 { printf "%s # data\033E", $0; next } { print }' board > hidden
+"$PROGRAM" hidden unit 2>&1 | grep -qF 'hidden:100000: a comment has a control character'
+
 # A net's name can't swallow a pin, even if its chip is declared at the file's very end.
 awk 'NR == 100000 { $2 = $2 "LATE.7" } { print } END { print "chip LATE big" }' board > joined
 "$PROGRAM" joined unit 2>&1 | grep -qF 'joined:100000: the name N48_1798LATE.7 has a pin in it'

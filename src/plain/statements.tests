@@ -27,6 +27,11 @@ pub fn each_statement(text: Str, handle: fn(Statement) fails Invalid) {
       words.push(word)
     }
 
+    // The words have none, so any that's left is in the comment.
+    if content.chars.any(c => Int(c) is 0..=8 | 0xa..=0x1f | 0x7f..=0x9f) {
+      fail Invalid { line, message: "a comment has a control character" }
+    }
+
     if words.is_empty() { continue }
     operands = words.split_off(1)
     handle(Statement { line, keyword: words[0], operands })
