@@ -818,3 +818,11 @@ fn with_comment(edit rng: random.Rng, text: Str, character: Str) -> (Text, Int) 
   lines[at].add(" #{"-".repeat(rng.below(70))}{character}{"-".repeat(rng.below(3))}")
   (lines.join("\n"), at + 1)
 }
+
+test "a comment that was saved as Latin-1 is refused on its line" with scenarios {
+  with_tool(() => {
+    write_file("board", concat([one_net, "# 10 ", [0xb5], "F\n"]))
+    write_file("unit", "")
+    expect run_command("board unit") == refused("board:7: it isn't UTF-8 text")
+  })
+}
