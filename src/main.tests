@@ -826,3 +826,37 @@ test "a comment that was saved as Latin-1 is refused on its line" with scenarios
     expect run_command("board unit") == refused("board:7: it isn't UTF-8 text")
   })
 }
+
+// A stray byte, two cut-off characters, an overlong one, a surrogate and one beyond U+10FFFF.
+const not_utf8: List<List<u8>> = [
+  [0xb5],
+  [0xc2],
+  [0xe2, 0x80],
+  [0xc0, 0x8a],
+  [0xed, 0xa0, 0x80],
+  [0xf4, 0x90, 0x80, 0x80],
+]
+
+test "either file's first line that isn't UTF-8 comes before any other mistake" (seed: u64)
+    with scenarios {
+  var rng = random.new(seed)
+  sample = samples.sample(edit rng, 8)
+  with_tool(() => {
+    for (file, text) in [("board", sample.board), ("unit", sample.unit)] {
+      var lines = samples.spoil(edit rng, text).split('\n').map(line => copy line.bytes)
+      first = rng.below(lines.size)
+      for at in [first, rng.between(first, lines.size - 1)] {
+        bad = not_utf8[rng.below(not_utf8.size)]
+        lines[at] = if rng.chance(0.5) {
+          concat([lines[at], "x", bad])
+        } else {
+          concat([bad, "x", lines[at]])
+        }
+      }
+
+      write_file("board", sample.board)
+      write_file(file, lines.join("\n"))
+      expect run_command("board unit") == refused("{file}:{first + 1}: it isn't UTF-8 text")
+    }
+  })
+}
