@@ -39,6 +39,9 @@ adds a line such as `U1 is missing, or else power is bridged to ground`.
 
 ## The two files
 
+Both files are UTF-8. One that isn't is refused at its first line that has other bytes, whatever
+else is wrong with it.
+
 Each line is a statement. Spaces or tabs separate its words, and a space that isn't ASCII is
 refused. A word that begins with `#` starts a comment, and a name has to be declared before it's
 used.

@@ -41,7 +41,8 @@ data BadInput { message: Text }
 
 fn read_board(file: cli.File) -> Board {
   if board_files.read_quickly(file.path()) is some(board) { return board }
-  text = read_text(file)
+  bytes = read_bytes(file)
+  text = as_text(file, bytes)
   boards.parse(text) catch e {
     fail match e {
       Invalid(invalid) => bad_line(file, invalid)
@@ -52,12 +53,20 @@ fn read_board(file: cli.File) -> Board {
 }
 
 fn read_unit(board: Board, file: cli.File) -> Unit {
-  text = read_text(file)
+  bytes = read_bytes(file)
+  text = as_text(file, bytes)
   units.parse(board, text) catch invalid { fail bad_line(file, invalid) }
 }
 
-fn read_text(file: cli.File) -> Text {
-  io.read_text(file.path()) catch e { fail BadInput { message: e.unquoted() } }
+fn read_bytes(file: cli.File) -> List<u8> {
+  io.read(file.path()) catch e { fail BadInput { message: e.unquoted() } }
+}
+
+fn as_text(file: cli.File, bytes: [u8]) -> Str {
+  if bytes.utf8() is some(text) { return text }
+  at = bytes.find_invalid_utf8() else panic("the bytes aren't UTF-8")
+  line = bytes[..at].count(byte => byte == '\n') + 1
+  fail bad_line(file, Invalid { line, message: "it isn't UTF-8 text" })
 }
 
 fn bad_line(file: cli.File, invalid: Invalid) -> BadInput {

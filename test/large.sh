@@ -97,6 +97,10 @@ awk 'NR == 100000 { printf "%s # data\r", $0; next } { print }' board > hidden
 awk 'NR == 100000 { printf "%s # data\033E", $0; next } { print }' board > hidden
 "$PROGRAM" hidden unit 2>&1 | grep -qF 'hidden:100000: a comment has a control character'
 
+# A byte that isn't UTF-8 comes before that mistake.
+printf '# 10 \265F\n' >> hidden
+"$PROGRAM" hidden unit 2>&1 | grep -qxF "soldertest: hidden:202201: it isn't UTF-8 text"
+
 # A net's name can't swallow a pin, even if its chip is declared at the file's very end.
 awk 'NR == 100000 { $2 = $2 "LATE.7" } { print } END { print "chip LATE big" }' board > joined
 "$PROGRAM" joined unit 2>&1 | grep -qF 'joined:100000: the name N48_1798LATE.7 has a pin in it'
