@@ -56,8 +56,9 @@
 - A missing chip hides those beyond it. A unit whose rails are bridged has no power, so its first
   chip gives no answer.
 - A pin can be on only one connection, and a net can't be named like a rail or a pin, even one
-  that's declared later. Nor can its name have a chip's pin anywhere in it. If the pin is declared
-  after the net, any other line's mistake may be reported first.
+  that's declared later. Nor can its name have a chip's pin anywhere in it, or start with a passive
+  part's, as `J1.1.2` does. If the pin is declared after the net, any other line's mistake may be
+  reported first.
 - A part's pins come straight after it, in the same file.
 - `hold low` and `hold high` make each of their pins its net's holder. Another level, no pins, an
   `in` pin, a pin that no earlier `net` line has and a second hold on one net are refused.

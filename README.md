@@ -234,7 +234,8 @@ Only tested:
   that just the connections that are named get waivers.
 - That waivers change nothing else in a report, and that a good unit can pass with its gaps waived.
 - Gathering TDO's words into readings, and printing the report with its totals.
-- The whole report, and each complaint about the input, against the plain version in src/plain.
+- The whole report, and each complaint about a file's text, against the plain version in src/plain.
+- That a file which isn't UTF-8 is refused on the right line.
 - The simulator, against the electrical model, and against plain chips that shift a bit at a time.
   Its handling of whole rows and of many words at once is compared with clocking each by itself.
 
