@@ -1,11 +1,5 @@
 # Notes
 
-## Open questions
-- Should rule 13 also refuse a slip that leaves a line which could have been meant? In
-  `net X U1.A U2.A #U3.A`, one of two spaces may have become `#`, and `U1.A B.2` without its space
-  may be a declared pin `AB.2` of U1. Comments may name pins, and a chip's pins may have dots, so
-  both are accepted, and the pin that was lost becomes a spare.
-
 ## Rules that must always hold
 1. No pattern enables two drivers on the same intended connection, or any driver on a rail. That
    includes whatever the chips hold at power-up.
@@ -25,8 +19,10 @@
 10. A held net never passes, and a good unit never fails.
 11. A waiver never hides a fault that the test finds.
 12. A waived connection is never counted as passed.
-13. If the space before a chip's pin is lost or mistyped, the description is refused, and that pin
-    never silently drops off its connection.
+13. If the space before a chip's pin is lost or mistyped, the description is refused, so that the
+    pin doesn't silently drop off its connection. The exception is a slip that leaves a line which
+    could have been meant, such as one that starts a comment or spells another declared pin. That
+    line is accepted.
 
 ## Other rules
 - A pin that nothing drives reads high, low wins when bridged drivers disagree, and a rail beats any
