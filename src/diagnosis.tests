@@ -1,18 +1,11 @@
 import ./findings
-import ./protocol { Wires }
-import ./simulator/chain { Chain }
-import ./tester
-import ./units
+import ./fixtures
 
 // Sums up each net on a board whose pins are named for their kinds.
 fn summary(nets: Str, faults: Str) -> Text {
   chip = "part a 0x11 2\nio io1 io2 io3\nin in1 in2\nout out1 out2\nchip U a\npassive J\n"
-  board = boards.parse(chip + nets) catch _ { panic("the board is valid") }
-  unit = units.parse(board, faults) catch _ { panic("the unit is valid") }
-  results = with Wires = Chain.new(board, unit) {
-    tester.run(board) catch _ { panic("the chips are right") }
-  }
-
+  board = fixtures.board(chip + nets)
+  results = fixtures.results(board, fixtures.unit(board, faults))
   diagnosis = findings.diagnose(board, results.evidence)
   var notes = diagnosis.bridges.map(group => group.map(net => board.net_name(net)).join("+"))
   for finding in diagnosis.findings {

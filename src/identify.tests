@@ -1,12 +1,12 @@
+import ./fixtures
 import ./parts { InstructionSize }
 import ./protocol { Wires }
-import ./samples
 import ./simulator/chain { Chain }
 import ./units { Unit }
 
 fn three_chips() -> Board {
   described = "part a 0x11 3\nio A B\npart b 0x13 4\nio A B C\nchip U1 a\nchip U2 b\nchip U3 a"
-  boards.parse(samples.unwired(described)) catch _ { panic("the board is valid") }
+  fixtures.unwired_board(described)
 }
 
 fn mismatch_of(unit: Unit) -> Mismatch? {
@@ -17,9 +17,7 @@ fn mismatch_of(unit: Unit) -> Mismatch? {
   none
 }
 
-fn mismatch_with(faults: Str) -> Mismatch? {
-  mismatch_of(units.parse(three_chips(), faults) catch _ { panic("the unit is valid") })
-}
+fn mismatch_with(faults: Str) -> Mismatch? { mismatch_of(fixtures.unit(three_chips(), faults)) }
 
 fn at(place: Size, found: Answer) -> Difference { Difference { place, found } }
 

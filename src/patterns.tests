@@ -1,4 +1,5 @@
 import ./boards { Board }
+import ./fixtures
 import ./survey { Survey }
 
 fn bus_board() -> Board {
@@ -14,7 +15,7 @@ fn bus_board() -> Board {
     net INPUTS U1.C U2.C
     ground U1.E
     """
-  boards.parse(description) catch _ { panic("the board is valid") }
+  fixtures.board(description)
 }
 
 test "every output has a turn, a spare pin is driven, and a rail isn't" {

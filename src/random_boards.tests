@@ -6,6 +6,7 @@ import ./boards { Board }
 import ./cells { Line }
 import ./diagnosis { Verdict }
 import ./findings { Findings }
+import ./fixtures
 import ./nets { ground, power }
 import ./parts { PinKind }
 import ./protocol { Difference, Frame, Wires }
@@ -33,7 +34,7 @@ fn random_board(edit rng: Rng) -> Board {
     text.add("net N{index}{pins}{passive}\n")
   }
 
-  boards.parse(text) catch _ { panic("the board is valid") }
+  fixtures.board(text)
 }
 
 // For each net, the lowest net that it really touches.
@@ -99,7 +100,7 @@ test "every open is covered, every bridge in reach is found, and nothing sound i
 test "a flawless unit has no faults, and needs no follow-up" (seed: u64) {
   var rng = random.new(seed)
   board = random_board(edit rng)
-  results = with Wires = Chain.new(board, units.flawless(board)) { tester.run(board) }
+  results = fixtures.results(board, units.flawless(board))
   expect results.follow_ups == 0
   expect findings.diagnose(board, results.evidence).verdict != :failed
 }
@@ -107,7 +108,7 @@ test "a flawless unit has no faults, and needs no follow-up" (seed: u64) {
 test "a flawless unit's held nets are untested or waived, and need no follow-up" (seed: u64) {
   var rng = random.new(seed)
   board = boards.parse(samples.sample(edit rng, 100).board)
-  results = with Wires = Chain.new(board, units.flawless(board)) { tester.run(board) }
+  results = fixtures.results(board, units.flawless(board))
   found = findings.diagnose(board, results.evidence)
   expect results.follow_ups == 0 and found.verdict != :failed
   for net, _ in board.wiring.holds {

@@ -128,9 +128,6 @@ pub fn sample(edit rng: Rng, max_pins: Int) -> Sample {
   Sample { board, unit }
 }
 
-// Adds the connection that every board needs, and leaves all the chips' pins spare.
-pub fn unwired(chips: Str) -> Text { "{chips}\npassive J\nground J.1" }
-
 // Puts a bad ending before each of the text's characters in turn, and then at its end. `check` gets
 // each of those texts, with the number of the spoiled line.
 pub fn each_bad_ending<E>(edit rng: Rng, text: Str, check: fn(Str, Int) fails E) {

@@ -1,10 +1,10 @@
-import ./samples
+import ./fixtures
 import ./simulator/chain { Chain }
 import ./units
 
 fn two_chips() -> Board {
   description = "part a 0x11 2\nio A\npart b 0xcafe0001 5\nio A\nchip U1 a\nchip U2 b"
-  boards.parse(samples.unwired(description)) catch _ { panic("the board is valid") }
+  fixtures.unwired_board(description)
 }
 
 with Wires = Chain.new(two_chips(), units.flawless(two_chips()))
@@ -31,7 +31,7 @@ test "two bypassed chips delay a scan by two bits, and its words are full" {
 fn spare_chip(pin_count: Int) -> Board {
   names = List.filled_by(pin_count, pin => "{pin}").join(" ")
   description = "part a 0x11 2\nio {names}\nchip U a"
-  boards.parse(samples.unwired(description)) catch _ { panic("the board is valid") }
+  fixtures.unwired_board(description)
 }
 
 test "a probe lands on its pin, wherever that is in a word or a line" {

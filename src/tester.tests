@@ -1,23 +1,19 @@
+import ./fixtures
 import ./protocol { Wires }
 import ./simulator/chain { Chain }
-import ./units
 
 // Two chips, with each of `width` pins wired straight across.
 fn ribbon(width: Int, holds: Str = "") -> Board {
   pins = List.filled_by(width, pin => "P{pin}")
   var text = "part wren 0x11 4\nio {pins.join(" ")}\nchip U1 wren\nchip U2 wren\n"
   for pin in pins { text.add("net {pin} U1.{pin} U2.{pin}\n") }
-  boards.parse(text + holds) catch _ { panic("the board is valid") }
+  fixtures.board(text + holds)
 }
 
-fn chain_of(board: Board, faults: Str) -> Chain {
-  Chain.new(board, units.parse(board, faults) catch _ { panic("the unit is valid") })
-}
+fn chain_of(board: Board, faults: Str) -> Chain { Chain.new(board, fixtures.unit(board, faults)) }
 
 fn results_of(board: Board, faults: Str) -> Results {
-  with Wires = chain_of(board, faults) {
-    run(board) catch _ { panic("the chips are right") }
-  }
+  fixtures.results(board, fixtures.unit(board, faults))
 }
 
 test "500 good nets take 18 patterns, and a word for each 32 pins of each" {

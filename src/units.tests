@@ -1,8 +1,9 @@
+import ./fixtures
 import ./statements { Invalid }
 
 fn unit_of(text: Str) -> Unit {
   description = "part wren 0x11 4\nio A B\nchip U1 wren\nchip U2 wren\npassive J1\nnet N U1.A J1.1"
-  parse(boards.parse(description) catch _ { panic("the board is valid") }, text)
+  parse(fixtures.board(description), text)
 }
 
 test "a bridge joins the nets of its pins" {

@@ -4,11 +4,9 @@
 import random
 import ./boards { Board }
 import ./findings { Finding, Findings }
+import ./fixtures
 import ./nets { Level }
 import ./parts { PinKind }
-import ./protocol { Wires }
-import ./simulator/chain { Chain }
-import ./tester
 import ./units
 
 // These are in the order of the board's nets.
@@ -93,7 +91,7 @@ fn board_of(pins: [PlainPin]) -> Board {
     if pin.holds is some(level) { text.add("hold {level.name} {label_of(pins, index)}\n") }
   }
 
-  boards.parse(text) catch _ { panic("the board is valid") }
+  fixtures.board(text)
 }
 
 fn diagnose_in(board: Board, world: World) -> Findings {
@@ -108,10 +106,7 @@ fn diagnose_in(board: Board, world: World) -> Findings {
   }
 
   for net, blob in world.blobs { unit.bridges.push((net, Int(blob))) }
-  with Wires = Chain.new(board, unit) {
-    results = tester.run(board) catch _ { panic("the chips are right") }
-    findings.diagnose(board, results.evidence)
-  }
+  findings.diagnose(board, fixtures.results(board, unit).evidence)
 }
 
 fn check_bridges(found: Findings, alike: [World]) {

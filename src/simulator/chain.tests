@@ -1,6 +1,7 @@
 import random { Rng }
 import sim
 import tasks
+import /src/fixtures
 import /src/patterns { idle_pattern }
 import /src/samples
 
@@ -12,7 +13,7 @@ fn spare_chain(pin_counts: [Int]) -> Chain {
     text.add("part p{index} 0x{index}a1 {index + 2}\nio {pins}\nchip U{index} p{index}\n")
   }
 
-  board = boards.parse(samples.unwired(text)) catch _ { panic("the board is valid") }
+  board = fixtures.unwired_board(text)
   Chain.new(board, units.flawless(board))
 }
 
@@ -190,12 +191,7 @@ test "a batch of rows is the same as clocking each of their words" (seed: u64) {
 }
 
 fn send_in_batch(patterns: [u64], holds: Str = "") {
-  board = boards.parse(
-    "part p 0x1 2\nio A B C\nchip U p\nnet X U.A U.B\nground U.C\n{holds}"
-  ) catch _ {
-    panic("the board is valid")
-  }
-
+  board = fixtures.board("part p 0x1 2\nio A B C\nchip U p\nnet X U.A U.B\nground U.C\n{holds}")
   var rows = patterns.map(word => cells.line_of(k => if k == 0 { word } else { 0 }))
   with Wires = driving_chain(board, units.flawless(board)) {
     Wires.shift_rows(protocol.data_frame(6), patterns.size, edit rows)

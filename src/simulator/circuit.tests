@@ -1,5 +1,6 @@
 import sim
 import tasks
+import /src/fixtures
 
 const description = """
   part wren 0x11 4
@@ -17,8 +18,8 @@ const description = """
 fn levels(faults: Str, drives: Str) -> Text { held_levels("", faults, drives) }
 
 fn held_levels(holds: Str, faults: Str, drives: Str) -> Text {
-  board = boards.parse("{description}\n{holds}") catch _ { panic("the board is valid") }
-  unit = units.parse(board, faults) catch _ { panic("the unit is valid") }
+  board = fixtures.board("{description}\n{holds}")
+  unit = fixtures.unit(board, faults)
   var cells = Bits.zeros(2 * drives.size)
   for pin, drive in drives.bytes {
     if drive != '-' { cells.set(enable_cell(pin)) }
