@@ -3,7 +3,11 @@ import ./findings
 import ./samples
 import ./statements { Invalid }
 
+// The lines after these start at number 8.
 const two_chips = "part wren 0x11 4\nio A\nin B\nout C\nchip U1 wren\nchip U2 wren\npassive J1 R1\n"
+
+// The lines after these start at number 10.
+const one_net = "{two_chips}net A U1.A U1.B U1.C J1.1\nground U2.C J1.2\n"
 
 fn net_summary(board: Board, net: NetId) -> Text {
   var text = "{board.net_name(net)}: {board.wiring.pins_on(net)}"
@@ -27,44 +31,56 @@ test "pins are numbered along the chain, and the unconnected ones get spare nets
 
 expect parse("# nothing\n") fails NoChips {}
 
-fn refusal(lines: Str) -> Text {
-  _ = parse(two_chips + lines) catch e {
-    return match e {
-      Invalid(invalid) => invalid.message
-      NoChips(_) => "no chips"
-      NoConnections(_) => "no connections"
-    }
+// Near the end of a text, every line is left to the careful reader.
+fn padded(text: Str) -> Text { "{text}\n#{"-".repeat(margin)}" }
+
+fn expect_readers_agree(text: Str) {
+  careful: Board? = parse_carefully(padded(text)) catch _ { none }
+  quick: Board? = parse_quickly(padded(text)) catch _ { none }
+  expect quick == careful
+}
+
+// Returns the line and the message that a description is refused with. Both readers have to agree.
+fn refusal(text: Str) -> Text {
+  expect_readers_agree(text)
+  _ = parse(text) catch e {
+    if e is Invalid(invalid) { return "{invalid.line}: {invalid.message}" }
+    panic("the board has chips and connections")
   }
 
   "accepted"
 }
 
-test refusal {
-  "wire A U1.A"                         => "a board has no statement wire"
-  "chip U3"                             => "expected: chip NAME PART"
-  "chip U3 heron"                       => "there's no part heron"
-  "part heron 0x13 4\nchip U3 heron"    => "the part heron has no pins"
-  "part kite 0x11 4\nin A\nchip U kite" => "kite has the same ID as wren"
-  "chip J1 wren"                        => "J1 is already on the board"
-  "passive U1"                          => "U1 is already on the board"
-  "chip U.3 wren"                       => "the name U.3 can't have a dot"
-  "net A"                               => "expected: net NAME PIN..."
-  "net ground U1.A"                     => "ground is a rail, so leave out the word net"
-  "net U1.A U2.A"                       => "U1.A is a pin, so it can't name a net"
-  "net J1.1 U2.A"                       => "J1.1 is a pin, so it can't name a net"
-  "net J1.1.2 U2.A"                     => "J1.1.2 is a pin, so it can't name a net"
-  "net AJ1.1 U2.A"                      => "accepted"
-  "net U3.3 U1.A\nchip U3 wren"         => "accepted"
-  "net A U1.A\nnet A U2.A"              => "there's already a net A"
-  "net A U1.D"                          => "there's no pin U1.D"
-  "net A J1"                            => "there's no pin J1"
-  "net A J1."                           => "there's no pin J1."
-  "net A J1.1.2"                        => "there's no pin J1.1.2"
-  "net A J1.1."                         => "there's no pin J1.1."
-  "net A J2.1"                          => "there's no pin J2.1"
-  "net A U1.A U1.A"                     => "U1.A is already on A"
-  "power U1.A\nnet A U1.A"              => "U1.A is already on power"
-  "net A J1.1\nnet B J1.1"              => "J1.1 is already on A"
+test "a bad chip or net is refused on its line" {
+  for (lines, expected) in [
+    ("wire A U1.A", "8: a board has no statement wire"),
+    ("chip U3", "8: expected: chip NAME PART"),
+    ("chip U3 heron", "8: there's no part heron"),
+    ("part heron 0x13 4\nchip U3 heron", "9: the part heron has no pins"),
+    ("part kite 0x11 4\nin A\nchip U kite", "10: kite has the same ID as wren"),
+    ("chip J1 wren", "8: J1 is already on the board"),
+    ("passive U1", "8: U1 is already on the board"),
+    ("chip U.3 wren", "8: the name U.3 can't have a dot"),
+    ("net A", "8: expected: net NAME PIN..."),
+    ("net ground U1.A", "8: ground is a rail, so leave out the word net"),
+    ("net U1.A U2.A", "8: U1.A is a pin, so it can't name a net"),
+    ("net J1.1 U2.A", "8: J1.1 is a pin, so it can't name a net"),
+    ("net J1.1.2 U2.A", "8: J1.1.2 is a pin, so it can't name a net"),
+    ("net AJ1.1 U2.A", "accepted"),
+    ("net U3.3 U1.A\nchip U3 wren", "accepted"),
+    ("net A U1.A\nnet A U2.A", "9: there's already a net A"),
+    ("net A U1.D", "8: there's no pin U1.D"),
+    ("net A J1", "8: there's no pin J1"),
+    ("net A J1.", "8: there's no pin J1."),
+    ("net A J1.1.2", "8: there's no pin J1.1.2"),
+    ("net A J1.1.", "8: there's no pin J1.1."),
+    ("net A J2.1", "8: there's no pin J2.1"),
+    ("net A U1.A U1.A", "8: U1.A is already on A"),
+    ("power U1.A\nnet A U1.A", "9: U1.A is already on power"),
+    ("net A J1.1\nnet B J1.1", "9: J1.1 is already on A"),
+  ] {
+    expect refusal(two_chips + lines) == expected
+  }
 }
 
 test "each pin of a hold becomes its net's holder" {
@@ -78,32 +94,27 @@ test "each pin of a hold becomes its net's holder" {
   expect_readers_agree(two_chips + nets)
 }
 
-// The lines start at number 10, and a later one has a mistake of its own.
-fn first_mistake(lines: Str) -> Text {
-  text = "{two_chips}net A U1.A U1.B U1.C J1.1\nground U2.C J1.2\n{lines}"
-  expect_readers_agree(text)
-  _ = parse(text + "\nwire") catch e {
-    if e is Invalid(invalid) { return "{invalid.line}: {invalid.message}" }
+// The last line has a mistake too, so a hold that's only checked at the end would be noticed.
+test "a holder has to be a driver on an earlier net that isn't held yet" {
+  for (lines, expected) in [
+    ("hold", "10: expected: hold low PIN... or hold high PIN..."),
+    ("hold low # U1.A", "10: expected: hold low PIN... or hold high PIN..."),
+    ("hold LOW U1.A", "10: expected: hold low PIN... or hold high PIN..."),
+    ("hold high U1.B", "10: U1.B can't drive, so it can't hold a net"),
+    ("hold low U2.A", "10: no earlier net has U2.A"),
+    ("hold low U2.C", "10: no earlier net has U2.C"),
+    ("hold low J1.2", "10: no earlier net has J1.2"),
+    ("hold low A", "10: no earlier net has A"),
+    ("hold low U2.A\nnet B U2.A", "10: no earlier net has U2.A"),
+    ("hold low J1.3\nnet B J1.3", "10: no earlier net has J1.3"),
+    ("chip U3 wren\nhold low U3.A", "11: no earlier net has U3.A"),
+    ("hold low U1.A U1.A", "10: A is already held"),
+    ("hold low U1.C\nhold high J1.1", "11: A is already held"),
+    ("hold low U1.A", "11: a board has no statement wire"),
+  ] {
+    expect refusal("{one_net}{lines}\nwire") == expected
+    expect_readers_agree(one_net + lines)
   }
-
-  "accepted"
-}
-
-test first_mistake {
-  "hold"                          => "10: expected: hold low PIN... or hold high PIN..."
-  "hold low # U1.A"               => "10: expected: hold low PIN... or hold high PIN..."
-  "hold LOW U1.A"                 => "10: expected: hold low PIN... or hold high PIN..."
-  "hold high U1.B"                => "10: U1.B can't drive, so it can't hold a net"
-  "hold low U2.A"                 => "10: no earlier net has U2.A"
-  "hold low U2.C"                 => "10: no earlier net has U2.C"
-  "hold low J1.2"                 => "10: no earlier net has J1.2"
-  "hold low A"                    => "10: no earlier net has A"
-  "hold low U2.A\nnet B U2.A"     => "10: no earlier net has U2.A"
-  "hold low J1.3\nnet B J1.3"     => "10: no earlier net has J1.3"
-  "chip U3 wren\nhold low U3.A"   => "11: no earlier net has U3.A"
-  "hold low U1.A U1.A"            => "10: A is already held"
-  "hold low U1.C\nhold high J1.1" => "11: A is already held"
-  "hold low U1.A"                 => "11: a board has no statement wire"
 }
 
 test "a waiver has to name a rail or an earlier net" {
@@ -120,7 +131,8 @@ test "a waiver has to name a rail or an earlier net" {
     ("waive A B\nnet A U2.A", "10: there's no earlier net B"),
     ("waive A A ground power", "11: a board has no statement wire"),
   ] {
-    expect first_mistake(lines) == expected
+    expect refusal("{one_net}{lines}\nwire") == expected
+    expect_readers_agree(one_net + lines)
   }
 }
 
@@ -135,15 +147,6 @@ test "just the nets that are named have waivers" {
     == [power, 3, 5, 6]
 
   expect_readers_agree(text)
-}
-
-// Near the end of a text, every line is left to the careful reader.
-fn padded(text: Str) -> Text { "{text}\n#{"-".repeat(margin)}" }
-
-fn expect_readers_agree(text: Str) {
-  careful: Board? = parse_carefully(padded(text)) catch _ { none }
-  quick: Board? = parse_quickly(padded(text)) catch _ { none }
-  expect quick == careful
 }
 
 test "the quick reader makes the careful one's board, or refuses with it" (seed: u64) {
@@ -225,19 +228,9 @@ test "a line is refused if the space before any chip's pin is lost or mistyped" 
       slip = slips[rng.below(slips.size)]
       var spoiled = copy lines
       spoiled[index] = "{words[..at].join(" ")}{slip}{words[at..].join(" ")}"
-      expect refused_line(spoiled.join("\n")) == index + 1
+      expect refusal(spoiled.join("\n")).starts_with("{index + 1}: ")
     }
   }
-}
-
-fn refused_line(text: Str) -> Int? {
-  expect_readers_agree(text)
-  _ = parse(text) catch e {
-    if e is Invalid(invalid) { return invalid.line }
-    panic("the board has chips and connections")
-  }
-
-  none
 }
 
 // With so few letters, one name is often inside another.
@@ -259,9 +252,9 @@ test "a net's name is refused just if it has any chip's pin in it" (seed: u64) {
   for _ in 0..30 {
     (name, early) = (short_word(edit rng, letters, 10), rng.below(chips.size + 1))
     head = two_chips + declarations[..early].join("")
-    line = refused_line("{head}net {name} U1.A\n{declarations[early..].join("")}")
+    answer = refusal("{head}net {name} U1.A\n{declarations[early..].join("")}")
     has_pin = labels.any(label => name.contains(label))
-    expect line == if has_pin { head.count("\n") + 1 } else { none }
+    expect answer.starts_with(if has_pin { "{head.count("\n") + 1}: " } else { "accepted" })
   }
 }
 
