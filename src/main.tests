@@ -27,104 +27,129 @@ fn run_on(board: Str, unit: Str) -> CommandResult {
   run_command("board unit")
 }
 
-// What a test of two chips prints, given the lines after its first.
+fn expect_same_as_plain(board: Str, unit: Str) {
+  expect run_on(board, unit) == run_plain(board, unit)
+}
+
+// Both the command and its plain version have to give this result.
+fn expect_result(board: Str, unit: Str, expected: CommandResult) {
+  expect run_on(board, unit) == expected
+  expect run_plain(board, unit) == expected
+}
+
+fn run_plain(board: Str, unit: Str) -> CommandResult {
+  (exit_code, text) = plain.run(board, unit)
+  if exit_code == 2 { refused(text) } else { CommandResult { exit_code, stdout: text } }
+}
+
 fn reported(exit_code: u8, lines: [Str]) -> CommandResult {
-  CommandResult { exit_code, stdout: "chain     2 chips, as described\n{lines.join("\n")}\n" }
+  CommandResult { exit_code, stdout: "{lines.join("\n")}\n" }
 }
 
-test "a flawless unit passes" with scenarios {
-  with_tool(() => {
-    expect run_on(small_board, "") == reported(0, [
-      "patterns  4 counting, 0 to follow up",
-      "PASS: 4 connections, 4 passed, 0 failed, 0 untested",
-    ])
-  })
-}
-
-test "faults are printed by pin, together if they can't be told apart" with scenarios {
-  with_tool(() => {
-    expect run_on(small_board, "bridge U1.A U1.B\nopen U1.B U1.C") == reported(1, [
-      "patterns  4 counting, 0 to follow up",
-      "bridge    U1.A U2.A on DATA0 with U1.B U2.B on DATA1",
-      "open      U1.B on DATA1",
-      "open      one or more of U2.C U1.C on CLOCK",
-      "FAIL: 4 connections, 1 passed, 3 failed, 0 untested",
-    ])
-
-    expect run_on(small_board, "bridge U1.D ground") == reported(1, [
-      "patterns  4 counting, 0 to follow up",
-      "bridge    ground with U1.D U2.D on READY",
-      "untested  U1.D on READY: hidden by the bridge to a rail",
-      "FAIL: 4 connections, 3 passed, 1 failed, 0 untested",
-    ])
-  })
-}
-
-test "a silent one-way net may be open or held high" with scenarios {
-  board = small_board.replace("U2.C U1.C", "U1.D U1.C").replace("U1.D U2.D", "U2.C U2.D")
-  with_tool(() => {
-    result = run_on(board, "bridge U1.C power")
-    expect result == run_on(board, "open U1.C") and result == run_on(board, "open U1.D")
-    expect result == reported(1, [
-      "patterns  4 counting, 0 to follow up",
-      "open      one or more of U1.D U1.C on CLOCK, or else CLOCK is bridged to power",
-      "FAIL: 4 connections, 3 passed, 1 failed, 0 untested",
-    ])
-  })
-}
-
-test "a board with an untestable connection doesn't pass" with scenarios {
-  with_tool(() => {
-    expect run_on("passive J1\n{small_board} J1.7", "open J1.7") == reported(3, [
-      "patterns  4 counting, 0 to follow up",
-      "untested  J1.7 on READY: no test register",
-      "INCOMPLETE: 4 connections, 3 passed, 0 failed, 1 untested",
-    ])
-  })
-}
-
-test "a bridge between spare pins fails the board" with scenarios {
-  with_tool(() => {
-    expect run_on(small_board.trim_suffix("net READY U1.D U2.D"), "bridge U1.D U2.D")
-      == reported(1, [
-        "patterns  6 counting, 1 to follow up",
-        "bridge    U1.D (spare) with U2.D (spare)",
-        "FAIL: 3 connections, 3 passed, 0 failed, 0 untested",
-      ])
-  })
-}
-
-fn stopped(line: Str) -> CommandResult {
+fn stopped(reasons: [Str]) -> CommandResult {
+  lines = reasons.map(reason => "chain     {reason}\n").join("")
   verdict = "STOPPED: the chips differ from the description, so no connection was tested"
-  CommandResult { exit_code: 4, stdout: "chain     {line}\n{verdict}\n" }
-}
-
-test "the wrong chips stop the test" with scenarios {
-  with_tool(() => {
-    expect run_on(small_board, "fit U2 wren")
-      == stopped("U2: expected heron (0x000020b3), found wren (0x000010a1)")
-    expect run_on(small_board, "missing U1") == stopped("""
-      U1: expected wren (0x000010a1), found no answer
-      chain     U1 is missing, or else power is bridged to ground
-      """)
-    expect run_on(small_board, "part kite 0x7 2\nin A\nextra kite")
-      == stopped("after U2: expected the end of the chain, found another part (0x00000007)")
-    expect run_on(small_board, "part fake 0x10a1 5\nio A B C D\nfit U1 fake")
-      == stopped("U1: its instruction register doesn't have 4 bits")
-    expect run_on(small_board, "part fake 0x10a1 4\nio A B C\nfit U1 fake")
-      == stopped("U1: its pin register doesn't have 4 pins")
-  })
+  CommandResult { exit_code: 4, stdout: "{lines}{verdict}\n" }
 }
 
 fn refused(message: Str) -> CommandResult {
   CommandResult { exit_code: 2, stderr: "soldertest: {message}\n" }
 }
 
+test "a flawless unit passes" with scenarios {
+  with_tool(() => {
+    expect_result(small_board, "", reported(0, [
+      "chain     2 chips, as described",
+      "patterns  4 counting, 0 to follow up",
+      "PASS: 4 connections, 4 passed, 0 failed, 0 untested",
+    ]))
+  })
+}
+
+test "faults are printed by pin, together if they can't be told apart" with scenarios {
+  with_tool(() => {
+    expect_result(small_board, "bridge U1.A U1.B\nopen U1.B U1.C", reported(1, [
+      "chain     2 chips, as described",
+      "patterns  4 counting, 0 to follow up",
+      "bridge    U1.A U2.A on DATA0 with U1.B U2.B on DATA1",
+      "open      U1.B on DATA1",
+      "open      one or more of U2.C U1.C on CLOCK",
+      "FAIL: 4 connections, 1 passed, 3 failed, 0 untested",
+    ]))
+
+    expect_result(small_board, "bridge U1.D ground", reported(1, [
+      "chain     2 chips, as described",
+      "patterns  4 counting, 0 to follow up",
+      "bridge    ground with U1.D U2.D on READY",
+      "untested  U1.D on READY: hidden by the bridge to a rail",
+      "FAIL: 4 connections, 3 passed, 1 failed, 0 untested",
+    ]))
+  })
+}
+
+test "a silent one-way net may be open or held high" with scenarios {
+  board = small_board.replace("U2.C U1.C", "U1.D U1.C").replace("U1.D U2.D", "U2.C U2.D")
+  with_tool(() => {
+    for unit in ["bridge U1.C power", "open U1.C", "open U1.D"] {
+      expect_result(board, unit, reported(1, [
+        "chain     2 chips, as described",
+        "patterns  4 counting, 0 to follow up",
+        "open      one or more of U1.D U1.C on CLOCK, or else CLOCK is bridged to power",
+        "FAIL: 4 connections, 3 passed, 1 failed, 0 untested",
+      ]))
+    }
+  })
+}
+
+test "a board with an untestable connection doesn't pass" with scenarios {
+  with_tool(() => {
+    expect_result("passive J1\n{small_board} J1.7", "open J1.7", reported(3, [
+      "chain     2 chips, as described",
+      "patterns  4 counting, 0 to follow up",
+      "untested  J1.7 on READY: no test register",
+      "INCOMPLETE: 4 connections, 3 passed, 0 failed, 1 untested",
+    ]))
+  })
+}
+
+test "a bridge between spare pins fails the board" with scenarios {
+  board = small_board.trim_suffix("net READY U1.D U2.D")
+  with_tool(() => {
+    expect_result(board, "bridge U1.D U2.D", reported(1, [
+      "chain     2 chips, as described",
+      "patterns  6 counting, 1 to follow up",
+      "bridge    U1.D (spare) with U2.D (spare)",
+      "FAIL: 3 connections, 3 passed, 0 failed, 0 untested",
+    ]))
+  })
+}
+
+test "the wrong chips stop the test" with scenarios {
+  with_tool(() => {
+    expect_result(small_board, "fit U2 wren", stopped([
+      "U2: expected heron (0x000020b3), found wren (0x000010a1)",
+    ]))
+    expect_result(small_board, "missing U1", stopped([
+      "U1: expected wren (0x000010a1), found no answer",
+      "U1 is missing, or else power is bridged to ground",
+    ]))
+    expect_result(small_board, "part kite 0x7 2\nin A\nextra kite", stopped([
+      "after U2: expected the end of the chain, found another part (0x00000007)",
+    ]))
+    expect_result(small_board, "part fake 0x10a1 5\nio A B C D\nfit U1 fake", stopped([
+      "U1: its instruction register doesn't have 4 bits",
+    ]))
+    expect_result(small_board, "part fake 0x10a1 4\nio A B C\nfit U1 fake", stopped([
+      "U1: its pin register doesn't have 4 pins",
+    ]))
+  })
+}
+
 test "a mistake in the input is reported with its file and line" with scenarios {
   with_tool(() => {
-    expect run_on("", "") == refused("board: the board has no chips")
-    expect run_on("\nchip U1 wren", "") == refused("board:2: there's no part wren")
-    expect run_on(small_board, "open U3.A") == refused("unit:1: there's no pin U3.A")
+    expect_result("", "", refused("board: the board has no chips"))
+    expect_result("\nchip U1 wren", "", refused("board:2: there's no part wren"))
+    expect_result(small_board, "open U3.A", refused("unit:1: there's no pin U3.A"))
     expect run_command("board other") == refused("other: no such file or folder")
     expect run_command("board").exit_code == 2
     expect run_command("--help").stdout.contains("usage")
@@ -134,10 +159,16 @@ test "a mistake in the input is reported with its file and line" with scenarios 
 test "a net can't be named for a pin that's declared later" with scenarios {
   head = "part p 0x1 2\nio A\nchip U1 p\nchip U2 p\n"
   with_tool(() => {
-    expect run_on(head + "net U3.A U1.A U2.A\nchip U3 p", "open U3.A")
-      == refused("board:5: U3.A is a pin, so it can't name a net")
-    expect run_on(head + "net J1.1 U1.A U2.A\npassive J1", "")
-      == refused("board:5: J1.1 is a pin, so it can't name a net")
+    expect_result(
+      head + "net U3.A U1.A U2.A\nchip U3 p",
+      "open U3.A",
+      refused("board:5: U3.A is a pin, so it can't name a net"),
+    )
+    expect_result(
+      head + "net J1.1 U1.A U2.A\npassive J1",
+      "",
+      refused("board:5: J1.1 is a pin, so it can't name a net"),
+    )
   })
 }
 
@@ -145,7 +176,7 @@ test "a no-break space doesn't hide a pin in the word before it" with scenarios 
   head = "part p 0x1 2\nio A B C\nchip U p\npassive J\n"
   with_tool(() => {
     for line in ["net X\u{a0}U.A U.B U.C", "net X J.1\u{a0}U.A U.B U.C"] {
-      expect run_on(head + line, "open U.A") == refused("board:5: a space isn't ASCII")
+      expect_result(head + line, "open U.A", refused("board:5: a space isn't ASCII"))
     }
   })
 }
@@ -156,25 +187,25 @@ test "a board with no connections is refused, whatever its unit is like" with sc
   with_tool(() => {
     for rest in ["", "passive J1\nground\npower\n", "# net X U1.A U2.A\n"] {
       for unit in ["open U1.A\n", "", "missing U1\n", "open U3.A\n"] {
-        expect run_on(unwired_board + rest, unit) == refused("board: the board has no connections")
-        expect_same_as_plain(unwired_board + rest, unit)
+        expect_result(unwired_board + rest, unit, refused("board: the board has no connections"))
       }
     }
 
     expect run_command("board other") == refused("board: the board has no connections")
-    expect run_on(unwired_board + "net X", "") == refused("board:5: expected: net NAME PIN...")
-    expect run_on("passive J1\nground", "") == refused("board: the board has no chips")
+    expect_result(unwired_board + "net X", "", refused("board:5: expected: net NAME PIN..."))
+    expect_result("passive J1\nground", "", refused("board: the board has no chips"))
   })
 }
 
 test "one connection is enough, even if it can't be tested" with scenarios {
   head = unwired_board + "passive J1\n"
   with_tool(() => {
-    expect run_on(head + "ground J1.1\n", "") == reported(3, [
+    expect_result(head + "ground J1.1\n", "", reported(3, [
+      "chain     2 chips, as described",
       "patterns  4 counting, 0 to follow up",
       "untested  J1.1 on ground: no test register",
       "INCOMPLETE: 1 connection, 0 passed, 0 failed, 1 untested",
-    ])
+    ]))
 
     for line in ["power J1.1", "power U1.A", "net X J1.1", "net X U1.A"] {
       expect run_on(head + line, "").stdout.contains("\nINCOMPLETE: 1 connection,")
@@ -192,9 +223,12 @@ test "a comment doesn't hide the next statement" with scenarios {
   net = unwired_board + "net X U1.A U2.A"
   with_tool(() => {
     for ending in samples.bad_endings {
-      expect run_on("{net} # data{ending}net Y U1.B U2.B\n", "open U1.B\n") == bad_ending("board:5")
-      expect run_on("{net}\nnet Y U1.B U2.B\n", "\r\n# from the oven{ending}open U1.B\n")
-        == bad_ending("unit:2")
+      expect_result("{net} # data{ending}net Y U1.B U2.B\n", "open U1.B\n", bad_ending("board:5"))
+      expect_result(
+        "{net}\nnet Y U1.B U2.B\n",
+        "\r\n# from the oven{ending}open U1.B\n",
+        bad_ending("unit:2"),
+      )
     }
   })
 }
@@ -203,8 +237,8 @@ test "a bad ending is refused at a file's very end" with scenarios {
   board = unwired_board + "net X U1.A U2.A\nnet Y U1.B U2.B"
   with_tool(() => {
     for ending in samples.bad_endings {
-      expect run_on(board + ending, "") == bad_ending("board:6")
-      expect run_on(board, ending) == bad_ending("unit:1")
+      expect_result(board + ending, "", bad_ending("board:6"))
+      expect_result(board, ending, bad_ending("unit:1"))
     }
   })
 }
@@ -225,11 +259,11 @@ test "a bad ending is refused on its own line, wherever it is in either file" (s
 
 test "a bad ending comes after an earlier line's mistake, and before any other" with scenarios {
   with_tool(() => {
-    expect run_on("wire\n\r", "") == refused("board:1: a board has no statement wire")
+    expect_result("wire\n\r", "", refused("board:1: a board has no statement wire"))
     for line in ["wire \r ", "part \u{1b} \u{a0} # \r\r\nwire", "\r"] {
-      expect run_on(line, "") == bad_ending("board:1")
-      expect run_on(unwired_board + line, "\r") == bad_ending("board:5")
-      expect run_on(small_board, line) == bad_ending("unit:1")
+      expect_result(line, "", bad_ending("board:1"))
+      expect_result(unwired_board + line, "\r", bad_ending("board:5"))
+      expect_result(small_board, line, bad_ending("unit:1"))
     }
   })
 }
@@ -238,11 +272,12 @@ test "LF and CR LF may be mixed, and a comment may hold any other text" with sce
   with_tool(() => {
     for comment in ["10\u{a0}kΩ", samples.odd_comment] {
       board = "{unwired_board}net X U1.A U2.A\r\nnet Y U1.B U2.B # {comment}\r\n"
-      expect run_on(board, "# from the oven\r\nopen U1.B") == reported(1, [
+      expect_result(board, "# from the oven\r\nopen U1.B", reported(1, [
+        "chain     2 chips, as described",
         "patterns  2 counting, 1 to follow up",
         "open      one or more of U1.B U2.B on Y",
         "FAIL: 2 connections, 1 passed, 1 failed, 0 untested",
-      ])
+      ]))
     }
   })
 }
@@ -302,12 +337,6 @@ test "the README shows what a good unit prints with waivers" with scenarios {
     expect result.exit_code == 0 and readme.contains("\n\n    {waiver}\n\n")
     expect readme.contains("prints\n\n    {shown}\n\n")
   })
-}
-
-fn expect_same_as_plain(board: Str, unit: Str) {
-  (exit_code, text) = plain.run(board, unit)
-  expected = if exit_code == 2 { refused(text) } else { CommandResult { exit_code, stdout: text } }
-  expect run_on(board, unit) == expected
 }
 
 test "the example's reports are the plain version's" with scenarios {
@@ -385,29 +414,24 @@ const held_board = """
   hold high U1.CS
   """
 
-// The plain version has to give this report too.
-fn expect_report(board: Str, unit: Str, exit_code: u8, lines: [Str]) {
-  stdout = "chain     3 chips, as described\n{lines.join("\n")}\n"
-  expect run_on(board, unit) == CommandResult { exit_code, stdout }
-  expect_same_as_plain(board, unit)
-}
-
 test "a good unit's held nets neither pass nor fail" with scenarios {
   with_tool(() => {
-    expect_report(held_board, "", 3, [
+    expect_result(held_board, "", reported(3, [
+      "chain     3 chips, as described",
       "patterns  4 counting, 0 to follow up",
       "untested  U1.CS U2.CS U3.CS on SELECT: held high",
       "untested  U1.EN on ENABLE: held low",
       "untested  U1.RST U3.WD on RESET: held low",
       "untested  X1.3 on READY: no test register",
       "INCOMPLETE: 7 connections, 3 passed, 0 failed, 4 untested",
-    ])
+    ]))
   })
 }
 
 test "a reader that misses its net's low level is open, alone or with the holder" with scenarios {
   with_tool(() => {
-    expect_report(held_board, "open U3.RST\nopen U2.EN\nbridge U1.A U1.B", 1, [
+    expect_result(held_board, "open U3.RST\nopen U2.EN\nbridge U1.A U1.B", reported(1, [
+      "chain     3 chips, as described",
       "patterns  4 counting, 1 to follow up",
       "bridge    U1.A U2.A on D0 with U1.B U2.B on D1",
       "open      one or more of U1.EN U2.EN on ENABLE",
@@ -416,9 +440,10 @@ test "a reader that misses its net's low level is open, alone or with the holder
       "untested  U1.RST U3.WD on RESET: held low",
       "untested  X1.3 on READY: no test register",
       "FAIL: 7 connections, 1 passed, 4 failed, 2 untested",
-    ])
+    ]))
 
-    expect_report(held_board, "open X1.3\nopen U1.RST\nbridge U2.EN power", 1, [
+    expect_result(held_board, "open X1.3\nopen U1.RST\nbridge U2.EN power", reported(1, [
+      "chain     3 chips, as described",
       "patterns  4 counting, 0 to follow up",
       "bridge    power with U1.EN U2.EN on ENABLE",
       "open      one or more of U1.RST U2.RST U3.RST on RESET, or else RESET is bridged to power",
@@ -427,13 +452,14 @@ test "a reader that misses its net's low level is open, alone or with the holder
       "untested  U2.EN on ENABLE: held low",
       "untested  U3.WD on RESET: held low",
       "FAIL: 7 connections, 3 passed, 3 failed, 1 untested",
-    ])
+    ]))
   })
 }
 
 test "a held net that follows another's driver is bridged to it" with scenarios {
   with_tool(() => {
-    expect_report(held_board, "open U3.CS\nbridge U1.C U1.CS", 1, [
+    expect_result(held_board, "open U3.CS\nbridge U1.C U1.CS", reported(1, [
+      "chain     3 chips, as described",
       "patterns  4 counting, 0 to follow up",
       "bridge    U1.C U2.C on D2 with U1.CS U2.CS U3.CS on SELECT",
       "open      U3.CS on SELECT",
@@ -441,9 +467,10 @@ test "a held net that follows another's driver is bridged to it" with scenarios 
       "untested  U1.RST U3.WD on RESET: held low",
       "untested  X1.3 on READY: no test register",
       "FAIL: 7 connections, 2 passed, 2 failed, 3 untested",
-    ])
+    ]))
 
-    expect_report(held_board, "open U1.RST\nbridge U2.RST U2.A", 1, [
+    expect_result(held_board, "open U1.RST\nbridge U2.RST U2.A", reported(1, [
+      "chain     3 chips, as described",
       "patterns  4 counting, 0 to follow up",
       "bridge    U1.A U2.A on D0 with U1.RST U2.RST U3.RST U3.WD on RESET",
       "open      U1.RST on RESET",
@@ -452,14 +479,15 @@ test "a held net that follows another's driver is bridged to it" with scenarios 
       "untested  U3.WD on RESET: held low",
       "untested  X1.3 on READY: no test register",
       "FAIL: 7 connections, 2 passed, 2 failed, 3 untested",
-    ])
+    ]))
   })
 }
 
 test "a passive holder that's named as open isn't also listed as untested" with scenarios {
   with_tool(() => {
     board = held_board.replace("READY X1.3", "READY X1.3 X1.4")
-    expect_report(board, "open X1.3\nbridge X1.4 U1.A", 1, [
+    expect_result(board, "open X1.3\nbridge X1.4 U1.A", reported(1, [
+      "chain     3 chips, as described",
       "patterns  4 counting, 0 to follow up",
       "bridge    U1.A U2.A on D0 with U1.PG X1.3 X1.4 on READY",
       "open      X1.3 on READY",
@@ -468,22 +496,25 @@ test "a passive holder that's named as open isn't also listed as untested" with 
       "untested  U1.RST U3.WD on RESET: held low",
       "untested  X1.4 on READY: no test register",
       "FAIL: 7 connections, 2 passed, 2 failed, 3 untested",
-    ])
+    ]))
   })
 }
 
 test "a bad hold is refused on its line" with scenarios {
   with_tool(() => {
-    expect run_on(held_board + "\nhold low U3.WD\n", "")
-      == refused("board:25: RESET is already held")
-    expect run_on(held_board.replace("high U1.CS", "high U2.CS"), "")
-      == refused("board:24: U2.CS can't drive, so it can't hold a net")
+    expect_result(held_board + "\nhold low U3.WD\n", "", refused("board:25: RESET is already held"))
+    expect_result(
+      held_board.replace("high U1.CS", "high U2.CS"),
+      "",
+      refused("board:24: U2.CS can't drive, so it can't hold a net"),
+    )
   })
 }
 
 test "a net that's low at rest may touch ground or any net that's held low" with scenarios {
   with_tool(() => {
-    expect_report(held_board, "bridge U1.A U1.RST\nbridge U2.B ground", 1, [
+    expect_result(held_board, "bridge U1.A U1.RST\nbridge U2.B ground", reported(1, [
+      "chain     3 chips, as described",
       "patterns  4 counting, 0 to follow up",
       "bridge    U1.A U2.A on D0 with one or more of ground ENABLE RESET READY",
       "bridge    U1.B U2.B on D1 with one or more of ground ENABLE RESET READY",
@@ -492,10 +523,12 @@ test "a net that's low at rest may touch ground or any net that's held low" with
       "untested  U1.RST U3.WD on RESET: held low",
       "untested  X1.3 on READY: no test register",
       "FAIL: 7 connections, 1 passed, 5 failed, 1 untested",
-    ])
+    ]))
 
     board = held_board.replace("net D0 U1.A U2.A", "ground U2.A")
-    expect_report(board, "bridge U1.B U1.C\nbridge U1.A X1.3\nbridge U1.CS ground\nopen U2.CS", 1, [
+    unit = "bridge U1.B U1.C\nbridge U1.A X1.3\nbridge U1.CS ground\nopen U2.CS"
+    expect_result(board, unit, reported(1, [
+      "chain     3 chips, as described",
       "patterns  4 counting, 1 to follow up",
       "bridge    U1.CS U2.CS U3.CS on SELECT with one or more of ground ENABLE RESET READY",
       "bridge    U1.A (spare) with one or more of ground ENABLE RESET READY",
@@ -505,7 +538,7 @@ test "a net that's low at rest may touch ground or any net that's held low" with
       "untested  U1.RST U3.WD on RESET: held low",
       "untested  X1.3 on READY: no test register",
       "FAIL: 7 connections, 0 passed, 7 failed, 0 untested",
-    ])
+    ]))
   })
 }
 
@@ -538,16 +571,11 @@ const board_with_gaps = """
   net CLOCK U1.D U2.D
   """
 
-// The plain version has to give this result too.
-fn expect_result(board: Str, unit: Str, result: CommandResult) {
-  expect run_on(board, unit) == result
-  expect_same_as_plain(board, unit)
-}
-
 test "a good unit passes just if all its gaps are waived" with scenarios {
   with_tool(() => {
     board = "{board_with_gaps}\nwaive SERIAL BUS # by X-ray\nwaive power\n"
     expect_result(board, "", reported(0, [
+      "chain     2 chips, as described",
       "patterns  4 counting, 0 to follow up",
       "waived    U2.E on power: an open joint would read high too",
       "waived    J1.1 on BUS: no test register",
@@ -557,6 +585,7 @@ test "a good unit passes just if all its gaps are waived" with scenarios {
     ]))
 
     expect_result("{board_with_gaps}\nwaive BUS\n", "", reported(3, [
+      "chain     2 chips, as described",
       "patterns  4 counting, 0 to follow up",
       "untested  U2.E on power: an open joint would read high too",
       "waived    J1.1 on BUS: no test register",
@@ -570,6 +599,7 @@ test "a good unit passes just if all its gaps are waived" with scenarios {
 test "a waiver doesn't hide an open joint that's found" with scenarios {
   with_tool(() => {
     expect_result("{board_with_gaps}\nwaive power BUS SERIAL\n", "open U2.C\n", reported(1, [
+      "chain     2 chips, as described",
       "patterns  4 counting, 0 to follow up",
       "open      U2.C on BUS",
       "waived    U2.E on power: an open joint would read high too",
@@ -598,6 +628,7 @@ test "a held net can be waived, but still fails if it may be bridged" with scena
 
   with_tool(() => {
     expect_result(board, "", reported(0, [
+      "chain     2 chips, as described",
       "patterns  2 counting, 0 to follow up",
       "waived    U1.C U2.C on SELECT#: held high",
       "waived    U1.D on RESET#: held low",
@@ -606,6 +637,7 @@ test "a held net can be waived, but still fails if it may be bridged" with scena
     ]))
 
     expect_result(board, "bridge U1.A U1.D\n", reported(1, [
+      "chain     2 chips, as described",
       "patterns  2 counting, 0 to follow up",
       "bridge    U1.A U2.A on D0 with one or more of ground RESET# GOOD#",
       "waived    U1.C U2.C on SELECT#: held high",
@@ -621,6 +653,7 @@ test "a waiver that isn't needed only adds a count of 0" with scenarios {
   with_tool(() => {
     for waivers in ["waive D0 D0\nwaive ground\n", "waive power"] {
       expect_result(board + waivers, "", reported(0, [
+        "chain     2 chips, as described",
         "patterns  6 counting, 0 to follow up",
         "PASS: 2 connections, 2 passed, 0 failed, 0 untested, 0 waived",
       ]))
@@ -648,6 +681,7 @@ test "a unit doesn't pass on waivers alone" with scenarios {
   board = unwired_board + "passive J1\nnet X U1.A U2.A J1.1\nwaive X ground power\n"
   with_tool(() => {
     expect_result(board, "", reported(3, [
+      "chain     2 chips, as described",
       "patterns  4 counting, 0 to follow up",
       "waived    J1.1 on X: no test register",
       "INCOMPLETE: 1 connection, 0 passed, 0 failed, 0 untested, 1 waived",
@@ -655,8 +689,11 @@ test "a unit doesn't pass on waivers alone" with scenarios {
 
     expect run_on(board + "ground U1.B", "").stdout
       .ends_with("\nPASS: 2 connections, 1 passed, 0 failed, 0 untested, 1 waived\n")
-    expect run_on(unwired_board + "waive ground", "")
-      == refused("board: the board has no connections")
+    expect_result(
+      unwired_board + "waive ground",
+      "",
+      refused("board: the board has no connections"),
+    )
   })
 }
 
@@ -721,6 +758,7 @@ test "a net's name may have other dots" with scenarios {
   nets = "net VCC3.3 U1.B U2.B C3.1 # 10 µF\tby U1.B\r\nnet CPU1.Z U1.C U2.C\n"
   with_tool(() => {
     expect_result("{one_net}passive C3\n{nets}waive VCC3.3\n", "", reported(0, [
+      "chain     2 chips, as described",
       "patterns  4 counting, 0 to follow up",
       "waived    C3.1 on VCC3.3: no test register",
       "PASS: 3 connections, 2 passed, 0 failed, 0 untested, 1 waived",
@@ -743,17 +781,19 @@ test "a passive part's pin can't swallow the next pin" with scenarios {
 }
 
 test "a silent first chip may be missing, or the rails may be bridged" with scenarios {
-  both_causes = stopped("""
-    U1: expected p (0x00001001), found no answer
-    chain     U1 is missing, or else power is bridged to ground
-    """)
+  both_causes = stopped([
+    "U1: expected p (0x00001001), found no answer",
+    "U1 is missing, or else power is bridged to ground",
+  ])
 
   with_tool(() => {
     for unit in ["bridge ground power", "bridge U1.A ground\nbridge U2.A power\n", "missing U1\n"] {
       expect_result(one_net, unit, both_causes)
     }
 
-    expect_result(one_net, "missing U2\n", stopped("U2: expected p (0x00001001), found no answer"))
+    expect_result(one_net, "missing U2\n", stopped([
+      "U2: expected p (0x00001001), found no answer",
+    ]))
   })
 }
 
