@@ -1,0 +1,22 @@
+// The boards that more than one file's tests use.
+
+pub const small_board = """
+  part wren 0x10a1 4
+    io A B
+    in C
+    out D
+  part heron 0x20b3 6
+    io A B C D
+  chip U1 wren
+  chip U2 heron
+  net DATA0 U1.A U2.A
+  net DATA1 U1.B U2.B
+  net CLOCK U2.C U1.C
+  net READY U1.D U2.D
+  """
+
+// The lines after these start at number 5.
+pub const unwired_board = "part p 0x1001 4\nio A B\nchip U1 p\nchip U2 p\n"
+
+// The lines after these start at number 7.
+pub const one_net = "part p 0x1001 4\nio A B C\nchip U1 p\nchip U2 p\npassive J1\nnet X U1.A U2.A\n"
