@@ -20,3 +20,33 @@ pub const unwired_board = "part p 0x1001 4\nio A B\nchip U1 p\nchip U2 p\n"
 
 // The lines after these start at number 7.
 pub const one_net = "part p 0x1001 4\nio A B C\nchip U1 p\nchip U2 p\npassive J1\nnet X U1.A U2.A\n"
+
+// The lines after these start at number 9.
+pub const unlike_chips = """
+  part p 0x1001 4
+  io A B C
+  part q 0x1003 5
+  io A B
+  chip U1 p
+  chip U2 q
+  passive J1
+  net X U1.A U2.A
+  """
+
+// Two chips with pins of every kind, and no connections yet.
+pub const mixed_pins = """
+  part pU1 0x1001 2
+  io A
+  io B
+  in C
+  out D
+  out E
+  part pU2 0x1003 9
+  io A
+  io B
+  in C
+  out D
+  out E
+  chip U1 pU1
+  chip U2 pU2
+  """

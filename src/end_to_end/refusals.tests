@@ -2,7 +2,7 @@
 import server/scenarios { run_command }
 import /src/main { with_tool }
 import ./command { expect_result, refused, reported }
-import ./descriptions { one_net, small_board, unwired_board }
+import ./descriptions { one_net, small_board, unlike_chips, unwired_board }
 
 test "a mistake in the input is reported with its file and line" with scenarios {
   with_tool(() => {
@@ -12,6 +12,20 @@ test "a mistake in the input is reported with its file and line" with scenarios 
     expect run_command("board other") == refused("other: no such file or folder")
     expect run_command("board").exit_code == 2
     expect run_command("--help").stdout.contains("usage")
+  })
+}
+
+test "the first mistake is reported, unless it takes a later line to show it" with scenarios {
+  with_tool(() => {
+    for (lines, message) in [
+      ("hold low U1.B\nwaive Y\nnet Y U1.B U2.B\nwire\n", "9: no earlier net has U1.B"),
+      ("waive Y\nhold low U1.B\nnet Y U1.B U2.B\nwire\n", "9: there's no earlier net Y"),
+      ("net U3.A U1.B\nchip U3 p\nwaive Y\n", "11: there's no earlier net Y"),
+      ("net U3.A U1.B\nchip U3 p\nnet U3.B U1.C\n", "11: U3.B is a pin, so it can't name a net"),
+      ("net U3.A U1.B\nchip U3 p\nnet V3.3 U1.C\n", "9: U3.A is a pin, so it can't name a net"),
+    ] {
+      expect_result("{unlike_chips}\n{lines}", "", refused("board:{message}"))
+    }
   })
 }
 

@@ -2,7 +2,7 @@
 import server/scenarios
 import /src/main { with_tool }
 import ./command { expect_result, reported, run_on }
-import ./descriptions { small_board, unwired_board }
+import ./descriptions { mixed_pins, small_board, unwired_board }
 
 test "a flawless unit passes" with scenarios {
   with_tool(() => {
@@ -61,6 +61,20 @@ test "a bridge between spare pins fails the board" with scenarios {
   })
 }
 
+test "a bridge to a rail or to a spare pin has a line of its own" with scenarios {
+  board = "{mixed_pins}\nnet X U1.A U2.A\nnet Y U1.B U2.B\nnet CLOCK U1.D U2.C\n"
+  with_tool(() => {
+    expect_result(board, "bridge U1.D ground\nbridge U2.A U1.C\n", reported(1, [
+      "chain     2 chips, as described",
+      "patterns  6 counting, 0 to follow up",
+      "bridge    ground with U1.D U2.C on CLOCK",
+      "bridge    U1.A U2.A on X with U1.C (spare)",
+      "untested  U1.D on CLOCK: hidden by the bridge to a rail",
+      "FAIL: 3 connections, 1 passed, 2 failed, 0 untested",
+    ]))
+  })
+}
+
 test "a board with an untestable connection doesn't pass" with scenarios {
   with_tool(() => {
     expect_result("passive J1\n{small_board} J1.7", "open J1.7", reported(3, [
@@ -68,6 +82,20 @@ test "a board with an untestable connection doesn't pass" with scenarios {
       "patterns  4 counting, 0 to follow up",
       "untested  J1.7 on READY: no test register",
       "INCOMPLETE: 4 connections, 3 passed, 0 failed, 1 untested",
+    ]))
+  })
+}
+
+test "each untested line says why the chain can't test its pins" with scenarios {
+  board = "{mixed_pins}\nground U1.E\nnet X U1.A U2.A\nnet INS U1.C U2.C\nnet OUTS U1.D U2.D\n"
+  with_tool(() => {
+    expect_result(board, "", reported(3, [
+      "chain     2 chips, as described",
+      "patterns  8 counting, 0 to follow up",
+      "untested  U1.E on ground: an output can't be driven against ground",
+      "untested  U1.C U2.C on INS: no pin can drive",
+      "untested  U1.D U2.D on OUTS: no pin can read",
+      "INCOMPLETE: 4 connections, 1 passed, 0 failed, 3 untested",
     ]))
   })
 }

@@ -4,7 +4,7 @@ import server/scenarios
 import /src/main { with_tool }
 import /src/samples
 import ./command { expect_result, refused, reported, run_on }
-import ./descriptions { unwired_board }
+import ./descriptions { mixed_pins, unwired_board }
 
 const two_parts = """
   part pU1 0x1001 2
@@ -112,6 +112,30 @@ test "a held net can be waived, but still fails if it may be bridged" with scena
   })
 }
 
+test "a waiver doesn't hide a passive holder's open joint" with scenarios {
+  board = """
+    {mixed_pins}
+    passive PS1
+    net X U1.A U2.A
+    net Y U1.B U2.B
+    net GOOD PS1.4 U1.C PS1.5 U2.C
+    hold low PS1.4
+    waive GOOD
+    """
+
+  with_tool(() => {
+    expect_result(board, "open PS1.4\nopen U2.C\nbridge U1.A PS1.5\n", reported(1, [
+      "chain     2 chips, as described",
+      "patterns  6 counting, 0 to follow up",
+      "bridge    U1.A U2.A on X with U1.C U2.C PS1.4 PS1.5 on GOOD",
+      "open      U2.C on GOOD",
+      "open      PS1.4 on GOOD",
+      "untested  PS1.5 on GOOD: no test register",
+      "FAIL: 3 connections, 1 passed, 2 failed, 0 untested, 0 waived",
+    ]))
+  })
+}
+
 test "a waiver that isn't needed only adds a count of 0" with scenarios {
   board = "{two_parts}\nnet D0 U1.A U2.A\nnet CLOCK U1.D U2.D\n"
   with_tool(() => {
@@ -131,6 +155,13 @@ test "a unit doesn't pass on waivers alone" with scenarios {
     expect_result(board, "", reported(3, [
       "chain     2 chips, as described",
       "patterns  4 counting, 0 to follow up",
+      "waived    J1.1 on X: no test register",
+      "INCOMPLETE: 1 connection, 0 passed, 0 failed, 0 untested, 1 waived",
+    ]))
+
+    expect_result("{mixed_pins}\npassive J1\nnet X U1.A U2.A J1.1\nwaive X\n", "", reported(3, [
+      "chain     2 chips, as described",
+      "patterns  6 counting, 0 to follow up",
       "waived    J1.1 on X: no test register",
       "INCOMPLETE: 1 connection, 0 passed, 0 failed, 0 untested, 1 waived",
     ]))
