@@ -7,7 +7,9 @@ import ./bits { Bits }
 import ./names { NameList, NameTable, max_short_size }
 import ./parts { Catalog, Part }
 import ./statements { Invalid, Statement, each_statement }
-import ./nets { Hold, Level, Listing, NetId, PinId, Terminal, Wiring, ground, is_rail, power }
+import ./nets {
+  Hold, Level, Listing, NetId, PinId, Terminal, Wiring, ground, is_rail, power, rail_count,
+}
 
 pub data Chip { name: Text, part: Frozen<Part>, first_pin: PinId }
 
@@ -28,7 +30,7 @@ pub type Board {
 }
   // Every board is well formed, however its description was read.
   claim are_end_to_end(@chips, @wiring.pin_count())
-  claim 2 <= @net_names.size() <= @wiring.net_count()
+  claim rail_count <= @net_names.size() <= @wiring.net_count()
   claim are_in_order(@passive_pins)
   claim has_no_bare_net(@wiring, @passive_pins)
   claim has_connection(@wiring, @passive_pins, @net_names.size())
@@ -51,14 +53,14 @@ spec fn are_in_order(passive_pins: [PassivePin]) -> Bool {
 
 // A net has at least one pin of some sort, unless it's a rail.
 spec fn has_no_bare_net(wiring: Wiring, passive_pins: [PassivePin]) -> Bool {
-  every net in 2..wiring.net_count() {
+  every net in rail_count..wiring.net_count() {
     wiring.starts[net] < wiring.starts[net + 1] or any pin in passive_pins { pin.net == net }
   }
 }
 
 // There's a named net besides the rails, or a rail has a pin of some sort.
 spec fn has_connection(wiring: Wiring, passive_pins: [PassivePin], first_spare: Int) -> Bool {
-  first_spare > 2 or any rail in 0..2 {
+  first_spare > rail_count or any rail in 0..rail_count {
     wiring.rail_pins[rail].size > 0 or any pin in passive_pins { pin.net == rail }
   }
 }
@@ -73,7 +75,7 @@ pub fn Board.has_waiver(self, net: NetId) -> Bool { net < @waived.size and @waiv
 
 // Neither a spare pin nor an unused rail is an intended connection.
 pub spec fn Board.is_intended(self, net: Int) -> Bool {
-  if not 0 <= net < 2 { return 2 <= net < @first_spare() }
+  if not 0 <= net < rail_count { return rail_count <= net < @first_spare() }
   @wiring.rail_pins[net].size > 0 or any pin in @passive_pins { pin.net == net }
 }
 

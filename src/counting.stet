@@ -5,7 +5,7 @@ part of tester
 fn count_off(wiring: Wiring, idle: Pattern, take rounds: List<Round>, edit seen: Evidence) -> Int {
   proved require every round in rounds { survey.is_round(wiring, round.drivers) }
   proved require seen.is_for(wiring), safety.is_idle(wiring, idle)
-  proved require every round in rounds { round.is_within(wiring, 2, wiring.net_count()) }
+  proved require every round in rounds { round.is_within(wiring, rail_count, wiring.net_count()) }
   claim seen.is_for(wiring)
   claim every pin in 0..wiring.pin_count() {
     if wiring.reads(pin) and not seen.has_misread(pin) {

@@ -5,7 +5,7 @@ import ./bits { Bits }
 import ./boards { Board, PassivePin }
 import ./cells { pins_per_line }
 import ./evidence { Evidence }
-import ./nets { Hold, NetId, PinId, Wiring, ground, is_rail, power }
+import ./nets { Hold, NetId, PinId, Wiring, ground, is_rail, power, rail_count }
 import ./solder { Solder }
 import ./survey
 import ./touching { Touching }
@@ -390,7 +390,7 @@ fn nets_in_doubt(board: Board, seen: Evidence, bridges: [List<NetId>]) -> Bits {
   }
 
   var in_doubt = nets_with_odd_pins(board, seen)
-  prove every id in 2..board.first_spare() {
+  prove every id in rail_count..board.first_spare() {
     if not in_doubt.has(id) and board.wiring.listed(id).size > 0 {
       is_sound(board.wiring, seen, id)
     }

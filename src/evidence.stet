@@ -3,7 +3,7 @@ part round_notes, proofs/evidence
 
 import ./bits
 import ./cells { Cells, Line, has_cell, line_of, pins_per_line }
-import ./nets { NetId, PinId, Wiring, ground, is_rail, power }
+import ./nets { NetId, PinId, Wiring, ground, is_rail, power, rail_count }
 import ./outcomes { Outcome }
 import ./patterns { Counting, Lows, Mistake }
 import ./protocol { enable_cell, level_cell }
@@ -267,7 +267,7 @@ pub spec fn Evidence.suspects(self, wiring: Wiring, pin: Int) -> Bool {
   net = wiring.net_at(pin)
 
   // A reader that missed its own net's signal is already known to be open.
-  net >= 2
+  net >= rail_count
     and not wiring.is_held(net)
     and not @has_contact(pin)
     and @is_untraced(pin)

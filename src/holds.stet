@@ -7,7 +7,7 @@ pub type Level = low | high
 pub data Hold { holder: Terminal, level: Level }
 
 spec fn is_hold(net: Int, hold: Hold, kinds: Bits, pin_nets: [u32], net_count: Int) -> Bool {
-  2 <= net < net_count and match hold.holder {
+  rail_count <= net < net_count and match hold.holder {
     :scanned(pin) => pin < pin_nets.size and pin_nets[pin] == net and kinds.has(2 * pin + 1)
     :passive(_) => true
   }
@@ -29,7 +29,7 @@ spec fn are_holds(
 
 pub fn Wiring.set_holds(edit self, take holds: Map<NetId, Hold>) {
   for net, hold in holds {
-    if not 2 <= net < @net_count() { panic("a hold has no net") }
+    if not rail_count <= net < @net_count() { panic("a hold has no net") }
     if hold.holder is :scanned(pin) and (@net_of(pin) != net or not @kind_of(pin).can_drive) {
       panic("a holder can't drive its net")
     }

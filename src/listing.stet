@@ -8,7 +8,7 @@ const loose: u32 = 0xffff_ffff
 pub type Listing {
   pub kinds: Bits = Bits.new(),
   pub readonly pin_nets: List<u32> = [],  // of the pins that were given to `connect`
-  rail_pins: [List<u32>; 2] = [[], []],
+  rail_pins: [List<u32>; rail_count] = [[], []],
   members: List<u32> = [],
   starts: List<u32> = [0, 0, 0],
 }
@@ -98,30 +98,30 @@ inline fn has_kinds(word: u64, width: Width) -> Bool {
 simd fn are_in_order(starts: [u32], member_count: Size) -> Bool {
   claim result == are_starts(starts, member_count)
 
-  starts.size >= 3
-    and starts[2] == 0
+  starts.size > rail_count
+    and starts[rail_count] == 0
     and starts.last() == u32.of(member_count)
     and starts.is_sorted()
 }
 
 spec fn is_listed(
-  rail_pins: [List<u32>; 2],
+  rail_pins: [List<u32>; rail_count],
   members: [u32],
   starts: [u32],
   pin: Int,
   net: Int,
 ) -> Bool {
-  if 0 <= net < 2 {
+  if 0 <= net < rail_count {
     return any it in rail_pins[net] { it == pin }
   }
 
-  2 <= net < starts.size - 1
+  rail_count <= net < starts.size - 1
     and any at in 0..members.size { starts[net] <= at < starts[net + 1] and members[at] == pin }
 }
 
-fn tell_rails(rail_pins: [List<u32>; 2], edit pin_nets: [u32]) {
+fn tell_rails(rail_pins: [List<u32>; rail_count], edit pin_nets: [u32]) {
   claim every pin, net in pin_nets {
-    net == (old pin_nets)[pin] or (net < 2 and any it in rail_pins[net] { it == pin })
+    net == (old pin_nets)[pin] or (net < rail_count and any it in rail_pins[net] { it == pin })
   }
 
   for pin in rail_pins[ground] { pin_nets[pin] = ground }
@@ -131,7 +131,12 @@ fn tell_rails(rail_pins: [List<u32>; 2], edit pin_nets: [u32]) {
 const run_size = 1024
 
 // Puts each member on its net.
-fn tell_members(rail_pins: [List<u32>; 2], members: [u32], starts: [u32], edit pin_nets: [u32]) {
+fn tell_members(
+  rail_pins: [List<u32>; rail_count],
+  members: [u32],
+  starts: [u32],
+  edit pin_nets: [u32],
+) {
   proved require are_starts(starts, members.size)
   claim every pin, net in pin_nets {
     net == (old pin_nets)[pin] or is_listed(rail_pins, members, starts, pin, net)
@@ -139,7 +144,7 @@ fn tell_members(rail_pins: [List<u32>; 2], members: [u32], starts: [u32], edit p
 
   // Nets are short, so the end of a loop for each would be mispredicted. This marks where they
   // begin in a run of members, and then goes through the run.
-  var next_net = 3
+  var next_net = rail_count + 1
   for first in 0..members.size by run_size {
     pins = members[first..min(first + run_size, members.size)]
     var net = u32(next_net - 1), begun = [u32(0); run_size]
@@ -167,7 +172,7 @@ fn tell_members(rail_pins: [List<u32>; 2], members: [u32], starts: [u32], edit p
 }
 
 simd fn add_spare_nets(
-  rail_pins: [List<u32>; 2],
+  rail_pins: [List<u32>; rail_count],
   edit members: List<u32>,
   edit starts: List<u32>,
   edit pin_nets: [u32],
@@ -208,7 +213,7 @@ inline fn loose_pins(pin_nets: [u32]) -> u64 {
 
 proof fn listed_just_once(
   pin_nets: [u32],
-  rail_pins: [List<u32>; 2],
+  rail_pins: [List<u32>; rail_count],
   members: [u32],
   starts: [u32],
 ) {

@@ -14,6 +14,7 @@ pub type NetId = Size
 // Every board's first two nets are its rails.
 pub const ground = 0
 pub const power = 1
+pub const rail_count = 2
 
 pub fn is_rail(net: NetId) -> Bool { net == ground or net == power }
 
@@ -25,7 +26,7 @@ pub type Terminal = scanned(PinId) | passive(label: Size)
 pub type Wiring {
   pub readonly kinds: Bits,  // as in a Part
   pub readonly pin_nets: List<u32>,
-  pub readonly rail_pins: [List<u32>; 2],
+  pub readonly rail_pins: [List<u32>; rail_count],
   pub readonly members: List<u32>,
   pub readonly starts: List<u32>,
   pub readonly holds: Map<NetId, Hold> = Map(),
@@ -38,17 +39,22 @@ pub type Wiring {
   claim are_holds(@holds, @has_low_hold, @kinds, @pin_nets, @starts.size - 1)
 
 spec fn are_starts(starts: [u32], member_count: Int) -> Bool {
-  starts.size >= 3
-    and starts[2] == 0
+  starts.size > rail_count
+    and starts[rail_count] == 0
     and starts[starts.size - 1] == member_count
     and every later in 0..starts.size {
       every net in 0..later { starts[net] <= starts[later] }
     }
 }
 
-spec fn listed_on(rail_pins: [List<u32>; 2], members: [u32], starts: [u32], net: Int) -> [u32] {
-  if 0 <= net < 2 { return rail_pins[net] }
-  if not (2 <= net < starts.size - 1 and starts[net] <= starts[net + 1] <= members.size) {
+spec fn listed_on(
+  rail_pins: [List<u32>; rail_count],
+  members: [u32],
+  starts: [u32],
+  net: Int,
+) -> [u32] {
+  if 0 <= net < rail_count { return rail_pins[net] }
+  if not (rail_count <= net < starts.size - 1 and starts[net] <= starts[net + 1] <= members.size) {
     return []
   }
 
@@ -58,7 +64,7 @@ spec fn listed_on(rail_pins: [List<u32>; 2], members: [u32], starts: [u32], net:
 // The lists agree: each pin is listed once, on the net that it's said to be on.
 spec fn is_consistent(
   pin_nets: [u32],
-  rail_pins: [List<u32>; 2],
+  rail_pins: [List<u32>; rail_count],
   members: [u32],
   starts: [u32],
 ) -> Bool {

@@ -11,7 +11,7 @@ import cpu/simd512
 import ./bits
 import ./cells { Cells, Line, blank, has_cell, line_of, pins_per_line, words_per_line }
 import ./columns { Block }
-import ./nets { NetId, PinId, Wiring }
+import ./nets { NetId, PinId, Wiring, rail_count }
 import ./protocol { enable_cell, level_cell, level_cells, row_has }
 import ./safety
 import ./sparse { Pattern }
@@ -142,7 +142,7 @@ spec fn are_positions(wiring: Wiring, drivers: [u32], positions: [u32]) -> Bool 
     and drivers.size < absent
     and (every position, pin in drivers {
       wiring.pin_nets.get(pin) is some(net)
-        and 2 <= net < positions.size
+        and rail_count <= net < positions.size
         and positions[net] == position
         and survey.is_turn(wiring, pin, net)
     })
@@ -244,7 +244,7 @@ fn Counting.pair_count(self) -> Size { (@codes.width + 1) / 2 }
 
 pub fn Counting.start_round(edit self, wiring: Wiring, take round: Round) {
   require round.drivers.size < absent
-  proved require @is_for(wiring), round.is_within(wiring, 2, wiring.net_count())
+  proved require @is_for(wiring), round.is_within(wiring, rail_count, wiring.net_count())
   claim @drivers == (old round).drivers and @is_started(wiring)
 
   move_positions(wiring, @drivers, round, edit @positions)
@@ -262,7 +262,8 @@ pub fn Counting.start_round(edit self, wiring: Wiring, take round: Round) {
 
 fn move_positions(wiring: Wiring, last_drivers: [u32], round: Round, edit positions: [u32]) {
   proved require are_positions(wiring, last_drivers, positions)
-  proved require round.is_within(wiring, 2, wiring.net_count()), round.drivers.size < absent
+  proved require round.is_within(wiring, rail_count, wiring.net_count()),
+    round.drivers.size < absent
   claim are_positions(wiring, round.drivers, positions)
 
   if last_drivers.size < cells.lines_for(wiring.pin_count()) {
@@ -289,7 +290,7 @@ fn move_positions(wiring: Wiring, last_drivers: [u32], round: Round, edit positi
 
 fn few_reached(wiring: Wiring, round: Round, _positions: [u32]) -> Cells? {
   proved require are_positions(wiring, round.drivers, _positions)
-  proved require round.is_within(wiring, 2, wiring.net_count())
+  proved require round.is_within(wiring, rail_count, wiring.net_count())
   claim if result is some(pins) {
     pins.lines.size == cells.lines_for(wiring.pin_count())
       and every index, line in pins.lines { are_reached(wiring, _positions, index, line) }

@@ -52,7 +52,7 @@ fn Draft.add_nets(edit self, piece: Piece, first: Size, end: Size) {
   @catalog.end_part()
 
   // Boards tend to have three or four pins to a net.
-  if @listing.net_count() == 2 { @net_names.reserve(@listing.pin_count() / 3) }
+  if @listing.net_count() == rail_count { @net_names.reserve(@listing.pin_count() / 3) }
 
   labels = piece.passive_labels
   for label in labels[labels.partition_point(it => it.net < first)..] {

@@ -252,11 +252,11 @@ fn Draft.finish(take self, take wiring: Wiring, take waived: Bits) -> Board {
   for label, net in @passive_nets { passive_pins.push(PassivePin { net, label }) }
   passive_pins.sort_by(pin => pin.net)
 
-  if not 2 <= @net_names.size() <= wiring.net_count() { panic("a name has no net") }
+  if not rail_count <= @net_names.size() <= wiring.net_count() { panic("a name has no net") }
   check_chips(@chips, wiring.pin_count())
   check_nets(wiring, passive_pins)
   has_rail = has_any_pin(wiring, passive_pins, ground) or has_any_pin(wiring, passive_pins, power)
-  if @net_names.size() == 2 and not has_rail { fail NoConnections {} }
+  if @net_names.size() == rail_count and not has_rail { fail NoConnections {} }
 
   Board {
     catalog: take @catalog,
@@ -290,7 +290,7 @@ fn check_nets(wiring: Wiring, passive_pins: [PassivePin]) {
   claim has_no_bare_net(wiring, passive_pins)
 
   starts = wiring.starts[..]
-  for net in 2..starts.size - 1 {
+  for net in rail_count..starts.size - 1 {
     if starts[net] == starts[net + 1] and not has_passive_pin(passive_pins, net) {
       panic("a net has no pins")
     }

@@ -3,7 +3,7 @@ import masks
 import parallel
 import ./bits { Bits }
 import ./cells { Cells }
-import ./nets { NetId, PinId, Wiring, ground, power }
+import ./nets { NetId, PinId, Wiring, ground, power, rail_count }
 import ./protocol { level_cell, level_cells }
 
 // `nets` has each driver's net, which would be slow to look up again.
@@ -75,13 +75,13 @@ pub spec fn are_links(wiring: Wiring, is_linked: Cells) -> Bool {
 pub fn Survey.of(wiring: Wiring, nets_per_task: Size = 8192) -> Survey {
   require nets_per_task > 0
   claim are_links(wiring, result.is_linked)
-  claim every round in result.rounds { round.is_within(wiring, 2, wiring.net_count()) }
+  claim every round in result.rounds { round.is_within(wiring, rail_count, wiring.net_count()) }
 
   // No round has two drivers on a net, or one on a rail.
   claim every round in result.rounds { is_round(wiring, round.drivers) }
 
-  sections = parallel.filled_by((wiring.net_count() - 2).ceil_div(nets_per_task), task => {
-    from = 2 + task * nets_per_task
+  sections = parallel.filled_by((wiring.net_count() - rail_count).ceil_div(nets_per_task), task => {
+    from = rail_count + task * nets_per_task
     Section.of(wiring, from, min(from + nets_per_task, wiring.net_count()))
   })
 
@@ -91,9 +91,9 @@ pub fn Survey.of(wiring: Wiring, nets_per_task: Size = 8192) -> Survey {
   var rounds = List<Round>()
   rounds.push(Round.with_room(wiring.net_count()))
   for task, section in sections {
-    spec from = min(2 + task * nets_per_task, wiring.net_count())
+    spec from = min(rail_count + task * nets_per_task, wiring.net_count())
 
-    invariant every round in rounds { round.is_within(wiring, 2, from) }
+    invariant every round in rounds { round.is_within(wiring, rail_count, from) }
     invariant every pin, net in wiring.pin_nets {
       if is_link(wiring, net) { is_linked.has(2 * pin) }
     }
@@ -143,7 +143,7 @@ spec fn has_unlinked(wiring: Wiring, from: Int, to: Int, unlinked: [u32]) -> Boo
 }
 
 fn Section.of(wiring: Wiring, from: NetId, to: NetId) -> Section {
-  require 2 <= from <= to <= wiring.net_count()
+  require rail_count <= from <= to <= wiring.net_count()
   claim result.is_of(wiring, from, to)
 
   var first = Round.with_room(to - from), later = List<Round>(), unlinked = List<u32>()
@@ -197,7 +197,7 @@ spec fn are_marks(outs: u64, drivers: u64, kinds: Bits, pins: [u32]) -> Bool {
 proof fn marks_show_link(wiring: Wiring, net: Int, outs: u64, drivers: u64) {
   pins = wiring.listed(net)
 
-  require net >= 2, not wiring.is_held(net)
+  require net >= rail_count, not wiring.is_held(net)
   require 1 <= pins.size <= 64, are_marks(outs, drivers, wiring.kinds, pins)
 
   claim (pins.size < 2 or drivers == 0 or outs == bits.low_mask(pins.size)) != is_link(wiring, net)
@@ -297,7 +297,7 @@ inline fn even_bits(word: u64) -> u32 {
 // Gives a turn to each of a net's outputs, or else to its first pin that can drive. Returns whether
 // it has both a driver and a reader.
 fn add_turns(wiring: Wiring, net: NetId, edit first: Round, edit later: List<Round>) -> Bool {
-  require net >= 2
+  require net >= rail_count
   proved require not wiring.is_held(net)
   claim if wiring.listed(net).size >= 2 { result == is_link(wiring, net) }
   claim every from: Int {

@@ -5,7 +5,7 @@ import ./boards { Board }
 import ./cells { Cells, Line }
 import ./evidence { Evidence }
 import ./identify
-import ./nets { PinId, Wiring, ground }
+import ./nets { PinId, Wiring, ground, rail_count }
 import ./outcomes { Outcome }
 import ./patterns { Batch, Counting, Error, Mistake }
 import ./protocol { Wires }

@@ -8,7 +8,7 @@ proof fn finding_is_true(wiring: Wiring, seen: Evidence, solder: Solder, finding
   require not wiring.is_held(id), not finding.blames_holder
   require is_explanation(wiring, seen, id, finding.rail, finding.fault, finding.obstacle)
   require if finding.rail is some(level) {
-    (level < 2 and seen.touching.joins(id, level))
+    (level < rail_count and seen.touching.joins(id, level))
       or (level == ground and seems_pulled_low(wiring, seen, id))
   } else {
     not seen.touching.joins(id, ground)

@@ -100,7 +100,7 @@ pub proof fn silence_has_a_reason(seen: Evidence, wiring: Wiring, solder: Solder
   spec net = wiring.net_at(pin)
   claim if wiring.reads(pin) { solder.is_kept_low(wiring, net) == wiring.holds_low(pin) }
   claim not (wiring.drives(pin)
-    and net >= 2
+    and net >= rail_count
     and not wiring.is_held(net)
     and solder.is_noticed(wiring, pin))
   claim every other in wiring.listed(net) {

@@ -59,7 +59,7 @@ proof fn driver_has_position(round: Counting, wiring: Wiring, pin: Int) {
   require round.is_started(wiring), round.is_driver(pin)
 
   spec net = wiring.net_at(pin)
-  claim 0 <= pin < wiring.pin_count() and net >= 2 and survey.is_turn(wiring, pin, net)
+  claim 0 <= pin < wiring.pin_count() and net >= rail_count and survey.is_turn(wiring, pin, net)
   claim round.has_driver(net) and round.drivers.get(round.entry_for(net)) is some(it) and it == pin
   claim round.entry_for(net) < round.codes.count
 }
@@ -70,7 +70,7 @@ pub proof fn drivers_are_apart(round: Counting, wiring: Wiring, a: Int, b: Int) 
 
   spec net = wiring.net_at(a)
   claim 0 <= a < wiring.pin_count()
-    and net >= 2
+    and net >= rail_count
     and survey.is_turn(wiring, a, net)
     and round.has_driver(net)
   claim any number in 0..64 { round.pulls_low(net, number) }
