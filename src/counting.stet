@@ -50,19 +50,20 @@ fn run_round(
   round: Counting,
   seen: Evidence,
   edit buffer: [Line],
-) -> List<Mistake> {
+) -> List<Misreading> {
   proved require survey.is_round(wiring, round.drivers), round.is_started(wiring)
   proved require wiring.are_readers(seen.readers), safety.is_idle(wiring, idle)
-  claim every mistake in result { wiring.reads(mistake.pin) }
+  claim every misreading in result { wiring.reads(misreading.pin) }
   claim every pin in 0..wiring.pin_count() {
     if wiring.reads(pin) {
-      has_read_right(wiring, seen.resting, pin) or any mistake in result { mistake.pin == pin }
+      has_read_right(wiring, seen.resting, pin)
+        or any misreading in result { misreading.pin == pin }
     }
   }
 
   claim every solder: Solder {
     if has_counted_as(wiring, solder) and solder.gives_resting(wiring, seen.resting) {
-      Outcome { wiring, round, mistakes: result }.fits(solder)
+      Outcome { wiring, round, misreadings: result }.fits(solder)
     }
   }
 
@@ -74,14 +75,14 @@ fn run_round(
     run_batch(wiring, idle, round, batches[1], seen, edit buffer)
   }
 
-  mistakes = round.mistakes(wiring, first, second)
+  misreadings = round.misreadings(wiring, first, second)
   prove every solder: Solder {
     if has_counted_as(wiring, solder) and solder.gives_resting(wiring, seen.resting) {
-      Outcome { wiring, round, mistakes }.fits(solder)
+      Outcome { wiring, round, misreadings }.fits(solder)
     }
   } by {
-    outcomes.mistakes_fit(
-      Outcome { wiring, round, mistakes },
+    outcomes.misreadings_fit(
+      Outcome { wiring, round, misreadings },
       solder,
       batches[0].count,
       first,
@@ -89,7 +90,7 @@ fn run_round(
     )
   }
 
-  mistakes
+  misreadings
 }
 
 fn run_batch(

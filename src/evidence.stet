@@ -5,7 +5,7 @@ import ./bits
 import ./cells { Cells, Line, has_cell, line_of, pins_per_line }
 import ./nets { NetId, PinId, Wiring, ground, is_rail, power, rail_count }
 import ./outcomes { Outcome }
-import ./patterns { Counting, Lows, Mistake }
+import ./patterns { Counting, Lows, Misreading }
 import ./protocol { enable_cell, level_cell }
 import ./safety
 import ./solder { Solder }

@@ -3,15 +3,15 @@ part proofs/outcomes
 
 import ./cells { Cells, Line }
 import ./nets { Wiring }
-import ./patterns { Counting, Batch, Error, Lows, Mistake }
+import ./patterns { Counting, Batch, Error, Lows, Misreading }
 import ./protocol
 import ./solder { Solder }
 
-// Any reader that has no mistake read just what its net's driver sent.
-pub spec data Outcome { wiring: Wiring, round: Counting, mistakes: [Mistake] }
+// Any reader that has no misreading read just what its net's driver sent.
+pub spec data Outcome { wiring: Wiring, round: Counting, misreadings: [Misreading] }
 
-pub spec fn Outcome.is_mistaken(self, pin: Int) -> Bool {
-  any mistake in @mistakes { mistake.pin == pin }
+pub spec fn Outcome.has_misread(self, pin: Int) -> Bool {
+  any misreading in @misreadings { misreading.pin == pin }
 }
 
 pub spec fn Outcome.is_code_of(self, lows: Lows, driver: Int) -> Bool {
@@ -24,23 +24,24 @@ pub spec fn Outcome.is_heard(self, driver: Int, reader: Int) -> Bool {
     and @round.is_driver(driver)
     and @wiring.reads(reader)
     and @wiring.net_at(driver) == @wiring.net_at(reader)
-    and not @is_mistaken(reader)
+    and not @has_misread(reader)
 }
 
-// The reader got another pin's code by mistake.
-pub spec fn Outcome.is_overheard(self, mistake: Mistake, driver: Int) -> Bool {
-  driver != mistake.pin and @is_code_of(mistake.lows, driver)
+// The reader got another pin's code, and not the one that it should have.
+pub spec fn Outcome.is_overheard(self, misreading: Misreading, driver: Int) -> Bool {
+  driver != misreading.pin and @is_code_of(misreading.lows, driver)
 }
 
 // The pin drove, and didn't even hear itself.
 pub spec fn Outcome.is_stuck(self, pin: Int) -> Bool {
-  @round.is_driver(pin) and any mistake in @mistakes { mistake.pin == pin and mistake.lows == 0 }
+  @round.is_driver(pin)
+    and any misreading in @misreadings { misreading.pin == pin and misreading.lows == 0 }
 }
 
 // Some reader got this, and no one driver sent it.
 pub spec fn Outcome.is_mixture(self, lows: Lows) -> Bool {
   lows != 0
-    and (any mistake in @mistakes { mistake.lows == lows })
+    and (any misreading in @misreadings { misreading.lows == lows })
     and every driver: Size { not @is_code_of(lows, driver) }
 }
 
@@ -51,29 +52,31 @@ pub spec fn Outcome.has_own_signal(self, pin: Int) -> Bool {
   any other: Size { @is_heard(pin, other) or @is_heard(other, pin) }
 }
 
-// The pin is at either end of the stray signal that this mistake shows.
-pub spec fn Outcome.is_stray(self, mistake: Mistake, pin: Int) -> Bool {
+// The pin is at either end of the stray signal that this misreading shows.
+pub spec fn Outcome.is_stray(self, misreading: Misreading, pin: Int) -> Bool {
   opaque
 
   any driver: Size {
-    @is_overheard(mistake, driver) and (pin == driver or pin == mistake.pin)
+    @is_overheard(misreading, driver) and (pin == driver or pin == misreading.pin)
   }
 }
 
 // A signal went between this pin and another, or a rail held it.
 pub spec fn Outcome.shows_contact(self, pin: Int) -> Bool {
-  @has_own_signal(pin) or @is_stuck(pin) or any mistake in @mistakes { @is_stray(mistake, pin) }
+  @has_own_signal(pin)
+    or @is_stuck(pin)
+    or any misreading in @misreadings { @is_stray(misreading, pin) }
 }
 
 // The driver's code may have been mixed with another's, so it isn't known which pins follow it.
 pub spec fn Outcome.may_be_mixed(self, driver: Int) -> Bool {
-  any mistake in @mistakes {
-    @is_mixture(mistake.lows)
+  any misreading in @misreadings {
+    @is_mixture(misreading.lows)
       and if @wiring.reads(driver) {
-        mistake.pin == driver
+        misreading.pin == driver
       } else {
         every number in 0..64 {
-          if @round.pulls_low(@wiring.net_at(driver), number) { has_bit(mistake.lows, number) }
+          if @round.pulls_low(@wiring.net_at(driver), number) { has_bit(misreading.lows, number) }
         }
       }
   }
@@ -129,13 +132,14 @@ pub spec fn are_errors_of(
 pub spec fn Outcome.fits(self, solder: Solder) -> Bool {
   opaque
 
-  (every mistake in @mistakes {
-    @wiring.reads(mistake.pin) and every number in 0..64 {
-      has_bit(mistake.lows, number) == would_hear(solder, @wiring, @round, mistake.pin, number)
+  (every misreading in @misreadings {
+    @wiring.reads(misreading.pin) and every number in 0..64 {
+      has_bit(misreading.lows, number)
+        == would_hear(solder, @wiring, @round, misreading.pin, number)
     }
   })
     and every pin in 0..@wiring.pin_count() {
-      if @wiring.reads(pin) and not @is_mistaken(pin) {
+      if @wiring.reads(pin) and not @has_misread(pin) {
         @would_hear_code(solder, pin, @wiring.net_at(pin))
       }
     }
@@ -155,9 +159,9 @@ pub spec fn Outcome.is_true_of(self, solder: Solder) -> Bool {
       if @is_heard(driver, reader) { solder.reaches(@wiring, driver, reader) }
     }
   })
-    and (every mistake in @mistakes {
+    and (every misreading in @misreadings {
       every driver: Size {
-        if @is_overheard(mistake, driver) { solder.reaches(@wiring, driver, mistake.pin) }
+        if @is_overheard(misreading, driver) { solder.reaches(@wiring, driver, misreading.pin) }
       }
     })
     and every pin: Size {

@@ -3,8 +3,8 @@
 // Testing goes in rounds. In each, some drivers count off: each sends its position in the round, a
 // bit in each pattern, and then the complement. So every code is low in exactly half the patterns.
 // Bridged drivers are low in more than half, and a pin that nothing reaches is low in none, so
-// neither can be mistaken for a code.
-part batch_rows, mistakes, proofs/patterns
+// neither can be taken for a code.
+part batch_rows, misreadings, proofs/patterns
 
 import masks
 import cpu/simd512

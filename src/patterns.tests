@@ -69,9 +69,9 @@ test "the errors of two batches are merged by pin" {
   // Pins 0 and 8 should read 0b00_11, and nothing drives pin 2.
   first = [Error { pin: 0, patterns: 0b01 }, Error { pin: 2, patterns: 0b10 }]
   second = [Error { pin: 2, patterns: 0b01 }, Error { pin: 8, patterns: 0b10 }]
-  expect round.mistakes(wiring, first, second) == [
-    Mistake { pin: 0, lows: 0b00_10 },
-    Mistake { pin: 2, lows: 0b01_10 },
-    Mistake { pin: 8, lows: 0b10_11 },
+  expect round.misreadings(wiring, first, second) == [
+    Misreading { pin: 0, lows: 0b00_10 },
+    Misreading { pin: 2, lows: 0b01_10 },
+    Misreading { pin: 8, lows: 0b10_11 },
   ]
 }

@@ -1,17 +1,17 @@
 // Adds what a round of counting showed to the evidence.
 part of evidence
 
-// Every reader that has no mistake got just what its net's driver sent.
-pub fn Evidence.note_round(edit self, wiring: Wiring, round: Counting, mistakes: [Mistake]) {
+// Every reader that has no misreading got just what its net's driver sent.
+pub fn Evidence.note_round(edit self, wiring: Wiring, round: Counting, misreadings: [Misreading]) {
   proved require @is_for(wiring), round.is_started(wiring)
-  proved require every mistake in mistakes { wiring.reads(mistake.pin) }
-  spec outcome = Outcome { wiring, round, mistakes }
+  proved require every misreading in misreadings { wiring.reads(misreading.pin) }
+  spec outcome = Outcome { wiring, round, misreadings }
   claim @is_for(wiring)
 
   // The record gains just what the readings show.
   claim every pin in 0..wiring.pin_count() {
     @has_contact(pin) == ((old self).has_contact(pin) or outcome.shows_contact(pin))
-      and @has_misread(pin) == ((old self).has_misread(pin) or outcome.is_mistaken(pin))
+      and @has_misread(pin) == ((old self).has_misread(pin) or outcome.has_misread(pin))
   }
 
   claim every pin in 0..wiring.pin_count() {
@@ -29,13 +29,13 @@ pub fn Evidence.note_round(edit self, wiring: Wiring, round: Counting, mistakes:
     outcomes.shows_all_truth(outcome, solder)
   }
 
-  is_wrong = @note_misreadings(wiring, mistakes)
-  mixtures = @note_strays(wiring, round, mistakes)
-  faultless = @note_nets_with_mistakes(wiring, round, mistakes, is_wrong)
+  is_wrong = @note_misreadings(wiring, misreadings)
+  mixtures = @note_strays(wiring, round, misreadings)
+  faultless = @note_nets_with_misreadings(wiring, round, misreadings, is_wrong)
   spec before_faultless = self
   @note_faultless(faultless, round.enabled)
   prove every pin in 0..wiring.pin_count() {
-    if not has_mistake(wiring, mistakes, wiring.net_at(pin)) {
+    if not has_misreading(wiring, misreadings, wiring.net_at(pin)) {
       outcome.has_own_signal(pin)
         == (faultless.has(2 * pin)
           and @is_linked.has(2 * pin)
@@ -53,17 +53,17 @@ pub fn Evidence.note_round(edit self, wiring: Wiring, round: Counting, mistakes:
     own_signals_are_true(before_faultless, self, outcome, solder)
   }
 
-  @note_stuck_drivers(wiring, round, mistakes)
-  @note_mixtures(wiring, round, mistakes, mixtures)
+  @note_stuck_drivers(wiring, round, misreadings)
+  @note_mixtures(wiring, round, misreadings, mixtures)
   prove every pin in 0..wiring.pin_count() {
     if round.is_driver(pin) { wiring.drives(pin) }
   }
 }
 
 // Returns the level cells of the pins that were wrong.
-fn Evidence.note_misreadings(edit self, wiring: Wiring, mistakes: [Mistake]) -> Cells {
+fn Evidence.note_misreadings(edit self, wiring: Wiring, misreadings: [Misreading]) -> Cells {
   claim every pin: Int {
-    result.has(2 * pin) == any mistake in mistakes { mistake.pin == pin }
+    result.has(2 * pin) == any misreading in misreadings { misreading.pin == pin }
   }
 
   claim every pin: Int {
@@ -71,30 +71,31 @@ fn Evidence.note_misreadings(edit self, wiring: Wiring, mistakes: [Mistake]) -> 
   }
 
   var is_wrong = Cells.zeros(wiring.pin_count())
-  for mistake in mistakes {
-    is_wrong.set(level_cell(mistake.pin))
-    @misreading.set(level_cell(mistake.pin))
+  for misreading in misreadings {
+    is_wrong.set(level_cell(misreading.pin))
+    @misreading.set(level_cell(misreading.pin))
   }
 
   is_wrong
 }
 
-// Notes each mistake that's some driver's code, and returns those that are mixtures of codes.
+// Notes each misreading that's some driver's code, and returns those that are mixtures of codes.
 fn Evidence.note_strays(
   edit self,
   wiring: Wiring,
   round: Counting,
-  mistakes: [Mistake],
+  misreadings: [Misreading],
 ) -> Set<Lows> {
   proved require round.is_started(wiring)
-  spec outcome = Outcome { wiring, round, mistakes }
+  spec outcome = Outcome { wiring, round, misreadings }
   claim every lows: Lows {
     if outcome.is_mixture(lows) { result.has(lows) }
   }
 
   claim every pin: Int {
     @has_contact(pin)
-      == ((old self).has_contact(pin) or any mistake in mistakes { outcome.is_stray(mistake, pin) })
+      == ((old self).has_contact(pin)
+        or any misreading in misreadings { outcome.is_stray(misreading, pin) })
   }
 
   claim every solder: Solder {
@@ -104,44 +105,45 @@ fn Evidence.note_strays(
   }
 
   var mixtures = Set<Lows>()
-  for done, mistake in mistakes {
+  for done, misreading in misreadings {
     invariant every pin: Int {
       @has_contact(pin)
-        == ((old self).has_contact(pin) or any it in mistakes[..done] { outcome.is_stray(it, pin) })
+        == ((old self).has_contact(pin)
+          or any it in misreadings[..done] { outcome.is_stray(it, pin) })
     }
 
-    sender = round.sender_of(wiring, mistake.lows)
+    sender = round.sender_of(wiring, misreading.lows)
 
     if sender is some(driver) {
-      @note_signal(wiring, driver, mistake.pin)
-    } else if mistake.lows != 0 {
-      _ = mixtures.add(mistake.lows)
+      @note_signal(wiring, driver, misreading.pin)
+    } else if misreading.lows != 0 {
+      _ = mixtures.add(misreading.lows)
     }
   }
 
   mixtures
 }
 
-spec fn has_mistake(wiring: Wiring, mistakes: [Mistake], net: Int) -> Bool {
-  any mistake in mistakes { wiring.net_at(mistake.pin) == net }
+spec fn has_misreading(wiring: Wiring, misreadings: [Misreading], net: Int) -> Bool {
+  any misreading in misreadings { wiring.net_at(misreading.pin) == net }
 }
 
-// A net that has a mistake is taken a pin at a time. Returns the pins of the other nets that were
-// driven, which can be taken all at once.
-fn Evidence.note_nets_with_mistakes(
+// A net that has a misreading is taken a pin at a time. Returns the pins of the other nets that
+// were driven, which can be taken all at once.
+fn Evidence.note_nets_with_misreadings(
   edit self,
   wiring: Wiring,
   round: Counting,
-  mistakes: [Mistake],
+  misreadings: [Misreading],
   is_wrong: Cells,
 ) -> Cells {
-  spec outcome = Outcome { wiring, round, mistakes }
+  spec outcome = Outcome { wiring, round, misreadings }
   proved require wiring.are_readers(@readers), round.is_started(wiring)
-  proved require every mistake in mistakes { wiring.reads(mistake.pin) }
-  proved require every pin: Int { is_wrong.has(2 * pin) == outcome.is_mistaken(pin) }
+  proved require every misreading in misreadings { wiring.reads(misreading.pin) }
+  proved require every pin: Int { is_wrong.has(2 * pin) == outcome.has_misread(pin) }
   claim result.lines.size == round.enabled.lines.size
   claim every pin in 0..wiring.pin_count() {
-    is_done = has_mistake(wiring, mistakes, wiring.net_at(pin))
+    is_done = has_misreading(wiring, misreadings, wiring.net_at(pin))
     result.has(2 * pin) == (round.has_driver(wiring.net_at(pin)) and not is_done)
       and @has_contact(pin)
         == ((old self).has_contact(pin) or (is_done and outcome.has_own_signal(pin)))
@@ -159,16 +161,16 @@ fn Evidence.note_nets_with_mistakes(
   }
 
   var faultless = copy round.reached
-  for done, mistake in mistakes {
+  for done, misreading in misreadings {
     invariant every pin in 0..wiring.pin_count() {
-      is_done = has_mistake(wiring, mistakes[..done], wiring.net_at(pin))
+      is_done = has_misreading(wiring, misreadings[..done], wiring.net_at(pin))
       faultless.has(2 * pin) == (round.has_driver(wiring.net_at(pin)) and not is_done)
         and @has_contact(pin)
           == ((old self).has_contact(pin) or (is_done and outcome.has_own_signal(pin)))
     }
 
-    if not faultless.get(level_cell(mistake.pin)) { continue }
-    net = wiring.net_of(mistake.pin)
+    if not faultless.get(level_cell(misreading.pin)) { continue }
+    net = wiring.net_of(misreading.pin)
     driver = round.driver_of(wiring, net)
     prove every pin in 0..wiring.pin_count() {
       if wiring.net_at(pin) == net {
@@ -184,7 +186,7 @@ fn Evidence.note_nets_with_mistakes(
   faultless
 }
 
-// The pin is another reader on the driver's net, and made no mistake.
+// The pin is another reader on the driver's net, and read what it should.
 spec fn is_listener(wiring: Wiring, is_wrong: Cells, driver: Int, pin: Int) -> Bool {
   pin != driver
     and wiring.reads(pin)
@@ -289,8 +291,13 @@ spec fn Evidence.has_noted_faultless(
     and @is_untraced(pin) == (before.is_untraced(pin) and not enabled.has(2 * pin + 1))
 }
 
-fn Evidence.note_stuck_drivers(edit self, wiring: Wiring, round: Counting, mistakes: [Mistake]) {
-  spec outcome = Outcome { wiring, round, mistakes }
+fn Evidence.note_stuck_drivers(
+  edit self,
+  wiring: Wiring,
+  round: Counting,
+  misreadings: [Misreading],
+) {
+  spec outcome = Outcome { wiring, round, misreadings }
   claim every pin: Int {
     @has_contact(pin) == ((old self).has_contact(pin) or outcome.is_stuck(pin))
   }
@@ -301,15 +308,15 @@ fn Evidence.note_stuck_drivers(edit self, wiring: Wiring, round: Counting, mista
     }
   }
 
-  for mistake in mistakes {
+  for misreading in misreadings {
     invariant every solder: Solder {
       if (old self).is_true_of(wiring, solder) and outcome.is_true_of(solder) {
         @is_true_of(wiring, solder)
       }
     }
 
-    if mistake.lows == 0 and round.enabled.get(enable_cell(mistake.pin)) {
-      @note_stuck(wiring, mistake.pin)
+    if misreading.lows == 0 and round.enabled.get(enable_cell(misreading.pin)) {
+      @note_stuck(wiring, misreading.pin)
     }
   }
 }
@@ -319,10 +326,10 @@ fn Evidence.note_mixtures(
   edit self,
   wiring: Wiring,
   round: Counting,
-  mistakes: [Mistake],
+  misreadings: [Misreading],
   mixtures: Set<Lows>,
 ) {
-  spec outcome = Outcome { wiring, round, mistakes }
+  spec outcome = Outcome { wiring, round, misreadings }
   proved require wiring.are_readers(@readers), round.is_started(wiring)
   proved require every lows: Lows {
     if outcome.is_mixture(lows) { mixtures.has(lows) }
@@ -334,14 +341,14 @@ fn Evidence.note_mixtures(
   }
 
   if mixtures.is_empty() { return }
-  for done, mistake in mistakes {
+  for done, misreading in misreadings {
     invariant @only_untraces_drivers(old self, round)
-    invariant every it in mistakes[..done] {
+    invariant every it in misreadings[..done] {
       if round.is_driver(it.pin) and mixtures.has(it.lows) { @is_untraced(it.pin) }
     }
 
-    if round.enabled.get(enable_cell(mistake.pin)) and mixtures.has(mistake.lows) {
-      @untraced.set(level_cell(mistake.pin))
+    if round.enabled.get(enable_cell(misreading.pin)) and mixtures.has(misreading.lows) {
+      @untraced.set(level_cell(misreading.pin))
     }
   }
 
@@ -372,8 +379,8 @@ fn Evidence.note_mixtures(
 
       is_mixed = is_within_any(round.expected_at(wiring, pin), mixed)
       prove if outcome.may_be_mixed(pin) { is_mixed } by {
-        prove every mistake in mistakes {
-          if outcome.is_mixture(mistake.lows) { mixed.has(mistake.lows) }
+        prove every misreading in misreadings {
+          if outcome.is_mixture(misreading.lows) { mixed.has(misreading.lows) }
         }
       }
 

@@ -7,7 +7,7 @@ import ./evidence { Evidence }
 import ./identify
 import ./nets { PinId, Wiring, ground, rail_count }
 import ./outcomes { Outcome }
-import ./patterns { Batch, Counting, Error, Mistake }
+import ./patterns { Batch, Counting, Error, Misreading }
 import ./protocol { Wires }
 import ./safety
 import ./scan

@@ -1,7 +1,7 @@
 // Lemmas about what a round shows.
 part of evidence
 
-// On a net that has no mistake, the driver and every reader show contact if the net is a link.
+// On a net that has no misreading, the driver and every reader show contact if the net is a link.
 proof fn link_carries_signal(outcome: Outcome, pin: Int) {
   (wiring, round) = (outcome.wiring, outcome.round)
 
@@ -9,7 +9,7 @@ proof fn link_carries_signal(outcome: Outcome, pin: Int) {
 
   spec net = wiring.net_at(pin)
   claim if outcome.has_own_signal(pin) { round.has_driver(net) }
-  claim if not has_mistake(wiring, outcome.mistakes, net) {
+  claim if not has_misreading(wiring, outcome.misreadings, net) {
     outcome.has_own_signal(pin)
       == (round.has_driver(net)
         and survey.is_link(wiring, net)
@@ -25,7 +25,7 @@ proof fn link_carries_signal(outcome: Outcome, pin: Int) {
 
   if round.is_driver(pin)
       and survey.is_link(wiring, net)
-      and not has_mistake(wiring, outcome.mistakes, net) {
+      and not has_misreading(wiring, outcome.misreadings, net) {
     prove every other in wiring.listed(net) {
       if other != pin and wiring.reads(other) { outcome.is_heard(pin, other) }
     }
@@ -38,7 +38,7 @@ proof fn signal_is_drivers(outcome: Outcome, is_wrong: Cells, driver: Size, pin:
   require round.is_started(wiring),
     round.is_driver(driver),
     wiring.net_at(pin) == wiring.net_at(driver)
-  require every other: Int { is_wrong.has(2 * other) == outcome.is_mistaken(other) }
+  require every other: Int { is_wrong.has(2 * other) == outcome.has_misread(other) }
 
   claim outcome.has_own_signal(pin) == is_on_signal(wiring, is_wrong, driver, pin)
 }

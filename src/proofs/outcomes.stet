@@ -56,7 +56,7 @@ pub proof fn right_pin_follows_net(
 }
 
 // The first batch has `count` patterns, and the second has any that are left.
-pub proof fn mistakes_fit(
+pub proof fn misreadings_fit(
   outcome: Outcome,
   solder: Solder,
   count: Size,
@@ -73,11 +73,12 @@ pub proof fn mistakes_fit(
     are_errors_of(solder, wiring, round, early, first)
   require patterns.are_errors(wiring, late, second),
     are_errors_of(solder, wiring, round, late, second)
-  require every error in first { outcome.is_mistaken(error.pin) }
-  require every error in second { outcome.is_mistaken(error.pin) }
-  require every mistake in outcome.mistakes {
-    wiring.reads(mistake.pin) and every number in 0..64 {
-      has_bit(mistake.lows, number) == round.was_low(wiring, first, second, mistake.pin, number)
+  require every error in first { outcome.has_misread(error.pin) }
+  require every error in second { outcome.has_misread(error.pin) }
+  require every misreading in outcome.misreadings {
+    wiring.reads(misreading.pin) and every number in 0..64 {
+      has_bit(misreading.lows, number)
+        == round.was_low(wiring, first, second, misreading.pin, number)
     }
   }
 
@@ -130,12 +131,12 @@ pub proof fn shows_only_truth(outcome: Outcome, solder: Solder) {
 
   claim outcome.is_true_of(solder)
 
-  prove every mistake in outcome.mistakes {
+  prove every misreading in outcome.misreadings {
     every driver: Size {
-      if outcome.is_overheard(mistake, driver) { solder.reaches(wiring, driver, mistake.pin) }
+      if outcome.is_overheard(misreading, driver) { solder.reaches(wiring, driver, misreading.pin) }
     }
   } by {
-    code_comes_from_its_driver(outcome, solder, driver, mistake.pin)
+    code_comes_from_its_driver(outcome, solder, driver, misreading.pin)
   }
 
   prove every pin: Size {
@@ -213,10 +214,10 @@ proof fn contact_spreads(outcome: Outcome, solder: Solder, pin: Size) {
       and (not outcome.is_heard(other, pin) or is_clear_signal(outcome, solder, other, pin))
   }
 
-  prove every mistake in outcome.mistakes {
+  prove every misreading in outcome.misreadings {
     every driver: Size {
-      if outcome.is_overheard(mistake, driver) {
-        is_clear_signal(outcome, solder, driver, mistake.pin)
+      if outcome.is_overheard(misreading, driver) {
+        is_clear_signal(outcome, solder, driver, misreading.pin)
       }
     }
   }
@@ -253,13 +254,13 @@ proof fn signal_shows_contact(outcome: Outcome, solder: Solder, driver: Size, re
 
   claim outcome.shows_contact(driver) and outcome.shows_contact(reader)
 
-  if outcome.is_mistaken(reader) {
-    prove every mistake in outcome.mistakes {
-      if mistake.pin == reader {
-        outcome.is_stray(mistake, driver) and outcome.is_stray(mistake, reader)
+  if outcome.has_misread(reader) {
+    prove every misreading in outcome.misreadings {
+      if misreading.pin == reader {
+        outcome.is_stray(misreading, driver) and outcome.is_stray(misreading, reader)
       }
     } by {
-      prove outcome.is_overheard(mistake, driver)
+      prove outcome.is_overheard(misreading, driver)
     }
   } else {
     code_comes_from_its_driver(outcome, solder, driver, reader)
@@ -267,12 +268,12 @@ proof fn signal_shows_contact(outcome: Outcome, solder: Solder, driver: Size, re
   }
 }
 
-// Only its own net's driver reaches a reader that made no mistake.
+// Only its own net's driver reaches a reader that read what it should.
 proof fn faultless_reader_has_driver(outcome: Outcome, solder: Solder, driver: Size, reader: Size) {
   (wiring, round) = (outcome.wiring, outcome.round)
 
   require round.is_started(wiring), outcome.fits(solder), round.is_driver(driver)
-  require solder.is_follower(wiring, driver, reader), not outcome.is_mistaken(reader)
+  require solder.is_follower(wiring, driver, reader), not outcome.has_misread(reader)
 
   claim wiring.net_at(driver) == wiring.net_at(reader)
   claim outcome.would_hear_code(solder, reader, wiring.net_at(driver))
@@ -301,15 +302,15 @@ proof fn unmixed_code_is_clear(outcome: Outcome, solder: Solder, driver: Size, r
   claim outcome.would_hear_code(solder, reader, wiring.net_at(driver))
 
   hears_what_reaches(outcome, solder, driver, reader)
-  if not outcome.is_mistaken(reader) {
+  if not outcome.has_misread(reader) {
     faultless_reader_has_driver(outcome, solder, driver, reader)
   }
 
-  prove every mistake in outcome.mistakes {
-    if mistake.pin == reader { outcome.is_code_of(mistake.lows, driver) }
+  prove every misreading in outcome.misreadings {
+    if misreading.pin == reader { outcome.is_code_of(misreading.lows, driver) }
   } by {
     prove every other: Size {
-      if outcome.is_code_of(mistake.lows, other) { other == driver }
+      if outcome.is_code_of(misreading.lows, other) { other == driver }
     } by {
       patterns.drivers_are_apart(round, wiring, driver, other)
     }
@@ -327,7 +328,7 @@ proof fn driver_is_noticed(outcome: Outcome, solder: Solder, driver: Size) {
 
   if wiring.reads(driver) and not solder.reaches(wiring, driver, driver) {
     prove every number in 0..64 { not would_hear(solder, wiring, round, driver, number) }
-    prove outcome.is_mistaken(driver)
+    prove outcome.has_misread(driver)
   } else if not outcome.may_be_mixed(driver) {
     prove every reader in 0..wiring.pin_count() {
       if reader != driver and solder.is_follower(wiring, driver, reader) {

@@ -5,7 +5,7 @@ part of patterns
 pub data Error { pin: u32, patterns: u32 }
 
 // A reader whose readings in a round weren't what its net's driver sent.
-pub data Mistake { pin: PinId, lows: Lows }
+pub data Misreading { pin: PinId, lows: Lows }
 
 spec fn are_in_order(errors: [Error]) -> Bool {
   every later, error in errors {
@@ -229,34 +229,39 @@ pub spec fn Counting.was_low(
 }
 
 // Merges the errors of a round's first batch with those of its second, if it has one.
-pub fn Counting.mistakes(self, wiring: Wiring, first: [Error], second: [Error]) -> List<Mistake> {
+pub fn Counting.misreadings(
+  self,
+  wiring: Wiring,
+  first: [Error],
+  second: [Error],
+) -> List<Misreading> {
   proved require @is_started(wiring), are_in_order(first), are_in_order(second)
   proved require every error in first + second { wiring.reads(error.pin) }
   claim every error in first {
-    any mistake in result { mistake.pin == error.pin }
+    any misreading in result { misreading.pin == error.pin }
   }
 
   claim every error in second {
-    any mistake in result { mistake.pin == error.pin }
+    any misreading in result { misreading.pin == error.pin }
   }
 
-  claim every mistake in result {
-    wiring.reads(mistake.pin) and every number in 0..64 {
-      has_bit(mistake.lows, number) == @was_low(wiring, first, second, mistake.pin, number)
+  claim every misreading in result {
+    wiring.reads(misreading.pin) and every number in 0..64 {
+      has_bit(misreading.lows, number) == @was_low(wiring, first, second, misreading.pin, number)
     }
   }
 
-  var mistakes = List<Mistake>(), a: Size = 0, b: Size = 0
-  mistakes.reserve_exact(first.size + second.size)
+  var misreadings = List<Misreading>(), a: Size = 0, b: Size = 0
+  misreadings.reserve_exact(first.size + second.size)
   while a < first.size or b < second.size {
     invariant every at in 0..a {
       (b == second.size or first[at].pin < second[b].pin)
-        and any mistake in mistakes { mistake.pin == first[at].pin }
+        and any misreading in misreadings { misreading.pin == first[at].pin }
     }
 
     invariant every at in 0..b {
       (a == first.size or second[at].pin < first[a].pin)
-        and any mistake in mistakes { mistake.pin == second[at].pin }
+        and any misreading in misreadings { misreading.pin == second[at].pin }
     }
 
     pin = if b == second.size {
@@ -266,13 +271,13 @@ pub fn Counting.mistakes(self, wiring: Wiring, first: [Error], second: [Error]) 
     }
 
     (in_first, in_second) = (take_error(first, pin, edit a), take_error(second, pin, edit b))
-    mistakes.push(Mistake {
+    misreadings.push(Misreading {
       pin,
       lows: flipped(@expected_at(wiring, pin), in_first, in_second, @codes.width),
     })
   }
 
-  mistakes
+  misreadings
 }
 
 // Returns the patterns in which the pin was wrong, and moves `next` past its error if it has one.
