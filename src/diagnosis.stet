@@ -612,7 +612,7 @@ fn explain_silence(wiring: Wiring, seen: Evidence, id: NetId, rail: u8?) -> (Fau
   if pins.any(pin => seen.conducts(pin)) { return (:open, none) }
   if obstacle is not none { return (none, obstacle) }
 
-  // Only a pin that can both drive and read would notice being held high.
+  // Only a pin that can both drive and read would notice a bridge to power.
   (:dead(may_be_power: not pins.any(pin => wiring.kind_of(pin) == :two_way)), none)
 }
 

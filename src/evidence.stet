@@ -315,7 +315,7 @@ pub fn Evidence.next_suspect(self, wiring: Wiring, from: PinId) -> PinId? {
 pub fn Evidence.note_probe(edit self, wiring: Wiring, driver: PinId, changed: [PinId]) {
   proved require @is_for(wiring)
 
-  // The pins that followed it conduct. So does the driver, if any did or a rail held it.
+  // The pins that followed it conduct. So does the driver, if any did or it was stuck.
   claim every pin: Int {
     @has_contact(pin)
       == ((old self).has_contact(pin)

@@ -61,7 +61,7 @@ pub spec fn Outcome.is_stray(self, misreading: Misreading, pin: Int) -> Bool {
   }
 }
 
-// A signal went between this pin and another, or a rail held it.
+// A signal went between this pin and another, or it couldn't move its own level.
 pub spec fn Outcome.shows_contact(self, pin: Int) -> Bool {
   @has_own_signal(pin)
     or @is_stuck(pin)

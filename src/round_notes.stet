@@ -180,14 +180,14 @@ fn Evidence.note_nets_with_misreadings(
       signal_is_drivers(outcome, is_wrong, driver, pin)
     }
 
-    @note_listeners(wiring, driver, is_wrong, edit faultless)
+    @note_own_signal(wiring, driver, is_wrong, edit faultless)
   }
 
   faultless
 }
 
 // The pin is another reader on the driver's net, and read what it should.
-spec fn is_listener(wiring: Wiring, is_wrong: Cells, driver: Int, pin: Int) -> Bool {
+spec fn hears_driver(wiring: Wiring, is_wrong: Cells, driver: Int, pin: Int) -> Bool {
   pin != driver
     and wiring.reads(pin)
     and wiring.net_at(pin) == wiring.net_at(driver)
@@ -197,12 +197,12 @@ spec fn is_listener(wiring: Wiring, is_wrong: Cells, driver: Int, pin: Int) -> B
 spec fn is_on_signal(wiring: Wiring, is_wrong: Cells, driver: Int, pin: Int) -> Bool {
   opaque
 
-  is_listener(wiring, is_wrong, driver, pin)
-    or (pin == driver and any other: Size { is_listener(wiring, is_wrong, driver, other) })
+  hears_driver(wiring, is_wrong, driver, pin)
+    or (pin == driver and any other: Size { hears_driver(wiring, is_wrong, driver, other) })
 }
 
 // Also takes the pins of the driver's net out of `faultless`.
-fn Evidence.note_listeners(
+fn Evidence.note_own_signal(
   edit self,
   wiring: Wiring,
   driver: PinId,
@@ -221,7 +221,7 @@ fn Evidence.note_listeners(
 
   claim every solder: Solder {
     if (old self).is_true_of(wiring, solder) and every pin: Size {
-      if is_listener(wiring, is_wrong, driver, pin) { solder.reaches(wiring, driver, pin) }
+      if hears_driver(wiring, is_wrong, driver, pin) { solder.reaches(wiring, driver, pin) }
     } {
       @is_true_of(wiring, solder)
     }
@@ -232,12 +232,12 @@ fn Evidence.note_listeners(
     (wiring.net_at(pin) == wiring.net_at(driver)) == any it in pins { it == pin }
   }
 
-  var listener: PinId? = none
+  var reader: PinId? = none
   for done, pin in pins {
-    invariant if listener is some(it) {
-      is_listener(wiring, is_wrong, driver, it) and @has_contact(it)
+    invariant if reader is some(it) {
+      hears_driver(wiring, is_wrong, driver, it) and @has_contact(it)
     } else {
-      every it in pins[..done] { not is_listener(wiring, is_wrong, driver, it) }
+      every it in pins[..done] { not hears_driver(wiring, is_wrong, driver, it) }
     }
 
     invariant every other: Int {
@@ -245,17 +245,17 @@ fn Evidence.note_listeners(
       faultless.has(2 * other) == ((old faultless).has(2 * other) and not is_done)
         and @has_contact(other)
           == ((old self).has_contact(other)
-            or (is_done and is_listener(wiring, is_wrong, driver, other)))
+            or (is_done and hears_driver(wiring, is_wrong, driver, other)))
     }
 
     faultless.clear(level_cell(pin))
     if pin == driver or not @can_read(pin) or is_wrong.get(level_cell(pin)) { continue }
     @conducting.set(level_cell(pin))
-    listener = pin
+    reader = pin
   }
 
-  prove (listener is not none) == any other: Size { is_listener(wiring, is_wrong, driver, other) }
-  if listener is some(pin) { @note_signal(wiring, driver, pin) }
+  prove (reader is not none) == any other: Size { hears_driver(wiring, is_wrong, driver, other) }
+  if reader is some(pin) { @note_signal(wiring, driver, pin) }
 }
 
 simd fn Evidence.note_faultless(edit self, faultless: Cells, enabled: Cells) {

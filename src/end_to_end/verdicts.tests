@@ -35,7 +35,7 @@ test "faults are printed by pin, together if they can't be told apart" with scen
   })
 }
 
-test "a silent one-way net may be open or held high" with scenarios {
+test "a silent one-way net may be open or bridged to power" with scenarios {
   board = small_board.replace("U2.C U1.C", "U1.D U1.C").replace("U1.D U2.D", "U2.C U2.D")
   with_tool(() => {
     for unit in ["bridge U1.C power", "open U1.C", "open U1.D"] {

@@ -174,7 +174,7 @@ fn explain_silence(
 
   if obstacle is some(reason) { return ([], [gap_of(board, silent, reason)]) }
 
-  // Only a pin that can both drive and read would notice being held high.
+  // Only a pin that can both drive and read would notice a bridge to power.
   may_be_power = not silent.any(pin => board.pins[pin].kind == :two_way)
   ([:dead(silent.map(pin => board.pins[pin].label), may_be_power)], [])
 }

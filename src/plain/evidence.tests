@@ -124,7 +124,7 @@ fn Evidence.note_signal(edit self, board: Board, driver: PinId, reader: PinId) {
   }
 }
 
-// A pin that can't move its own level is held by a rail.
+// A pin that can't move its own level touches a rail, or a holder that pulls low.
 fn Evidence.note_stuck(edit self, board: Board, pin: PinId) {
   if @resting.get(level_cell(pin)) { return @note_contact(board, pin, power) }
   @pins[pin].conducts = true
