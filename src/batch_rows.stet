@@ -66,7 +66,7 @@ spec fn drives_levels(line: Line, enabled: Line, pairs: [Line], width: Int, numb
 pub spec fn Counting.is_sent_in(self, wiring: Wiring, batch: Batch, rows: [Line]) -> Bool {
   every row in 0..batch.count {
     every pin, net in wiring.pin_nets {
-      wiring.holds_low(pin)
+      wiring.is_low_holder_spec(pin)
         or protocol.pulls_low(rows, batch.count + 1, row, pin)
           == (@enabled.has(2 * pin + 1) and @pulls_low(net, batch.first + row))
     }

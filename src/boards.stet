@@ -74,13 +74,13 @@ pub fn Board.has_waivers(self) -> Bool { @waived.size > 0 }
 pub fn Board.has_waiver(self, net: NetId) -> Bool { net < @waived.size and @waived.get(net) }
 
 // Neither a spare pin nor an unused rail is an intended connection.
-pub spec fn Board.is_intended(self, net: Int) -> Bool {
+pub spec fn Board.is_connection_spec(self, net: Int) -> Bool {
   if not 0 <= net < rail_count { return rail_count <= net < @first_spare() }
   @wiring.rail_pins[net].size > 0 or any pin in @passive_pins { pin.net == net }
 }
 
 pub fn Board.is_connection(self, net: NetId) -> Bool {
-  claim result == @is_intended(net)
+  claim result == @is_connection_spec(net)
 
   if not is_rail(net) { return not @is_spare(net) }
   has_any_pin(@wiring, @passive_pins, net)

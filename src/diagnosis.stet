@@ -95,7 +95,7 @@ pub spec fn Diagnosis.waives(self, wiring: Wiring, seen: Evidence, pin: Int) -> 
   any finding in @findings {
     finding.net == wiring.net_at(pin)
       and finding.verdict == :waived
-      and finding.is_untested(wiring, seen, pin)
+      and finding.leaves_untested_spec(wiring, seen, pin)
   }
 }
 
@@ -107,19 +107,20 @@ spec fn Finding.is_true_of(self, wiring: Wiring, seen: Evidence, solder: Solder)
   // Each open joint is listed, as a fault or as untested.
   (every pin in pins {
     if solder.is_open(pin) {
-      @is_untested(wiring, seen, pin) or (@is_blamed(wiring, seen, pin) and @fault != :erratic)
+      @leaves_untested_spec(wiring, seen, pin)
+        or (@blames_spec(wiring, seen, pin) and @fault != :erratic)
     }
   })
     and match @fault {
       // A joint is only named on its own if it's open.
       some(:open) => (not @blames_holder or solder.has_open_holder(wiring, @net))
         and every pin in pins {
-          if @is_blamed(wiring, seen, pin) { solder.is_open(pin) }
+          if @blames_spec(wiring, seen, pin) { solder.is_open(pin) }
         }
 
       // Of the faults that are listed together, at least one is real.
       some(:dead(may_be_power)) => (any pin in pins {
-        @is_blamed(wiring, seen, pin) and solder.is_open(pin)
+        @blames_spec(wiring, seen, pin) and solder.is_open(pin)
       })
         or (@blames_holder and solder.has_open_holder(wiring, @net))
         or (may_be_power and solder.touch(@net, power))
@@ -142,7 +143,7 @@ pub spec fn Diagnosis.is_true_of(self, board: Board, seen: Evidence, solder: Sol
     and (every finding in @findings { finding.is_true_of(board.wiring, seen, solder) })
     // A connection that passes has no open joint.
     and every id in 0..board.wiring.net_count() {
-      if board.is_intended(id) and every finding in @findings { finding.net != id } {
+      if board.is_connection_spec(id) and every finding in @findings { finding.net != id } {
         every pin in board.wiring.listed(id) { not solder.is_open(pin) }
       }
     }
@@ -154,7 +155,7 @@ pub fn diagnose(board: Board, seen: Evidence) -> Diagnosis {
   // A connection passes by having no finding, and does so just if it deserves to and has no bridge.
   claim every finding in result.findings { finding.verdict != :passed }
   claim every id in 0..board.wiring.net_count() {
-    if board.is_intended(id) {
+    if board.is_connection_spec(id) {
       (every finding in result.findings { finding.net != id })
         == (deserves_pass(board, seen, id) and not result.is_bridged(id))
     }
@@ -169,7 +170,8 @@ pub fn diagnose(board: Board, seen: Evidence) -> Diagnosis {
 
   // A net that's pulled low is listed with everything that could be the cause.
   claim every id: NetId {
-    result.low_sources.has(id) == (not result.pulled_low.is_empty() and board.wiring.stays_low(id))
+    result.low_sources.has(id)
+      == (not result.pulled_low.is_empty() and board.wiring.should_be_low_spec(id))
   }
 
   // A waiver has no say in what fails. Any other finding is waived just if its net is named.
@@ -180,7 +182,7 @@ pub fn diagnose(board: Board, seen: Evidence) -> Diagnosis {
   }
 
   claim result.has_pass == any id in 0..board.wiring.net_count() {
-    board.is_intended(id) and every finding in result.findings { finding.net != id }
+    board.is_connection_spec(id) and every finding in result.findings { finding.net != id }
   }
 
   // The board passes only if some connection does, and each of the others is excused.
@@ -188,10 +190,10 @@ pub fn diagnose(board: Board, seen: Evidence) -> Diagnosis {
     result.bridges.is_empty()
       and result.pulled_low.is_empty()
       and (any id in 0..board.wiring.net_count() {
-        board.is_intended(id) and deserves_pass(board, seen, id)
+        board.is_connection_spec(id) and deserves_pass(board, seen, id)
       })
       and every id in 0..board.wiring.net_count() {
-        if board.is_intended(id) {
+        if board.is_connection_spec(id) {
           deserves_pass(board, seen, id) or is_excused(board, seen, id)
         }
       }
@@ -221,7 +223,7 @@ pub fn diagnose(board: Board, seen: Evidence) -> Diagnosis {
   has_passive = nets_with_passive_pins(board)
   ids = set_in_either(nets_in_doubt(board, seen, bridges), has_passive)
   prove every id in 0..board.wiring.net_count() {
-    if board.is_intended(id) and not ids.has(id) {
+    if board.is_connection_spec(id) and not ids.has(id) {
       deserves_pass(board, seen, id) and not is_in_any(bridges, id)
     }
   }
@@ -230,11 +232,11 @@ pub fn diagnose(board: Board, seen: Evidence) -> Diagnosis {
   low_sources: List<NetId> = if pulled_low.is_empty() { [] } else { board.wiring.low_nets() }
 
   prove every id: NetId {
-    pulled_low.has(id) == (ids.has(id) and seems_pulled_low(board.wiring, seen, id))
+    pulled_low.has(id) == (ids.has(id) and is_pulled_low_spec(board.wiring, seen, id))
   }
 
   prove every id: NetId {
-    low_sources.has(id) == (not pulled_low.is_empty() and board.wiring.stays_low(id))
+    low_sources.has(id) == (not pulled_low.is_empty() and board.wiring.should_be_low_spec(id))
   }
 
   prove ids.has(ground)
@@ -254,7 +256,7 @@ pub fn diagnose(board: Board, seen: Evidence) -> Diagnosis {
     invariant every finding in findings {
       finding.verdict != :passed
         and (finding.fault is none or finding.verdict == :failed)
-        and not (board.is_intended(finding.net)
+        and not (board.is_connection_spec(finding.net)
           and deserves_pass(board, seen, finding.net)
           and not is_in_any(bridges, finding.net)
           and not pulled_low.has(finding.net)
@@ -279,7 +281,7 @@ pub fn diagnose(board: Board, seen: Evidence) -> Diagnosis {
     }
 
     invariant every done in ids[..at] {
-      not board.is_intended(done)
+      not board.is_connection_spec(done)
         or (deserves_pass(board, seen, done)
           and not is_in_any(bridges, done)
           and not pulled_low.has(done)
@@ -313,7 +315,7 @@ pub fn diagnose(board: Board, seen: Evidence) -> Diagnosis {
 // Whether some connection has no finding.
 fn is_any_left_out(board: Board, findings: [Finding]) -> Bool {
   claim result == any id in 0..board.wiring.net_count() {
-    board.is_intended(id) and every finding in findings { finding.net != id }
+    board.is_connection_spec(id) and every finding in findings { finding.net != id }
   }
 
   var has_finding = Bits.zeros(board.wiring.net_count())
@@ -333,16 +335,16 @@ fn is_any_left_out(board: Board, findings: [Finding]) -> Bool {
 }
 
 // Whether the net has a reader that's wrongly low at rest, and a holder may be the cause.
-spec fn seems_pulled_low(wiring: Wiring, seen: Evidence, id: NetId) -> Bool {
+spec fn is_pulled_low_spec(wiring: Wiring, seen: Evidence, id: NetId) -> Bool {
   opaque
 
   not wiring.low_means_ground(id)
     and not wiring.is_held_low(id)
-    and any pin in wiring.listed(id) { seen.rests_low(wiring, pin) }
+    and any pin in wiring.listed(id) { seen.is_low_at_rest_spec(wiring, pin) }
 }
 
 inline fn is_pulled_low(wiring: Wiring, seen: Evidence, id: NetId) -> Bool {
-  claim result == seems_pulled_low(wiring, seen, id)
+  claim result == is_pulled_low_spec(wiring, seen, id)
 
   not wiring.low_means_ground(id)
     and wiring.pins_on(id).any(pin => seen.is_low_at_rest(wiring, pin))
@@ -498,7 +500,7 @@ fn examine(
 ) -> Finding {
   require id < wiring.net_count()
   proved require seen.is_final(wiring), is_lowest(seen.touching, id, group else id)
-  proved require is_any_pulled_low or not seems_pulled_low(wiring, seen, id)
+  proved require is_any_pulled_low or not is_pulled_low_spec(wiring, seen, id)
   claim every solder: Solder {
     if seen.fits(wiring, solder) { result.is_true_of(wiring, seen, solder) }
   } by {
@@ -513,8 +515,8 @@ fn examine(
   claim (result.verdict == :failed)
     == (result.fault is not none
       or group is not none
-      or seems_pulled_low(wiring, seen, id)
-      or (is_any_pulled_low and wiring.stays_low(id)))
+      or is_pulled_low_spec(wiring, seen, id)
+      or (is_any_pulled_low and wiring.should_be_low_spec(id)))
 
   claim (result.verdict == :waived) == (has_waiver and result.verdict is not :passed | :failed)
   claim if result.verdict == :waived {
@@ -525,8 +527,8 @@ fn examine(
     == (is_sound(wiring, seen, id)
       and not has_passive
       and group is none
-      and not seems_pulled_low(wiring, seen, id)
-      and not (is_any_pulled_low and wiring.stays_low(id)))
+      and not is_pulled_low_spec(wiring, seen, id)
+      and not (is_any_pulled_low and wiring.should_be_low_spec(id)))
 
   lowest = group else id
   is_low = is_any_pulled_low and is_pulled_low(wiring, seen, id)
@@ -571,7 +573,11 @@ spec fn is_explanation(
   if rail is some(level) {
     return fault is not some(:dead(_)) and every pin in pins {
       seen.has_contact(pin)
-        or if shows_rail(wiring, pin, level) { fault == :open } else { obstacle is not none }
+        or if would_show_rail_spec(wiring, pin, level) {
+          fault == :open
+        } else {
+          obstacle is not none
+        }
     }
   }
 
@@ -617,17 +623,17 @@ fn explain_silence(wiring: Wiring, seen: Evidence, id: NetId, rail: u8?) -> (Fau
 }
 
 // Whether the finding's fault is at this pin of its net, or may be.
-spec fn Finding.is_blamed(self, wiring: Wiring, seen: Evidence, pin: Int) -> Bool {
+spec fn Finding.blames_spec(self, wiring: Wiring, seen: Evidence, pin: Int) -> Bool {
   match @fault {
     none => false
-    some(:open) => not seen.has_contact(pin) and not @is_untested(wiring, seen, pin)
-    some(:dead(_)) => not @is_untested(wiring, seen, pin)
+    some(:open) => not seen.has_contact(pin) and not @leaves_untested_spec(wiring, seen, pin)
+    some(:dead(_)) => not @leaves_untested_spec(wiring, seen, pin)
     some(:erratic) => seen.has_misread(pin)
   }
 }
 
 pub fn Finding.blames(self, wiring: Wiring, seen: Evidence, pin: PinId) -> Bool {
-  claim result == @is_blamed(wiring, seen, pin)
+  claim result == @blames_spec(wiring, seen, pin)
 
   fault = @fault else return false
   match fault {
@@ -638,18 +644,18 @@ pub fn Finding.blames(self, wiring: Wiring, seen: Evidence, pin: PinId) -> Bool 
 }
 
 // Whether the finding's obstacle kept this pin of its net from being tested.
-spec fn Finding.is_untested(self, wiring: Wiring, seen: Evidence, pin: Int) -> Bool {
+spec fn Finding.leaves_untested_spec(self, wiring: Wiring, seen: Evidence, pin: Int) -> Bool {
   @obstacle is not none
     and not seen.has_contact(pin)
     and if @obstacle is some(:held_low | :held_high) {
-      not shows_in_held(wiring, pin, @fault, @blames_holder)
+      not would_show_in_held_spec(wiring, pin, @fault, @blames_holder)
     } else {
-      not (@rail is some(level) and shows_rail(wiring, pin, level))
+      not (@rail is some(level) and would_show_rail_spec(wiring, pin, level))
     }
 }
 
 pub fn Finding.leaves_untested(self, wiring: Wiring, seen: Evidence, pin: PinId) -> Bool {
-  claim result == @is_untested(wiring, seen, pin)
+  claim result == @leaves_untested_spec(wiring, seen, pin)
 
   if @obstacle is none or seen.conducts(pin) { return false }
   if @obstacle is some(:held_low | :held_high) {
@@ -679,12 +685,12 @@ fn obstacle_in(wiring: Wiring, id: NetId) -> Obstacle? {
 
 // Whether a sound joint on copper that touches this rail would have been noticed. Any reader sees
 // ground. Power looks like silence, except to a pin that tried to pull it low.
-spec fn shows_rail(wiring: Wiring, pin: Int, rail: Int) -> Bool {
+spec fn would_show_rail_spec(wiring: Wiring, pin: Int, rail: Int) -> Bool {
   wiring.reads(pin) and (rail == ground or (wiring.drives(pin) and wiring.net_at(pin) != power))
 }
 
 fn would_show_rail(wiring: Wiring, pin: PinId, rail: NetId) -> Bool {
-  claim result == shows_rail(wiring, pin, rail)
+  claim result == would_show_rail_spec(wiring, pin, rail)
 
   kind = wiring.kind_of(pin)
   if rail == ground { kind.can_read } else { kind == :two_way and wiring.net_of(pin) != power }

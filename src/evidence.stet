@@ -46,14 +46,14 @@ pub spec fn Evidence.has_contact(self, pin: Int) -> Bool { @conducting.has(2 * p
 pub spec fn Evidence.has_misread(self, pin: Int) -> Bool { @misreading.has(2 * pin) }
 pub spec fn Evidence.is_untraced(self, pin: Int) -> Bool { @untraced.has(2 * pin) }
 
-pub spec fn Evidence.rests_low(self, wiring: Wiring, pin: Int) -> Bool {
+pub spec fn Evidence.is_low_at_rest_spec(self, wiring: Wiring, pin: Int) -> Bool {
   wiring.reads(pin) and not @resting.has(2 * pin)
 }
 
 // The pin wouldn't read as it does at rest if its joint were open. It would be high, unless it
 // heard itself holding low.
 pub spec fn Evidence.shows_at_rest(self, wiring: Wiring, pin: Int) -> Bool {
-  wiring.reads(pin) and @resting.has(2 * pin) == wiring.holds_low(pin)
+  wiring.reads(pin) and @resting.has(2 * pin) == wiring.is_low_holder_spec(pin)
 }
 
 // All that's on record is true of a unit that's soldered like this.
@@ -77,10 +77,10 @@ spec fn Evidence.is_contact_true(self, wiring: Wiring, solder: Solder, pin: Int)
 // On a held net, only the holder pulls low, so no other pin could notice power.
 pub spec fn Evidence.shows_fixed(self, wiring: Wiring, pin: Int) -> Bool {
   net = wiring.net_at(pin)
-  if @rests_low(wiring, pin) {
+  if @is_low_at_rest_spec(wiring, pin) {
     @touching.joins(net, ground) or not wiring.low_means_ground(net)
   } else {
-    @touching.joins(net, power) and (not wiring.is_held(net) or wiring.holds_low(pin))
+    @touching.joins(net, power) and (not wiring.is_held(net) or wiring.is_low_holder_spec(pin))
   }
 }
 
@@ -122,7 +122,8 @@ pub fn Evidence.new(wiring: Wiring, take is_linked: Cells, take resting: Cells) 
     result.has_contact(pin) == result.shows_at_rest(wiring, pin)
       and result.has_misread(pin)
         == (wiring.reads(pin)
-          and result.rests_low(wiring, pin) != wiring.stays_low(wiring.net_at(pin)))
+          and result.is_low_at_rest_spec(wiring, pin)
+            != wiring.should_be_low_spec(wiring.net_at(pin)))
       and result.is_untraced(pin) == wiring.drives(pin)
   }
 
@@ -150,8 +151,9 @@ fn Evidence.note_resting_lows(edit self, wiring: Wiring) {
   }
 
   claim every pin in 0..wiring.pin_count() {
-    @has_contact(pin) == (@rests_low(wiring, pin) and not wiring.holds_low(pin))
-      and @has_misread(pin) == (@has_contact(pin) and not wiring.stays_low(wiring.net_at(pin)))
+    @has_contact(pin) == (@is_low_at_rest_spec(wiring, pin) and not wiring.is_low_holder_spec(pin))
+      and @has_misread(pin)
+        == (@has_contact(pin) and not wiring.should_be_low_spec(wiring.net_at(pin)))
   }
 
   claim every solder: Solder {
@@ -161,8 +163,11 @@ fn Evidence.note_resting_lows(edit self, wiring: Wiring) {
   for index in 0..@readers.lines.size {
     invariant every pin in 0..wiring.pin_count() {
       @has_contact(pin)
-          == (pin < index * pins_per_line and @rests_low(wiring, pin) and not wiring.holds_low(pin))
-        and @has_misread(pin) == (@has_contact(pin) and not wiring.stays_low(wiring.net_at(pin)))
+          == (pin < index * pins_per_line
+            and @is_low_at_rest_spec(wiring, pin)
+            and not wiring.is_low_holder_spec(pin))
+        and @has_misread(pin)
+          == (@has_contact(pin) and not wiring.should_be_low_spec(wiring.net_at(pin)))
     }
 
     lows = cells.without(@readers.lines[index], @resting.lines[index])
@@ -172,17 +177,19 @@ fn Evidence.note_resting_lows(edit self, wiring: Wiring) {
       }
 
       invariant every other: Int {
-        if _rest.has(other) { other / pins_per_line == index and @rests_low(wiring, other) }
+        if _rest.has(other) {
+          other / pins_per_line == index and @is_low_at_rest_spec(wiring, other)
+        }
       }
 
       invariant every other in 0..wiring.pin_count() {
         @has_contact(other)
             == (other < (index + 1) * pins_per_line
               and not _rest.has(other)
-              and @rests_low(wiring, other)
-              and not wiring.holds_low(other))
+              and @is_low_at_rest_spec(wiring, other)
+              and not wiring.is_low_holder_spec(other))
           and @has_misread(other)
-            == (@has_contact(other) and not wiring.stays_low(wiring.net_at(other)))
+            == (@has_contact(other) and not wiring.should_be_low_spec(wiring.net_at(other)))
       }
 
       if wiring.is_low_holder(pin) { continue }
@@ -202,13 +209,14 @@ spec fn Evidence.has_noted_high(
 ) -> Bool {
   is_wrong = is_done and wiring.reads(pin) and @resting.has(2 * pin)
   @has_misread(pin) == (before.has_misread(pin) or is_wrong)
-    and @has_contact(pin) == (before.has_contact(pin) or (is_wrong and wiring.holds_low(pin)))
+    and @has_contact(pin)
+      == (before.has_contact(pin) or (is_wrong and wiring.is_low_holder_spec(pin)))
 }
 
 fn Evidence.note_resting_highs(edit self, wiring: Wiring) {
   proved require wiring.are_readers(@readers)
   claim every pin in 0..wiring.pin_count() {
-    @has_noted_high(old self, wiring, pin, wiring.stays_low(wiring.net_at(pin)))
+    @has_noted_high(old self, wiring, pin, wiring.should_be_low_spec(wiring.net_at(pin)))
   }
 
   claim every solder: Solder {
@@ -256,14 +264,14 @@ pub inline fn Evidence.misread(self, pin: PinId) -> Bool { @misreading.get(level
 inline fn Evidence.can_read(self, pin: PinId) -> Bool { @readers.get(level_cell(pin)) }
 
 pub inline fn Evidence.is_low_at_rest(self, wiring: Wiring, pin: PinId) -> Bool {
-  claim result == @rests_low(wiring, pin)
+  claim result == @is_low_at_rest_spec(wiring, pin)
 
   wiring.kind_of(pin).can_read and not @resting.get(level_cell(pin))
 }
 
 // Whether driving this pin alone could show something new. On a flawless board, it never could.
 // Once a pin isn't suspicious, it stays so.
-pub spec fn Evidence.suspects(self, wiring: Wiring, pin: Int) -> Bool {
+pub spec fn Evidence.is_suspicious_spec(self, wiring: Wiring, pin: Int) -> Bool {
   net = wiring.net_at(pin)
 
   // A reader that missed its own net's signal is already known to be open.
@@ -275,14 +283,14 @@ pub spec fn Evidence.suspects(self, wiring: Wiring, pin: Int) -> Bool {
 }
 
 pub spec fn Evidence.is_final(self, wiring: Wiring) -> Bool {
-  every pin in 0..wiring.pin_count() { not @suspects(wiring, pin) }
+  every pin in 0..wiring.pin_count() { not @is_suspicious_spec(wiring, pin) }
 }
 
 pub spec fn Evidence.has_been_low(self, net: Int) -> Bool { @was_low.get(net) == true }
 
 pub fn Evidence.is_suspicious(self, wiring: Wiring, pin: PinId) -> Bool {
   proved require @is_for(wiring)
-  claim result == @suspects(wiring, pin)
+  claim result == @is_suspicious_spec(wiring, pin)
 
   net = wiring.net_of(pin)
   if is_rail(net) or @conducts(pin) or not @untraced.get(level_cell(pin)) { return false }
@@ -292,15 +300,15 @@ pub fn Evidence.is_suspicious(self, wiring: Wiring, pin: PinId) -> Bool {
 pub fn Evidence.next_suspect(self, wiring: Wiring, from: PinId) -> PinId? {
   proved require @is_for(wiring)
   claim safety.is_safe_probe(wiring, result)
-  claim if result is some(pin) { pin >= from and @suspects(wiring, pin) }
-  claim every pin in from..(result else wiring.pin_count()) { not @suspects(wiring, pin) }
+  claim if result is some(pin) { pin >= from and @is_suspicious_spec(wiring, pin) }
+  claim every pin in from..(result else wiring.pin_count()) { not @is_suspicious_spec(wiring, pin) }
 
   for index in from / 32..wiring.kinds.words.size {
-    invariant every pin in from..32 * index { not @suspects(wiring, pin) }
+    invariant every pin in from..32 * index { not @is_suspicious_spec(wiring, pin) }
 
     for cell in bits.ones(@untraced.word_without(index, @conducting)) {
       invariant every pin in from..32 * index + 32 {
-        not @suspects(wiring, pin) or _rest.has(2 * pin - 64 * index)
+        not @is_suspicious_spec(wiring, pin) or _rest.has(2 * pin - 64 * index)
       }
 
       pin = 32 * index + cell / 2
@@ -425,8 +433,8 @@ inline fn Evidence.note_low(edit self, wiring: Wiring, pin: PinId) {
 
   claim every solder: Solder {
     if (old self).is_true_of(wiring, solder)
-        and @rests_low(wiring, pin)
-        and not wiring.holds_low(pin) {
+        and @is_low_at_rest_spec(wiring, pin)
+        and not wiring.is_low_holder_spec(pin) {
       @is_true_of(wiring, solder)
     }
   }

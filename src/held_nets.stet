@@ -9,26 +9,31 @@ fn obstacle_of(hold: Hold) -> Obstacle {
 }
 
 // A holder that pulls low hears itself, so it isn't one of its net's readers.
-spec fn listens(wiring: Wiring, pin: Int) -> Bool {
-  wiring.reads(pin) and not wiring.holds_low(pin)
+spec fn is_listener_spec(wiring: Wiring, pin: Int) -> Bool {
+  wiring.reads(pin) and not wiring.is_low_holder_spec(pin)
 }
 
 fn is_listener(wiring: Wiring, pin: PinId) -> Bool {
-  claim result == listens(wiring, pin)
+  claim result == is_listener_spec(wiring, pin)
 
   wiring.kind_of(pin).can_read and not wiring.is_low_holder(pin)
 }
 
 // For a net that's held low: it has readers, none is low at rest, and its holder hasn't shown that
 // power is the cause.
-spec fn is_level_lost(wiring: Wiring, seen: Evidence, id: NetId) -> Bool {
-  (any pin in wiring.listed(id) { listens(wiring, pin) }) and every pin in wiring.listed(id) {
-    if wiring.holds_low(pin) { not seen.has_contact(pin) } else { not seen.rests_low(wiring, pin) }
-  }
+spec fn has_lost_level_spec(wiring: Wiring, seen: Evidence, id: NetId) -> Bool {
+  (any pin in wiring.listed(id) { is_listener_spec(wiring, pin) })
+    and every pin in wiring.listed(id) {
+      if wiring.is_low_holder_spec(pin) {
+        not seen.has_contact(pin)
+      } else {
+        not seen.is_low_at_rest_spec(wiring, pin)
+      }
+    }
 }
 
 fn has_lost_level(wiring: Wiring, seen: Evidence, id: NetId) -> Bool {
-  claim result == is_level_lost(wiring, seen, id)
+  claim result == has_lost_level_spec(wiring, seen, id)
 
   pins = wiring.pins_on(id)
   pins.any(pin => is_listener(wiring, pin)) and not pins.any(pin => {
@@ -45,11 +50,11 @@ fn explain_held(
   blames_holder: Bool,
 ) -> (Fault?, Obstacle?) {
   proved require wiring.hold_at(id) == hold
-  proved require if blames_holder { is_level_lost(wiring, seen, id) }
+  proved require if blames_holder { has_lost_level_spec(wiring, seen, id) }
   claim is_held_fault(wiring, seen, id, result.0, blames_holder)
   claim result.1 is some(:held_low | :held_high)
     or (result.1 is none and every pin in wiring.listed(id) {
-      seen.has_contact(pin) or shows_in_held(wiring, pin, result.0, blames_holder)
+      seen.has_contact(pin) or would_show_in_held_spec(wiring, pin, result.0, blames_holder)
     })
 
   fault = fault_in_held(wiring, seen, id, hold, blames_holder)
@@ -69,7 +74,7 @@ spec fn is_held_fault(
 ) -> Bool {
   pins = wiring.listed(id)
   match fault {
-    some(:open) => any pin in pins { seen.has_contact(pin) and not wiring.holds_low(pin) }
+    some(:open) => any pin in pins { seen.has_contact(pin) and not wiring.is_low_holder_spec(pin) }
     some(:dead(may_be_power)) => blames_holder
       and (every pin in pins { not seen.has_contact(pin) })
       and (may_be_power
@@ -86,7 +91,7 @@ fn fault_in_held(
   blames_holder: Bool,
 ) -> Fault? {
   proved require wiring.hold_at(id) == hold
-  proved require if blames_holder { is_level_lost(wiring, seen, id) }
+  proved require if blames_holder { has_lost_level_spec(wiring, seen, id) }
   claim is_held_fault(wiring, seen, id, result, blames_holder)
 
   pins = wiring.pins_on(id)
@@ -105,13 +110,18 @@ fn fault_in_held(
 }
 
 // Whether a held net's fault takes in this pin, unless it was seen to conduct.
-spec fn shows_in_held(wiring: Wiring, pin: Int, fault: Fault?, blames_holder: Bool) -> Bool {
+spec fn would_show_in_held_spec(
+  wiring: Wiring,
+  pin: Int,
+  fault: Fault?,
+  blames_holder: Bool,
+) -> Bool {
   fault is some(:open | :dead(_))
-    and if wiring.holds_low(pin) { blames_holder } else { wiring.reads(pin) }
+    and if wiring.is_low_holder_spec(pin) { blames_holder } else { wiring.reads(pin) }
 }
 
 fn would_show_in_held(wiring: Wiring, pin: PinId, fault: Fault?, blames_holder: Bool) -> Bool {
-  claim result == shows_in_held(wiring, pin, fault, blames_holder)
+  claim result == would_show_in_held_spec(wiring, pin, fault, blames_holder)
 
   if fault is none | some(:erratic) { return false }
   is_listener(wiring, pin) or (blames_holder and wiring.is_low_holder(pin))

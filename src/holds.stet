@@ -62,21 +62,21 @@ pub spec fn Wiring.is_holder(self, pin: Int) -> Bool {
   @hold_at(@net_at(pin))?.holder is some(:scanned(holder)) and holder == pin
 }
 
-pub spec fn Wiring.holds_low(self, pin: Int) -> Bool {
+pub spec fn Wiring.is_low_holder_spec(self, pin: Int) -> Bool {
   @is_holder(pin) and @is_held_low(@net_at(pin))
 }
 
 pub inline fn Wiring.is_low_holder(self, pin: PinId) -> Bool {
-  claim result == @holds_low(pin)
+  claim result == @is_low_holder_spec(pin)
 
   @hold_on(@net_of(pin)) == Hold { holder: :scanned(pin), level: :low }
 }
 
 // On a flawless board, the net is low all through the test.
-pub spec fn Wiring.stays_low(self, net: Int) -> Bool { net == ground or @is_held_low(net) }
+pub spec fn Wiring.should_be_low_spec(self, net: Int) -> Bool { net == ground or @is_held_low(net) }
 
 pub inline fn Wiring.should_be_low(self, net: NetId) -> Bool {
-  claim result == @stays_low(net)
+  claim result == @should_be_low_spec(net)
 
   net == ground or @hold_on(net)?.level == :low
 }
@@ -88,7 +88,7 @@ pub inline fn Wiring.low_means_ground(self, net: NetId) -> Bool {
 
 // Returns ground, and then each net that's held low, in order.
 pub fn Wiring.low_nets(self) -> List<NetId> {
-  claim every net: NetId { result.has(net) == @stays_low(net) }
+  claim every net: NetId { result.has(net) == @should_be_low_spec(net) }
 
   var low: List<NetId> = [ground]
   for net, hold in @holds {

@@ -78,7 +78,7 @@ fn test_unit(board: Board, unit: Unit) -> (List<u8>, Exit) {
     last tester.run(tested) returned results
       and identical(tested, board)
       and every id in 0..board.wiring.net_count() {
-        if board.is_intended(id) {
+        if board.is_connection_spec(id) {
           diagnosis.deserves_pass(board, results.evidence, id)
             or diagnosis.is_excused(board, results.evidence, id)
         }
@@ -97,13 +97,13 @@ fn test_unit(board: Board, unit: Unit) -> (List<u8>, Exit) {
   // No unit passes unless at least one connection was tested.
   claim if result.1 == :passed {
     last tester.run returned results and any id in 0..board.wiring.net_count() {
-      board.is_intended(id) and diagnosis.deserves_pass(board, results.evidence, id)
+      board.is_connection_spec(id) and diagnosis.deserves_pass(board, results.evidence, id)
     }
   }
 
   // So no unit with an open joint on a connection that has no waiver could have passed.
   claim every pin, net in board.wiring.pin_nets {
-    if result.1 == :passed and board.is_intended(net) and not board.has_waiver(net) {
+    if result.1 == :passed and board.is_connection_spec(net) and not board.has_waiver(net) {
       every solder: Solder {
         not (solder.is_open(pin) and tester.has_answered_as(board.wiring, solder))
       }
@@ -119,7 +119,7 @@ fn test_unit(board: Board, unit: Unit) -> (List<u8>, Exit) {
       and every solder: Solder {
         if tester.has_answered_as(board.wiring, solder) {
           every pin, net in board.wiring.pin_nets {
-            if solder.is_open(pin) and board.is_intended(net) {
+            if solder.is_open(pin) and board.is_connection_spec(net) {
               found.waives(board.wiring, seen, pin)
             }
           }

@@ -42,7 +42,7 @@ pub fn idle_pattern(wiring: Wiring) -> Pattern {
 }
 
 spec fn is_idle_cell(wiring: Wiring, cell: Int) -> Bool {
-  wiring.is_holder(cell / 2) and (cell % 2 == 1 or not wiring.holds_low(cell / 2))
+  wiring.is_holder(cell / 2) and (cell % 2 == 1 or not wiring.is_low_holder_spec(cell / 2))
 }
 
 // Bit n is set if a pin is low in a round's pattern number n.

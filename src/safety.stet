@@ -35,7 +35,10 @@ pub spec fn is_safe(wiring: Wiring, pattern: Pattern) -> Bool {
 // What a pattern may have in a pin's two cells: a holder drives its level, and no other pin drives
 // a held net.
 spec fn keeps_hold(wiring: Wiring, pin: Int, is_enabled: Bool, is_high: Bool) -> Bool {
-  if wiring.is_holder(pin) { return is_enabled and is_high != wiring.holds_low(pin) }
+  if wiring.is_holder(pin) {
+    return is_enabled and is_high != wiring.is_low_holder_spec(pin)
+  }
+
   not (is_enabled and wiring.is_held(wiring.net_at(pin)))
 }
 
@@ -62,7 +65,7 @@ pub spec fn keeps_holds(wiring: Wiring, pattern: Pattern) -> Bool {
 pub spec fn is_idle(wiring: Wiring, pattern: Pattern) -> Bool {
   every pin: PinId {
     pattern.has(2 * pin + 1) == wiring.is_holder(pin)
-      and pattern.has(2 * pin) == (wiring.is_holder(pin) and not wiring.holds_low(pin))
+      and pattern.has(2 * pin) == (wiring.is_holder(pin) and not wiring.is_low_holder_spec(pin))
   }
 }
 

@@ -51,7 +51,11 @@ pub spec fn Solder.is_fixed(self, wiring: Wiring, net: Int) -> Bool {
 
 // Any other pin reads high unless it's driven. A holder hears itself, even if its joint is open.
 pub spec fn Solder.rests_low(self, wiring: Wiring, pin: Int) -> Bool {
-  if @is_open(pin) { wiring.holds_low(pin) } else { @is_kept_low(wiring, wiring.net_at(pin)) }
+  if @is_open(pin) {
+    wiring.is_low_holder_spec(pin)
+  } else {
+    @is_kept_low(wiring, wiring.net_at(pin))
+  }
 }
 
 // Whether the reader goes low when the driver pulls low, whatever other drivers do. A pin hears

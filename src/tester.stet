@@ -53,7 +53,7 @@ pub fn run(board: Board) -> Results {
       and resting == result.evidence.resting
       and every pin in 0..board.wiring.pin_count() {
         if board.wiring.reads(pin) and not result.evidence.has_misread(pin) {
-          resting.has(2 * pin) != board.wiring.stays_low(board.wiring.net_at(pin))
+          resting.has(2 * pin) != board.wiring.should_be_low_spec(board.wiring.net_at(pin))
             and has_read_right(board.wiring, resting, pin)
         }
       }
@@ -176,7 +176,7 @@ fn follow_up(wiring: Wiring, idle: Pattern, edit seen: Evidence) -> Int {
     invariant seen.is_for(wiring) and changes.sent == sent
     invariant safety.is_safe_probe(wiring, sent) and safety.is_safe_probe(wiring, next)
     invariant every pin in 0..(next else wiring.pin_count()) {
-      sent == pin or not seen.suspects(wiring, pin)
+      sent == pin or not seen.is_suspicious_spec(wiring, pin)
     }
 
     invariant every solder: Solder {

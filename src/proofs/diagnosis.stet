@@ -9,11 +9,11 @@ proof fn finding_is_true(wiring: Wiring, seen: Evidence, solder: Solder, finding
   require is_explanation(wiring, seen, id, finding.rail, finding.fault, finding.obstacle)
   require if finding.rail is some(level) {
     (level < rail_count and seen.touching.joins(id, level))
-      or (level == ground and seems_pulled_low(wiring, seen, id))
+      or (level == ground and is_pulled_low_spec(wiring, seen, id))
   } else {
     not seen.touching.joins(id, ground)
       and not seen.touching.joins(id, power)
-      and not seems_pulled_low(wiring, seen, id)
+      and not is_pulled_low_spec(wiring, seen, id)
   }
 
   claim finding.is_true_of(wiring, seen, solder)
@@ -28,7 +28,7 @@ proof fn finding_is_true(wiring: Wiring, seen: Evidence, solder: Solder, finding
 
   // None of the reasons for a sound joint's silence applies to a pin that's named as open.
   prove every pin in pins {
-    if finding.fault == :open and finding.is_blamed(wiring, seen, pin) { solder.is_open(pin) }
+    if finding.fault == :open and finding.blames_spec(wiring, seen, pin) { solder.is_open(pin) }
   } by {
     if not solder.is_open(pin) { evidence.silence_has_a_reason(seen, wiring, solder, pin) }
   }
@@ -55,18 +55,22 @@ proof fn held_finding_is_true(wiring: Wiring, seen: Evidence, solder: Solder, fi
   (id, pins) = (finding.net, wiring.listed(finding.net))
 
   require seen.fits(wiring, solder), seen.is_final(wiring), wiring.is_held(id)
-  require if finding.blames_holder { wiring.is_held_low(id) and is_level_lost(wiring, seen, id) }
+  require if finding.blames_holder {
+    wiring.is_held_low(id) and has_lost_level_spec(wiring, seen, id)
+  }
+
   require is_held_fault(wiring, seen, id, finding.fault, finding.blames_holder)
   require finding.obstacle is some(:held_low | :held_high)
     or (finding.obstacle is none and every pin in pins {
-      seen.has_contact(pin) or shows_in_held(wiring, pin, finding.fault, finding.blames_holder)
+      seen.has_contact(pin)
+        or would_show_in_held_spec(wiring, pin, finding.fault, finding.blames_holder)
     })
 
   claim finding.is_true_of(wiring, seen, solder)
 
   // A sound reader is low whenever its net is.
   prove every pin in pins {
-    if listens(wiring, pin) and not solder.is_open(pin) and not seen.has_contact(pin) {
+    if is_listener_spec(wiring, pin) and not solder.is_open(pin) and not seen.has_contact(pin) {
       not solder.is_kept_low(wiring, id) and finding.fault != :open
     }
   } by {
@@ -93,11 +97,11 @@ proof fn lows_have_sources(
   sources: [NetId],
 ) {
   require solder.gives_resting(wiring, seen.resting)
-  require every net in lows { seems_pulled_low(wiring, seen, net) }
-  require lows.size == 0 or every net: NetId { sources.has(net) == wiring.stays_low(net) }
+  require every net in lows { is_pulled_low_spec(wiring, seen, net) }
+  require lows.size == 0 or every net: NetId { sources.has(net) == wiring.should_be_low_spec(net) }
   claim every net in lows {
     any source in sources { source != net and solder.touch(net, source) }
   } by {
-    prove solder.is_kept_low(wiring, net) and not wiring.stays_low(net)
+    prove solder.is_kept_low(wiring, net) and not wiring.should_be_low_spec(net)
   }
 }

@@ -98,7 +98,10 @@ pub proof fn silence_has_a_reason(seen: Evidence, wiring: Wiring, solder: Solder
   require not solder.is_open(pin), not seen.has_contact(pin)
 
   spec net = wiring.net_at(pin)
-  claim if wiring.reads(pin) { solder.is_kept_low(wiring, net) == wiring.holds_low(pin) }
+  claim if wiring.reads(pin) {
+    solder.is_kept_low(wiring, net) == wiring.is_low_holder_spec(pin)
+  }
+
   claim not (wiring.drives(pin)
     and net >= rail_count
     and not wiring.is_held(net)

@@ -28,7 +28,7 @@ pub proof fn readings_fit(
     }
 
     prove every driver in 0..wiring.pin_count() {
-      wiring.holds_low(driver)
+      wiring.is_low_holder_spec(driver)
         or protocol.pulls_low(sent, batch.count + 1, row, driver)
           == (round.is_driver(driver) and round.pulls_low(wiring.net_at(driver), batch.first + row))
     }
