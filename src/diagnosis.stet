@@ -5,7 +5,7 @@ import ./bits { Bits }
 import ./boards { Board, PassivePin }
 import ./cells { pins_per_line }
 import ./evidence { Evidence }
-import ./nets { Hold, NetId, PinId, Wiring, ground, is_rail, power, rail_count }
+import ./nets { Hold, Level, NetId, PinId, Wiring, ground, is_rail, power, rail_count }
 import ./solder { Solder }
 import ./survey
 import ./touching { Touching }
@@ -37,7 +37,7 @@ pub data Finding {
   verdict: Verdict,
   fault: Fault?,
   obstacle: Obstacle?,          // for the chain's pins, since a passive part's are never tested
-  rail: u8?,                    // the one that the net is or touches, or ground if it's pulled low
+  stuck_at: Level?,             // The net is a rail, or reads like one because of a bridge.
   blames_holder: Bool = false,  // The net is held low, and the fault is or may be at its holder.
 }
 
@@ -488,6 +488,21 @@ spec fn is_lowest(touching: Touching, id: NetId, lowest: NetId) -> Bool {
   }
 }
 
+// The readings show the net stuck at this level, or at neither.
+spec fn seems_stuck_at(wiring: Wiring, seen: Evidence, id: NetId, level: Level?) -> Bool {
+  is_low = seen.touching.joins(id, ground) or is_pulled_low_spec(wiring, seen, id)
+  is_high = seen.touching.joins(id, power)
+  match level {
+    some(:low) => is_low
+    some(:high) => is_high
+    none => not is_low and not is_high
+  }
+}
+
+fn rail_level(net: NetId) -> Level? {
+  if net == ground { :low } else if net == power { :high } else { none }
+}
+
 // If the net is bridged, `group` is the lowest net of those that touch.
 fn examine(
   wiring: Wiring,
@@ -533,12 +548,12 @@ fn examine(
   lowest = group else id
   is_low = is_any_pulled_low and is_pulled_low(wiring, seen, id)
   is_bridged = group is not none or is_low or (is_any_pulled_low and wiring.should_be_low(id))
-  rail: u8? = if is_low { ground } else if is_rail(lowest) { u8(lowest) } else { none }
+  stuck_at = rail_level(if is_low { ground } else { lowest })
   hold = wiring.hold_on(id)
   blames_holder = hold?.level == :low and has_lost_level(wiring, seen, id)
   var (fault, obstacle) = match hold {
     some(it) => explain_held(wiring, seen, id, it, blames_holder)
-    none => explain_silence(wiring, seen, id, rail)
+    none => explain_silence(wiring, seen, id, stuck_at)
   }
 
   if fault is none and not is_bridged and wiring.pins_on(id).any(pin => seen.misread(pin)) {
@@ -553,14 +568,14 @@ fn examine(
     :passed
   }
 
-  Finding { net: id, verdict, fault, obstacle, rail, blames_holder }
+  Finding { net: id, verdict, fault, obstacle, stuck_at, blames_holder }
 }
 
 spec fn is_explanation(
   wiring: Wiring,
   seen: Evidence,
   id: NetId,
-  rail: u8?,
+  stuck_at: Level?,
   fault: Fault?,
   obstacle: Obstacle?,
 ) -> Bool {
@@ -570,10 +585,10 @@ spec fn is_explanation(
     return obstacle is none and fault is none | some(:erratic)
   }
 
-  if rail is some(level) {
+  if stuck_at is some(level) {
     return fault is not some(:dead(_)) and every pin in pins {
       seen.has_contact(pin)
-        or if would_show_rail_spec(wiring, pin, level) {
+        or if would_show_level_spec(wiring, pin, level) {
           fault == :open
         } else {
           obstacle is not none
@@ -595,19 +610,24 @@ spec fn is_explanation(
 }
 
 // Accounts for a net's pins that weren't seen to conduct.
-fn explain_silence(wiring: Wiring, seen: Evidence, id: NetId, rail: u8?) -> (Fault?, Obstacle?) {
+fn explain_silence(
+  wiring: Wiring,
+  seen: Evidence,
+  id: NetId,
+  stuck_at: Level?,
+) -> (Fault?, Obstacle?) {
   proved require not wiring.is_held(id)
-  claim is_explanation(wiring, seen, id, rail, result.0, result.1)
+  claim is_explanation(wiring, seen, id, stuck_at, result.0, result.1)
   claim (result.0 is none and result.1 is none)
     == every pin in wiring.listed(id) { seen.conducting.has(2 * pin) }
 
   pins = wiring.pins_on(id)
   if pins.all(pin => seen.conducts(pin)) { return (none, none) }
   obstacle = obstacle_in(wiring, id)
-  if rail is some(level) {
-    has_open = pins.any(pin => not seen.conducts(pin) and would_show_rail(wiring, pin, level))
+  if stuck_at is some(level) {
+    has_open = pins.any(pin => not seen.conducts(pin) and would_show_level(wiring, pin, level))
     fault: Fault? = if has_open { :open } else { none }
-    if pins.all(pin => seen.conducts(pin) or would_show_rail(wiring, pin, level)) {
+    if pins.all(pin => seen.conducts(pin) or would_show_level(wiring, pin, level)) {
       return (fault, none)
     }
 
@@ -650,7 +670,7 @@ spec fn Finding.leaves_untested_spec(self, wiring: Wiring, seen: Evidence, pin: 
     and if @obstacle is some(:held_low | :held_high) {
       not would_show_in_held_spec(wiring, pin, @fault, @blames_holder)
     } else {
-      not (@rail is some(level) and would_show_rail_spec(wiring, pin, level))
+      not (@stuck_at is some(level) and would_show_level_spec(wiring, pin, level))
     }
 }
 
@@ -662,7 +682,7 @@ pub fn Finding.leaves_untested(self, wiring: Wiring, seen: Evidence, pin: PinId)
     return not would_show_in_held(wiring, pin, @fault, @blames_holder)
   }
 
-  not (@rail is some(level) and would_show_rail(wiring, pin, level))
+  not (@stuck_at is some(level) and would_show_level(wiring, pin, level))
 }
 
 // What keeps the chain from testing this net, even on a flawless board.
@@ -683,15 +703,15 @@ fn obstacle_in(wiring: Wiring, id: NetId) -> Obstacle? {
   none
 }
 
-// Whether a sound joint on copper that touches this rail would have been noticed. Any reader sees
-// ground. Power looks like silence, except to a pin that tried to pull it low.
-spec fn would_show_rail_spec(wiring: Wiring, pin: Int, rail: Int) -> Bool {
-  wiring.reads(pin) and (rail == ground or (wiring.drives(pin) and wiring.net_at(pin) != power))
+// Whether a sound joint on copper that's stuck at this level would have been noticed. Any reader
+// sees a low. A high looks like silence, except to a pin that tried to pull it low.
+spec fn would_show_level_spec(wiring: Wiring, pin: Int, level: Level) -> Bool {
+  wiring.reads(pin) and (level == :low or (wiring.drives(pin) and wiring.net_at(pin) != power))
 }
 
-fn would_show_rail(wiring: Wiring, pin: PinId, rail: NetId) -> Bool {
-  claim result == would_show_rail_spec(wiring, pin, rail)
+fn would_show_level(wiring: Wiring, pin: PinId, level: Level) -> Bool {
+  claim result == would_show_level_spec(wiring, pin, level)
 
   kind = wiring.kind_of(pin)
-  if rail == ground { kind.can_read } else { kind == :two_way and wiring.net_of(pin) != power }
+  if level == :low { kind.can_read } else { kind == :two_way and wiring.net_of(pin) != power }
 }

@@ -6,15 +6,8 @@ proof fn finding_is_true(wiring: Wiring, seen: Evidence, solder: Solder, finding
 
   require seen.fits(wiring, solder), seen.is_final(wiring)
   require not wiring.is_held(id), not finding.blames_holder
-  require is_explanation(wiring, seen, id, finding.rail, finding.fault, finding.obstacle)
-  require if finding.rail is some(level) {
-    (level < rail_count and seen.touching.joins(id, level))
-      or (level == ground and is_pulled_low_spec(wiring, seen, id))
-  } else {
-    not seen.touching.joins(id, ground)
-      and not seen.touching.joins(id, power)
-      and not is_pulled_low_spec(wiring, seen, id)
-  }
+  require is_explanation(wiring, seen, id, finding.stuck_at, finding.fault, finding.obstacle)
+  require seems_stuck_at(wiring, seen, id, finding.stuck_at)
 
   claim finding.is_true_of(wiring, seen, solder)
 
@@ -22,8 +15,8 @@ proof fn finding_is_true(wiring: Wiring, seen: Evidence, solder: Solder, finding
     if solder.is_open(pin) { not seen.has_contact(pin) }
   }
 
-  prove if finding.rail is some(level) {
-    if level == ground { solder.is_kept_low(wiring, id) } else { solder.touch(id, power) }
+  prove if finding.stuck_at is some(level) {
+    if level == :low { solder.is_kept_low(wiring, id) } else { solder.touch(id, power) }
   }
 
   // None of the reasons for a sound joint's silence applies to a pin that's named as open.
