@@ -1,5 +1,5 @@
 // Turns the evidence into faults by pin, and a verdict for each connection.
-part held_nets, proofs/diagnosis
+part bridges, held_nets, proofs/diagnosis
 
 import ./bits { Bits }
 import ./boards { Board, PassivePin }
@@ -42,13 +42,7 @@ pub data Finding {
 }
 
 pub data Diagnosis {
-  // Each is a set of nets that touch. The readings can't show which of their pins do.
-  bridges: List<List<NetId>>,
-
-  // Each of `pulled_low` touches one or more of `low_sources`, and the readings can't show which.
-  // If either list is empty, so is the other.
-  pulled_low: List<NetId>,
-  low_sources: List<NetId>,
+  bridges: Bridges,
 
   // One for each intended connection that didn't pass, and each spare pin with a fault.
   findings: List<Finding>,
@@ -74,20 +68,20 @@ pub spec fn deserves_pass(board: Board, seen: Evidence, id: Int) -> Bool {
   is_sound(board.wiring, seen, id) and every pin in board.passive_pins { pin.net != id }
 }
 
+spec fn passes(board: Board, seen: Evidence, bridges: Bridges, id: NetId) -> Bool {
+  deserves_pass(board, seen, id) and not bridges.has_spec(id)
+}
+
+// A waiver has no say in what fails. A net that neither passes nor fails is waived just if it's
+// named.
+spec fn Finding.has_right_verdict(self, board: Board, bridges: Bridges) -> Bool {
+  (@verdict == :failed) == (@fault is not none or bridges.has_spec(@net))
+    and (@verdict == :waived) == (@verdict is not :passed | :failed and board.has_waiver(@net))
+}
+
 // The net has a waiver, and none of its pins ever read wrongly.
 pub spec fn is_excused(board: Board, seen: Evidence, id: NetId) -> Bool {
   board.has_waiver(id) and every pin in board.wiring.listed(id) { not seen.has_misread(pin) }
-}
-
-spec fn is_in_any(groups: [List<NetId>], id: Int) -> Bool {
-  any group in groups {
-    any net in group { net == id }
-  }
-}
-
-// The net is on a line about a bridge.
-pub spec fn Diagnosis.is_bridged(self, id: NetId) -> Bool {
-  is_in_any(@bridges, id) or @pulled_low.has(id) or @low_sources.has(id)
 }
 
 // The pin is on a `waived` line.
@@ -131,15 +125,7 @@ spec fn Finding.is_true_of(self, wiring: Wiring, seen: Evidence, solder: Solder)
 
 // The diagnosis is true of a unit that's soldered like this.
 pub spec fn Diagnosis.is_true_of(self, board: Board, seen: Evidence, solder: Solder) -> Bool {
-  // Nets that are called bridged do touch.
-  (every group in @bridges {
-    every a in group {
-      every b in group { solder.touch(a, b) }
-    }
-  })
-    and (every net in @pulled_low {
-      any source in @low_sources { source != net and solder.touch(net, source) }
-    })
+  @bridges.is_true_of(solder)
     and (every finding in @findings { finding.is_true_of(board.wiring, seen, solder) })
     // A connection that passes has no open joint.
     and every id in 0..board.wiring.net_count() {
@@ -157,7 +143,7 @@ pub fn diagnose(board: Board, seen: Evidence) -> Diagnosis {
   claim every id in 0..board.wiring.net_count() {
     if board.is_connection_spec(id) {
       (every finding in result.findings { finding.net != id })
-        == (deserves_pass(board, seen, id) and not result.is_bridged(id))
+        == passes(board, seen, result.bridges, id)
     }
   }
 
@@ -170,25 +156,18 @@ pub fn diagnose(board: Board, seen: Evidence) -> Diagnosis {
 
   // A net that's pulled low is listed with everything that could be the cause.
   claim every id: NetId {
-    result.low_sources.has(id)
-      == (not result.pulled_low.is_empty() and board.wiring.should_be_low_spec(id))
+    result.bridges.low_sources.has(id)
+      == (not result.bridges.pulled_low.is_empty() and board.wiring.should_be_low_spec(id))
   }
 
-  // A waiver has no say in what fails. Any other finding is waived just if its net is named.
-  claim every finding in result.findings {
-    (finding.verdict == :failed) == (finding.fault is not none or result.is_bridged(finding.net))
-      and (finding.verdict == :waived)
-        == (finding.verdict != :failed and board.has_waiver(finding.net))
-  }
-
+  claim every finding in result.findings { finding.has_right_verdict(board, result.bridges) }
   claim result.has_pass == any id in 0..board.wiring.net_count() {
     board.is_connection_spec(id) and every finding in result.findings { finding.net != id }
   }
 
   // The board passes only if some connection does, and each of the others is excused.
   claim if result.verdict() == :passed {
-    result.bridges.is_empty()
-      and result.pulled_low.is_empty()
+    result.bridges.is_empty_spec()
       and (any id in 0..board.wiring.net_count() {
         board.is_connection_spec(id) and deserves_pass(board, seen, id)
       })
@@ -200,8 +179,7 @@ pub fn diagnose(board: Board, seen: Evidence) -> Diagnosis {
   }
 
   // Any bridge or fault that's listed fails the board.
-  claim if not result.bridges.is_empty()
-      or not result.pulled_low.is_empty()
+  claim if not result.bridges.is_empty_spec()
       or any it in result.findings { it.fault is not none } {
     result.verdict() == :failed
   }
@@ -209,7 +187,7 @@ pub fn diagnose(board: Board, seen: Evidence) -> Diagnosis {
   // No bridge that's on record is left out.
   claim every a: NetId {
     every b: NetId {
-      if a != b and seen.touching.joins(a, b) { is_in_any(result.bridges, a) }
+      if a != b and seen.touching.joins(a, b) { is_in_any(result.bridges.groups, a) }
     }
   }
 
@@ -217,99 +195,17 @@ pub fn diagnose(board: Board, seen: Evidence) -> Diagnosis {
     if seen.fits(board.wiring, solder) { result.is_true_of(board, seen, solder) }
   }
 
-  bridges = seen.touching.groups()
-  group_of = lowest_nets(bridges)
-  prove every id: NetId { is_lowest(seen.touching, id, group_of.get(id) else id) }
+  groups = seen.touching.groups()
   has_passive = nets_with_passive_pins(board)
-  ids = set_in_either(nets_in_doubt(board, seen, bridges), has_passive)
+  ids = set_in_either(nets_in_doubt(board, seen, groups), has_passive)
+  bridges = Bridges.new(board.wiring, seen, groups, ids)
   prove every id in 0..board.wiring.net_count() {
-    if board.is_connection_spec(id) and not ids.has(id) {
-      deserves_pass(board, seen, id) and not is_in_any(bridges, id)
-    }
+    if board.is_connection_spec(id) and not ids.has(id) { passes(board, seen, bridges, id) }
   }
 
-  pulled_low = ids.filter(id => is_pulled_low(board.wiring, seen, id))
-  low_sources: List<NetId> = if pulled_low.is_empty() { [] } else { board.wiring.low_nets() }
-
-  prove every id: NetId {
-    pulled_low.has(id) == (ids.has(id) and is_pulled_low_spec(board.wiring, seen, id))
-  }
-
-  prove every id: NetId {
-    low_sources.has(id) == (not pulled_low.is_empty() and board.wiring.should_be_low_spec(id))
-  }
-
-  prove ids.has(ground)
-  prove every solder: Solder {
-    if seen.fits(board.wiring, solder) {
-      every net in pulled_low {
-        any source in low_sources { source != net and solder.touch(net, source) }
-      }
-    }
-  } by {
-    lows_have_sources(board.wiring, seen, solder, pulled_low, low_sources)
-  }
-
-  var findings = List<Finding>()
-  findings.reserve_exact(ids.size)
-  for at, id in ids {
-    invariant every finding in findings {
-      finding.verdict != :passed
-        and (finding.fault is none or finding.verdict == :failed)
-        and not (board.is_connection_spec(finding.net)
-          and deserves_pass(board, seen, finding.net)
-          and not is_in_any(bridges, finding.net)
-          and not pulled_low.has(finding.net)
-          and not low_sources.has(finding.net))
-    }
-
-    invariant every finding in findings {
-      (finding.verdict == :failed)
-          == (finding.fault is not none
-            or is_in_any(bridges, finding.net)
-            or pulled_low.has(finding.net)
-            or low_sources.has(finding.net))
-        and (finding.verdict == :waived)
-          == (finding.verdict != :failed and board.has_waiver(finding.net))
-        and (finding.verdict != :waived or is_excused(board, seen, finding.net))
-    }
-
-    invariant every solder: Solder {
-      if seen.fits(board.wiring, solder) {
-        every finding in findings { finding.is_true_of(board.wiring, seen, solder) }
-      }
-    }
-
-    invariant every done in ids[..at] {
-      not board.is_connection_spec(done)
-        or (deserves_pass(board, seen, done)
-          and not is_in_any(bridges, done)
-          and not pulled_low.has(done)
-          and not low_sources.has(done))
-        or any finding in findings { finding.net == done }
-    }
-
-    if ids.get(at + nets.lookahead) is some(later) { board.wiring.prefetch(later) }
-    finding = examine(
-      board.wiring,
-      seen,
-      id,
-      group_of.get(id),
-      has_passive.get(id),
-      not pulled_low.is_empty(),
-      board.has_waiver(id),
-    )
-    is_news = if board.is_connection(id) {
-      finding.verdict != :passed
-    } else {
-      finding.fault is not none
-    }
-
-    if is_news { findings.push(finding) }
-  }
-
+  findings = examine_all(board, seen, bridges, ids, has_passive)
   has_pass = is_any_left_out(board, findings)
-  Diagnosis { bridges, pulled_low, low_sources, findings, has_pass }
+  Diagnosis { bridges, findings, has_pass }
 }
 
 // Whether some connection has no finding.
@@ -334,38 +230,6 @@ fn is_any_left_out(board: Board, findings: [Finding]) -> Bool {
   false
 }
 
-// Whether the net has a reader that's wrongly low at rest, and a holder may be the cause.
-spec fn is_pulled_low_spec(wiring: Wiring, seen: Evidence, id: NetId) -> Bool {
-  opaque
-
-  not wiring.low_means_ground(id)
-    and not wiring.is_held_low(id)
-    and any pin in wiring.listed(id) { seen.is_low_at_rest_spec(wiring, pin) }
-}
-
-inline fn is_pulled_low(wiring: Wiring, seen: Evidence, id: NetId) -> Bool {
-  claim result == is_pulled_low_spec(wiring, seen, id)
-
-  not wiring.low_means_ground(id)
-    and wiring.pins_on(id).any(pin => seen.is_low_at_rest(wiring, pin))
-    and not wiring.should_be_low(id)
-}
-
-// For each net that's in a group, the group's lowest.
-fn lowest_nets(groups: [List<NetId>]) -> Map<NetId, NetId> {
-  claim every id: NetId { result.has(id) == is_in_any(groups, id) }
-  claim every id, lowest in result {
-    any group in groups { group.has(id) and group[0] == lowest }
-  }
-
-  var lowest = Map<NetId, NetId>()
-  for group in groups {
-    for net in group { lowest[net] = group[0] }
-  }
-
-  lowest
-}
-
 fn nets_with_passive_pins(board: Board) -> Bits {
   claim result.size == board.wiring.net_count()
   claim every id: Int {
@@ -378,11 +242,11 @@ fn nets_with_passive_pins(board: Board) -> Bits {
 }
 
 // Any other connection passes without being examined, unless it has a passive part's pin.
-fn nets_in_doubt(board: Board, seen: Evidence, bridges: [List<NetId>]) -> Bits {
+fn nets_in_doubt(board: Board, seen: Evidence, groups: [List<NetId>]) -> Bits {
   proved require survey.are_links(board.wiring, seen.is_linked)
   claim result.size == board.wiring.net_count() and result.has(ground)
   claim every id: Int {
-    if is_in_any(bridges, id) { result.has(id) }
+    if is_in_any(groups, id) { result.has(id) }
   }
 
   claim every id in 0..board.first_spare() {
@@ -399,7 +263,7 @@ fn nets_in_doubt(board: Board, seen: Evidence, bridges: [List<NetId>]) -> Bits {
   }
 
   for rail in [ground, power] { in_doubt.set(rail) }
-  for group in bridges {
+  for group in groups {
     for net in group { in_doubt.set(net) }
   }
 
@@ -477,78 +341,87 @@ inline fn unproven_pins(seen: Evidence, index: Size) -> cells.Pins {
 
 // Waivers alone can't pass a unit, since nothing would have been tested.
 pub fn Diagnosis.verdict(self) -> UnitVerdict {
-  if not @bridges.is_empty() or not @pulled_low.is_empty() { return :failed }
+  if not @bridges.is_empty() { return :failed }
   if @findings.any(it => it.verdict == :failed) { return :failed }
   if @has_pass and @findings.all(it => it.verdict == :waived) { :passed } else { :incomplete }
 }
 
-spec fn is_lowest(touching: Touching, id: NetId, lowest: NetId) -> Bool {
-  touching.joins(id, lowest) and every net: NetId {
-    if touching.joins(net, id) { lowest <= net }
-  }
-}
-
-// The readings show the net stuck at this level, or at neither.
-spec fn seems_stuck_at(wiring: Wiring, seen: Evidence, id: NetId, level: Level?) -> Bool {
-  is_low = seen.touching.joins(id, ground) or is_pulled_low_spec(wiring, seen, id)
-  is_high = seen.touching.joins(id, power)
-  match level {
-    some(:low) => is_low
-    some(:high) => is_high
-    none => not is_low and not is_high
-  }
-}
-
-fn rail_level(net: NetId) -> Level? {
-  if net == ground { :low } else if net == power { :high } else { none }
-}
-
-// If the net is bridged, `group` is the lowest net of those that touch.
-fn examine(
-  wiring: Wiring,
+// Returns the findings that are worth reporting.
+fn examine_all(
+  board: Board,
   seen: Evidence,
-  id: NetId,
-  group: NetId?,
-  has_passive: Bool,
-  is_any_pulled_low: Bool,
-  has_waiver: Bool,
-) -> Finding {
-  require id < wiring.net_count()
-  proved require seen.is_final(wiring), is_lowest(seen.touching, id, group else id)
-  proved require is_any_pulled_low or not is_pulled_low_spec(wiring, seen, id)
-  claim every solder: Solder {
-    if seen.fits(wiring, solder) { result.is_true_of(wiring, seen, solder) }
-  } by {
-    if wiring.is_held(id) {
-      held_finding_is_true(wiring, seen, solder, result)
+  bridges: Bridges,
+  ids: [NetId],
+  has_passive: Bits,
+) -> List<Finding> {
+  proved require seen.is_final(board.wiring)
+  proved require every id in ids { bridges.knows_level(board.wiring, seen, id) }
+  proved require every id: Int {
+    has_passive.has(id) == any pin in board.passive_pins { pin.net == id }
+  }
+
+  claim are_findings(board, seen, bridges, ids, result)
+
+  var findings = List<Finding>()
+  findings.reserve_exact(ids.size)
+  for at, id in ids {
+    invariant are_findings(board, seen, bridges, ids[..at], findings)
+
+    if ids.get(at + nets.lookahead) is some(later) { board.wiring.prefetch(later) }
+    finding = examine(board, seen, bridges, id, has_passive.get(id))
+    is_news = if board.is_connection(id) {
+      finding.verdict != :passed
     } else {
-      finding_is_true(wiring, seen, solder, result)
+      finding.fault is not none
     }
+
+    if is_news { findings.push(finding) }
   }
 
-  claim result.net == id
-  claim (result.verdict == :failed)
-    == (result.fault is not none
-      or group is not none
-      or is_pulled_low_spec(wiring, seen, id)
-      or (is_any_pulled_low and wiring.should_be_low_spec(id)))
+  findings
+}
 
-  claim (result.verdict == :waived) == (has_waiver and result.verdict is not :passed | :failed)
-  claim if result.verdict == :waived {
-    every pin in wiring.listed(id) { not seen.has_misread(pin) }
-  }
+// Each finding is right, and each connection among `ids` has one unless it passes.
+spec fn are_findings(
+  board: Board,
+  seen: Evidence,
+  bridges: Bridges,
+  ids: [NetId],
+  findings: [Finding],
+) -> Bool {
+  (every finding in findings {
+    finding.verdict != :passed and finding.is_right(board, seen, bridges)
+  })
+    and every id in ids {
+      not board.is_connection_spec(id)
+        or passes(board, seen, bridges, id)
+        or any finding in findings { finding.net == id }
+    }
+}
 
-  claim (result.verdict == :passed)
-    == (is_sound(wiring, seen, id)
-      and not has_passive
-      and group is none
-      and not is_pulled_low_spec(wiring, seen, id)
-      and not (is_any_pulled_low and wiring.should_be_low_spec(id)))
+spec fn Finding.is_right(self, board: Board, seen: Evidence, bridges: Bridges) -> Bool {
+  @has_right_verdict(board, bridges)
+    and (@verdict == :passed) == passes(board, seen, bridges, @net)
+    and (@verdict != :waived or is_excused(board, seen, @net))
+    and every solder: Solder {
+      if seen.fits(board.wiring, solder) { @is_true_of(board.wiring, seen, solder) }
+    }
+}
 
-  lowest = group else id
-  is_low = is_any_pulled_low and is_pulled_low(wiring, seen, id)
-  is_bridged = group is not none or is_low or (is_any_pulled_low and wiring.should_be_low(id))
-  stuck_at = rail_level(if is_low { ground } else { lowest })
+fn examine(
+  board: Board,
+  seen: Evidence,
+  bridges: Bridges,
+  id: NetId,
+  has_passive: Bool,
+) -> Finding {
+  require id < board.wiring.net_count()
+  proved require seen.is_final(board.wiring), bridges.knows_level(board.wiring, seen, id)
+  proved require has_passive == any pin in board.passive_pins { pin.net == id }
+  claim result.net == id and result.is_right(board, seen, bridges)
+
+  wiring = board.wiring
+  (is_bridged, stuck_at) = (bridges.has(id), bridges.stuck_level(id))
   hold = wiring.hold_on(id)
   blames_holder = hold?.level == :low and has_lost_level(wiring, seen, id)
   var (fault, obstacle) = match hold {
@@ -563,12 +436,23 @@ fn examine(
   verdict: Verdict = if is_bridged or fault is not none {
     :failed
   } else if has_passive or obstacle is not none or obstacle_in(wiring, id) is not none {
-    if has_waiver { :waived } else { :untested }
+    if board.has_waiver(id) { :waived } else { :untested }
   } else {
     :passed
   }
 
-  Finding { net: id, verdict, fault, obstacle, stuck_at, blames_holder }
+  finding = Finding { net: id, verdict, fault, obstacle, stuck_at, blames_holder }
+  prove every solder: Solder {
+    if seen.fits(wiring, solder) { finding.is_true_of(wiring, seen, solder) }
+  } by {
+    if wiring.is_held(id) {
+      held_finding_is_true(wiring, seen, solder, finding)
+    } else {
+      finding_is_true(wiring, seen, solder, finding)
+    }
+  }
+
+  finding
 }
 
 spec fn is_explanation(

@@ -37,9 +37,9 @@ pub fn diagnose(board: Board, seen: Evidence) -> Findings {
 
   Findings {
     verdict: found.verdict(),
-    bridges: found.bridges,
-    pulled_low: found.pulled_low,
-    low_sources: found.low_sources,
+    bridges: found.bridges.groups,
+    pulled_low: found.bridges.pulled_low,
+    low_sources: found.bridges.low_sources,
     findings: all,
   }
 }

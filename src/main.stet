@@ -86,7 +86,7 @@ fn test_unit(board: Board, unit: Unit) -> (List<u8>, Exit) {
   }
 
   claim if result.1 == :passed {
-    last diagnosis.diagnose returned found and found.bridges.is_empty()
+    last diagnosis.diagnose returned found and found.bridges.is_empty_spec()
   }
 
   // A board that holds a net never passes without a waiver for it.
@@ -114,7 +114,6 @@ fn test_unit(board: Board, unit: Unit) -> (List<u8>, Exit) {
   // joint on a connection even so, the report lists that very joint as waived.
   claim if result.1 == :passed {
     last diagnosis.diagnose(_, seen) returned found
-      and found.pulled_low.is_empty()
       and (every finding in found.findings { finding.fault is none })
       and every solder: Solder {
         if tester.has_answered_as(board.wiring, solder) {

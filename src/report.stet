@@ -14,7 +14,7 @@ pub fn results_text(board: Board, results: Results, found: Diagnosis) -> List<u8
   out.extend("{results.follow_ups.with_commas()} to follow up\n")
 
   write_pulled_low(board, found, edit out)
-  for group in found.bridges {
+  for group in found.bridges.groups {
     for index, net in group {
       out.extend(if index == 0 { "bridge   " } else { " with" })
       write_bridged_net(board, net, edit out)
@@ -69,9 +69,9 @@ fn write_bridged_net(board: Board, net: NetId, edit out: List<u8>) {
 }
 
 fn write_pulled_low(board: Board, found: Diagnosis, edit out: List<u8>) {
-  sources = found.low_sources.map(net => board.net_name(net)).join(" ")
+  sources = found.bridges.low_sources.map(net => board.net_name(net)).join(" ")
   ending = " with one or more of {sources}\n"
-  for net in found.pulled_low {
+  for net in found.bridges.pulled_low {
     out.extend("bridge   ")
     write_bridged_net(board, net, edit out)
     out.extend(ending)

@@ -73,17 +73,21 @@ pub spec fn Touching.is_group(self, group: [NetId]) -> Bool {
     }
 }
 
-// Each group has two or more nets, from the lowest, so any rail comes first. The groups are in the
-// order of their second nets.
-pub fn Touching.groups(self) -> List<List<NetId>> {
-  claim every group in result { @is_group(group) }
-  claim every a: NetId {
+// No net that's joined to another is left out.
+pub spec fn Touching.are_groups(self, groups: [List<NetId>]) -> Bool {
+  (every group in groups { @is_group(group) }) and every a: NetId {
     every b: NetId {
       if a != b and @joins(a, b) {
-        any group in result { group.has(a) }
+        any group in groups { group.has(a) }
       }
     }
   }
+}
+
+// Each group has two or more nets, from the lowest, so any rail comes first. The groups are in the
+// order of their second nets.
+pub fn Touching.groups(self) -> List<List<NetId>> {
+  claim @are_groups(result)
 
   labels = @sets.labels(@nets.size)
   var by_label = List.filled(labels.size, List<NetId>())
