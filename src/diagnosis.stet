@@ -1,5 +1,5 @@
 // Turns the evidence into faults by pin, and a verdict for each connection.
-part bridges, held_nets, proofs/diagnosis
+part bridges, doubts, joints, held_nets, proofs/diagnosis
 
 import ./bits { Bits }
 import ./boards { Board, PassivePin }
@@ -208,144 +208,6 @@ pub fn diagnose(board: Board, seen: Evidence) -> Diagnosis {
   Diagnosis { bridges, findings, has_pass }
 }
 
-// Whether some connection has no finding.
-fn is_any_left_out(board: Board, findings: [Finding]) -> Bool {
-  claim result == any id in 0..board.wiring.net_count() {
-    board.is_connection_spec(id) and every finding in findings { finding.net != id }
-  }
-
-  var has_finding = Bits.zeros(board.wiring.net_count())
-  for at, finding in findings {
-    invariant every id: Int {
-      has_finding.has(id) == any done in findings[..at] { done.net == id }
-    }
-
-    has_finding.set(finding.net)
-  }
-
-  for id in 0..board.first_spare() {
-    if not has_finding.get(id) and board.is_connection(id) { return true }
-  }
-
-  false
-}
-
-fn nets_with_passive_pins(board: Board) -> Bits {
-  claim result.size == board.wiring.net_count()
-  claim every id: Int {
-    result.has(id) == any pin in board.passive_pins { pin.net == id }
-  }
-
-  var has_passive = Bits.zeros(board.wiring.net_count())
-  for pin in board.passive_pins { has_passive.set(pin.net) }
-  has_passive
-}
-
-// Any other connection passes without being examined, unless it has a passive part's pin.
-fn nets_in_doubt(board: Board, seen: Evidence, groups: [List<NetId>]) -> Bits {
-  proved require survey.are_links(board.wiring, seen.is_linked)
-  claim result.size == board.wiring.net_count() and result.has(ground)
-  claim every id: Int {
-    if is_in_any(groups, id) { result.has(id) }
-  }
-
-  claim every id in 0..board.first_spare() {
-    result.has(id)
-      or is_sound(board.wiring, seen, id)
-      or any pin in board.passive_pins { pin.net == id }
-  }
-
-  var in_doubt = nets_with_odd_pins(board, seen)
-  prove every id in rail_count..board.first_spare() {
-    if not in_doubt.has(id) and board.wiring.listed(id).size > 0 {
-      is_sound(board.wiring, seen, id)
-    }
-  }
-
-  for rail in [ground, power] { in_doubt.set(rail) }
-  for group in groups {
-    for net in group { in_doubt.set(net) }
-  }
-
-  in_doubt
-}
-
-fn set_in_either(a: Bits, b: Bits) -> List<Size> {
-  require a.size == b.size
-  claim every at in 0..a.size {
-    if a.has(at) or b.has(at) { result.has(at) }
-  }
-
-  var found = List<Size>()
-  for index, word in a.words {
-    for offset in bits.ones(word | b.words[index]) {
-      invariant every at in 0..64 * index + 64 {
-        if a.has(at) or b.has(at) { found.has(at) or _rest.has(at - 64 * index) }
-      }
-
-      found.push(index * bits.word_size + offset)
-    }
-  }
-
-  found
-}
-
-spec fn is_accounted_for(board: Board, seen: Evidence, odd: Bits, pin: Int) -> Bool {
-  if not 0 <= pin < board.wiring.pin_nets.size { return true }
-  net = board.wiring.pin_nets[pin]
-  net >= board.first_spare()
-    or odd.has(net)
-    or (seen.is_linked.has(2 * pin)
-      and seen.conducting.has(2 * pin)
-      and not seen.misreading.has(2 * pin))
-}
-
-// Leaves out each net whose pins are all linked and conducting, and each spare, unless a pin
-// misread.
-fn nets_with_odd_pins(board: Board, seen: Evidence) -> Bits {
-  claim result.size == board.wiring.net_count()
-  claim every pin in 0..board.wiring.pin_count() { is_accounted_for(board, seen, result, pin) }
-
-  var odd = Bits.zeros(board.wiring.net_count())
-  for index in 0..cells.lines_for(board.wiring.pin_count()) {
-    invariant odd.size == board.wiring.net_count()
-    invariant every pin in 0..index * pins_per_line { is_accounted_for(board, seen, odd, pin) }
-
-    for pin in unproven_pins(seen, index) {
-      invariant odd.size == board.wiring.net_count()
-      invariant every done in 0..(index + 1) * pins_per_line {
-        _rest.has(done) or is_accounted_for(board, seen, odd, done)
-      }
-
-      if pin >= board.wiring.pin_count() { continue }
-      net = board.wiring.net_of(pin)
-      if not board.is_spare(net) or seen.misread(pin) { odd.set(net) }
-    }
-  }
-
-  odd
-}
-
-inline fn unproven_pins(seen: Evidence, index: Size) -> cells.Pins {
-  claim every pin in index * pins_per_line..(index + 1) * pins_per_line {
-    result.has(pin)
-      or (seen.is_linked.has(2 * pin) and seen.has_contact(pin) and not seen.has_misread(pin))
-  }
-
-  heard = cells.both(seen.is_linked.lines[index], seen.conducting.lines[index])
-  cells.pins_in(
-    index,
-    cells.without(cells.full, cells.without(heard, seen.misreading.lines[index])),
-  )
-}
-
-// Waivers alone can't pass a unit, since nothing would have been tested.
-pub fn Diagnosis.verdict(self) -> UnitVerdict {
-  if not @bridges.is_empty() { return :failed }
-  if @findings.any(it => it.verdict == :failed) { return :failed }
-  if @has_pass and @findings.all(it => it.verdict == :waived) { :passed } else { :incomplete }
-}
-
 // Returns the findings that are worth reporting.
 fn examine_all(
   board: Board,
@@ -455,147 +317,31 @@ fn examine(
   finding
 }
 
-spec fn is_explanation(
-  wiring: Wiring,
-  seen: Evidence,
-  id: NetId,
-  stuck_at: Level?,
-  fault: Fault?,
-  obstacle: Obstacle?,
-) -> Bool {
-  pins = wiring.listed(id)
-  if obstacle is some(:held_low | :held_high) { return false }
-  if every pin in pins { seen.has_contact(pin) } {
-    return obstacle is none and fault is none | some(:erratic)
+// Whether some connection has no finding.
+fn is_any_left_out(board: Board, findings: [Finding]) -> Bool {
+  claim result == any id in 0..board.wiring.net_count() {
+    board.is_connection_spec(id) and every finding in findings { finding.net != id }
   }
 
-  if stuck_at is some(level) {
-    return fault is not some(:dead(_)) and every pin in pins {
-      seen.has_contact(pin)
-        or if would_show_level_spec(wiring, pin, level) {
-          fault == :open
-        } else {
-          obstacle is not none
-        }
-    }
-  }
-
-  match fault {
-    some(:open) => obstacle is none and any pin in pins { seen.has_contact(pin) }
-    some(:dead(may_be_power)) => obstacle is none
-      and is_testable(wiring, id)
-      and every pin in pins {
-        not seen.has_contact(pin)
-          and not (may_be_power and wiring.reads(pin) and wiring.drives(pin))
-      }
-      and (may_be_power or any pin in pins { wiring.reads(pin) and wiring.drives(pin) })
-    else => obstacle is not none
-  }
-}
-
-// Accounts for a net's pins that weren't seen to conduct.
-fn explain_silence(
-  wiring: Wiring,
-  seen: Evidence,
-  id: NetId,
-  stuck_at: Level?,
-) -> (Fault?, Obstacle?) {
-  proved require not wiring.is_held(id)
-  claim is_explanation(wiring, seen, id, stuck_at, result.0, result.1)
-  claim (result.0 is none and result.1 is none)
-    == every pin in wiring.listed(id) { seen.conducting.has(2 * pin) }
-
-  pins = wiring.pins_on(id)
-  if pins.all(pin => seen.conducts(pin)) { return (none, none) }
-  obstacle = obstacle_in(wiring, id)
-  if stuck_at is some(level) {
-    has_open = pins.any(pin => not seen.conducts(pin) and would_show_level(wiring, pin, level))
-    fault: Fault? = if has_open { :open } else { none }
-    if pins.all(pin => seen.conducts(pin) or would_show_level(wiring, pin, level)) {
-      return (fault, none)
+  var has_finding = Bits.zeros(board.wiring.net_count())
+  for at, finding in findings {
+    invariant every id: Int {
+      has_finding.has(id) == any done in findings[..at] { done.net == id }
     }
 
-    return (fault, if is_rail(id) and obstacle is some(own) { own } else { :masked })
+    has_finding.set(finding.net)
   }
 
-  // If any pin conducts, a driver and a reader both reach this copper, so a sound joint would show.
-  if pins.any(pin => seen.conducts(pin)) { return (:open, none) }
-  if obstacle is not none { return (none, obstacle) }
-
-  // Only a pin that can both drive and read would notice a bridge to power.
-  (:dead(may_be_power: not pins.any(pin => wiring.kind_of(pin) == :two_way)), none)
-}
-
-// Whether the finding's fault is at this pin of its net, or may be.
-spec fn Finding.blames_spec(self, wiring: Wiring, seen: Evidence, pin: Int) -> Bool {
-  match @fault {
-    none => false
-    some(:open) => not seen.has_contact(pin) and not @leaves_untested_spec(wiring, seen, pin)
-    some(:dead(_)) => not @leaves_untested_spec(wiring, seen, pin)
-    some(:erratic) => seen.has_misread(pin)
-  }
-}
-
-pub fn Finding.blames(self, wiring: Wiring, seen: Evidence, pin: PinId) -> Bool {
-  claim result == @blames_spec(wiring, seen, pin)
-
-  fault = @fault else return false
-  match fault {
-    :open => not seen.conducts(pin) and not @leaves_untested(wiring, seen, pin)
-    :dead(_) => not @leaves_untested(wiring, seen, pin)
-    :erratic => seen.misread(pin)
-  }
-}
-
-// Whether the finding's obstacle kept this pin of its net from being tested.
-spec fn Finding.leaves_untested_spec(self, wiring: Wiring, seen: Evidence, pin: Int) -> Bool {
-  @obstacle is not none
-    and not seen.has_contact(pin)
-    and if @obstacle is some(:held_low | :held_high) {
-      not would_show_in_held_spec(wiring, pin, @fault, @blames_holder)
-    } else {
-      not (@stuck_at is some(level) and would_show_level_spec(wiring, pin, level))
-    }
-}
-
-pub fn Finding.leaves_untested(self, wiring: Wiring, seen: Evidence, pin: PinId) -> Bool {
-  claim result == @leaves_untested_spec(wiring, seen, pin)
-
-  if @obstacle is none or seen.conducts(pin) { return false }
-  if @obstacle is some(:held_low | :held_high) {
-    return not would_show_in_held(wiring, pin, @fault, @blames_holder)
+  for id in 0..board.first_spare() {
+    if not has_finding.get(id) and board.is_connection(id) { return true }
   }
 
-  not (@stuck_at is some(level) and would_show_level(wiring, pin, level))
+  false
 }
 
-// What keeps the chain from testing this net, even on a flawless board.
-fn obstacle_in(wiring: Wiring, id: NetId) -> Obstacle? {
-  claim (result is none) == is_testable(wiring, id)
-  claim if result is some(:held_low | :held_high) { wiring.is_held(id) }
-
-  pins = wiring.pins_on(id)
-  if id == power { return :on_power }
-  if id == ground {
-    return if pins.all(pin => wiring.kind_of(pin).can_read) { none } else { :output_on_ground }
-  }
-
-  if wiring.hold_on(id) is some(hold) { return obstacle_of(hold) }
-  if pins.size < 2 { return :alone }
-  if not pins.any(pin => wiring.kind_of(pin).can_drive) { return :no_driver }
-  if not pins.any(pin => wiring.kind_of(pin).can_read) { return :no_reader }
-  none
-}
-
-// Whether a sound joint on copper that's stuck at this level would have been noticed. Any reader
-// sees a low. A high looks like silence, except to a pin that tried to pull it low.
-spec fn would_show_level_spec(wiring: Wiring, pin: Int, level: Level) -> Bool {
-  wiring.reads(pin) and (level == :low or (wiring.drives(pin) and wiring.net_at(pin) != power))
-}
-
-fn would_show_level(wiring: Wiring, pin: PinId, level: Level) -> Bool {
-  claim result == would_show_level_spec(wiring, pin, level)
-
-  kind = wiring.kind_of(pin)
-  if level == :low { kind.can_read } else { kind == :two_way and wiring.net_of(pin) != power }
+// Waivers alone can't pass a unit, since nothing would have been tested.
+pub fn Diagnosis.verdict(self) -> UnitVerdict {
+  if not @bridges.is_empty() { return :failed }
+  if @findings.any(it => it.verdict == :failed) { return :failed }
+  if @has_pass and @findings.all(it => it.verdict == :waived) { :passed } else { :incomplete }
 }
