@@ -85,11 +85,22 @@ pub spec fn is_excused(board: Board, seen: Evidence, id: NetId) -> Bool {
 }
 
 // The pin is on a `waived` line.
-pub spec fn Diagnosis.waives(self, wiring: Wiring, seen: Evidence, pin: Int) -> Bool {
+spec fn Diagnosis.waives(self, wiring: Wiring, seen: Evidence, pin: Int) -> Bool {
   any finding in @findings {
     finding.net == wiring.net_at(pin)
       and finding.verdict == :waived
       and finding.leaves_untested_spec(wiring, seen, pin)
+  }
+}
+
+// Each connection that has an open joint has a waiver, and that very joint is listed as waived.
+pub spec fn Diagnosis.waives_all_opens(self, board: Board, seen: Evidence, solder: Solder) -> Bool {
+  opaque
+
+  every pin, net in board.wiring.pin_nets {
+    if solder.is_open(pin) and board.is_connection_spec(net) {
+      board.has_waiver(net) and @waives(board.wiring, seen, pin)
+    }
   }
 }
 

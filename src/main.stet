@@ -74,6 +74,8 @@ fn bad_line(file: cli.File, invalid: Invalid) -> BadInput {
 }
 
 fn test_unit(board: Board, unit: Unit) -> (List<u8>, Exit) {
+  // A unit passes only if each of its connections was seen to be sound, or has a waiver and never
+  // read wrongly. A held net is never seen to be sound, so it needs a waiver.
   claim if result.1 == :passed {
     last tester.run(tested) returned results
       and identical(tested, board)
@@ -85,15 +87,6 @@ fn test_unit(board: Board, unit: Unit) -> (List<u8>, Exit) {
       }
   }
 
-  claim if result.1 == :passed {
-    last diagnosis.diagnose returned found and found.bridges.is_empty_spec()
-  }
-
-  // A board that holds a net never passes without a waiver for it.
-  claim if result.1 == :passed {
-    every id: nets.NetId { not board.wiring.is_held(id) or board.has_waiver(id) }
-  }
-
   // No unit passes unless at least one connection was tested.
   claim if result.1 == :passed {
     last tester.run returned results and any id in 0..board.wiring.net_count() {
@@ -101,29 +94,21 @@ fn test_unit(board: Board, unit: Unit) -> (List<u8>, Exit) {
     }
   }
 
-  // So no unit with an open joint on a connection that has no waiver could have passed.
-  claim every pin, net in board.wiring.pin_nets {
-    if result.1 == :passed and board.is_connection_spec(net) and not board.has_waiver(net) {
-      every solder: Solder {
-        not (solder.is_open(pin) and tester.has_answered_as(board.wiring, solder))
-      }
-    }
+  // Nothing was found on a unit that passed, so a waiver never hides a fault or a bridge.
+  claim if result.1 == :passed {
+    last diagnosis.diagnose returned found
+      and found.bridges.is_empty_spec()
+      and every finding in found.findings { finding.fault is none }
   }
 
-  // A waiver never hides a fault. Nothing was found on a unit that passed, and if it has an open
-  // joint on a connection even so, the report lists that very joint as waived.
+  // If a unit passes with an open joint on a connection, that connection has a waiver, and the
+  // report lists that very joint as waived.
   claim if result.1 == :passed {
-    last diagnosis.diagnose(_, seen) returned found
-      and (every finding in found.findings { finding.fault is none })
-      and every solder: Solder {
-        if tester.has_answered_as(board.wiring, solder) {
-          every pin, net in board.wiring.pin_nets {
-            if solder.is_open(pin) and board.is_connection_spec(net) {
-              found.waives(board.wiring, seen, pin)
-            }
-          }
-        }
+    last diagnosis.diagnose(_, seen) returned found and every solder: Solder {
+      if tester.has_answered_as(board.wiring, solder) {
+        found.waives_all_opens(board, seen, solder)
       }
+    }
   }
 
   // The line is told to stop just if the chips differ, and a fault is never taken for a mere gap.
@@ -162,6 +147,14 @@ fn test_unit(board: Board, unit: Unit) -> (List<u8>, Exit) {
     :passed => :passed
     :failed => :faults
     :incomplete => :incomplete
+  }
+
+  prove every solder: Solder {
+    if exit == :passed and results.evidence.fits(board.wiring, solder) {
+      found.waives_all_opens(board, results.evidence, solder)
+    }
+  } by {
+    diagnosis.pass_waives_opens(board, results.evidence, solder, found)
   }
 
   (report.results_text(board, results, found), exit)

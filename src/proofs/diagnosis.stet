@@ -98,3 +98,22 @@ proof fn lows_have_sources(
     prove solder.is_kept_low(wiring, net) and not wiring.should_be_low_spec(net)
   }
 }
+
+// An open joint's net has a finding, and on a unit that passed, that can only list it as waived.
+pub proof fn pass_waives_opens(board: Board, seen: Evidence, solder: Solder, found: Diagnosis) {
+  require found.is_true_of(board, seen, solder)
+  require every finding in found.findings {
+    finding.verdict == :waived and finding.has_right_verdict(board, found.bridges)
+  }
+
+  claim found.waives_all_opens(board, seen, solder)
+
+  prove every pin, net in board.wiring.pin_nets {
+    if solder.is_open(pin) and board.is_connection_spec(net) {
+      board.has_waiver(net) and found.waives(board.wiring, seen, pin)
+    }
+  } by {
+    nets.is_on_its_net(board.wiring, pin)
+    prove any finding in found.findings { finding.net == net }
+  }
+}
