@@ -1,5 +1,5 @@
 // A board's chips and intended connections, or nets, with the names that its description gives.
-part reading, quick_reading, net_lines, waivers
+part reading, quick_reading, net_lines, late_checks
 
 import masks
 import parallel
@@ -22,7 +22,7 @@ pub type Board {
   pub readonly chips: List<Chip>,  // starting nearest TDO
   pub readonly wiring: Frozen<Wiring>,
   pub readonly passive_pins: List<PassivePin>,
-  waived: Bits,  // for each net that has a name, or empty if there's no `waive` line
+  waived: Bits,  // for each net that has a name
   chip_names: NameTable,
   net_names: NameList,
   passive_labels: NameTable,
@@ -68,7 +68,7 @@ spec fn has_connection(wiring: Wiring, passive_pins: [PassivePin], first_spare: 
 pub fn Board.first_spare(self) -> NetId { @net_names.size() }
 pub fn Board.is_spare(self, net: NetId) -> Bool { net >= @first_spare() }
 
-pub fn Board.has_waivers(self) -> Bool { @waived.size > 0 }
+pub fn Board.has_waivers(self) -> Bool { @waived.words.any(word => word != 0) }
 
 // Whether a `waive` line names the net.
 pub fn Board.has_waiver(self, net: NetId) -> Bool { net < @waived.size and @waived.get(net) }

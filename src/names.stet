@@ -71,6 +71,17 @@ pub fn NameList.has_repeat(self) -> Bool {
   false
 }
 
+// Returns the index here of each name in `wanted`. This goes through the whole list once.
+pub fn NameList.find_all(self, wanted: NameTable) -> List<u32?> {
+  var found: List<u32?> = List.filled(wanted.size(), none)
+  if found.is_empty() { return found }
+  for index in 0..@size() {
+    if wanted.find_listed(self, index) is some(at) { found[at] = u32(index) }
+  }
+
+  found
+}
+
 inline fn mark_for(hash: u64, word_count: Size) -> (Size, u64) {
   (Size(hash.mul_high(u64(word_count))), u64(1) << Int(hash & 63))
 }
@@ -126,6 +137,9 @@ pub type NameTable {
   slots: List<u32> = [0, 0, 0, 0],
 }
 
+// The number of slots in a table that has one name.
+const first_slot_count = 16
+
 pub fn NameTable.new() -> NameTable { NameTable {} }
 
 pub fn NameTable.size(self) -> Size { @list.keys.size }
@@ -163,9 +177,14 @@ pub fn NameTable.find(self, name: [u8]) -> Size? {
 }
 
 // Finds the name that's at `index` in another list.
-pub inline fn NameTable.find_listed(self, names: NameList, index: Size) -> Size? {
+inline fn NameTable.find_listed(self, names: NameList, index: Size) -> Size? {
   key = names.keys[index]
   if is_long(key) { @find(names.long_name(key)) } else { @find_short(key) }
+}
+
+// Returns the index here of each name in `wanted`.
+pub fn NameTable.find_all(self, wanted: NameTable) -> List<u32?> {
+  List.filled_by(wanted.size(), at => @find_listed(wanted.list, at).map(index => u32(index)))
 }
 
 pub fn NameTable.has(self, name: [u8]) -> Bool { @find(name) is not none }
@@ -178,11 +197,18 @@ pub fn NameTable.add(edit self, name: [u8]) -> Bool {
   if min(16 * @size(), max(4 * @size(), 4096)) <= @slots.size {
     @give_slot(@size() - 1)
   } else {
-    @slots = List.filled(max(2 * @slots.size, 16), u32(0))
+    @slots = List.filled(max(2 * @slots.size, first_slot_count), u32(0))
     for index in 0..@size() { @give_slot(index) }
   }
 
   true
+}
+
+pub fn NameTable.clear(edit self) {
+  @list.truncate(0)
+  @name_sizes.clear()
+  @slots.truncate(first_slot_count)
+  @slots.fill(0)
 }
 
 inline fn NameTable.give_slot(edit self, index: Size) {

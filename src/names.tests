@@ -36,3 +36,18 @@ test "lists can be cut, joined and searched for repeats" (a: List<u8>, b: List<u
   expect names == list_of(numbers)
   expect names.has_repeat() == (Set.of(numbers).size < numbers.size)
 }
+
+test "a list and a table find the same names, even after a table is cleared" (
+  a: List<u8>,
+  b: List<u8>,
+) {
+  var known = NameTable.new(), wanted = NameTable.new()
+  for n in a { _ = known.add(name_for(n)) }
+
+  for numbers in [a, b] {
+    wanted.clear()
+    for n in numbers { _ = wanted.add(name_for(n)) }
+    expected = Set.of(numbers).keys().map(n => Set.of(a).keys().find(n).map(at => u32(at)))
+    expect known.find_all(wanted) == expected and known.list.find_all(wanted) == expected
+  }
+}

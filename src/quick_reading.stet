@@ -5,7 +5,7 @@ part of boards
 // With fewer pins, starting a thread would take longer than the work that it's given.
 const many_pins = 50_000
 
-pub type QuickReader { draft: Draft }
+pub type QuickReader { draft: Draft, late: LateChecks = LateChecks {} }
 
 pub data HasMistake {}
 
@@ -16,7 +16,7 @@ pub fn QuickReader.new() -> QuickReader { QuickReader { draft: Draft.new() } }
 pub fn QuickReader.add_head(edit self, text: Str) -> Size {
   var at: Size = 0, words = List<Str>()
   while at < text.size and not text.bytes[at..].starts_with("net ") {
-    at = @draft.read_other_line(text, at, edit words)
+    at = @read_other_line(text, at, edit words)
   }
 
   at
@@ -31,17 +31,19 @@ pub fn QuickReader.add_piece(edit self, piece: Piece) {
   var done: Size = 0, words = List<Str>()
   for line in piece.other_lines {
     @draft.add_nets(piece, done, line.net_count)
-    _ = @draft.read_other_line(piece.kept, line.start, edit words)
+    _ = @read_other_line(piece.kept, line.start, edit words)
     done = line.net_count
   }
 
   @draft.add_nets(piece, done, piece.names.size())
 }
 
-fn Draft.read_other_line(edit self, text: Str, start: Size, edit words: List<Str>) -> Size {
+fn QuickReader.read_other_line(edit self, text: Str, start: Size, edit words: List<Str>) -> Size {
   from text
 
-  statements.read_line(text, start, 0, edit words, statement => @read(statement)) catch _ {
+  statements.read_line(text, start, 0, edit words, statement => {
+    @draft.read(statement, edit @late)
+  }) catch _ {
     fail HasMistake {}
   }
 }
@@ -68,22 +70,24 @@ fn Draft.add_nets(edit self, piece: Piece, first: Size, end: Size) {
 }
 
 pub fn QuickReader.finish(take self) -> Board {
-  var draft = take @draft
+  var draft = take @draft, late = take @late
   if draft.chips.is_empty() { fail HasMistake {} }
 
   // The rails are in the list of names, so a net that's named for one is a repeat too.
   var listing = draft.take_listing()
   names = draft.net_names
-  waivers = draft.waivers
-  (wiring, (has_repeat, waived)) = if listing.pin_count() >= many_pins {
+  waivers = late.queued_waivers
+  (built, (has_repeat, waiver_nets)) = if listing.pin_count() >= many_pins {
     parallel.both_complete(
       () => Wiring.of(replace(edit listing, Listing.new())),
-      () => (names.has_repeat(), waivers.find_nets(names)),
+      () => (names.has_repeat(), names.find_all(waivers)),
     )
   } else {
-    (Wiring.of(listing), (names.has_repeat(), waivers.find_nets(names)))
+    (Wiring.of(listing), (names.has_repeat(), names.find_all(waivers)))
   }
 
   if has_repeat { fail HasMistake {} }
-  draft.finish(wiring else fail HasMistake {}, waived else fail HasMistake {})
+  wiring = built else fail HasMistake {}
+  late.settle(draft, wiring.pin_nets, waiver_nets) catch _ { fail HasMistake {} }
+  draft.finish(wiring, late)
 }

@@ -11,19 +11,9 @@ type Draft {
   passive_labels: NameTable = NameTable.new(),
   passive_nets: List<NetId> = [],
   passive_names: NameTable = NameTable.new(),
-  used_net_names: NameTable = NameTable.new(),
-  dotted_nets: List<DottedNet> = [],
-  stated_holds: List<StatedHold> = [],
-  waivers: Waivers = Waivers {},
+  used_net_names: NameTable = NameTable.new(),  // Only the careful reader puts every net here.
   part_with_id: Map<u32, Text> = Map(),
 }
-
-// A net whose name has a dot, and so could have a pin in it that's declared later. It came after
-// `owner_count` chips and passive parts.
-data DottedNet { net: NetId, line: Int, owner_count: Int }
-
-// One pin of a `hold` statement, which came after the first `net_count` nets.
-data StatedHold { label: Text, level: Level, line: Int, net_count: Size }
 
 pub data NoChips {}
 pub data NoConnections {}
@@ -42,38 +32,41 @@ fn parse_quickly(text: Str) -> Board {
 
 // This stops at the first mistake.
 fn parse_carefully(text: Str) -> Board {
-  var draft = Draft.new(), holds = Map<NetId, Hold>()
+  var draft = Draft.new(), late = LateChecks {}
   each_statement(text, statement => {
-    draft.read(statement)
-    draft.place_holds(draft.listing.pin_nets, edit holds)
-    if statement.keyword == "waive" { draft.check_waivers(statement) }
+    draft.read(statement, edit late)
+    if late.is_settled() { return }
+    waiver_nets = draft.used_net_names.find_all(late.queued_waivers)
+    late.settle(draft, draft.listing.pin_nets, waiver_nets) catch e {
+      fail statement.invalid(e.message)
+    }
   })
 
   if draft.chips.is_empty() { fail NoChips {} }
   wiring = Wiring.of(draft.take_listing()) else panic("a pin that's listed twice was refused")
-  waived = draft.waivers.find_nets(draft.net_names) else panic("a bad waiver was refused")
-  draft.finish(wiring, waived)
+  draft.finish(wiring, late)
 }
 
 fn Draft.new() -> Draft {
   var draft = Draft {}
-  for rail in ["ground", "power"] { draft.net_names.push(rail) }
+  for rail in ["ground", "power"] {
+    draft.net_names.push(rail)
+    _ = draft.used_net_names.add(rail)
+  }
+
   draft
 }
 
-fn Draft.read(edit self, statement: Statement) {
+fn Draft.read(edit self, statement: Statement, edit late: LateChecks) {
   if @catalog.read(statement) { return }
   match statement.keyword {
-    "chip" => @add_chip(statement)
-    "passive" => for name in statement.operands {
-      @check_new_name(name, statement)
-      _ = @passive_names.add(name)
-    }
-    "net" => @add_net(statement)
+    "chip" => @add_chip(statement, edit late)
+    "passive" => @add_passive_parts(statement, edit late)
+    "net" => @add_net(statement, edit late)
     "ground" => for label in statement.operands { @connect(ground, label, statement) }
     "power" => for label in statement.operands { @connect(power, label, statement) }
-    "hold" => @add_holds(statement)
-    "waive" => @add_waivers(statement)
+    "hold" => late.add_holds(statement, @net_names.size())
+    "waive" => late.add_waivers(statement, @net_names.size())
     else => fail statement.invalid("a board has no statement {statement.keyword}")
   }
 }
@@ -85,7 +78,7 @@ fn Draft.check_new_name(self, name: Str, statement: Statement) {
   }
 }
 
-fn Draft.add_chip(edit self, statement: Statement) {
+fn Draft.add_chip(edit self, statement: Statement, edit late: LateChecks) {
   [name, part_name] = statement.operands else fail statement.invalid("expected: chip NAME PART")
   part = @catalog.find(part_name, statement)
 
@@ -100,18 +93,26 @@ fn Draft.add_chip(edit self, statement: Statement) {
   first_pin = @listing.pin_count()
   @listing.kinds.append(part.kinds)
   @chips.push(Chip { name, part, first_pin })
+  late.queue_names()
 }
 
-fn Draft.add_net(edit self, statement: Statement) {
+fn Draft.add_passive_parts(edit self, statement: Statement, edit late: LateChecks) {
+  for name in statement.operands {
+    @check_new_name(name, statement)
+    _ = @passive_names.add(name)
+    late.queue_names()
+  }
+}
+
+fn Draft.add_net(edit self, statement: Statement, edit late: LateChecks) {
   [name, _, ..] = statement.operands else fail statement.invalid("expected: net NAME PIN...")
   if name == "ground" or name == "power" {
     fail statement.invalid("{name} is a rail, so leave out the word net")
   }
 
   if name.has('.') {
-    line = statement.line
-    @check_net_name(name, line)
-    @dotted_nets.push(DottedNet { net: @net_names.size(), line, owner_count: @owner_count() })
+    @check_net_name(name, statement.line)
+    late.checked_names.push(DottedName { net: @net_names.size(), line: statement.line })
   }
 
   if not @used_net_names.add(name) { fail statement.invalid("there's already a net {name}") }
@@ -119,8 +120,6 @@ fn Draft.add_net(edit self, statement: Statement) {
   for label in statement.operands[1..] { @connect(@listing.net_count(), label, statement) }
   @listing.end_net()
 }
-
-fn Draft.owner_count(self) -> Int { @chip_names.size() + @passive_names.size() }
 
 // A net mustn't silently lose its first pin if its name, or the space after that, was left out.
 fn Draft.check_net_name(self, name: Str, line: Int) {
@@ -185,68 +184,18 @@ fn starts_with_passive_pin(passive_names: NameTable, label: [u8]) -> Bool {
   not name.is_empty() and passive_names.has(owner)
 }
 
-fn Draft.add_holds(edit self, statement: Statement) {
-  usage = "expected: hold low PIN... or hold high PIN..."
-  [name, _, ..] = statement.operands else fail statement.invalid(usage)
-  level = Level.from_name(name) else fail statement.invalid(usage)
-  net_count = @listing.net_count()
-  for label in statement.operands[1..] {
-    @stated_holds.push(StatedHold { label, level, line: statement.line, net_count })
-  }
-}
-
-// Adds the stated holds that `holds` doesn't have yet. This is a step of its own because the quick
-// reader only knows its pins' nets at the end.
-fn Draft.place_holds(self, pin_nets: [u32], edit holds: Map<NetId, Hold>) {
-  for stated in @stated_holds[holds.size..] {
-    (label, line) = (stated.label[..], stated.line)
-    (holder, net) = @find_holder(stated, pin_nets)
-      else fail Invalid { line, message: "no earlier net has {label}" }
-
-    if holder is :scanned(pin) and not @can_drive(pin) {
-      fail Invalid { line, message: "{label} can't drive, so it can't hold a net" }
-    }
-
-    if holds.has(net) {
-      fail Invalid { line, message: "{@net_names.text(net)} is already held" }
-    }
-
-    holds[net] = Hold { holder, level: stated.level }
-  }
-}
-
-// Returns none unless a `net` line before the hold has its pin.
-fn Draft.find_holder(self, stated: StatedHold, pin_nets: [u32]) -> (Terminal, NetId)? {
-  (holder, net) = if find_pin(@chips, @chip_names, stated.label) is some(pin) {
-    (Terminal.scanned(pin), NetId(try pin_nets.get(pin)))
-  } else {
-    label = try @passive_labels.find(stated.label)
-    (Terminal.passive(label), @passive_nets[label])
-  }
-
-  if is_rail(net) or net >= stated.net_count { none } else { (holder, net) }
-}
-
-fn Draft.can_drive(self, pin: PinId) -> Bool {
-  chip = @chips[@chips.partition_point(it => it.first_pin <= pin) - 1]
-  parts.kind_at(chip.part.kinds, pin - chip.first_pin).can_drive
-}
-
 fn Draft.take_listing(edit self) -> Listing { replace(edit @listing, Listing.new()) }
 
 // Every board is made here. The readers aren't proved, so this checks what they've left.
-fn Draft.finish(take self, take wiring: Wiring, take waived: Bits) -> Board {
-  for dotted in @dotted_nets {
-    if dotted.owner_count == @owner_count() { break }  // The rest were checked against every pin.
-    @check_net_name(@net_names.text(dotted.net), dotted.line)
-  }
-
+fn Draft.finish(take self, take wiring: Wiring, take late: LateChecks) -> Board {
+  late.recheck_names(self)
   @catalog.end_part()
 
-  var holds = Map<NetId, Hold>()
-  @place_holds(wiring.pin_nets, edit holds)
-  if holds.any((net, _) => net >= @net_names.size()) { panic("a spare is held") }
-  wiring.set_holds(holds)
+  if late.holds.any((net, _) => net >= @net_names.size()) { panic("a spare is held") }
+  wiring.set_holds(take late.holds)
+
+  var waived = Bits.zeros(@net_names.size())
+  for net in late.waived { waived.set(net) }
 
   var passive_pins = List<PassivePin>()
   for label, net in @passive_nets { passive_pins.push(PassivePin { net, label }) }
