@@ -186,26 +186,43 @@ fn starts_with_passive_pin(passive_names: NameTable, label: [u8]) -> Bool {
 
 fn Draft.take_listing(edit self) -> Listing { replace(edit @listing, Listing.new()) }
 
-// Every board is made here. The readers aren't proved, so this checks what they've left.
+// Looks for the mistakes that only the whole description can show. `late` has been settled.
 fn Draft.finish(take self, take wiring: Wiring, take late: LateChecks) -> Board {
   late.recheck_names(self)
+
+  passive_pins = @passive_pins()
+  has_rail = has_any_pin(wiring, passive_pins, ground) or has_any_pin(wiring, passive_pins, power)
+  if @net_names.size() <= rail_count and not has_rail { fail NoConnections {} }
+
+  @into_board(wiring, passive_pins, late)
+}
+
+fn Draft.passive_pins(self) -> List<PassivePin> {
+  claim are_in_order(result)
+
+  var pins = List<PassivePin>()
+  for label, net in @passive_nets { pins.push(PassivePin { net, label }) }
+  pins.sort_by(pin => pin.net)
+  pins
+}
+
+// Every board is made here.
+fn Draft.into_board(
+  take self,
+  take wiring: Wiring,
+  take passive_pins: List<PassivePin>,
+  take late: LateChecks,
+) -> Board {
+  proved require are_in_order(passive_pins), has_connection(wiring, passive_pins, @net_names.size())
+
+  check_chips(@chips, wiring.pin_count())
+  check_nets(wiring, passive_pins, @net_names.size())
+  check_holds(late.holds, @net_names.size())
+
   @catalog.end_part()
-
-  if late.holds.any((net, _) => net >= @net_names.size()) { panic("a spare is held") }
   wiring.set_holds(take late.holds)
-
   var waived = Bits.zeros(@net_names.size())
   for net in late.waived { waived.set(net) }
-
-  var passive_pins = List<PassivePin>()
-  for label, net in @passive_nets { passive_pins.push(PassivePin { net, label }) }
-  passive_pins.sort_by(pin => pin.net)
-
-  if not rail_count <= @net_names.size() <= wiring.net_count() { panic("a name has no net") }
-  check_chips(@chips, wiring.pin_count())
-  check_nets(wiring, passive_pins)
-  has_rail = has_any_pin(wiring, passive_pins, ground) or has_any_pin(wiring, passive_pins, power)
-  if @net_names.size() == rail_count and not has_rail { fail NoConnections {} }
 
   Board {
     catalog: take @catalog,
@@ -220,6 +237,8 @@ fn Draft.finish(take self, take wiring: Wiring, take late: LateChecks) -> Board 
   }
 }
 
+// The readers aren't proved, so this and the next two check what they've left. Only a bug in them
+// could cause these panics.
 fn check_chips(chips: [Chip], pin_count: Size) {
   claim are_end_to_end(chips, pin_count)
 
@@ -234,9 +253,12 @@ fn check_chips(chips: [Chip], pin_count: Size) {
   if chips.is_empty() or end != pin_count { panic("the chips don't have the chain's pins") }
 }
 
-fn check_nets(wiring: Wiring, passive_pins: [PassivePin]) {
+fn check_nets(wiring: Wiring, passive_pins: [PassivePin], name_count: Size) {
   proved require are_in_order(passive_pins)
   claim has_no_bare_net(wiring, passive_pins)
+  claim rail_count <= name_count <= wiring.net_count()
+
+  if not rail_count <= name_count <= wiring.net_count() { panic("a name has no net") }
 
   starts = wiring.starts[..]
   for net in rail_count..starts.size - 1 {
@@ -244,4 +266,10 @@ fn check_nets(wiring: Wiring, passive_pins: [PassivePin]) {
       panic("a net has no pins")
     }
   }
+}
+
+fn check_holds(holds: Map<NetId, Hold>, name_count: Size) {
+  claim every net, _ in holds { net < name_count }
+
+  if holds.any((net, _) => net >= name_count) { panic("a spare is held") }
 }
