@@ -125,15 +125,18 @@ pub fn Board.net_of(self, terminal: Terminal) -> NetId {
   }
 }
 
-pub fn Board.write_label(self, pin: PinId, edit out: List<u8>) {
+fn Board.write_label(self, pin: PinId, edit out: List<u8>) {
   place = @chips.partition_point(chip => chip.first_pin <= pin) - 1
   @chip_names.list.write(place, edit out)
   out.push('.')
   @chips[place].part.pins.list.write(pin - @chips[place].first_pin, edit out)
 }
 
-pub fn Board.write_passive_label(self, pin: PassivePin, edit out: List<u8>) {
-  @passive_labels.list.write(pin.label, edit out)
+pub inline fn Board.write_terminal(self, terminal: Terminal, edit out: List<u8>) {
+  match terminal {
+    :scanned(pin) => @write_label(pin, edit out)
+    :passive(label) => @passive_labels.list.write(label, edit out)
+  }
 }
 
 pub inline fn Board.prefetch(self, net: NetId) {

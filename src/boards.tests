@@ -11,7 +11,7 @@ const one_net = "{two_chips}net A U1.A U1.B U1.C J1.1\nground U2.C J1.2\n"
 
 fn net_summary(board: Board, net: NetId) -> Text {
   var text = "{board.net_name(net)}: {board.wiring.pins_on(net)}"
-  for label in findings.passive_labels(board, net) { text.add(" {label}") }
+  for label in findings.passive_labels(board, board.passive_pins_on(net)) { text.add(" {label}") }
   if board.is_spare(net) { text + " spare" } else { text }
 }
 

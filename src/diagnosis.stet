@@ -5,7 +5,7 @@ import ./bits { Bits }
 import ./boards { Board, PassivePin }
 import ./cells { pins_per_line }
 import ./evidence { Evidence }
-import ./nets { Hold, Level, NetId, PinId, Wiring, ground, is_rail, power, rail_count }
+import ./nets { Hold, Level, NetId, PinId, Terminal, Wiring, ground, is_rail, power, rail_count }
 import ./solder { Solder }
 import ./survey
 import ./touching { Touching }

@@ -2,7 +2,7 @@
 import ./boards { Board, PassivePin }
 import ./diagnosis { Diagnosis, Obstacle, UnitVerdict, Verdict }
 import ./evidence { Evidence }
-import ./nets { NetId, PinId }
+import ./nets { NetId, PinId, Terminal }
 
 pub type Fault = open(PinId) | open_passive_holder | dead(may_be_power: Bool) | erratic(PinId)
 pub data Gap { labels: List<Text>, obstacle: Obstacle }
@@ -16,10 +16,10 @@ pub data Findings {
   findings: List<Finding>,
 }
 
-pub fn passive_labels(board: Board, net: NetId, except: PassivePin? = none) -> List<Text> {
-  board.passive_pins_on(net).filter(pin => pin != except).map(pin => {
+pub fn passive_labels(board: Board, pins: [PassivePin]) -> List<Text> {
+  pins.map(pin => {
     var label = List<u8>()
-    board.write_passive_label(pin, edit label)
+    board.write_terminal(:passive(pin.label), edit label)
     label.into_text_lossy()
   })
 }
@@ -45,25 +45,32 @@ pub fn diagnose(board: Board, seen: Evidence) -> Findings {
 }
 
 fn spelled_out(board: Board, seen: Evidence, finding: diagnosis.Finding) -> Finding {
-  pins = board.wiring.pins_on(finding.net)
-  blamed = pins.filter(pin => finding.blames(board.wiring, seen, pin))
-  var faults: List<Fault> = match finding.fault {
-    some(:open) => blamed.map(pin => Fault.open(pin))
+  var blamed = List<Terminal>()
+  finding.each_blamed_pin(board.wiring, seen, pin => blamed.push(pin))
+  faults: List<Fault> = match finding.fault {
+    some(:open) => blamed.map(it => if it is :scanned(pin) {
+      Fault.open(pin)
+    } else {
+      Fault.open_passive_holder
+    })
     some(:dead(may_be_power)) => [:dead(may_be_power)]
-    some(:erratic) => blamed.map(pin => Fault.erratic(pin))
+    some(:erratic) => blamed.map(it => {
+      :scanned(pin) = it else panic("a passive part's pin has no readings")
+      Fault.erratic(pin)
+    })
     none => []
   }
 
-  holder = finding.blamed_passive_pin(board.wiring)
-  if holder is not none and finding.fault == :open { faults.push(:open_passive_holder) }
-
   var gaps = List<Gap>()
   if finding.obstacle is some(obstacle) {
+    pins = board.wiring.pins_on(finding.net)
     untested = pins.filter(pin => finding.leaves_untested(board.wiring, seen, pin))
     gaps.push(Gap { labels: untested.map(pin => board.label(pin)), obstacle })
   }
 
-  labels = passive_labels(board, finding.net, holder)
+  passive = board.passive_pins_on(finding.net)
+    .filter(pin => finding.leaves_passive_untested(board.wiring, pin))
+  labels = passive_labels(board, passive)
   if not labels.is_empty() { gaps.push(Gap { labels, obstacle: :passive }) }
   Finding { net: finding.net, verdict: finding.verdict, faults, gaps }
 }

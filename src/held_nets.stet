@@ -128,8 +128,8 @@ fn would_show_in_held(wiring: Wiring, pin: PinId, fault: Fault?, blames_holder: 
 }
 
 // Returns the net's holder, if that's a passive part's pin and the fault is or may be there.
-pub fn Finding.blamed_passive_pin(self, wiring: Wiring) -> PassivePin? {
+fn Finding.blamed_passive_pin(self, wiring: Wiring) -> Terminal? {
   if not @blames_holder { return none }
-  some(:passive(label)) = wiring.hold_on(@net)?.holder else return none
-  PassivePin { net: @net, label }
+  holder = try wiring.hold_on(@net)?.holder
+  if holder is :passive(_) { holder } else { none }
 }

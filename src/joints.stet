@@ -82,7 +82,7 @@ spec fn Finding.blames_spec(self, wiring: Wiring, seen: Evidence, pin: Int) -> B
   }
 }
 
-pub fn Finding.blames(self, wiring: Wiring, seen: Evidence, pin: PinId) -> Bool {
+fn Finding.blames(self, wiring: Wiring, seen: Evidence, pin: PinId) -> Bool {
   claim result == @blames_spec(wiring, seen, pin)
 
   fault = @fault else return false
@@ -91,6 +91,15 @@ pub fn Finding.blames(self, wiring: Wiring, seen: Evidence, pin: PinId) -> Bool 
     :dead(_) => not @leaves_untested(wiring, seen, pin)
     :erratic => seen.misread(pin)
   }
+}
+
+// The chain's pins come in their net's order, and a passive holder last.
+pub fn Finding.each_blamed_pin(self, wiring: Wiring, seen: Evidence, handle: fn(Terminal)) {
+  for pin in wiring.pins_on(@net) {
+    if @blames(wiring, seen, pin) { handle(:scanned(pin)) }
+  }
+
+  if @blamed_passive_pin(wiring) is some(holder) { handle(holder) }
 }
 
 // Whether the finding's obstacle kept this pin of its net from being tested.
@@ -113,6 +122,11 @@ pub fn Finding.leaves_untested(self, wiring: Wiring, seen: Evidence, pin: PinId)
   }
 
   not (@stuck_at is some(level) and would_show_level(wiring, pin, level))
+}
+
+// A passive part's pin on the finding's net is either blamed or untested.
+pub inline fn Finding.leaves_passive_untested(self, wiring: Wiring, pin: PassivePin) -> Bool {
+  @blamed_passive_pin(wiring) != :passive(pin.label)
 }
 
 // What keeps the chain from testing this net, even on a flawless board.

@@ -138,7 +138,7 @@ fn test_unit(board: Board, unit: Unit) -> (List<u8>, Exit) {
 
   results = with Wires = Chain.new(board, unit) {
     tester.run(board) catch mismatch {
-      return (report.mismatch_text(board, mismatch).into_bytes(), :wrong_chips)
+      return (report.mismatch_text(board, mismatch), :wrong_chips)
     }
   }
 
