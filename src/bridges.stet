@@ -10,10 +10,15 @@ pub type Bridges {
   pub readonly pulled_low: List<NetId>,
   pub readonly low_sources: List<NetId>,
 
-  // For each net in those lists, the lowest that shares a line with it. That's a rail, if any does.
+  // The same again, for looking up a net: the lowest net of its group, and whether it's in either
+  // of the other two lists.
   lowest: Map<NetId, NetId>,
+  is_low: Bits,
 }
-  claim every id: NetId { @lowest.has(id) == @has_spec(id) }
+  claim every id: NetId { @lowest.has(id) == is_in_any(@groups, id) }
+  claim every id: NetId {
+    @is_low.has(id) == (@pulled_low.has(id) or @low_sources.has(id))
+  }
 
 spec fn is_in_any(groups: [List<NetId>], id: Int) -> Bool {
   any group in groups {
@@ -29,7 +34,7 @@ pub spec fn Bridges.has_spec(self, id: NetId) -> Bool {
 fn Bridges.has(self, id: NetId) -> Bool {
   claim result == @has_spec(id)
 
-  @lowest.has(id)
+  @lowest.has(id) or @is_low.get(id)
 }
 
 // There's no `bridge` line.
@@ -81,11 +86,13 @@ fn Bridges.new(
   pulled_low = ids.filter(id => is_pulled_low(wiring, seen, id))
   low_sources: List<NetId> = if pulled_low.is_empty() { [] } else { wiring.low_nets() }
 
-  var lowest = lowest_nets(groups)
+  var is_low = Bits.zeros(wiring.net_count())
+  for id in pulled_low { is_low.set(id) }
+  for id in low_sources { is_low.set(id) }
+
+  lowest = lowest_nets(groups)
   prove every id: NetId { is_lowest(seen.touching, id, lowest.get(id) else id) }
-  put_with_ground(pulled_low, edit lowest)
-  put_with_ground(low_sources, edit lowest)
-  Bridges { groups, pulled_low, low_sources, lowest }
+  Bridges { groups, pulled_low, low_sources, lowest, is_low }
 }
 
 // Whether the net has a reader that's wrongly low at rest, and a holder may be the cause.
@@ -126,14 +133,6 @@ fn lowest_nets(groups: [List<NetId>]) -> Map<NetId, NetId> {
   lowest
 }
 
-fn put_with_ground(ids: [NetId], edit lowest: Map<NetId, NetId>) {
-  claim every id: NetId {
-    lowest.get(id) == if ids.has(id) { ground } else { (old lowest).get(id) }
-  }
-
-  for id in ids { lowest[id] = ground }
-}
-
 // The readings show the net stuck at this level, or at neither.
 spec fn seems_stuck_at(wiring: Wiring, seen: Evidence, id: NetId, level: Level?) -> Bool {
   is_low = seen.touching.joins(id, ground) or is_pulled_low_spec(wiring, seen, id)
@@ -147,10 +146,18 @@ spec fn seems_stuck_at(wiring: Wiring, seen: Evidence, id: NetId, level: Level?)
 
 // A held net is judged without its `stuck_level`.
 spec fn Bridges.knows_level(self, wiring: Wiring, seen: Evidence, id: NetId) -> Bool {
-  wiring.is_held(id) or seems_stuck_at(wiring, seen, id, @stuck_level(id))
+  wiring.is_held(id) or seems_stuck_at(wiring, seen, id, @stuck_level_spec(id))
+}
+
+// The level of the rail that the net is, or that shares a line with it.
+spec fn Bridges.stuck_level_spec(self, id: NetId) -> Level? {
+  lowest = @lowest.get(id) else id
+  if @is_low.has(id) or lowest == ground { :low } else if lowest == power { :high } else { none }
 }
 
 fn Bridges.stuck_level(self, id: NetId) -> Level? {
+  claim result == @stuck_level_spec(id)
+
   lowest = @lowest.get(id) else id
-  if lowest == ground { :low } else if lowest == power { :high } else { none }
+  if @is_low.get(id) or lowest == ground { :low } else if lowest == power { :high } else { none }
 }
