@@ -64,6 +64,7 @@ spec fn is_sound(wiring: Wiring, seen: Evidence, id: Int) -> Bool {
   }
 }
 
+// Each of the net's joints was seen to be sound, though it may still be bridged.
 pub spec fn deserves_pass(board: Board, seen: Evidence, id: Int) -> Bool {
   is_sound(board.wiring, seen, id) and every pin in board.passive_pins { pin.net != id }
 }
@@ -238,6 +239,7 @@ fn examine_all(
   var findings = List<Finding>()
   findings.reserve_exact(ids.size)
   for at, id in ids {
+    // The claim is true of the nets that have been examined so far.
     invariant are_findings(board, seen, bridges, ids[..at], findings)
 
     if ids.get(at + nets.lookahead) is some(later) { board.wiring.prefetch(later) }
@@ -272,6 +274,7 @@ spec fn are_findings(
     }
 }
 
+// Its verdict follows the rules, and it's true of every unit that fits the evidence.
 spec fn Finding.is_right(self, board: Board, seen: Evidence, bridges: Bridges) -> Bool {
   @has_right_verdict(board, bridges)
     and (@verdict == :passed) == passes(board, seen, bridges, @net)

@@ -66,8 +66,6 @@ proof fn held_finding_is_true(wiring: Wiring, seen: Evidence, solder: Solder, fi
     if is_listener_spec(wiring, pin) and not solder.is_open(pin) and not seen.has_contact(pin) {
       not solder.is_kept_low(wiring, id) and finding.fault != :open
     }
-  } by {
-    evidence.silence_has_a_reason(seen, wiring, solder, pin)
   }
 
   // So if the holder is sound too, only power can be keeping the net high.
@@ -107,13 +105,4 @@ pub proof fn pass_waives_opens(board: Board, seen: Evidence, solder: Solder, fou
   }
 
   claim found.waives_all_opens(board, seen, solder)
-
-  prove every pin, net in board.wiring.pin_nets {
-    if solder.is_open(pin) and board.is_connection_spec(net) {
-      board.has_waiver(net) and found.waives(board.wiring, seen, pin)
-    }
-  } by {
-    nets.is_on_its_net(board.wiring, pin)
-    prove any finding in found.findings { finding.net == net }
-  }
 }
