@@ -242,11 +242,11 @@ report and its totals. Nor do they say that the program never crashes.
 
 ### Proved
 
-**The patterns are safe, on any board and whatever the readings are.** No pin is driven until the
-chips' IDs match the description in number and order, and their registers measure as long as
-described. Before the chips drive, whatever they powered up with is replaced by a pattern that
-enables just the holders. No test pattern enables two drivers on one connection, or a driver on a
-rail. Each one has every chip's holder drive its level, and enables no other pin on a held net. A
+**The patterns are safe, on any board and whatever the readings are.** The chips aren't told to
+drive a pin until their IDs match the description in number and order, and their registers measure
+as long as described. Before the chips drive, whatever they powered up with is replaced by a pattern
+that enables just the holders. No test pattern enables two drivers on one connection, or a driver on
+a rail. Each one enables every chip's holder at its level, and no other pin on a held net. A
 follow-up enables only its own pin and the holders. The chips are reset at the end. When the tester
 clocks the wires itself, they carry just the pattern or the instruction that was meant.
 
